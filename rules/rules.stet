@@ -1,0 +1,123 @@
+// A correction rule, and what it does to a record.
+import ./records { Record, Value, value_of }
+
+// Both ends are included.
+pub data Range { low: Int, high: Int }
+
+pub fn Range.has(self, number: Int) -> Bool { @low <= number <= @high }
+
+// A blank is neither between two numbers nor outside them.
+pub type Condition = one_of(List<Value>) | none_of(List<Value>) | between(Range) | outside(Range)
+
+pub fn Condition.accepts(self, value: Value) -> Bool {
+  match self {
+    :one_of(values) => values.has(value)
+    :none_of(values) => not values.has(value)
+    :between(range) => value is :number(number) and range.has(number)
+    :outside(range) => value is :number(number) and not range.has(number)
+  }
+}
+
+pub data Test { field: Text, condition: Condition }
+
+pub type Source = constant(Value) | field(Text)
+
+pub data Assignment { field: Text, source: Source }
+
+// A rule can fire when all of its tests pass and it would change the record. Its assignments are
+// made together, so each copies from the record as it was before.
+pub data Rule { name: Text, tests: List<Test>, assignments: List<Assignment> }
+
+// Starts a rule, as in `Rule("no country").if_blank("country").set_from("country", "region")`.
+pub fn Rule.new(name: Str) -> Rule { Rule { name, tests: [], assignments: [] } }
+
+pub fn Rule.if_blank(take self, field: Str) -> Rule { @with_test(field, :one_of([:blank])) }
+
+pub fn Rule.if_not_blank(take self, field: Str) -> Rule { @with_test(field, :none_of([:blank])) }
+
+pub fn Rule.if_is(take self, field: Str, category: Str) -> Rule { @if_in(field, [category]) }
+
+// A blank passes this test, since it isn't that category.
+pub fn Rule.if_is_not(take self, field: Str, category: Str) -> Rule {
+  @if_not_in(field, [category])
+}
+
+pub fn Rule.if_in(take self, field: Str, categories: [Str]) -> Rule {
+  @with_test(field, :one_of(categories.map(category => value_of(category))))
+}
+
+// A blank passes this test, unless "" is among the categories.
+pub fn Rule.if_not_in(take self, field: Str, categories: [Str]) -> Rule {
+  @with_test(field, :none_of(categories.map(category => value_of(category))))
+}
+
+pub fn Rule.if_between(take self, field: Str, low: Int, high: Int) -> Rule {
+  @with_test(field, :between(Range { low, high }))
+}
+
+pub fn Rule.if_outside(take self, field: Str, low: Int, high: Int) -> Rule {
+  @with_test(field, :outside(Range { low, high }))
+}
+
+pub fn Rule.if_at_least(take self, field: Str, low: Int) -> Rule {
+  @if_between(field, low, Int.max_value())
+}
+
+pub fn Rule.if_at_most(take self, field: Str, high: Int) -> Rule {
+  @if_between(field, Int.min_value(), high)
+}
+
+pub fn Rule.set(take self, field: Str, category: Str) -> Rule {
+  @with_assignment(field, :constant(value_of(category)))
+}
+
+pub fn Rule.set_number(take self, field: Str, number: Int) -> Rule {
+  @with_assignment(field, :constant(:number(number)))
+}
+
+pub fn Rule.set_blank(take self, field: Str) -> Rule { @with_assignment(field, :constant(:blank)) }
+
+// Copies the category in `source` to `field`. A blank is copied too.
+pub fn Rule.set_from(take self, field: Str, source: Str) -> Rule {
+  @with_assignment(field, :field(source))
+}
+
+fn Rule.with_test(take self, field: Str, take condition: Condition) -> Rule {
+  @tests.push(Test { field, condition })
+  self
+}
+
+fn Rule.with_assignment(take self, field: Str, take source: Source) -> Rule {
+  @assignments.push(Assignment { field, source })
+  self
+}
+
+// The fields that the rule tests, copies or assigns.
+pub fn Rule.fields(self) -> Set<Text> {
+  var fields = Set<Text>()
+  for check in @tests { fields.add(check.field) }
+  for assignment in @assignments {
+    fields.add(assignment.field)
+    if assignment.source is :field(source) { fields.add(source) }
+  }
+
+  fields
+}
+
+// The record after the rule has fired, or none if it can't fire. Priorities play no part here.
+pub fn Rule.fire(self, record: Record) -> Record? {
+  for check in @tests {
+    if not check.condition.accepts(try record.values.get(check.field)) { return none }
+  }
+
+  var after = record
+  for assignment in @assignments {
+    edit target = try after.values.get(assignment.field)
+    target = match assignment.source {
+      :constant(value) => value
+      :field(source) => try record.values.get(source)
+    }
+  }
+
+  if after == record { none } else { after }
+}
