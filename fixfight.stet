@@ -2,11 +2,16 @@
 
 pub module
 
+import ./rules/fields
 import ./rules/records
 import ./rules/rules
+import ./rules/validation
 
 pub type Value = records.Value
 pub type Record = records.Record
+
+pub type Field = fields.Field
+pub type Kind = fields.Kind
 
 pub type Rule = rules.Rule
 pub type Test = rules.Test
@@ -14,3 +19,6 @@ pub type Condition = rules.Condition
 pub type Range = rules.Range
 pub type Assignment = rules.Assignment
 pub type Source = rules.Source
+
+pub type InvalidRule = validation.InvalidRule
+pub type Mistake = validation.Mistake

@@ -1,0 +1,110 @@
+// Checks a rule against the declared fields. A misspelled name would make a rule look as if it
+// never met the others, and so hide the very problems that this package looks for.
+import json
+import ./fields { Field }
+import ./records { Value, value_of }
+import ./rules { Condition, Rule, Test }
+
+// What's wrong with the way that a rule uses a field.
+pub type Mistake =
+  | undeclared
+  | impossible_value(Value)
+  | range_of_categories
+  | backward_range
+  | assigned_twice
+  | copied_number
+  | copy_may_not_fit(Text)
+
+pub data InvalidRule { rule: Text, field: Text, mistake: Mistake }
+
+InvalidRule is Shown {
+  fn text(self) -> Text {
+    reason = match @mistake {
+      :undeclared => "isn't declared"
+      :impossible_value(value) => "can't be {value}"
+      :range_of_categories => "holds categories, so it has no ranges"
+      :backward_range => "is tested with a range that ends before it starts"
+      :assigned_twice => "is assigned twice"
+      :copied_number => "holds numbers, and only categories can be copied"
+      :copy_may_not_fit(source) => "can't hold all that may be copied from {json.quote(source)}"
+    }
+
+    "in the rule {json.quote(@rule)}, the field {json.quote(@field)} {reason}"
+  }
+}
+
+// A rule that passes never turns a record that the fields allow into one that they don't. The
+// search relies on that, since it offers any record that it reaches as an example.
+pub fn validate(rule: Rule, fields: Map<Text, Field>) fails InvalidRule {
+  for name in rule.fields() {
+    if not fields.has(name) { fail invalid(rule, name, :undeclared) }
+  }
+
+  for check in rule.tests {
+    if mistake_in(check.condition, fields[check.field]) is some(mistake) {
+      fail invalid(rule, check.field, mistake)
+    }
+  }
+
+  var assigned = Set<Text>()
+  for assignment in rule.assignments {
+    target = fields[assignment.field]
+    if not assigned.add(target.name) { fail invalid(rule, target.name, :assigned_twice) }
+    match assignment.source {
+      :constant(value) => if not target.allows(value) {
+        fail invalid(rule, target.name, :impossible_value(value))
+      }
+      :field(source) => validate_copy(rule, fields[source], target)
+    }
+  }
+}
+
+fn invalid(rule: Rule, field: Str, take mistake: Mistake) -> InvalidRule {
+  InvalidRule { rule: rule.name, field, mistake }
+}
+
+fn mistake_in(condition: Condition, field: Field) -> Mistake? {
+  match condition {
+    // A blank can't be a misspelling, so any field may be tested for one.
+    :one_of(values) | :none_of(values) => {
+      :impossible_value(
+        try values.first_where(value => value != :blank and not field.allows(value))
+      )
+    }
+    :between(range) | :outside(range) => {
+      if not field.is_numeric() { return :range_of_categories }
+      if range.low > range.high { :backward_range } else { none }
+    }
+  }
+}
+
+fn validate_copy(rule: Rule, source: Field, target: Field) fails InvalidRule {
+  if source.is_numeric() { fail invalid(rule, source.name, :copied_number) }
+  if target.is_numeric() { fail invalid(rule, target.name, :copied_number) }
+  if not copy_fits(source, rule.tests.filter(check => check.field == source.name), target) {
+    fail invalid(rule, target.name, :copy_may_not_fit(source.name))
+  }
+}
+
+// Whether the target allows each value of the source that passes these tests of it.
+fn copy_fits(source: Field, checks: [Test], target: Field) -> Bool {
+  // With no list to hold it to, the source can be any of endlessly many categories.
+  listed = listed_values(source, checks)
+  if listed is none and target.kind is not :any_category { return false }
+
+  var values: List<Value> = [:blank]
+  if listed is some(more) { values.extend(more) }
+  values.all(value => {
+    is_copied = source.allows(value) and checks.all(check => check.condition.accepts(value))
+    not is_copied or target.allows(value)
+  })
+}
+
+// A list that has every category that the field can hold while it passes these tests.
+fn listed_values(field: Field, checks: [Test]) -> List<Value>? {
+  for check in checks {
+    if check.condition is :one_of(values) { return values }
+  }
+
+  if field.kind is :categories(names) { names.map(name => value_of(name)) } else { none }
+}

@@ -1,0 +1,73 @@
+fn declared() -> Map<Text, Field> {
+  fields = [
+    Field.category("note"),
+    Field.category("name").never_blank(),
+    Field.one_of("country", ["FR", "DE"]),
+    Field.one_of("region", ["FR", "DE", "EU"]),
+    Field.number("age", 0, 150),
+  ]
+
+  Map.of(fields, field => (field.name, field))
+}
+
+fn refusal(rule: Rule) -> Text {
+  validate(rule, declared()) catch e { return "{e}".trim_prefix(`in the rule "r", the field `) }
+  "accepted"
+}
+
+test "a misspelled field is refused wherever it's used" {
+  rule = each(
+    Rule("r").if_blank("contry"),
+    Rule("r").set_blank("contry"),
+    Rule("r").set_from("note", "contry"),
+  )
+
+  expect refusal(rule) == `"contry" isn't declared`
+}
+
+test "a value that its field can't hold is refused" {
+  expect refusal(Rule("r").if_is("country", "fr")) == `"country" can't be "fr"`
+  expect refusal(Rule("r").if_not_in("country", ["FR", "UK"])) == `"country" can't be "UK"`
+  expect refusal(Rule("r").if_is("age", "7")) == `"age" can't be "7"`
+  expect refusal(Rule("r").set_number("age", 151)) == `"age" can't be 151`
+  expect refusal(Rule("r").set_number("note", 1)) == `"note" can't be 1`
+  expect refusal(Rule("r").set_blank("name")) == `"name" can't be blank`
+  expect refusal(Rule("r").if_not_blank("name").set_number("age", 150)) == "accepted"
+}
+
+test "a range has to run upward, over a number" {
+  expect refusal(Rule("r").if_at_least("note", 1)) == `"note" holds categories, so it has no ranges`
+  expect refusal(Rule("r").if_outside("age", 2, 1))
+    == `"age" is tested with a range that ends before it starts`
+  expect refusal(Rule("r").if_between("age", 2, 2)) == "accepted"
+}
+
+test "a rule assigns a field once" {
+  expect refusal(Rule("r").set("note", "a").set("note", "b")) == `"note" is assigned twice`
+}
+
+test "a number isn't copied" {
+  rule = each(Rule("r").set_from("note", "age"), Rule("r").set_from("age", "note"))
+  expect refusal(rule) == `"age" holds numbers, and only categories can be copied`
+}
+
+test "a copy is refused if its target may not hold the value" {
+  expect refusal(Rule("r").set_from("country", "region"))
+    == `"country" can't hold all that may be copied from "region"`
+  expect refusal(Rule("r").if_is_not("note", "EU").set_from("country", "note"))
+    == `"country" can't hold all that may be copied from "note"`
+  expect refusal(Rule("r").set_from("name", "note"))
+    == `"name" can't hold all that may be copied from "note"`
+}
+
+test "a copy is accepted if the fields or the rule's tests make it fit" {
+  rule = each(
+    Rule("r").set_from("region", "country"),
+    Rule("r").set_from("note", "name"),
+    Rule("r").if_is_not("region", "EU").set_from("country", "region"),
+    Rule("r").if_in("note", ["FR", "DE"]).set_from("country", "note"),
+    Rule("r").if_not_blank("note").set_from("name", "note"),
+  )
+
+  expect refusal(rule) == "accepted"
+}
