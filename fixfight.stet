@@ -4,6 +4,7 @@ pub module
 
 import ./rules/fields
 import ./rules/records
+import ./rules/rule_set
 import ./rules/rules
 import ./rules/validation
 
@@ -20,5 +21,10 @@ pub type Range = rules.Range
 pub type Assignment = rules.Assignment
 pub type Source = rules.Source
 
+pub type RuleSet = rule_set.RuleSet
+pub type Priority = rule_set.Priority
+
+pub type CannotFire = rule_set.CannotFire
+pub type InvalidRuleSet = rule_set.InvalidRuleSet
 pub type InvalidRule = validation.InvalidRule
 pub type Mistake = validation.Mistake

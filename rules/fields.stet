@@ -24,7 +24,7 @@ pub fn Field.number(name: Str, low: Int = Int.min_value(), high: Int = Int.max_v
 
 pub fn Field.never_blank(take self) -> Field { Field { ..self, may_be_blank: false } }
 
-pub fn Field.is_numeric(self) -> Bool { @kind is :numbers(_) }
+internal fn Field.is_numeric(self) -> Bool { @kind is :numbers(_) }
 
 // No field holds an empty category, since an empty cell is a blank.
 pub fn Field.allows(self, value: Value) -> Bool {
@@ -39,8 +39,8 @@ pub fn Field.allows(self, value: Value) -> Bool {
   }
 }
 
-// Whether there's no value at all that the field can hold.
-pub fn Field.is_impossible(self) -> Bool {
+// Whether the field has a backward range, or no value at all that it can hold.
+internal fn Field.is_impossible(self) -> Bool {
   match @kind {
     :any_category => false
     :categories(allowed) => not @may_be_blank and allowed.all(name => name.is_empty())

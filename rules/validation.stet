@@ -35,7 +35,7 @@ InvalidRule is Shown {
 
 // A rule that passes never turns a record that the fields allow into one that they don't. The
 // search relies on that, since it offers any record that it reaches as an example.
-pub fn validate(rule: Rule, fields: Map<Text, Field>) fails InvalidRule {
+internal fn validate(rule: Rule, fields: Map<Text, Field>) fails InvalidRule {
   for name in rule.fields() {
     if not fields.has(name) { fail invalid(rule, name, :undeclared) }
   }

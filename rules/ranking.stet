@@ -1,0 +1,36 @@
+// The order that priorities put on rules, which are known here by their numbers.
+import bitset { BitSet }
+import graph { Graph }
+
+// `over` and `above` both say, for each rule, which rules have priority over it. The first is as
+// it was given, and the second adds those that have it through other rules.
+internal type Ranking { over: List<List<Int>>, above: List<BitSet> }
+
+// Each pair is a higher rule and a lower one. A cycle lists each rule before one that's over it.
+internal fn Ranking.new(rule_count: Size, pairs: [(Int, Int)]) -> Ranking fails graph.Cycle {
+  Ranking { over: List.filled(rule_count, List<Int>()), above: [] }.with_more(pairs)
+}
+
+internal fn Ranking.with_more(self, pairs: [(Int, Int)]) -> Ranking fails graph.Cycle {
+  var over = @over
+  for (higher, lower) in pairs { over[lower].push(higher) }
+
+  var above = List.filled(over.size, BitSet())
+  for rule in Graph.of_lists(over).reverse_toposort() {
+    var all = BitSet()
+    for higher in over[rule] {
+      all.add(higher)
+      all.add_all(above[higher])
+    }
+
+    above[rule] = all
+  }
+
+  Ranking { over, above }
+}
+
+// Of the rules that could fire, those that needn't wait for one of the others.
+internal fn Ranking.foremost(self, rules: [Size]) -> List<Size> {
+  contenders = BitSet.of(rules)
+  rules.filter(rule => not @above[rule].has_any(contenders))
+}

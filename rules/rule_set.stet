@@ -1,0 +1,114 @@
+// A set of rules that has been checked against its fields, and how it runs on a real record.
+import json
+import ./fields { Field }
+import ./ranking { Ranking }
+import ./records { Record }
+import ./rules { Rule }
+import ./validation { InvalidRule, validate }
+
+// The lower rule waits for as long as the higher one can fire. Priorities chain, so if A is over B
+// and B is over C, then C waits for A too.
+pub data Priority { higher: Text, lower: Text }
+
+Priority is Shown {
+  fn text(self) -> Text { "{json.quote(@higher)} over {json.quote(@lower)}" }
+}
+
+// A rule's number is its position in `rules`.
+pub type RuleSet {
+  pub readonly fields: Map<Text, Field>,
+  pub readonly rules: List<Rule>,
+  internal readonly ranking: Ranking,
+  writers: Map<Text, List<Size>>,
+}
+
+pub type InvalidRuleSet =
+  | duplicate_field(Text)
+  | impossible_field(Text)
+  | duplicate_rule(Text)
+  | unknown_rule(Text)
+  | circular_priorities(List<Text>)
+
+InvalidRuleSet is Shown {
+  fn text(self) -> Text {
+    match self {
+      :duplicate_field(name) => "two fields are named {json.quote(name)}"
+      :impossible_field(name) => "the field {json.quote(name)} has an empty list or range"
+      :duplicate_rule(name) => "two rules are named {json.quote(name)}"
+      :unknown_rule(name) => "a priority names {json.quote(name)}, which isn't a rule"
+      :circular_priorities(names) => {
+        circle = names.map(name => json.quote(name))
+        "the priorities go in a circle: {(circle + circle.first_items(1)).join(" over ")}"
+      }
+    }
+  }
+}
+
+// The firing at this position in the list, counting from 0, wasn't possible.
+pub data CannotFire { position: Size, rule: Text }
+
+CannotFire is Shown {
+  fn text(self) -> Text { "{json.quote(@rule)} can't fire at position {@position}" }
+}
+
+// The order of the rules gives them no priority.
+pub fn RuleSet.new(fields: [Field], rules: [Rule], priorities: [Priority] = []) -> RuleSet
+    fails InvalidRuleSet | InvalidRule {
+  var declared = Map<Text, Field>(), writers = Map<Text, List<Size>>()
+  for field in fields {
+    if declared.has(field.name) { fail InvalidRuleSet.duplicate_field(field.name) }
+    if field.is_impossible() { fail InvalidRuleSet.impossible_field(field.name) }
+    declared[field.name] = field
+  }
+
+  var names = Set<Text>()
+  for number, rule in rules {
+    if not names.add(rule.name) { fail InvalidRuleSet.duplicate_rule(rule.name) }
+    validate(rule, declared)
+    for assignment in rule.assignments { writers.get_or_insert(assignment.field, []).push(number) }
+  }
+
+  RuleSet { fields: declared, rules, ranking: rank(names, priorities), writers }
+}
+
+fn rank(names: Set<Text>, priorities: [Priority]) -> Ranking fails InvalidRuleSet {
+  pairs = priorities.map(each => (number_of(each.higher, names), number_of(each.lower, names)))
+  Ranking(names.size, pairs) catch cycle {
+    fail :circular_priorities(cycle.nodes.reversed().map(rule => copy names.key_at(rule)))
+  }
+}
+
+fn number_of(name: Str, names: Set<Text>) -> Int fails InvalidRuleSet {
+  names.position(name) else fail :unknown_rule(name)
+}
+
+// The numbers of the rules that assign a field.
+internal fn RuleSet.writers_of(self, field: Str) -> [Size] {
+  if @writers.get(field) is some(numbers) { numbers } else { [] }
+}
+
+// The names of the rules that may fire next, in the order that they were given. If there are none,
+// the record is settled.
+pub fn RuleSet.ready(self, record: Record) -> List<Text> {
+  @ready_numbers(record).map(number => @rules[number].name)
+}
+
+fn RuleSet.ready_numbers(self, record: Record) -> List<Size> {
+  var candidates = Set<Size>()
+  for field, _ in record.values { candidates.extend(@writers_of(field)) }
+  able = candidates.keys().filter(number => @rules[number].fire(record) is not none)
+  @ranking.foremost(able.sorted())
+}
+
+// Fires the named rules in turn, and returns what becomes of the record. Each has to be ready.
+pub fn RuleSet.replay(self, record: Record, firings: [Text]) -> Record fails CannotFire {
+  var current = record
+  for position, name in firings {
+    ready = @ready_numbers(current)
+    number = ready.first_where(each => @rules[each].name == name)
+      else fail CannotFire { position, rule: name }
+    current = @rules[number].fire(current) else panic("a rule that's ready can fire")
+  }
+
+  current
+}
