@@ -1,0 +1,71 @@
+// Divides the rules into groups that can be explored separately.
+//
+// One rule feeds another if it assigns a field that the other uses. What happens to a rule's fields
+// depends only on the rules that feed it, directly or through others, so those are explored with it
+// and the rest are left out. Ten rules that each follow from the country are then ten small
+// searches, and not one over every combination of their fields.
+//
+// Priorities don't join groups. A rule outside a group can make one inside it wait, but can't
+// change what it then does.
+import graph { Graph }
+import ../rule_set { RuleSet }
+
+// `own` has rules that all feed each other, and each rule is in the `own` of just one group.
+// `rules` has those and all that feed them, and `fields` has all that `rules` use. Each is in the
+// order that the caller gave.
+internal data Group { own: List<Size>, rules: List<Size>, fields: List<Text> }
+
+// The groups, in the order of their first own rules.
+internal fn groups_of(rule_set: RuleSet) -> List<Group> {
+  components = feeding_graph(rule_set).strongly_connected_components()
+  var owners = Map<u32, List<Size>>()
+  for rule in 0..rule_set.rules.size {
+    owners.get_or_insert(components.labels[rule], []).push(rule)
+  }
+
+  owners.map((_, own) => {
+    rules = with_feeders(rule_set, own[0]).sorted()
+    Group { own, rules, fields: fields_used_by(rule_set, rules) }
+  })
+}
+
+// Each rule points to the fields that it uses, which are numbered after the rules, and each field
+// to the rules that assign it. Direct edges would be quadratic in the writers of a field.
+fn feeding_graph(rule_set: RuleSet) -> Graph {
+  var edges = rule_set.rules.map(rule => {
+    rule.fields().map(field => rule_set.rules.size + position_of(field, rule_set))
+  })
+
+  for field, _ in rule_set.fields {
+    edges.push(rule_set.writers_of(field).map(rule => Int(rule)))
+  }
+
+  Graph.of_lists(edges)
+}
+
+// The rule, and then all that feed it.
+fn with_feeders(rule_set: RuleSet, first: Size) -> List<Size> {
+  var found: List<Size> = [first], is_found = Set.of(found), followed = Set<Text>(), next = 0
+  while next < found.size {
+    for field in rule_set.rules[found[next]].fields() {
+      if not followed.add(field) { continue }
+      for writer in rule_set.writers_of(field) {
+        if is_found.add(writer) { found.push(writer) }
+      }
+    }
+
+    next += 1
+  }
+
+  found
+}
+
+fn fields_used_by(rule_set: RuleSet, rules: [Size]) -> List<Text> {
+  var fields = Set<Text>()
+  for rule in rules { fields.add_all(rule_set.rules[rule].fields()) }
+  fields.keys().sorted_by(field => position_of(field, rule_set))
+}
+
+fn position_of(field: Str, rule_set: RuleSet) -> Int {
+  rule_set.fields.position(field) else panic("a rule set declares each field that its rules use")
+}
