@@ -1,0 +1,174 @@
+// Divides a group's values into classes that behave alike, and picks a few to stand for each.
+//
+// Fields that copies connect form a pool. Two values of a pool are alike if the same fields allow
+// them, the same tests accept them, and no rule assigns either. Swapping them throughout a record
+// then changes nothing about how it runs. It still matters whether two fields are equal, since that
+// decides whether a copy fires, so a class keeps a different value for each field of its pool.
+import graph { UnionFind }
+import ../fields { Field }
+import ../records { Value, value_of }
+import ../rule_set { RuleSet }
+import ../rules { Condition, Range }
+import ./groups { Group }
+
+// A position in `Classes.values`.
+internal type Code = u32
+
+// A value that a field can hold. `follows` is the previous value of its class, if there is one.
+internal data Choice { code: Code, follows: Code? }
+
+// `choices` has a list for each field of the group. Pools have no codes in common.
+internal data Classes { values: List<Value>, choices: List<List<Choice>> }
+
+// Some fields, with the conditions that rules test them for and the constants that rules assign.
+type Pool {
+  fields: List<Field> = [],
+  conditions: List<Condition> = [],
+  constants: List<Value> = [],
+}
+
+internal fn classes_of(rule_set: RuleSet, group: Group) -> Classes {
+  var values = List<Value>(), choices = Map.of(group.fields, name => (name, List<Choice>()))
+  for pool in pools_of(rule_set, group) {
+    for class in pool.classes() {
+      for rank, value in class.first_items(pool.fields.size) {
+        code = u32(values.size)
+        values.push(value)
+        for field in pool.fields {
+          if not field.allows(value) { continue }
+          choices[field.name].push(Choice { code, follows: if rank > 0 { code - 1 } else { none } })
+        }
+      }
+    }
+  }
+
+  Classes { values, choices: choices.values() }
+}
+
+fn pools_of(rule_set: RuleSet, group: Group) -> List<Pool> {
+  labels = pool_labels(rule_set, group)
+  var pools = Map<Size, Pool>()
+  for name, label in labels {
+    pools.get_or_insert(label, Pool {}).fields.push(rule_set.fields[name])
+  }
+
+  for number in group.rules {
+    rule = rule_set.rules[number]
+    for check in rule.tests { pools[labels[check.field]].conditions.push(check.condition) }
+    for assignment in rule.assignments {
+      if assignment.source is :constant(value) {
+        pools[labels[assignment.field]].constants.push(value)
+      }
+    }
+  }
+
+  pools.values()
+}
+
+// Gives the same label to fields that copies connect.
+fn pool_labels(rule_set: RuleSet, group: Group) -> Map<Text, Size> {
+  var labels = Map<Text, Size>(), pools = UnionFind()
+  for position, name in group.fields { labels[name] = position }
+  for number in group.rules {
+    for assignment in rule_set.rules[number].assignments {
+      if assignment.source is :field(source) {
+        _ = pools.union(labels[source], labels[assignment.field])
+      }
+    }
+  }
+
+  for name in group.fields { labels[name] = pools.find(labels[name]) }
+  labels
+}
+
+// The candidates, with those that no distinction separates in the same list.
+fn Pool.classes(self) -> List<List<Value>> {
+  candidates = @candidates().filter(value => @fields.any(field => field.allows(value)))
+  var signatures = Signatures { of: Map.of(candidates, value => (value, List<Size>())) }
+  for field in @fields {
+    signatures.separate(candidates.filter(value => field.allows(value)))
+  }
+
+  for constant in @constants { signatures.separate([constant]) }
+  for condition in @conditions {
+    match condition {
+      :one_of(values) | :none_of(values) => signatures.separate(values)
+      :between(_) | :outside(_) => {
+        signatures.separate(candidates.filter(value => condition.accepts(value)))
+      }
+    }
+  }
+
+  var classes = Map<List<Size>, List<Value>>()
+  for value, signature in signatures.of { classes.get_or_insert(signature, []).push(value) }
+  classes.values()
+}
+
+// For each value, the numbers of the distinctions that have singled it out.
+type Signatures { of: Map<Value, List<Size>>, distinctions: Size = 0 }
+
+fn Signatures.separate(edit self, values: [Value]) {
+  for value in values {
+    // A test may name a blank that its field never holds, and may name a value twice.
+    if edit @of.get(value) is some(signature) and signature.last() != @distinctions {
+      signature.push(@distinctions)
+    }
+  }
+
+  @distinctions += 1
+}
+
+// Enough values to find every class, with those that make the plainest examples first.
+fn Pool.candidates(self) -> List<Value> {
+  var named = Set.of<Value>([:blank]), ranges = List<Range>()
+  for field in @fields {
+    match field.kind {
+      :any_category => {}
+      :categories(names) => named.extend(names.map(name => value_of(name)))
+      :numbers(range) => ranges.push(range)
+    }
+  }
+
+  named.extend(@constants)
+  for condition in @conditions {
+    match condition {
+      :one_of(values) | :none_of(values) => named.extend(values)
+      :between(range) | :outside(range) => ranges.push(range)
+    }
+  }
+
+  if @fields.any(field => field.is_numeric()) {
+    numbers_around(ranges, named.keys())
+  } else {
+    with_others(named, @fields.size)
+  }
+}
+
+// A blank, and a number from each stretch that the ranges and the named numbers mark out. It's the
+// one nearest to zero, which is either zero or at an end of its stretch.
+fn numbers_around(ranges: [Range], named: [Value]) -> List<Value> {
+  var marks = named.filter_map(value => if value is :number(number) { number } else { none })
+  for range in ranges { marks.extend([range.low, range.high]) }
+
+  var numbers = Set.of([0])
+  for mark in marks {
+    for offset in [0, -1, 1] {
+      if mark.checked_add(offset) is some(number) { numbers.add(number) }
+    }
+  }
+
+  nearest_first = numbers.keys().sorted_by(number => (i128(number).abs(), number < 0))
+  [Value.blank] + nearest_first.map(number => Value.number(number))
+}
+
+// Adds `count` categories that aren't among the values, to stand for all that nobody has named.
+fn with_others(take values: Set<Value>, count: Size) -> List<Value> {
+  wanted = values.size + count
+  var suffix = 1
+  while values.size < wanted {
+    values.add(:category("other {suffix}"))
+    suffix += 1
+  }
+
+  values.keys()
+}

@@ -1,0 +1,57 @@
+import ../rules { Rule }
+import ./groups { groups_of }
+
+// The values that stand for each field of the last rule's group.
+fn stand_ins(fields: [Field], rules: [Rule]) -> List<Text> {
+  rule_set = RuleSet(fields, rules)
+  group = groups_of(rule_set).last() else panic("there's a rule")
+  classes = classes_of(rule_set, group)
+  classes.choices.map(choices => choices.map(each => "{classes.values[each.code]}").join(" "))
+}
+
+test "categories that no test tells apart share a class" {
+  fields = [Field.one_of("a", ["FR", "DE", "US", "CA", "JP"]), Field.category("b")]
+  rules = [
+    Rule("0").if_in("a", ["FR", "DE", "DE"]).set("b", "x"),
+    Rule("1").if_in("a", ["FR", "DE", "US", "CA"]).if_blank("b").set("b", "y"),
+  ]
+
+  expect stand_ins(fields, rules) == [`blank "FR" "US"`, `blank "x" "y" "other 1"`]
+}
+
+test "ranges and constants divide the numbers" {
+  rules = [
+    Rule("0").if_between("n", 10, 20).set_number("n", 15),
+    Rule("1").if_outside("n", -5, 17).set_blank("n"),
+  ]
+
+  expect stand_ins([Field.number("n")], rules) == ["blank 0 -6 10 15 18"]
+  expect stand_ins([Field.number("n", 12, 19)], rules) == ["blank 12 15 18"]
+}
+
+test "the largest and smallest numbers can be classes of their own" {
+  rules = [
+    Rule("0").if_at_most("n", Int.min_value()).set_number("n", 0),
+    Rule("1").if_at_least("n", Int.max_value()).set_number("n", 0),
+  ]
+
+  expect stand_ins([Field.number("n").never_blank()], rules)
+    == ["0 1 {Int.max_value()} {Int.min_value()}"]
+}
+
+test "fields that a copy connects can differ within a class" {
+  fields = [Field.category("a").never_blank(), Field.category("b").never_blank()]
+  expect stand_ins(fields, [Rule("0").set_from("b", "a")])
+    == [`"other 1" "other 2"`, `"other 1" "other 2"`]
+}
+
+test "a test of a copy's target divides its source too" {
+  fields = [Field.one_of("a", ["FR", "DE", "US", "JP"]).never_blank(), Field.category("b")]
+  expect stand_ins(fields, [Rule("0").if_is_not("b", "JP").set_from("b", "a")])[0]
+    == `"FR" "DE" "JP"`
+}
+
+test "a made-up category isn't one that a rule names" {
+  rules = [Rule("0").if_is_not("a", "other 1").set_blank("a")]
+  expect stand_ins([Field.category("a")], rules) == [`blank "other 1" "other 2"`]
+}
