@@ -1,0 +1,87 @@
+// Finds the states of a group and the firings between them, until the budget runs out.
+import ../ranking { Ranking }
+import ./machine { Machine, State }
+
+// A state's position in `Exploration.states`.
+internal type StateId = u32
+
+// A rule, by its number, and the state that it leads to.
+internal data Firing { rule: u32, target: StateId }
+
+// `firings` has each state's firings, or none if the budget ran out before they were followed.
+internal type Exploration {
+  internal readonly states: Set<State> = Set(),
+  internal readonly firings: List<List<Firing>?> = [],
+  internal readonly steps: Int = 0,
+  internal readonly is_finished: Bool = false,
+  budget: Int,
+}
+
+type OutOfBudget {}
+
+// It takes a step to visit a state, and one for each firing from it.
+internal fn explore(machine: Machine, ranking: Ranking, budget: Int) -> Exploration {
+  var exploration = Exploration { budget }
+  exploration.visit_every_start(machine, ranking) catch OutOfBudget(_) { return exploration }
+  exploration.is_finished = true
+  exploration
+}
+
+// Starts from the quiet state, then from those that differ from it in one field, then in two, and
+// so on. The plainest examples come first that way, and a small budget still tries every field.
+fn Exploration.visit_every_start(edit self, machine: Machine, ranking: Ranking) fails OutOfBudget {
+  quiet = machine.quiet_state()
+
+  // Each start is only varied after its last changed slot, so none is made twice.
+  var starts = Deque<(StateId, Size)>()
+  starts.push_back((@visit(quiet, machine, ranking), 0))
+  while starts.pop_front() is some((parent, first_slot)) {
+    var state = copy @states.key_at(parent)
+    for slot in first_slot..state.size {
+      for code in machine.choices_after(state[..slot], slot) {
+        if code == quiet[slot] { continue }
+        state[slot] = code
+        starts.push_back((@visit(state, machine, ranking), slot + 1))
+      }
+
+      state[slot] = quiet[slot]
+    }
+  }
+}
+
+// Follows every firing from a state. It goes depth first, so that it gets to some outcomes even if
+// there are too many orders to try them all.
+fn Exploration.visit(edit self, start: State, machine: Machine, ranking: Ranking) -> StateId
+    fails OutOfBudget {
+  start_id = @id_of(start)
+  var pending: List<StateId> = [start_id]
+  while pending.pop() is some(id) {
+    if @firings[id] is not none { continue }
+    state = copy @states.key_at(id)
+    ready = ranking.foremost(machine.able_rules(state))
+    if ready.size >= @budget - @steps { fail OutOfBudget {} }
+    @steps += 1 + ready.size
+
+    var firings = List<Firing>()
+    for rule in ready {
+      firings.push(Firing { rule: u32(rule), target: @id_of(machine.fire(rule, state)) })
+    }
+
+    for firing in reverse firings { pending.push(firing.target) }
+    @firings[id] = firings
+  }
+
+  start_id
+}
+
+fn Exploration.id_of(edit self, take state: State) -> StateId {
+  if @states.position(state) is some(id) { return u32(id) }
+  @states.put(state)
+  @firings.push(none)
+  u32(@states.size - 1)
+}
+
+// The firings that were followed from a state.
+internal fn Exploration.firings_from(self, state: StateId) -> [Firing] {
+  if @firings[state] is some(firings) { firings } else { [] }
+}

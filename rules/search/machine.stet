@@ -1,0 +1,110 @@
+// A group's rules, translated to run on the codes of values and not on names and text.
+import bitset { BitSet }
+import ../records { Record }
+import ../rule_set { RuleSet }
+import ../rules { Rule }
+import ./classes { Choice, Classes, Code, classes_of }
+import ./groups { Group }
+
+// A record, as a code for each of the group's fields. A field's position in it is its slot.
+internal type State = List<Code>
+
+// `rules` is by each rule's number in the rule set.
+internal type Machine { fields: List<Text>, classes: Classes, rules: Map<Size, CodedRule> }
+
+type CodedRule { tests: List<CodedTest>, assignments: List<CodedAssignment> }
+type CodedTest { slot: Size, accepted: BitSet }
+type CodedAssignment { slot: Size, source: CodedSource }
+type CodedSource = constant(Code) | slot(Size)
+
+internal fn Machine.new(rule_set: RuleSet, group: Group) -> Machine {
+  classes = classes_of(rule_set, group)
+  var slots = Map<Text, Size>()
+  for slot, name in group.fields { slots[name] = slot }
+  rules = Map.of(group.rules, number => (number, encode(rule_set.rules[number], slots, classes)))
+  Machine { fields: group.fields, classes, rules }
+}
+
+fn encode(rule: Rule, slots: Map<Text, Size>, classes: Classes) -> CodedRule {
+  tests = rule.tests.map(check => {
+    slot = slots[check.field]
+    var accepted = BitSet()
+    for choice in classes.choices[slot] {
+      if check.condition.accepts(classes.values[choice.code]) { accepted.add(choice.code) }
+    }
+
+    CodedTest { slot, accepted }
+  })
+
+  assignments = rule.assignments.map(assignment => {
+    slot = slots[assignment.field]
+    source: CodedSource = match assignment.source {
+      :field(name) => :slot(slots[name])
+      :constant(value) => {
+        choice = classes.choices[slot].first_where(each => classes.values[each.code] == value)
+          else panic("each constant has a class of its own")
+        :constant(choice.code)
+      }
+    }
+
+    CodedAssignment { slot, source }
+  })
+
+  CodedRule { tests, assignments }
+}
+
+// The rules whose tests pass and that would change the state, whatever their priorities.
+internal fn Machine.able_rules(self, state: [Code]) -> List<Size> {
+  var able = List<Size>()
+  for number, rule in @rules {
+    passes = rule.tests.all(check => check.accepted.has(state[check.slot]))
+    if passes and rule.assignments.any(each => each.code_from(state) != state[each.slot]) {
+      able.push(number)
+    }
+  }
+
+  able
+}
+
+internal fn Machine.fire(self, rule: Size, state: [Code]) -> State {
+  var after = copy state
+  for assignment in @rules[rule].assignments {
+    after[assignment.slot] = assignment.code_from(state)
+  }
+
+  after
+}
+
+fn CodedAssignment.code_from(self, state: [Code]) -> Code {
+  match @source {
+    :constant(code) => code
+    :slot(slot) => state[slot]
+  }
+}
+
+// The state whose fields each pass the fewest tests, so that few rules are likely to fire on it.
+internal fn Machine.quiet_state(self) -> State {
+  var passes = @classes.choices.map(_ => Map<Size, Int>())
+  for _, rule in @rules {
+    for check in rule.tests {
+      for code in check.accepted.iter() { passes[check.slot].increment(code) }
+    }
+  }
+
+  List.filled_by(@fields.size, slot => {
+    firsts = @choices_after([], slot)
+    firsts.min_by(code => passes[slot].get(code) else 0) else panic("each field can hold something")
+  })
+}
+
+// What a starting state may hold in a slot, given its earlier slots. A class's values are brought
+// in in order, since any other order gives a state that behaves like one of those.
+internal fn Machine.choices_after(self, earlier: [Code], slot: Size) -> List<Code> {
+  @classes.choices[slot].filter_map(choice => {
+    if choice.follows is some(previous) and not earlier.has(previous) { none } else { choice.code }
+  })
+}
+
+internal fn Machine.record(self, state: [Code]) -> Record {
+  Record(List.filled_by(@fields.size, slot => (@fields[slot], @classes.values[state[slot]])))
+}
