@@ -4,8 +4,10 @@ pub module
 
 import ./rules/fields
 import ./rules/records
+import ./rules/report
 import ./rules/rule_set
 import ./rules/rules
+import ./rules/search/examination
 import ./rules/validation
 
 pub type Value = records.Value
@@ -24,7 +26,22 @@ pub type Source = rules.Source
 pub type RuleSet = rule_set.RuleSet
 pub type Priority = rule_set.Priority
 
+pub type Report = report.Report
+pub type Verdict = report.Verdict
+pub type Group = report.Group
+
 pub type CannotFire = rule_set.CannotFire
 pub type InvalidRuleSet = rule_set.InvalidRuleSet
 pub type InvalidRule = validation.InvalidRule
 pub type Mistake = validation.Mistake
+
+// A number of steps. It takes one to look at a record, and one for each rule that's fired on it.
+pub type Budget = Int where it >= 0
+
+pub const default_budget = 2_000_000
+
+// Explores every order in which the rules can fire, on every kind of record that the fields allow,
+// or as many as the budget covers.
+pub fn examine(rule_set: RuleSet, budget: Budget = default_budget) -> Report {
+  examination.examine(rule_set, budget)
+}

@@ -87,11 +87,13 @@ internal fn RuleSet.writers_of(self, field: Str) -> [Size] {
   if @writers.get(field) is some(numbers) { numbers } else { [] }
 }
 
+internal fn RuleSet.names_of(self, numbers: [Size]) -> List<Text> {
+  numbers.map(number => @rules[number].name)
+}
+
 // The names of the rules that may fire next, in the order that they were given. If there are none,
 // the record is settled.
-pub fn RuleSet.ready(self, record: Record) -> List<Text> {
-  @ready_numbers(record).map(number => @rules[number].name)
-}
+pub fn RuleSet.ready(self, record: Record) -> List<Text> { @names_of(@ready_numbers(record)) }
 
 fn RuleSet.ready_numbers(self, record: Record) -> List<Size> {
   var candidates = Set<Size>()

@@ -20,6 +20,13 @@ internal data Choice { code: Code, follows: Code? }
 // `choices` has a list for each field of the group. Pools have no codes in common.
 internal data Classes { values: List<Value>, choices: List<List<Choice>> }
 
+// An upper bound on the group's states, which may be far too large for an integer.
+internal fn Classes.most_states(self) -> F64 {
+  var product = 1.0
+  for choices in @choices { product *= F64(choices.size) }
+  product
+}
+
 // Some fields, with the conditions that rules test them for and the constants that rules assign.
 type Pool {
   fields: List<Field> = [],

@@ -1,4 +1,5 @@
 // Finds the states of a group and the firings between them, until the budget runs out.
+import graph { Graph }
 import ../ranking { Ranking }
 import ./machine { Machine, State }
 
@@ -84,4 +85,17 @@ fn Exploration.id_of(edit self, take state: State) -> StateId {
 // The firings that were followed from a state.
 internal fn Exploration.firings_from(self, state: StateId) -> [Firing] {
   if @firings[state] is some(firings) { firings } else { [] }
+}
+
+internal fn Exploration.is_settled(self, state: StateId) -> Bool {
+  @firings[state] is some(firings) and firings.is_empty()
+}
+
+// A graph of the states, with an edge for each firing that's kept.
+internal fn Exploration.graph_of(self, keeps: fn(Firing) -> Bool) -> Graph {
+  Graph.filled_by(@states.size, (edges, state) => {
+    for firing in @firings_from(u32(state)) {
+      if keeps(firing) { edges.add(firing.target) }
+    }
+  })
 }

@@ -1,0 +1,25 @@
+// What an examination found.
+
+pub type Verdict =
+  | order_independent  // Every record settles, and in the same way whatever the order of firing.
+  | faulty             // Some record can loop, or has two outcomes.
+  | undecided          // The budget ran out, and no fault had been found.
+
+// Rules that were explored together. Each rule is in the `rules` of just one group, with those that
+// it both feeds and is fed by. The verdict covers `fed_by` too, so a group can be faulty although
+// its own rules aren't to blame.
+pub data Group {
+  rules: List<Text>,
+  fed_by: List<Text>,
+  verdict: Verdict,
+  is_finished: Bool,
+  steps: Int,
+}
+
+pub data Report { groups: List<Group> }
+
+// The verdict on all of the rules together.
+pub fn Report.verdict(self) -> Verdict {
+  if @groups.any(group => group.verdict == :faulty) { return :faulty }
+  if @groups.any(group => group.verdict == :undecided) { :undecided } else { :order_independent }
+}
