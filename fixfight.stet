@@ -29,6 +29,7 @@ pub type Priority = rule_set.Priority
 pub type Report = report.Report
 pub type Verdict = report.Verdict
 pub type Group = report.Group
+pub type Loop = report.Loop
 
 pub type CannotFire = rule_set.CannotFire
 pub type InvalidRuleSet = rule_set.InvalidRuleSet

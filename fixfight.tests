@@ -65,3 +65,52 @@ test "rules that follow from one field don't multiply each other's states" {
   rule_set = RuleSet(field_list, followers + [default_rule("a", "x")])
   expect examine(rule_set, 1_000).verdict() == :order_independent
 }
+
+fn rename(field: Str, from: Str, to: Str) -> Rule {
+  Rule("{field}: {from} to {to}").if_is(field, from).set(field, to)
+}
+
+test "two rules that undo each other are one loop" {
+  found = examined(["a"], [rename("a", "UK", "GB"), rename("a", "GB", "UK")])
+  expect found.loops
+    == [Loop { record: Record([("a", :category("UK"))]), firings: ["a: UK to GB", "a: GB to UK"] }]
+}
+
+test "one rule can loop by itself, on values that no rule names" {
+  swapping = Rule("swap").if_not_blank("a").if_not_blank("b").set_from("a", "b").set_from("b", "a")
+  [only] = examined(["a", "b"], [swapping]).loops else panic("there's one loop")
+  expect "{only.record}" == `a = "other 1", b = "other 2"`
+  expect only.firings == ["swap", "swap"]
+}
+
+test "a loop that needs one exact number is found" {
+  rule_set = RuleSet(
+    [Field.number("n")],
+    [
+      Rule("cap").if_at_least("n", 1_000_000).set_number("n", 999_999),
+      Rule("round").if_between("n", 999_999, 999_999).set_number("n", 1_000_000),
+    ],
+  )
+
+  expect examine(rule_set).loops.map(each => "{each.record}") == ["n = 999999"]
+}
+
+test "a rule that only follows a loop isn't blamed for it" {
+  rule_list = [Rule("follow").set_from("b", "a"), rename("a", "x", "y"), rename("a", "y", "x")]
+  expect examined(["a", "b"], rule_list).loops.map(each => each.firings)
+    == [["a: x to y", "a: y to x"]]
+}
+
+test "a loop is found although its group is too large to finish" {
+  names = List.filled_by(30, i => "f{i}")
+  var rule_list = List<Rule>(), reset = Rule("reset").if_is("f0", "reset")
+  for name in names {
+    rule_list.push(Rule("fill {name}").if_blank(name).set(name, "x"))
+    reset = reset.set(name, "x")
+  }
+
+  rule_list.extend([reset, rename("f29", "p", "q"), rename("f29", "q", "p")])
+  found = examined(names.map(name => name[..]), rule_list, 1_000)
+  expect not found.groups[0].is_finished and found.verdict() == :faulty
+  expect found.loops.map(each => each.firings) == [["f29: p to q", "f29: q to p"]]
+}

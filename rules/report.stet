@@ -1,4 +1,5 @@
 // What an examination found.
+import ./records { Record }
 
 pub type Verdict =
   | order_independent  // Every record settles, and in the same way whatever the order of firing.
@@ -16,7 +17,11 @@ pub data Group {
   steps: Int,
 }
 
-pub data Report { groups: List<Group> }
+// Firing these rules in turn brings the record back to how it was, so they can go on forever. The
+// record has just the fields of one group, and any others may hold anything.
+pub data Loop { record: Record, firings: List<Text> }
+
+pub data Report { groups: List<Group>, loops: List<Loop> }
 
 // The verdict on all of the rules together.
 pub fn Report.verdict(self) -> Verdict {

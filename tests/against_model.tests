@@ -1,8 +1,16 @@
-import fixfight { examine }
+import fixfight { Report, examine }
 import ./worlds { World, numbers_of }
 
 // Fixed seeds, so that every run tries the same wide spread of worlds.
-const world_count = 300
+const world_count = 1_000
+
+fn expect_real_findings(world: World, found: Report) {
+  for each in found.loops {
+    (row, firings) = (world.row_of(each.record), numbers_of(each.firings))
+    expect firings.size >= 2 and world.model.are_linked(firings)
+    expect world.model.replay(world.rules_for(each.record), row, firings) == row
+  }
+}
 
 test "each verdict is the one that trying every record gives" {
   set_time_limit(120s)
@@ -12,6 +20,7 @@ test "each verdict is the one that trying every record gives" {
     found = examine(world.rule_set())
     expect found.groups.flat_map(group => numbers_of(group.rules)).sorted()
       == world.model.all_rules()
+    expect_real_findings(world, found)
     for group in found.groups {
       is_independent = world.model.is_order_independent(numbers_of(group.rules + group.fed_by))
       expect group.is_finished
@@ -30,12 +39,29 @@ test "a small budget can leave a verdict open, but never makes it wrong" (seed: 
   world = World(seed)
   found = examine(world.rule_set(), budget)
   expect found.groups.sum(group => group.steps) <= budget
+  expect_real_findings(world, found)
   for group in found.groups {
     is_independent = world.model.is_order_independent(numbers_of(group.rules + group.fed_by))
     match group.verdict {
       :order_independent => expect is_independent and group.is_finished
       :faulty => expect not is_independent
       :undecided => expect not group.is_finished
+    }
+  }
+}
+
+test "whatever can loop has a rule in a reported loop" {
+  set_time_limit(120s)
+  for seed in 0..world_count {
+    world = World(u32(seed))
+    blamed = examine(world.rule_set()).loops.flat_map(each => numbers_of(each.firings))
+    (model, all) = (world.model, world.model.all_rules())
+    for row in model.rows() {
+      if not model.comes_back(all, row) { continue }
+      circuit = model.later_rows(all, row).filter(later => model.later_rows(all, later).has(row))
+      expect circuit.any(at => {
+        model.ready(all, at).any(rule => blamed.has(rule) and circuit.has(model.after(rule, at)))
+      })
     }
   }
 }

@@ -75,3 +75,35 @@ pub fn Model.comes_back(self, rules: [Int], row: Row) -> Bool { @later_rows(rule
 pub fn Model.is_order_independent(self, rules: [Int]) -> Bool {
   @rows().all(row => not @comes_back(rules, row) and @outcomes(rules, row).size == 1)
 }
+
+// Where the firings lead, or none if one of them isn't ready in its turn.
+pub fn Model.replay(self, rules: [Int], start: Row, firings: [Int]) -> Row? {
+  var row = start
+  for rule in firings {
+    if not @ready(rules, row).has(rule) { return none }
+    row = @after(rule, row)
+  }
+
+  row
+}
+
+pub fn Model.fields_of(self, rule: Int) -> List<Int> {
+  @rules[rule].checks.map(check => check.field) + @rules[rule].changes.flat_map(change => {
+    match change {
+      :put(field, _) => List.filled(1, field)
+      :copy_to(field, source) => [field, source]
+    }
+  })
+}
+
+// Whether shared fields link each of these rules to the first, through any of the model's rules.
+pub fn Model.are_linked(self, rules: [Int]) -> Bool {
+  var reached = Set.of(@fields_of(rules[0]))
+  for _ in @rules {
+    for rule in @all_rules() {
+      if @fields_of(rule).any(field => reached.has(field)) { reached.extend(@fields_of(rule)) }
+    }
+  }
+
+  rules.all(rule => @fields_of(rule).any(field => reached.has(field)))
+}

@@ -1,7 +1,7 @@
 // Random rule sets, each written once for the package and once for the model.
-import fixfight { Field, Priority, Rule, RuleSet }
+import fixfight { Field, Priority, Record, Rule, RuleSet }
 import random { Rng }
-import ./model { Change, Check, Model, ModelRule }
+import ./model { Change, Check, Model, ModelRule, Row }
 
 const field_names: List<Text> = ["a", "b", "c", "n"]
 const number_field = 3
@@ -19,6 +19,30 @@ pub fn World.rule_set(self) -> RuleSet {
 
 pub fn numbers_of(names: [Text]) -> List<Int> {
   names.map(name => name.to_int() else panic("a rule's name is a number"))
+}
+
+// The record as a row. A field that it leaves out gets any value that's allowed.
+pub fn World.row_of(self, record: Record) -> Row {
+  var row = [0; 4]
+  for field, name in field_names {
+    row[field] = match record.values.get(name) {
+      none => @model.allowed[field][0]
+      some(:blank) => 0
+      some(:number(number)) => number
+      some(:category(category)) => category_names.find(category) else panic("unknown: {category}")
+    }
+
+    if not @model.allowed[field].has(row[field]) { panic("{name} can't be as in {record}") }
+  }
+
+  row
+}
+
+// The rules whose fields are all in the record.
+pub fn World.rules_for(self, record: Record) -> List<Int> {
+  @model.all_rules().filter(rule => {
+    @model.fields_of(rule).all(field => record.values.has(field_names[field]))
+  })
 }
 
 pub fn World.new(seed: u32) -> World {

@@ -136,7 +136,6 @@ fn Pool.candidates(self) -> List<Value> {
     }
   }
 
-  named.extend(@constants)
   for condition in @conditions {
     match condition {
       :one_of(values) | :none_of(values) => named.extend(values)
@@ -144,6 +143,7 @@ fn Pool.candidates(self) -> List<Value> {
     }
   }
 
+  named.extend(@constants)
   if @fields.any(field => field.is_numeric()) {
     numbers_around(ranges, named.keys())
   } else {

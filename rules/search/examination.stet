@@ -1,10 +1,11 @@
 // Shares the budget among the groups, and explores each.
-import ../report { Report, Verdict }
+import ../report { Loop, Report, Verdict }
 import ../rule_set { RuleSet }
 import ./classes { classes_of }
-import ./exploration { Exploration, explore }
+import ./exploration { Exploration, Firing, explore }
 import ./fates { Fates }
 import ./groups { Group, groups_of }
+import ./loops { find_loops }
 import ./machine { Machine }
 
 // The smallest groups go first, and each may use an equal share of what's left. So one that's too
@@ -12,14 +13,24 @@ import ./machine { Machine }
 pub fn examine(rule_set: RuleSet, budget: Int) -> Report {
   groups = groups_of(rule_set)
   var summaries = Map<Size, report.Group>(), left = budget
+  var loops = List<Loop>(), looping_rules = Set<u32>()
   for done, number in smallest_first(rule_set, groups) {
     group = groups[number]
-    found = explore(Machine(rule_set, group), rule_set.ranking, left / (groups.size - done))
+    machine = Machine(rule_set, group)
+    found = explore(machine, rule_set.ranking, left / (groups.size - done))
     left -= found.steps
     summaries[number] = summarize(rule_set, group, found, Fates(found))
+    for cycle in find_loops(found, edit looping_rules) {
+      record = machine.record(found.states.key_at(cycle.start))
+      loops.push(Loop { record, firings: names_of(cycle.firings, rule_set) })
+    }
   }
 
-  Report { groups: List.filled_by(groups.size, number => summaries[number]) }
+  Report { groups: List.filled_by(groups.size, number => summaries[number]), loops }
+}
+
+fn names_of(firings: [Firing], rule_set: RuleSet) -> List<Text> {
+  firings.map(firing => rule_set.rules[firing.rule].name)
 }
 
 // The groups' positions. A group has more rules than any that feeds it, and no fewer states.

@@ -99,3 +99,32 @@ internal fn Exploration.graph_of(self, keeps: fn(Firing) -> Bool) -> Graph {
     }
   })
 }
+
+// The fewest firings that lead from one state to another. There has to be a way by those that pass
+// `may_follow`.
+internal fn Exploration.shortest_route(
+  self,
+  from: StateId,
+  to: StateId,
+  may_follow: fn(Firing) -> Bool,
+) -> List<Firing> {
+  var arrivals = Map<StateId, (StateId, Firing)>(), queue = Deque<StateId>()
+  queue.push_back(from)
+  while from != to and not arrivals.has(to) {
+    state = queue.pop_front() else panic("the caller knows that there's a route")
+    for firing in @firings_from(state) {
+      if arrivals.has(firing.target) or not may_follow(firing) { continue }
+      arrivals[firing.target] = (state, firing)
+      queue.push_back(firing.target)
+    }
+  }
+
+  var backward = List<Firing>(), at = to
+  while at != from {
+    (previous, firing) = arrivals[at]
+    backward.push(firing)
+    at = previous
+  }
+
+  backward.reversed()
+}
