@@ -30,6 +30,8 @@ pub type Report = report.Report
 pub type Verdict = report.Verdict
 pub type Group = report.Group
 pub type Loop = report.Loop
+pub type Conflict = report.Conflict
+pub type Outcome = report.Outcome
 
 pub type CannotFire = rule_set.CannotFire
 pub type InvalidRuleSet = rule_set.InvalidRuleSet

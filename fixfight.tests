@@ -114,3 +114,80 @@ test "a loop is found although its group is too large to finish" {
   expect not found.groups[0].is_finished and found.verdict() == :faulty
   expect found.loops.map(each => each.firings) == [["f29: p to q", "f29: q to p"]]
 }
+
+// A conflict's record, and then how it reaches each outcome.
+fn story(conflict: Conflict) -> List<Text> {
+  endings = conflict.outcomes.map(each => "{each.firings.join(", ")} => {each.record}")
+  ["{conflict.record}"] + endings
+}
+
+test "a default races with a copy" {
+  from_region = Rule("from region").if_blank("country").set_from("country", "region")
+  found = examined(["country", "region"], [from_region, default_rule("country", "US")])
+  expect found.conflicts.map(each => story(each)) == [
+    [
+      `country = blank, region = "other 1"`,
+      `from region => country = "other 1", region = "other 1"`,
+      `country is US => country = "US", region = "other 1"`,
+    ],
+  ]
+}
+
+test "two copies conflict only on values that differ within a class" {
+  field_list = [
+    Field.category("a"),
+    Field.category("b").never_blank(),
+    Field.category("c").never_blank(),
+  ]
+  copies = ["b", "c"].map(source => Rule(source).if_blank("a").set_from("a", source))
+  expect examine(RuleSet(field_list, copies)).conflicts.map(each => "{each.record}")
+    == [`a = blank, b = "other 1", c = "other 2"`]
+}
+
+test "rules that race and then agree are no conflict" {
+  rule_list = [default_rule("a", "x"), default_rule("a", "y"), rename("a", "y", "x")]
+  expect examined(["a"], rule_list).verdict() == :order_independent
+}
+
+test "a rule that reads a field before it's corrected is in conflict with the correction" {
+  early = Rule("early").if_is("a", "UK").set("b", "flagged")
+  found = examined(["a", "b"], [early, rename("a", "UK", "GB")])
+  expect found.conflicts.map(each => story(each)) == [
+    [
+      `a = "UK", b = blank`,
+      `early, a: UK to GB => a = "GB", b = "flagged"`,
+      `a: UK to GB => a = "GB", b = blank`,
+    ],
+  ]
+}
+
+test "rules that lead to a conflict or follow from it aren't blamed" {
+  found = examined(
+    ["a", "b"],
+    [
+      Rule("clear").if_is("a", "n/a").set_blank("a"),
+      default_rule("a", "x"),
+      default_rule("a", "y"),
+      Rule("follow").set_from("b", "a"),
+    ],
+  )
+
+  expect found.conflicts.map(each => each.rules) == [["a is x", "a is y"]]
+  expect "{found.conflicts[0].record}" == "a = blank"
+}
+
+test "three rules that want one blank are one conflict" {
+  found = examined(["a"], ["x", "y", "z"].map(category => default_rule("a", category)))
+  expect found.conflicts.map(each => each.outcomes.size) == [3]
+}
+
+fn loop_with_two_ways_out() -> List<Rule> {
+  [rename("a", "p", "q"), rename("a", "q", "p"), rename("a", "p", "x"), rename("a", "q", "y")]
+}
+
+test "a loop with two ways out is a conflict too" {
+  found = examined(["a"], loop_with_two_ways_out())
+  expect found.loops.size == 1
+  expect found.conflicts.map(each => story(each))
+    == [[`a = "p"`, `a: p to x => a = "x"`, `a: p to q, a: q to y => a = "y"`]]
+}

@@ -21,7 +21,14 @@ pub data Group {
 // record has just the fields of one group, and any others may hold anything.
 pub data Loop { record: Record, firings: List<Text> }
 
-pub data Report { groups: List<Group>, loops: List<Loop> }
+// The firings lead from a conflict's record to this one, on which no rule can fire.
+pub data Outcome { firings: List<Text>, record: Record }
+
+// A record with two or more outcomes, and the rules whose order decides among them. As in a loop,
+// the record has just the fields of one group.
+pub data Conflict { rules: List<Text>, record: Record, outcomes: List<Outcome> }
+
+pub data Report { groups: List<Group>, loops: List<Loop>, conflicts: List<Conflict> }
 
 // The verdict on all of the rules together.
 pub fn Report.verdict(self) -> Verdict {

@@ -10,6 +10,19 @@ fn expect_real_findings(world: World, found: Report) {
     expect firings.size >= 2 and world.model.are_linked(firings)
     expect world.model.replay(world.rules_for(each.record), row, firings) == row
   }
+
+  for conflict in found.conflicts {
+    (row, rules) = (world.row_of(conflict.record), world.rules_for(conflict.record))
+    expect Set.of(conflict.outcomes.map(each => world.row_of(each.record))).size >= 2
+    for outcome in conflict.outcomes {
+      (end, firings) = (world.row_of(outcome.record), numbers_of(outcome.firings))
+      expect world.model.replay(rules, row, firings) == end
+        and world.model.ready(rules, end).is_empty()
+      expect world.model.are_linked(numbers_of(conflict.rules) + firings)
+    }
+  }
+
+  expect (found.verdict() == :faulty) == (found.loops.size + found.conflicts.size > 0)
 }
 
 test "each verdict is the one that trying every record gives" {
@@ -62,6 +75,17 @@ test "whatever can loop has a rule in a reported loop" {
       expect circuit.any(at => {
         model.ready(all, at).any(rule => blamed.has(rule) and circuit.has(model.after(rule, at)))
       })
+    }
+  }
+}
+
+test "if any record has two outcomes, a conflict is reported" {
+  set_time_limit(120s)
+  for seed in 0..world_count {
+    world = World(u32(seed))
+    (model, all) = (world.model, world.model.all_rules())
+    if examine(world.rule_set()).conflicts.is_empty() {
+      expect model.rows().all(row => model.outcomes(all, row).size <= 1)
     }
   }
 }

@@ -1,32 +1,69 @@
-// Shares the budget among the groups, and explores each.
-import ../report { Loop, Report, Verdict }
+// Shares the budget among the groups, explores each, and puts what was found in the caller's terms.
+import ../report { Conflict, Loop, Outcome, Report, Verdict }
 import ../rule_set { RuleSet }
 import ./classes { classes_of }
+import ./conflicts { find_forks }
 import ./exploration { Exploration, Firing, explore }
 import ./fates { Fates }
 import ./groups { Group, groups_of }
 import ./loops { find_loops }
 import ./machine { Machine }
 
+// A rule is in the group of each rule that it feeds, so the same fault turns up many times. The
+// sets say which have been reported.
+type Findings {
+  loops: List<Loop> = [],
+  conflicts: List<Conflict> = [],
+  looping_rules: Set<u32> = Set(),
+  disputes: Set<(u32, u32)> = Set(),
+}
+
 // The smallest groups go first, and each may use an equal share of what's left. So one that's too
 // large to finish can't starve the others, and gets whatever they didn't need.
 pub fn examine(rule_set: RuleSet, budget: Int) -> Report {
   groups = groups_of(rule_set)
-  var summaries = Map<Size, report.Group>(), left = budget
-  var loops = List<Loop>(), looping_rules = Set<u32>()
+  var summaries = Map<Size, report.Group>(), findings = Findings {}, left = budget
   for done, number in smallest_first(rule_set, groups) {
-    group = groups[number]
-    machine = Machine(rule_set, group)
+    machine = Machine(rule_set, groups[number])
     found = explore(machine, rule_set.ranking, left / (groups.size - done))
     left -= found.steps
-    summaries[number] = summarize(rule_set, group, found, Fates(found))
-    for cycle in find_loops(found, edit looping_rules) {
-      record = machine.record(found.states.key_at(cycle.start))
-      loops.push(Loop { record, firings: names_of(cycle.firings, rule_set) })
-    }
+
+    fates = Fates(found)
+    summaries[number] = summarize(rule_set, groups[number], found, fates)
+    findings.add_loops(rule_set, machine, found)
+    findings.add_conflicts(rule_set, machine, found, fates)
   }
 
-  Report { groups: List.filled_by(groups.size, number => summaries[number]), loops }
+  Report {
+    groups: List.filled_by(groups.size, number => summaries[number]),
+    loops: findings.loops,
+    conflicts: findings.conflicts,
+  }
+}
+
+fn Findings.add_loops(edit self, rule_set: RuleSet, machine: Machine, found: Exploration) {
+  for cycle in find_loops(found, edit @looping_rules) {
+    record = machine.record(found.states.key_at(cycle.start))
+    @loops.push(Loop { record, firings: names_of(cycle.firings, rule_set) })
+  }
+}
+
+fn Findings.add_conflicts(
+  edit self,
+  rule_set: RuleSet,
+  machine: Machine,
+  found: Exploration,
+  fates: Fates,
+) {
+  for fork in find_forks(found, fates, edit @disputes) {
+    outcomes = fork.branches.map(branch => Outcome {
+      firings: names_of(branch.firings, rule_set),
+      record: machine.record(found.states.key_at(branch.outcome)),
+    })
+
+    record = machine.record(found.states.key_at(fork.state))
+    @conflicts.push(Conflict { rules: rule_set.names_of(fork.rules), record, outcomes })
+  }
 }
 
 fn names_of(firings: [Firing], rule_set: RuleSet) -> List<Text> {

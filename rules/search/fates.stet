@@ -58,3 +58,5 @@ internal fn Fates.new(found: Exploration) -> Fates {
 
   Fates { components, by_component }
 }
+
+internal fn Fates.of(self, state: StateId) -> Fate { @by_component[@components.labels[state]] }
