@@ -191,3 +191,65 @@ test "a loop with two ways out is a conflict too" {
   expect found.conflicts.map(each => story(each))
     == [[`a = "p"`, `a: p to x => a = "x"`, `a: p to q, a: q to y => a = "y"`]]
 }
+
+// The priorities for each outcome of the first conflict.
+fn remedies(found: Report) -> List<Text> {
+  found.conflicts[0].outcomes.map(outcome => {
+    outcome.priorities.map(list => list.map(each => "{each}").join(", ")) else "none"
+  })
+}
+
+test "each outcome has the priorities that choose it" {
+  rule_list = ["x", "y", "z"].map(category => default_rule("a", category))
+  expect remedies(examined(["a"], rule_list)) == [
+    `"a is x" over "a is y", "a is x" over "a is z"`,
+    `"a is y" over "a is x", "a is y" over "a is z"`,
+    `"a is z" over "a is x", "a is z" over "a is y"`,
+  ]
+
+  chosen = examined(["a"], rule_list).conflicts[0].outcomes[1].priorities else panic("no loops")
+  settled = RuleSet(categories(["a"]), rule_list, chosen)
+  expect settled.ready(Record([("a", :blank)])) == ["a is y"]
+  expect examine(settled).verdict() == :order_independent
+}
+
+test "a rule that leads to the same outcome isn't outranked" {
+  rule_list = [
+    default_rule("a", "x"),
+    Rule("too").if_blank("a").set("a", "x"),
+    default_rule("a", "y"),
+  ]
+  expect remedies(examined(["a"], rule_list))
+    == [`"a is x" over "a is y"`, `"a is y" over "a is x", "a is y" over "too"`]
+}
+
+test "priorities can steer a record through a loop and out of it" {
+  expect remedies(examined(["a"], loop_with_two_ways_out())) == [
+    `"a: p to x" over "a: p to q"`,
+    `"a: p to q" over "a: p to x", "a: q to y" over "a: q to p"`,
+  ]
+}
+
+// To finish, "left" has to fire before "right" and then after it. Any other order starts a loop.
+test "an outcome that needs opposite priorities has none" {
+  rule_list = [
+    Rule("left").if_in("a", ["start", "middle"]).set_from("a", "b").set("b", "trap"),
+    Rule("right").if_in("a", ["start", "middle"]).set_from("a", "c"),
+    Rule("arm").if_is("a", "armed").set("a", "middle").set("c", "done"),
+    Rule("quit").if_is("a", "start").if_is("b", "armed").if_is("c", "trap").set("a", "quit"),
+    rename("a", "trap", "spin"),
+    rename("a", "spin", "trap"),
+  ]
+
+  field_list = [
+    Field.one_of("a", ["start", "armed", "middle", "done", "quit", "trap", "spin"]),
+    Field.one_of("b", ["armed", "trap"]).never_blank(),
+    Field.one_of("c", ["trap", "done"]).never_blank(),
+  ]
+
+  conflict = examine(RuleSet(field_list, rule_list)).conflicts
+      .first_where(each => "{each.record}" == `a = "start", b = "armed", c = "trap"`)
+    else panic("it's reported")
+  expect conflict.outcomes.map(each => (each.firings, each.priorities is none))
+    == [(["left", "arm", "right"], true), (["quit"], false)]
+}

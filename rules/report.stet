@@ -1,5 +1,6 @@
 // What an examination found.
 import ./records { Record }
+import ./rule_set { Priority }
 
 pub type Verdict =
   | order_independent  // Every record settles, and in the same way whatever the order of firing.
@@ -22,7 +23,10 @@ pub data Group {
 pub data Loop { record: Record, firings: List<Text> }
 
 // The firings lead from a conflict's record to this one, on which no rule can fire.
-pub data Outcome { firings: List<Text>, record: Record }
+//
+// With `priorities` added to the rule set's own, the conflict's record always ends here. They may
+// be none only if that record can loop too, or the budget ran out.
+pub data Outcome { firings: List<Text>, record: Record, priorities: List<Priority>? }
 
 // A record with two or more outcomes, and the rules whose order decides among them. As in a loop,
 // the record has just the fields of one group.

@@ -19,6 +19,15 @@ fn expect_real_findings(world: World, found: Report) {
       expect world.model.replay(rules, row, firings) == end
         and world.model.ready(rules, end).is_empty()
       expect world.model.are_linked(numbers_of(conflict.rules) + firings)
+
+      if outcome.priorities is some(priorities) {
+        settled = world.with_priorities(priorities)
+        expect settled.rule_set() succeeds
+        expect settled.model.outcomes(rules, row) == [end]
+          and not settled.model.may_loop(rules, row)
+      } else {
+        expect world.model.may_loop(rules, row) or found.groups.any(group => not group.is_finished)
+      }
     }
   }
 
@@ -88,4 +97,24 @@ test "if any record has two outcomes, a conflict is reported" {
       expect model.rows().all(row => model.outcomes(all, row).size <= 1)
     }
   }
+}
+
+test "without loops, taking one suggestion after another ends every conflict" {
+  set_time_limit(120s)
+  var rounds = 0
+  for seed in 0..world_count {
+    var world = World(u32(seed))
+    if not examine(world.rule_set()).loops.is_empty() { continue }
+    while examine(world.rule_set()).conflicts.first() is some(conflict) {
+      outcome = conflict.outcomes[rounds % conflict.outcomes.size]
+      priorities = outcome.priorities else panic("there are no loops")
+      expect not priorities.is_empty()
+      world = world.with_priorities(priorities)
+      rounds += 1
+    }
+
+    expect world.model.is_order_independent(world.model.all_rules())
+  }
+
+  expect rounds > world_count / 10
 }

@@ -72,6 +72,10 @@ pub fn Model.outcomes(self, rules: [Int], start: Row) -> List<Row> {
 
 pub fn Model.comes_back(self, rules: [Int], row: Row) -> Bool { @later_rows(rules, row).has(row) }
 
+pub fn Model.may_loop(self, rules: [Int], row: Row) -> Bool {
+  @later_rows(rules, row).any(later => @comes_back(rules, later))
+}
+
 pub fn Model.is_order_independent(self, rules: [Int]) -> Bool {
   @rows().all(row => not @comes_back(rules, row) and @outcomes(rules, row).size == 1)
 }

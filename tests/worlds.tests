@@ -17,6 +17,15 @@ pub fn World.rule_set(self) -> RuleSet {
   RuleSet(@fields, @rules, priorities)
 }
 
+pub fn World.with_priorities(take self, priorities: [Priority]) -> World {
+  for priority in priorities {
+    pair = numbers_of([priority.higher, priority.lower])
+    @model.priorities.push((pair[0], pair[1]))
+  }
+
+  self
+}
+
 pub fn numbers_of(names: [Text]) -> List<Int> {
   names.map(name => name.to_int() else panic("a rule's name is a number"))
 }

@@ -1,6 +1,6 @@
 // Shares the budget among the groups, explores each, and puts what was found in the caller's terms.
 import ../report { Conflict, Loop, Outcome, Report, Verdict }
-import ../rule_set { RuleSet }
+import ../rule_set { Priority, RuleSet }
 import ./classes { classes_of }
 import ./conflicts { find_forks }
 import ./exploration { Exploration, Firing, explore }
@@ -8,6 +8,7 @@ import ./fates { Fates }
 import ./groups { Group, groups_of }
 import ./loops { find_loops }
 import ./machine { Machine }
+import ./settlement { priorities_for }
 
 // A rule is in the group of each rule that it feeds, so the same fault turns up many times. The
 // sets say which have been reported.
@@ -59,11 +60,19 @@ fn Findings.add_conflicts(
     outcomes = fork.branches.map(branch => Outcome {
       firings: names_of(branch.firings, rule_set),
       record: machine.record(found.states.key_at(branch.outcome)),
+      priorities: priorities_for(fork.state, branch, found, fates, rule_set.ranking)
+        .map(pairs => priorities_of(pairs, rule_set)),
     })
 
     record = machine.record(found.states.key_at(fork.state))
     @conflicts.push(Conflict { rules: rule_set.names_of(fork.rules), record, outcomes })
   }
+}
+
+fn priorities_of(pairs: [(Int, Int)], rule_set: RuleSet) -> List<Priority> {
+  pairs.map(((higher, lower)) => {
+    Priority { higher: rule_set.rules[higher].name, lower: rule_set.rules[lower].name }
+  })
 }
 
 fn names_of(firings: [Firing], rule_set: RuleSet) -> List<Text> {

@@ -13,6 +13,11 @@ internal data Fate {
 
 internal fn Fate.is_faulty(self) -> Bool { @may_loop or @outcomes is :several }
 
+// Whether every order of firing ends in this outcome.
+internal fn Fate.is_sure_of(self, outcome: StateId) -> Bool {
+  @outcomes == :one(outcome) and not @may_loop and not @may_leave_explored
+}
+
 // The fate of a state that can go either way.
 fn Fate.or_else(self, other: Fate) -> Fate {
   outcomes: Outcomes = if @outcomes is :unseen {
