@@ -253,3 +253,9 @@ test "an outcome that needs opposite priorities has none" {
   expect conflict.outcomes.map(each => (each.firings, each.priorities is none))
     == [(["left", "arm", "right"], true), (["quit"], false)]
 }
+
+test "a report says when it has nothing to go on" {
+  expect "{examined([], [])}" == "There are no rules."
+  expect "{examined(["a"], [default_rule("a", "x")], 0)}"
+    == `Not fully explored within the budget: "a is x"`
+}

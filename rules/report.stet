@@ -1,4 +1,5 @@
 // What an examination found.
+import json
 import ./records { Record }
 import ./rule_set { Priority }
 
@@ -39,3 +40,48 @@ pub fn Report.verdict(self) -> Verdict {
   if @groups.any(group => group.verdict == :faulty) { return :faulty }
   if @groups.any(group => group.verdict == :undecided) { :undecided } else { :order_independent }
 }
+
+Report is Shown {
+  fn text(self) -> Text {
+    var parts = @loops.map(each => "{each}") + @conflicts.map(each => "{each}")
+    var summary = List<Text>()
+    for (heading, names) in [
+      ("Independent of order", @rules_where(group => group.verdict == :order_independent)),
+      ("In a fault or fed by one", @rules_where(group => group.verdict == :faulty)),
+      ("Not fully explored within the budget", @rules_where(group => not group.is_finished)),
+    ] {
+      if not names.is_empty() { summary.push("{heading}: {quoted(names)}") }
+    }
+
+    parts.push(if summary.is_empty() { "There are no rules." } else { summary.join("\n") })
+    parts.join("\n\n")
+  }
+}
+
+fn Report.rules_where(self, matches: fn(Group) -> Bool) -> List<Text> {
+  @groups.filter(matches).flat_map(group => group.rules)
+}
+
+Loop is Shown {
+  fn text(self) -> Text {
+    "Loop\n  record: {@record}\n  comes back after firing {quoted(@firings)}"
+  }
+}
+
+Conflict is Shown {
+  fn text(self) -> Text {
+    var lines: List<Text> = ["Conflict between {quoted(@rules)}", "  record: {@record}"]
+    for outcome in @outcomes {
+      changes = outcome.record.values.filter((field, value) => @record.values.get(field) != value)
+      lines.push("  firing {quoted(outcome.firings)} ends with {Record { values: changes }}")
+      lines.push(match outcome.priorities {
+        some(priorities) => "    to choose this, put {priorities.map(each => "{each}").join(", ")}"
+        none => "    no priorities were found: mend the loops or raise the budget first"
+      })
+    }
+
+    lines.join("\n")
+  }
+}
+
+fn quoted(names: [Text]) -> Text { names.map(name => json.quote(name)).join(", ") }
