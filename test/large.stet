@@ -1,0 +1,75 @@
+// Examines large rule sets of several shapes with the default budget, and checks each report.
+import fixfight { Field, Priority, Rule, RuleSet }
+
+fn numbered_fields(count: Size) -> List<Field> {
+  List.filled_by(count, i => Field.category("f{i}"))
+}
+
+// Many small groups, each with one conflict.
+fn separate_pairs(count: Size) -> RuleSet {
+  var rules = List<Rule>()
+  for i in 0..count {
+    for value in ["x", "y"] {
+      rules.push(Rule("{value} {i}").if_blank("f{i}").set("f{i}", value))
+    }
+  }
+
+  RuleSet(numbered_fields(count), rules)
+}
+
+// A lookup table written as rules, and a default that races with every row of it.
+fn lookup_table(rows: Size) -> RuleSet {
+  var rules = List.filled_by(rows, i => {
+    Rule("row {i}").if_is("f0", "region {i}").if_blank("f1").set("f1", "country {i % 50}")
+  })
+
+  rules.push(Rule("default").if_blank("f1").set("f1", "unknown"))
+  RuleSet(numbered_fields(2), rules)
+}
+
+// Every rule wants the same blank. With `is_ranked`, each has priority over the next.
+fn one_blank(count: Size, is_ranked: Bool) -> RuleSet {
+  rules = List.filled_by(count, i => Rule("{i}").if_blank("f0").set("f0", "value {i}"))
+  ranks = List.filled_by(count - 1, i => Priority { higher: "{i}", lower: "{i + 1}" })
+  RuleSet(numbered_fields(1), rules, if is_ranked { ranks } else { [] })
+}
+
+// Each rule fills a field from the one before. In a ring they're one group, and otherwise each
+// group holds all of the earlier ones.
+fn copies(count: Size, is_ring: Bool) -> RuleSet {
+  rules = List.filled_by(if is_ring { count } else { count - 1 }, i => {
+    next = "f{(i + 1) % count}"
+    Rule("{i}").if_blank(next).set_from(next, "f{i}")
+  })
+
+  RuleSet(numbered_fields(count), rules)
+}
+
+// One loop that runs through every rule.
+fn long_loop(count: Size) -> RuleSet {
+  rules =
+    List.filled_by(count, i => Rule("{i}").if_between("n", i, i).set_number("n", (i + 1) % count))
+  RuleSet([Field.number("n")], rules)
+}
+
+fn check(name: Str, rule_set: RuleSet, expected: Str) {
+  start = Clock.monotonic()
+  report = fixfight.examine(rule_set)
+  steps = report.groups.sum(group => group.steps)
+  Console.print("{name}: {steps} steps in {Clock.monotonic() - start}")
+
+  unfinished = report.groups.count(group => not group.is_finished)
+  counts = "{report.loops.size} loops, {report.conflicts.size} conflicts, {unfinished} unfinished"
+  found = "{report.verdict()}, {counts}"
+  if found != expected { panic("{name}: expected {expected}, but got {found}") }
+}
+
+fn main() {
+  check("separate pairs", separate_pairs(5_000), "faulty, 0 loops, 5000 conflicts, 0 unfinished")
+  check("lookup table", lookup_table(2_000), "faulty, 0 loops, 2000 conflicts, 0 unfinished")
+  check("one blank", one_blank(1_000, false), "faulty, 0 loops, 1 conflicts, 0 unfinished")
+  check("ranked", one_blank(5_000, true), "order_independent, 0 loops, 0 conflicts, 0 unfinished")
+  check("chain", copies(200, false), "undecided, 0 loops, 0 conflicts, 193 unfinished")
+  check("ring", copies(40, true), "undecided, 0 loops, 0 conflicts, 1 unfinished")
+  check("long loop", long_loop(5_000), "faulty, 1 loops, 0 conflicts, 0 unfinished")
+}
