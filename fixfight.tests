@@ -181,6 +181,14 @@ test "three rules that want one blank are one conflict" {
   expect found.conflicts.map(each => each.outcomes.size) == [3]
 }
 
+test "a conflict doesn't repeat every outcome that earlier ones showed" {
+  tiers = List.filled_by(4, i => Rule("{i}").if_at_least("n", i).if_blank("a").set("a", "tier {i}"))
+  found = examine(RuleSet([Field.number("n"), Field.category("a")], tiers))
+  expect found.conflicts.map(each => each.rules.join(" ")) == ["0 1", "0 1 2", "0 1 2 3"]
+  expect found.conflicts.map(each => each.outcomes.flat_map(outcome => outcome.firings).join(" "))
+    == ["0 1", "0 2", "0 3"]
+}
+
 fn loop_with_two_ways_out() -> List<Rule> {
   [rename("a", "p", "q"), rename("a", "q", "p"), rename("a", "p", "x"), rename("a", "q", "y")]
 }

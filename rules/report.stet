@@ -29,8 +29,9 @@ pub data Loop { record: Record, firings: List<Text> }
 // be none only if that record can loop too, or the budget ran out.
 pub data Outcome { firings: List<Text>, record: Record, priorities: List<Priority>? }
 
-// A record with two or more outcomes, and the rules whose order decides among them. As in a loop,
-// the record has just the fields of one group.
+// A record with two or more outcomes, and the rules whose order decides among them. The outcome of
+// a rule that an earlier conflict showed may be left out. As in a loop, the record has just the
+// fields of one group.
 pub data Conflict { rules: List<Text>, record: Record, outcomes: List<Outcome> }
 
 pub data Report { groups: List<Group>, loops: List<Loop>, conflicts: List<Conflict> }

@@ -34,6 +34,13 @@ fn one_blank(count: Size, is_ranked: Bool) -> RuleSet {
   RuleSet(numbered_fields(1), rules, if is_ranked { ranks } else { [] })
 }
 
+// Each threshold is in conflict with all of the lower ones.
+fn overlapping_tiers(count: Size) -> RuleSet {
+  rules =
+    List.filled_by(count, i => Rule("{i}").if_at_least("n", i).if_blank("f0").set("f0", "tier {i}"))
+  RuleSet([Field.number("n"), Field.category("f0")], rules)
+}
+
 // Each rule fills a field from the one before. In a ring they're one group, and otherwise each
 // group holds all of the earlier ones.
 fn copies(count: Size, is_ring: Bool) -> RuleSet {
@@ -69,6 +76,7 @@ fn main() {
   check("lookup table", lookup_table(2_000), "faulty, 0 loops, 2000 conflicts, 0 unfinished")
   check("one blank", one_blank(1_000, false), "faulty, 0 loops, 1 conflicts, 0 unfinished")
   check("ranked", one_blank(5_000, true), "order_independent, 0 loops, 0 conflicts, 0 unfinished")
+  check("tiers", overlapping_tiers(500), "faulty, 0 loops, 499 conflicts, 0 unfinished")
   check("chain", copies(200, false), "undecided, 0 loops, 0 conflicts, 193 unfinished")
   check("ring", copies(40, true), "undecided, 0 loops, 0 conflicts, 1 unfinished")
   check("long loop", long_loop(5_000), "faulty, 1 loops, 0 conflicts, 0 unfinished")

@@ -9,29 +9,37 @@ import ./fates { Fates }
 // The firings lead from a fork's state to the settled state `outcome`.
 internal data Branch { firings: List<Firing>, outcome: StateId }
 
-// `rules` are the ones whose firing decides among the branches, each of which has its own outcome.
+// `rules` are the ones whose firing decides the outcome. Each branch leads to a different one.
 internal data Fork { state: StateId, rules: List<Size>, branches: List<Branch> }
 
 // A firing that leaves a fork, and the only outcome that's known to follow it.
 type Exit { from: StateId, firing: Firing, outcome: StateId }
 
+// What has been reported so far.
+internal type Disputes { pairs: Set<(u32, u32)>, shown_rules: Set<u32> }
+
+internal fn Disputes.new() -> Disputes { Disputes { pairs: Set(), shown_rules: Set() } }
+
 // Returns the first fork for each pair of rules that isn't yet in `disputes`, and adds the pair.
-internal fn find_forks(
-  found: Exploration,
-  fates: Fates,
-  edit disputes: Set<(u32, u32)>,
-) -> List<Fork> {
-  var chosen = List<List<Exit>>(), examined = Set<u32>()
+internal fn find_forks(found: Exploration, fates: Fates, edit disputes: Disputes) -> List<Fork> {
+  if not fates.by_component.any(fate => fate.outcomes is :several) { return [] }
+
+  nearness = nearness_to_outcomes(found)
+  var forks = List<Fork>(), examined = Set<u32>()
   for component in fates.components.labels {
     if fates.by_component[component].outcomes is not :several { continue }
     if not examined.add(component) { continue }
     exits = exits_of(component, found, fates) else continue
-    if add_disputes(exits, edit disputes) { chosen.push(exits) }
+    shown = disputes.add(exits) else continue
+    rules = Set.of(exits.map(exit => Size(exit.firing.rule))).keys().sorted()
+    forks.push(Fork {
+      state: shown[0].from,
+      rules,
+      branches: branches_of(shown, found, fates, nearness),
+    })
   }
 
-  if chosen.is_empty() { return [] }
-  nearness = nearness_to_outcomes(found)
-  chosen.map(exits => fork_of(exits, found, fates, nearness))
+  forks
 }
 
 // The exits of a component that has several outcomes, or none if it isn't a fork. Two for each rule
@@ -57,20 +65,25 @@ fn exits_of(component: u32, found: Exploration, fates: Fates) -> List<Exit>? {
   exits
 }
 
-// Adds each pair of rules that lead to different outcomes, and returns whether any was new.
-fn add_disputes(exits: [Exit], edit disputes: Set<(u32, u32)>) -> Bool {
-  known = disputes.size
+// Adds the pairs of rules that lead to different outcomes. If any is new, it returns the exits that
+// are worth showing: the first new pair's, and those of rules that haven't been shown before.
+// Showing them all would repeat so much that a report could grow with the cube of the rules.
+fn Disputes.add(edit self, exits: [Exit]) -> List<Exit>? {
+  var first_new = List<Exit>()
   for position, exit in exits {
     for other in exits[..position] {
+      if exit.outcome == other.outcome { continue }
       (a, b) = (exit.firing.rule, other.firing.rule)
-      if exit.outcome != other.outcome { disputes.add((min(a, b), max(a, b))) }
+      if @pairs.add((min(a, b), max(a, b))) and first_new.is_empty() { first_new = [other, exit] }
     }
   }
 
-  disputes.size > known
+  if first_new.is_empty() { return none }
+  exits.filter(exit => @shown_rules.add(exit.firing.rule) or first_new.has(exit))
 }
 
-fn fork_of(exits: [Exit], found: Exploration, fates: Fates, nearness: [Size?]) -> Fork {
+// A way to each of the exits' outcomes, from the state that the first exit leaves.
+fn branches_of(exits: [Exit], found: Exploration, fates: Fates, nearness: [Size?]) -> List<Branch> {
   state = exits[0].from
   labels = fates.components.labels
   var branches = List<Branch>(), outcomes = Set<StateId>()
@@ -82,7 +95,7 @@ fn fork_of(exits: [Exit], found: Exploration, fates: Fates, nearness: [Size?]) -
     branches.push(Branch { firings, outcome: exit.outcome })
   }
 
-  Fork { state, rules: Set.of(exits.map(exit => Size(exit.firing.rule))).keys().sorted(), branches }
+  branches
 }
 
 // Each state's place in a search backward from the settled states, if it leads to one. This one

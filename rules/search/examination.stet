@@ -2,7 +2,7 @@
 import ../report { Conflict, Loop, Outcome, Report, Verdict }
 import ../rule_set { Priority, RuleSet }
 import ./classes { classes_of }
-import ./conflicts { find_forks }
+import ./conflicts { Disputes, find_forks }
 import ./exploration { Exploration, Firing, explore }
 import ./fates { Fates }
 import ./groups { Group, groups_of }
@@ -11,12 +11,12 @@ import ./machine { Machine }
 import ./settlement { priorities_for }
 
 // A rule is in the group of each rule that it feeds, so the same fault turns up many times. The
-// sets say which have been reported.
+// last two fields say which have been reported.
 type Findings {
   loops: List<Loop> = [],
   conflicts: List<Conflict> = [],
   looping_rules: Set<u32> = Set(),
-  disputes: Set<(u32, u32)> = Set(),
+  disputes: Disputes = Disputes(),
 }
 
 // The smallest groups go first, and each may use an equal share of what's left. So one that's too
