@@ -267,3 +267,13 @@ test "a report says when it has nothing to go on" {
   expect "{examined(["a"], [default_rule("a", "x")], 0)}"
     == `Not fully explored within the budget: "a is x"`
 }
+
+test "a group that can finish gets more than an equal share" {
+  table_rows =
+    List.filled_by(20, i => Rule("row {i}").if_is("a", "{i}").if_blank("b").set("b", "{i}"))
+  followers = List.filled_by(40, i => Rule("follow {i}").if_is("b", "0").set("f{i}", "y"))
+  field_list = categories(["a", "b"]) + List.filled_by(40, i => Field.category("f{i}"))
+  found = examine(RuleSet(field_list, table_rows + followers), 2_000)
+  expect found.groups[0].verdict == :order_independent and found.groups[0].steps > 2_000 / 41
+  expect found.groups.all(group => group.steps > 20)
+}

@@ -19,14 +19,21 @@ type Findings {
   disputes: Disputes = Disputes(),
 }
 
-// The smallest groups go first, and each may use an equal share of what's left. So one that's too
-// large to finish can't starve the others, and gets whatever they didn't need.
 pub fn examine(rule_set: RuleSet, budget: Int) -> Report {
   groups = groups_of(rule_set)
+  sizes = groups.map(group => classes_of(rule_set, group).most_states())
+
+  // The smallest go first. That puts a group after those that feed it, so that a fault is reported
+  // with the fewest fields.
+  order = List
+    .filled_by(groups.size, number => Size(number))
+    .sorted_by(number => (sizes[number], groups[number].rules.size))
+
   var summaries = Map<Size, report.Group>(), findings = Findings {}, left = budget
-  for done, number in smallest_first(rule_set, groups) {
+  for done, number in order {
     machine = Machine(rule_set, groups[number])
-    found = explore(machine, rule_set.ranking, left / (groups.size - done))
+    steps = allowance(left, groups.size - done, budget / 2 / groups.size, sizes[number])
+    found = explore(machine, rule_set.ranking, steps)
     left -= found.steps
 
     fates = Fates(found)
@@ -40,6 +47,15 @@ pub fn examine(rule_set: RuleSet, budget: Int) -> Report {
     loops: findings.loops,
     conflicts: findings.conflicts,
   }
+}
+
+// How many of the steps that are left the next of the `waiting` groups may take. If it has a chance
+// of finishing, that's all but a reserve for each later group, and otherwise an equal share. So a
+// group that's too large can't starve the others.
+fn allowance(left: Int, waiting: Int, reserve: Int, most_states: F64) -> Int {
+  share = left / waiting
+  unreserved = left - reserve * (waiting - 1)
+  if F64(unreserved) >= most_states { max(unreserved, share) } else { share }
 }
 
 fn Findings.add_loops(edit self, rule_set: RuleSet, machine: Machine, found: Exploration) {
@@ -77,12 +93,6 @@ fn priorities_of(pairs: [(Int, Int)], rule_set: RuleSet) -> List<Priority> {
 
 fn names_of(firings: [Firing], rule_set: RuleSet) -> List<Text> {
   firings.map(firing => rule_set.rules[firing.rule].name)
-}
-
-// The groups' positions. A group has more rules than any that feeds it, and no fewer states.
-fn smallest_first(rule_set: RuleSet, groups: [Group]) -> List<Size> {
-  sizes = groups.map(group => (classes_of(rule_set, group).most_states(), group.rules.size))
-  List.filled_by(groups.size, number => Size(number)).sorted_by(number => sizes[number])
 }
 
 fn summarize(rule_set: RuleSet, group: Group, found: Exploration, fates: Fates) -> report.Group {
