@@ -5,6 +5,7 @@ pub module
 import ./rules/fields
 import ./rules/records
 import ./rules/report
+import ./rules/reproduction { reproduces }
 import ./rules/rule_set
 import ./rules/rules
 import ./rules/search/examination
@@ -46,5 +47,9 @@ pub const default_budget = 2_000_000
 // Explores every order in which the rules can fire, on every kind of record that the fields allow,
 // or as many as the budget covers.
 pub fn examine(rule_set: RuleSet, budget: Budget = default_budget) -> Report {
-  examination.examine(rule_set, budget)
+  claim reproduces(rule_set, result)
+
+  found = examination.examine(rule_set, budget)
+  if not reproduces(rule_set, found) { panic("the search gave an example that doesn't reproduce") }
+  found
 }

@@ -110,7 +110,7 @@ pub fn Rule.fire(self, record: Record) -> Record? {
     if not check.condition.accepts(try record.values.get(check.field)) { return none }
   }
 
-  var after = record
+  var after = copy record
   for assignment in @assignments {
     edit target = try after.values.get(assignment.field)
     target = match assignment.source {

@@ -1,0 +1,36 @@
+// Checks a report's examples by running the rules as they were written, on the records as they're
+// shown. It shares none of the search's classes, codes or graphs.
+import ./records { Record }
+import ./report { Conflict, Loop, Report }
+import ./rule_set { RuleSet }
+
+pub fn reproduces(rule_set: RuleSet, report: Report) -> Bool {
+  report.loops.all(each => reproduces_loop(rule_set, each))
+    and report.conflicts.all(each => reproduces_conflict(rule_set, each))
+}
+
+fn reproduces_loop(rule_set: RuleSet, example: Loop) -> Bool {
+  is_possible(rule_set, example.record)
+    and not example.firings.is_empty()
+    and leads_to(rule_set, example.record, example.firings, example.record)
+}
+
+fn reproduces_conflict(rule_set: RuleSet, example: Conflict) -> Bool {
+  is_possible(rule_set, example.record)
+    and example.outcomes.any(outcome => outcome.record != example.outcomes[0].record)
+    and example.outcomes.all(outcome => {
+      leads_to(rule_set, example.record, outcome.firings, outcome.record)
+        and rule_set.ready(outcome.record).is_empty()
+    })
+}
+
+fn is_possible(rule_set: RuleSet, record: Record) -> Bool {
+  record.values.all(
+    (name, value) => rule_set.fields.get(name) is some(field) and field.allows(value)
+  )
+}
+
+fn leads_to(rule_set: RuleSet, start: Record, firings: [Text], end: Record) -> Bool {
+  reached = rule_set.replay(start, firings) catch _ { return false }
+  reached == end
+}

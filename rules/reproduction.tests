@@ -1,0 +1,40 @@
+import ./fields { Field }
+import ./records { value_of }
+import ./report { Outcome }
+import ./rules { Rule }
+
+// A blank becomes x or y, and x becomes z. p and q turn into each other, whatever b holds.
+fn sample() -> RuleSet {
+  moves = [("", "x"), ("", "y"), ("x", "z"), ("p", "q"), ("q", "p")]
+  rules = moves.map(((from, to)) => Rule("to {to}").if_is("a", from).set("a", to))
+  RuleSet([Field.category("a"), Field.number("b", 0, 9)], rules)
+}
+
+fn holding(category: Str) -> Record { Record([("a", value_of(category))]) }
+
+fn accepts_loop(record: Record, firings: List<Text>) -> Bool {
+  reproduces(sample(), Report { groups: [], loops: [Loop { record, firings }], conflicts: [] })
+}
+
+fn accepts_conflict(ways: [(List<Text>, Str)]) -> Bool {
+  outcomes =
+    ways.map(((firings, end)) => Outcome { firings, record: holding(end), priorities: none })
+  conflict = Conflict { rules: [], record: holding(""), outcomes }
+  reproduces(sample(), Report { groups: [], loops: [], conflicts: [conflict] })
+}
+
+test "a loop has to fire something, and come back to a record that the fields allow" {
+  expect accepts_loop(holding("p"), ["to q", "to p"])
+  expect not accepts_loop(holding("p"), [])
+  expect not accepts_loop(holding("p"), ["to q"])
+  expect not accepts_loop(holding("q"), ["to q", "to p"])
+  expect not accepts_loop(Record([("a", :category("p")), ("b", :number(10))]), ["to q", "to p"])
+}
+
+test "a conflict has to reach two different records, and settle on each" {
+  expect accepts_conflict([(["to x", "to z"], "z"), (["to y"], "y")])
+  expect not accepts_conflict([])
+  expect not accepts_conflict([(["to y"], "y"), (["to y"], "y")])
+  expect not accepts_conflict([(["to x"], "x"), (["to y"], "y")])
+  expect not accepts_conflict([(["to x"], "z"), (["to y"], "y")])
+}
