@@ -48,6 +48,10 @@ pub const default_budget = 2_000_000
 // or as many as the budget covers.
 pub fn examine(rule_set: RuleSet, budget: Budget = default_budget) -> Report {
   claim reproduces(rule_set, result)
+  claim result.groups.sum(group => group.steps) <= budget
+  claim every group in result.groups {
+    if group.verdict == :order_independent { group.is_finished }
+  }
 
   found = examination.examine(rule_set, budget)
   if not reproduces(rule_set, found) { panic("the search gave an example that doesn't reproduce") }

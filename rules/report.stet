@@ -38,6 +38,8 @@ pub data Report { groups: List<Group>, loops: List<Loop>, conflicts: List<Confli
 
 // The verdict on all of the rules together.
 pub fn Report.verdict(self) -> Verdict {
+  claim (result == :order_independent) == @groups.all(group => group.verdict == :order_independent)
+
   if @groups.any(group => group.verdict == :faulty) { return :faulty }
   if @groups.any(group => group.verdict == :undecided) { :undecided } else { :order_independent }
 }

@@ -20,6 +20,13 @@ type Findings {
 }
 
 pub fn examine(rule_set: RuleSet, budget: Int) -> Report {
+  require budget >= 0
+
+  claim result.groups.sum(group => group.steps) <= budget
+  claim every group in result.groups {
+    if group.verdict == :order_independent { group.is_finished }
+  }
+
   groups = groups_of(rule_set)
   sizes = groups.map(group => classes_of(rule_set, group).most_states())
 
@@ -29,21 +36,26 @@ pub fn examine(rule_set: RuleSet, budget: Int) -> Report {
     .filled_by(groups.size, number => Size(number))
     .sorted_by(number => (sizes[number], groups[number].rules.size))
 
-  var summaries = Map<Size, report.Group>(), findings = Findings {}, left = budget
+  var summaries = List<(Size, report.Group)>(), findings = Findings {}, left = budget
   for done, number in order {
+    invariant left >= 0 and left + summaries.sum(each => each.1.steps) == budget
+    invariant every each in summaries {
+      if each.1.verdict == :order_independent { each.1.is_finished }
+    }
+
     machine = Machine(rule_set, groups[number])
     steps = allowance(left, groups.size - done, budget / 2 / groups.size, sizes[number])
     found = explore(machine, rule_set.ranking, steps)
     left -= found.steps
 
     fates = Fates(found)
-    summaries[number] = summarize(rule_set, groups[number], found, fates)
+    summaries.push((number, summarize(rule_set, groups[number], found, fates)))
     findings.add_loops(rule_set, machine, found)
     findings.add_conflicts(rule_set, machine, found, fates)
   }
 
   Report {
-    groups: List.filled_by(groups.size, number => summaries[number]),
+    groups: summaries.sorted_by(each => each.0).map(each => each.1),
     loops: findings.loops,
     conflicts: findings.conflicts,
   }
@@ -53,6 +65,10 @@ pub fn examine(rule_set: RuleSet, budget: Int) -> Report {
 // of finishing, that's all but a reserve for each later group, and otherwise an equal share. So a
 // group that's too large can't starve the others.
 fn allowance(left: Int, waiting: Int, reserve: Int, most_states: F64) -> Int {
+  require left >= 0, waiting >= 1, reserve >= 0
+
+  claim 0 <= result <= left
+
   share = left / waiting
   unreserved = left - reserve * (waiting - 1)
   if F64(unreserved) >= most_states { max(unreserved, share) } else { share }

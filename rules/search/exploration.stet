@@ -17,11 +17,23 @@ internal type Exploration {
   internal readonly is_finished: Bool = false,
   budget: Int,
 }
+  claim 0 <= @steps <= @budget
+  claim @firings.size == @states.size
+
+// No state that was found has a firing left to follow.
+spec fn Exploration.is_complete(self) -> Bool {
+  every firings in @firings { firings is not none }
+}
 
 type OutOfBudget {}
 
 // It takes a step to visit a state, and one for each firing from it.
 internal fn explore(machine: Machine, ranking: Ranking, budget: Int) -> Exploration {
+  require budget >= 0
+
+  claim 0 <= result.steps <= budget
+  claim if result.is_finished { result.is_complete() }
+
   var exploration = Exploration { budget }
   exploration.visit_every_start(machine, ranking) catch OutOfBudget(_) { return exploration }
   exploration.is_finished = true
@@ -31,6 +43,8 @@ internal fn explore(machine: Machine, ranking: Ranking, budget: Int) -> Explorat
 // Starts from the quiet state, then from those that differ from it in one field, then in two, and
 // so on. The plainest examples come first that way, and a small budget still tries every field.
 fn Exploration.visit_every_start(edit self, machine: Machine, ranking: Ranking) fails OutOfBudget {
+  claim if succeeds and (old self).is_complete() { @is_complete() }
+
   quiet = machine.quiet_state()
 
   // Each start is only varied after its last changed slot, so none is made twice.
@@ -54,25 +68,56 @@ fn Exploration.visit_every_start(edit self, machine: Machine, ranking: Ranking) 
 // there are too many orders to try them all.
 fn Exploration.visit(edit self, start: State, machine: Machine, ranking: Ranking) -> StateId
     fails OutOfBudget {
+  claim if succeeds and (old self).is_complete() { @is_complete() }
+
   start_id = @id_of(start)
   var pending: List<StateId> = [start_id]
   while pending.pop() is some(id) {
-    if @firings[id] is not none { continue }
-    state = copy @states.key_at(id)
-    ready = ranking.foremost(machine.able_rules(state))
-    if ready.size >= @budget - @steps { fail OutOfBudget {} }
-    @steps += 1 + ready.size
-
-    var firings = List<Firing>()
-    for rule in ready {
-      firings.push(Firing { rule: u32(rule), target: @id_of(machine.fire(rule, state)) })
+    invariant if (old self).is_complete() {
+      every other in 0..@firings.size { @firings[other] is not none or is_among(other, pending) }
     }
 
-    for firing in reverse firings { pending.push(firing.target) }
-    @firings[id] = firings
+    if @firings[id] is none { pending.append(@expand(id, machine, ranking).reversed()) }
   }
 
   start_id
+}
+
+spec fn is_among(state: Int, states: [StateId]) -> Bool { states.any(each => each == state) }
+
+// Records a state's firings, and returns the states that they lead to.
+fn Exploration.expand(edit self, id: StateId, machine: Machine, ranking: Ranking) -> List<StateId>
+    fails OutOfBudget {
+  claim if succeeds {
+    every other in 0..@firings.size {
+      @firings[other] is not none
+        or is_among(other, result)
+        or (other != id and other < old @firings.size and (old self).firings[other] is none)
+    }
+  }
+
+  state = copy @states.key_at(id)
+  ready = ranking.foremost(machine.able_rules(state))
+  if ready.size >= @budget - @steps { fail OutOfBudget {} }
+  @steps += 1 + ready.size
+
+  var firings = List<Firing>(), targets = List<StateId>()
+  for rule in ready {
+    invariant every other in 0..@firings.size {
+      if other < old @firings.size {
+        (@firings[other] is none) == ((old self).firings[other] is none)
+      } else {
+        is_among(other, targets)
+      }
+    }
+
+    target = @id_of(machine.fire(rule, state))
+    firings.push(Firing { rule: u32(rule), target })
+    targets.push(target)
+  }
+
+  @firings[id] = firings
+  targets
 }
 
 fn Exploration.id_of(edit self, take state: State) -> StateId {
