@@ -21,6 +21,14 @@ pub type RuleSet {
   internal readonly ranking: Ranking,
   writers: Map<Text, List<Size>>,
 }
+  claim are_writers(@writers, @rules)
+
+// Each rule that's listed under a field does assign it.
+spec fn are_writers(writers: Map<Text, List<Size>>, rules: [Rule]) -> Bool {
+  every field, numbers in writers {
+    every number in numbers { number < rules.size and rules[number].assigns(field) }
+  }
+}
 
 pub type InvalidRuleSet =
   | duplicate_field(Text)
@@ -54,7 +62,7 @@ CannotFire is Shown {
 // The order of the rules gives them no priority.
 pub fn RuleSet.new(fields: [Field], rules: [Rule], priorities: [Priority] = []) -> RuleSet
     fails InvalidRuleSet | InvalidRule {
-  var declared = Map<Text, Field>(), writers = Map<Text, List<Size>>()
+  var declared = Map<Text, Field>()
   for field in fields {
     if declared.has(field.name) { fail InvalidRuleSet.duplicate_field(field.name) }
     if field.is_impossible() { fail InvalidRuleSet.impossible_field(field.name) }
@@ -62,13 +70,23 @@ pub fn RuleSet.new(fields: [Field], rules: [Rule], priorities: [Priority] = []) 
   }
 
   var names = Set<Text>()
-  for number, rule in rules {
+  for rule in rules {
     if not names.add(rule.name) { fail InvalidRuleSet.duplicate_rule(rule.name) }
     validate(rule, declared)
+  }
+
+  RuleSet { fields: declared, rules, ranking: rank(names, priorities), writers: writers_in(rules) }
+}
+
+fn writers_in(rules: [Rule]) -> Map<Text, List<Size>> {
+  claim are_writers(result, rules)
+
+  var writers = Map<Text, List<Size>>()
+  for number, rule in rules {
     for assignment in rule.assignments { writers.get_or_insert(assignment.field, []).push(number) }
   }
 
-  RuleSet { fields: declared, rules, ranking: rank(names, priorities), writers }
+  writers
 }
 
 fn rank(names: Set<Text>, priorities: [Priority]) -> Ranking fails InvalidRuleSet {
@@ -84,6 +102,8 @@ fn number_of(name: Str, names: Set<Text>) -> Int fails InvalidRuleSet {
 
 // The numbers of the rules that assign a field.
 internal fn RuleSet.writers_of(self, field: Str) -> [Size] {
+  claim every number in result { number < @rules.size and @rules[number].assigns(field) }
+
   if @writers.get(field) is some(numbers) { numbers } else { [] }
 }
 

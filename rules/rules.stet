@@ -92,8 +92,20 @@ fn Rule.with_assignment(take self, field: Str, take source: Source) -> Rule {
   self
 }
 
+internal spec fn Rule.assigns(self, field: Str) -> Bool {
+  @assignments.any(assignment => assignment.field == field)
+}
+
+internal spec fn Rule.mentions(self, field: Str) -> Bool {
+  @assigns(field)
+    or @tests.any(check => check.field == field)
+    or @assignments.any(assignment => assignment.source is :field(source) and source == field)
+}
+
 // The fields that the rule tests, copies or assigns.
 pub fn Rule.fields(self) -> Set<Text> {
+  claim every field in result { @mentions(field) }
+
   var fields = Set<Text>()
   for check in @tests { fields.add(check.field) }
   for assignment in @assignments {

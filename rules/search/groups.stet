@@ -9,6 +9,7 @@
 // change what it then does.
 import graph { Graph }
 import ../rule_set { RuleSet }
+import ../rules { Rule }
 
 // `own` has rules that all feed each other, and each rule is in the `own` of just one group.
 // `rules` has those and all that feed them, and `fields` has all that `rules` use. Each is in the
@@ -45,8 +46,14 @@ fn feeding_graph(rule_set: RuleSet) -> Graph {
 
 // The rule, and then all that feed it.
 fn with_feeders(rule_set: RuleSet, first: Size) -> List<Size> {
+  require first < rule_set.rules.size
+
+  claim is_linked(result, rule_set.rules)
+
   var found: List<Size> = [first], is_found = Set.of(found), followed = Set<Text>(), next = 0
   while next < found.size {
+    invariant is_linked(found, rule_set.rules)
+
     for field in rule_set.rules[found[next]].fields() {
       if not followed.add(field) { continue }
       for writer in rule_set.writers_of(field) {
@@ -58,6 +65,17 @@ fn with_feeders(rule_set: RuleSet, first: Size) -> List<Size> {
   }
 
   found
+}
+
+// Each rule after the first assigns a field that an earlier one uses.
+spec fn is_linked(numbers: [Size], all: [Rule]) -> Bool {
+  numbers.all(number => number < all.size) and every later in 1..numbers.size {
+    any earlier in 0..later { feeds(all[numbers[later]], all[numbers[earlier]]) }
+  }
+}
+
+spec fn feeds(writer: Rule, user: Rule) -> Bool {
+  writer.assignments.any(assignment => user.mentions(assignment.field))
 }
 
 fn fields_used_by(rule_set: RuleSet, rules: [Size]) -> List<Text> {

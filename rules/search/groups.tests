@@ -1,6 +1,5 @@
 import ../fields { Field }
 import ../rule_set { Priority }
-import ../rules { Rule }
 
 fn grouped(rules: [Rule], priorities: [Priority] = []) -> List<Group> {
   groups_of(RuleSet(["a", "b", "c", "d"].map(name => Field.category(name)), rules, priorities))
