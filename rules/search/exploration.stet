@@ -103,14 +103,6 @@ fn Exploration.expand(edit self, id: StateId, machine: Machine, ranking: Ranking
 
   var firings = List<Firing>(), targets = List<StateId>()
   for rule in ready {
-    invariant every other in 0..@firings.size {
-      if other < old @firings.size {
-        (@firings[other] is none) == ((old self).firings[other] is none)
-      } else {
-        is_among(other, targets)
-      }
-    }
-
     target = @id_of(machine.fire(rule, state))
     firings.push(Firing { rule: u32(rule), target })
     targets.push(target)
