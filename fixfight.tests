@@ -260,6 +260,7 @@ test "an outcome that needs opposite priorities has none" {
     else panic("it's reported")
   expect conflict.outcomes.map(each => (each.firings, each.priorities is none))
     == [(["left", "arm", "right"], true), (["quit"], false)]
+  expect "{conflict}".contains("no priorities were found")
 }
 
 test "a report says when it has nothing to go on" {

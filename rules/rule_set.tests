@@ -33,6 +33,7 @@ test "a replay stops at a rule that's waiting, spent or unknown" {
   expect rules.replay(unmarked(), ["a"]) fails CannotFire { position: 0, rule: "a" }
   expect rules.replay(unmarked(), ["b", "b"]) fails CannotFire { position: 1, rule: "b" }
   expect rules.replay(unmarked(), ["z"]) fails CannotFire { position: 0, rule: "z" }
+  expect "{CannotFire { position: 1, rule: "b" }}" == `"b" can't fire at position 1`
 }
 
 fn refusal(fields: [Field], rules: [Rule], pairs: [(Str, Str)] = []) -> Text {

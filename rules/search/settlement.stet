@@ -21,17 +21,16 @@ internal fn priorities_for(
 ) -> List<(Int, Int)>? {
   var added = List<(Int, Int)>(), state = fork
   for chosen in branch.firings {
-    // This is the usual way out, and it saves extending the ranking.
     if fates.of(state).is_sure_of(branch.outcome) { break }
 
     firings = found.firings_from(state)
     ready = still_ready(firings.map(firing => Size(firing.rule)), ranking, added)
+    if not ready.has(chosen.rule) { return none }
+
     strays = firings.filter(firing => {
       ready.has(firing.rule) and not fates.of(firing.target).is_sure_of(branch.outcome)
     })
 
-    if strays.is_empty() { break }
-    if not ready.has(chosen.rule) { return none }
     for stray in strays {
       if stray != chosen { added.push((chosen.rule, stray.rule)) }
     }
