@@ -12,3 +12,16 @@
 4. If I add the priorities that are suggested for an outcome, they're accepted, and that record always ends in that outcome.
 5. An examination never takes more steps than my budget.
 6. A rule with a misspelled field or category is refused, and not quietly examined as one that never fires.
+
+## Other rules that a user would notice
+- A range includes both ends. A blank is neither between two numbers nor outside them, but it does pass `if_is_not` and `if_not_in`.
+- The empty category "" means blank. Other categories are compared byte for byte.
+- A rule's assignments are made together, from the record as it was, and a field can be assigned only once in a rule. Copying a blank makes the target blank.
+- Numbers can't be copied, and a range that ends before it starts is refused.
+- The order in which rules are listed gives them no priority. Priorities chain, even through a rule that can't fire.
+- Reading the same field doesn't put two rules in one group, and nor does a priority. So a group's verdict doesn't cover being kept waiting by a loop outside it, though that loop makes the whole set faulty.
+- A loop is reported even if some other order would leave it. Each reported loop has a rule that no earlier one had, and a rule that only follows another group's loop isn't blamed.
+- A conflict is shown on the record where its outcome is decided, and only if it sets two rules against each other that no earlier conflict did. The outcome of a rule that was already shown may be left out.
+- Suggested priorities are for one record. Those taken from different conflicts may go in a circle, and are then refused.
+- The smallest groups are explored first. Half of the budget is reserved for the groups equally, so a large one can't starve the rest.
+- The same rules and budget always give the same report.
