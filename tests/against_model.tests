@@ -1,7 +1,7 @@
 import fixfight { Report, examine }
-import ./worlds { World, numbers_of }
+import ./worlds { Shape, World, numbers_of }
 
-// Fixed seeds, so that every run tries the same wide spread of worlds.
+// Fixed seeds, so that every run tries the same wide spread of worlds of each shape.
 const world_count = 1_000
 
 fn expect_real_findings(world: World, found: Report) {
@@ -36,9 +36,10 @@ fn expect_real_findings(world: World, found: Report) {
 
 test "each verdict is the one that trying every record gives" {
   set_time_limit(120s)
+  shape = each(Shape.all)
   var independent = 0
   for seed in 0..world_count {
-    world = World(u32(seed))
+    world = World(shape, u32(seed))
     found = examine(world.rule_set())
     expect found.groups.flat_map(group => numbers_of(group.rules)).sorted()
       == world.model.all_rules()
@@ -57,8 +58,12 @@ test "each verdict is the one that trying every record gives" {
   expect world_count / 4 < independent < world_count * 3 / 4
 }
 
-test "a small budget can leave a verdict open, but never makes it wrong" (seed: u32, budget: u8) {
-  world = World(seed)
+test "a small budget can leave a verdict open, but never makes it wrong" (
+  shape: Shape,
+  seed: u32,
+  budget: u8,
+) {
+  world = World(shape, seed)
   found = examine(world.rule_set(), budget)
   expect found.groups.sum(group => group.steps) <= budget
   expect_real_findings(world, found)
@@ -74,8 +79,9 @@ test "a small budget can leave a verdict open, but never makes it wrong" (seed: 
 
 test "whatever can loop has a rule in a reported loop" {
   set_time_limit(120s)
+  shape = each(Shape.all)
   for seed in 0..world_count {
-    world = World(u32(seed))
+    world = World(shape, u32(seed))
     blamed = examine(world.rule_set()).loops.flat_map(each => numbers_of(each.firings))
     (model, all) = (world.model, world.model.all_rules())
     for row in model.rows() {
@@ -90,8 +96,9 @@ test "whatever can loop has a rule in a reported loop" {
 
 test "if any record has two outcomes, a conflict is reported" {
   set_time_limit(120s)
+  shape = each(Shape.all)
   for seed in 0..world_count {
-    world = World(u32(seed))
+    world = World(shape, u32(seed))
     (model, all) = (world.model, world.model.all_rules())
     if examine(world.rule_set()).conflicts.is_empty() {
       expect model.rows().all(row => model.outcomes(all, row).size <= 1)
@@ -101,9 +108,10 @@ test "if any record has two outcomes, a conflict is reported" {
 
 test "without loops, taking one suggestion after another ends every conflict" {
   set_time_limit(120s)
+  shape = each(Shape.all)
   var rounds = 0
   for seed in 0..world_count {
-    var world = World(u32(seed))
+    var world = World(shape, u32(seed))
     if not examine(world.rule_set()).loops.is_empty() { continue }
     while examine(world.rule_set()).conflicts.first() is some(conflict) {
       outcome = conflict.outcomes[rounds % conflict.outcomes.size]

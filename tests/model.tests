@@ -1,8 +1,8 @@
 // A slow model of how rules run, which tries every record of a small world. It has no groups and no
 // classes, and calls nothing in the package.
 
-// Three categories and a number. 0 is a blank.
-pub type Row = [Int; 4]
+// A code for each field's value. 0 is a blank, and fills the places that a world doesn't use.
+pub type Row = [Int; 7]
 
 pub data Check { field: Int, passing: List<Int> }
 pub type Change = put(Int, Int) | copy_to(Int, Int)  // The field, and then a value or a source.
@@ -16,7 +16,7 @@ pub data Model {
 }
 
 pub fn Model.rows(self) -> List<Row> {
-  var rows: List<Row> = [[0; 4]]
+  var rows: List<Row> = [[0; 7]]
   for field, values in @allowed {
     rows = rows.flat_map(row => values.map(value => {
       var next = row

@@ -1,20 +1,43 @@
 // Random rule sets, each written once for the package and once for the model.
-import fixfight { Field, Priority, Record, Rule, RuleSet }
+import fixfight { Field, Priority, Record, Rule, RuleSet, Value }
 import random { Rng }
 import ./model { Change, Check, Model, ModelRule, Row }
 
-const field_names: List<Text> = ["a", "b", "c", "n"]
-const number_field = 3
+pub type Shape =
+  | small    // Three categories, and a number from 1 to 4.
+  | numeric  // A category, and two numbers that may be anywhere up to the ends of Int.
 
 // Rules only name x, y and z. With three others, every field can hold a different one.
 const category_names: List<Text> = ["", "x", "y", "z", "other 1", "other 2", "other 3"]
 
+// The numbers that a numeric world's rules may name. Some are next to each other, or one apart.
+const landmarks: List<Int> = [
+  Int.min_value(),
+  Int.min_value() + 1,
+  -1_000,
+  -3,
+  -2,
+  -1,
+  0,
+  1,
+  3,
+  1_000,
+  Int.max_value() - 1,
+  Int.max_value(),
+]
+
+// A field, with the value that each of the model's codes stands for. `nameable` has the codes that
+// a rule may name, and `marks` has the numbers at which a range may end, or none for a category.
+pub data Column { field: Field, values: List<Value>, nameable: List<Int>, marks: List<Int> = [] }
+
+fn Column.is_numeric(self) -> Bool { not @marks.is_empty() }
+
 // A rule is named after its position.
-pub data World { model: Model, fields: List<Field>, rules: List<Rule> }
+pub data World { model: Model, columns: List<Column>, rules: List<Rule> }
 
 pub fn World.rule_set(self) -> RuleSet {
   priorities = @model.priorities.map(((a, b)) => Priority { higher: "{a}", lower: "{b}" })
-  RuleSet(@fields, @rules, priorities)
+  RuleSet(@columns.map(column => column.field), @rules, priorities)
 }
 
 pub fn World.with_priorities(take self, priorities: [Priority]) -> World {
@@ -32,16 +55,14 @@ pub fn numbers_of(names: [Text]) -> List<Int> {
 
 // The record as a row. A field that it leaves out gets any value that's allowed.
 pub fn World.row_of(self, record: Record) -> Row {
-  var row = [0; 4]
-  for field, name in field_names {
-    row[field] = match record.values.get(name) {
+  var row = [0; 7]
+  for field, column in @columns {
+    row[field] = match record.values.get(column.field.name) {
       none => @model.allowed[field][0]
-      some(:blank) => 0
-      some(:number(number)) => number
-      some(:category(category)) => category_names.find(category) else panic("unknown: {category}")
+      some(value) => column.values.find(value) else panic("unknown: {value}")
     }
 
-    if not @model.allowed[field].has(row[field]) { panic("{name} can't be as in {record}") }
+    if not @model.allowed[field].has(row[field]) { panic("{record} isn't allowed") }
   }
 
   row
@@ -50,13 +71,22 @@ pub fn World.row_of(self, record: Record) -> Row {
 // The rules whose fields are all in the record.
 pub fn World.rules_for(self, record: Record) -> List<Int> {
   @model.all_rules().filter(rule => {
-    @model.fields_of(rule).all(field => record.values.has(field_names[field]))
+    @model.fields_of(rule).all(field => record.values.has(@columns[field].field.name))
   })
 }
 
-pub fn World.new(seed: u32) -> World {
-  var rng = random.new(seed), world = World { model: Model { allowed: [] }, fields: [], rules: [] }
-  for field in 0..field_names.size { world.add_field(field, edit rng) }
+pub fn World.new(shape: Shape, seed: u32) -> World {
+  var rng = random.new(seed), world = World { model: Model { allowed: [] }, columns: [], rules: [] }
+  match shape {
+    :small => {
+      for name in ["a", "b", "c"] { world.add_category(name, edit rng) }
+      world.add_number("n", 1, 4, [0, 1, 2, 3, 4, 5], edit rng)
+    }
+    :numeric => {
+      world.add_category("a", edit rng)
+      for name in ["m", "n"] { world.add_any_number(name, edit rng) }
+    }
+  }
 
   // Rules that just fill in blanks seldom loop, and others usually do, so worlds vary in the mix.
   filling_percent = [0, 60, 100][rng.below(3)]
@@ -72,18 +102,56 @@ pub fn World.new(seed: u32) -> World {
   world
 }
 
-fn World.add_field(edit self, field: Int, edit rng: Rng) {
-  name = field_names[field]
-  var declared = Field.category(name), allowed: List<Int> = [1, 2, 3, 4, 5, 6]
-  if field == number_field {
-    (declared, allowed) = (Field.number(name, 1, 4), [1, 2, 3, 4])
-  } else if rng.below(2) == 0 {
+fn World.add_category(edit self, name: Str, edit rng: Rng) {
+  var field = Field.category(name), allowed: List<Int> = [1, 2, 3, 4, 5, 6]
+  if rng.below(2) == 0 {
     allowed = some_of([1, 2, 3], edit rng)
-    declared = Field.one_of(name, allowed.map(value => category_names[value][..]))
+    field = Field.one_of(name, allowed.map(code => category_names[code][..]))
   }
 
-  if rng.below(5) == 0 { declared = declared.never_blank() } else { allowed.push(0) }
-  @fields.push(declared)
+  values = [Value.blank] + category_names[1..].map(category => Value.category(category))
+  column = Column { field, values, nameable: allowed.filter(code => code <= 3) }
+  @add_column(column, allowed, edit rng)
+}
+
+// Adds a number whose limits are each either open or a landmark.
+fn World.add_any_number(edit self, name: Str, edit rng: Rng) {
+  marks = List.filled_by(3, _ => landmarks[rng.below(landmarks.size)]).sorted()
+  low = if rng.below(3) == 0 { marks[rng.below(2)] } else { Int.min_value() }
+  high = if rng.below(3) == 0 { marks[1 + rng.below(2)] } else { Int.max_value() }
+  @add_number(name, low, high, marks, edit rng)
+}
+
+// The model can't try every Int, so it tries the limits, zero, and each mark with its neighbors.
+fn World.add_number(edit self, name: Str, low: Int, high: Int, marks: [Int], edit rng: Rng) {
+  var tried = Set.of([low, 0, high])
+  for mark in marks {
+    tried.extend([-1, 0, 1].filter_map(offset => mark.checked_add(offset)))
+  }
+
+  numbers = tried.keys().filter(number => low <= number <= high).sorted()
+
+  allowed = List.filled_by(numbers.size, position => position + 1)
+  column = Column {
+    field: Field.number(name, low, high),
+    values: [Value.blank] + numbers.map(number => Value.number(number)),
+    nameable: allowed.filter(code => marks.has(numbers[code - 1])),
+    marks,
+  }
+
+  @add_column(column, allowed, edit rng)
+}
+
+// Adds a column that allows these codes, and usually a blank too.
+fn World.add_column(edit self, take column: Column, take allowed: List<Int>, edit rng: Rng) {
+  if rng.below(5) == 0 {
+    column.field = column.field.never_blank()
+  } else {
+    allowed.push(0)
+    column.nameable.push(0)
+  }
+
+  @columns.push(column)
   @model.allowed.push(allowed)
 }
 
@@ -95,21 +163,17 @@ fn some_of(values: [Int], edit rng: Rng) -> List<Int> {
   chosen
 }
 
-fn World.nameable(self, field: Int) -> List<Int> {
-  @model.allowed[field].filter(value => field == number_field or value <= 3)
-}
-
 type Draft { rule: Rule, checks: List<Check> = [], changes: List<Change> = [] }
 
 fn World.add_rule(edit self, fills_blank: Bool, edit rng: Rng) {
   var draft = Draft { rule: Rule("{@rules.size}") }
-  targets = some_of([0, 1, 2, 3], edit rng)
+  targets = some_of(List.filled_by(@columns.size, field => field), edit rng)
   if fills_blank {
-    draft.rule = draft.rule.if_blank(field_names[targets[0]])
+    draft.rule = draft.rule.if_blank(@columns[targets[0]].field.name)
     draft.checks.push(Check { field: targets[0], passing: [0] })
   }
 
-  for _ in 0..rng.below(3) { @add_test(edit draft, rng.below(4), edit rng) }
+  for _ in 0..rng.below(3) { @add_test(edit draft, rng.below(@columns.size), edit rng) }
   for target in targets.first_items(1 + rng.below(4) / 3) {
     @add_change(edit draft, target, edit rng)
   }
@@ -119,54 +183,70 @@ fn World.add_rule(edit self, fills_blank: Bool, edit rng: Rng) {
 }
 
 fn World.add_test(self, edit draft: Draft, field: Int, edit rng: Rng) {
-  (name, allowed, is_negated) = (field_names[field], @model.allowed[field], rng.below(2) == 0)
-  if field == number_field {
-    low = rng.below(5)
-    high = low + rng.below(3)
-    draft.rule = if is_negated {
-      draft.rule.if_outside(name, low, high)
-    } else {
-      draft.rule.if_between(name, low, high)
-    }
+  column = @columns[field]
+  if column.is_numeric() { return @add_range_test(edit draft, field, edit rng) }
 
-    passing = allowed.filter(value => value != 0 and (low <= value <= high) != is_negated)
-    draft.checks.push(Check { field, passing })
+  (listed, is_negated) = (some_of(column.nameable, edit rng), rng.below(2) == 0)
+  names = listed.map(code => category_names[code][..])
+  draft.rule = if is_negated {
+    draft.rule.if_not_in(column.field.name, names)
   } else {
-    listed = some_of(@nameable(field), edit rng)
-    names = listed.map(value => category_names[value][..])
-    draft.rule = if is_negated {
-      draft.rule.if_not_in(name, names)
-    } else {
-      draft.rule.if_in(name, names)
-    }
-
-    draft.checks.push(Check {
-      field,
-      passing: allowed.filter(value => listed.has(value) != is_negated),
-    })
+    draft.rule.if_in(column.field.name, names)
   }
+
+  passing = @model.allowed[field].filter(code => listed.has(code) != is_negated)
+  draft.checks.push(Check { field, passing })
+}
+
+type RangeTest = between | outside | at_least | at_most
+
+fn World.add_range_test(self, edit draft: Draft, field: Int, edit rng: Rng) {
+  column = @columns[field]
+  first = rng.below(column.marks.size)
+  last = min(first + rng.below(3), column.marks.size - 1)
+  (name, low, high) = (column.field.name, column.marks[first], column.marks[last])
+  kind = RangeTest.all[rng.below(4)]
+  draft.rule = match kind {
+    :between => draft.rule.if_between(name, low, high)
+    :outside => draft.rule.if_outside(name, low, high)
+    :at_least => draft.rule.if_at_least(name, low)
+    :at_most => draft.rule.if_at_most(name, high)
+  }
+
+  passing = @model.allowed[field].filter(code => {
+    column.values[code] is :number(number) and match kind {
+      :between => low <= number <= high
+      :outside => number < low or number > high
+      :at_least => number >= low
+      :at_most => number <= high
+    }
+  })
+
+  draft.checks.push(Check { field, passing })
 }
 
 fn World.add_change(self, edit draft: Draft, field: Int, edit rng: Rng) {
-  (name, source) = (field_names[field], rng.below(5))
-  if field < number_field and source < number_field and @copy_fits(draft.checks, source, field) {
-    draft.rule = draft.rule.set_from(name, field_names[source])
+  (column, source) = (@columns[field], rng.below(@columns.size + 1))
+  name = column.field.name
+  if source < @columns.size and @can_copy(draft.checks, source, field) {
+    draft.rule = draft.rule.set_from(name, @columns[source].field.name)
     draft.changes.push(:copy_to(field, source))
     return
   }
 
-  value = some_of(@nameable(field), edit rng)[0]
-  draft.changes.push(:put(field, value))
-  draft.rule = if field == number_field and value != 0 {
-    draft.rule.set_number(name, value)
-  } else {
-    draft.rule.set(name, category_names[value])
+  code = some_of(column.nameable, edit rng)[0]
+  draft.changes.push(:put(field, code))
+  draft.rule = match column.values[code] {
+    :blank => draft.rule.set_blank(name)
+    :category(category) => draft.rule.set(name, category)
+    :number(number) => draft.rule.set_number(name, number)
   }
 }
 
-fn World.copy_fits(self, checks: [Check], source: Int, target: Int) -> Bool {
-  @model.allowed[source].all(value => {
-    is_stopped = checks.any(check => check.field == source and not check.passing.has(value))
-    is_stopped or @model.allowed[target].has(value)
+fn World.can_copy(self, checks: [Check], source: Int, target: Int) -> Bool {
+  if @columns[source].is_numeric() or @columns[target].is_numeric() { return false }
+  @model.allowed[source].all(code => {
+    is_stopped = checks.any(check => check.field == source and not check.passing.has(code))
+    is_stopped or @model.allowed[target].has(code)
   })
 }
