@@ -278,3 +278,20 @@ test "a group that can finish gets more than an equal share" {
   expect found.groups[0].verdict == :order_independent and found.groups[0].steps > 2_000 / 41
   expect found.groups.all(group => group.steps > 20)
 }
+
+// Two rules fill one blank differently, but only on the one record whose other fields are `hiding`.
+fn hidden_conflict(hiding: [Text]) -> RuleSet {
+  var field_list = categories(["a"]), rule_list = ["x", "y"].map(to => default_rule("a", to))
+  for i, category in hiding {
+    field_list.push(Field.one_of("f{i}", ["x", "y"]))
+    for edit rule in rule_list { rule = rule.if_is("f{i}", category) }
+  }
+
+  RuleSet(field_list, rule_list)
+}
+
+test "a conflict is found although it needs one exact value in each of many fields" {
+  hiding = List<Text>.filled(each(0..=12), each("", "x", "y"))
+  [only] = examine(hidden_conflict(hiding)).conflicts else panic("there's one conflict")
+  expect only.record.values.values() == [Value.blank] + hiding.map(each => records.value_of(each))
+}

@@ -6,6 +6,7 @@ import ./model { Change, Check, Model, ModelRule, Row }
 pub type Shape =
   | small    // Three categories, and a number from 1 to 4.
   | numeric  // A category, and two numbers that may be anywhere up to the ends of Int.
+  | wide     // Seven fields of few categories, and rules that test many of them.
 
 // Rules only name x, y and z. With three others, every field can hold a different one.
 const category_names: List<Text> = ["", "x", "y", "z", "other 1", "other 2", "other 3"]
@@ -86,11 +87,16 @@ pub fn World.new(shape: Shape, seed: u32) -> World {
       world.add_category("a", edit rng)
       for name in ["m", "n"] { world.add_any_number(name, edit rng) }
     }
+    :wide => for field in 0..7 {
+      world.add_listed("f{field}", some_of([1, 2], edit rng), edit rng)
+    }
   }
 
   // Rules that just fill in blanks seldom loop, and others usually do, so worlds vary in the mix.
   filling_percent = [0, 60, 100][rng.below(3)]
-  for _ in 0..1 + rng.below(7) { world.add_rule(rng.below(100) < filling_percent, edit rng) }
+  for _ in 0..1 + rng.below(7) {
+    world.add_rule(shape, rng.below(100) < filling_percent, edit rng)
+  }
 
   var order = world.model.all_rules()
   rng.shuffle(edit order)
@@ -103,15 +109,21 @@ pub fn World.new(shape: Shape, seed: u32) -> World {
 }
 
 fn World.add_category(edit self, name: Str, edit rng: Rng) {
-  var field = Field.category(name), allowed: List<Int> = [1, 2, 3, 4, 5, 6]
   if rng.below(2) == 0 {
-    allowed = some_of([1, 2, 3], edit rng)
-    field = Field.one_of(name, allowed.map(code => category_names[code][..]))
+    return @add_listed(name, some_of([1, 2, 3], edit rng), edit rng)
   }
 
-  values = [Value.blank] + category_names[1..].map(category => Value.category(category))
-  column = Column { field, values, nameable: allowed.filter(code => code <= 3) }
-  @add_column(column, allowed, edit rng)
+  column = Column { field: Field.category(name), values: category_values(), nameable: [1, 2, 3] }
+  @add_column(column, [1, 2, 3, 4, 5, 6], edit rng)
+}
+
+fn World.add_listed(edit self, name: Str, codes: [Int], edit rng: Rng) {
+  field = Field.one_of(name, codes.map(code => category_names[code][..]))
+  @add_column(Column { field, values: category_values(), nameable: codes }, codes, edit rng)
+}
+
+fn category_values() -> List<Value> {
+  [Value.blank] + category_names[1..].map(category => Value.category(category))
 }
 
 // Adds a number whose limits are each either open or a landmark.
@@ -165,7 +177,7 @@ fn some_of(values: [Int], edit rng: Rng) -> List<Int> {
 
 type Draft { rule: Rule, checks: List<Check> = [], changes: List<Change> = [] }
 
-fn World.add_rule(edit self, fills_blank: Bool, edit rng: Rng) {
+fn World.add_rule(edit self, shape: Shape, fills_blank: Bool, edit rng: Rng) {
   var draft = Draft { rule: Rule("{@rules.size}") }
   targets = some_of(List.filled_by(@columns.size, field => field), edit rng)
   if fills_blank {
@@ -173,7 +185,14 @@ fn World.add_rule(edit self, fills_blank: Bool, edit rng: Rng) {
     draft.checks.push(Check { field: targets[0], passing: [0] })
   }
 
-  for _ in 0..rng.below(3) { @add_test(edit draft, rng.below(@columns.size), edit rng) }
+  for _ in 0..rng.below(if shape == :wide { 9 } else { 3 }) {
+    var tested = copy draft
+    @add_test(edit tested, rng.below(@columns.size), edit rng)
+
+    // With so many tests, a wide world's rules would otherwise hardly ever fire.
+    if shape != :wide or @can_pass(tested.checks) { draft = tested }
+  }
+
   for target in targets.first_items(1 + rng.below(4) / 3) {
     @add_change(edit draft, target, edit rng)
   }
@@ -245,8 +264,16 @@ fn World.add_change(self, edit draft: Draft, field: Int, edit rng: Rng) {
 
 fn World.can_copy(self, checks: [Check], source: Int, target: Int) -> Bool {
   if @columns[source].is_numeric() or @columns[target].is_numeric() { return false }
-  @model.allowed[source].all(code => {
-    is_stopped = checks.any(check => check.field == source and not check.passing.has(code))
-    is_stopped or @model.allowed[target].has(code)
+  @passing(checks, source).all(code => @model.allowed[target].has(code))
+}
+
+fn World.can_pass(self, checks: [Check]) -> Bool {
+  checks.all(check => not @passing(checks, check.field).is_empty())
+}
+
+// The codes that a field can hold while it passes these checks.
+fn World.passing(self, checks: [Check], field: Int) -> List<Int> {
+  @model.allowed[field].filter(code => {
+    checks.all(check => check.field != field or check.passing.has(code))
   })
 }

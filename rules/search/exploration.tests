@@ -42,3 +42,17 @@ test "three states and two firings take five steps" {
   expect found.is_finished == (budget >= 5)
   expect found.steps == [0, 1, 1, 1, 4, 5, 5][budget]
 }
+
+// The rule tells each field's three values apart and never fires, so each state has to be a start.
+test "every combination of classes is a start" {
+  width = each(1..=9)
+  var fields = List<Field>(), rule = Rule("r")
+  for i in 0..width {
+    fields.push(Field.one_of("f{i}", ["x", "y"]))
+    rule = rule.if_is("f{i}", "x").if_is("f{i}", "y")
+  }
+
+  rule_set = RuleSet(fields, [rule])
+  found = explore(machine_of(rule_set), rule_set.ranking, 100_000)
+  expect found.is_finished and found.states.size == 3.pow(width)
+}
