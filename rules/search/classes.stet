@@ -4,6 +4,9 @@
 // them, the same tests accept them, and no rule assigns either. Swapping them throughout a record
 // then changes nothing about how it runs. It still matters whether two fields are equal, since that
 // decides whether a copy fires, so a class keeps a different value for each field of its pool.
+// That's just enough for every record to have a stand-in that runs exactly as it does. Two values
+// would give the same verdicts, since merging values can only turn a firing into one that changes
+// nothing, but a record of three different values would then have no stand-in.
 import graph { UnionFind }
 import ../fields { Field }
 import ../records { Value, value_of }

@@ -56,3 +56,31 @@ test "every combination of classes is a start" {
   found = explore(machine_of(rule_set), rule_set.ranking, 100_000)
   expect found.is_finished and found.states.size == 3.pow(width)
 }
+
+// For each start of one pool, which of its fields are equal. Each field is given the position of
+// the first that holds the same value. The rule joins the fields, and never fires.
+fn equalities(fields: [Field]) -> List<List<Int?>> {
+  var rule = Rule("r").if_blank(fields[0].name)
+  for field in fields[1..] { rule = rule.set_from(field.name, fields[0].name) }
+  rule_set = RuleSet(fields.map(field => field.never_blank()), [rule])
+  machine = machine_of(rule_set)
+  found = explore(machine, rule_set.ranking, 100_000)
+  expect found.is_finished
+  found.states.map(state => {
+    values = machine.record(state).values.values()
+    values.map(value => values.find(value))
+  })
+}
+
+// The expected counts are the Bell numbers, which count the ways to divide things into sets.
+test "there's one start for each way in which a pool's fields can be equal or differ" {
+  (width, ways) = each((1, 1), (2, 2), (3, 5), (4, 15), (5, 52), (6, 203), (7, 877), (8, 4_140))
+  patterns = equalities(List.filled_by(width, i => Field.category("f{i}")))
+  expect patterns.size == ways and Set.of(patterns).size == ways
+}
+
+// Four fields can be divided into one set in 1 way, into two in 7, and into three in 6.
+test "a class with fewer values than its pool has fields uses them all" {
+  patterns = equalities(List.filled_by(4, i => Field.one_of("f{i}", ["x", "y", "z"])))
+  expect patterns.size == 14 and Set.of(patterns).size == 14
+}
