@@ -238,6 +238,19 @@ test "priorities can steer a record through a loop and out of it" {
   ]
 }
 
+// The budget runs out before q is looked at, so nothing shows that p can end in y too.
+test "priorities steer a record away from what wasn't explored" {
+  rule_list = [
+    default_rule("a", "y"),
+    default_rule("a", "p"),
+    rename("a", "p", "x"),
+    rename("a", "p", "q"),
+    rename("a", "q", "y"),
+  ]
+  expect remedies(examined(["a"], rule_list, 9))
+    == [`"a is y" over "a is p"`, `"a is p" over "a is y", "a: p to x" over "a: p to q"`]
+}
+
 // To finish, "left" has to fire before "right" and then after it. Any other order starts a loop.
 test "an outcome that needs opposite priorities has none" {
   rule_list = [

@@ -126,3 +126,24 @@ test "without loops, taking one suggestion after another ends every conflict" {
 
   expect rounds > world_count / 10
 }
+
+// A budget that cuts an exploration off at just the wrong state is rare, so this tries them all.
+test "findings and their priorities are right wherever the budget runs out" {
+  set_time_limit(120s)
+  shape = each(Shape.all)
+  var cut_short = 0
+  for seed in 0..world_count {
+    world = World(shape, u32(seed))
+    rule_set = world.rule_set()
+    if examine(rule_set).conflicts.is_empty() { continue }
+    for budget in 0..60 {
+      found = examine(rule_set, budget)
+      expect_real_findings(world, found)
+      if not found.conflicts.is_empty() and found.groups.any(group => not group.is_finished) {
+        cut_short += 1
+      }
+    }
+  }
+
+  expect cut_short > world_count
+}
