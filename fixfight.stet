@@ -2,6 +2,7 @@
 
 pub module
 
+import ./rules/blame { blames_only_linked }
 import ./rules/fields
 import ./rules/records
 import ./rules/report
@@ -48,6 +49,7 @@ pub const default_budget = 2_000_000
 // or as many as the budget covers.
 pub fn examine(rule_set: RuleSet, budget: Budget = default_budget) -> Report {
   claim reproduces(rule_set, result)
+  claim blames_only_linked(rule_set.rules, result)
   claim result.groups.sum(group => group.steps) <= budget
   claim every group in result.groups {
     if group.verdict == :order_independent { group.is_finished }
@@ -55,5 +57,6 @@ pub fn examine(rule_set: RuleSet, budget: Budget = default_budget) -> Report {
 
   found = examination.examine(rule_set, budget)
   if not reproduces(rule_set, found) { panic("the search gave an example that doesn't reproduce") }
+  if not blames_only_linked(rule_set.rules, found) { panic("the search blamed unlinked rules") }
   found
 }
