@@ -44,7 +44,7 @@ pub fn Model.after(self, rule: Int, row: Row) -> Row {
   next
 }
 
-fn Model.is_over(self, higher: Int, lower: Int) -> Bool {
+pub fn Model.is_over(self, higher: Int, lower: Int) -> Bool {
   @priorities.any(((a, b)) => a == higher and (b == lower or @is_over(b, lower)))
 }
 

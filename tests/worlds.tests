@@ -7,6 +7,7 @@ pub type Shape =
   | small    // Three categories, and a number from 1 to 4.
   | numeric  // A category, and two numbers that may be anywhere up to the ends of Int.
   | wide     // Seven fields of few categories, and rules that test many of them.
+  | ranked   // Four fields of two categories, and many rules with many priorities.
 
 // Rules only name x, y and z. With three others, every field can hold a different one.
 const category_names: List<Text> = ["", "x", "y", "z", "other 1", "other 2", "other 3"]
@@ -69,6 +70,13 @@ pub fn World.row_of(self, record: Record) -> Row {
   row
 }
 
+// Whether the row has the record's values, whatever else it has.
+pub fn World.agrees(self, row: Row, record: Record) -> Bool {
+  every field, column in @columns {
+    if record.values.get(column.field.name) is some(value) { column.values[row[field]] == value }
+  }
+}
+
 // The rules whose fields are all in the record.
 pub fn World.rules_for(self, record: Record) -> List<Int> {
   @model.all_rules().filter(rule => {
@@ -87,6 +95,7 @@ pub fn World.new(shape: Shape, seed: u32) -> World {
       world.add_category("a", edit rng)
       for name in ["m", "n"] { world.add_any_number(name, edit rng) }
     }
+    :ranked => for field in 0..4 { world.add_listed("f{field}", [1, 2], edit rng) }
     :wide => for field in 0..7 {
       world.add_listed("f{field}", some_of([1, 2], edit rng), edit rng)
     }
@@ -94,13 +103,13 @@ pub fn World.new(shape: Shape, seed: u32) -> World {
 
   // Rules that just fill in blanks seldom loop, and others usually do, so worlds vary in the mix.
   filling_percent = [0, 60, 100][rng.below(3)]
-  for _ in 0..1 + rng.below(7) {
+  for _ in 0..(if shape == :ranked { 4 } else { 1 }) + rng.below(7) {
     world.add_rule(shape, rng.below(100) < filling_percent, edit rng)
   }
 
   var order = world.model.all_rules()
   rng.shuffle(edit order)
-  for _ in 0..rng.below(3) * order.size {
+  for _ in 0..rng.below(if shape == :ranked { 6 } else { 3 }) * order.size {
     (a, b) = (rng.below(order.size), rng.below(order.size))
     if a < b { world.model.priorities.push((order[a], order[b])) }
   }
