@@ -6,7 +6,7 @@
 - **Can a range hold fractions or dates?** Here numbers are whole, so a caller gives cents, grams or day numbers.
 
 ## Rules that must always hold
-1. Every loop or conflict that I'm shown really happens: its record and firings reproduce it.
+1. Every loop or conflict that I'm shown really happens: its record and firings reproduce it, and still do when the record has my other fields too, once the rules on those have settled.
 2. I'm told that rules are independent of order only if their exploration finished, and then no record makes them loop or end in two ways.
 3. Rules that share no fields, directly or through others, are never blamed together.
 4. If I add the priorities that are suggested for an outcome, they're accepted, and that record always ends in that outcome.
@@ -20,7 +20,8 @@
 - Numbers can't be copied, and a range that ends before it starts is refused.
 - The order in which rules are listed gives them no priority. Priorities chain, even through a rule that can't fire.
 - Reading the same field doesn't put two rules in one group, and nor does a priority. So a group's verdict doesn't cover being kept waiting by a loop outside it, though that loop makes the whole set faulty.
-- A loop is reported even if some other order would leave it. Each reported loop has a rule that no earlier one had, and a rule that only follows another group's loop isn't blamed.
+- A loop is reported even if some other order would leave it. Each reported loop has a rule that no earlier one had, and a rule that only follows another group's loop isn't named, unless the loop has to wait for it.
+- An example is completed with the rules that it waits for by a second search, which counts toward its group's steps and gets at most an equal share. If that runs out, the group counts as unfinished, and an example that it couldn't complete isn't shown.
 - A conflict is shown on the record where its outcome is decided, and only if it sets two rules against each other that no earlier conflict did. The outcome of a rule that was already shown may be left out.
 - Suggested priorities are for one record. Those taken from different conflicts may go in a circle, and are then refused.
 - The smallest groups are explored first. Half of the budget is reserved for the groups equally, so a large one can't starve the rest.

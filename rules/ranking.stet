@@ -29,6 +29,13 @@ internal fn Ranking.with_more(self, pairs: [(Int, Int)]) -> Ranking fails graph.
   Ranking { over, above }
 }
 
+// The rules that have priority over any of these.
+internal fn Ranking.above_any(self, rules: [Size]) -> BitSet {
+  var all = BitSet()
+  for rule in rules { all.add_all(@above[rule]) }
+  all
+}
+
 // Of the rules that could fire, those that needn't wait for one of the others.
 internal fn Ranking.foremost(self, rules: [Size]) -> List<Size> {
   contenders = BitSet.of(rules)

@@ -19,8 +19,10 @@ pub data Group {
   steps: Int,
 }
 
-// Firing these rules in turn brings the record back to how it was, so they can go on forever. The
-// record has just the fields of one group, and any others may hold anything.
+// Firing these rules in turn brings the record back to how it was, so they can go on forever.
+//
+// The record has just the fields that the example needs. The firings go the same way whatever the
+// others hold, once no rule that uses them and has priority over a firing can fire.
 pub data Loop { record: Record, firings: List<Text> }
 
 // The firings lead from a conflict's record to this one, on which no rule can fire.
@@ -31,7 +33,7 @@ pub data Outcome { firings: List<Text>, record: Record, priorities: List<Priorit
 
 // A record with two or more outcomes, and the rules whose order decides among them. The outcome of
 // a rule that an earlier conflict showed may be left out. As in a loop, the record has just the
-// fields of one group.
+// fields that the example needs.
 pub data Conflict { rules: List<Text>, record: Record, outcomes: List<Outcome> }
 
 pub data Report { groups: List<Group>, loops: List<Loop>, conflicts: List<Conflict> }

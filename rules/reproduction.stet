@@ -13,6 +13,7 @@ fn reproduces_loop(rule_set: RuleSet, example: Loop) -> Bool {
   is_possible(rule_set, example.record)
     and not example.firings.is_empty()
     and leads_to(rule_set, example.record, example.firings, example.record)
+    and is_uninterrupted(rule_set, example.record, example.firings)
 }
 
 fn reproduces_conflict(rule_set: RuleSet, example: Conflict) -> Bool {
@@ -20,6 +21,7 @@ fn reproduces_conflict(rule_set: RuleSet, example: Conflict) -> Bool {
     and example.outcomes.any(outcome => outcome.record != example.outcomes[0].record)
     and example.outcomes.all(outcome => {
       leads_to(rule_set, example.record, outcome.firings, outcome.record)
+        and is_uninterrupted(rule_set, example.record, outcome.firings)
         and rule_set.ready(outcome.record).is_empty()
     })
 }
@@ -28,6 +30,16 @@ fn is_possible(rule_set: RuleSet, record: Record) -> Bool {
   record.values.all(
     (name, value) => rule_set.fields.get(name) is some(field) and field.allows(value)
   )
+}
+
+// Whether the firings can follow each other on a record that has more fields too. They can't be
+// relied on to if one of them sets off a rule that uses such a field, and that rule has priority.
+// What the last one sets off doesn't matter.
+pub fn is_uninterrupted(rule_set: RuleSet, record: Record, firings: [Text]) -> Bool {
+  fired = rule_set.numbers_of(firings) catch _ { return false }
+  rule_set.interrupters(fired.first_items(max(fired.size - 1, 0)), fired).all(number => {
+    rule_set.rules[number].fields().all(field => record.values.has(field))
+  })
 }
 
 fn leads_to(rule_set: RuleSet, start: Record, firings: [Text], end: Record) -> Bool {

@@ -1,6 +1,7 @@
 import ./fields { Field }
 import ./records { value_of }
 import ./report { Outcome }
+import ./rule_set { Priority }
 import ./rules { Rule }
 
 // A blank becomes x or y, and x becomes z. p and q turn into each other, whatever b holds.
@@ -16,11 +17,11 @@ fn accepts_loop(record: Record, firings: List<Text>) -> Bool {
   reproduces(sample(), Report { groups: [], loops: [Loop { record, firings }], conflicts: [] })
 }
 
-fn accepts_conflict(ways: [(List<Text>, Str)]) -> Bool {
+fn accepts_conflict(ways: [(List<Text>, Str)], rule_set: RuleSet = sample()) -> Bool {
   outcomes =
     ways.map(((firings, end)) => Outcome { firings, record: holding(end), priorities: none })
   conflict = Conflict { rules: [], record: holding(""), outcomes }
-  reproduces(sample(), Report { groups: [], loops: [], conflicts: [conflict] })
+  reproduces(rule_set, Report { groups: [], loops: [], conflicts: [conflict] })
 }
 
 test "a loop has to fire something, and come back to a record that the fields allow" {
@@ -37,4 +38,26 @@ test "a conflict has to reach two different records, and settle on each" {
   expect not accepts_conflict([(["to y"], "y"), (["to y"], "y")])
   expect not accepts_conflict([(["to x"], "x"), (["to y"], "y")])
   expect not accepts_conflict([(["to x"], "z"), (["to y"], "y")])
+}
+
+// "note" uses a field that the examples leave out, and is set off by whatever changes a.
+fn watched(lower: Str) -> RuleSet {
+  rules = sample().rules + [Rule("note").if_is("a", "x").set_number("b", 0)]
+  RuleSet(sample().fields.values(), rules, [Priority { higher: "note", lower }])
+}
+
+test "an example can't leave out a rule that it may set off and then have to wait for" {
+  whole = Record([("a", :category("p")), ("b", :number(0))])
+  for (lower, record, is_accepted) in [
+    ("to p", holding("p"), false),
+    ("to p", whole, true),
+    ("to x", holding("p"), true),
+  ] {
+    loops = [Loop { record, firings: ["to q", "to p"] }]
+    expect reproduces(watched(lower), Report { groups: [], loops, conflicts: [] }) == is_accepted
+  }
+
+  ways: List<(List<Text>, Str)> = [(["to x", "to z"], "z"), (["to y"], "y")]
+  expect not accepts_conflict(ways, watched("to z"))
+  expect accepts_conflict(ways, watched("to y"))
 }

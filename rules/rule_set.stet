@@ -14,12 +14,14 @@ Priority is Shown {
   fn text(self) -> Text { "{json.quote(@higher)} over {json.quote(@lower)}" }
 }
 
-// A rule's number is its position in `rules`.
+// A rule's number is its position in `rules`, and in `names`.
 pub type RuleSet {
   pub readonly fields: Map<Text, Field>,
   pub readonly rules: List<Rule>,
   internal readonly ranking: Ranking,
+  names: Set<Text>,
   writers: Map<Text, List<Size>>,
+  users: Map<Text, List<Size>>,
 }
   claim are_writers(@writers, @rules)
 
@@ -75,7 +77,14 @@ pub fn RuleSet.new(fields: [Field], rules: [Rule], priorities: [Priority] = []) 
     validate(rule, declared)
   }
 
-  RuleSet { fields: declared, rules, ranking: rank(names, priorities), writers: writers_in(rules) }
+  RuleSet {
+    fields: declared,
+    rules,
+    ranking: rank(names, priorities),
+    names,
+    writers: writers_in(rules),
+    users: users_in(rules),
+  }
 }
 
 fn writers_in(rules: [Rule]) -> Map<Text, List<Size>> {
@@ -87,6 +96,15 @@ fn writers_in(rules: [Rule]) -> Map<Text, List<Size>> {
   }
 
   writers
+}
+
+fn users_in(rules: [Rule]) -> Map<Text, List<Size>> {
+  var users = Map<Text, List<Size>>()
+  for number, rule in rules {
+    for field in rule.fields() { users.get_or_insert(field, []).push(number) }
+  }
+
+  users
 }
 
 fn rank(names: Set<Text>, priorities: [Priority]) -> Ranking fails InvalidRuleSet {
@@ -105,6 +123,26 @@ internal fn RuleSet.writers_of(self, field: Str) -> [Size] {
   claim every number in result { number < @rules.size and @rules[number].assigns(field) }
 
   if @writers.get(field) is some(numbers) { numbers } else { [] }
+}
+
+// The rules that `writers` can set off or stop, by assigning a field that they use, and that have
+// priority over one of `waiting`.
+internal fn RuleSet.interrupters(self, writers: [Size], waiting: [Size]) -> Set<Size> {
+  higher = @ranking.above_any(waiting)
+  var found = Set<Size>(), assigned = Set<Text>()
+  if higher.is_empty() { return found }
+  for writer in writers {
+    for assignment in @rules[writer].assignments {
+      if not assigned.add(assignment.field) { continue }
+      found.extend(@users[assignment.field].filter(user => higher.has(user)))
+    }
+  }
+
+  found
+}
+
+internal fn RuleSet.numbers_of(self, names: [Text]) -> List<Size> fails InvalidRuleSet {
+  names.map(name => Size(number_of(name, @names)))
 }
 
 internal fn RuleSet.names_of(self, numbers: [Size]) -> List<Text> {

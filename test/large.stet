@@ -59,6 +59,35 @@ fn long_loop(count: Size) -> RuleSet {
   RuleSet([Field.number("n")], rules)
 }
 
+// Each rule has priority over the next, as in an import that runs from the top down.
+fn ranked_in_order(fields: [Field], rules: [Rule]) -> RuleSet {
+  ranks = List.filled_by(rules.size - 1, i => Priority {
+    higher: rules[i].name,
+    lower: rules[i + 1].name,
+  })
+
+  RuleSet(fields, rules, ranks)
+}
+
+fn flips(field: Str) -> List<Rule> {
+  [("x", "y"), ("y", "x")].map(((a, b)) => Rule("{field} to {b}").if_is(field, a).set(field, b))
+}
+
+// Many small loops, each outranked by all of the earlier ones.
+fn ranked_loops(count: Size) -> RuleSet {
+  fields = numbered_fields(count)
+  ranked_in_order(fields, fields.flat_map(field => flips(field.name)))
+}
+
+// One loop, which has to wait for all of its followers after each firing.
+fn waiting_loop(followers: Size) -> RuleSet {
+  rules = List.filled_by(followers, i => {
+    Rule("{i}").if_is("f0", if i % 2 == 0 { "x" } else { "y" }).set("f{i / 2 + 1}", "{i % 2}")
+  })
+
+  ranked_in_order(numbered_fields(followers / 2 + 1), rules + flips("f0"))
+}
+
 fn check(name: Str, rule_set: RuleSet, expected: Str) {
   start = Clock.monotonic()
   report = fixfight.examine(rule_set)
@@ -80,4 +109,6 @@ fn main() {
   check("chain", copies(200, false), "undecided, 0 loops, 0 conflicts, 193 unfinished")
   check("ring", copies(40, true), "undecided, 0 loops, 0 conflicts, 1 unfinished")
   check("long loop", long_loop(5_000), "faulty, 1 loops, 0 conflicts, 0 unfinished")
+  check("ranked loops", ranked_loops(5_000), "faulty, 5000 loops, 0 conflicts, 0 unfinished")
+  check("waiting loop", waiting_loop(500), "faulty, 1 loops, 0 conflicts, 1 unfinished")
 }

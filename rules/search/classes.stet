@@ -9,7 +9,7 @@
 // nothing, but a record of three different values would then have no stand-in.
 import graph { UnionFind }
 import ../fields { Field }
-import ../records { Value, value_of }
+import ../records { Record, Value, value_of }
 import ../rule_set { RuleSet }
 import ../rules { Condition, Range }
 import ./groups { Group }
@@ -31,15 +31,20 @@ internal fn Classes.most_states(self) -> F64 {
 }
 
 // Some fields, with the conditions that rules test them for and the constants that rules assign.
+// The `favored` values are the first to stand for their classes.
 type Pool {
   fields: List<Field> = [],
   conditions: List<Condition> = [],
   constants: List<Value> = [],
+  favored: List<Value> = [],
 }
 
-internal fn classes_of(rule_set: RuleSet, group: Group) -> Classes {
+// `examples` are records from the search of a smaller group within this one, and their values are
+// among those that are picked. There's room for them, since that group's classes are no finer and
+// its pools no larger.
+internal fn classes_of(rule_set: RuleSet, group: Group, examples: [Record] = []) -> Classes {
   var values = List<Value>(), choices = Map.of(group.fields, name => (name, List<Choice>()))
-  for pool in pools_of(rule_set, group) {
+  for pool in pools_of(rule_set, group, examples) {
     for class in pool.classes() {
       for rank, value in class.first_items(pool.fields.size) {
         code = u32(values.size)
@@ -55,7 +60,7 @@ internal fn classes_of(rule_set: RuleSet, group: Group) -> Classes {
   Classes { values, choices: choices.values() }
 }
 
-fn pools_of(rule_set: RuleSet, group: Group) -> List<Pool> {
+fn pools_of(rule_set: RuleSet, group: Group, examples: [Record]) -> List<Pool> {
   labels = pool_labels(rule_set, group)
   var pools = Map<Size, Pool>()
   for name, label in labels {
@@ -70,6 +75,10 @@ fn pools_of(rule_set: RuleSet, group: Group) -> List<Pool> {
         pools[labels[assignment.field]].constants.push(value)
       }
     }
+  }
+
+  for example in examples {
+    for field, value in example.values { pools[labels[field]].favored.push(value) }
   }
 
   pools.values()
@@ -93,7 +102,8 @@ fn pool_labels(rule_set: RuleSet, group: Group) -> Map<Text, Size> {
 
 // The candidates, with those that no distinction separates in the same list.
 fn Pool.classes(self) -> List<List<Value>> {
-  candidates = @candidates().filter(value => @fields.any(field => field.allows(value)))
+  distinct = Set.of(@favored + @candidates()).keys()
+  candidates = distinct.filter(value => @fields.any(field => field.allows(value)))
   var signatures = Signatures { of: Map.of(candidates, value => (value, List<Size>())) }
   for field in @fields {
     signatures.separate(candidates.filter(value => field.allows(value)))

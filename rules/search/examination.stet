@@ -1,23 +1,23 @@
 // Shares the budget among the groups, explores each, and puts what was found in the caller's terms.
+import ../records { Record }
 import ../report { Conflict, Loop, Outcome, Report, Verdict }
+import ../reproduction { is_uninterrupted }
 import ../rule_set { Priority, RuleSet }
 import ./classes { classes_of }
 import ./conflicts { Disputes, find_forks }
-import ./exploration { Exploration, Firing, explore }
+import ./exploration { Exploration, Firing, StateId, explore }
 import ./fates { Fates }
-import ./groups { Group, groups_of }
+import ./groups { Group, groups_of, with_interrupters }
 import ./loops { find_loops }
 import ./machine { Machine }
 import ./settlement { priorities_for }
 
-// A rule is in the group of each rule that it feeds, so the same fault turns up many times. The
-// last two fields say which have been reported.
-type Findings {
-  loops: List<Loop> = [],
-  conflicts: List<Conflict> = [],
-  looping_rules: Set<u32> = Set(),
-  disputes: Disputes = Disputes(),
-}
+// One group's exploration, and what can become of each of its states.
+type Search { machine: Machine, found: Exploration, fates: Fates }
+
+// A rule is in the group of each rule that it feeds, so the same fault turns up many times. This
+// says which have been reported.
+type Reported { looping_rules: Set<u32> = Set(), disputes: Disputes = Disputes() }
 
 pub fn examine(rule_set: RuleSet, budget: Int) -> Report {
   require budget >= 0
@@ -36,29 +36,32 @@ pub fn examine(rule_set: RuleSet, budget: Int) -> Report {
     .filled_by(groups.size, number => Size(number))
     .sorted_by(number => (sizes[number], groups[number].rules.size))
 
-  var summaries = List<(Size, report.Group)>(), findings = Findings {}, left = budget
+  var summaries = List<(Size, report.Group)>(), left = budget
+  var loops = List<Loop>(), conflicts = List<Conflict>(), reported = Reported {}
   for done, number in order {
     invariant left >= 0 and left + summaries.sum(each => each.1.steps) == budget
     invariant every each in summaries {
       if each.1.verdict == :order_independent { each.1.is_finished }
     }
 
-    machine = Machine(rule_set, groups[number])
-    steps = allowance(left, groups.size - done, budget / 2 / groups.size, sizes[number])
-    found = explore(machine, rule_set.ranking, steps)
-    left -= found.steps
+    (group, waiting, reserve) = (groups[number], groups.size - done, budget / 2 / groups.size)
+    var search = Search(rule_set, group, allowance(left, waiting, reserve, sizes[number]))
+    var steps = search.found.steps
 
-    fates = Fates(found)
-    summaries.push((number, summarize(rule_set, groups[number], found, fates)))
-    findings.add_loops(rule_set, machine, found)
-    findings.add_conflicts(rule_set, machine, found, fates)
+    // An example that a rule outside the group would interrupt is looked for again, with that rule.
+    if search.interrupted_examples(rule_set, group, reported) is some(examples) {
+      wider = with_interrupters(rule_set, group)
+      search = Search(rule_set, wider, second_allowance(left - steps, waiting, reserve), examples)
+      steps += search.found.steps
+    }
+
+    left -= steps
+    summaries.push((number, summarize(rule_set, group, search, steps)))
+    loops.append(search.new_loops(rule_set, edit reported))
+    conflicts.append(search.new_conflicts(rule_set, edit reported))
   }
 
-  Report {
-    groups: summaries.sorted_by(each => each.0).map(each => each.1),
-    loops: findings.loops,
-    conflicts: findings.conflicts,
-  }
+  Report { groups: summaries.sorted_by(each => each.0).map(each => each.1), loops, conflicts }
 }
 
 // How many of the steps that are left the next of the `waiting` groups may take. If it has a chance
@@ -74,31 +77,66 @@ fn allowance(left: Int, waiting: Int, reserve: Int, most_states: F64) -> Int {
   if F64(unreserved) >= most_states { max(unreserved, share) } else { share }
 }
 
-fn Findings.add_loops(edit self, rule_set: RuleSet, machine: Machine, found: Exploration) {
-  for cycle in find_loops(found, edit @looping_rules) {
-    record = machine.record(found.states.key_at(cycle.start))
-    @loops.push(Loop { record, firings: names_of(cycle.firings, rule_set) })
-  }
+// The same for a group's second search. That only has examples to find, so it gets an equal share
+// at most, and none of the later groups' reserve.
+fn second_allowance(left: Int, waiting: Int, reserve: Int) -> Int {
+  require left >= 0, waiting >= 1, reserve >= 0
+
+  claim 0 <= result <= left
+
+  (left - reserve * (waiting - 1)).clamp(0, left / waiting)
 }
 
-fn Findings.add_conflicts(
-  edit self,
+fn Search.new(rule_set: RuleSet, group: Group, budget: Int, examples: [Record] = []) -> Search {
+  require budget >= 0
+
+  machine = Machine(rule_set, group, examples)
+  found = explore(machine, rule_set.ranking, budget, examples)
+  Search { machine, fates: Fates(found), found }
+}
+
+fn Search.is_faulty(self) -> Bool { @fates.by_component.any(fate => fate.is_faulty()) }
+
+fn Search.record(self, state: StateId) -> Record { @machine.record(@found.states.key_at(state)) }
+
+// The records of the faults that would be reported next, unless each of them can be replayed as it
+// is on a record that has every field.
+fn Search.interrupted_examples(
+  self,
   rule_set: RuleSet,
-  machine: Machine,
-  found: Exploration,
-  fates: Fates,
-) {
-  for fork in find_forks(found, fates, edit @disputes) {
+  group: Group,
+  reported: Reported,
+) -> List<Record>? {
+  if not @is_faulty() or rule_set.ranking.above_any(group.rules).is_empty() { return none }
+
+  var trial = copy reported
+  (loops, conflicts) = (@new_loops(rule_set, edit trial), @new_conflicts(rule_set, edit trial))
+  is_interrupted = loops.any(each => not is_uninterrupted(rule_set, each.record, each.firings))
+    or conflicts.any(each => {
+      each.outcomes.any(outcome => not is_uninterrupted(rule_set, each.record, outcome.firings))
+    })
+
+  if not is_interrupted { return none }
+  loops.map(each => each.record) + conflicts.map(each => each.record)
+}
+
+fn Search.new_loops(self, rule_set: RuleSet, edit reported: Reported) -> List<Loop> {
+  find_loops(@found, edit reported.looping_rules).map(cycle => {
+    Loop { record: @record(cycle.start), firings: names_of(cycle.firings, rule_set) }
+  })
+}
+
+fn Search.new_conflicts(self, rule_set: RuleSet, edit reported: Reported) -> List<Conflict> {
+  find_forks(@found, @fates, edit reported.disputes).map(fork => {
     outcomes = fork.branches.map(branch => Outcome {
       firings: names_of(branch.firings, rule_set),
-      record: machine.record(found.states.key_at(branch.outcome)),
-      priorities: priorities_for(fork.state, branch, found, fates, rule_set.ranking)
+      record: @record(branch.outcome),
+      priorities: priorities_for(fork.state, branch, @found, @fates, rule_set.ranking)
         .map(pairs => priorities_of(pairs, rule_set)),
     })
 
-    record = machine.record(found.states.key_at(fork.state))
-    @conflicts.push(Conflict { rules: rule_set.names_of(fork.rules), record, outcomes })
-  }
+    Conflict { rules: rule_set.names_of(fork.rules), record: @record(fork.state), outcomes }
+  })
 }
 
 fn priorities_of(pairs: [(Int, Int)], rule_set: RuleSet) -> List<Priority> {
@@ -111,18 +149,18 @@ fn names_of(firings: [Firing], rule_set: RuleSet) -> List<Text> {
   firings.map(firing => rule_set.rules[firing.rule].name)
 }
 
-fn summarize(rule_set: RuleSet, group: Group, found: Exploration, fates: Fates) -> report.Group {
+fn summarize(rule_set: RuleSet, group: Group, search: Search, steps: Int) -> report.Group {
   own = Set.of(group.own)
   report.Group {
     rules: rule_set.names_of(group.own),
     fed_by: rule_set.names_of(group.rules.filter(rule => not own.has(rule))),
-    verdict: verdict_of(found, fates),
-    is_finished: found.is_finished,
-    steps: found.steps,
+    verdict: search.verdict(),
+    is_finished: search.found.is_finished,
+    steps,
   }
 }
 
-fn verdict_of(found: Exploration, fates: Fates) -> Verdict {
-  if fates.by_component.any(fate => fate.is_faulty()) { return :faulty }
-  if found.is_finished { :order_independent } else { :undecided }
+fn Search.verdict(self) -> Verdict {
+  if @is_faulty() { return :faulty }
+  if @found.is_finished { :order_independent } else { :undecided }
 }

@@ -1,6 +1,7 @@
 // Finds the states of a group and the firings between them, until the budget runs out.
 import graph { Graph }
 import ../ranking { Ranking }
+import ../records { Record }
 import ./machine { Machine, State }
 
 // A state's position in `Exploration.states`.
@@ -27,25 +28,39 @@ spec fn Exploration.is_complete(self) -> Bool {
 
 type OutOfBudget {}
 
-// It takes a step to visit a state, and one for each firing from it.
-internal fn explore(machine: Machine, ranking: Ranking, budget: Int) -> Exploration {
+// It takes a step to visit a state, and one for each firing from it. The machine's examples,
+// if it has any, are visited first.
+internal fn explore(
+  machine: Machine,
+  ranking: Ranking,
+  budget: Int,
+  examples: [Record] = [],
+) -> Exploration {
   require budget >= 0
 
   claim 0 <= result.steps <= budget
   claim if result.is_finished { result.is_complete() }
 
   var exploration = Exploration { budget }
-  exploration.visit_every_start(machine, ranking) catch OutOfBudget(_) { return exploration }
+  exploration.visit_every_start(machine, ranking, examples) catch OutOfBudget(_) {
+    return exploration
+  }
+
   exploration.is_finished = true
   exploration
 }
 
-// Starts from the quiet state, then from those that differ from it in one field, then in two, and
-// so on. The plainest examples come first that way, and a small budget still tries every field.
-fn Exploration.visit_every_start(edit self, machine: Machine, ranking: Ranking) fails OutOfBudget {
+// After the examples, it starts from the quiet state, then from those that differ from it in one
+// field, then in two, and so on. The plainest records come first that way, and a small budget still
+// tries every field.
+fn Exploration.visit_every_start(edit self, machine: Machine, ranking: Ranking, examples: [Record])
+    fails OutOfBudget {
   claim if succeeds and (old self).is_complete() { @is_complete() }
 
   quiet = machine.quiet_state()
+  for example in examples {
+    _ = @visit(machine.state_of(example, quiet), machine, ranking)
+  }
 
   // Each start is only varied after its last changed slot, so none is made twice.
   var starts = Deque<(StateId, Size)>()

@@ -6,7 +6,7 @@
 // searches, and not one over every combination of their fields.
 //
 // Priorities don't join groups. A rule outside a group can make one inside it wait, but can't
-// change what it then does.
+// change what it then does. So it has no part in a verdict, though it may have to in an example.
 import graph { Graph }
 import ../rule_set { RuleSet }
 import ../rules { Rule }
@@ -28,6 +28,22 @@ internal fn groups_of(rule_set: RuleSet) -> List<Group> {
     rules = with_feeders(rule_set, own[0]).sorted()
     Group { own, rules, fields: fields_used_by(rule_set, rules) }
   })
+}
+
+// The group, with each rule that its rules can set off and then have to wait for, and all that feed
+// those. No rule outside the result can come between two of its firings.
+internal fn with_interrupters(rule_set: RuleSet, group: Group) -> Group {
+  var members = Set.of(group.rules)
+  loop {
+    rules = members.keys().sorted()
+    for rule in rule_set.interrupters(rules, rules) {
+      if not members.has(rule) { members.extend(with_feeders(rule_set, rule)) }
+    }
+
+    if members.size == rules.size {
+      return Group { own: group.own, rules, fields: fields_used_by(rule_set, rules) }
+    }
+  }
 }
 
 // Each rule points to the fields that it uses, which are numbered after the rules, and each field

@@ -1,6 +1,6 @@
 // A group's rules, translated to run on the codes of values and not on names and text.
 import bitset { BitSet }
-import ../records { Record }
+import ../records { Record, Value }
 import ../rule_set { RuleSet }
 import ../rules { Rule }
 import ./classes { Choice, Classes, Code, classes_of }
@@ -17,8 +17,9 @@ type CodedTest { slot: Size, accepted: BitSet }
 type CodedAssignment { slot: Size, source: CodedSource }
 type CodedSource = constant(Code) | slot(Size)
 
-internal fn Machine.new(rule_set: RuleSet, group: Group) -> Machine {
-  classes = classes_of(rule_set, group)
+// It has a code for each value of the examples.
+internal fn Machine.new(rule_set: RuleSet, group: Group, examples: [Record] = []) -> Machine {
+  classes = classes_of(rule_set, group, examples)
   var slots = Map<Text, Size>()
   for slot, name in group.fields { slots[name] = slot }
   rules = Map.of(group.rules, number => (number, encode(rule_set.rules[number], slots, classes)))
@@ -40,17 +41,19 @@ fn encode(rule: Rule, slots: Map<Text, Size>, classes: Classes) -> CodedRule {
     slot = slots[assignment.field]
     source: CodedSource = match assignment.source {
       :field(name) => :slot(slots[name])
-      :constant(value) => {
-        choice = classes.choices[slot].first_where(each => classes.values[each.code] == value)
-          else panic("each constant has a class of its own")
-        :constant(choice.code)
-      }
+      :constant(value) => :constant(code_of(value, slot, classes))
     }
 
     CodedAssignment { slot, source }
   })
 
   CodedRule { tests, assignments }
+}
+
+fn code_of(value: Value, slot: Size, classes: Classes) -> Code {
+  choice = classes.choices[slot].first_where(each => classes.values[each.code] == value)
+    else panic("each constant, and each value of an example, stands for its class")
+  choice.code
 }
 
 // The rules whose tests pass and that would change the state, whatever their priorities.
@@ -102,6 +105,13 @@ internal fn Machine.quiet_state(self) -> State {
 internal fn Machine.choices_after(self, earlier: [Code], slot: Size) -> List<Code> {
   @classes.choices[slot].filter_map(choice => {
     if choice.follows is some(previous) and not earlier.has(previous) { none } else { choice.code }
+  })
+}
+
+// The state that has an example's values, and is otherwise like `rest`.
+internal fn Machine.state_of(self, example: Record, rest: [Code]) -> State {
+  List.filled_by(@fields.size, slot => {
+    example.values.get(@fields[slot]).map(value => code_of(value, slot, @classes)) else rest[slot]
   })
 }
 

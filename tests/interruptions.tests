@@ -1,0 +1,84 @@
+// Examples whose firings set off a rule outside their group, and then have to wait for it.
+import fixfight { Field, Priority, Record, Rule, RuleSet, examine }
+
+fn switch(name: Str) -> Field { Field.one_of(name, ["x", "y"]).never_blank() }
+
+fn flips() -> List<Rule> {
+  [Rule("A").if_is("f", "x").set("f", "y"), Rule("B").if_is("f", "y").set("f", "x")]
+}
+
+fn over(higher: Str, lower: Str) -> Priority { Priority { higher, lower } }
+
+// A and B flip f, and each has to wait while g catches up with it.
+fn loop_that_waits() -> RuleSet {
+  followers = [
+    Rule("D").if_is("f", "y").set_number("g", 1),
+    Rule("E").if_is("f", "x").set_number("g", 2),
+  ]
+  fields = [switch("f"), Field.number("g", 1, 2).never_blank()]
+  RuleSet(fields, flips() + followers, [over("D", "B"), over("E", "A")])
+}
+
+test "a loop includes the rules that it has to wait for" {
+  rule_set = loop_that_waits()
+  [only] = examine(rule_set).loops else panic("there's one loop")
+  expect "{only.record}" == `f = "x", g = 1` and only.firings == ["E", "A", "D", "B"]
+  expect rule_set.replay(only.record, only.firings) == only.record
+}
+
+test "both searches are paid for, and an example that isn't complete isn't shown" {
+  budget = each(0..=40)
+  found = examine(loop_that_waits(), budget)
+  expect found.groups.sum(group => group.steps) <= budget
+  expect found.loops.all(each => each.firings.size == 4)
+  expect found.verdict() == if found.loops.is_empty() { :undecided } else { :faulty }
+
+  // Two states and two firings without g, and then four of each with it.
+  if budget == 40 { expect found.groups[0].steps == 12 and found.loops.size == 1 }
+}
+
+test "a rule with priority stays out of an example that doesn't set it off" {
+  rules = flips() + [Rule("unrelated").set("g", "x")]
+  found = examine(RuleSet([switch("f"), switch("g")], rules, [over("unrelated", "A")]))
+  expect found.loops.map(each => "{each.record}") == [`f = "x"`]
+}
+
+fn race() -> List<Rule> {
+  [
+    Rule("direct").if_blank("f").set("f", "x"),
+    Rule("detour").if_blank("f").set("f", "y"),
+    Rule("note").if_is("f", "y").set("g", "y"),
+  ]
+}
+
+test "a conflict includes a rule that comes between two of its firings" {
+  rules = race() + [Rule("finish").if_is("f", "y").set("f", "z")]
+  rule_set = RuleSet([Field.category("f"), switch("g")], rules, [over("note", "finish")])
+  [only] = examine(rule_set).conflicts else panic("there's one conflict")
+  expect "{only.record}" == `f = blank, g = "x"` and only.rules == ["direct", "detour"]
+  expect only.outcomes.map(each => each.firings) == [["direct"], ["detour", "note", "finish"]]
+}
+
+test "a conflict leaves out a rule that only its last firing sets off" {
+  rule_set = RuleSet([Field.category("f"), switch("g")], race(), [over("note", "detour")])
+  expect examine(rule_set).conflicts.map(each => "{each.record}") == ["f = blank"]
+}
+
+// The loop needs one exact value in each of 8 fields, and waits for 30 others.
+test "an example is completed although the rules that it waits for have too many states" {
+  var fields = [switch("f")] + List.filled_by(8, i => switch("key {i}"))
+  var rules = flips(), priorities = List<Priority>()
+  for edit rule in rules {
+    for i in 0..8 { rule = rule.if_is("key {i}", "y") }
+  }
+
+  for i in 0..30 {
+    fields.push(switch("g{i}"))
+    rules.push(Rule("follow {i}").set_from("g{i}", "f"))
+    priorities.extend([over("follow {i}", "A"), over("follow {i}", "B")])
+  }
+
+  rule_set = RuleSet(fields, rules, priorities)
+  [only] = examine(rule_set, 200_000).loops else panic("there's one loop")
+  expect only.record.values.size == fields.size and only.firings.size == 62
+}
