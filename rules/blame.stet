@@ -27,7 +27,9 @@ fn families_of(rules: [Rule]) -> Map<Text, Size> {
 }
 
 fn are_one_family(names: [Text], families: Map<Text, Size>) -> Bool {
-  names.all(name => families.has(name) and families.get(name) == families.get(names[0]))
+  first = names.first() else return true
+  family = families.get(first) else return false
+  names.all(name => families.get(name) == family)
 }
 
 fn named_in(conflict: Conflict) -> List<Text> {
