@@ -26,6 +26,18 @@ spec fn Exploration.is_complete(self) -> Bool {
   every firings in @firings { firings is not none }
 }
 
+internal spec fn Exploration.has_every_start(self, machine: Machine) -> Bool {
+  every start: State {
+    if machine.is_start(start) { @states.has(start) }
+  }
+}
+
+// Each state that had been found still has its id.
+spec fn Exploration.extends(self, earlier: Exploration) -> Bool {
+  earlier.states.size <= @states.size
+    and every id in 0..earlier.states.size { @states.key_at(id) == earlier.states.key_at(id) }
+}
+
 type OutOfBudget {}
 
 // It takes a step to visit a state, and one for each firing from it. The machine's examples,
@@ -39,7 +51,7 @@ internal fn explore(
   require budget >= 0
 
   claim 0 <= result.steps <= budget
-  claim if result.is_finished { result.is_complete() }
+  claim if result.is_finished { result.is_complete() and result.has_every_start(machine) }
 
   var exploration = Exploration { budget }
   exploration.visit_every_start(machine, ranking, examples) catch OutOfBudget(_) {
@@ -56,6 +68,7 @@ internal fn explore(
 fn Exploration.visit_every_start(edit self, machine: Machine, ranking: Ranking, examples: [Record])
     fails OutOfBudget {
   claim if succeeds and (old self).is_complete() { @is_complete() }
+  claim if succeeds { @has_every_start(machine) }
 
   quiet = machine.quiet_state()
   for example in examples {
@@ -66,17 +79,97 @@ fn Exploration.visit_every_start(edit self, machine: Machine, ranking: Ranking, 
   var starts = Deque<(StateId, Size)>()
   starts.push_back((@visit(quiet, machine, ranking), 0))
   while starts.pop_front() is some((parent, first_slot)) {
-    var state = copy @states.key_at(parent)
+    invariant every start: State {
+      if machine.is_start(start) { @is_coming(start, starts.items(), quiet) }
+    }
+
+    state = copy @states.key_at(parent)
     for slot in first_slot..state.size {
-      for code in machine.choices_after(state[..slot], slot) {
-        if code == quiet[slot] { continue }
-        state[slot] = code
-        starts.push_back((@visit(state, machine, ranking), slot + 1))
+      invariant @states.has(state)
+      invariant every start: State {
+        if machine.is_start(start) {
+          @is_coming(start, starts.items(), quiet) or grows_into(state, slot, quiet, start)
+        }
       }
 
-      state[slot] = quiet[slot]
+      @vary(state, slot, quiet, edit starts, machine, ranking)
     }
   }
+}
+
+// Visits each start that differs from this one just in the slot, and queues it to be varied in
+// turn.
+fn Exploration.vary(
+  edit self,
+  state: State,
+  slot: Size,
+  quiet: State,
+  edit starts: Deque<(StateId, Size)>,
+  machine: Machine,
+  ranking: Ranking,
+) fails OutOfBudget {
+  claim if succeeds and (old self).is_complete() { @is_complete() }
+  claim @extends(old self)
+  claim if succeeds {
+    every start: State {
+      if (old self).is_coming(start, (old starts).items(), quiet) {
+        @is_coming(start, starts.items(), quiet)
+      }
+    }
+  }
+
+  claim if succeeds and slot < state.size {
+    every start: State {
+      if machine.is_start(start)
+          and grows_into(state, slot, quiet, start)
+          and start[slot] != quiet[slot] {
+        @is_coming(start, starts.items(), quiet)
+      }
+    }
+  }
+
+  var varied = copy state
+  codes = machine.choices_after(state[..slot], slot)
+  for done, code in codes {
+    invariant @extends(old self)
+    invariant varied.size == state.size
+      and every other in 0..state.size { other == slot or varied[other] == state[other] }
+    invariant every start: State {
+      if (old self).is_coming(start, (old starts).items(), quiet) {
+        @is_coming(start, starts.items(), quiet)
+      }
+    }
+
+    invariant every start: State {
+      if slot < state.size
+          and grows_into(state, slot, quiet, start)
+          and start[slot] != quiet[slot]
+          and codes[..done].has(start[slot]) {
+        @is_coming(start, starts.items(), quiet)
+      }
+    }
+
+    if code == quiet[slot] { continue }
+    varied[slot] = code
+    starts.push_back((@visit(varied, machine, ranking), slot + 1))
+  }
+}
+
+// The start has been found, or will be by varying one of the queued states.
+spec fn Exploration.is_coming(self, start: State, queue: [(StateId, Size)], quiet: State) -> Bool {
+  @states.has(start) or any entry in queue {
+    entry.0 < @states.size and grows_into(@states.key_at(entry.0), entry.1, quiet, start)
+  }
+}
+
+// The state is like the start before the slot, and quiet from there on.
+spec fn grows_into(state: State, slot: Int, quiet: State, start: State) -> Bool {
+  state.size == start.size
+    and quiet.size == start.size
+    and slot <= start.size
+    and every at in 0..start.size {
+      state[at] == if at < slot { start[at] } else { quiet[at] }
+    }
 }
 
 // Follows every firing from a state. It goes depth first, so that it gets to some outcomes even if
@@ -84,6 +177,8 @@ fn Exploration.visit_every_start(edit self, machine: Machine, ranking: Ranking, 
 fn Exploration.visit(edit self, start: State, machine: Machine, ranking: Ranking) -> StateId
     fails OutOfBudget {
   claim if succeeds and (old self).is_complete() { @is_complete() }
+  claim @extends(old self)
+  claim if succeeds { result < @states.size and @states.key_at(result) == start }
 
   start_id = @id_of(start)
   var pending: List<StateId> = [start_id]
@@ -103,6 +198,7 @@ spec fn is_among(state: Int, states: [StateId]) -> Bool { states.any(each => eac
 // Records a state's firings, and returns the states that they lead to.
 fn Exploration.expand(edit self, id: StateId, machine: Machine, ranking: Ranking) -> List<StateId>
     fails OutOfBudget {
+  claim @extends(old self)
   claim if succeeds {
     every other in 0..@firings.size {
       @firings[other] is not none
@@ -128,6 +224,9 @@ fn Exploration.expand(edit self, id: StateId, machine: Machine, ranking: Ranking
 }
 
 fn Exploration.id_of(edit self, take state: State) -> StateId {
+  claim @extends(old self)
+  claim result < @states.size and @states.key_at(result) == old state
+
   if @states.position(state) is some(id) { return u32(id) }
   @states.put(state)
   @firings.push(none)

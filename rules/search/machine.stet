@@ -87,6 +87,8 @@ fn CodedAssignment.code_from(self, state: [Code]) -> Code {
 
 // The state whose fields each pass the fewest tests, so that few rules are likely to fire on it.
 internal fn Machine.quiet_state(self) -> State {
+  claim result.size == @fields.size
+
   var passes = @classes.choices.map(_ => Map<Size, Int>())
   for _, rule in @rules {
     for check in rule.tests {
@@ -100,9 +102,23 @@ internal fn Machine.quiet_state(self) -> State {
   })
 }
 
-// What a starting state may hold in a slot, given its earlier slots. A class's values are brought
-// in in order, since any other order gives a state that behaves like one of those.
+// A start has one of its field's choices in each slot. A class's values are brought in in order,
+// since any other order gives a state that behaves like one of those.
+internal spec fn Machine.is_start(self, state: [Code]) -> Bool {
+  state.size == @fields.size
+    and every slot in 0..state.size { @offers(state[..slot], slot, state[slot]) }
+}
+
+internal spec fn Machine.offers(self, earlier: [Code], slot: Int, code: Code) -> Bool {
+  0 <= slot < @classes.choices.size and any choice in @classes.choices[slot] {
+    choice.code == code and if choice.follows is some(previous) { earlier.has(previous) }
+  }
+}
+
+// What a start may hold in a slot, given its earlier slots.
 internal fn Machine.choices_after(self, earlier: [Code], slot: Size) -> List<Code> {
+  claim every code: Code { result.has(code) == @offers(earlier, slot, code) }
+
   @classes.choices[slot].filter_map(choice => {
     if choice.follows is some(previous) and not earlier.has(previous) { none } else { choice.code }
   })
