@@ -20,6 +20,8 @@ internal type Exploration {
 }
   claim 0 <= @steps <= @budget
   claim @firings.size == @states.size
+  // Each state that was looked at has been paid for, and so has each of its firings.
+  claim @steps == @firings.sum(each => if each is some(firings) { 1 + firings.size } else { 0 })
 
 // No state that was found has a firing left to follow.
 spec fn Exploration.is_complete(self) -> Bool {
@@ -198,6 +200,8 @@ spec fn is_among(state: Int, states: [StateId]) -> Bool { states.any(each => eac
 // Records a state's firings, and returns the states that they lead to.
 fn Exploration.expand(edit self, id: StateId, machine: Machine, ranking: Ranking) -> List<StateId>
     fails OutOfBudget {
+  require id < @firings.size, @firings[id] is none
+
   claim @extends(old self)
   claim if succeeds {
     every other in 0..@firings.size {
@@ -210,7 +214,6 @@ fn Exploration.expand(edit self, id: StateId, machine: Machine, ranking: Ranking
   state = copy @states.key_at(id)
   ready = ranking.foremost(machine.able_rules(state))
   if ready.size >= @budget - @steps { fail OutOfBudget {} }
-  @steps += 1 + ready.size
 
   var firings = List<Firing>(), targets = List<StateId>()
   for rule in ready {
@@ -219,6 +222,7 @@ fn Exploration.expand(edit self, id: StateId, machine: Machine, ranking: Ranking
     targets.push(target)
   }
 
+  @steps += 1 + ready.size
   @firings[id] = firings
   targets
 }
