@@ -6,7 +6,7 @@ import ../rule_set { Priority, RuleSet }
 import ./classes { classes_of }
 import ./conflicts { Disputes, find_forks }
 import ./exploration { Exploration, Firing, StateId, explore }
-import ./fates { Fates }
+import ./fates { Fates, lists_every_state, no_fault_is_missed }
 import ./groups { Group, groups_of, with_interrupters }
 import ./loops { find_loops }
 import ./machine { Machine }
@@ -14,6 +14,8 @@ import ./settlement { priorities_for }
 
 // One group's exploration, and what can become of each of its states.
 type Search { machine: Machine, found: Exploration, fates: Fates }
+  claim if @found.is_finished { @found.is_complete() and @found.has_every_start(@machine) }
+  claim if lists_every_state(@fates.components) { @fates.are_right(@found) }
 
 // A rule is in the group of each rule that it feeds, so the same fault turns up many times. This
 // says which have been reported.
@@ -161,6 +163,16 @@ fn summarize(rule_set: RuleSet, group: Group, search: Search, steps: Int) -> rep
 }
 
 fn Search.verdict(self) -> Verdict {
+  // Every start was visited and every firing followed, and none led to a loop or to two outcomes.
+  claim if result == :order_independent {
+    @found.has_every_start(@machine)
+      and @found.is_complete()
+      and if lists_every_state(@fates.components) {
+        @found.has_no_loop() and @found.has_no_conflict()
+      }
+  }
+
   if @is_faulty() { return :faulty }
+  proof if lists_every_state(@fates.components) { no_fault_is_missed(@fates, @found) }
   if @found.is_finished { :order_independent } else { :undecided }
 }

@@ -24,13 +24,41 @@ internal type Exploration {
   claim @steps == @firings.sum(each => if each is some(firings) { 1 + firings.size } else { 0 })
 
 // No state that was found has a firing left to follow.
-spec fn Exploration.is_complete(self) -> Bool {
+internal spec fn Exploration.is_complete(self) -> Bool {
   every firings in @firings { firings is not none }
 }
 
 internal spec fn Exploration.has_every_start(self, machine: Machine) -> Bool {
   every start: State {
     if machine.is_start(start) { @states.has(start) }
+  }
+}
+
+// One or more states, each reached by a firing from the one before.
+internal spec fn Exploration.is_run(self, run: [StateId]) -> Bool {
+  run.size > 0 and run.all(state => state < @firings.size) and every at in 1..run.size {
+    @firings[run[at - 1]] is some(firings) and firings.any(firing => firing.target == run[at])
+  }
+}
+
+internal spec fn Exploration.has_no_loop(self) -> Bool {
+  every run: List<StateId> {
+    if @is_run(run) and run.size > 1 { run[0] != run[run.size - 1] }
+  }
+}
+
+// Two runs that start together, and go on until no rule can fire, end together.
+internal spec fn Exploration.has_no_conflict(self) -> Bool {
+  every a: List<StateId> {
+    every b: List<StateId> {
+      if @is_run(a)
+          and @is_run(b)
+          and a[0] == b[0]
+          and @is_settled(a[a.size - 1])
+          and @is_settled(b[b.size - 1]) {
+        a[a.size - 1] == b[b.size - 1]
+      }
+    }
   }
 }
 
