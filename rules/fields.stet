@@ -12,6 +12,10 @@ pub fn Field.category(name: Str) -> Field { Field { name, kind: :any_category } 
 
 // A field that holds one of these categories.
 pub fn Field.one_of(name: Str, categories: [Str]) -> Field {
+  claim every category: Text {
+    result.allows(:category(category)) == (not category.is_empty() and categories.has(category))
+  }
+
   var allowed = Set<Text>()
   for category in categories { allowed.add(category) }
   Field { name, kind: :categories(allowed) }

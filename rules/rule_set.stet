@@ -4,7 +4,7 @@ import ./fields { Field }
 import ./ranking { Ranking }
 import ./records { Record }
 import ./rules { Rule }
-import ./validation { InvalidRule, validate }
+import ./validation { InvalidRule, is_well_spelled, validate }
 
 // The lower rule waits for as long as the higher one can fire. Priorities chain, so if A is over B
 // and B is over C, then C waits for A too.
@@ -23,6 +23,7 @@ pub type RuleSet {
   writers: Map<Text, List<Size>>,
   users: Map<Text, List<Size>>,
 }
+  claim every rule in @rules { is_well_spelled(rule, @fields) }
   claim are_writers(@writers, @rules)
 
 // Each rule that's listed under a field does assign it.
@@ -64,6 +65,12 @@ CannotFire is Shown {
 // The order of the rules gives them no priority.
 pub fn RuleSet.new(fields: [Field], rules: [Rule], priorities: [Priority] = []) -> RuleSet
     fails InvalidRuleSet | InvalidRule {
+  // No rule is dropped, and the fields that they were checked against are the caller's.
+  claim if succeeds { identical(result.rules, rules) }
+  claim if succeeds {
+    every name, field in result.fields { field.name == name and fields.has(field) }
+  }
+
   var declared = Map<Text, Field>()
   for field in fields {
     if declared.has(field.name) { fail InvalidRuleSet.duplicate_field(field.name) }

@@ -104,7 +104,7 @@ internal spec fn Rule.mentions(self, field: Str) -> Bool {
 
 // The fields that the rule tests, copies or assigns.
 pub fn Rule.fields(self) -> Set<Text> {
-  claim every field in result { @mentions(field) }
+  claim every field: Text { result.has(field) == @mentions(field) }
 
   var fields = Set<Text>()
   for check in @tests { fields.add(check.field) }

@@ -33,9 +33,30 @@ InvalidRule is Shown {
   }
 }
 
+// Each field that the rule names is declared, and can hold each value that it names for that field.
+internal spec fn is_well_spelled(rule: Rule, fields: Map<Text, Field>) -> Bool {
+  rule.tests.all(check => fields.get(check.field) is some(field) and suits(check.condition, field))
+    and rule.assignments.all(assignment => {
+      fields.get(assignment.field) is some(target) and match assignment.source {
+        :constant(value) => target.allows(value)
+        :field(source) => fields.has(source)
+      }
+    })
+}
+
+spec fn suits(condition: Condition, field: Field) -> Bool {
+  match condition {
+    :one_of(values) | :none_of(values) =>
+      values.all(value => value is :blank or field.allows(value))
+    :between(range) | :outside(range) => field.kind is :numbers(_) and range.low <= range.high
+  }
+}
+
 // A rule that passes never turns a record that the fields allow into one that they don't. The
 // search relies on that, since it offers any record that it reaches as an example.
 internal fn validate(rule: Rule, fields: Map<Text, Field>) fails InvalidRule {
+  claim if succeeds { is_well_spelled(rule, fields) }
+
   for name in rule.fields() {
     if not fields.has(name) { fail invalid(rule, name, :undeclared) }
   }
@@ -64,6 +85,8 @@ fn invalid(rule: Rule, field: Str, take mistake: Mistake) -> InvalidRule {
 }
 
 fn mistake_in(condition: Condition, field: Field) -> Mistake? {
+  claim (result is none) == suits(condition, field)
+
   match condition {
     // A blank can't be a misspelling, so any field may be tested for one.
     :one_of(values) | :none_of(values) => {
@@ -88,6 +111,14 @@ fn validate_copy(rule: Rule, source: Field, target: Field) fails InvalidRule {
 
 // Whether the target allows each value of the source that passes these tests of it.
 fn copy_fits(source: Field, checks: [Test], target: Field) -> Bool {
+  require not source.is_numeric()
+
+  claim every value: Value {
+    if result and source.allows(value) and checks.all(check => check.condition.accepts(value)) {
+      target.allows(value)
+    }
+  }
+
   // With no list to hold it to, the source can be any of endlessly many categories.
   listed = listed_values(source, checks)
   if listed is none and target.kind is not :any_category { return false }
