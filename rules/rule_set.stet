@@ -26,11 +26,21 @@ pub type RuleSet {
   claim every rule in @rules { is_well_spelled(rule, @fields) }
   claim are_writers(@writers, @rules)
 
-// Each rule that's listed under a field does assign it.
+// A rule is listed under a field just if it assigns it.
 spec fn are_writers(writers: Map<Text, List<Size>>, rules: [Rule]) -> Bool {
   every field, numbers in writers {
     every number in numbers { number < rules.size and rules[number].assigns(field) }
+  } and lists_all(writers, rules)
+}
+
+spec fn lists_all(writers: Map<Text, List<Size>>, rules: [Rule]) -> Bool {
+  every number, rule in rules {
+    every assignment in rule.assignments { is_listed(writers, assignment.field, number) }
   }
+}
+
+spec fn is_listed(writers: Map<Text, List<Size>>, field: Str, number: Int) -> Bool {
+  writers.get(field) is some(numbers) and numbers.any(each => each == number)
 }
 
 pub type InvalidRuleSet =
@@ -128,6 +138,9 @@ fn number_of(name: Str, names: Set<Text>) -> Int fails InvalidRuleSet {
 // The numbers of the rules that assign a field.
 internal fn RuleSet.writers_of(self, field: Str) -> [Size] {
   claim every number in result { number < @rules.size and @rules[number].assigns(field) }
+  claim every number, rule in @rules {
+    if rule.assigns(field) { result.any(each => each == number) }
+  }
 
   if @writers.get(field) is some(numbers) { numbers } else { [] }
 }

@@ -18,16 +18,22 @@ internal data Group { own: List<Size>, rules: List<Size>, fields: List<Text> }
 
 // The groups, in the order of their first own rules.
 internal fn groups_of(rule_set: RuleSet) -> List<Group> {
+  claim every group in result { has_every_feeder(group.rules, rule_set.rules) }
+
   components = feeding_graph(rule_set).strongly_connected_components()
   var owners = Map<u32, List<Size>>()
   for rule in 0..rule_set.rules.size {
     owners.get_or_insert(components.labels[rule], []).push(rule)
   }
 
-  owners.map((_, own) => {
+  var groups = List<Group>()
+  for _, own in owners {
     rules = with_feeders(rule_set, own[0]).sorted()
-    Group { own, rules, fields: fields_used_by(rule_set, rules) }
-  })
+    prove has_every_feeder(rules, rule_set.rules)
+    groups.push(Group { own, rules, fields: fields_used_by(rule_set, rules) })
+  }
+
+  groups
 }
 
 // The group, with each rule that its rules can set off and then have to wait for, and all that feed
@@ -65,14 +71,40 @@ fn with_feeders(rule_set: RuleSet, first: Size) -> List<Size> {
   require first < rule_set.rules.size
 
   claim is_linked(result, rule_set.rules)
+  claim result.first() == first and has_every_feeder(result, rule_set.rules)
 
   var found: List<Size> = [first], is_found = Set.of(found), followed = Set<Text>(), next = 0
   while next < found.size {
     invariant is_linked(found, rule_set.rules)
+    invariant every number in is_found { found.has(number) }
+    invariant every field in followed { has_writers(found, field, rule_set.rules) }
+    invariant every done in 0..next {
+      every field: Text {
+        if rule_set.rules[found[done]].mentions(field) { followed.has(field) }
+      }
+    }
 
-    for field in rule_set.rules[found[next]].fields() {
+    spec before = found
+    spec followed_before = followed
+    used = rule_set.rules[found[next]].fields().keys()
+    for done, field in used {
+      invariant every number in is_found { found.has(number) }
+      invariant every earlier in followed { has_writers(found, earlier, rule_set.rules) }
+      invariant before.is_prefix_of(found)
+      invariant is_linked(found, rule_set.rules)
+      invariant every earlier in followed_before { followed.has(earlier) }
+      invariant every earlier in used[..done] { followed.has(earlier) }
+
       if not followed.add(field) { continue }
-      for writer in rule_set.writers_of(field) {
+      writers = rule_set.writers_of(field)
+      spec so_far = found
+      for at, writer in writers {
+        invariant so_far.is_prefix_of(found)
+        invariant is_linked(found, rule_set.rules)
+        invariant every number in is_found { found.has(number) }
+        invariant every earlier in writers[..at] { found.has(earlier) }
+
+        prove feeds(rule_set.rules[writer], rule_set.rules[found[next]])
         if is_found.add(writer) { found.push(writer) }
       }
     }
@@ -87,6 +119,21 @@ fn with_feeders(rule_set: RuleSet, first: Size) -> List<Size> {
 spec fn is_linked(numbers: [Size], all: [Rule]) -> Bool {
   numbers.all(number => number < all.size) and every later in 1..numbers.size {
     any earlier in 0..later { feeds(all[numbers[later]], all[numbers[earlier]]) }
+  }
+}
+
+// No rule that's left out assigns a field that one of these uses.
+spec fn has_every_feeder(numbers: [Size], all: [Rule]) -> Bool {
+  every user in numbers {
+    user < all.size and every number, writer in all {
+      if feeds(writer, all[user]) { numbers.any(each => each == number) }
+    }
+  }
+}
+
+spec fn has_writers(numbers: [Size], field: Str, all: [Rule]) -> Bool {
+  every number, rule in all {
+    if rule.assigns(field) { numbers.any(each => each == number) }
   }
 }
 
