@@ -167,18 +167,75 @@ fn Pool.candidates(self) -> List<Value> {
 // A blank, and a number from each stretch that the ranges and the named numbers mark out. It's the
 // one nearest to zero, which is either zero or at an end of its stretch.
 fn numbers_around(ranges: [Range], named: [Value]) -> List<Value> {
-  var marks = named.filter_map(value => if value is :number(number) { number } else { none })
-  for range in ranges { marks.extend([range.low, range.high]) }
-
-  var numbers = Set.of([0])
-  for mark in marks {
-    for offset in [0, -1, 1] {
-      if mark.checked_add(offset) is some(number) { numbers.add(number) }
+  // Every Int has a stand-in that's in the same ranges, and that equals the same named values.
+  claim result.has(:blank)
+  claim every number: Int {
+    any value in result {
+      value is :number(other)
+        and ranges.all(range => range.has(other) == range.has(number))
+        and named.has(value) == named.has(:number(number))
+        and (other == number or not named.has(value))
     }
   }
 
-  nearest_first = numbers.keys().sorted_by(number => (i128(number).abs(), number < 0))
+  var marks = named.filter_map(value => if value is :number(number) { number } else { none })
+  for range in ranges { marks.extend([range.low, range.high]) }
+
+  prove every range in ranges { marks.has(range.low) and marks.has(range.high) }
+  prove every value in named {
+    if value is :number(number) { marks.has(number) }
+  }
+
+  nearest_first = beside(marks).keys().sorted_by(number => (i128(number).abs(), number < 0))
+  prove every number: Int {
+    any other in nearest_first { compare_alike(number, other, marks) }
+  }
+
   [Value.blank] + nearest_first.map(number => Value.number(number))
+}
+
+// Zero, and each mark with its neighbors.
+fn beside(marks: [Int]) -> Set<Int> {
+  claim every number: Int {
+    any other in result { compare_alike(number, other, marks) }
+  }
+
+  var numbers = Set.of([0])
+  for done, mark in marks {
+    invariant every number: Int {
+      any other in numbers { compare_alike(number, other, marks[..done]) }
+    }
+
+    spec before = numbers
+    numbers.add(mark)
+    if mark > Int.min_value() { numbers.add(mark - 1) }
+    if mark < Int.max_value() { numbers.add(mark + 1) }
+    prove every number: Int {
+      every other in before {
+        if compare_alike(number, other, marks[..done]) {
+          numbers.has(stand_in(number, other, mark))
+            and compare_alike(number, stand_in(number, other, mark), marks[..done + 1])
+        }
+      }
+    }
+  }
+
+  numbers
+}
+
+spec fn compare_alike(a: Int, b: Int, marks: [Int]) -> Bool {
+  every mark in marks { (a < mark) == (b < mark) and (a > mark) == (b > mark) }
+}
+
+// What stands for a number once there's a new mark, which may come between it and its old stand-in.
+spec fn stand_in(number: Int, earlier: Int, mark: Int) -> Int {
+  if number < mark {
+    min(earlier, mark - 1)
+  } else if number > mark {
+    max(earlier, mark + 1)
+  } else {
+    mark
+  }
 }
 
 // Adds `count` categories that aren't among the values, to stand for all that nobody has named.
