@@ -7,6 +7,8 @@ import ./rule_set { RuleSet }
 pub fn reproduces(rule_set: RuleSet, report: Report) -> Bool {
   report.loops.all(each => reproduces_loop(rule_set, each))
     and report.conflicts.all(each => reproduces_conflict(rule_set, each))
+    and Set.of(report.conflicts.map(each => each.record.values.keys()))
+      .all(fields => has_every_writer(rule_set, Set.of(fields)))
 }
 
 fn reproduces_loop(rule_set: RuleSet, example: Loop) -> Bool {
@@ -30,6 +32,14 @@ fn is_possible(rule_set: RuleSet, record: Record) -> Bool {
   record.values.all(
     (name, value) => rule_set.fields.get(name) is some(field) and field.allows(value)
   )
+}
+
+// Whether each rule that assigns one of these fields uses only these. Otherwise an outcome could
+// look settled just because the rule that would change it doesn't apply.
+fn has_every_writer(rule_set: RuleSet, fields: Set<Text>) -> Bool {
+  fields.all(field => {
+    rule_set.writers_of(field).all(writer => fields.has_all(rule_set.rules[writer].fields()))
+  })
 }
 
 // Whether the firings can follow each other on a record that has more fields too. They can't be

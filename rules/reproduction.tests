@@ -61,3 +61,9 @@ test "an example can't leave out a rule that it may set off and then have to wai
   expect not accepts_conflict(ways, watched("to z"))
   expect accepts_conflict(ways, watched("to y"))
 }
+
+test "a conflict can't leave out a rule that would change its outcomes" {
+  rules = sample().rules + [Rule("agree").if_at_least("b", 0).if_is("a", "y").set("a", "z")]
+  ways: List<(List<Text>, Str)> = [(["to x", "to z"], "z"), (["to y"], "y")]
+  expect not accepts_conflict(ways, RuleSet(sample().fields.values(), rules))
+}

@@ -60,3 +60,19 @@ test "suggested priorities choose their outcome whatever the other fields hold" 
     }
   }
 }
+
+test "whatever other rules do, an independent group's fields end in one way" {
+  set_time_limit(120s)
+  shape = each(Shape.all)
+  for seed in 0..world_count / 4 {
+    world = World(shape, u32(seed))
+    model = world.model
+    groups = examine(world.rule_set()).groups.filter(group => group.verdict == :order_independent)
+    fields =
+      groups.flat_map(group => numbers_of(group.rules)).flat_map(rule => model.fields_of(rule))
+    for row in model.rows() {
+      ends = model.outcomes(model.all_rules(), row)
+      expect ends.all(end => fields.all(field => end[field] == ends[0][field]))
+    }
+  }
+}
