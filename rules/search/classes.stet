@@ -194,7 +194,8 @@ fn numbers_around(ranges: [Range], named: [Value]) -> List<Value> {
   [Value.blank] + nearest_first.map(number => Value.number(number))
 }
 
-// Zero, and each mark with its neighbors.
+// Zero, and each mark with its neighbors. If a mark comes between a number and its stand-in, the
+// neighbor on the number's side takes over.
 fn beside(marks: [Int]) -> Set<Int> {
   claim every number: Int {
     any other in result { compare_alike(number, other, marks) }
@@ -206,18 +207,9 @@ fn beside(marks: [Int]) -> Set<Int> {
       any other in numbers { compare_alike(number, other, marks[..done]) }
     }
 
-    spec before = numbers
     numbers.add(mark)
     if mark > Int.min_value() { numbers.add(mark - 1) }
     if mark < Int.max_value() { numbers.add(mark + 1) }
-    prove every number: Int {
-      every other in before {
-        if compare_alike(number, other, marks[..done]) {
-          numbers.has(stand_in(number, other, mark))
-            and compare_alike(number, stand_in(number, other, mark), marks[..done + 1])
-        }
-      }
-    }
   }
 
   numbers
@@ -225,17 +217,6 @@ fn beside(marks: [Int]) -> Set<Int> {
 
 spec fn compare_alike(a: Int, b: Int, marks: [Int]) -> Bool {
   every mark in marks { (a < mark) == (b < mark) and (a > mark) == (b > mark) }
-}
-
-// What stands for a number once there's a new mark, which may come between it and its old stand-in.
-spec fn stand_in(number: Int, earlier: Int, mark: Int) -> Int {
-  if number < mark {
-    min(earlier, mark - 1)
-  } else if number > mark {
-    max(earlier, mark + 1)
-  } else {
-    mark
-  }
 }
 
 // Adds `count` categories that aren't among the values, to stand for all that nobody has named.

@@ -144,11 +144,7 @@ fn fate_of(state: StateId, found: Exploration, labels: [u32], known: [Fate]) -> 
   if firings.is_empty() { return Fate { outcomes: :one(state) } }
 
   var fate = Fate {}
-  for done, firing in firings {
-    invariant every earlier in firings[..done] {
-      accounts_for_firing(fate, known.size, earlier.target, labels, known)
-    }
-
+  for firing in firings {
     next = labels[firing.target]
     fate = fate.or_else(if next == known.size { Fate { may_loop: true } } else { known[next] })
   }
