@@ -82,3 +82,47 @@ test "an example is completed although the rules that it waits for have too many
   [only] = examine(rule_set, 200_000).loops else panic("there's one loop")
   expect only.record.values.size == fields.size and only.firings.size == 62
 }
+
+// The loop waits for the rule that follows f, which waits for the rule that follows it.
+test "a loop includes what its interrupters have to wait for" {
+  followers = [Rule("follow").set_from("g", "f"), Rule("echo").set_from("h", "g")]
+  priorities = [over("echo", "follow"), over("follow", "A"), over("follow", "B")]
+  rule_set = RuleSet(["f", "g", "h"].map(name => switch(name)), flips() + followers, priorities)
+  expect examine(rule_set).loops.map(each => each.firings)
+    == [["A", "follow", "echo", "B", "follow", "echo"]]
+}
+
+// "note" names the same two categories as "left", and in the other order.
+test "an example keeps its values when it's completed" {
+  rules = [
+    Rule("note").if_in("key", ["q", "p"]).set_from("g", "f"),
+    Rule("left").if_in("key", ["p", "q"]).if_is("f", "x").set("f", "y"),
+    Rule("right").if_is("f", "y").set("f", "x"),
+  ]
+
+  rule_set =
+    RuleSet([Field.category("key"), switch("f"), switch("g")], rules, [over("note", "right")])
+  expect examine(rule_set).loops.map(each => "{each.record}") == [`key = "p", f = "x", g = "x"`]
+}
+
+// Each loop needs all of the keys to be its own letter, and the budget won't stretch to finding
+// both again among the followers' states.
+test "each of a group's examples is completed" {
+  var fields = [switch("f")] + List.filled_by(6, i => Field.category("key {i}"))
+  var rules = List<Rule>()
+  for i in 0..20 {
+    fields.push(switch("g{i}"))
+    rules.push(Rule("follow {i}").set_from("g{i}", "f"))
+  }
+
+  for letter in ["p", "q"] {
+    for flip in flips() {
+      var rule = Rule { ..flip, name: "{flip.name} {letter}" }
+      for i in 0..6 { rule = rule.if_is("key {i}", letter) }
+      rules.push(rule)
+    }
+  }
+
+  in_order = List.filled_by(rules.size - 1, i => over(rules[i].name, rules[i + 1].name))
+  expect examine(RuleSet(fields, rules, in_order), 100_000).loops.size == 2
+}
