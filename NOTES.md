@@ -3,10 +3,11 @@
 ## Open questions about the spec
 - **When does a rule fire?** The spec doesn't say. Here a rule can fire whenever its tests pass and it would change the record, in any order and any number of times. An import that runs each rule once, from the top down, isn't modeled.
 - **What is a priority?** Here "A over B" means that B waits for as long as A can fire. It doesn't mean that A's value wins.
+- **Does a problem count if other rules never let it start?** Rules that have priority over it and loop forever on their own fields would keep it waiting on every whole record. Here it's reported anyway, since it appears as soon as their loop is mended.
 - **Can a range hold fractions or dates?** Here numbers are whole, so a caller gives cents, grams or day numbers.
 
 ## Rules that must always hold
-1. Every loop or conflict that I'm shown really happens: its record and firings reproduce it, and still do when the record has my other fields too, once the rules on those have settled.
+1. Every loop or conflict that I'm shown really happens: its record and firings reproduce it, and still do when the record has my other fields too, as long as no rule on those has priority and can fire at the start.
 2. I'm told that rules are independent of order only if their exploration finished, and then no record makes them loop or end in two ways.
 3. Rules that share no fields, directly or through others, are never blamed together.
 4. If I add the priorities that are suggested for an outcome, they're accepted, and that record always ends in that outcome.

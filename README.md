@@ -55,17 +55,30 @@ To reproduce a problem, call `rule_set.replay(record, firings)`, and `rule_set.r
 One problem can hide another, so examine the rules again after each mend.
 
 ## The budget
-`examine(rule_set, budget)` takes at most `budget` steps, which is 2,000,000 by default. It takes a step to look at a record, and one for each rule that's fired on it. Values that behave alike are tried once, so a wide range or a long list of categories costs little. What costs is many fields that all feed one rule, and above all many that are copied to each other: the default covers a chain of ten such fields that can hold any text, and not eleven. Problems that were found before the budget ran out are still reported.
+`examine(rule_set, budget)` takes at most `budget` steps, which is 2,000,000 by default. It takes a step to look at a record, and one for each rule that's fired on it. Values that behave alike are tried once, so a wide range or a long list of categories costs little. What costs is many fields that all feed one rule, and above all many that are copied to each other: the default covers a chain of ten such fields that can hold any text, and not eleven. Problems that were found before the budget ran out are still reported, unless the example has to wait for other rules and no steps were left to add them.
 
 A step's time grows with the rules in its group, and its memory with the fields. With the default budget, 10,000 rules in separate pairs take well under a second, and a lookup table takes a second for 2,000 rules and 25 seconds for 10,000. Using all of it on one group takes about 300 MB with 40 fields, and 1.3 GB with 300.
 
 ## What's proved
-- The steps that an examination counts never add up to more than its budget. That each record and firing is counted is only tested, and grouping the rules and writing the report aren't counted at all.
-- A group is declared independent of order only if its exploration finished, and the whole set only if every group is. A finished exploration has followed the firings of every record that it met. That those records stand for all others, and that their loops and conflicts are noticed, is only tested.
-- The search for the rules that feed a rule only adds one that assigns a field used by a rule that it already has. That a loop or a conflict names only rules from one such search is only tested.
+- **Independence.** A group is declared independent of order only if its exploration finished, and the whole set only if every group is. That exploration has then started from every combination of the values that were picked for its fields, apart from renamings within a class, and followed the firings of every record that it met. No run of those firings comes back, and no two runs from one record settle differently. That last sentence supposes that the graph library lists each state under its component.
+- **Groups.** The rules of a group include every rule that assigns a field which one of them uses. The search for those only adds a rule that assigns a field used by one that it already has.
+- **Numbers.** For any Int, the numbers that are considered for a field include one that's in the same ranges and equals the same constants. Gathering a field's ranges and constants, and sorting the numbers into classes, are only tested.
+- **Priorities.** Where the search takes a record to be sure of an outcome, no run from it can loop, settle elsewhere or reach a record that wasn't explored, on the same supposition about the graph library. That the suggested priorities lead to such a record is only tested.
+- **The budget.** An exploration counts a step for each record that it looks at and each firing that it follows, and the steps in a report never add up to more than the budget. That a report gives its explorations' counts is only tested. Grouping the rules, and writing and checking the report, aren't counted at all.
+- **Spelling.** In a `RuleSet`, every field that a rule names is declared, and can hold each category and constant that the rule names for it. No rule is dropped. That valid rules are accepted is only tested.
+
+The proofs about independence and groups stop at the search's own codes, graphs and lists. These are only tested: that the picked values stand for all others, that a record's firings are the ones that the written rules allow, that each rule is in some group's exploration, that the report gives each group its own exploration's verdict, and that a search with enough budget finishes.
 
 ## What's checked on every call
-Before a report is returned, each loop and each outcome is replayed on its record with the rules as you wrote them. The record has to be one that the fields allow, a loop has to come back to it, and a conflict has to settle in at least two different ways. If not, `examine` panics.
+Before a report is returned, each loop and conflict is checked against the rules as you wrote them. If a check fails, `examine` panics.
+- The record is one that the fields allow, and the firings replay on it. A loop comes back to it, and a conflict settles in at least two different ways.
+- The record leaves out no rule that one firing can set off and another has to wait for. A conflict's record also leaves out no rule that assigns one of its fields. The search uses the first of these checks too, so only tests would notice a mistake in it.
+- All the rules that it names, in its firings and priorities too, are linked by shared fields.
 
 ## What's only tested
-A thousand random rule sets are compared with a model that tries every record of a small world (tests/). That checks that each verdict is right, that rules which share no fields aren't blamed together, and that the suggested priorities are accepted and force their outcome. Refusing invalid rules and the report's wording have example tests, and test/large.stet examines sets of up to 10,000 rules.
+Four thousand random rule sets are compared with a model that tries every record of a small world (tests/). There are a thousand each with free text, with seven fields, with many priorities, and with numbers that reach the ends of Int, where the model tries those on and beside each limit. The tests check that:
+- each verdict is right, and that a loop or a conflict is reported whenever there is one
+- each example replays on records that have every field, and there is such a record unless the rules with priority over it never stop
+- the suggested priorities are accepted and force their outcome, also with each budget under 60
+
+Other tests count the starts of groups with up to nine fields, and show that up to eight fields which are copied to each other are tried in every pattern of equal and different values. The report's wording and the messages for invalid rules have example tests, and test/large.stet examines sets of up to 10,000 rules.
