@@ -126,3 +126,19 @@ test "each of a group's examples is completed" {
   in_order = List.filled_by(rules.size - 1, i => over(rules[i].name, rules[i + 1].name))
   expect examine(RuleSet(fields, rules, in_order), 100_000).loops.size == 2
 }
+
+fn rename(from: Str, to: Str) -> Rule { Rule("{from} to {to}").if_is("f", from).set("f", to) }
+
+// Adds 20 rules that copy f in any order, each with priority over the `waiting` rules.
+fn with_followers(rules: [Rule], waiting: [Str]) -> RuleSet {
+  followers = List.filled_by(20, i => Rule("follow {i}").set_from("g{i}", "f"))
+  fields = [Field.category("f")] + List.filled_by(20, i => Field.category("g{i}"))
+  priorities = followers.flat_map(follower => waiting.map(name => over(follower.name, name)))
+  RuleSet(fields, rules + followers, priorities)
+}
+
+test "a conflict that waits for nothing is shown beside one that does" {
+  rules = [rename("a", "b"), rename("a", "c"), rename("b", "d"), rename("p", "q"), rename("p", "r")]
+  found = examine(with_followers(rules, ["b to d"]))
+  expect found.conflicts.any(each => each.rules == ["p to q", "p to r"])
+}
