@@ -1,0 +1,55 @@
+// Adds rules to a world that only copy one of its fields. They can keep the world's own rules
+// waiting, but can't change what those do, so they shouldn't hide a problem.
+import fixfight { Field, Priority, Report, Rule, RuleSet, examine }
+import ./worlds { Shape, World, numbers_of }
+
+const world_count = 1_000
+
+// Each follower has priority over the `waiting` rules.
+fn with_followers(world: World, count: Size, waiting: [Int]) -> RuleSet {
+  source = world.columns[0].field.name
+  copies = List.filled_by(count, i => Field.category("copy {i}"))
+  followers = copies.map(field => Rule(field.name).set_from(field.name, source))
+  var priorities = world.model.priorities.map(((a, b)) => Priority { higher: "{a}", lower: "{b}" })
+  for follower in followers {
+    priorities.extend(waiting.map(rule => Priority { higher: follower.name, lower: "{rule}" }))
+  }
+
+  RuleSet(world.columns.map(column => column.field) + copies, world.rules + followers, priorities)
+}
+
+// A world of one group is explored first, so it gets as far with the priority as without it.
+test "an example that waits for nothing is shown, whatever the budget" {
+  set_time_limit(120s)
+  shape = each(Shape.all)
+  var compared = 0
+  for seed in 0..world_count {
+    world = World(shape, u32(seed))
+    alone = examine(world.rule_set())
+    if alone.groups.size > 1 or alone.loops.size + alone.conflicts.size < 2 { continue }
+
+    waits = world.model.all_rules().filter(rule => rule == 0 or world.model.is_over(0, rule))
+    (unranked, ranked) = (with_followers(world, 1, []), with_followers(world, 1, [0]))
+    for budget in 0..200 by 5 {
+      (before, after) = (examine(unranked, budget), examine(ranked, budget))
+      for each in before.loops {
+        if each.record.values.has("copy 0") or any_among(each.firings, waits) { continue }
+        expect looping_rules(after).has_all(Set.of(each.firings))
+        compared += 1
+      }
+
+      for each in before.conflicts {
+        if each.record.values.has("copy 0") { continue }
+        if each.outcomes.any(outcome => any_among(outcome.firings, waits)) { continue }
+        expect after.conflicts.any(other => other.rules == each.rules)
+        compared += 1
+      }
+    }
+  }
+
+  expect compared > 100
+}
+
+fn any_among(names: [Text], rules: [Int]) -> Bool { numbers_of(names).any(rule => rules.has(rule)) }
+
+fn looping_rules(found: Report) -> Set<Text> { Set.of(found.loops.flat_map(each => each.firings)) }
