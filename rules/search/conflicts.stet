@@ -10,7 +10,11 @@ import ./fates { Fates }
 internal data Branch { firings: List<Firing>, outcome: StateId }
 
 // `rules` are the ones whose firing decides the outcome. Each branch leads to a different one.
-internal data Fork { state: StateId, rules: List<Size>, branches: List<Branch> }
+internal data Fork { state: StateId, rules: List<Size>, branches: List<Branch>, news: News }
+
+// The pairs of rules that a fork is the first to set against each other, and the rules whose
+// outcomes it's the first to show.
+internal type News { pairs: List<(u32, u32)> = [], shown_rules: List<u32> = [] }
 
 // A firing that leaves a fork, and the only outcome that's known to follow it.
 type Exit { from: StateId, firing: Firing, outcome: StateId }
@@ -20,22 +24,28 @@ internal type Disputes { pairs: Set<(u32, u32)>, shown_rules: Set<u32> }
 
 internal fn Disputes.new() -> Disputes { Disputes { pairs: Set(), shown_rules: Set() } }
 
-// Returns the first fork for each pair of rules that isn't yet in `disputes`, and adds the pair.
-internal fn find_forks(found: Exploration, fates: Fates, edit disputes: Disputes) -> List<Fork> {
+internal fn Disputes.add(edit self, news: News) {
+  @pairs.extend(news.pairs)
+  @shown_rules.extend(news.shown_rules)
+}
+
+// Returns the first fork for each pair of rules that isn't among the `earlier` disputes.
+internal fn find_forks(found: Exploration, fates: Fates, earlier: Disputes) -> List<Fork> {
   if not fates.by_component.any(fate => fate.outcomes is :several) { return [] }
 
   nearness = nearness_to_outcomes(found)
-  var forks = List<Fork>(), examined = Set<u32>()
+  var forks = List<Fork>(), examined = Set<u32>(), disputes = Disputes()
   for component in fates.components.labels {
     if fates.by_component[component].outcomes is not :several { continue }
     if not examined.add(component) { continue }
     exits = exits_of(component, found, fates) else continue
-    shown = disputes.add(exits) else continue
+    (shown, news) = disputes.add_exits(exits, earlier) else continue
     rules = Set.of(exits.map(exit => Size(exit.firing.rule))).keys().sorted()
     forks.push(Fork {
       state: shown[0].from,
       rules,
       branches: branches_of(shown, found, fates, nearness),
+      news,
     })
   }
 
@@ -68,18 +78,29 @@ fn exits_of(component: u32, found: Exploration, fates: Fates) -> List<Exit>? {
 // Adds the pairs of rules that lead to different outcomes. If any is new, it returns the exits that
 // are worth showing: the first new pair's, and those of rules that haven't been shown before.
 // Showing them all would repeat so much that a report could grow with the cube of the rules.
-fn Disputes.add(edit self, exits: [Exit]) -> List<Exit>? {
-  var first_new = List<Exit>()
+fn Disputes.add_exits(edit self, exits: [Exit], earlier: Disputes) -> (List<Exit>, News)? {
+  var first_new = List<Exit>(), news = News {}
   for position, exit in exits {
     for other in exits[..position] {
       if exit.outcome == other.outcome { continue }
       (a, b) = (exit.firing.rule, other.firing.rule)
-      if @pairs.add((min(a, b), max(a, b))) and first_new.is_empty() { first_new = [other, exit] }
+      pair = (min(a, b), max(a, b))
+      if earlier.pairs.has(pair) or not @pairs.add(pair) { continue }
+      news.pairs.push(pair)
+      if first_new.is_empty() { first_new = [other, exit] }
     }
   }
 
   if first_new.is_empty() { return none }
-  exits.filter(exit => @shown_rules.add(exit.firing.rule) or first_new.has(exit))
+  var shown = List<Exit>()
+  for exit in exits {
+    rule = exit.firing.rule
+    is_new = not earlier.shown_rules.has(rule) and @shown_rules.add(rule)
+    if is_new { news.shown_rules.push(rule) }
+    if is_new or first_new.has(exit) { shown.push(exit) }
+  }
+
+  (shown, news)
 }
 
 // A way to each of the exits' outcomes, from the state that the first exit leaves.

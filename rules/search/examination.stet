@@ -4,11 +4,11 @@ import ../report { Conflict, Loop, Outcome, Report, Verdict }
 import ../reproduction { is_uninterrupted }
 import ../rule_set { Priority, RuleSet }
 import ./classes { classes_of }
-import ./conflicts { Disputes, find_forks }
+import ./conflicts { Disputes, Fork, find_forks }
 import ./exploration { Exploration, Firing, StateId, explore }
 import ./fates { Fates, lists_every_state, no_fault_is_missed }
 import ./groups { Group, groups_of, with_interrupters }
-import ./loops { find_loops }
+import ./loops { Cycle, find_loops }
 import ./machine { Machine }
 import ./settlement { priorities_for }
 
@@ -17,9 +17,14 @@ type Search { machine: Machine, found: Exploration, fates: Fates }
   claim if @found.is_finished { @found.is_complete() and @found.has_every_start(@machine) }
   claim if lists_every_state(@fates.components) { @fates.are_right(@found) }
 
-// A rule is in the group of each rule that it feeds, so the same fault turns up many times. This
-// says which have been reported.
-type Reported { looping_rules: Set<u32> = Set(), disputes: Disputes = Disputes() }
+// The examples for the report. A rule is in the group of each rule that it feeds, so the same fault
+// turns up many times, and the last two fields say which have been shown.
+type Findings {
+  loops: List<Loop> = [],
+  conflicts: List<Conflict> = [],
+  looping_rules: Set<u32> = Set(),
+  disputes: Disputes = Disputes(),
+}
 
 pub fn examine(rule_set: RuleSet, budget: Int) -> Report {
   require budget >= 0
@@ -38,8 +43,7 @@ pub fn examine(rule_set: RuleSet, budget: Int) -> Report {
     .filled_by(groups.size, number => Size(number))
     .sorted_by(number => (sizes[number], groups[number].rules.size))
 
-  var summaries = List<(Size, report.Group)>(), left = budget
-  var loops = List<Loop>(), conflicts = List<Conflict>(), reported = Reported {}
+  var summaries = List<(Size, report.Group)>(), left = budget, findings = Findings {}
   for done, number in order {
     invariant left >= 0 and left + summaries.sum(each => each.1.steps) == budget
     invariant every each in summaries {
@@ -51,18 +55,20 @@ pub fn examine(rule_set: RuleSet, budget: Int) -> Report {
     var steps = search.found.steps
 
     // An example that a rule outside the group would interrupt is looked for again, with that rule.
-    if search.interrupted_examples(rule_set, group, reported) is some(examples) {
+    known = findings.count()
+    examples = findings.add_from(search, rule_set)
+    if not examples.is_empty() {
       wider = with_interrupters(rule_set, group)
       search = Search(rule_set, wider, second_allowance(left - steps, waiting, reserve), examples)
       steps += search.found.steps
+      if not findings.add_from(search, rule_set).is_empty() { panic("nothing interrupts `wider`") }
     }
 
     left -= steps
-    summaries.push((number, summarize(rule_set, group, search, steps)))
-    loops.append(search.new_loops(rule_set, edit reported))
-    conflicts.append(search.new_conflicts(rule_set, edit reported))
+    summaries.push((number, summarize(rule_set, group, search, findings.count() > known, steps)))
   }
 
+  Findings { loops, conflicts, .. } = take findings
   Report { groups: summaries.sorted_by(each => each.0).map(each => each.1), loops, conflicts }
 }
 
@@ -101,44 +107,48 @@ fn Search.is_faulty(self) -> Bool { @fates.by_component.any(fate => fate.is_faul
 
 fn Search.record(self, state: StateId) -> Record { @machine.record(@found.states.key_at(state)) }
 
-// The records of the faults that would be reported next, unless each of them can be replayed as it
-// is on a record that has every field.
-fn Search.interrupted_examples(
-  self,
-  rule_set: RuleSet,
-  group: Group,
-  reported: Reported,
-) -> List<Record>? {
-  if not @is_faulty() or rule_set.ranking.above_any(group.rules).is_empty() { return none }
-
-  var trial = copy reported
-  (loops, conflicts) = (@new_loops(rule_set, edit trial), @new_conflicts(rule_set, edit trial))
-  is_interrupted = loops.any(each => not is_uninterrupted(rule_set, each.record, each.firings))
-    or conflicts.any(each => {
-      each.outcomes.any(outcome => not is_uninterrupted(rule_set, each.record, outcome.firings))
-    })
-
-  if not is_interrupted { return none }
-  loops.map(each => each.record) + conflicts.map(each => each.record)
+fn Search.loop_of(self, cycle: Cycle, rule_set: RuleSet) -> Loop {
+  Loop { record: @record(cycle.start), firings: names_of(cycle.firings, rule_set) }
 }
 
-fn Search.new_loops(self, rule_set: RuleSet, edit reported: Reported) -> List<Loop> {
-  find_loops(@found, edit reported.looping_rules).map(cycle => {
-    Loop { record: @record(cycle.start), firings: names_of(cycle.firings, rule_set) }
+fn Search.conflict_of(self, fork: Fork, rule_set: RuleSet) -> Conflict {
+  outcomes = fork.branches.map(branch => Outcome {
+    firings: names_of(branch.firings, rule_set),
+    record: @record(branch.outcome),
+    priorities: priorities_for(fork.state, branch, @found, @fates, rule_set.ranking)
+      .map(pairs => priorities_of(pairs, rule_set)),
   })
+
+  Conflict { rules: rule_set.names_of(fork.rules), record: @record(fork.state), outcomes }
 }
 
-fn Search.new_conflicts(self, rule_set: RuleSet, edit reported: Reported) -> List<Conflict> {
-  find_forks(@found, @fates, edit reported.disputes).map(fork => {
-    outcomes = fork.branches.map(branch => Outcome {
-      firings: names_of(branch.firings, rule_set),
-      record: @record(branch.outcome),
-      priorities: priorities_for(fork.state, branch, @found, @fates, rule_set.ranking)
-        .map(pairs => priorities_of(pairs, rule_set)),
-    })
+fn Findings.count(self) -> Int { @loops.size + @conflicts.size }
 
-    Conflict { rules: rule_set.names_of(fork.rules), record: @record(fork.state), outcomes }
-  })
+// Adds each of the search's new examples that can be replayed as it is on a record that has every
+// field. It returns the records of the others.
+fn Findings.add_from(edit self, search: Search, rule_set: RuleSet) -> List<Record> {
+  var interrupted = List<Record>()
+  for cycle in find_loops(search.found, @looping_rules) {
+    example = search.loop_of(cycle, rule_set)
+    if is_uninterrupted(rule_set, example.record, example.firings) {
+      for firing in cycle.firings { @looping_rules.add(firing.rule) }
+      @loops.push(example)
+    } else {
+      interrupted.push(example.record)
+    }
+  }
+
+  for fork in find_forks(search.found, search.fates, @disputes) {
+    example = search.conflict_of(fork, rule_set)
+    if example.outcomes.all(each => is_uninterrupted(rule_set, example.record, each.firings)) {
+      @disputes.add(fork.news)
+      @conflicts.push(example)
+    } else {
+      interrupted.push(example.record)
+    }
+  }
+
+  interrupted
 }
 
 fn priorities_of(pairs: [(Int, Int)], rule_set: RuleSet) -> List<Priority> {
@@ -151,12 +161,18 @@ fn names_of(firings: [Firing], rule_set: RuleSet) -> List<Text> {
   firings.map(firing => rule_set.rules[firing.rule].name)
 }
 
-fn summarize(rule_set: RuleSet, group: Group, search: Search, steps: Int) -> report.Group {
+fn summarize(
+  rule_set: RuleSet,
+  group: Group,
+  search: Search,
+  has_example: Bool,
+  steps: Int,
+) -> report.Group {
   own = Set.of(group.own)
   report.Group {
     rules: rule_set.names_of(group.own),
     fed_by: rule_set.names_of(group.rules.filter(rule => not own.has(rule))),
-    verdict: search.verdict(),
+    verdict: if has_example { :faulty } else { search.verdict() },
     is_finished: search.found.is_finished,
     steps,
   }

@@ -4,19 +4,19 @@ import ./exploration { Exploration, Firing, StateId }
 // The firings lead from the state back to it.
 internal data Cycle { start: StateId, firings: List<Firing> }
 
-// Returns a cycle for each rule that can fire endlessly and isn't yet in `blamed`, and adds it.
+// Returns a cycle for each rule that can fire endlessly and isn't in an earlier cycle.
 //
 // Rules that an earlier group blamed are left out altogether. A rule that just follows a field
 // which others keep flipping then isn't blamed for their loop.
-internal fn find_loops(found: Exploration, edit blamed: Set<u32>) -> List<Cycle> {
-  blamed_earlier = copy blamed
+internal fn find_loops(found: Exploration, blamed_earlier: Set<u32>) -> List<Cycle> {
   components =
     found.graph_of(firing => not blamed_earlier.has(firing.rule)).strongly_connected_components()
 
-  var cycles = List<Cycle>()
+  var cycles = List<Cycle>(), blamed = Set<u32>()
   for state, component in components.labels {
     for first in found.firings_from(u32(state)) {
-      if components.labels[first.target] != component or blamed.has(first.rule) { continue }
+      if components.labels[first.target] != component { continue }
+      if blamed_earlier.has(first.rule) or blamed.has(first.rule) { continue }
       way_back = found.shortest_route(first.target, u32(state), firing => {
         components.labels[firing.target] == component and not blamed_earlier.has(firing.rule)
       })
