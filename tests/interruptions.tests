@@ -142,3 +142,18 @@ test "a conflict that waits for nothing is shown beside one that does" {
   found = examine(with_followers(rules, ["b to d"]))
   expect found.conflicts.any(each => each.rules == ["p to q", "p to r"])
 }
+
+test "a second loop is completed although the first one's waits have too many orders" {
+  rules = flips() + [rename("p", "q"), rename("q", "p")]
+  found = examine(with_followers(rules, rules.map(rule => rule.name[..])))
+  expect found.loops.map(each => each.firings.filter(name => not name.starts_with("follow")))
+    == [["A", "B"], ["p to q", "q to p"]]
+  expect found.groups.all(group => group.is_finished)
+}
+
+test "a loop doesn't name followers just because they share a field with a rule that has priority" {
+  followers = ["x", "y", "z"].map(name => Rule("note {name}").if_is("f", name).set("g", name))
+  fields = [Field.category("f"), Field.category("g")]
+  found = examine(RuleSet(fields, flips() + followers, [over("note z", "A")]))
+  expect found.loops.map(each => each.firings) == [["A", "B"]]
+}
