@@ -50,6 +50,42 @@ test "an example that waits for nothing is shown, whatever the budget" {
   expect compared > 100
 }
 
+// The followers can fire in more orders than the budget covers.
+test "however many followers a loop waits for, it's shown" {
+  set_time_limit(120s)
+  shape = each(Shape.all)
+  var compared = 0
+  for seed in 0..world_count / 4 {
+    world = World(shape, u32(seed))
+    alone = examine(world.rule_set())
+    if alone.loops.is_empty() { continue }
+
+    found = examine(with_followers(world, 14, world.model.all_rules()), 200_000)
+    expect looping_rules(found).has_all(looping_rules(alone))
+    compared += 1
+  }
+
+  expect compared > 20
+}
+
+test "a loop names a rule that it only feeds just if that rule has priority over one of its own" {
+  set_time_limit(120s)
+  shape = each(Shape.all)
+  for seed in 0..world_count {
+    world = World(shape, u32(seed))
+    found = examine(world.rule_set())
+    for each in found.loops {
+      firings = numbers_of(each.firings)
+      fed = found.groups.filter(group => any_among(group.fed_by, firings))
+      for rule in fed.flat_map(group => numbers_of(group.rules)) {
+        if firings.has(rule) {
+          expect firings.any(other => world.model.is_over(rule, other))
+        }
+      }
+    }
+  }
+}
+
 fn any_among(names: [Text], rules: [Int]) -> Bool { numbers_of(names).any(rule => rules.has(rule)) }
 
 fn looping_rules(found: Report) -> Set<Text> { Set.of(found.loops.flat_map(each => each.firings)) }
