@@ -110,5 +110,5 @@ fn main() {
   check("ring", copies(40, true), "undecided, 0 loops, 0 conflicts, 1 unfinished")
   check("long loop", long_loop(5_000), "faulty, 1 loops, 0 conflicts, 0 unfinished")
   check("ranked loops", ranked_loops(5_000), "faulty, 5000 loops, 0 conflicts, 0 unfinished")
-  check("waiting loop", waiting_loop(500), "faulty, 1 loops, 0 conflicts, 1 unfinished")
+  check("waiting loop", waiting_loop(500), "faulty, 1 loops, 0 conflicts, 0 unfinished")
 }

@@ -26,7 +26,7 @@ test "a loop includes the rules that it has to wait for" {
   expect rule_set.replay(only.record, only.firings) == only.record
 }
 
-test "both searches are paid for, and an example that isn't complete isn't shown" {
+test "completing an example is paid for, and one that isn't complete isn't shown" {
   budget = each(0..=40)
   found = examine(loop_that_waits(), budget)
   expect found.groups.sum(group => group.steps) <= budget
@@ -89,7 +89,7 @@ test "a loop includes what its interrupters have to wait for" {
   priorities = [over("echo", "follow"), over("follow", "A"), over("follow", "B")]
   rule_set = RuleSet(["f", "g", "h"].map(name => switch(name)), flips() + followers, priorities)
   expect examine(rule_set).loops.map(each => each.firings)
-    == [["A", "follow", "echo", "B", "follow", "echo"]]
+    == [["follow", "echo", "A", "follow", "echo", "B"]]
 }
 
 // "note" names the same two categories as "left", and in the other order.
@@ -102,7 +102,7 @@ test "an example keeps its values when it's completed" {
 
   rule_set =
     RuleSet([Field.category("key"), switch("f"), switch("g")], rules, [over("note", "right")])
-  expect examine(rule_set).loops.map(each => "{each.record}") == [`key = "p", f = "x", g = "x"`]
+  expect examine(rule_set).loops.map(each => "{each.record}") == [`key = "p", f = "x", g = "y"`]
 }
 
 // Each loop needs all of the keys to be its own letter, and the budget won't stretch to finding
@@ -156,4 +156,21 @@ test "a loop doesn't name followers just because they share a field with a rule 
   fields = [Field.category("f"), Field.category("g")]
   found = examine(RuleSet(fields, flips() + followers, [over("note z", "A")]))
   expect found.loops.map(each => each.firings) == [["A", "B"]]
+}
+
+// Once f is y, g goes from x to y and back for ever, unless "stop" gets in first.
+test "a loop is searched for if the first order of its waits never ends" {
+  waits = [("x", "y"), ("y", "x"), ("y", "z")].map(((from, to)) => {
+    Rule(if to == "z" { "stop" } else { "spin to {to}" })
+      .if_is("f", "y")
+      .if_is("g", from)
+      .set("g", to)
+  })
+
+  rules = flips() + waits + [Rule("reset").if_is("f", "x").set("g", "x")]
+  priorities = waits.map(rule => over(rule.name, "B")) + [over("reset", "A")]
+  fields = [switch("f"), Field.one_of("g", ["x", "y", "z"]).never_blank()]
+  found = examine(RuleSet(fields, rules, priorities))
+  expect found.loops.map(each => each.firings)
+    == [["reset", "A", "spin to y", "stop", "B"], ["spin to x", "spin to y"]]
 }

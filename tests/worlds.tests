@@ -4,10 +4,11 @@ import random { Rng }
 import ./model { Change, Check, Model, ModelRule, Row }
 
 pub type Shape =
-  | small    // Three categories, and a number from 1 to 4.
-  | numeric  // A category, and two numbers that may be anywhere up to the ends of Int.
-  | wide     // Seven fields of few categories, and rules that test many of them.
-  | ranked   // Four fields of two categories, and many rules with many priorities.
+  | small     // Three categories, and a number from 1 to 4.
+  | numeric   // A category, and two numbers that may be anywhere up to the ends of Int.
+  | wide      // Seven fields of few categories, and rules that test many of them.
+  | ranked    // Four fields of two categories, and many rules with many priorities.
+  | followed  // Three such fields, and two more that rules with priority keep copying from those.
 
 // Rules only name x, y and z. With three others, every field can hold a different one.
 const category_names: List<Text> = ["", "x", "y", "z", "other 1", "other 2", "other 3"]
@@ -96,6 +97,7 @@ pub fn World.new(shape: Shape, seed: u32) -> World {
       for name in ["m", "n"] { world.add_any_number(name, edit rng) }
     }
     :ranked => for field in 0..4 { world.add_listed("f{field}", [1, 2], edit rng) }
+    :followed => for field in 0..3 { world.add_listed("f{field}", [1, 2], edit rng) }
     :wide => for field in 0..7 {
       world.add_listed("f{field}", some_of([1, 2], edit rng), edit rng)
     }
@@ -114,7 +116,26 @@ pub fn World.new(shape: Shape, seed: u32) -> World {
     if a < b { world.model.priorities.push((order[a], order[b])) }
   }
 
+  if shape == :followed {
+    for _ in 0..2 { world.add_follower(edit rng) }
+  }
+
   world
+}
+
+// Adds a field, a rule with priority that copies another to it, and sometimes a rule of any kind.
+fn World.add_follower(edit self, edit rng: Rng) {
+  (field, source, rule) = (@columns.size, rng.below(@columns.size), @rules.size)
+  @add_listed("f{field}", [1, 2], edit rng)
+  if not @can_copy([], source, field) { return }
+
+  @rules.push(Rule("{rule}").set_from("f{field}", "f{source}"))
+  @model.rules.push(ModelRule { checks: [], changes: [:copy_to(field, source)] })
+  for lower in some_of(List.filled_by(rule, each => each), edit rng) {
+    @model.priorities.push((rule, lower))
+  }
+
+  if rng.below(3) == 0 { @add_rule(:followed, false, edit rng) }
 }
 
 fn World.add_category(edit self, name: Str, edit rng: Rng) {

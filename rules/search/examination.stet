@@ -1,4 +1,5 @@
 // Shares the budget among the groups, explores each, and puts what was found in the caller's terms.
+import ../ranking { Ranking }
 import ../records { Record }
 import ../report { Conflict, Loop, Outcome, Report, Verdict }
 import ../reproduction { is_uninterrupted }
@@ -8,9 +9,10 @@ import ./conflicts { Disputes, Fork, find_forks }
 import ./exploration { Exploration, Firing, StateId, explore }
 import ./fates { Fates, lists_every_state, no_fault_is_missed }
 import ./groups { Group, groups_of, with_interrupters }
-import ./loops { Cycle, find_loops }
-import ./machine { Machine }
+import ./loops { find_loops }
+import ./machine { Machine, State }
 import ./settlement { priorities_for }
+import ./walks { Walker }
 
 // One group's exploration, and what can become of each of its states.
 type Search { machine: Machine, found: Exploration, fates: Fates }
@@ -25,6 +27,9 @@ type Findings {
   looping_rules: Set<u32> = Set(),
   disputes: Disputes = Disputes(),
 }
+
+// The firings of a loop, or those that lead to one outcome of a conflict, without their waits.
+type Lead { record: Record, rules: List<Size>, is_loop: Bool }
 
 pub fn examine(rule_set: RuleSet, budget: Int) -> Report {
   require budget >= 0
@@ -51,17 +56,26 @@ pub fn examine(rule_set: RuleSet, budget: Int) -> Report {
     }
 
     (group, waiting, reserve) = (groups[number], groups.size - done, budget / 2 / groups.size)
-    var search = Search(rule_set, group, allowance(left, waiting, reserve, sizes[number]))
+    first_budget = allowance(left, waiting, reserve, sizes[number])
+    var search = Search(Machine(rule_set, group), rule_set.ranking, first_budget)
     var steps = search.found.steps
-
-    // An example that a rule outside the group would interrupt is looked for again, with that rule.
     known = findings.count()
-    examples = findings.add_from(search, rule_set)
-    if not examples.is_empty() {
-      wider = with_interrupters(rule_set, group)
-      search = Search(rule_set, wider, second_allowance(left - steps, waiting, reserve), examples)
-      steps += search.found.steps
-      if not findings.add_from(search, rule_set).is_empty() { panic("nothing interrupts `wider`") }
+    leads = findings.add_from(search, rule_set)
+
+    // An example that a rule outside the group would interrupt is completed with that rule. What a
+    // walk can't complete is left to a second search.
+    if not leads.is_empty() {
+      wider = Machine(rule_set, with_interrupters(rule_set, group), leads.map(lead => lead.record))
+      var walker = Walker(second_allowance(left - steps, waiting, reserve))
+      starts = findings.add_by_walking(leads, wider, rule_set, edit walker)
+      steps += walker.steps
+      if not starts.is_empty() {
+        search = Search(wider, rule_set.ranking, walker.steps_left(), starts)
+        steps += search.found.steps
+        if not findings.add_from(search, rule_set).is_empty() {
+          panic("no rule outside the wider group can interrupt it")
+        }
+      }
     }
 
     left -= steps
@@ -85,8 +99,8 @@ fn allowance(left: Int, waiting: Int, reserve: Int, most_states: F64) -> Int {
   if F64(unreserved) >= most_states { max(unreserved, share) } else { share }
 }
 
-// The same for a group's second search. That only has examples to find, so it gets an equal share
-// at most, and none of the later groups' reserve.
+// The same for completing a group's examples. That gets an equal share at most, and none of the
+// later groups' reserve.
 fn second_allowance(left: Int, waiting: Int, reserve: Int) -> Int {
   require left >= 0, waiting >= 1, reserve >= 0
 
@@ -95,11 +109,15 @@ fn second_allowance(left: Int, waiting: Int, reserve: Int) -> Int {
   (left - reserve * (waiting - 1)).clamp(0, left / waiting)
 }
 
-fn Search.new(rule_set: RuleSet, group: Group, budget: Int, examples: [Record] = []) -> Search {
+fn Search.new(
+  take machine: Machine,
+  ranking: Ranking,
+  budget: Int,
+  starts: [State] = [],
+) -> Search {
   require budget >= 0
 
-  machine = Machine(rule_set, group, examples)
-  found = explore(machine, rule_set.ranking, budget, examples)
+  found = explore(machine, ranking, budget, starts)
   Search { machine, fates: Fates(found), found }
 }
 
@@ -107,13 +125,9 @@ fn Search.is_faulty(self) -> Bool { @fates.by_component.any(fate => fate.is_faul
 
 fn Search.record(self, state: StateId) -> Record { @machine.record(@found.states.key_at(state)) }
 
-fn Search.loop_of(self, cycle: Cycle, rule_set: RuleSet) -> Loop {
-  Loop { record: @record(cycle.start), firings: names_of(cycle.firings, rule_set) }
-}
-
 fn Search.conflict_of(self, fork: Fork, rule_set: RuleSet) -> Conflict {
   outcomes = fork.branches.map(branch => Outcome {
-    firings: names_of(branch.firings, rule_set),
+    firings: rule_set.names_of(rules_of(branch.firings)),
     record: @record(branch.outcome),
     priorities: priorities_for(fork.state, branch, @found, @fates, rule_set.ranking)
       .map(pairs => priorities_of(pairs, rule_set)),
@@ -125,16 +139,15 @@ fn Search.conflict_of(self, fork: Fork, rule_set: RuleSet) -> Conflict {
 fn Findings.count(self) -> Int { @loops.size + @conflicts.size }
 
 // Adds each of the search's new examples that can be replayed as it is on a record that has every
-// field. It returns the records of the others.
-fn Findings.add_from(edit self, search: Search, rule_set: RuleSet) -> List<Record> {
-  var interrupted = List<Record>()
+// field, and returns the leads to the others.
+fn Findings.add_from(edit self, search: Search, rule_set: RuleSet) -> List<Lead> {
+  var leads = List<Lead>()
   for cycle in find_loops(search.found, @looping_rules) {
-    example = search.loop_of(cycle, rule_set)
-    if is_uninterrupted(rule_set, example.record, example.firings) {
-      for firing in cycle.firings { @looping_rules.add(firing.rule) }
-      @loops.push(example)
+    (record, rules) = (search.record(cycle.start), rules_of(cycle.firings))
+    if is_uninterrupted(rule_set, record, rule_set.names_of(rules)) {
+      @add_loop(record, rules, rule_set)
     } else {
-      interrupted.push(example.record)
+      leads.push(Lead { record, rules, is_loop: true })
     }
   }
 
@@ -144,11 +157,43 @@ fn Findings.add_from(edit self, search: Search, rule_set: RuleSet) -> List<Recor
       @disputes.add(fork.news)
       @conflicts.push(example)
     } else {
-      interrupted.push(example.record)
+      for branch in fork.branches {
+        leads.push(Lead { record: example.record, rules: rules_of(branch.firings), is_loop: false })
+      }
     }
   }
 
-  interrupted
+  leads
+}
+
+// Adds the loops that a walk can complete, and returns the states to search from for the rest.
+fn Findings.add_by_walking(
+  edit self,
+  leads: [Lead],
+  machine: Machine,
+  rule_set: RuleSet,
+  edit walker: Walker,
+) -> List<State> {
+  quiet = machine.quiet_state()
+  var starts = List<State>()
+  for lead in leads {
+    start = machine.state_of(lead.record, quiet)
+    if lead.is_loop
+        and walker.go_round(start, lead.rules, machine, rule_set.ranking) is some(walk) {
+      @add_loop(machine.record(walk.states[0]), walk.rules, rule_set)
+    } else {
+      starts.push(start)
+    }
+  }
+
+  starts
+}
+
+// Adds the loop, unless each of its rules is in an earlier one.
+fn Findings.add_loop(edit self, take record: Record, rules: [Size], rule_set: RuleSet) {
+  if rules.all(rule => @looping_rules.has(u32(rule))) { return }
+  for rule in rules { @looping_rules.add(u32(rule)) }
+  @loops.push(Loop { record, firings: rule_set.names_of(rules) })
 }
 
 fn priorities_of(pairs: [(Int, Int)], rule_set: RuleSet) -> List<Priority> {
@@ -157,9 +202,7 @@ fn priorities_of(pairs: [(Int, Int)], rule_set: RuleSet) -> List<Priority> {
   })
 }
 
-fn names_of(firings: [Firing], rule_set: RuleSet) -> List<Text> {
-  firings.map(firing => rule_set.rules[firing.rule].name)
-}
+fn rules_of(firings: [Firing]) -> List<Size> { firings.map(firing => Size(firing.rule)) }
 
 fn summarize(
   rule_set: RuleSet,

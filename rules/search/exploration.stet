@@ -1,7 +1,6 @@
 // Finds the states of a group and the firings between them, until the budget runs out.
 import graph { Graph }
 import ../ranking { Ranking }
-import ../records { Record }
 import ./machine { Machine, State }
 
 // A state's position in `Exploration.states`.
@@ -70,13 +69,13 @@ spec fn Exploration.extends(self, earlier: Exploration) -> Bool {
 
 type OutOfBudget {}
 
-// It takes a step to visit a state, and one for each firing from it. The machine's examples,
-// if it has any, are visited first.
+// It takes a step to visit a state, and one for each firing from it. The `examples` are visited
+// first.
 internal fn explore(
   machine: Machine,
   ranking: Ranking,
   budget: Int,
-  examples: [Record] = [],
+  examples: [State] = [],
 ) -> Exploration {
   require budget >= 0
 
@@ -95,15 +94,13 @@ internal fn explore(
 // After the examples, it starts from the quiet state, then from those that differ from it in one
 // field, then in two, and so on. The plainest records come first that way, and a small budget still
 // tries every field.
-fn Exploration.visit_every_start(edit self, machine: Machine, ranking: Ranking, examples: [Record])
+fn Exploration.visit_every_start(edit self, machine: Machine, ranking: Ranking, examples: [State])
     fails OutOfBudget {
   claim if succeeds and (old self).is_complete() { @is_complete() }
   claim if succeeds { @has_every_start(machine) }
 
   quiet = machine.quiet_state()
-  for example in examples {
-    _ = @visit(machine.state_of(example, quiet), machine, ranking)
-  }
+  for example in examples { _ = @visit(example, machine, ranking) }
 
   // Each start is only varied after its last changed slot, so none is made twice.
   var starts = Deque<(StateId, Size)>()
