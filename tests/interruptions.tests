@@ -174,3 +174,10 @@ test "a loop is searched for if the first order of its waits never ends" {
   expect found.loops.map(each => each.firings)
     == [["reset", "A", "spin to y", "stop", "B"], ["spin to x", "spin to y"]]
 }
+
+test "a conflict is completed although its first outcome's waits have too many orders" {
+  rules = [rename("a", "b"), rename("a", "c"), rename("b", "d")]
+  found = examine(with_followers(rules, ["b to d"]))
+  expect found.verdict() == :faulty
+  expect found.conflicts.map(each => each.rules) == [["a to b", "a to c"]]
+}
