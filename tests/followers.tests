@@ -51,17 +51,23 @@ test "an example that waits for nothing is shown, whatever the budget" {
 }
 
 // The followers can fire in more orders than the budget covers.
-test "however many followers a loop waits for, it's shown" {
+test "however many followers a loop or a conflict waits for, it's shown" {
   set_time_limit(120s)
   shape = each(Shape.all)
   var compared = 0
   for seed in 0..world_count / 4 {
     world = World(shape, u32(seed))
     alone = examine(world.rule_set())
-    if alone.loops.is_empty() { continue }
+    if alone.verdict() != :faulty { continue }
 
     found = examine(with_followers(world, 14, world.model.all_rules()), 200_000)
     expect looping_rules(found).has_all(looping_rules(alone))
+    for each in alone.conflicts {
+      expect found.conflicts.any(other => {
+        each.rules.count(rule => other.rules.has(rule)) >= min(2, each.rules.size)
+      })
+    }
+
     compared += 1
   }
 
