@@ -29,8 +29,6 @@ internal fn Ranking.with_more(self, pairs: [(Int, Int)]) -> Ranking fails graph.
   Ranking { over, above }
 }
 
-internal fn Ranking.is_over(self, higher: Size, lower: Size) -> Bool { @above[lower].has(higher) }
-
 // The rules that have priority over any of these.
 internal fn Ranking.above_any(self, rules: [Size]) -> BitSet {
   var all = BitSet()

@@ -1,4 +1,5 @@
 // Shares the budget among the groups, explores each, and puts what was found in the caller's terms.
+import bitset { BitSet }
 import ../ranking { Ranking }
 import ../records { Record }
 import ../report { Conflict, Loop, Outcome, Report, Verdict }
@@ -28,8 +29,11 @@ type Findings {
   disputes: Disputes = Disputes(),
 }
 
-// The firings of a loop, or those that lead to one outcome of a conflict, without their waits.
-type Lead { record: Record, rules: List<Size>, is_loop: Bool }
+// An example that lacks the rules which it has to wait for.
+type Lead { record: Record, route: Route }
+
+// The firings of a loop, or those that lead to each outcome of a conflict.
+type Route = round(List<Size>) | branches(List<List<Size>>)
 
 pub fn examine(rule_set: RuleSet, budget: Int) -> Report {
   require budget >= 0
@@ -67,7 +71,7 @@ pub fn examine(rule_set: RuleSet, budget: Int) -> Report {
     if not leads.is_empty() {
       wider = Machine(rule_set, with_interrupters(rule_set, group), leads.map(lead => lead.record))
       var walker = Walker(second_allowance(left - steps, waiting, reserve))
-      starts = findings.add_by_walking(leads, wider, rule_set, edit walker)
+      starts = findings.add_by_walking(leads, group, wider, rule_set, edit walker)
       steps += walker.steps
       if not starts.is_empty() {
         search = Search(wider, rule_set.ranking, walker.steps_left(), starts)
@@ -147,7 +151,7 @@ fn Findings.add_from(edit self, search: Search, rule_set: RuleSet) -> List<Lead>
     if is_uninterrupted(rule_set, record, rule_set.names_of(rules)) {
       @add_loop(record, rules, rule_set)
     } else {
-      leads.push(Lead { record, rules, is_loop: true })
+      leads.push(Lead { record, route: :round(rules) })
     }
   }
 
@@ -157,32 +161,42 @@ fn Findings.add_from(edit self, search: Search, rule_set: RuleSet) -> List<Lead>
       @disputes.add(fork.news)
       @conflicts.push(example)
     } else {
-      for branch in fork.branches {
-        leads.push(Lead { record: example.record, rules: rules_of(branch.firings), is_loop: false })
-      }
+      branches = fork.branches.map(branch => rules_of(branch.firings))
+      leads.push(Lead { record: example.record, route: :branches(branches) })
     }
   }
 
   leads
 }
 
-// Adds the loops that a walk can complete, and returns the states to search from for the rest.
+// Adds the loops that a walk can complete, and returns the states to search first for the rest. A
+// conflict always needs a search, to find its priorities, but a walk shows the way to its outcomes.
 fn Findings.add_by_walking(
   edit self,
   leads: [Lead],
+  group: Group,
   machine: Machine,
   rule_set: RuleSet,
   edit walker: Walker,
 ) -> List<State> {
-  quiet = machine.quiet_state()
+  (quiet, ranking) = (machine.quiet_state(), rule_set.ranking)
   var starts = List<State>()
   for lead in leads {
     start = machine.state_of(lead.record, quiet)
-    if lead.is_loop
-        and walker.go_round(start, lead.rules, machine, rule_set.ranking) is some(walk) {
-      @add_loop(machine.record(walk.states[0]), walk.rules, rule_set)
-    } else {
-      starts.push(start)
+    match lead.route {
+      :round(rules) => if walker.go_round(start, rules, machine, ranking) is some(walk) {
+        @add_loop(machine.record(walk.states[0]), walk.rules, rule_set)
+      } else {
+        starts.push(start)
+      }
+      :branches(branches) => {
+        // They all take the same waits, or they'd seem to part over a rule that just one waits for.
+        var waits = ranking.above_any(branches.flat_map(rules => rules))
+        waits.remove_all(BitSet.of(group.rules))
+        for rules in branches {
+          starts.append(walker.go_to_outcome(start, rules, waits, machine, ranking).states)
+        }
+      }
     }
   }
 

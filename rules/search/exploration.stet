@@ -100,7 +100,7 @@ fn Exploration.visit_every_start(edit self, machine: Machine, ranking: Ranking, 
   claim if succeeds { @has_every_start(machine) }
 
   quiet = machine.quiet_state()
-  for example in examples { _ = @visit(example, machine, ranking) }
+  @visit_together(examples, machine, ranking)
 
   // Each start is only varied after its last changed slot, so none is made twice.
   var starts = Deque<(StateId, Size)>()
@@ -199,8 +199,7 @@ spec fn grows_into(state: State, slot: Int, quiet: State, start: State) -> Bool 
     }
 }
 
-// Follows every firing from a state. It goes depth first, so that it gets to some outcomes even if
-// there are too many orders to try them all.
+// Follows every firing from a state.
 fn Exploration.visit(edit self, start: State, machine: Machine, ranking: Ranking) -> StateId
     fails OutOfBudget {
   claim if succeeds and (old self).is_complete() { @is_complete() }
@@ -208,16 +207,43 @@ fn Exploration.visit(edit self, start: State, machine: Machine, ranking: Ranking
   claim if succeeds { result < @states.size and @states.key_at(result) == start }
 
   start_id = @id_of(start)
-  var pending: List<StateId> = [start_id]
-  while pending.pop() is some(id) {
-    invariant if (old self).is_complete() {
-      every other in 0..@firings.size { @firings[other] is not none or is_among(other, pending) }
-    }
+  @follow([start_id], machine, ranking)
+  start_id
+}
 
+// Records the firings of all these states before it follows any, so that one with too many orders
+// can't keep the others from being reached.
+fn Exploration.visit_together(edit self, states: [State], machine: Machine, ranking: Ranking)
+    fails OutOfBudget {
+  claim if succeeds and (old self).is_complete() { @is_complete() }
+
+  var pending = List<StateId>()
+  for state in states {
+    invariant if (old self).is_complete() { @is_complete_but_for(pending) }
+
+    id = @id_of(state)
     if @firings[id] is none { pending.append(@expand(id, machine, ranking).reversed()) }
   }
 
-  start_id
+  @follow(pending, machine, ranking)
+}
+
+// Follows every firing from these states, the last first. It goes depth first, so that it gets to
+// some outcomes even if there are too many orders to try them all.
+fn Exploration.follow(edit self, take pending: List<StateId>, machine: Machine, ranking: Ranking)
+    fails OutOfBudget {
+  claim if succeeds and (old self).is_complete_but_for(old pending) { @is_complete() }
+  claim @extends(old self)
+
+  while pending.pop() is some(id) {
+    invariant if (old self).is_complete_but_for(old pending) { @is_complete_but_for(pending) }
+
+    if @firings[id] is none { pending.append(@expand(id, machine, ranking).reversed()) }
+  }
+}
+
+spec fn Exploration.is_complete_but_for(self, pending: [StateId]) -> Bool {
+  every state in 0..@firings.size { @firings[state] is not none or is_among(state, pending) }
 }
 
 spec fn is_among(state: Int, states: [StateId]) -> Bool { states.any(each => each == state) }

@@ -1,5 +1,6 @@
 // Takes an example's firings through a wider group, and fires the rules that they have to wait for
 // on the way. It tries just one order of those, where a search would have to try them all.
+import bitset { BitSet }
 import ../ranking { Ranking }
 import ./machine { Machine, State }
 
@@ -36,46 +37,68 @@ internal fn Walker.go_round(
     }
 
     laps[walk.end()] = walk.rules.size
-    if not @fire_in_turn(edit walk, rules, machine, ranking) { return none }
+    for rule in rules {
+      waits = ranking.above_any([rule])
+      if not @fire_after(edit walk, rule, waits, machine, ranking) { return none }
+    }
   }
 }
 
-// Fires each rule as soon as it needn't wait. Returns whether it got to the end of them.
-fn Walker.fire_in_turn(
+// Fires each rule after the `waits`, and then any others until the state is settled. It stops short
+// if some go round, or the budget runs out.
+internal fn Walker.go_to_outcome(
+  edit self,
+  start: State,
+  rules: [Size],
+  waits: BitSet,
+  machine: Machine,
+  ranking: Ranking,
+) -> Walk {
+  var walk = Walk { states: [start] }, seen = Set<State>()
+  for rule in rules {
+    if not @fire_after(edit walk, rule, waits, machine, ranking) { return walk }
+  }
+
+  while seen.add(walk.end()) {
+    if @advance(edit walk, machine, ranking, ready => ready.first()) is none { break }
+  }
+
+  walk
+}
+
+// Fires the `waits` until none is ready, and then the rule. Returns whether it got that far.
+fn Walker.fire_after(
   edit self,
   edit walk: Walk,
-  rules: [Size],
+  rule: Size,
+  waits: BitSet,
   machine: Machine,
   ranking: Ranking,
 ) -> Bool {
-  for rule in rules {
-    var seen = Set<State>()
-    loop {
-      if not seen.add(walk.end()) { return false }
-      fired = @advance(edit walk, machine, ranking, each => {
-        each == rule or ranking.is_over(each, rule)
-      }) else return false
+  var seen = Set<State>()
+  while seen.add(walk.end()) {
+    fired = @advance(edit walk, machine, ranking, ready => {
+      ready.first_where(each => waits.has(each)) else ready.first_where(each => each == rule)
+    })
 
-      if fired == rule { break }
-    }
+    if fired is none or fired == rule { return fired == rule }
   }
 
-  true
+  false
 }
 
-// Fires the first rule that's ready and wanted, if there is one and the budget allows. A rule
-// that's over a wanted one has to be wanted too.
+// Fires the rule that's picked from those that are ready, if there is one and the budget allows.
 fn Walker.advance(
   edit self,
   edit walk: Walk,
   machine: Machine,
   ranking: Ranking,
-  is_wanted: fn(Size) -> Bool,
+  pick: fn([Size]) -> Size?,
 ) -> Size? {
   if @steps_left() < 2 { return none }
 
   @steps += 1
-  rule = try ranking.foremost(machine.able_rules(walk.end()).filter(is_wanted)).first()
+  rule = try pick(ranking.foremost(machine.able_rules(walk.end())))
   @steps += 1
   walk.states.push(machine.fire(rule, walk.end()))
   walk.rules.push(rule)
