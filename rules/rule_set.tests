@@ -61,3 +61,8 @@ test "priorities have to name rules, and not go in a circle" {
   expect refusal(marking_fields(), marking_rules(), [("a", "b"), ("b", "c"), ("c", "a")])
     == `the priorities go in a circle: "b" over "c" over "a" over "b"`
 }
+
+test "an empty cell in a caller's record is a blank" {
+  rules = [Rule("fill").if_blank("a").set("a", "x"), Rule("keep").if_not_blank("a").set("a", "y")]
+  expect RuleSet(marking_fields(), rules).ready(Record([("a", :category(""))])) == ["fill"]
+}
