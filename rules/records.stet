@@ -32,3 +32,11 @@ Record is Shown {
 pub fn Record.new(take values: List<(Text, Value)>) -> Record {
   Record { values: Map.of_pairs(values) }
 }
+
+const blank_value = Value.blank
+
+// A field's value as the rules see it, which is blank if a caller gave an empty category.
+internal fn Record.get(self, field: Str) -> read Value? {
+  value = try @values.get(field)
+  if value is :category(name) and name.is_empty() { blank_value } else { value }
+}

@@ -119,17 +119,20 @@ pub fn Rule.fields(self) -> Set<Text> {
 // The record after the rule has fired, or none if it can't fire. Priorities play no part here.
 pub fn Rule.fire(self, record: Record) -> Record? {
   for check in @tests {
-    if not check.condition.accepts(try record.values.get(check.field)) { return none }
+    if not check.condition.accepts(try record.get(check.field)) { return none }
   }
 
-  var after = copy record
+  var after = copy record, is_changed = false
   for assignment in @assignments {
-    edit target = try after.values.get(assignment.field)
-    target = match assignment.source {
-      :constant(value) => value
-      :field(source) => try record.values.get(source)
+    value = match assignment.source {
+      :constant(constant) => constant
+      :field(source) => try record.get(source)
     }
+
+    if value == try record.get(assignment.field) { continue }
+    after.values[assignment.field] = value
+    is_changed = true
   }
 
-  if after == record { none } else { after }
+  if is_changed { after } else { none }
 }
