@@ -3,6 +3,7 @@ import json
 import ./fields { Field }
 import ./ranking { Ranking }
 import ./records { Record }
+import ./rule_index { RuleIndex }
 import ./rules { Rule }
 import ./validation { InvalidRule, is_well_spelled, validate }
 
@@ -22,6 +23,7 @@ pub type RuleSet {
   names: Set<Text>,
   writers: Map<Text, List<Size>>,
   users: Map<Text, List<Size>>,
+  index: RuleIndex,
 }
   claim every rule in @rules { is_well_spelled(rule, @fields) }
   claim are_writers(@writers, @rules)
@@ -101,6 +103,7 @@ pub fn RuleSet.new(fields: [Field], rules: [Rule], priorities: [Priority] = []) 
     names,
     writers: writers_in(rules),
     users: users_in(rules),
+    index: RuleIndex(rules),
   }
 }
 
@@ -174,10 +177,8 @@ internal fn RuleSet.names_of(self, numbers: [Size]) -> List<Text> {
 pub fn RuleSet.ready(self, record: Record) -> List<Text> { @names_of(@ready_numbers(record)) }
 
 fn RuleSet.ready_numbers(self, record: Record) -> List<Size> {
-  var candidates = Set<Size>()
-  for field, _ in record.values { candidates.extend(@writers_of(field)) }
-  able = candidates.keys().filter(number => @rules[number].fire(record) is not none)
-  @ranking.foremost(able.sorted())
+  able = @index.candidates(record).filter(number => @rules[number].fire(record) is not none)
+  @ranking.foremost(able)
 }
 
 // Fires the named rules in turn, and returns what becomes of the record. Each has to be ready.
