@@ -6,48 +6,113 @@ import ./rules { Rule }
 // A field that a record has, and perhaps the value in it.
 type Entry = (Text, Value?)
 
-internal type RuleIndex { rules: Map<Entry, List<Size>> }
+spec fn has_entry(record: Record, entry: Entry) -> Bool {
+  record.get(entry.0) is some(value) and (entry.1 is none or entry.1 == value)
+}
 
-// Each rule is listed under the set of entries that the fewest others could be listed under.
+// Each record that the rule applies to has one of these entries.
+spec fn needs_one_of(rule: Rule, entries: [Entry]) -> Bool {
+  every record: Record {
+    if rule.applies_to(record) { entries.any(entry => has_entry(record, entry)) }
+  }
+}
+
+internal type RuleIndex { listed: Map<Entry, List<Size>> }
+
+spec fn is_listed(listed: Map<Entry, List<Size>>, entry: Entry, number: Int) -> Bool {
+  listed.get(entry) is some(numbers) and numbers.any(each => each == number)
+}
+
+// The rule with this number is listed under one of the record's entries.
+internal spec fn RuleIndex.leads_to(self, record: Record, number: Int) -> Bool {
+  any entry: Entry {
+    has_entry(record, entry) and is_listed(@listed, entry, number)
+  }
+}
+
+internal spec fn RuleIndex.covers(self, rules: [Rule]) -> Bool {
+  every number, rule in rules {
+    every record: Record {
+      if rule.applies_to(record) { @leads_to(record, number) }
+    }
+  }
+}
+
 internal fn RuleIndex.new(rules: [Rule]) -> RuleIndex {
-  needs = rules.map(rule => needs_of(rule))
+  claim result.covers(rules)
+
   var demand = Map<Entry, Int>()
-  for sets in needs {
-    for entries in sets {
+  for rule in rules {
+    for entries in needs_of(rule) {
       for entry in entries { demand.increment(entry) }
     }
   }
 
-  var listed = Map<Entry, List<Size>>()
-  for number, sets in needs {
-    rarest = sets.min_by(entries => entries.map(entry => demand[entry]).max() else 0) else continue
-    for entry in rarest { listed.get_or_insert(entry, []).push(number) }
-  }
-
-  RuleIndex { rules: listed }
+  RuleIndex { listed: by_entry(rules.map(rule => rarest_need(rule, demand))) }
 }
 
-// The rule can only fire on a record that has an entry from each of these sets.
+// Lists of entries. The rule can only fire on a record that has one from each.
 fn needs_of(rule: Rule) -> List<List<Entry>> {
-  var sets = List<List<Entry>>()
+  claim every entries in result { needs_one_of(rule, entries) }
+  claim rule.assignments.is_empty() or not result.is_empty()
+
+  var needs = List<List<Entry>>()
   for check in rule.tests {
-    if check.condition is :one_of(values) { sets.push(values.map(value => (check.field, value))) }
+    if check.condition is :one_of(values) { needs.push(values.map(value => (check.field, value))) }
   }
 
-  for assignment in rule.assignments { sets.push([(assignment.field, none)]) }
-  sets
+  for assignment in rule.assignments { needs.push([(assignment.field, none)]) }
+  needs
 }
 
-// Every rule that can fire on the record is among these, which are in order.
-internal fn RuleIndex.candidates(self, record: Record) -> List<Size> {
-  var found = List<Size>()
-  for field, _ in record.values {
-    if @rules.get((field, none)) is some(numbers) { found.extend(numbers) }
-    if @rules.get((field, record.get(field))) is some(numbers) { found.extend(numbers) }
+// The need that the rule shares with the fewest others. One that assigns nothing never fires.
+fn rarest_need(rule: Rule, demand: Map<Entry, Int>) -> List<Entry> {
+  claim needs_one_of(rule, result)
+
+  needs = needs_of(rule)
+  needs.min_by(entries => entries.map(entry => demand[entry]).max() else 0) else []
+}
+
+fn by_entry(needs: [List<Entry>]) -> Map<Entry, List<Size>> {
+  claim every number, entries in needs {
+    every entry in entries { is_listed(result, entry, number) }
   }
 
-  // A test may name a value twice.
-  found.sort()
-  found.dedup()
-  found
+  var listed = Map<Entry, List<Size>>()
+  for number, entries in needs {
+    for entry in entries { listed.get_or_insert(entry, []).push(number) }
+  }
+
+  listed
+}
+
+// The rules that are listed under the record's entries, in order.
+internal fn RuleIndex.candidates(self, record: Record) -> List<Size> {
+  claim every number: Int {
+    if @leads_to(record, number) { result.any(each => each == number) }
+  }
+
+  var found = Set<Size>()
+  entries = entries_of(record)
+  for done, entry in entries {
+    invariant every earlier in entries[..done] {
+      every number: Size {
+        if is_listed(@listed, earlier, number) { found.has(number) }
+      }
+    }
+
+    if @listed.get(entry) is some(numbers) { found.extend(numbers) }
+  }
+
+  found.keys().sorted()
+}
+
+fn entries_of(record: Record) -> List<Entry> {
+  claim every entry: Entry {
+    if has_entry(record, entry) { result.has(entry) }
+  }
+
+  fields = record.values.keys()
+  present = fields.map<Entry>(field => (field, none))
+  present + fields.map<Entry>(field => (field, record.get(field)))
 }

@@ -27,6 +27,7 @@ pub type RuleSet {
 }
   claim every rule in @rules { is_well_spelled(rule, @fields) }
   claim are_writers(@writers, @rules)
+  claim @index.covers(@rules)
 
 // A rule is listed under a field just if it assigns it.
 spec fn are_writers(writers: Map<Text, List<Size>>, rules: [Rule]) -> Bool {
@@ -176,9 +177,15 @@ internal fn RuleSet.names_of(self, numbers: [Size]) -> List<Text> {
 // the record is settled.
 pub fn RuleSet.ready(self, record: Record) -> List<Text> { @names_of(@ready_numbers(record)) }
 
-fn RuleSet.ready_numbers(self, record: Record) -> List<Size> {
-  able = @index.candidates(record).filter(number => @rules[number].fire(record) is not none)
-  @ranking.foremost(able)
+fn RuleSet.ready_numbers(self, record: Record) -> List<Size> { @ranking.foremost(@able(record)) }
+
+// The rules that can fire, whatever their priorities.
+fn RuleSet.able(self, record: Record) -> List<Size> {
+  claim every number, rule in @rules {
+    result.any(each => each == number) == (rule.fire(record) is not none)
+  }
+
+  @index.candidates(record).filter(number => @rules[number].fire(record) is not none)
 }
 
 // Fires the named rules in turn, and returns what becomes of the record. Each has to be ready.

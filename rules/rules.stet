@@ -116,8 +116,17 @@ pub fn Rule.fields(self) -> Set<Text> {
   fields
 }
 
+// The record passes the rule's tests, and has something for it to assign.
+internal spec fn Rule.applies_to(self, record: Record) -> Bool {
+  @tests.all(check => record.get(check.field) is some(value) and check.condition.accepts(value))
+    and not @assignments.is_empty()
+    and @assignments.all(assignment => record.get(assignment.field) is not none)
+}
+
 // The record after the rule has fired, or none if it can't fire. Priorities play no part here.
 pub fn Rule.fire(self, record: Record) -> Record? {
+  claim if result is not none { @applies_to(record) }
+
   for check in @tests {
     if not check.condition.accepts(try record.get(check.field)) { return none }
   }
