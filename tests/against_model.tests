@@ -5,8 +5,11 @@ import ./worlds { Shape, World, numbers_of }
 const world_count = 1_000
 
 fn expect_real_findings(world: World, found: Report) {
+  var named = Set<Int>()
   for each in found.loops {
     (row, firings) = (world.row_of(each.record), numbers_of(each.firings))
+    expect not named.has_all(Set.of(firings))
+    named.extend(firings)
     expect firings.size >= 2 and world.model.are_linked(firings)
     expect world.model.replay(world.rules_for(each.record), row, firings) == row
   }

@@ -130,11 +130,12 @@ test "each of a group's examples is completed" {
 fn rename(from: Str, to: Str) -> Rule { Rule("{from} to {to}").if_is("f", from).set("f", to) }
 
 // Adds 20 rules that copy f in any order, each with priority over the `waiting` rules.
-fn with_followers(rules: [Rule], waiting: [Str]) -> RuleSet {
+fn with_followers(rules: [Rule], waiting: [Str], more: [Priority] = []) -> RuleSet {
   followers = List.filled_by(20, i => Rule("follow {i}").set_from("g{i}", "f"))
-  fields = [Field.category("f")] + List.filled_by(20, i => Field.category("g{i}"))
+  fields =
+    ["f", "key"].map(name => Field.category(name)) + List.filled_by(20, i => Field.category("g{i}"))
   priorities = followers.flat_map(follower => waiting.map(name => over(follower.name, name)))
-  RuleSet(fields, rules + followers, priorities)
+  RuleSet(fields, rules + followers, priorities + more)
 }
 
 test "a conflict that waits for nothing is shown beside one that does" {
@@ -180,4 +181,17 @@ test "a conflict is completed although its first outcome's waits have too many o
   found = examine(with_followers(rules, ["b to d"]))
   expect found.verdict() == :faulty
   expect found.conflicts.map(each => each.rules) == [["a to b", "a to c"]]
+}
+
+// "mend" has priority over a firing too, but it's a party to the conflict.
+test "a feeder with priority isn't taken for a wait" {
+  rules = [
+    Rule("early").if_is("key", "old").if_blank("f").set("f", "b"),
+    Rule("earlier").if_is("key", "old").if_blank("f").set("f", "c"),
+    Rule("mend").if_is("key", "old").set("key", "new"),
+    rename("b", "d"),
+  ]
+
+  found = examine(with_followers(rules, ["b to d"], [over("mend", "b to d")]))
+  expect found.conflicts.map(each => each.rules) == [["early", "earlier", "mend"]]
 }
