@@ -50,7 +50,8 @@ test "an example that waits for nothing is shown, whatever the budget" {
   expect compared > 100
 }
 
-// The followers can fire in more orders than the budget covers.
+// The followers can fire in more orders than the budget covers. On about one seed in a thousand
+// beyond these, a loop hides a conflict, or a loop's example does without one of its waits.
 test "however many followers a loop or a conflict waits for, it's shown" {
   set_time_limit(120s)
   shape = each(Shape.all)
@@ -74,6 +75,7 @@ test "however many followers a loop or a conflict waits for, it's shown" {
   expect compared > 20
 }
 
+// The second search doesn't promise this. About one world in 60,000 needs it and breaks the rule.
 test "a loop names a rule that it only feeds just if that rule has priority over one of its own" {
   set_time_limit(120s)
   shape = each(Shape.all)

@@ -6,7 +6,7 @@ internal data Cycle { start: StateId, firings: List<Firing> }
 
 // Returns a cycle for each rule that can fire endlessly and isn't in an earlier cycle.
 //
-// Rules that an earlier group blamed are left out altogether. A rule that just follows a field
+// Rules that were blamed earlier are left out altogether. A rule that just follows a field
 // which others keep flipping then isn't blamed for their loop.
 internal fn find_loops(found: Exploration, blamed_earlier: Set<u32>) -> List<Cycle> {
   components =

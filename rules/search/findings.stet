@@ -1,0 +1,106 @@
+// Puts the faults that a search found in the caller's terms, with the rules that they wait for.
+part of examination
+
+// The examples for the report. A rule is in the group of each rule that it feeds, so the same fault
+// turns up many times, and the last two fields say which have been shown.
+type Findings {
+  loops: List<Loop> = [],
+  conflicts: List<Conflict> = [],
+  looping_rules: Set<u32> = Set(),
+  disputes: Disputes = Disputes(),
+}
+
+// An example that lacks the rules which it has to wait for.
+type Lead { record: Record, route: Route }
+
+// The firings of a loop, or those that lead to each outcome of a conflict.
+type Route = round(List<Size>) | branches(List<List<Size>>)
+
+fn Findings.count(self) -> Int { @loops.size + @conflicts.size }
+
+// Adds each of the search's new examples that can be replayed as it is on a record that has every
+// field, and returns the leads to the others.
+fn Findings.add_from(edit self, search: Search, rule_set: RuleSet) -> List<Lead> {
+  var leads = List<Lead>()
+  for cycle in find_loops(search.found, @looping_rules) {
+    (record, rules) = (search.record(cycle.start), rules_of(cycle.firings))
+    if is_uninterrupted(rule_set, record, rule_set.names_of(rules)) {
+      @add_loop(record, rules, rule_set)
+    } else {
+      leads.push(Lead { record, route: :round(rules) })
+    }
+  }
+
+  for fork in find_forks(search.found, search.fates, @disputes) {
+    example = search.conflict_of(fork, rule_set)
+    if example.outcomes.all(each => is_uninterrupted(rule_set, example.record, each.firings)) {
+      @disputes.add(fork.news)
+      @conflicts.push(example)
+    } else {
+      branches = fork.branches.map(branch => rules_of(branch.firings))
+      leads.push(Lead { record: example.record, route: :branches(branches) })
+    }
+  }
+
+  leads
+}
+
+// Adds the loops that a walk can complete, and returns the states to search first for the rest. A
+// conflict always needs a search, to find its priorities, but a walk shows the way to its outcomes.
+fn Findings.add_by_walking(
+  edit self,
+  leads: [Lead],
+  group: Group,
+  machine: Machine,
+  rule_set: RuleSet,
+  edit walker: Walker,
+) -> List<State> {
+  (quiet, ranking) = (machine.quiet_state(), rule_set.ranking)
+  var starts = List<State>()
+  for lead in leads {
+    start = machine.state_of(lead.record, quiet)
+    match lead.route {
+      :round(rules) => if walker.go_round(start, rules, machine, ranking) is some(walk) {
+        @add_loop(machine.record(walk.states[0]), walk.rules, rule_set)
+      } else {
+        starts.push(start)
+      }
+      :branches(branches) => {
+        // They all take the same waits, or they'd seem to part over a rule that just one waits for.
+        var waits = ranking.above_any(branches.flat_map(rules => rules))
+        waits.remove_all(BitSet.of(group.rules))
+        for rules in branches {
+          starts.append(walker.go_to_outcome(start, rules, waits, machine, ranking).states)
+        }
+      }
+    }
+  }
+
+  starts
+}
+
+// Adds the loop, unless each of its rules is in an earlier one.
+fn Findings.add_loop(edit self, take record: Record, rules: [Size], rule_set: RuleSet) {
+  if rules.all(rule => @looping_rules.has(u32(rule))) { return }
+  for rule in rules { @looping_rules.add(u32(rule)) }
+  @loops.push(Loop { record, firings: rule_set.names_of(rules) })
+}
+
+fn Search.conflict_of(self, fork: Fork, rule_set: RuleSet) -> Conflict {
+  outcomes = fork.branches.map(branch => Outcome {
+    firings: rule_set.names_of(rules_of(branch.firings)),
+    record: @record(branch.outcome),
+    priorities: priorities_for(fork.state, branch, @found, @fates, rule_set.ranking)
+      .map(pairs => priorities_of(pairs, rule_set)),
+  })
+
+  Conflict { rules: rule_set.names_of(fork.rules), record: @record(fork.state), outcomes }
+}
+
+fn priorities_of(pairs: [(Int, Int)], rule_set: RuleSet) -> List<Priority> {
+  pairs.map(((higher, lower)) => {
+    Priority { higher: rule_set.rules[higher].name, lower: rule_set.rules[lower].name }
+  })
+}
+
+fn rules_of(firings: [Firing]) -> List<Size> { firings.map(firing => Size(firing.rule)) }
