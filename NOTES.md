@@ -3,7 +3,9 @@
 ## Open questions about the spec
 - **When does a rule fire?** The spec doesn't say. Here a rule can fire whenever its tests pass and it would change the record, in any order and any number of times. An import that runs each rule once, from the top down, isn't modeled.
 - **What is a priority?** Here "A over B" means that B waits for as long as A can fire. It doesn't mean that A's value wins.
-- **Does a problem count if other rules never let it start?** Rules that have priority over it and loop forever on their own fields would keep it waiting on every whole record. Here it's reported anyway, since it appears as soon as their loop is mended.
+- **Does a problem count if other rules never let it start?** Rules that have priority over it and loop forever on their own fields would keep it waiting on every whole record. Here it's reported anyway, since it appears as soon as their loop is mended. A sound rule that's kept waiting like that is still listed as independent of order.
+- **Should a group get the steps that others leave?** Here each group has one turn. So a chain of nine copies beside one other group can be undecided with 800,000 of 2,000,000 steps unspent, although 1,230,000 would finish both. The alternative is to keep each unfinished search in memory and resume it.
+- **How hard should it look for priorities when the record can also loop?** Here it only tries to force the firings that it shows, and otherwise says to mend the loop first. In drawn worlds, 1% of outcomes got none, and for a third of those some other priorities would have worked. The alternative is a search over priorities, paid for from the budget.
 - **Can a range hold fractions or dates?** Here numbers are whole, so a caller gives cents, grams or day numbers.
 
 ## Rules that must always hold
@@ -16,13 +18,13 @@
 
 ## Other rules that a user would notice
 - A range includes both ends. A blank is neither between two numbers nor outside them, but it does pass `if_is_not` and `if_not_in`.
-- The empty category "" means blank. Other categories are compared byte for byte.
+- The empty category "" means blank, in a rule and in a record that's replayed. Other categories are compared byte for byte.
 - A rule's assignments are made together, from the record as it was, and a field can be assigned only once in a rule. Copying a blank makes the target blank.
 - Numbers can't be copied, and a range that ends before it starts is refused.
 - The order in which rules are listed gives them no priority. Priorities chain, even through a rule that can't fire.
 - Reading the same field doesn't put two rules in one group, and nor does a priority. So a group's verdict doesn't cover being kept waiting by a loop outside it, though that loop makes the whole set faulty.
-- A loop is reported even if some other order would leave it. Each reported loop has a rule that no earlier one had, and a rule that only follows another group's loop isn't named, unless the loop has to wait for it.
-- An example is completed with the rules that it waits for by a second search, which counts toward its group's steps and gets at most an equal share. If that runs out, the group counts as unfinished, and an example that it couldn't complete isn't shown.
+- A loop is reported even if some other order would leave it. Each reported loop has a rule that no earlier one had, and a rule that only follows another group's loop isn't named, unless the loop has to wait for it or was found by the second search below.
+- A loop is completed with the rules that it waits for by firing those in one order. A conflict, or a loop whose waits don't end in that order, also needs a second search. All that counts toward the group's steps and gets at most an equal share. If it runs out, the group counts as unfinished, an example that couldn't be completed isn't shown, and suggested priorities may put the waits in order needlessly.
 - A conflict is shown on the record where its outcome is decided, and only if it sets two rules against each other that no earlier conflict did. The outcome of a rule that was already shown may be left out.
 - Suggested priorities are for one record. Those taken from different conflicts may go in a circle, and are then refused.
 - The smallest groups are explored first. Half of the budget is reserved for the groups equally, so a large one can't starve the rest.
