@@ -1,22 +1,23 @@
 # Notes
 
 ## Open questions about the spec
-- **When does a rule fire?** The spec doesn't say. Here a rule can fire whenever its tests pass and it would change the record, in any order and any number of times. An import that runs each rule once, from the top down, isn't modeled.
-- **What is a priority?** Here "A over B" means that B waits for as long as A can fire. It doesn't mean that A's value wins.
-- **Does a problem count if other rules never let it start?** Rules that have priority over it and loop forever on their own fields would keep it waiting on every whole record. Here it's reported anyway, since it appears as soon as their loop is mended. A sound rule that's kept waiting like that is still listed as independent of order.
-- **Should a group get the steps that others leave?** Here each group has one turn. So a chain of nine copies beside one other group can be undecided with 800,000 of 2,000,000 steps unspent, although 1,230,000 would finish both. The alternative is to keep each unfinished search in memory and resume it.
-- **How hard should it look for priorities when the record can also loop?** Here it only tries to force the firings that it shows, and otherwise says to mend the loop first. In drawn worlds, 1% of outcomes got none, and for a third of those some other priorities would have worked. The alternative is a search over priorities, paid for from the budget.
-- **Can a range hold fractions or dates?** Here numbers are whole, so a caller gives cents, grams or day numbers.
+None.
 
 ## Rules that must always hold
 1. Every loop or conflict that I'm shown really happens: its record and firings reproduce it, and still do when the record has my other fields too, as long as no rule on those has priority and can fire at the start.
 2. I'm told that rules are independent of order only if their exploration finished, and then no record makes them loop or end in two ways.
 3. Rules that share no fields, directly or through others, are never blamed together.
-4. If I add the priorities that are suggested for an outcome, they're accepted, and that record always ends in that outcome.
-5. An examination never takes more steps than my budget.
+4. If I add the priorities that are suggested for an outcome, however many, they're accepted, and that record always ends in that outcome.
+5. Every step of every search and walk is counted once, and together they never exceed my budget.
 6. A rule with a misspelled field or category is refused, and not quietly examined as one that never fires.
+7. I'm told that a group is unfinished only when my budget is spent, short by at most the number of rules in the set.
 
 ## Other rules that a user would notice
+- A rule can fire whenever its tests pass and it would change the record, in any order and any number of times. An import that runs each rule once, from the top down, isn't modeled.
+- "A over B" means that B waits for as long as A can fire. It doesn't mean that A's value wins.
+- A problem is reported even if rules with priority over it loop forever on their own fields and never let it start, since it appears as soon as their loop is mended. A sound rule that's kept waiting like that is still listed as independent of order.
+- When a record can also loop, the only priorities that are tried are those that force the firings shown. If they can't, the outcome has none, though some others might work.
+- Numbers are whole, so a caller gives cents, grams or day numbers.
 - A range includes both ends. A blank is neither between two numbers nor outside them, but it does pass `if_is_not` and `if_not_in`.
 - The empty category "" means blank, in a rule and in a record that's replayed. Other categories are compared byte for byte.
 - A rule's assignments are made together, from the record as it was, and a field can be assigned only once in a rule. Copying a blank makes the target blank.
@@ -24,8 +25,11 @@
 - The order in which rules are listed gives them no priority. Priorities chain, even through a rule that can't fire.
 - Reading the same field doesn't put two rules in one group, and nor does a priority. So a group's verdict doesn't cover being kept waiting by a loop outside it, though that loop makes the whole set faulty.
 - A loop is reported even if some other order would leave it. Each reported loop has a rule that no earlier one had, and a rule that only follows another group's loop isn't named, unless the loop has to wait for it or was found by the second search below.
-- A loop is completed with the rules that it waits for by firing those in one order. A conflict, or a loop whose waits don't end in that order, also needs a second search. All that counts toward the group's steps and gets at most an equal share. If it runs out, the group counts as unfinished, an example that couldn't be completed isn't shown, and suggested priorities may put the waits in order needlessly.
+- A loop is completed with the rules that it waits for by firing those in one order. A conflict, or a loop whose waits don't end in that order, also needs a second search. All that counts toward the group's steps. If the budget runs out first, an example that still lacks its waits isn't shown.
+- An example is complete once it's shown, and each outcome has priorities unless the record can also loop. A group is finished once its own exploration has finished and its examples are complete. So a second search needn't finish, and suggested priorities may put a long list of waits in order needlessly.
 - A conflict is shown on the record where its outcome is decided, and only if it sets two rules against each other that no earlier conflict did. The outcome of a rule that was already shown may be left out.
 - Suggested priorities are for one record. Those taken from different conflicts may go in a circle, and are then refused.
 - The smallest groups are explored first. Half of the budget is reserved for the groups equally, so a large one can't starve the rest.
+- Steps that a group leaves go first to completing the problems that have been found, which may take more than an equal share, and then to the unfinished explorations, smallest first. While a problem is waiting for steps, a later group explores only as far as its reserve.
+- If a larger budget shows a rule set to be independent of order in N steps, a budget of N shows it too.
 - The same rules and budget always give the same report.
