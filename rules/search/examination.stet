@@ -9,7 +9,7 @@ import ../reproduction { is_uninterrupted }
 import ../rule_set { Priority, RuleSet }
 import ./classes { classes_of }
 import ./conflicts { Disputes, Fork, find_forks }
-import ./exploration { Exploration, Firing, StateId, explore }
+import ./exploration { Exploration, Firing, StateId }
 import ./fates { Fates, lists_every_state, no_fault_is_missed }
 import ./groups { Group, groups_of, with_interrupters }
 import ./loops { find_loops }
@@ -108,7 +108,8 @@ fn Search.new(
 ) -> Search {
   require budget >= 0
 
-  found = explore(machine, ranking, budget, starts)
+  var found = Exploration()
+  found.resume(machine, ranking, budget, starts)
   Search { machine, fates: Fates(found), found }
 }
 

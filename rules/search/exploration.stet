@@ -1,4 +1,5 @@
-// Finds the states of a group and the firings between them, until the budget runs out.
+// Finds the states of a group and the firings between them, until the budget runs out. It can be
+// resumed from there when it's given more.
 import graph { Graph }
 import ../ranking { Ranking }
 import ./machine { Machine, State }
@@ -15,7 +16,10 @@ internal type Exploration {
   internal readonly firings: List<List<Firing>?> = [],
   internal readonly steps: Int = 0,
   internal readonly is_finished: Bool = false,
-  budget: Int,
+  internal readonly next_cost: Int = 1,  // It can't go on with fewer steps than this.
+  budget: Int = 0,
+  pending: List<StateId> = [],               // The states to follow, the last first.
+  starts: Deque<(StateId, Size)> = Deque(),  // The starts to vary, each with its next slot.
 }
   claim 0 <= @steps <= @budget
   claim @firings.size == @states.size
@@ -69,26 +73,32 @@ spec fn Exploration.extends(self, earlier: Exploration) -> Bool {
 
 type OutOfBudget {}
 
-// It takes a step to visit a state, and one for each firing from it. The `examples` are visited
-// first.
-internal fn explore(
+internal fn Exploration.new() -> Exploration { Exploration {} }
+
+// All that's left to do is pending or queued. Nothing is queued until the quiet state is visited.
+internal spec fn Exploration.is_on_course(self, machine: Machine) -> Bool {
+  @is_complete_but_for(@pending)
+    and (@starts.is_empty() or @awaits_every_start(machine, machine.quiet_state()))
+    and if @is_finished { @is_complete() and @has_every_start(machine) }
+}
+
+// Goes on from where it stopped, for at most `allowance` more steps. It takes a step to visit a
+// state, and one for each firing from it. The `examples` are visited first.
+internal fn Exploration.resume(
+  edit self,
   machine: Machine,
   ranking: Ranking,
-  budget: Int,
+  allowance: Int,
   examples: [State] = [],
-) -> Exploration {
-  require budget >= 0
+) {
+  require allowance >= 0, not @is_finished
 
-  claim 0 <= result.steps <= budget
-  claim if result.is_finished { result.is_complete() and result.has_every_start(machine) }
+  claim old @steps <= @steps <= old @steps + allowance
+  claim if (old self).is_on_course(machine) { @is_on_course(machine) }
 
-  var exploration = Exploration { budget }
-  exploration.visit_every_start(machine, ranking, examples) catch OutOfBudget(_) {
-    return exploration
-  }
-
-  exploration.is_finished = true
-  exploration
+  @budget = @steps + allowance
+  @visit_every_start(machine, ranking, examples) catch OutOfBudget(_) { return }
+  @is_finished = true
 }
 
 // After the examples, it starts from the quiet state, then from those that differ from it in one
@@ -96,89 +106,44 @@ internal fn explore(
 // tries every field.
 fn Exploration.visit_every_start(edit self, machine: Machine, ranking: Ranking, examples: [State])
     fails OutOfBudget {
-  claim if succeeds and (old self).is_complete() { @is_complete() }
-  claim if succeeds { @has_every_start(machine) }
-
   quiet = machine.quiet_state()
   @visit_together(examples, machine, ranking)
+  if @starts.is_empty() { @starts.push_back((@visit(quiet, machine, ranking), 0)) }
 
   // Each start is only varied after its last changed slot, so none is made twice.
-  var starts = Deque<(StateId, Size)>()
-  starts.push_back((@visit(quiet, machine, ranking), 0))
-  while starts.pop_front() is some((parent, first_slot)) {
-    invariant every start: State {
-      if machine.is_start(start) { @is_coming(start, starts.items(), quiet) }
-    }
-
+  while @starts.first() is some((parent, first_slot)) {
     state = copy @states.key_at(parent)
     for slot in first_slot..state.size {
-      invariant @states.has(state)
-      invariant every start: State {
-        if machine.is_start(start) {
-          @is_coming(start, starts.items(), quiet) or grows_into(state, slot, quiet, start)
-        }
-      }
-
-      @vary(state, slot, quiet, edit starts, machine, ranking)
+      for id in @vary(state, slot, quiet, machine, ranking) { @starts.push_back((id, slot + 1)) }
+      @starts[0] = (parent, slot + 1)
     }
+
+    @starts.pop_front()
   }
 }
 
-// Visits each start that differs from this one just in the slot, and queues it to be varied in
-// turn.
+// Visits each start that differs from this one just in the slot, and returns them.
 fn Exploration.vary(
   edit self,
   state: State,
   slot: Size,
   quiet: State,
-  edit starts: Deque<(StateId, Size)>,
   machine: Machine,
   ranking: Ranking,
-) fails OutOfBudget {
-  claim if succeeds and (old self).is_complete() { @is_complete() }
-  claim @extends(old self)
-  claim if succeeds {
-    every start: State {
-      if (old self).is_coming(start, (old starts).items(), quiet) {
-        @is_coming(start, starts.items(), quiet)
-      }
-    }
-  }
-
-  claim if succeeds and slot < state.size {
-    every start: State {
-      if machine.is_start(start)
-          and grows_into(state, slot, quiet, start)
-          and start[slot] != quiet[slot] {
-        @is_coming(start, starts.items(), quiet)
-      }
-    }
-  }
-
-  var varied = copy state
-  codes = machine.choices_after(state[..slot], slot)
-  for done, code in codes {
-    invariant @extends(old self)
-    invariant varied.size == state.size
-      and every other in 0..state.size { other == slot or varied[other] == state[other] }
-    invariant every start: State {
-      if (old self).is_coming(start, (old starts).items(), quiet) {
-        @is_coming(start, starts.items(), quiet)
-      }
-    }
-
-    invariant every start: State {
-      if slot < state.size
-          and grows_into(state, slot, quiet, start)
-          and start[slot] != quiet[slot]
-          and codes[..done].has(start[slot]) {
-        @is_coming(start, starts.items(), quiet)
-      }
-    }
-
+) -> List<StateId> fails OutOfBudget {
+  var varied = copy state, visited = List<StateId>()
+  for code in machine.choices_after(state[..slot], slot) {
     if code == quiet[slot] { continue }
     varied[slot] = code
-    starts.push_back((@visit(varied, machine, ranking), slot + 1))
+    visited.push(@visit(varied, machine, ranking))
+  }
+
+  visited
+}
+
+spec fn Exploration.awaits_every_start(self, machine: Machine, quiet: State) -> Bool {
+  every start: State {
+    if machine.is_start(start) { @is_coming(start, @starts.items(), quiet) }
   }
 }
 
@@ -202,12 +167,12 @@ spec fn grows_into(state: State, slot: Int, quiet: State, start: State) -> Bool 
 // Follows every firing from a state.
 fn Exploration.visit(edit self, start: State, machine: Machine, ranking: Ranking) -> StateId
     fails OutOfBudget {
-  claim if succeeds and (old self).is_complete() { @is_complete() }
   claim @extends(old self)
   claim if succeeds { result < @states.size and @states.key_at(result) == start }
 
   start_id = @id_of(start)
-  @follow([start_id], machine, ranking)
+  @pending.push(start_id)
+  @follow(machine, ranking)
   start_id
 }
 
@@ -215,30 +180,25 @@ fn Exploration.visit(edit self, start: State, machine: Machine, ranking: Ranking
 // can't keep the others from being reached.
 fn Exploration.visit_together(edit self, states: [State], machine: Machine, ranking: Ranking)
     fails OutOfBudget {
-  claim if succeeds and (old self).is_complete() { @is_complete() }
-
-  var pending = List<StateId>()
   for state in states {
-    invariant if (old self).is_complete() { @is_complete_but_for(pending) }
-
     id = @id_of(state)
-    if @firings[id] is none { pending.append(@expand(id, machine, ranking).reversed()) }
+    if @firings[id] is not none { continue }
+    @pending.push(id)
+    @pending.append(@expand(id, machine, ranking).reversed())
   }
 
-  @follow(pending, machine, ranking)
+  @follow(machine, ranking)
 }
 
-// Follows every firing from these states, the last first. It goes depth first, so that it gets to
-// some outcomes even if there are too many orders to try them all.
-fn Exploration.follow(edit self, take pending: List<StateId>, machine: Machine, ranking: Ranking)
-    fails OutOfBudget {
-  claim if succeeds and (old self).is_complete_but_for(old pending) { @is_complete() }
+// Follows every firing from the pending states. It goes depth first, so that it gets to some
+// outcomes even if there are too many orders to try them all.
+fn Exploration.follow(edit self, machine: Machine, ranking: Ranking) fails OutOfBudget {
   claim @extends(old self)
 
-  while pending.pop() is some(id) {
-    invariant if (old self).is_complete_but_for(old pending) { @is_complete_but_for(pending) }
-
-    if @firings[id] is none { pending.append(@expand(id, machine, ranking).reversed()) }
+  while @pending.last() is some(id) {
+    targets = if @firings[id] is none { @expand(id, machine, ranking) } else { [] }
+    @pending.pop()
+    @pending.append(targets.reversed())
   }
 }
 
@@ -264,7 +224,10 @@ fn Exploration.expand(edit self, id: StateId, machine: Machine, ranking: Ranking
 
   state = copy @states.key_at(id)
   ready = ranking.foremost(machine.able_rules(state))
-  if ready.size >= @budget - @steps { fail OutOfBudget {} }
+  if ready.size >= @budget - @steps {
+    @next_cost = 1 + ready.size
+    fail OutOfBudget {}
+  }
 
   var firings = List<Firing>(), targets = List<StateId>()
   for rule in ready {

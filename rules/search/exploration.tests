@@ -5,6 +5,12 @@ import ./groups { groups_of }
 
 fn machine_of(rule_set: RuleSet) -> Machine { Machine(rule_set, groups_of(rule_set)[0]) }
 
+fn explore(machine: Machine, ranking: Ranking, budget: Int, examples: [State] = []) -> Exploration {
+  var found = Exploration()
+  found.resume(machine, ranking, budget, examples)
+  found
+}
+
 fn two_defaults(priorities: [Priority] = []) -> RuleSet {
   rules = ["x", "y"].map(name => Rule(name).if_blank("a").set("a", name))
   RuleSet([Field.one_of("a", ["x", "y"])], rules, priorities)
@@ -41,6 +47,33 @@ test "three states and two firings take five steps" {
   found = explore(machine_of(rule_set), rule_set.ranking, budget)
   expect found.is_finished == (budget >= 5)
   expect found.steps == [0, 1, 1, 1, 4, 5, 5][budget]
+}
+
+test "an exploration that's resumed gets just where it would have in one go" {
+  (portion, example_count) = (each(1..=9), each(0, 5))
+  rules = [
+    Rule("a").if_blank("a").set("a", "x"),
+    Rule("b").set_from("b", "a"),
+    Rule("c").if_blank("c").set_from("c", "b"),
+    Rule("back").if_is("c", "x").set_from("a", "b"),
+  ]
+
+  rule_set = RuleSet(["a", "b", "c"].map(name => Field.category(name)), rules)
+  (machine, ranking) = (machine_of(rule_set), rule_set.ranking)
+  states = explore(machine, ranking, 1_000).states.keys()
+  examples = states.last_items(example_count)
+  var found = Exploration(), budget = 0
+  while not found.is_finished {
+    budget += portion
+    if budget - found.steps < found.next_cost { continue }
+    found.resume(machine, ranking, budget - found.steps, examples)
+    at_once = explore(machine, ranking, budget, examples)
+    expect found.states.keys() == at_once.states.keys() and found.firings == at_once.firings
+    expect found.steps == at_once.steps and found.is_finished == at_once.is_finished
+    expect found.starts == at_once.starts
+  }
+
+  expect found.states.size == states.size and states.size > 30
 }
 
 // The rule tells each field's three values apart and never fires, so each state has to be a start.
