@@ -15,7 +15,7 @@ import ./groups { Group, groups_of, with_interrupters }
 import ./loops { find_loops }
 import ./machine { Machine, State }
 import ./settlement { priorities_for }
-import ./walks { Walker }
+import ./walks { Walk }
 
 // One group's exploration, and what can become of each of its states.
 type Search { machine: Machine, found: Exploration, fates: Fates }
@@ -57,11 +57,17 @@ pub fn examine(rule_set: RuleSet, budget: Int) -> Report {
     // walk can't complete is left to a second search.
     if not leads.is_empty() {
       wider = Machine(rule_set, with_interrupters(rule_set, group), leads.map(lead => lead.record))
-      var walker = Walker(second_allowance(left - steps, waiting, reserve))
-      starts = findings.add_by_walking(leads, group, wider, rule_set, edit walker)
-      steps += walker.steps
+      var walks = walks_for(leads, group, wider, rule_set.ranking)
+      var unspent = second_allowance(left - steps, waiting, reserve)
+      for edit walk in walks {
+        walk.resume(wider, rule_set.ranking, unspent)
+        unspent -= walk.steps
+        steps += walk.steps
+      }
+
+      starts = findings.add_walked(walks, wider, rule_set)
       if not starts.is_empty() {
-        search = Search(wider, rule_set.ranking, walker.steps_left(), starts)
+        search = Search(wider, rule_set.ranking, unspent, starts)
         steps += search.found.steps
         if not findings.add_from(search, rule_set).is_empty() {
           panic("no rule outside the wider group can interrupt it")

@@ -45,38 +45,41 @@ fn Findings.add_from(edit self, search: Search, rule_set: RuleSet) -> List<Lead>
   leads
 }
 
-// Adds the loops that a walk can complete, and returns the states to search first for the rest. A
-// conflict always needs a search, to find its priorities, but a walk shows the way to its outcomes.
-fn Findings.add_by_walking(
-  edit self,
-  leads: [Lead],
-  group: Group,
-  machine: Machine,
-  rule_set: RuleSet,
-  edit walker: Walker,
-) -> List<State> {
-  (quiet, ranking) = (machine.quiet_state(), rule_set.ranking)
-  var starts = List<State>()
+// A walk round each loop, and one to each outcome of a conflict.
+fn walks_for(leads: [Lead], group: Group, machine: Machine, ranking: Ranking) -> List<Walk> {
+  quiet = machine.quiet_state()
+  var walks = List<Walk>()
   for lead in leads {
     start = machine.state_of(lead.record, quiet)
     match lead.route {
-      :round(rules) => if walker.go_round(start, rules, machine, ranking) is some(walk) {
-        @add_loop(machine.record(walk.states[0]), walk.rules, rule_set)
-      } else {
-        starts.push(start)
-      }
+      :round(rules) => walks.push(Walk.round(start, rules))
       :branches(branches) => {
         // They all take the same waits, or they'd seem to part over a rule that just one waits for.
         var waits = ranking.above_any(branches.flat_map(rules => rules))
         waits.remove_all(BitSet.of(group.rules))
-        for rules in branches {
-          starts.append(walker.go_to_outcome(start, rules, waits, machine, ranking).states)
-        }
+        for rules in branches { walks.push(Walk.to_outcome(start, rules, waits)) }
       }
     }
   }
 
-  starts
+  walks
+}
+
+// Adds the loops that the walks completed, and returns the states to search first for the rest. A
+// conflict always needs a search, to find its priorities, but a walk shows the way to its outcomes.
+fn Findings.add_walked(
+  edit self,
+  walks: [Walk],
+  machine: Machine,
+  rule_set: RuleSet,
+) -> List<State> {
+  for walk in walks {
+    if walk.progress is :came_back(at) {
+      @add_loop(machine.record(walk.states[at]), walk.fired[at..], rule_set)
+    }
+  }
+
+  walks.flat_map(walk => walk.states_to_search())
 }
 
 // Adds the loop, unless each of its rules is in an earlier one.

@@ -4,103 +4,95 @@ import bitset { BitSet }
 import ../ranking { Ranking }
 import ./machine { Machine, State }
 
-// The states that it has passed through, and the rule that led from each to the next.
-internal data Walk { states: List<State>, rules: List<Size> = [] }
+// `states` are the ones that it has passed through, and `fired` has the rule that led from each to
+// the next. It takes a step to look at a state, and one to fire a rule on it.
+internal type Walk {
+  internal readonly states: List<State>,
+  internal readonly fired: List<Size> = [],
+  internal readonly steps: Int = 0,
+  internal readonly progress: Progress = :under_way,
+  goal: Goal,
+  route: List<Size>,
+  done: Size = 0,                  // How many of the route's rules it has fired, in this lap.
+  seen: Set<State>,                // The states since the last of those.
+  laps: Map<State, Size> = Map(),  // Where each lap began, and its position in `states`.
+}
+  claim @steps == 2 * @fired.size + if @progress is :stuck { 1 } else { 0 }
+
+type Goal = round | outcome(BitSet)
+
+internal type Progress =
+  | under_way
+  | stuck            // It looked, and had nothing to fire.
+  | strayed          // Some other rules went round.
+  | came_back(Size)  // The walk repeats from this position in `states`.
+
+// Fires a loop's rules again and again, each after those with priority over it, until the whole
+// state comes back.
+internal fn Walk.round(start: State, route: [Size]) -> Walk {
+  laps = Map.of_pairs([(start, Size(0))])
+  Walk { states: [start], goal: :round, route, seen: Set.of([start]), laps }
+}
+
+// Fires each rule after the `waits`, and then any others until the state is settled.
+internal fn Walk.to_outcome(start: State, route: [Size], waits: BitSet) -> Walk {
+  Walk { states: [start], goal: :outcome(waits), route, seen: Set.of([start]) }
+}
+
+internal fn Walk.is_over(self) -> Bool { @progress is not :under_way }
+
+// Where a search should begin, to complete what the walk couldn't.
+internal fn Walk.states_to_search(self) -> [State] {
+  if @goal is not :round { return @states }
+  if @progress is :came_back(_) { [] } else { @states[..1] }
+}
 
 fn Walk.end(self) -> read State { @states.last() else panic("a walk has a start") }
 
-// It takes a step to look at a state, and one to fire a rule on it.
-internal type Walker { internal readonly steps: Int = 0, budget: Int }
-  claim 0 <= @steps <= @budget
+// Goes on from where it stopped, for at most `allowance` more steps.
+internal fn Walk.resume(edit self, machine: Machine, ranking: Ranking, allowance: Int) {
+  require allowance >= 0
 
-internal fn Walker.new(budget: Int) -> Walker {
-  require budget >= 0
+  claim old @steps <= @steps <= old @steps + allowance
+  claim @is_over() or @steps >= old @steps + allowance - 1
 
-  Walker { budget }
+  limit = @steps + allowance
+  while not @is_over() and limit - @steps >= 2 { @advance(machine, ranking) }
 }
 
-internal fn Walker.steps_left(self) -> Int { @budget - @steps }
+fn Walk.advance(edit self, machine: Machine, ranking: Ranking) {
+  require not @is_over()
 
-// Fires a loop's rules again and again, until the whole state comes back, and returns the part of
-// the walk that repeats. It's none if a wait doesn't end, or the budget runs out.
-internal fn Walker.go_round(
-  edit self,
-  start: State,
-  rules: [Size],
-  machine: Machine,
-  ranking: Ranking,
-) -> Walk? {
-  var walk = Walk { states: [start] }, laps = Map<State, Size>()
-  loop {
-    if laps.get(walk.end()) is some(at) {
-      return Walk { states: walk.states[at..], rules: walk.rules[at..] }
-    }
+  rule = @pick(ranking.foremost(machine.able_rules(@end())), ranking) else {
+    @steps += 1
+    @progress = :stuck
+    return
+  }
 
-    laps[walk.end()] = walk.rules.size
-    for rule in rules {
-      waits = ranking.above_any([rule])
-      if not @fire_after(edit walk, rule, waits, machine, ranking) { return none }
-    }
+  state = machine.fire(rule, @end())
+  @steps += 2
+  @states.push(state)
+  @fired.push(rule)
+  if @route.get(@done) == rule {
+    @done += 1
+    @seen.clear()
+  }
+
+  if not @seen.add(state) { @progress = :strayed }
+  if @goal is :round and @done == @route.size {
+    if @laps.get(state) is some(at) { @progress = :came_back(at) }
+    @laps[state] = @fired.size
+    @done = 0
   }
 }
 
-// Fires each rule after the `waits`, and then any others until the state is settled. It stops short
-// if some go round, or the budget runs out.
-internal fn Walker.go_to_outcome(
-  edit self,
-  start: State,
-  rules: [Size],
-  waits: BitSet,
-  machine: Machine,
-  ranking: Ranking,
-) -> Walk {
-  var walk = Walk { states: [start] }, seen = Set<State>()
-  for rule in rules {
-    if not @fire_after(edit walk, rule, waits, machine, ranking) { return walk }
+// Which of the rules that are ready to fire next.
+fn Walk.pick(self, ready: [Size], ranking: Ranking) -> Size? {
+  next = @route.get(@done) else return ready.first()
+  waits = match @goal {
+    :round => ranking.above_any([next])
+    :outcome(waits) => waits
   }
 
-  while seen.add(walk.end()) {
-    if @advance(edit walk, machine, ranking, ready => ready.first()) is none { break }
-  }
-
-  walk
-}
-
-// Fires the `waits` until none is ready, and then the rule. Returns whether it got that far.
-fn Walker.fire_after(
-  edit self,
-  edit walk: Walk,
-  rule: Size,
-  waits: BitSet,
-  machine: Machine,
-  ranking: Ranking,
-) -> Bool {
-  var seen = Set<State>()
-  while seen.add(walk.end()) {
-    fired = @advance(edit walk, machine, ranking, ready => {
-      ready.first_where(each => waits.has(each)) else ready.first_where(each => each == rule)
-    })
-
-    if fired is none or fired == rule { return fired == rule }
-  }
-
-  false
-}
-
-// Fires the rule that's picked from those that are ready, if there is one and the budget allows.
-fn Walker.advance(
-  edit self,
-  edit walk: Walk,
-  machine: Machine,
-  ranking: Ranking,
-  pick: fn([Size]) -> Size?,
-) -> Size? {
-  if @steps_left() < 2 { return none }
-
-  @steps += 1
-  rule = try pick(ranking.foremost(machine.able_rules(walk.end())))
-  @steps += 1
-  walk.states.push(machine.fire(rule, walk.end()))
-  walk.rules.push(rule)
-  rule
+  ready.first_where(rule => waits.has(rule)) else ready.first_where(rule => rule == next)
 }

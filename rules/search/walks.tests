@@ -1,0 +1,27 @@
+import ../fields { Field }
+import ../records { Record }
+import ../rule_set { Priority, RuleSet }
+import ../rules { Rule }
+import ./groups { groups_of }
+
+// Rules 0 and 1 flip f, and each has to wait while rule 2 copies it.
+fn flips_that_wait() -> RuleSet {
+  rules = [
+    Rule("on").if_is("f", "x").set("f", "y"),
+    Rule("off").if_is("f", "y").set("f", "x"),
+    Rule("follow").set_from("g", "f"),
+  ]
+
+  fields = ["f", "g"].map(name => Field.one_of(name, ["x", "y"]))
+  RuleSet(fields, rules, ["on", "off"].map(lower => Priority { higher: "follow", lower }))
+}
+
+test "a walk goes the same way, in the same steps, however often it's resumed" {
+  (portion, rule_set) = (each(2..=13), flips_that_wait())
+  machine = Machine(rule_set, groups_of(rule_set)[1])
+  start = machine.state_of(Record([("f", :category("x")), ("g", :blank)]), machine.quiet_state())
+  var walk = Walk.round(start, [0, 1])
+  while not walk.is_over() { walk.resume(machine, rule_set.ranking, portion) }
+  expect walk.fired == [2, 0, 2, 1, 2, 0, 2, 1] and walk.progress == :came_back(4)
+  expect walk.steps == 16
+}
