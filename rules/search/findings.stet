@@ -45,26 +45,6 @@ fn Findings.add_from(edit self, search: Search, rule_set: RuleSet) -> List<Lead>
   leads
 }
 
-// A walk round each loop, and one to each outcome of a conflict.
-fn walks_for(leads: [Lead], group: Group, machine: Machine, ranking: Ranking) -> List<Walk> {
-  quiet = machine.quiet_state()
-  var walks = List<Walk>()
-  for lead in leads {
-    start = machine.state_of(lead.record, quiet)
-    match lead.route {
-      :round(rules) => walks.push(Walk.round(start, rules))
-      :branches(branches) => {
-        // They all take the same waits, or they'd seem to part over a rule that just one waits for.
-        var waits = ranking.above_any(branches.flat_map(rules => rules))
-        waits.remove_all(BitSet.of(group.rules))
-        for rules in branches { walks.push(Walk.to_outcome(start, rules, waits)) }
-      }
-    }
-  }
-
-  walks
-}
-
 // Adds the loops that the walks completed, and returns the states to search first for the rest. A
 // conflict always needs a search, to find its priorities, but a walk shows the way to its outcomes.
 fn Findings.add_walked(

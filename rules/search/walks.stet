@@ -49,15 +49,16 @@ internal fn Walk.states_to_search(self) -> [State] {
 
 fn Walk.end(self) -> read State { @states.last() else panic("a walk has a start") }
 
-// Goes on from where it stopped, for at most `allowance` more steps.
-internal fn Walk.resume(edit self, machine: Machine, ranking: Ranking, allowance: Int) {
+// Goes on from where it stopped, and returns the steps that it took.
+internal fn Walk.resume(edit self, machine: Machine, ranking: Ranking, allowance: Int) -> Int {
   require allowance >= 0
 
-  claim old @steps <= @steps <= old @steps + allowance
-  claim @is_over() or @steps >= old @steps + allowance - 1
+  claim 0 <= result <= allowance and @steps == old @steps + result
+  claim @is_over() or allowance - result < 2
 
-  limit = @steps + allowance
-  while not @is_over() and limit - @steps >= 2 { @advance(machine, ranking) }
+  before = @steps
+  while not @is_over() and allowance - (@steps - before) >= 2 { @advance(machine, ranking) }
+  @steps - before
 }
 
 fn Walk.advance(edit self, machine: Machine, ranking: Ranking) {

@@ -1,0 +1,41 @@
+// Keeps an exploration together with its machine and its fates, from one turn to the next.
+part of examination
+
+// One group's exploration, and what can become of each of its states.
+type Search { machine: Machine, found: Exploration, fates: Fates }
+  claim @found.is_on_course(@machine)
+  claim if lists_every_state(@fates.components) { @fates.are_right(@found) }
+
+fn Search.new(take machine: Machine) -> Search {
+  found = Exploration()
+  Search { machine, fates: Fates(found), found }
+}
+
+// Explores further, and returns the steps that it took.
+fn Search.resume(edit self, ranking: Ranking, allowance: Int, starts: [State] = []) -> Int {
+  if @found.is_finished or allowance < @found.next_cost { return 0 }
+
+  before = @found.steps
+  @found.resume(@machine, ranking, allowance, starts)
+  @fates = Fates(@found)
+  @found.steps - before
+}
+
+fn Search.is_faulty(self) -> Bool { @fates.by_component.any(fate => fate.is_faulty()) }
+
+fn Search.record(self, state: StateId) -> Record { @machine.record(@found.states.key_at(state)) }
+
+fn Search.verdict(self) -> Verdict {
+  // Every start was visited and every firing followed, and none led to a loop or to two outcomes.
+  claim if result == :order_independent {
+    @found.has_every_start(@machine)
+      and @found.is_complete()
+      and if lists_every_state(@fates.components) {
+        @found.has_no_loop() and @found.has_no_conflict()
+      }
+  }
+
+  if @is_faulty() { return :faulty }
+  proof if lists_every_state(@fates.components) { no_fault_is_missed(@fates, @found) }
+  if @found.is_finished { :order_independent } else { :undecided }
+}
