@@ -6,7 +6,7 @@ import ./rule_set { Priority }
 pub type Verdict =
   | order_independent  // Every record settles, and in the same way whatever the order of firing.
   | faulty             // Some record can loop, or has two outcomes.
-  | undecided          // Its share of the budget ran out before a fault could be shown.
+  | undecided          // The budget ran out before a fault could be shown.
 
 // Rules that were explored together. Each rule is in the `rules` of just one group, with those that
 // it both feeds and is fed by. The verdict covers `fed_by` too, so a group can be faulty although

@@ -150,3 +150,16 @@ test "findings and their priorities are right wherever the budget runs out" {
 
   expect cut_short > world_count
 }
+
+test "a budget of just the steps that independent rules take is enough" {
+  set_time_limit(120s)
+  shape = each(Shape.all)
+  for seed in 0..world_count {
+    rule_set = World(shape, u32(seed)).rule_set()
+    found = examine(rule_set)
+    if found.verdict() != :order_independent { continue }
+    steps = found.groups.sum(group => group.steps)
+    expect examine(rule_set, steps) == found
+    expect examine(rule_set, steps - 1).verdict() == :undecided
+  }
+}

@@ -1,5 +1,5 @@
 // How the budget is counted, and who gets it.
-import fixfight { Field, Priority, Report, Rule, RuleSet, examine }
+import fixfight { Field, Priority, Report, Rule, RuleSet, default_budget, examine }
 
 // A rule set, in a form that can be joined to another.
 type Part { fields: List<Field>, rules: List<Rule>, priorities: List<Priority> = [] }
@@ -10,6 +10,25 @@ fn rule_set_of(parts: [Part]) -> RuleSet {
     parts.flat_map(part => part.rules),
     parts.flat_map(part => part.priorities),
   )
+}
+
+fn steps_of(found: Report) -> Int { found.groups.sum(group => group.steps) }
+
+// Each rule copies a field to the next.
+fn chain(prefix: Str, length: Size, only_fills: Bool = false) -> Part {
+  rules = List.filled_by(length, i => {
+    target = "{prefix}{i + 1}"
+    link = Rule("to {target}").set_from(target, "{prefix}{i}")
+    if only_fills { link.if_blank(target) } else { link }
+  })
+
+  Part { fields: List.filled_by(length + 1, i => Field.category("{prefix}{i}")), rules }
+}
+
+// Each rule fills a blank with its own name.
+fn fillers(names: [Text]) -> Part {
+  rules = names.map(name => Rule(name).if_blank("a").set("a", name))
+  Part { fields: [Field.category("a")], rules }
 }
 
 fn rename(from: Str, to: Str) -> Rule { Rule("{from} to {to}").if_is("f", from).set("f", to) }
@@ -28,4 +47,23 @@ fn waiting_conflict(count: Size) -> Part {
 test "a group's steps cover its first search, its walks and its second search" {
   found = examine(rule_set_of([waiting_conflict(1)]))
   expect found.groups[0].rules.has("a to b") and found.groups[0].steps == 80
+}
+
+test "sound rules are shown to be so by any budget that covers their steps" {
+  set_time_limit(120s)
+  rule_set = rule_set_of([chain("f", 8), chain("g", 8, only_fills: true)])
+  found = examine(rule_set, each(default_budget, 1_415_732))
+  expect found.verdict() == :order_independent and steps_of(found) == 1_415_732
+}
+
+test "one step short, they're undecided and the budget is spent" {
+  set_time_limit(120s)
+  found = examine(rule_set_of([chain("f", 8), chain("g", 8, only_fills: true)]), 1_415_731)
+  expect found.verdict() == :undecided and 1_415_715 <= steps_of(found) <= 1_415_731
+}
+
+test "a conflict is shown beside groups that use up the budget" {
+  found = examine(rule_set_of([chain("f", 12), fillers(["x", "y"])]), 1_000)
+  expect found.verdict() == :faulty and found.conflicts.map(each => each.rules) == [["x", "y"]]
+  expect 986 <= steps_of(found) <= 1_000
 }

@@ -37,9 +37,9 @@ fn Completion.resume(edit self, allowance: Int, edit findings: Findings, rule_se
   starts = findings.add_walked(@walks, @search.machine, rule_set)
   if not starts.is_empty() {
     left -= @search.resume(rule_set.ranking, left, starts)
-    if not findings.add_from(@search, rule_set).is_empty() {
-      panic("no rule outside the wider group can interrupt it")
-    }
+    (leads, drafts) = findings.add_from(@search, rule_set)
+    if not leads.is_empty() { panic("no rule outside the wider group can interrupt it") }
+    findings.add_drafts(drafts)
   }
 
   @is_done = starts.is_empty() or @search.found.is_finished

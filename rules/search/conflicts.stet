@@ -14,7 +14,7 @@ internal data Fork { state: StateId, rules: List<Size>, branches: List<Branch>, 
 
 // The pairs of rules that a fork is the first to set against each other, and the rules whose
 // outcomes it's the first to show.
-internal type News { pairs: List<(u32, u32)> = [], shown_rules: List<u32> = [] }
+internal data News { pairs: List<(u32, u32)> = [], shown_rules: List<u32> = [] }
 
 // A firing that leaves a fork, and the only outcome that's known to follow it.
 type Exit { from: StateId, firing: Firing, outcome: StateId }
@@ -28,6 +28,8 @@ internal fn Disputes.add(edit self, news: News) {
   @pairs.extend(news.pairs)
   @shown_rules.extend(news.shown_rules)
 }
+
+internal fn Disputes.has(self, pair: (u32, u32)) -> Bool { @pairs.has(pair) }
 
 // Returns the first fork for each pair of rules that isn't among the `earlier` disputes.
 internal fn find_forks(found: Exploration, fates: Fates, earlier: Disputes) -> List<Fork> {

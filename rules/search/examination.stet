@@ -8,7 +8,7 @@ import ../report { Conflict, Loop, Outcome, Report, Verdict }
 import ../reproduction { is_uninterrupted }
 import ../rule_set { Priority, RuleSet }
 import ./classes { classes_of }
-import ./conflicts { Disputes, Fork, find_forks }
+import ./conflicts { Disputes, Fork, News, find_forks }
 import ./exploration { Exploration, Firing, StateId }
 import ./fates { Fates, lists_every_state, no_fault_is_missed }
 import ./groups { Group, groups_of, with_interrupters }
@@ -34,7 +34,9 @@ pub fn examine(rule_set: RuleSet, budget: Int) -> Report {
     .filled_by(groups.size, number => Size(number))
     .sorted_by(number => (sizes[number], groups[number].rules.size))
 
-  var summaries = List<(Size, report.Group)>(), left = budget, findings = Findings {}
+  // Each group has a first turn, and is kept for another unless it finishes.
+  var summaries = List<(Size, report.Group)>(), unfinished = List<(Size, Inquiry)>()
+  var left = budget, findings = Findings {}
   for done, number in order {
     invariant left >= 0 and left + summaries.sum(each => each.1.steps) == budget
     invariant every each in summaries {
@@ -49,6 +51,25 @@ pub fn examine(rule_set: RuleSet, budget: Int) -> Report {
       rule_set,
     )
     left -= inquiry.complete(second_allowance(left, waiting, reserve), edit findings, rule_set)
+    if inquiry.is_finished() {
+      summaries.push((number, inquiry.summary(rule_set)))
+    } else {
+      unfinished.push((number, inquiry))
+    }
+  }
+
+  // The steps that were left go to one group after another. Once any group is out of steps, just a
+  // few remain, and it isn't worth going over the others' states again for those.
+  var is_spent = unfinished.any(each => each.1.is_out_of_steps(left))
+  for edit (_, inquiry) in unfinished {
+    if is_spent { break }
+    left -= inquiry.explore(left, edit findings, rule_set)
+    left -= inquiry.complete(left, edit findings, rule_set)
+    is_spent = not inquiry.is_finished()
+  }
+
+  for (number, inquiry) in unfinished {
+    if not inquiry.is_finished() { findings.add_drafts(inquiry.drafts) }
     summaries.push((number, inquiry.summary(rule_set)))
   }
 

@@ -16,12 +16,16 @@ type Lead { record: Record, route: Route }
 // The firings of a loop, or those that lead to each outcome of a conflict.
 type Route = round(List<Size>) | branches(List<List<Size>>)
 
+// A conflict whose record leads beyond what has been explored. More steps could give it other
+// outcomes, rules or priorities, so it's kept out of the report while its search may go on.
+type Draft { conflict: Conflict, news: News }
+
 fn Findings.count(self) -> Int { @loops.size + @conflicts.size }
 
 // Adds each of the search's new examples that can be replayed as it is on a record that has every
-// field, and returns the leads to the others.
-fn Findings.add_from(edit self, search: Search, rule_set: RuleSet) -> List<Lead> {
-  var leads = List<Lead>()
+// field, unless it's a draft. Returns the leads to the others, and the drafts.
+fn Findings.add_from(edit self, search: Search, rule_set: RuleSet) -> (List<Lead>, List<Draft>) {
+  var leads = List<Lead>(), drafts = List<Draft>()
   for cycle in find_loops(search.found, @looping_rules) {
     (record, rules) = (search.record(cycle.start), rules_of(cycle.firings))
     if is_uninterrupted(rule_set, record, rule_set.names_of(rules)) {
@@ -33,16 +37,28 @@ fn Findings.add_from(edit self, search: Search, rule_set: RuleSet) -> List<Lead>
 
   for fork in find_forks(search.found, search.fates, @disputes) {
     example = search.conflict_of(fork, rule_set)
-    if example.outcomes.all(each => is_uninterrupted(rule_set, example.record, each.firings)) {
-      @disputes.add(fork.news)
-      @conflicts.push(example)
-    } else {
+    if example.outcomes.any(each => not is_uninterrupted(rule_set, example.record, each.firings)) {
       branches = fork.branches.map(branch => rules_of(branch.firings))
       leads.push(Lead { record: example.record, route: :branches(branches) })
+    } else if search.fates.of(fork.state).may_leave_explored {
+      drafts.push(Draft { conflict: example, news: fork.news })
+    } else {
+      @add_conflict(example, fork.news)
     }
   }
 
-  leads
+  (leads, drafts)
+}
+
+fn Findings.add_drafts(edit self, drafts: [Draft]) {
+  for draft in drafts { @add_conflict(draft.conflict, draft.news) }
+}
+
+// Adds the conflict, unless earlier ones have set the same rules against each other.
+fn Findings.add_conflict(edit self, take conflict: Conflict, news: News) {
+  if news.pairs.all(pair => @disputes.has(pair)) { return }
+  @disputes.add(news)
+  @conflicts.push(conflict)
 }
 
 // Adds the loops that the walks completed, and returns the states to search first for the rest. A

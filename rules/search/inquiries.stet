@@ -6,6 +6,7 @@ type Inquiry {
   group: Group,
   search: Search,
   leads: List<Lead> = [],
+  drafts: List<Draft> = [],
   completions: List<Completion> = [],
   has_example: Bool = false,
   steps: Int = 0,
@@ -25,7 +26,11 @@ fn Inquiry.explore(edit self, allowance: Int, edit findings: Findings, rule_set:
 
 fn Inquiry.gather(edit self, edit findings: Findings, rule_set: RuleSet) {
   known = findings.count()
-  @leads = findings.add_from(@search, rule_set)
+  (leads, drafts) = findings.add_from(@search, rule_set)
+
+  // A draft may have turned into a lead, and is still worth showing if that isn't completed.
+  @drafts = if leads.is_empty() { drafts } else { drafts + @drafts }
+  @leads = leads
   if findings.count() > known { @has_example = true }
 }
 
@@ -46,9 +51,14 @@ fn Inquiry.has_incomplete_example(self) -> Bool { @completions.any(each => not e
 
 fn Inquiry.is_finished(self) -> Bool { @search.found.is_finished and not @has_incomplete_example() }
 
+fn Inquiry.is_out_of_steps(self, left: Int) -> Bool {
+  @has_incomplete_example() or (not @search.found.is_finished and @search.found.next_cost > left)
+}
+
 // A group is only called faulty if the report has an example to show for it.
 fn Inquiry.verdict(self) -> Verdict {
-  is_shown = @has_example or @completions.any(each => each.search.is_faulty())
+  is_shown =
+    @has_example or not @drafts.is_empty() or @completions.any(each => each.search.is_faulty())
   if @has_incomplete_example() and not is_shown { :undecided } else { @search.verdict() }
 }
 
