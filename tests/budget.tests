@@ -67,3 +67,28 @@ test "a conflict is shown beside groups that use up the budget" {
   expect found.verdict() == :faulty and found.conflicts.map(each => each.rules) == [["x", "y"]]
   expect 986 <= steps_of(found) <= 1_000
 }
+
+fn expect_waiting_conflict(found: Report) {
+  [only] = found.conflicts else panic("there's one conflict")
+  expect found.verdict() == :faulty and only.rules == ["a to b", "a to c"]
+  expect only.outcomes.map(each => each.record.values["f"]) == [:category("d"), :category("c")]
+  expect only.outcomes.all(each => each.priorities is not none)
+}
+
+test "completing a conflict may take more than an equal share" {
+  set_time_limit(120s)
+  found = examine(rule_set_of([waiting_conflict(200)]))
+  expect_waiting_conflict(found)
+  expect found.groups.all(group => group.is_finished and group.verdict == :faulty)
+}
+
+test "a group whose example is complete is finished, although its second search isn't" {
+  found = examine(rule_set_of([waiting_conflict(8)]))
+  expect_waiting_conflict(found)
+  expect found.conflicts[0].outcomes.map(each => each.priorities) == [
+    some([Priority { higher: "a to b", lower: "a to c" }]),
+    some([Priority { higher: "a to c", lower: "a to b" }]),
+  ]
+
+  expect found.groups.all(group => group.is_finished) and steps_of(found) <= 250_000
+}

@@ -2,11 +2,18 @@
 // through the wider group first, and leaves what a walk can't complete to a second search.
 part of examination
 
-type Completion { walks: List<Walk>, search: Search, is_done: Bool = false }
+type Completion {
+  leads: List<Lead>,
+  walks: List<Walk>,
+  search: Search,
+  drafts: List<Draft> = [],
+  is_done: Bool = false,
+}
 
-fn Completion.new(leads: [Lead], group: Group, rule_set: RuleSet) -> Completion {
+fn Completion.new(take leads: List<Lead>, group: Group, rule_set: RuleSet) -> Completion {
   wider = Machine(rule_set, with_interrupters(rule_set, group), leads.map(lead => lead.record))
-  Completion { walks: walks_for(leads, group, wider, rule_set.ranking), search: Search(wider) }
+  walks = walks_for(leads, group, wider, rule_set.ranking)
+  Completion { leads, walks, search: Search(wider) }
 }
 
 // A walk round each loop, and one to each outcome of a conflict.
@@ -32,16 +39,48 @@ fn walks_for(leads: [Lead], group: Group, machine: Machine, ranking: Ranking) ->
 // Walks and searches further, adds what that completes, and returns the steps that it took.
 fn Completion.resume(edit self, allowance: Int, edit findings: Findings, rule_set: RuleSet) -> Int {
   var left = allowance
-  for edit walk in @walks { left -= walk.resume(@search.machine, rule_set.ranking, left) }
-
-  starts = findings.add_walked(@walks, @search.machine, rule_set)
-  if not starts.is_empty() {
-    left -= @search.resume(rule_set.ranking, left, starts)
-    (leads, drafts) = findings.add_from(@search, rule_set)
-    if not leads.is_empty() { panic("no rule outside the wider group can interrupt it") }
-    findings.add_drafts(drafts)
+  for edit walk in @walks {
+    if walk.is_over() { continue }
+    left -= walk.resume(@search.machine, rule_set.ranking, left)
+    if walk.progress is :came_back(at) {
+      findings.add_loop(@search.machine.record(walk.states[at]), walk.fired[at..], rule_set)
+    }
   }
 
-  @is_done = starts.is_empty() or @search.found.is_finished
+  // A conflict always needs a search, to find its priorities, but a walk shows the way to its
+  // outcomes.
+  if @walks.all(walk => walk.is_over()) {
+    starts = @walks.flat_map(walk => walk.states_to_search())
+    if starts.is_empty() {
+      @is_done = true
+    } else {
+      left -= @search_from(starts, left, edit findings, rule_set)
+    }
+  }
+
   allowance - left
+}
+
+fn Completion.search_from(
+  edit self,
+  starts: [State],
+  allowance: Int,
+  edit findings: Findings,
+  rule_set: RuleSet,
+) -> Int {
+  taken = @search.resume(rule_set.ranking, allowance, starts)
+  if taken == 0 { return 0 }
+
+  (leads, drafts) = findings.add_from(@search, rule_set)
+  if not leads.is_empty() { panic("no rule outside the wider group can interrupt it") }
+  @drafts = drafts
+
+  // Until it has followed every walk, a conflict may lack some of its outcomes. After that, one
+  // that's complete needn't wait for the search to finish, which it may never do.
+  if starts.all(start => @search.found.has_visited(start)) {
+    findings.add_drafts(@drafts.filter(draft => draft.is_complete()))
+    @is_done = @search.found.is_finished or @leads.all(lead => findings.shows_some_of(lead))
+  }
+
+  taken
 }

@@ -34,47 +34,89 @@ pub fn examine(rule_set: RuleSet, budget: Int) -> Report {
     .filled_by(groups.size, number => Size(number))
     .sorted_by(number => (sizes[number], groups[number].rules.size))
 
-  // Each group has a first turn, and is kept for another unless it finishes.
-  var summaries = List<(Size, report.Group)>(), unfinished = List<(Size, Inquiry)>()
-  var left = budget, findings = Findings {}
+  // Each group has a first turn, and is kept for more unless it finishes.
+  var summaries = List<(Size, report.Group)>(), unfinished = List<Inquiry>(), left = budget
+  var findings = Findings {}, pursued = Pursued(), is_example_waiting = false
+  reserve = budget / 2 / max(groups.size, 1)
   for done, number in order {
     invariant left >= 0 and left + summaries.sum(each => each.1.steps) == budget
     invariant every each in summaries {
       if each.1.verdict == :order_independent { each.1.is_finished }
     }
 
-    (waiting, reserve) = (groups.size - done, budget / 2 / groups.size)
-    var inquiry = Inquiry(groups[number], rule_set)
-    left -= inquiry.explore(
-      allowance(left, waiting, reserve, sizes[number]),
-      edit findings,
-      rule_set,
-    )
-    left -= inquiry.complete(second_allowance(left, waiting, reserve), edit findings, rule_set)
+    var inquiry = Inquiry(number, groups[number], rule_set)
+    waiting = groups.size - done
+    share = allowance(left, waiting, reserve, sizes[number])
+    to_explore = if is_example_waiting { min(share, reserve) } else { share }
+    left -= inquiry.explore(to_explore, edit findings, rule_set)
+
+    to_complete = second_allowance(left, waiting, reserve)
+    left -= inquiry.complete(to_complete, edit pursued, edit findings, rule_set)
+    if inquiry.has_incomplete_example() { is_example_waiting = true }
+
     if inquiry.is_finished() {
-      summaries.push((number, inquiry.summary(rule_set)))
+      summaries.push((number, inquiry.summary(findings, rule_set)))
     } else {
-      unfinished.push((number, inquiry))
+      unfinished.push(inquiry)
     }
   }
 
-  // The steps that were left go to one group after another. Once any group is out of steps, just a
-  // few remain, and it isn't worth going over the others' states again for those.
-  var is_spent = unfinished.any(each => each.1.is_out_of_steps(left))
-  for edit (_, inquiry) in unfinished {
-    if is_spent { break }
-    left -= inquiry.explore(left, edit findings, rule_set)
-    left -= inquiry.complete(left, edit findings, rule_set)
-    is_spent = not inquiry.is_finished()
-  }
-
-  for (number, inquiry) in unfinished {
-    if not inquiry.is_finished() { findings.add_drafts(inquiry.drafts) }
-    summaries.push((number, inquiry.summary(rule_set)))
+  _ = finish_all(edit unfinished, left, reserve, edit findings, rule_set)
+  for inquiry in unfinished { inquiry.show_drafts(edit findings) }
+  for inquiry in unfinished {
+    summaries.push((inquiry.number, inquiry.summary(findings, rule_set)))
   }
 
   Findings { loops, conflicts, .. } = take findings
   Report { groups: summaries.sorted_by(each => each.0).map(each => each.1), loops, conflicts }
+}
+
+// Hands out the steps that the first turns left, and returns how many were taken. Examples come
+// first, and then one exploration after another.
+fn finish_all(
+  edit inquiries: [Inquiry],
+  allowance: Int,
+  reserve: Int,
+  edit findings: Findings,
+  rule_set: RuleSet,
+) -> Int {
+  var left = allowance - complete_all(edit inquiries, allowance, reserve, edit findings, rule_set)
+
+  // If any group is out of steps then just a few remain, and it isn't worth going over the others'
+  // states again for those.
+  if inquiries.any(inquiry => inquiry.is_out_of_steps(left)) { return allowance - left }
+
+  for at in 0..inquiries.size {
+    left -= inquiries[at].explore(left, edit findings, rule_set)
+    left -= complete_all(edit inquiries[at..at + 1], left, reserve, edit findings, rule_set)
+    if not inquiries[at].is_finished() { break }
+  }
+
+  allowance - left
+}
+
+// Completes the inquiries' examples, as far as the allowance goes, and returns the steps that it
+// took. They take turns that double in length, so one that can't be completed doesn't starve the
+// others, and one that can doesn't search for long after that.
+fn complete_all(
+  edit inquiries: [Inquiry],
+  allowance: Int,
+  reserve: Int,
+  edit findings: Findings,
+  rule_set: RuleSet,
+) -> Int {
+  // No record costs more than a step to look at it, and one for each rule.
+  var left = allowance, turn = max(reserve, rule_set.rules.size + 1)
+  loop {
+    before = left
+    var pursued = Pursued()
+    for edit inquiry in inquiries {
+      left -= inquiry.complete(min(turn, left), edit pursued, edit findings, rule_set)
+    }
+
+    if left == before { return allowance - left }
+    turn = if turn > left / 2 { left } else { turn * 2 }
+  }
 }
 
 // How many of the steps that are left the next of the `waiting` groups may take. If it has a chance
@@ -90,8 +132,8 @@ fn allowance(left: Int, waiting: Int, reserve: Int, most_states: F64) -> Int {
   if F64(unreserved) >= most_states { max(unreserved, share) } else { share }
 }
 
-// The same for completing a group's examples. That gets an equal share at most, and none of the
-// later groups' reserve.
+// The same for a first turn at completing a group's examples. That gets an equal share at most, and
+// none of the later groups' reserve.
 fn second_allowance(left: Int, waiting: Int, reserve: Int) -> Int {
   require left >= 0, waiting >= 1, reserve >= 0
 

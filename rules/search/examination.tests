@@ -12,7 +12,7 @@ test second_allowance {
 test "a conflict that one turn sees only part of is shown once, and whole" {
   rules = List.filled_by(10, i => Rule("v{i}").if_blank("a").set("a", "v{i}"))
   rule_set = RuleSet([Field.category("a")], rules)
-  var inquiry = Inquiry(groups_of(rule_set)[0], rule_set), findings = Findings {}
+  var inquiry = Inquiry(0, groups_of(rule_set)[0], rule_set), findings = Findings {}
   _ = inquiry.explore(each(0..=22), edit findings, rule_set)
   _ = inquiry.explore(22, edit findings, rule_set)
   expect inquiry.is_finished() and inquiry.steps == 22 and inquiry.drafts.is_empty()

@@ -256,6 +256,10 @@ internal fn Exploration.firings_from(self, state: StateId) -> [Firing] {
   if @firings[state] is some(firings) { firings } else { [] }
 }
 
+internal fn Exploration.has_visited(self, state: State) -> Bool {
+  @states.position(state) is some(id) and @firings[id] is not none
+}
+
 internal fn Exploration.is_settled(self, state: StateId) -> Bool {
   @firings[state] is some(firings) and firings.is_empty()
 }

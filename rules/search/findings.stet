@@ -10,17 +10,35 @@ type Findings {
   disputes: Disputes = Disputes(),
 }
 
-// An example that lacks the rules which it has to wait for.
-type Lead { record: Record, route: Route }
+// An example that lacks the rules which it has to wait for, or some of its priorities.
+type Lead { record: Record, route: Route, topics: List<Topic> }
+
+// What an example shows: a rule that loops, or two that are in conflict.
+type Topic = looping(u32) | disputed((u32, u32))
 
 // The firings of a loop, or those that lead to each outcome of a conflict.
 type Route = round(List<Size>) | branches(List<List<Size>>)
 
 // A conflict whose record leads beyond what has been explored. More steps could give it other
 // outcomes, rules or priorities, so it's kept out of the report while its search may go on.
-type Draft { conflict: Conflict, news: News }
+type Draft { conflict: Conflict, news: News, lead: Lead, may_loop: Bool }
+
+fn Draft.is_complete(self) -> Bool {
+  @may_loop or @conflict.outcomes.all(outcome => outcome.priorities is not none)
+}
 
 fn Findings.count(self) -> Int { @loops.size + @conflicts.size }
+
+fn Findings.shows(self, topic: Topic) -> Bool {
+  match topic {
+    :looping(rule) => @looping_rules.has(rule)
+    :disputed(pair) => @disputes.has(pair)
+  }
+}
+
+fn Findings.shows_all_of(self, lead: Lead) -> Bool { lead.topics.all(topic => @shows(topic)) }
+
+fn Findings.shows_some_of(self, lead: Lead) -> Bool { lead.topics.any(topic => @shows(topic)) }
 
 // Adds each of the search's new examples that can be replayed as it is on a record that has every
 // field, unless it's a draft. Returns the leads to the others, and the drafts.
@@ -31,17 +49,18 @@ fn Findings.add_from(edit self, search: Search, rule_set: RuleSet) -> (List<Lead
     if is_uninterrupted(rule_set, record, rule_set.names_of(rules)) {
       @add_loop(record, rules, rule_set)
     } else {
-      leads.push(Lead { record, route: :round(rules) })
+      topics = rules.map(rule => Topic.looping(u32(rule)))
+      leads.push(Lead { record, route: :round(rules), topics })
     }
   }
 
   for fork in find_forks(search.found, search.fates, @disputes) {
-    example = search.conflict_of(fork, rule_set)
+    (example, fate) = (search.conflict_of(fork, rule_set), search.fates.of(fork.state))
     if example.outcomes.any(each => not is_uninterrupted(rule_set, example.record, each.firings)) {
-      branches = fork.branches.map(branch => rules_of(branch.firings))
-      leads.push(Lead { record: example.record, route: :branches(branches) })
-    } else if search.fates.of(fork.state).may_leave_explored {
-      drafts.push(Draft { conflict: example, news: fork.news })
+      leads.push(search.lead_to(fork))
+    } else if fate.may_leave_explored {
+      lead = search.lead_to(fork)
+      drafts.push(Draft { conflict: example, news: fork.news, lead, may_loop: fate.may_loop })
     } else {
       @add_conflict(example, fork.news)
     }
@@ -61,28 +80,19 @@ fn Findings.add_conflict(edit self, take conflict: Conflict, news: News) {
   @conflicts.push(conflict)
 }
 
-// Adds the loops that the walks completed, and returns the states to search first for the rest. A
-// conflict always needs a search, to find its priorities, but a walk shows the way to its outcomes.
-fn Findings.add_walked(
-  edit self,
-  walks: [Walk],
-  machine: Machine,
-  rule_set: RuleSet,
-) -> List<State> {
-  for walk in walks {
-    if walk.progress is :came_back(at) {
-      @add_loop(machine.record(walk.states[at]), walk.fired[at..], rule_set)
-    }
-  }
-
-  walks.flat_map(walk => walk.states_to_search())
-}
-
 // Adds the loop, unless each of its rules is in an earlier one.
 fn Findings.add_loop(edit self, take record: Record, rules: [Size], rule_set: RuleSet) {
   if rules.all(rule => @looping_rules.has(u32(rule))) { return }
   for rule in rules { @looping_rules.add(u32(rule)) }
   @loops.push(Loop { record, firings: rule_set.names_of(rules) })
+}
+
+fn Search.lead_to(self, fork: Fork) -> Lead {
+  Lead {
+    record: @record(fork.state),
+    route: :branches(fork.branches.map(branch => rules_of(branch.firings))),
+    topics: fork.news.pairs.map(pair => Topic.disputed(pair)),
+  }
 }
 
 fn Search.conflict_of(self, fork: Fork, rule_set: RuleSet) -> Conflict {
