@@ -88,6 +88,17 @@ fn waiting_loop(followers: Size) -> RuleSet {
   ranked_in_order(numbered_fields(followers / 2 + 1), rules + flips("f0"))
 }
 
+// One conflict, whose first outcome has to wait for followers that can fire in any order.
+fn waiting_conflict(followers: Size) -> RuleSet {
+  renames = [("a", "b"), ("a", "c"), ("b", "d")].map(((from, to)) => {
+    Rule("{from} to {to}").if_is("f0", from).set("f0", to)
+  })
+
+  rules = List.filled_by(followers, i => Rule("{i}").set_from("f{i + 1}", "f0"))
+  ranks = rules.map(rule => Priority { higher: rule.name, lower: "b to d" })
+  RuleSet(numbered_fields(followers + 1), renames + rules, ranks)
+}
+
 fn check(name: Str, rule_set: RuleSet, expected: Str) {
   start = Clock.monotonic()
   report = fixfight.examine(rule_set)
@@ -111,4 +122,5 @@ fn main() {
   check("long loop", long_loop(5_000), "faulty, 1 loops, 0 conflicts, 0 unfinished")
   check("ranked loops", ranked_loops(5_000), "faulty, 5000 loops, 0 conflicts, 0 unfinished")
   check("waiting loop", waiting_loop(500), "faulty, 1 loops, 0 conflicts, 0 unfinished")
+  check("waiting conflict", waiting_conflict(500), "faulty, 0 loops, 1 conflicts, 0 unfinished")
 }

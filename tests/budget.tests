@@ -92,3 +92,33 @@ test "a group whose example is complete is finished, although its second search 
 
   expect found.groups.all(group => group.is_finished) and steps_of(found) <= 250_000
 }
+
+// The conflict takes more than half of this budget, and the chain would take all of it.
+test "completing a conflict comes before exploring further" {
+  found = examine(rule_set_of([chain("g", 12), waiting_conflict(100)]), 30_000)
+  expect_waiting_conflict(found)
+  expect found.groups[12].is_finished and found.groups[12].steps > 15_000
+  expect 30_000 - 115 <= steps_of(found) <= 30_000
+}
+
+// The loop waits for one rule, and its group is explored after the conflict's.
+test "a conflict that can't be completed leaves each later group its reserve" {
+  flips = [("x", "y"), ("y", "x")].map(((from, to)) => Rule(to).if_is("s", from).set("s", to))
+  small = Part {
+    fields: ["s", "t", "u"].map(name => Field.category(name)),
+    rules: flips.map(rule => rule.if_is_not("u", "p")) + [Rule("follow").set_from("t", "s")],
+    priorities: [Priority { higher: "follow", lower: "x" }],
+  }
+
+  found = examine(rule_set_of([waiting_conflict(200), small]), 40_000)
+  expect found.conflicts.is_empty() and found.groups[0].verdict == :undecided
+  expect found.loops.size == 1 and found.groups.last_items(2).all(group => group.is_finished)
+  expect 40_000 - 206 <= steps_of(found) <= 40_000
+}
+
+test "a conflict that's completed over several turns has all of its outcomes" {
+  var part = waiting_conflict(12)
+  part.rules.extend([rename("a", "e"), rename("a", "g")])
+  found = examine(rule_set_of([part]), 1_500 + 50 * each(0..30))
+  expect found.conflicts.map(each => each.outcomes.size) == [4] and found.groups[0].is_finished
+}

@@ -75,6 +75,40 @@ test "however many followers a loop or a conflict waits for, it's shown" {
   expect compared > 20
 }
 
+test "a group is unfinished only if the budget is spent, and else its examples are complete" {
+  set_time_limit(120s)
+  shape = each(Shape.all)
+  var spent = 0, finished = 0
+  for seed in 0..world_count / 4 {
+    world = World(shape, u32(seed))
+    rule_set = with_followers(world, seed % 4, world.model.all_rules())
+    whole = examine(world.rule_set())
+    for budget in [0, 10, 30, 60, 100, 200, 400, 800, 1_600] {
+      found = examine(rule_set, budget)
+      unspent = budget - found.groups.sum(group => group.steps)
+      expect unspent >= 0
+      expect (found.verdict() == :faulty) == (found.loops.size + found.conflicts.size > 0)
+      if found.groups.any(group => not group.is_finished) {
+        expect unspent <= rule_set.rules.size
+        spent += 1
+        continue
+      }
+
+      expect found.verdict() == whole.verdict()
+      if found.loops.is_empty() {
+        expect found.conflicts.is_empty() == whole.conflicts.is_empty()
+        for each in found.conflicts {
+          expect each.outcomes.all(outcome => outcome.priorities is not none)
+        }
+      }
+
+      finished += 1
+    }
+  }
+
+  expect spent > 200 and finished > 200
+}
+
 // The second search doesn't promise this. About one world in 60,000 needs it and breaks the rule.
 test "a loop names a rule that it only feeds just if that rule has priority over one of its own" {
   set_time_limit(120s)

@@ -34,7 +34,8 @@ test "completing an example is paid for, and one that isn't complete isn't shown
   expect found.verdict() == if found.loops.is_empty() { :undecided } else { :faulty }
 
   // Two states and two firings without g, and then four of each with it.
-  if budget == 40 { expect found.groups[0].steps == 12 and found.loops.size == 1 }
+  if found.groups[0].is_finished { expect found.groups[0].steps == 12 }
+  if budget == 40 { expect found.groups[0].is_finished and found.loops.size == 1 }
 }
 
 test "a rule with priority stays out of an example that doesn't set it off" {
