@@ -122,3 +122,12 @@ test "a conflict that's completed over several turns has all of its outcomes" {
   found = examine(rule_set_of([part]), 1_500 + 50 * each(0..30))
   expect found.conflicts.map(each => each.outcomes.size) == [4] and found.groups[0].is_finished
 }
+
+// The conflict keeps each of the chain's groups to its reserve, and the fifth needs more than that.
+test "groups that can finish get what's left before those that are too large" {
+  rule_set = rule_set_of([chain("g", 24), waiting_conflict(30)])
+  found = examine(rule_set, 30_000)
+  expect_waiting_conflict(found)
+  expect found.groups.first_items(5).all(group => group.is_finished)
+  expect 30_000 - rule_set.rules.size <= steps_of(found) <= 30_000
+}

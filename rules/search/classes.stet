@@ -30,6 +30,16 @@ internal fn Classes.most_states(self) -> F64 {
   product
 }
 
+// A lower bound on them. Every combination of the classes' first values is a start.
+internal fn Classes.fewest_states(self) -> F64 {
+  var product = 1.0
+  for choices in @choices {
+    product *= F64(choices.count(choice => choice.follows is none))
+  }
+
+  product
+}
+
 // Some fields, with the conditions that rules test them for and the constants that rules assign.
 // The `favored` values are the first to stand for their classes.
 type Pool {

@@ -17,6 +17,9 @@ import ./machine { Machine, State }
 import ./settlement { priorities_for }
 import ./walks { Walk }
 
+// A group is too large if it's sure to have more states than the budget has steps.
+type Extent { most_states: F64, is_too_large: Bool }
+
 pub fn examine(rule_set: RuleSet, budget: Int) -> Report {
   require budget >= 0
 
@@ -26,15 +29,23 @@ pub fn examine(rule_set: RuleSet, budget: Int) -> Report {
   }
 
   groups = groups_of(rule_set)
-  sizes = groups.map(group => classes_of(rule_set, group).most_states())
+  sizes = groups.map(group => {
+    classes = classes_of(rule_set, group)
+    Extent {
+      most_states: classes.most_states(),
+      is_too_large: classes.fewest_states() > F64(budget),
+    }
+  })
 
   // The smallest go first. That puts a group after those that feed it, so that a fault is reported
   // with the fewest fields.
   order = List
     .filled_by(groups.size, number => Size(number))
-    .sorted_by(number => (sizes[number], groups[number].rules.size))
+    .sorted_by(number => (sizes[number].most_states, groups[number].rules.size))
 
-  // Each group has a first turn, and is kept for more unless it finishes.
+  // Each group has a first turn, and is kept for more unless it finishes. One that's too large will
+  // use any steps that are left, so the others like it needn't be kept in memory.
+  last_too_large = order.last_where(number => sizes[number].is_too_large)
   var summaries = List<(Size, report.Group)>(), unfinished = List<Inquiry>(), left = budget
   var findings = Findings {}, pursued = Pursued(), is_example_waiting = false
   reserve = budget / 2 / max(groups.size, 1)
@@ -46,7 +57,7 @@ pub fn examine(rule_set: RuleSet, budget: Int) -> Report {
 
     var inquiry = Inquiry(number, groups[number], rule_set)
     waiting = groups.size - done
-    share = allowance(left, waiting, reserve, sizes[number])
+    share = allowance(left, waiting, reserve, sizes[number].most_states)
     to_explore = if is_example_waiting { min(share, reserve) } else { share }
     left -= inquiry.explore(to_explore, edit findings, rule_set)
 
@@ -54,7 +65,9 @@ pub fn examine(rule_set: RuleSet, budget: Int) -> Report {
     left -= inquiry.complete(to_complete, edit pursued, edit findings, rule_set)
     if inquiry.has_incomplete_example() { is_example_waiting = true }
 
-    if inquiry.is_finished() {
+    is_hopeless = sizes[number].is_too_large and number != last_too_large
+    if inquiry.is_finished() or (is_hopeless and not inquiry.has_incomplete_example()) {
+      inquiry.show_drafts(edit findings)
       summaries.push((number, inquiry.summary(findings, rule_set)))
     } else {
       unfinished.push(inquiry)
@@ -62,6 +75,10 @@ pub fn examine(rule_set: RuleSet, budget: Int) -> Report {
   }
 
   _ = finish_all(edit unfinished, left, reserve, edit findings, rule_set)
+  if last_too_large is not none and unfinished.all(inquiry => inquiry.is_finished()) {
+    panic("a group that's too large can't finish")
+  }
+
   for inquiry in unfinished { inquiry.show_drafts(edit findings) }
   for inquiry in unfinished {
     summaries.push((inquiry.number, inquiry.summary(findings, rule_set)))

@@ -1,6 +1,7 @@
 import ../fields { Field }
 import ../rule_set { Priority, RuleSet }
 import ../rules { Rule }
+import ./classes { classes_of }
 import ./groups { groups_of }
 
 fn machine_of(rule_set: RuleSet) -> Machine { Machine(rule_set, groups_of(rule_set)[0]) }
@@ -88,6 +89,7 @@ test "every combination of classes is a start" {
   rule_set = RuleSet(fields, [rule])
   found = explore(machine_of(rule_set), rule_set.ranking, 100_000)
   expect found.is_finished and found.states.size == 3.pow(width)
+  expect classes_of(rule_set, groups_of(rule_set)[0]).fewest_states() == F64(3.pow(width))
 }
 
 // For each start of one pool, which of its fields are equal. Each field is given the position of
