@@ -75,11 +75,14 @@ type OutOfBudget {}
 
 internal fn Exploration.new() -> Exploration { Exploration {} }
 
-// All that's left to do is pending or queued. Nothing is queued until the quiet state is visited.
 internal spec fn Exploration.is_on_course(self, machine: Machine) -> Bool {
+  if @is_finished { @is_complete() and @has_every_start(machine) } else { @is_under_way(machine) }
+}
+
+// All that's left to do is pending or queued. Nothing is queued until the quiet state is visited.
+spec fn Exploration.is_under_way(self, machine: Machine) -> Bool {
   @is_complete_but_for(@pending)
     and (@starts.is_empty() or @awaits_every_start(machine, machine.quiet_state()))
-    and if @is_finished { @is_complete() and @has_every_start(machine) }
 }
 
 // Goes on from where it stopped, for at most `allowance` more steps. It takes a step to visit a
@@ -96,6 +99,9 @@ internal fn Exploration.resume(
   claim old @steps <= @steps <= old @steps + allowance
   claim if (old self).is_on_course(machine) { @is_on_course(machine) }
 
+  // It only stops short if it can't pay for the next state.
+  claim @is_finished or old @steps + allowance - @steps < @next_cost <= 1 + machine.rule_count()
+
   @budget = @steps + allowance
   @visit_every_start(machine, ranking, examples) catch OutOfBudget(_) { return }
   @is_finished = true
@@ -106,23 +112,41 @@ internal fn Exploration.resume(
 // tries every field.
 fn Exploration.visit_every_start(edit self, machine: Machine, ranking: Ranking, examples: [State])
     fails OutOfBudget {
+  claim @has_paid_since(old self, machine, fails)
+  claim if (old self).is_under_way(machine) { @is_under_way(machine) }
+  claim if succeeds and (old self).is_under_way(machine) {
+    @is_complete() and @has_every_start(machine)
+  }
+
   quiet = machine.quiet_state()
   @visit_together(examples, machine, ranking)
   if @starts.is_empty() { @starts.push_back((@visit(quiet, machine, ranking), 0)) }
 
   // Each start is only varied after its last changed slot, so none is made twice.
   while @starts.first() is some((parent, first_slot)) {
+    invariant @has_paid_since(old self, machine, false)
+    invariant if (old self).is_under_way(machine) {
+      @is_complete() and @awaits_every_start(machine, quiet)
+    }
+
     state = copy @states.key_at(parent)
     for slot in first_slot..state.size {
-      for id in @vary(state, slot, quiet, machine, ranking) { @starts.push_back((id, slot + 1)) }
-      @starts[0] = (parent, slot + 1)
+      invariant @has_paid_since(old self, machine, false)
+      invariant parent < @states.size and @states.key_at(parent) == state
+      invariant @starts.size > 0 and @starts[0].0 == parent and @starts[0].1 == slot
+      invariant if (old self).is_under_way(machine) {
+        @is_complete() and @awaits_every_start(machine, quiet)
+      }
+
+      @vary(state, slot, quiet, machine, ranking)
     }
 
     @starts.pop_front()
   }
 }
 
-// Visits each start that differs from this one just in the slot, and returns them.
+// Visits each start that differs from the first in the queue just in the slot, and queues it to be
+// varied in turn. The queue only changes if they were all visited, so it can be tried again.
 fn Exploration.vary(
   edit self,
   state: State,
@@ -130,15 +154,71 @@ fn Exploration.vary(
   quiet: State,
   machine: Machine,
   ranking: Ranking,
-) -> List<StateId> fails OutOfBudget {
-  var varied = copy state, visited = List<StateId>()
-  for code in machine.choices_after(state[..slot], slot) {
-    if code == quiet[slot] { continue }
-    varied[slot] = code
-    visited.push(@visit(varied, machine, ranking))
+) fails OutOfBudget {
+  proved require @starts.size > 0 and @starts[0].1 == slot and slot < state.size
+  proved require @starts[0].0 < @states.size and @states.key_at(@starts[0].0) == state
+
+  claim @has_paid_since(old self, machine, fails) and @extends(old self)
+  claim if (old self).is_complete() {
+    if succeeds { @is_complete() } else { @is_complete_but_for(@pending) }
   }
 
-  visited
+  claim @starts.size > 0 and @starts[0].0 == (old self).starts[0].0
+  claim if succeeds { @starts[0].1 == slot + 1 }
+  claim if (old self).awaits_every_start(machine, quiet) { @awaits_every_start(machine, quiet) }
+
+  var varied = copy state, visited = List<(StateId, Size)>()
+  codes = machine.choices_after(state[..slot], slot)
+  for done, code in codes {
+    invariant @has_paid_since(old self, machine, false) and @extends(old self)
+    invariant if (old self).is_complete() { @is_complete() }
+    invariant identical(@starts, old @starts)
+    invariant varied.size == state.size
+      and every other in 0..state.size { other == slot or varied[other] == state[other] }
+    invariant every start: State {
+      if grows_into(state, slot, quiet, start)
+          and start[slot] != quiet[slot]
+          and codes[..done].has(start[slot]) {
+        @is_coming(start, visited, quiet)
+      }
+    }
+
+    if code == quiet[slot] { continue }
+    varied[slot] = code
+    visited.push((@visit(varied, machine, ranking), slot + 1))
+  }
+
+  spec before = self
+  pass_slot(edit @starts, visited)
+  prove every start: State {
+    if before.is_coming(start, visited, quiet) { @is_coming(start, @starts.items(), quiet) }
+  }
+
+  prove every start: State {
+    if before.is_coming(start, before.starts.items(), quiet)
+        and not grows_into(state, slot, quiet, start) {
+      @is_coming(start, @starts.items(), quiet)
+    }
+  }
+
+  prove every start: State {
+    if grows_into(state, slot, quiet, start) and start[slot] == quiet[slot] {
+      grows_into(state, slot + 1, quiet, start) and @is_coming(start, @starts.items(), quiet)
+    }
+  }
+}
+
+// Moves the first start in the queue on to its next slot, and queues those that it gave rise to.
+fn pass_slot(edit starts: Deque<(StateId, Size)>, varied: [(StateId, Size)]) {
+  require starts.size > 0
+
+  claim starts.size == old starts.size + varied.size
+  claim starts[0].0 == (old starts)[0].0 and starts[0].1 == (old starts)[0].1 + 1
+  claim every at in 1..old starts.size { starts.items()[at] == (old starts).items()[at] }
+  claim every entry in varied { starts.items().has(entry) }
+
+  starts[0].1 += 1
+  for entry in varied { starts.push_back(entry) }
 }
 
 spec fn Exploration.awaits_every_start(self, machine: Machine, quiet: State) -> Bool {
@@ -167,7 +247,8 @@ spec fn grows_into(state: State, slot: Int, quiet: State, start: State) -> Bool 
 // Follows every firing from a state.
 fn Exploration.visit(edit self, start: State, machine: Machine, ranking: Ranking) -> StateId
     fails OutOfBudget {
-  claim @extends(old self)
+  claim @has_paid_since(old self, machine, fails) and @extends(old self)
+  claim @keeps_track(old self, succeeds)
   claim if succeeds { result < @states.size and @states.key_at(result) == start }
 
   start_id = @id_of(start)
@@ -180,7 +261,13 @@ fn Exploration.visit(edit self, start: State, machine: Machine, ranking: Ranking
 // can't keep the others from being reached.
 fn Exploration.visit_together(edit self, states: [State], machine: Machine, ranking: Ranking)
     fails OutOfBudget {
+  claim @has_paid_since(old self, machine, fails) and @extends(old self)
+  claim @keeps_track(old self, succeeds)
+
   for state in states {
+    invariant @has_paid_since(old self, machine, false) and @extends(old self)
+    invariant @keeps_track(old self, false)
+
     id = @id_of(state)
     if @firings[id] is not none { continue }
     @pending.push(id)
@@ -193,13 +280,38 @@ fn Exploration.visit_together(edit self, states: [State], machine: Machine, rank
 // Follows every firing from the pending states. It goes depth first, so that it gets to some
 // outcomes even if there are too many orders to try them all.
 fn Exploration.follow(edit self, machine: Machine, ranking: Ranking) fails OutOfBudget {
-  claim @extends(old self)
+  claim @has_paid_since(old self, machine, fails) and @extends(old self)
+  claim @keeps_track(old self, succeeds)
 
   while @pending.last() is some(id) {
+    invariant @has_paid_since(old self, machine, false) and @extends(old self)
+    invariant @keeps_track(old self, false)
+
     targets = if @firings[id] is none { @expand(id, machine, ranking) } else { [] }
     @pending.pop()
     @pending.append(targets.reversed())
   }
+}
+
+// The queue is as it was, and no state that's left to follow has been forgotten.
+spec fn Exploration.keeps_track(self, earlier: Exploration, has_followed_all: Bool) -> Bool {
+  identical(@starts, earlier.starts)
+    and if earlier.is_complete_but_for(earlier.pending) {
+      @is_complete_but_for(if has_followed_all { [] } else { @pending })
+    }
+}
+
+// It has the same budget, and if it has run out, the next state really does cost too much.
+spec fn Exploration.has_paid_since(
+  self,
+  earlier: Exploration,
+  machine: Machine,
+  has_run_out: Bool,
+) -> Bool {
+  @budget == earlier.budget
+    and @steps >= earlier.steps
+    and @is_finished == earlier.is_finished
+    and if has_run_out { @budget - @steps < @next_cost <= 1 + machine.rule_count() }
 }
 
 spec fn Exploration.is_complete_but_for(self, pending: [StateId]) -> Bool {
@@ -213,7 +325,9 @@ fn Exploration.expand(edit self, id: StateId, machine: Machine, ranking: Ranking
     fails OutOfBudget {
   require id < @firings.size, @firings[id] is none
 
-  claim @extends(old self)
+  claim @has_paid_since(old self, machine, fails) and @extends(old self)
+  claim identical(@starts, old @starts) and @pending == old @pending
+  claim if fails { identical(@firings, old @firings) }
   claim if succeeds {
     every other in 0..@firings.size {
       @firings[other] is not none

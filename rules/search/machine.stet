@@ -56,8 +56,12 @@ fn code_of(value: Value, slot: Size, classes: Classes) -> Code {
   choice.code
 }
 
+internal fn Machine.rule_count(self) -> Size { @rules.size }
+
 // The rules whose tests pass and that would change the state, whatever their priorities.
 internal fn Machine.able_rules(self, state: [Code]) -> List<Size> {
+  claim result.size <= @rule_count()
+
   var able = List<Size>()
   for number, rule in @rules {
     passes = rule.tests.all(check => check.accepted.has(state[check.slot]))
