@@ -51,6 +51,10 @@ pub fn examine(rule_set: RuleSet, budget: Budget = default_budget) -> Report {
   claim reproduces(rule_set, result)
   claim blames_only_linked(rule_set.rules, result)
   claim result.groups.sum(group => group.steps) <= budget
+  claim if result.groups.any(group => not group.is_finished) {
+    budget - result.groups.sum(group => group.steps) <= rule_set.rules.size
+  }
+
   claim every group in result.groups {
     if group.verdict == :order_independent { group.is_finished }
   }

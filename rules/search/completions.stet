@@ -10,7 +10,11 @@ type Completion {
   is_done: Bool = false,
 }
 
+spec fn Completion.work(self) -> Int { @walks.sum(walk => walk.steps) + @search.found.steps }
+
 fn Completion.new(take leads: List<Lead>, group: Group, rule_set: RuleSet) -> Completion {
+  claim result.work() == 0 and result.search.machine.rule_count() <= rule_set.rules.size
+
   wider = Machine(rule_set, with_interrupters(rule_set, group), leads.map(lead => lead.record))
   walks = walks_for(leads, group, wider, rule_set.ranking)
   Completion { leads, walks, search: Search(wider) }
@@ -18,6 +22,8 @@ fn Completion.new(take leads: List<Lead>, group: Group, rule_set: RuleSet) -> Co
 
 // A walk round each loop, and one to each outcome of a conflict.
 fn walks_for(leads: [Lead], group: Group, machine: Machine, ranking: Ranking) -> List<Walk> {
+  claim every walk in result { walk.steps == 0 }
+
   quiet = machine.quiet_state()
   var walks = List<Walk>()
   for lead in leads {
@@ -38,12 +44,22 @@ fn walks_for(leads: [Lead], group: Group, machine: Machine, ranking: Ranking) ->
 
 // Walks and searches further, adds what that completes, and returns the steps that it took.
 fn Completion.resume(edit self, allowance: Int, edit findings: Findings, rule_set: RuleSet) -> Int {
+  require allowance >= 0
+
+  claim 0 <= result <= allowance and @work() == (old self).work() + result
+  claim @is_done or allowance - result <= max(@search.machine.rule_count(), 1)
+  claim @search.machine.rule_count() == old @search.machine.rule_count()
+
   var left = allowance
-  for edit walk in @walks {
+  for at in 0..@walks.size {
+    invariant 0 <= left <= allowance and @work() + left == (old self).work() + allowance
+    invariant left < 2 or every earlier in 0..at { @walks[earlier].is_over() }
+
+    edit walk = @walks[at]
     if walk.is_over() { continue }
     left -= walk.resume(@search.machine, rule_set.ranking, left)
-    if walk.progress is :came_back(at) {
-      findings.add_loop(@search.machine.record(walk.states[at]), walk.fired[at..], rule_set)
+    if walk.progress is :came_back(lap) {
+      findings.add_loop(@search.machine.record(walk.states[lap]), walk.fired[lap..], rule_set)
     }
   }
 
@@ -68,7 +84,14 @@ fn Completion.search_from(
   edit findings: Findings,
   rule_set: RuleSet,
 ) -> Int {
+  require allowance >= 0
+
+  claim 0 <= result <= allowance and @work() == (old self).work() + result
+  claim @is_done or allowance - result <= @search.machine.rule_count()
+  claim @search.machine.rule_count() == old @search.machine.rule_count()
+
   taken = @search.resume(rule_set.ranking, allowance, starts)
+  if @search.found.is_finished { @is_done = true }
   if taken == 0 { return 0 }
 
   (leads, drafts) = findings.add_from(@search, rule_set)
@@ -79,7 +102,7 @@ fn Completion.search_from(
   // that's complete needn't wait for the search to finish, which it may never do.
   if starts.all(start => @search.found.has_visited(start)) {
     findings.add_drafts(@drafts.filter(draft => draft.is_complete()))
-    @is_done = @search.found.is_finished or @leads.all(lead => findings.shows_some_of(lead))
+    if @leads.all(lead => findings.shows_some_of(lead)) { @is_done = true }
   }
 
   taken

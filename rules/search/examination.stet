@@ -24,6 +24,10 @@ pub fn examine(rule_set: RuleSet, budget: Int) -> Report {
   require budget >= 0
 
   claim result.groups.sum(group => group.steps) <= budget
+  claim if result.groups.any(group => not group.is_finished) {
+    budget - result.groups.sum(group => group.steps) <= rule_set.rules.size
+  }
+
   claim every group in result.groups {
     if group.verdict == :order_independent { group.is_finished }
   }
@@ -50,10 +54,11 @@ pub fn examine(rule_set: RuleSet, budget: Int) -> Report {
   var findings = Findings {}, pursued = Pursued(), is_example_waiting = false
   reserve = budget / 2 / max(groups.size, 1)
   for done, number in order {
-    invariant left >= 0 and left + summaries.sum(each => each.1.steps) == budget
-    invariant every each in summaries {
-      if each.1.verdict == :order_independent { each.1.is_finished }
-    }
+    invariant left >= 0
+    invariant left + summaries.sum(each => each.1.steps) + total_steps(unfinished) == budget
+    invariant are_within(unfinished, rule_set)
+    invariant last_too_large is not none or summaries.all(each => each.1.is_finished)
+    invariant summaries.all(each => is_finished_if_independent(each.1))
 
     var inquiry = Inquiry(number, groups[number], rule_set)
     waiting = groups.size - done
@@ -79,13 +84,41 @@ pub fn examine(rule_set: RuleSet, budget: Int) -> Report {
     panic("a group that's too large can't finish")
   }
 
-  for inquiry in unfinished { inquiry.show_drafts(edit findings) }
-  for inquiry in unfinished {
+  report_of(summaries, unfinished, findings, rule_set)
+}
+
+// Reports on the groups that were summarized after their first turn, and on those that had more.
+fn report_of(
+  take summaries: List<(Size, report.Group)>,
+  inquiries: [Inquiry],
+  take findings: Findings,
+  rule_set: RuleSet,
+) -> Report {
+  claim result.groups.sum(group => group.steps)
+    == (old summaries).sum(each => each.1.steps) + total_steps(inquiries)
+  claim if (old summaries).all(each => each.1.is_finished)
+      and inquiries.all(each => each.is_finished()) {
+    result.groups.all(group => group.is_finished)
+  }
+
+  claim if (old summaries).all(each => is_finished_if_independent(each.1)) {
+    result.groups.all(group => is_finished_if_independent(group))
+  }
+
+  for inquiry in inquiries { inquiry.show_drafts(edit findings) }
+  for done, inquiry in inquiries {
+    invariant summaries.sum(each => each.1.steps)
+      == (old summaries).sum(each => each.1.steps) + total_steps(inquiries[..done])
+
     summaries.push((inquiry.number, inquiry.summary(findings, rule_set)))
   }
 
   Findings { loops, conflicts, .. } = take findings
   Report { groups: summaries.sorted_by(each => each.0).map(each => each.1), loops, conflicts }
+}
+
+spec fn is_finished_if_independent(group: report.Group) -> Bool {
+  group.is_finished or group.verdict != :order_independent
 }
 
 // Hands out the steps that the first turns left, and returns how many were taken. Examples come
@@ -97,6 +130,12 @@ fn finish_all(
   edit findings: Findings,
   rule_set: RuleSet,
 ) -> Int {
+  require allowance >= 0
+  proved require are_within(inquiries, rule_set)
+
+  claim 0 <= result <= allowance and total_steps(inquiries) == total_steps(old inquiries) + result
+  claim inquiries.all(each => each.is_finished()) or is_spent(allowance - result, rule_set)
+
   var left = allowance - complete_all(edit inquiries, allowance, reserve, edit findings, rule_set)
 
   // If any group is out of steps then just a few remain, and it isn't worth going over the others'
@@ -104,6 +143,10 @@ fn finish_all(
   if inquiries.any(inquiry => inquiry.is_out_of_steps(left)) { return allowance - left }
 
   for at in 0..inquiries.size {
+    invariant 0 <= left <= allowance and are_within(inquiries, rule_set)
+    invariant total_steps(inquiries) + left == total_steps(old inquiries) + allowance
+    invariant every earlier in 0..at { inquiries[earlier].is_finished() }
+
     left -= inquiries[at].explore(left, edit findings, rule_set)
     left -= complete_all(edit inquiries[at..at + 1], left, reserve, edit findings, rule_set)
     if not inquiries[at].is_finished() { break }
@@ -122,19 +165,52 @@ fn complete_all(
   edit findings: Findings,
   rule_set: RuleSet,
 ) -> Int {
-  // No record costs more than a step to look at it, and one for each rule.
-  var left = allowance, turn = max(reserve, rule_set.rules.size + 1)
+  require allowance >= 0
+  proved require are_within(inquiries, rule_set)
+
+  claim 0 <= result <= allowance and total_steps(inquiries) == total_steps(old inquiries) + result
+  claim are_within(inquiries, rule_set)
+  claim every at, each in inquiries { identical(each.search, (old inquiries)[at].search) }
+  claim inquiries.all(each => not each.has_incomplete_example())
+    or is_spent(allowance - result, rule_set)
+
+  // A turn is long enough for any one record, which costs a step and one more for each rule.
+  var left = allowance, turn = max(reserve, rule_set.rules.size + 2)
   loop {
+    invariant 0 <= left <= allowance and are_within(inquiries, rule_set)
+    invariant total_steps(inquiries) + left == total_steps(old inquiries) + allowance
+    invariant every at, each in inquiries { identical(each.search, (old inquiries)[at].search) }
+    invariant turn >= min(left, max(rule_set.rules.size, 1) + 1)
+
     before = left
     var pursued = Pursued()
-    for edit inquiry in inquiries {
-      left -= inquiry.complete(min(turn, left), edit pursued, edit findings, rule_set)
+    for at in 0..inquiries.size {
+      invariant 0 <= left <= before and are_within(inquiries, rule_set)
+      invariant total_steps(inquiries) + left == total_steps(old inquiries) + allowance
+      invariant every other, each in inquiries {
+        identical(each.search, (old inquiries)[other].search)
+      }
+
+      invariant left < before
+        or is_spent(left, rule_set)
+        or (pursued.is_empty()
+          and every earlier in 0..at { not inquiries[earlier].has_incomplete_example() })
+
+      left -= inquiries[at].complete(min(turn, left), edit pursued, edit findings, rule_set)
     }
 
     if left == before { return allowance - left }
     turn = if turn > left / 2 { left } else { turn * 2 }
   }
 }
+
+spec fn total_steps(inquiries: [Inquiry]) -> Int { inquiries.sum(each => each.steps) }
+
+spec fn are_within(inquiries: [Inquiry], rule_set: RuleSet) -> Bool {
+  every each in inquiries { each.is_within(rule_set.rules.size) }
+}
+
+spec fn is_spent(left: Int, rule_set: RuleSet) -> Bool { left <= max(rule_set.rules.size, 1) }
 
 // How many of the steps that are left the next of the `waiting` groups may take. If it has a chance
 // of finishing, that's all but a reserve for each later group, and otherwise an equal share. So a

@@ -14,16 +14,35 @@ type Inquiry {
   known: Int = 0,
   steps: Int = 0,
 }
+  // Each step of each search and walk is counted once.
+  claim @steps == @search.found.steps + @completions.sum(each => each.work())
+
+// None of its machines has more rules than this, so no record costs more than one step more.
+spec fn Inquiry.is_within(self, rule_count: Int) -> Bool {
+  @search.machine.rule_count() <= rule_count
+    and every each in @completions { each.search.machine.rule_count() <= rule_count }
+}
+
+spec fn Inquiry.has_taken(self, steps: Int, earlier: Inquiry, rule_count: Int) -> Bool {
+  @steps == earlier.steps + steps and if earlier.is_within(rule_count) { @is_within(rule_count) }
+}
 
 // What the unfinished completions are working to show, each with one of its group's own rules.
 type Pursued = Map<Topic, Size>
 
 fn Inquiry.new(number: Size, group: Group, rule_set: RuleSet) -> Inquiry {
+  claim result.steps == 0 and result.is_within(rule_set.rules.size)
+
   Inquiry { number, group, search: Search(Machine(rule_set, group)) }
 }
 
 // Goes on with the group's own search, and returns the steps that it took.
 fn Inquiry.explore(edit self, allowance: Int, edit findings: Findings, rule_set: RuleSet) -> Int {
+  require allowance >= 0
+
+  claim 0 <= result <= allowance and @has_taken(result, old self, rule_set.rules.size)
+  claim @search.found.is_finished or allowance - result <= @search.machine.rule_count()
+
   taken = @search.resume(rule_set.ranking, allowance)
   @steps += taken
   if taken > 0 { @gather(edit findings, rule_set) }
@@ -48,8 +67,20 @@ fn Inquiry.complete(
   edit findings: Findings,
   rule_set: RuleSet,
 ) -> Int {
+  require allowance >= 0
+
+  claim 0 <= result <= allowance and @has_taken(result, old self, rule_set.rules.size)
+  claim identical(@search, old @search)
+  claim if not (old self).has_incomplete_example() { not @has_incomplete_example() }
+  claim pursued.size == old pursued.size or @has_incomplete_example()
+
+  // An example is only left incomplete if a feeder is at work on it, or the allowance is spent.
+  claim if (old self).is_within(rule_set.rules.size) and @has_incomplete_example() {
+    old pursued.size > 0 or allowance - result <= max(rule_set.rules.size, 1)
+  }
+
   if findings.count() > @known { @catch_up(edit findings, rule_set) }
-  if @has_lead_of_its_own(pursued) {
+  if not @leads.is_empty() and not @can_leave_to_feeders(pursued) {
     @completions.push(Completion(replace(edit @leads, []), @group, rule_set))
   }
 
@@ -69,9 +100,9 @@ fn Inquiry.complete(
 
 // Each group that a fault feeds finds it too. They leave it to the feeder, or hundreds of them
 // could split the budget so that none completes it.
-fn Inquiry.has_lead_of_its_own(self, pursued: Pursued) -> Bool {
-  @leads.any(lead => {
-    lead.topics.any(topic => not (pursued.get(topic) is some(rule) and @group.rules.has(rule)))
+fn Inquiry.can_leave_to_feeders(self, pursued: Pursued) -> Bool {
+  not pursued.is_empty() and @leads.all(lead => {
+    lead.topics.all(topic => pursued.get(topic) is some(rule) and @group.rules.has(rule))
   })
 }
 
@@ -114,16 +145,21 @@ fn Inquiry.show_drafts(self, edit findings: Findings) {
 
 // A group is only called faulty if the report has an example to show for it.
 fn Inquiry.verdict(self, findings: Findings) -> Verdict {
+  if not @has_incomplete_example() { return @search.verdict() }
+
   is_shown = @has_example
     or not @drafts.is_empty()
     or @leads.any(lead => findings.shows_some_of(lead))
     or @completions.any(
       each => each.search.is_faulty() or each.leads.any(lead => findings.shows_some_of(lead))
     )
-  if @has_incomplete_example() and not is_shown { :undecided } else { @search.verdict() }
+  if is_shown { :faulty } else { :undecided }
 }
 
 fn Inquiry.summary(self, findings: Findings, rule_set: RuleSet) -> report.Group {
+  claim result.steps == @steps and result.is_finished == @is_finished()
+  claim if result.verdict == :order_independent { result.is_finished }
+
   own = Set.of(@group.own)
   report.Group {
     rules: rule_set.names_of(@group.own),

@@ -19,10 +19,13 @@ type CodedSource = constant(Code) | slot(Size)
 
 // It has a code for each value of the examples.
 internal fn Machine.new(rule_set: RuleSet, group: Group, examples: [Record] = []) -> Machine {
+  claim result.rule_count() <= rule_set.rules.size
+
   classes = classes_of(rule_set, group, examples)
   var slots = Map<Text, Size>()
   for slot, name in group.fields { slots[name] = slot }
   rules = Map.of(group.rules, number => (number, encode(rule_set.rules[number], slots, classes)))
+  proof pigeonhole_in_range(rules.keys(), number => number, 0, rule_set.rules.size)
   Machine { fields: group.fields, classes, rules }
 }
 

@@ -4,6 +4,7 @@ part of examination
 // One group's exploration, and what can become of each of its states.
 type Search { machine: Machine, found: Exploration, fates: Fates }
   claim @found.is_on_course(@machine)
+  claim @found.is_finished or @found.next_cost <= 1 + @machine.rule_count()
   claim if lists_every_state(@fates.components) { @fates.are_right(@found) }
 
 fn Search.new(take machine: Machine) -> Search {
@@ -13,6 +14,13 @@ fn Search.new(take machine: Machine) -> Search {
 
 // Explores further, and returns the steps that it took.
 fn Search.resume(edit self, ranking: Ranking, allowance: Int, starts: [State] = []) -> Int {
+  require allowance >= 0
+
+  claim 0 <= result <= allowance and @found.steps == old @found.steps + result
+  claim @found.is_finished or allowance - result <= @machine.rule_count()
+  claim @machine.rule_count() == old @machine.rule_count()
+  claim if old @found.is_finished { @found.is_finished and result == 0 }
+
   if @found.is_finished or allowance < @found.next_cost { return 0 }
 
   before = @found.steps
