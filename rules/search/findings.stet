@@ -96,6 +96,15 @@ fn Search.lead_to(self, fork: Fork) -> Lead {
 }
 
 fn Search.conflict_of(self, fork: Fork, rule_set: RuleSet) -> Conflict {
+  // Each outcome gets all of the priorities that were found to force it, the right way round.
+  claim result.outcomes.size == fork.branches.size and every at, branch in fork.branches {
+    match priorities_for(fork.state, branch, @found, @fates, rule_set.ranking) {
+      some(pairs) =>
+        result.outcomes[at].priorities is some(named) and are_named(named, pairs, rule_set)
+      none => result.outcomes[at].priorities is none
+    }
+  }
+
   outcomes = fork.branches.map(branch => Outcome {
     firings: rule_set.names_of(rules_of(branch.firings)),
     record: @record(branch.outcome),
@@ -104,6 +113,13 @@ fn Search.conflict_of(self, fork: Fork, rule_set: RuleSet) -> Conflict {
   })
 
   Conflict { rules: rule_set.names_of(fork.rules), record: @record(fork.state), outcomes }
+}
+
+spec fn are_named(priorities: [Priority], pairs: [(Int, Int)], rule_set: RuleSet) -> Bool {
+  priorities.size == pairs.size and every at, pair in pairs {
+    rule_set.rules.get(pair.0)?.name == priorities[at].higher
+      and rule_set.rules.get(pair.1)?.name == priorities[at].lower
+  }
 }
 
 fn priorities_of(pairs: [(Int, Int)], rule_set: RuleSet) -> List<Priority> {

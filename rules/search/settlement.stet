@@ -4,7 +4,7 @@
 // outcome stays sure whatever is added, and it's enough to steer the fork to such a state.
 import ../ranking { Ranking }
 import ./conflicts { Branch }
-import ./exploration { Exploration, StateId }
+import ./exploration { Exploration, Firing, StateId }
 import ./fates { Fates }
 
 // Returns pairs of a higher rule and a lower one. At each of the branch's firings, its rule is put
@@ -19,30 +19,108 @@ internal fn priorities_for(
   fates: Fates,
   ranking: Ranking,
 ) -> List<(Int, Int)>? {
+  claim if result is some(pairs) { forces(pairs, fork, branch, found, fates, ranking) }
+
   var added = List<(Int, Int)>(), state = fork
-  for chosen in branch.firings {
+  for done, chosen in branch.firings {
+    invariant state == state_before(done, fork, branch)
+    invariant every at in 0..done { steers(added, at, fork, branch, found, fates, ranking) }
+
     if fates.of(state).is_sure_of(branch.outcome) { break }
 
     firings = found.firings_from(state)
-    ready = still_ready(firings.map(firing => Size(firing.rule)), ranking, added)
+    ready = still_ready(firings, ranking, added)
     if not ready.has(chosen.rule) { return none }
 
     strays = firings.filter(firing => {
       ready.has(firing.rule) and not fates.of(firing.target).is_sure_of(branch.outcome)
     })
 
-    for stray in strays {
-      if stray != chosen { added.push((chosen.rule, stray.rule)) }
+    spec before = added
+    rivals = strays.filter(stray => stray != chosen)
+    added.extend(rivals.map(rival => (Int(chosen.rule), Int(rival.rule))))
+    proof still_wait(before, added, ranking)
+    prove every firing in firings {
+      if not ready.has(firing.rule) { waits(firing.rule, firings, before, ranking) }
+    } by {
+      prove before[..before.size] == before
     }
 
+    prove steers(added, done, fork, branch, found, fates, ranking)
     state = chosen.target
   }
 
   added
 }
 
+// The pairs keep the record on the branch until it ends, or is sure of the branch's outcome.
+spec fn forces(
+  pairs: [(Int, Int)],
+  fork: StateId,
+  branch: Branch,
+  found: Exploration,
+  fates: Fates,
+  ranking: Ranking,
+) -> Bool {
+  any end in 0..=branch.firings.size {
+    (end == branch.firings.size or is_sure(state_before(end, fork, branch), branch, fates))
+      and every at in 0..end { steers(pairs, at, fork, branch, found, fates, ranking) }
+  }
+}
+
+// Where the branch takes its firing at that position, each other firing is harmless or has to wait.
+spec fn steers(
+  pairs: [(Int, Int)],
+  at: Int,
+  fork: StateId,
+  branch: Branch,
+  found: Exploration,
+  fates: Fates,
+  ranking: Ranking,
+) -> Bool {
+  state = state_before(at, fork, branch)
+  0 <= at < branch.firings.size
+    and state < found.firings.size
+    and if found.firings[state] is some(firings) {
+      every firing in firings {
+        firing == branch.firings[at]
+          or is_sure(firing.target, branch, fates)
+          or pairs.any(pair => pair.0 == branch.firings[at].rule and pair.1 == firing.rule)
+          or waits(firing.rule, firings, pairs, ranking)
+      }
+    }
+}
+
+// The first few pairs were enough to make the rule wait for another of the firings.
+spec fn waits(rule: u32, firings: [Firing], pairs: [(Int, Int)], ranking: Ranking) -> Bool {
+  any count in 0..=pairs.size { not still_ready(firings, ranking, pairs[..count]).has(rule) }
+}
+
+proof fn still_wait(pairs: [(Int, Int)], more: [(Int, Int)], ranking: Ranking) {
+  require pairs.is_prefix_of(more)
+
+  claim every rule: u32 {
+    every firings: List<Firing> {
+      if waits(rule, firings, pairs, ranking) { waits(rule, firings, more, ranking) }
+    }
+  }
+
+  prove every count in 0..=pairs.size { pairs[..count] == more[..count] }
+}
+
+spec fn state_before(at: Int, fork: StateId, branch: Branch) -> StateId {
+  if 0 < at <= branch.firings.size { branch.firings[at - 1].target } else { fork }
+}
+
+spec fn is_sure(state: StateId, branch: Branch, fates: Fates) -> Bool {
+  state < fates.components.labels.size
+    and fates.components.labels[state] < fates.by_component.size
+    and fates.of(state).is_sure_of(branch.outcome)
+}
+
 // Which of the rules that were ready together still are, once these priorities are added.
-fn still_ready(rules: [Size], ranking: Ranking, added: [(Int, Int)]) -> Set<Size> {
+fn still_ready(firings: [Firing], ranking: Ranking, added: [(Int, Int)]) -> Set<Size> {
+  rules = firings.map(firing => Size(firing.rule))
   if added.is_empty() or rules.size == 1 { return Set.of(rules) }
   extended = ranking.with_more(added) catch _ {
     panic("a priority is only added between rules that are ready together, so have none")
