@@ -47,12 +47,14 @@ fn Completion.resume(edit self, allowance: Int, edit findings: Findings, rule_se
   require allowance >= 0
 
   claim 0 <= result <= allowance and @work() == (old self).work() + result
+  claim result == steps_taken()
   claim @is_done or allowance - result <= max(@search.machine.rule_count(), 1)
   claim @search.machine.rule_count() == old @search.machine.rule_count()
 
   var left = allowance
   for at in 0..@walks.size {
     invariant 0 <= left <= allowance and @work() + left == (old self).work() + allowance
+    invariant allowance - left == steps_taken()
     invariant left < 2 or every earlier in 0..at { @walks[earlier].is_over() }
 
     edit walk = @walks[at]
@@ -87,6 +89,7 @@ fn Completion.search_from(
   require allowance >= 0
 
   claim 0 <= result <= allowance and @work() == (old self).work() + result
+  claim result == steps_taken()
   claim @is_done or allowance - result <= @search.machine.rule_count()
   claim @search.machine.rule_count() == old @search.machine.rule_count()
 

@@ -23,6 +23,10 @@ type Extent { most_states: F64, is_too_large: Bool }
 pub fn examine(rule_set: RuleSet, budget: Int) -> Report {
   require budget >= 0
 
+  // The report counts every search and walk, and nothing else looks at a state or fires a rule.
+  claim result.groups.sum(group => group.steps) == steps_taken()
+  claim never uses Machine.able_rules except [Search.resume, Walk.resume]
+  claim never uses Machine.fire except [Search.resume, Walk.resume]
   claim result.groups.sum(group => group.steps) <= budget
   claim if result.groups.any(group => not group.is_finished) {
     budget - result.groups.sum(group => group.steps) <= rule_set.rules.size
@@ -54,7 +58,7 @@ pub fn examine(rule_set: RuleSet, budget: Int) -> Report {
   var findings = Findings {}, pursued = Pursued(), is_example_waiting = false
   reserve = budget / 2 / max(groups.size, 1)
   for done, number in order {
-    invariant left >= 0
+    invariant left >= 0 and budget - left == steps_taken()
     invariant left + summaries.sum(each => each.1.steps) + total_steps(unfinished) == budget
     invariant are_within(unfinished, rule_set)
     invariant last_too_large is not none or summaries.all(each => each.1.is_finished)
@@ -134,6 +138,7 @@ fn finish_all(
   proved require are_within(inquiries, rule_set)
 
   claim 0 <= result <= allowance and total_steps(inquiries) == total_steps(old inquiries) + result
+  claim result == steps_taken()
   claim inquiries.all(each => each.is_finished()) or is_spent(allowance - result, rule_set)
 
   var left = allowance - complete_all(edit inquiries, allowance, reserve, edit findings, rule_set)
@@ -145,6 +150,7 @@ fn finish_all(
   for at in 0..inquiries.size {
     invariant 0 <= left <= allowance and are_within(inquiries, rule_set)
     invariant total_steps(inquiries) + left == total_steps(old inquiries) + allowance
+    invariant allowance - left == steps_taken()
     invariant every earlier in 0..at { inquiries[earlier].is_finished() }
 
     left -= inquiries[at].explore(left, edit findings, rule_set)
@@ -169,6 +175,7 @@ fn complete_all(
   proved require are_within(inquiries, rule_set)
 
   claim 0 <= result <= allowance and total_steps(inquiries) == total_steps(old inquiries) + result
+  claim result == steps_taken()
   claim are_within(inquiries, rule_set)
   claim every at, each in inquiries { identical(each.search, (old inquiries)[at].search) }
   claim inquiries.all(each => not each.has_incomplete_example())
@@ -179,6 +186,7 @@ fn complete_all(
   loop {
     invariant 0 <= left <= allowance and are_within(inquiries, rule_set)
     invariant total_steps(inquiries) + left == total_steps(old inquiries) + allowance
+    invariant allowance - left == steps_taken()
     invariant every at, each in inquiries { identical(each.search, (old inquiries)[at].search) }
     invariant turn >= min(left, max(rule_set.rules.size, 1) + 1)
 
@@ -187,6 +195,7 @@ fn complete_all(
     for at in 0..inquiries.size {
       invariant 0 <= left <= before and are_within(inquiries, rule_set)
       invariant total_steps(inquiries) + left == total_steps(old inquiries) + allowance
+      invariant allowance - left == steps_taken()
       invariant every other, each in inquiries {
         identical(each.search, (old inquiries)[other].search)
       }
@@ -202,6 +211,12 @@ fn complete_all(
     if left == before { return allowance - left }
     turn = if turn > left / 2 { left } else { turn * 2 }
   }
+}
+
+// The steps of every turn that any search or walk has had in this call, even one that wasn't kept.
+spec fn steps_taken() -> Int {
+  Search.resume.calls.sum(call => call.result else 0)
+    + Walk.resume.calls.sum(call => call.result else 0)
 }
 
 spec fn total_steps(inquiries: [Inquiry]) -> Int { inquiries.sum(each => each.steps) }

@@ -41,6 +41,7 @@ fn Inquiry.explore(edit self, allowance: Int, edit findings: Findings, rule_set:
   require allowance >= 0
 
   claim 0 <= result <= allowance and @has_taken(result, old self, rule_set.rules.size)
+  claim result == steps_taken()
   claim @search.found.is_finished or allowance - result <= @search.machine.rule_count()
 
   taken = @search.resume(rule_set.ranking, allowance)
@@ -70,6 +71,7 @@ fn Inquiry.complete(
   require allowance >= 0
 
   claim 0 <= result <= allowance and @has_taken(result, old self, rule_set.rules.size)
+  claim result == steps_taken()
   claim identical(@search, old @search)
   claim if not (old self).has_incomplete_example() { not @has_incomplete_example() }
   claim pursued.size == old pursued.size or @has_incomplete_example()
