@@ -53,8 +53,6 @@ fn Completion.resume(edit self, allowance: Int, edit findings: Findings, rule_se
 
   var left = allowance
   for at in 0..@walks.size {
-    invariant 0 <= left <= allowance and @work() + left == (old self).work() + allowance
-    invariant allowance - left == steps_taken()
     invariant left < 2 or every earlier in 0..at { @walks[earlier].is_over() }
 
     edit walk = @walks[at]

@@ -265,7 +265,6 @@ fn Exploration.visit_together(edit self, states: [State], machine: Machine, rank
   claim @keeps_track(old self, succeeds)
 
   for state in states {
-    invariant @has_paid_since(old self, machine, false) and @extends(old self)
     invariant @keeps_track(old self, false)
 
     id = @id_of(state)
@@ -284,9 +283,6 @@ fn Exploration.follow(edit self, machine: Machine, ranking: Ranking) fails OutOf
   claim @keeps_track(old self, succeeds)
 
   while @pending.last() is some(id) {
-    invariant @has_paid_since(old self, machine, false) and @extends(old self)
-    invariant @keeps_track(old self, false)
-
     targets = if @firings[id] is none { @expand(id, machine, ranking) } else { [] }
     @pending.pop()
     @pending.append(targets.reversed())

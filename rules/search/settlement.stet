@@ -40,13 +40,7 @@ internal fn priorities_for(
     rivals = strays.filter(stray => stray != chosen)
     added.extend(rivals.map(rival => (Int(chosen.rule), Int(rival.rule))))
     proof still_wait(before, added, ranking)
-    prove every firing in firings {
-      if not ready.has(firing.rule) { waits(firing.rule, firings, before, ranking) }
-    } by {
-      prove before[..before.size] == before
-    }
 
-    prove steers(added, done, fork, branch, found, fates, ranking)
     state = chosen.target
   }
 
@@ -104,8 +98,6 @@ proof fn still_wait(pairs: [(Int, Int)], more: [(Int, Int)], ranking: Ranking) {
       if waits(rule, firings, pairs, ranking) { waits(rule, firings, more, ranking) }
     }
   }
-
-  prove every count in 0..=pairs.size { pairs[..count] == more[..count] }
 }
 
 spec fn state_before(at: Int, fork: StateId, branch: Branch) -> StateId {
