@@ -30,6 +30,7 @@ None.
 - A conflict is shown on the record where its outcome is decided, and only if it sets two rules against each other that no earlier conflict did. The outcome of a rule that was already shown may be left out.
 - Suggested priorities are for one record. Those taken from different conflicts may go in a circle, and are then refused.
 - The smallest groups are explored first. Half of the budget is reserved for the groups equally, so a large one can't starve the rest.
-- Steps that a group leaves go first to completing the problems that have been found, which may take more than an equal share, and then to the unfinished explorations, smallest first. One that's sure to need more than the whole budget is passed over if there's a larger one like it. While a problem is waiting for steps, a later group explores only as far as its reserve.
+- Steps that a group leaves go first to completing the problems that have been found, which may take more than an equal share, and then to the unfinished explorations, smallest first. One that's sure to need more than the whole budget is passed over if there's a larger one like it. While a problem is waiting for steps, a later group explores only as far as its reserve. A problem counts as found when the turn that met it ends, so steps that were used by then can't go to it.
+- A problem that a group shares with one that feeds it is left to that one to complete.
 - If a larger budget shows a rule set to be independent of order in N steps, a budget of N shows it too.
 - The same rules and budget always give the same report.

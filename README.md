@@ -45,9 +45,9 @@ A rule can fire whenever all of its tests pass and it would change the record. R
 `RuleSet(…)` fails, and says why, if a rule names a field that isn't declared or a value that its field can't hold, if a copy could put such a value there, or if the priorities go in a circle.
 
 ## Reading the report
-- `report.verdict()` is `:order_independent`, `:faulty`, or `:undecided` if a group's share of the budget ran out first.
+- `report.verdict()` is `:order_independent`, `:faulty`, or `:undecided` if the budget ran out first.
 - Each of `report.loops` has a `record`, and the `firings` that bring it back to itself.
-- Each of `report.conflicts` has a `record`, the `rules` whose order decides its result, and two or more `outcomes`. An outcome has its `firings`, its settled `record`, and the `priorities` to add so that the conflict's record always ends that way. Those can be none only if the record can also loop, or the budget ran out, and some may exist even so.
+- Each of `report.conflicts` has a `record`, the `rules` whose order decides its result, and two or more `outcomes`. An outcome has its `firings`, its settled `record`, and the `priorities` to add so that the conflict's record always ends that way. Those can be none only if the record can also loop, or the budget ran out, and some may exist even so. If the conflict has to wait for many rules, its priorities may put those in order needlessly.
 - `report.groups` gives the verdicts in detail. A rule is explored along with the rules that feed it, which are those that assign a field it uses, directly or through others.
 
 To reproduce a problem, call `rule_set.replay(record, firings)`, and `rule_set.ready(record)` to see what can fire next. A reported record has only the fields that its example needs, and a rule doesn't apply to a record that lacks one of its fields. If a firing can set off a rule with priority, which a later firing then has to wait for, the example includes that rule and its fields. So you can add the other fields, with any values on which the rules that use them and have priority can't fire, and the firings go the same way.
@@ -57,16 +57,18 @@ One problem can hide another, so examine the rules again after each mend.
 ## The budget
 `examine(rule_set, budget)` takes at most `budget` steps, which is 2,000,000 by default. It takes a step to look at a record, and one for each rule that's fired on it. Values that behave alike are tried once, so a wide range or a long list of categories takes few steps. What costs is many fields that all feed one rule, and above all many that are copied to each other: the default covers a chain of nine such fields that can hold any text, or ten if the copies only fill blanks.
 
-The budget is shared among the groups, so one can run out while steps are left over. Problems that it had found are still reported, unless an example has to wait for other rules and its share can't pay for adding them. The default pays for a conflict that waits for 100 rules, and not for 200.
+The budget is shared among the groups, and half of it is reserved for them equally, so a large one can't starve a small one. Steps that one leaves go first to completing the problems that have been found, and then to the explorations that haven't finished. So a group is only listed as not fully explored when the budget is spent, and rules that are shown to be independent in N steps need a budget of just N.
 
-A step's time grows with the rules in its group, and its memory with the fields. With the default budget, 10,000 rules in separate pairs take well under a second, and a lookup table takes a second for 2,000 rules and 25 seconds for 10,000. Two tables that fill the same field have a conflict for each pair of rows that disagree, and 160,000 of those take 4 to 35 seconds and 500 MB. Each group sorts its fields' categories afresh, which takes 4 seconds for 200 groups that test a list of 40,000. Using all of it on one group takes about 300 MB with 40 fields, and 1.3 GB with 300.
+If the budget does run out, the problems that were found are still reported, unless an example has to wait for other rules and there weren't the steps to add them. The default pays for a conflict that waits for 900 rules, and not for 1,200.
+
+A step's time grows with the rules in its group, and its memory with the fields. With the default budget, 10,000 rules in separate pairs take well under a second, and a lookup table takes a second for 2,000 rules and 25 seconds for 10,000. Two tables that fill the same field have a conflict for each pair of rows that disagree, and 160,000 of those take 4 to 35 seconds and 500 MB. Each group sorts its fields' categories afresh, which takes 4 seconds for 200 groups that test a list of 40,000. Using all of it on one group takes about 300 MB with 40 fields, and 1.3 GB with 300. Unfinished searches are kept until the end, so several groups can take as much together. A conflict that waits for 200 rules takes half a second and 70 MB. With 900 it takes a minute and 5 GB, and giving up on 1,200 takes 10 GB.
 
 ## What's proved
 - **Independence.** A group is declared independent of order only if its exploration finished, and the whole set only if every group is. That exploration has then started from every combination of the values that were picked for its fields, apart from renamings within a class, and followed the firings of every record that it met. No run of those firings comes back, and no two runs from one record settle differently. That last sentence supposes that the graph library lists each state under its component.
 - **Groups.** The rules of a group include every rule that assigns a field which one of them uses. The search for those only adds a rule that assigns a field used by one that it already has.
 - **Numbers.** For any Int, the numbers that are considered for a field include one that's in the same ranges and equals the same constants. Gathering a field's ranges and constants, and sorting the numbers into classes, are only tested.
-- **Priorities.** Where the search takes a record to be sure of an outcome, no run from it can loop, settle elsewhere or reach a record that wasn't explored, on the same supposition about the graph library. That the suggested priorities lead to such a record is only tested.
-- **The budget.** An exploration counts a step for each record that it looks at and each firing that it follows, and the steps in a report never add up to more than the budget. That a report gives its explorations' counts, and those for completing its examples, is only tested. Grouping the rules, and writing and checking the report, aren't counted at all.
+- **Priorities.** Where the search takes a record to be sure of an outcome, no run from it can loop, settle elsewhere or reach a record that wasn't explored, on the same supposition about the graph library. However long a suggestion is, it follows its outcome's firings to their end or to such a record. At each of them, every other firing leads to such a record, or is put under the one that's shown, or already has to wait. The conflict is built with all of those priorities. That a rule then does wait, that the priorities are accepted, and that the conflict reaches the report unchanged, are only tested.
+- **The budget.** The steps in a report add up to just those of every search and walk, and never to more than the budget. Each of those counts a step for a record that it looks at and one for a firing that it follows, and nothing else in the search does either. If a group is unfinished, the steps are short of the budget by at most the number of rules. Who gets the steps that are left, and that a budget of N is enough, are only tested. Grouping the rules, writing and checking the report, and the look that shows a record to cost more than a turn has left, aren't counted at all.
 - **Replaying.** `ready`, `replay` and the checks below look rules up in an index, which finds just the rules that would fire if each were tried. Which of those have to wait is only tested.
 - **Spelling.** In a `RuleSet`, every field that a rule names is declared, and can hold each category and constant that the rule names for it. No rule is dropped. That valid rules are accepted is only tested.
 
@@ -78,12 +80,16 @@ Before a report is returned, each loop and conflict is checked against the rules
 - The record leaves out no rule that one firing can set off and another has to wait for. A conflict's record also leaves out no rule that assigns one of its fields. The search uses the first of these checks too, so only tests would notice a mistake in it.
 - All the rules that it names, in its firings and priorities too, are linked by shared fields.
 
+A group that's sure to need more than the whole budget is relied on to use up what's left, and `examine` panics if it finishes.
+
 ## What's only tested
 Five thousand random rule sets are compared with a model that tries every record of a small world (tests/). There are a thousand each with free text, with seven fields, with many priorities, with rules that have priority and keep copying a field, and with numbers that reach the ends of Int, where the model tries those on and beside each limit. The tests check that:
 - each verdict is right, and that a loop or a conflict is reported whenever there is one
 - each example replays on records that have every field, and there is such a record unless the rules with priority over it never stop
 - the suggested priorities are accepted and force their outcome, also with each budget under 60
+- a budget of just the steps that independent rules take is enough, and one less isn't
+- a conflict that's completed in short turns gets priorities unless its record can loop
 - adding rules that have priority and only copy a field hides no problem, though a loop can hide a conflict
 - `ready` and `replay` agree with the model, also on empty cells
 
-Other tests count the starts of groups with up to nine fields, and show that up to eight fields which are copied to each other are tried in every pattern of equal and different values. The report's wording and the messages for invalid rules have example tests, and the scripts in test/ examine sets of up to 10,000 rules.
+Other tests count the starts of groups with up to nine fields, and show that up to eight fields which are copied to each other are tried in every pattern of equal and different values. Searches and walks that are resumed are compared with those that run in one go, and suggestions of up to 129 priorities are tried in every order. The report's wording and the messages for invalid rules have example tests, and the scripts in test/ examine sets of up to 10,000 rules.

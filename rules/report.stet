@@ -10,7 +10,8 @@ pub type Verdict =
 
 // Rules that were explored together. Each rule is in the `rules` of just one group, with those that
 // it both feeds and is fed by. The verdict covers `fed_by` too, so a group can be faulty although
-// its own rules aren't to blame.
+// its own rules aren't to blame. It's finished once it's fully explored and its examples are
+// complete, and is only left unfinished when the budget is spent.
 pub data Group {
   rules: List<Text>,
   fed_by: List<Text>,
