@@ -11,6 +11,11 @@ None.
 5. Every step of every search and walk is counted once, and together they never exceed my budget.
 6. A rule with a misspelled field or category is refused, and not quietly examined as one that never fires.
 7. I'm told that a group is unfinished only when my budget is spent, short by at most the number of rules in the set.
+8. With the priorities that settling gives me, which are accepted all together, no record of a finished group can miss its intended result or loop.
+9. Settling never gives me a priority that I could do without, or one between rules that share no fields, directly or through others. Each has a reason that really happens.
+10. I'm told "settled" only if every group finished and no record can then loop or end in two ways.
+
+Rules 1, 3, 5 and 7 hold for settling too. Its loops reproduce with its priorities added.
 
 ## Other rules that a user would notice
 - A rule can fire whenever its tests pass and it would change the record, in any order and any number of times. An import that runs each rule once, from the top down, isn't modeled.
@@ -34,3 +39,15 @@ None.
 - A problem that a group shares with one that feeds it is left to that one to complete.
 - If a larger budget shows a rule set to be independent of order in N steps, a budget of N shows it too.
 - The same rules and budget always give the same report.
+
+### Settling
+- A preference with several bad names is refused for the first of them, reading the first list and then the last.
+- Several sets of priorities may do, and I get one that has none to spare, which needn't be the smallest. Each priority puts over a rule the one that the intended run fires in its place.
+- Priorities come only from groups that were fully explored. They may chain through another group's rules, or through the set's own priorities.
+- A record whose intended run loops gets no priorities, and may still end in several ways.
+- Only the loops of intended runs are shown, even from an unfinished group. A loop that's fed by one that's already shown is left out.
+- A loop is completed with the rules that it waits for once the priorities are added, by a walk and never by a second search. If those rules don't stop in that walk, the intended run is shown in its place, which may be their loop and not this one.
+- Once a loop has been found, each later group's first turn is just its reserve, since the loop may need steps to complete. If a group's priorities would make a completed loop wait for more, and there aren't the steps to add that, the loop is kept and that group is unfinished.
+- Choosing the priorities and their reasons goes over firings that have already been counted, and takes no steps.
+- The unfinished rules are each unfinished group's own, as they're listed, and not those that feed it.
+- If a larger budget settles a rule set in N steps, a budget of N settles it in the same way.
