@@ -1,5 +1,5 @@
 // Shares the budget among the groups, explores each, and gives its verdict.
-part completions, findings, inquiries, searches
+part completions, findings, inquiries
 
 import bitset { BitSet }
 import ../ranking { Ranking }
@@ -7,18 +7,16 @@ import ../records { Record }
 import ../report { Conflict, Loop, Outcome, Report, Verdict }
 import ../reproduction { is_uninterrupted }
 import ../rule_set { Priority, RuleSet }
-import ./classes { classes_of }
 import ./conflicts { Disputes, Fork, News, find_forks }
 import ./exploration { Exploration, Firing, StateId }
 import ./fates { Fates, lists_every_state, no_fault_is_missed }
 import ./groups { Group, groups_of, with_interrupters }
 import ./loops { find_loops }
 import ./machine { Machine, State }
-import ./settlement { priorities_for }
+import ./searches { Search }
+import ./shares { Extent, allowance, is_spent, reserve_of, smallest_first, steps_taken }
+import ./suggestions { priorities_for }
 import ./walks { Walk }
-
-// A group is too large if it's sure to have more states than the budget has steps.
-type Extent { most_states: F64, is_too_large: Bool }
 
 pub fn examine(rule_set: RuleSet, budget: Int) -> Report {
   require budget >= 0
@@ -37,26 +35,15 @@ pub fn examine(rule_set: RuleSet, budget: Int) -> Report {
   }
 
   groups = groups_of(rule_set)
-  sizes = groups.map(group => {
-    classes = classes_of(rule_set, group)
-    Extent {
-      most_states: classes.most_states(),
-      is_too_large: classes.fewest_states() > F64(budget),
-    }
-  })
-
-  // The smallest go first. That puts a group after those that feed it, so that a fault is reported
-  // with the fewest fields.
-  order = List
-    .filled_by(groups.size, number => Size(number))
-    .sorted_by(number => (sizes[number].most_states, groups[number].rules.size))
+  sizes = groups.map(group => Extent(rule_set, group, budget))
+  order = smallest_first(groups, sizes)
 
   // Each group has a first turn, and is kept for more unless it finishes. One that's too large will
   // use any steps that are left, so the others like it needn't be kept in memory.
   last_too_large = order.last_where(number => sizes[number].is_too_large)
   var summaries = List<(Size, report.Group)>(), unfinished = List<Inquiry>(), left = budget
   var findings = Findings {}, pursued = Pursued(), is_example_waiting = false
-  reserve = budget / 2 / max(groups.size, 1)
+  reserve = reserve_of(budget, groups.size)
   for done, number in order {
     invariant left >= 0 and budget - left == steps_taken()
     invariant left + summaries.sum(each => each.1.steps) + total_steps(unfinished) == budget
@@ -213,35 +200,14 @@ fn complete_all(
   }
 }
 
-// The steps of every turn that any search or walk has had in this call, even one that wasn't kept.
-spec fn steps_taken() -> Int {
-  Search.resume.calls.sum(call => call.result else 0)
-    + Walk.resume.calls.sum(call => call.result else 0)
-}
-
 spec fn total_steps(inquiries: [Inquiry]) -> Int { inquiries.sum(each => each.steps) }
 
 spec fn are_within(inquiries: [Inquiry], rule_set: RuleSet) -> Bool {
   every each in inquiries { each.is_within(rule_set.rules.size) }
 }
 
-spec fn is_spent(left: Int, rule_set: RuleSet) -> Bool { left <= max(rule_set.rules.size, 1) }
-
-// How many of the steps that are left the next of the `waiting` groups may take. If it has a chance
-// of finishing, that's all but a reserve for each later group, and otherwise an equal share. So a
-// group that's too large can't starve the others.
-fn allowance(left: Int, waiting: Int, reserve: Int, most_states: F64) -> Int {
-  require left >= 0, waiting >= 1, reserve >= 0
-
-  claim 0 <= result <= left
-
-  share = left / waiting
-  unreserved = left - reserve * (waiting - 1)
-  if F64(unreserved) >= most_states { max(unreserved, share) } else { share }
-}
-
-// The same for a first turn at completing a group's examples. That gets an equal share at most, and
-// none of the later groups' reserve.
+// How many steps a first turn at completing a group's examples may take. That's an equal share at
+// most, and none of the later groups' reserve.
 fn second_allowance(left: Int, waiting: Int, reserve: Int) -> Int {
   require left >= 0, waiting >= 1, reserve >= 0
 

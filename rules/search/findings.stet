@@ -55,11 +55,11 @@ fn Findings.add_from(edit self, search: Search, rule_set: RuleSet) -> (List<Lead
   }
 
   for fork in find_forks(search.found, search.fates, @disputes) {
-    (example, fate) = (search.conflict_of(fork, rule_set), search.fates.of(fork.state))
+    (example, fate) = (conflict_of(fork, search, rule_set), search.fates.of(fork.state))
     if example.outcomes.any(each => not is_uninterrupted(rule_set, example.record, each.firings)) {
-      leads.push(search.lead_to(fork))
+      leads.push(lead_to(fork, search))
     } else if fate.may_leave_explored {
-      lead = search.lead_to(fork)
+      lead = lead_to(fork, search)
       drafts.push(Draft { conflict: example, news: fork.news, lead, may_loop: fate.may_loop })
     } else {
       @add_conflict(example, fork.news)
@@ -87,18 +87,18 @@ fn Findings.add_loop(edit self, take record: Record, rules: [Size], rule_set: Ru
   @loops.push(Loop { record, firings: rule_set.names_of(rules) })
 }
 
-fn Search.lead_to(self, fork: Fork) -> Lead {
+fn lead_to(fork: Fork, search: Search) -> Lead {
   Lead {
-    record: @record(fork.state),
+    record: search.record(fork.state),
     route: :branches(fork.branches.map(branch => rules_of(branch.firings))),
     topics: fork.news.pairs.map(pair => Topic.disputed(pair)),
   }
 }
 
-fn Search.conflict_of(self, fork: Fork, rule_set: RuleSet) -> Conflict {
+fn conflict_of(fork: Fork, search: Search, rule_set: RuleSet) -> Conflict {
   // Each outcome gets all of the priorities that were found to force it, the right way round.
   claim result.outcomes.size == fork.branches.size and every at, branch in fork.branches {
-    match priorities_for(fork.state, branch, @found, @fates, rule_set.ranking) {
+    match priorities_for(fork.state, branch, search.found, search.fates, rule_set.ranking) {
       some(pairs) =>
         result.outcomes[at].priorities is some(named) and are_named(named, pairs, rule_set)
       none => result.outcomes[at].priorities is none
@@ -107,12 +107,12 @@ fn Search.conflict_of(self, fork: Fork, rule_set: RuleSet) -> Conflict {
 
   outcomes = fork.branches.map(branch => Outcome {
     firings: rule_set.names_of(rules_of(branch.firings)),
-    record: @record(branch.outcome),
-    priorities: priorities_for(fork.state, branch, @found, @fates, rule_set.ranking)
+    record: search.record(branch.outcome),
+    priorities: priorities_for(fork.state, branch, search.found, search.fates, rule_set.ranking)
       .map(pairs => priorities_of(pairs, rule_set)),
   })
 
-  Conflict { rules: rule_set.names_of(fork.rules), record: @record(fork.state), outcomes }
+  Conflict { rules: rule_set.names_of(fork.rules), record: search.record(fork.state), outcomes }
 }
 
 spec fn are_named(priorities: [Priority], pairs: [(Int, Int)], rule_set: RuleSet) -> Bool {

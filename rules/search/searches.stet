@@ -1,19 +1,33 @@
 // Keeps an exploration together with its machine and its fates, from one turn to the next.
-part of examination
+import ../ranking { Ranking }
+import ../records { Record }
+import ../report { Verdict }
+import ./exploration { Exploration, StateId }
+import ./fates { Fates, lists_every_state, no_fault_is_missed }
+import ./machine { Machine, State }
 
 // One group's exploration, and what can become of each of its states.
-type Search { machine: Machine, found: Exploration, fates: Fates }
+internal type Search {
+  internal readonly machine: Machine,
+  internal readonly found: Exploration,
+  internal readonly fates: Fates,
+}
   claim @found.is_on_course(@machine)
   claim @found.is_finished or @found.next_cost <= 1 + @machine.rule_count()
   claim if lists_every_state(@fates.components) { @fates.are_right(@found) }
 
-fn Search.new(take machine: Machine) -> Search {
+internal fn Search.new(take machine: Machine) -> Search {
   found = Exploration()
   Search { machine, fates: Fates(found), found }
 }
 
 // Explores further, and returns the steps that it took.
-fn Search.resume(edit self, ranking: Ranking, allowance: Int, starts: [State] = []) -> Int {
+internal fn Search.resume(
+  edit self,
+  ranking: Ranking,
+  allowance: Int,
+  starts: [State] = [],
+) -> Int {
   require allowance >= 0
 
   claim 0 <= result <= allowance and @found.steps == old @found.steps + result
@@ -29,11 +43,13 @@ fn Search.resume(edit self, ranking: Ranking, allowance: Int, starts: [State] = 
   @found.steps - before
 }
 
-fn Search.is_faulty(self) -> Bool { @fates.by_component.any(fate => fate.is_faulty()) }
+internal fn Search.is_faulty(self) -> Bool { @fates.by_component.any(fate => fate.is_faulty()) }
 
-fn Search.record(self, state: StateId) -> Record { @machine.record(@found.states.key_at(state)) }
+internal fn Search.record(self, state: StateId) -> Record {
+  @machine.record(@found.states.key_at(state))
+}
 
-fn Search.verdict(self) -> Verdict {
+internal fn Search.verdict(self) -> Verdict {
   // Every start was visited and every firing followed, and none led to a loop or to two outcomes.
   claim if result == :order_independent {
     @found.has_every_start(@machine)
