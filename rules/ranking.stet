@@ -29,6 +29,8 @@ internal fn Ranking.with_more(self, pairs: [(Int, Int)]) -> Ranking fails graph.
   Ranking { over, above }
 }
 
+internal fn Ranking.directly_over(self, rule: Size) -> [Int] { @over[rule] }
+
 // The rules that have priority over any of these.
 internal fn Ranking.above_any(self, rules: [Size]) -> BitSet {
   var all = BitSet()

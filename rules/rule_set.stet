@@ -165,6 +165,8 @@ internal fn RuleSet.interrupters(self, writers: [Size], waiting: [Size]) -> Set<
   found
 }
 
+internal fn RuleSet.number_named(self, name: Str) -> Size? { @names.position(name) }
+
 internal fn RuleSet.numbers_of(self, names: [Text]) -> List<Size> fails InvalidRuleSet {
   names.map(name => Size(number_of(name, @names)))
 }

@@ -48,6 +48,18 @@ pub fn Model.is_over(self, higher: Int, lower: Int) -> Bool {
   @priorities.any(((a, b)) => a == higher and (b == lower or @is_over(b, lower)))
 }
 
+// Keeps taking the most preferred rule that has none of the remaining rules over it.
+pub fn Model.order(self, first: [Int], last: [Int]) -> List<Int> {
+  unnamed = @all_rules().filter(rule => not first.has(rule) and not last.has(rule))
+  var remaining = first + unnamed + last, order = List<Int>()
+  while remaining.find_where(rule => not remaining.any(other => @is_over(other, rule)))
+      is some(at) {
+    order.push(remaining.remove(at))
+  }
+
+  order
+}
+
 // Which of these rules may fire next, if they're the only ones that run.
 pub fn Model.ready(self, rules: [Int], row: Row) -> List<Int> {
   able = rules.filter(rule => @after(rule, row) != row)

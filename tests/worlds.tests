@@ -56,6 +56,17 @@ pub fn numbers_of(names: [Text]) -> List<Int> {
   names.map(name => name.to_int() else panic("a rule's name is a number"))
 }
 
+pub fn names_of(rules: [Int]) -> List<Text> { rules.map(rule => "{rule}") }
+
+// Some rules to go first, and some others to go last.
+pub fn World.preference(self, seed: u32) -> (List<Int>, List<Int>) {
+  var rng = random.new(~seed), rules = @model.all_rules()
+  rng.shuffle(edit rules)
+  rules.truncate(rng.below(rules.size + 1))
+  last = rules.split_off(rng.below(rules.size + 1))
+  (rules, last)
+}
+
 // The record as a row. A field that it leaves out gets any value that's allowed.
 pub fn World.row_of(self, record: Record) -> Row {
   var row = [0; 7]

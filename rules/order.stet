@@ -1,0 +1,70 @@
+// The order in which the caller means the rules to fire. They're known here by their numbers.
+import json
+import ./ranking { Ranking }
+import ./rule_set { RuleSet }
+
+pub type InvalidPreference = unknown_rule(Text) | repeated_rule(Text)
+
+InvalidPreference is Shown {
+  fn text(self) -> Text {
+    match self {
+      :unknown_rule(name) => "the preference names {json.quote(name)}, which isn't a rule"
+      :repeated_rule(name) => "the preference names {json.quote(name)} twice"
+    }
+  }
+}
+
+// `rules` has the earliest first, and `places` has each rule's position in that.
+internal type Order { internal readonly rules: List<Size>, internal readonly places: List<Size> }
+
+// Keeps taking the most preferred rule that has none of the remaining rules over it.
+internal fn Order.new(rule_set: RuleSet, first: [Text], last: [Text]) -> Order
+    fails InvalidPreference {
+  preferred = preference(rule_set, first, last)
+  rules = ranked(preferred, rule_set.ranking)
+  Order { rules, places: places_in(rules) }
+}
+
+// The rules to go first, then those that aren't named, and then those to go last.
+fn preference(rule_set: RuleSet, first: [Text], last: [Text]) -> List<Size>
+    fails InvalidPreference {
+  var named = Set<Size>()
+  for name in first + last {
+    rule = rule_set.number_named(name) else fail :unknown_rule(name)
+    if not named.add(rule) { fail :repeated_rule(name) }
+  }
+
+  all = List.filled_by(rule_set.rules.size, rule => Size(rule))
+  listed = named.keys()
+  listed[..first.size] + all.filter(rule => not named.has(rule)) + listed[first.size..]
+}
+
+fn ranked(preferred: [Size], ranking: Ranking) -> List<Size> {
+  places = places_in(preferred)
+  var under = preferred.map(_ => List<Size>()), waits = preferred.map(_ => 0), free = Heap<Size>()
+  for rule in preferred {
+    for higher in ranking.directly_over(rule) {
+      under[higher].push(rule)
+      waits[rule] += 1
+    }
+
+    if waits[rule] == 0 { free.push(places[rule], (a, b) => a < b) }
+  }
+
+  var rules = List<Size>()
+  while free.pop((a, b) => a < b) is some(place) {
+    rules.push(preferred[place])
+    for lower in under[preferred[place]] {
+      waits[lower] -= 1
+      if waits[lower] == 0 { free.push(places[lower], (a, b) => a < b) }
+    }
+  }
+
+  rules
+}
+
+fn places_in(rules: [Size]) -> List<Size> {
+  var places = rules.map(_ => Size(0))
+  for place, rule in rules { places[rule] = place }
+  places
+}
