@@ -47,3 +47,29 @@ test "a rule needs nothing if it's under one that's given the priorities" {
   rules = [tier("a", 1, 1), tier("b", 2, 2), tier("c", 1, 2), tier("d", 1, 2)]
   expect of_tiers(rules, [("c", "d")]) == ["a > c: c", "b > c: c"]
 }
+
+// The rule "ab" changes a to b.
+fn of_moves(moves: [Str]) -> List<Text> {
+  rules = moves.map(move => Rule(move).if_is("f", move[..1]).set("f", move[1..]))
+  described([Field.category("f")], rules)
+}
+
+test "a firing that keeps the result is stopped only if it can come back" {
+  expect of_moves(["bc", "ab", "ba"]) == ["bc > ba: ba ab"]
+  expect of_moves(["bc", "ac", "ba"]).is_empty()
+}
+
+test "one priority is enough for a cycle of several firings that aren't intended" {
+  expect of_moves(["az", "bz", "cz", "ab", "bc", "ca"]) == ["cz > ca: ca ab bc"]
+}
+
+test "a cycle through two firings of one rule needs just one of them stopped" {
+  ends = ["a", "b"].map(name => Rule("{name}z").if_is("f", name).set("f", "z").set("g", "z"))
+  exchange = Rule("swap").if_in("f", ["a", "b"]).if_in("g", ["a", "b"])
+  rules = ends + [exchange.set_from("f", "g").set_from("g", "f")]
+  expect described(["f", "g"].map(name => Field.category(name)), rules) == ["az > swap: swap swap"]
+}
+
+test "a firing is stopped if its target's intended run loops" {
+  expect of_moves(["az", "ab", "bc", "cb"]) == ["az > ab: ab bc cb"]
+}
