@@ -14,15 +14,23 @@ InvalidPreference is Shown {
   }
 }
 
-// `rules` has the earliest first, and `places` has each rule's position in that.
-internal type Order { internal readonly rules: List<Size>, internal readonly places: List<Size> }
+// `rules` has the earliest first, and `places` has each rule's position in that. `ranking` puts
+// each rule over all later ones, so it allows just the intended runs.
+internal type Order {
+  internal readonly rules: List<Size>,
+  internal readonly places: List<Size>,
+  internal readonly ranking: Ranking,
+}
 
 // Keeps taking the most preferred rule that has none of the remaining rules over it.
 internal fn Order.new(rule_set: RuleSet, first: [Text], last: [Text]) -> Order
     fails InvalidPreference {
   preferred = preference(rule_set, first, last)
   rules = ranked(preferred, rule_set.ranking)
-  Order { rules, places: places_in(rules) }
+  chain =
+    List.filled_by(max(rules.size - 1, 0), place => (Int(rules[place]), Int(rules[place + 1])))
+  ranking = Ranking(rules.size, chain) catch _ { panic("no rule is in the order twice") }
+  Order { rules, places: places_in(rules), ranking }
 }
 
 // The rules to go first, then those that aren't named, and then those to go last.

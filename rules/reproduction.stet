@@ -11,7 +11,7 @@ pub fn reproduces(rule_set: RuleSet, report: Report) -> Bool {
       .all(fields => has_every_writer(rule_set, Set.of(fields)))
 }
 
-fn reproduces_loop(rule_set: RuleSet, example: Loop) -> Bool {
+pub fn reproduces_loop(rule_set: RuleSet, example: Loop) -> Bool {
   is_possible(rule_set, example.record)
     and not example.firings.is_empty()
     and leads_to(rule_set, example.record, example.firings, example.record)

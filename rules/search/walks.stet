@@ -47,6 +47,15 @@ internal fn Walk.states_to_search(self) -> [State] {
   if @progress is :came_back(_) { [] } else { @states[..1] }
 }
 
+// If it has come round to a state that it passed, that one's position in `states`.
+internal fn Walk.start_of_cycle(self) -> Size? {
+  match @progress {
+    :came_back(at) => at
+    :strayed => @states[..@fired.size].find_last_where(state => state == @end())
+    :under_way | :stuck => none
+  }
+}
+
 fn Walk.end(self) -> read State { @states.last() else panic("a walk has a start") }
 
 // Goes on from where it stopped, and returns the steps that it took.

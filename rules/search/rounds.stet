@@ -1,0 +1,143 @@
+// The loops of intended runs, which no priority can end, and the rules that they have to wait for.
+import ../order { Order }
+import ../records { Record }
+import ../report { Loop }
+import ../reproduction { is_uninterrupted, reproduces_loop }
+import ../rule_set { RuleSet }
+import ./groups { Group, with_interrupters }
+import ./intentions { Intentions }
+import ./machine { Machine }
+import ./searches { Search }
+import ./walks { Walk }
+
+// A loop on just the fields of the group with that number.
+type Round { group: Size, record: Record, rules: List<Size> }
+
+// The loops that are worth showing, and all the rules in them.
+internal type Rounds { found: List<Round>, blamed: Set<Size> }
+
+internal fn Rounds.new() -> Rounds { Rounds { found: [], blamed: Set() } }
+
+internal fn Rounds.is_empty(self) -> Bool { @found.is_empty() }
+
+// Adds each of the group's loops that has a new rule, unless it just follows a feeder's loop.
+internal fn Rounds.add_from(
+  edit self,
+  number: Size,
+  group: Group,
+  search: Search,
+  intentions: Intentions,
+) {
+  own = Set.of(group.own)
+  for start in intentions.loops {
+    rules = intentions.run_from(start).map(firing => Size(firing.rule))
+    if rules.all(rule => @blamed.has(rule)) { continue }
+    if rules.any(rule => @blamed.has(rule) and not own.has(rule)) { continue }
+    @blamed.extend(rules)
+    @found.push(Round { group: number, record: search.record(start), rules })
+  }
+}
+
+// `loops` has each round that's complete, by its position. `incomplete` has the others' groups.
+internal data Examples { loops: Map<Size, Loop> = Map(), incomplete: List<Size> = [] }
+
+// The loops, apart from any whose rules are all in earlier ones.
+internal fn Examples.shown(self) -> List<Loop> {
+  var shown = List<Loop>(), named = Set<Text>()
+  for position in @loops.keys().sorted() {
+    example = @loops[position]
+    if example.firings.all(name => named.has(name)) { continue }
+    named.extend(example.firings)
+    shown.push(example)
+  }
+
+  shown
+}
+
+// Completes each round with the rules that it waits for, as far as the allowance goes, and returns
+// the steps that it took. `ranked` has the added priorities, and `earlier` was made for other ones.
+internal fn Rounds.complete(
+  self,
+  earlier: Examples,
+  allowance: Int,
+  groups: [Group],
+  ranked: RuleSet,
+  order: Order,
+) -> (Examples, Int) {
+  require allowance >= 0
+
+  var loops = Map<Size, Loop>(), waiting = Map<Size, List<(Size, Round)>>()
+  for position, round in @found {
+    firings = ranked.names_of(round.rules)
+    if is_uninterrupted(ranked, round.record, firings) {
+      loops[position] = Loop { record: round.record, firings }
+    } else if earlier.loops.get(position) is some(example) and reproduces_loop(ranked, example) {
+      loops[position] = example
+    } else {
+      waiting.get_or_insert(round.group, []).push((position, round))
+    }
+  }
+
+  // The groups take turns that double in length, so a long walk can't starve a short one.
+  var detours = waiting.map((number, rounds) => Detour(number, groups[number], rounds, ranked))
+  var left = allowance, turn = 2
+  while left >= 2 and not detours.is_empty() {
+    for edit detour in detours {
+      left -= detour.resume(min(turn, left), edit loops, ranked, order)
+    }
+
+    detours.retain(detour => not detour.laps.is_empty())
+    turn = if turn > left / 2 { left } else { turn * 2 }
+  }
+
+  (Examples { loops, incomplete: detours.map(detour => detour.group) }, allowance - left)
+}
+
+// The walks that are left for one group's rounds, the next one last. `machine` has the wider group.
+type Detour { group: Size, machine: Machine, laps: List<Lap> }
+
+// A walk for the round at that position. At first it fires just the rules that it has to wait for.
+// If those go round by themselves, it starts again as an intended run, so what's shown is never a
+// loop that more priorities would end.
+type Lap { position: Size, route: List<Size>, walk: Walk, is_intended: Bool = false }
+
+fn Detour.new(number: Size, group: Group, rounds: [(Size, Round)], ranked: RuleSet) -> Detour {
+  machine = Machine(ranked, with_interrupters(ranked, group), rounds.map(each => each.1.record))
+  quiet = machine.quiet_state()
+  laps = rounds.map(((position, round)) => {
+    walk = Walk.round(machine.state_of(round.record, quiet), round.rules)
+    Lap { position, route: round.rules, walk }
+  })
+
+  Detour { group: number, machine, laps: laps.reversed() }
+}
+
+// Walks further, adds the loops that it completes, and returns the steps that it took.
+fn Detour.resume(
+  edit self,
+  allowance: Int,
+  edit loops: Map<Size, Loop>,
+  ranked: RuleSet,
+  order: Order,
+) -> Int {
+  require allowance >= 0
+
+  var left = allowance
+  while edit @laps.last() is some(lap) {
+    ranking = if lap.is_intended { order.ranking } else { ranked.ranking }
+    left -= lap.walk.resume(@machine, ranking, left)
+    if not lap.walk.is_over() { break }
+
+    if lap.walk.progress is :strayed and not lap.is_intended {
+      lap.walk = Walk.round(lap.walk.states[0], lap.route)
+      lap.is_intended = true
+    } else {
+      start = lap.walk.start_of_cycle() else panic("a loop always has a rule that can fire")
+      record = @machine.record(lap.walk.states[start])
+      loops[lap.position] = Loop { record, firings: ranked.names_of(lap.walk.fired[start..]) }
+      @laps.pop()
+    }
+  }
+
+  allowance - left
+}

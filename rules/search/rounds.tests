@@ -1,0 +1,68 @@
+import ../fields { Field }
+import ../rule_set { Priority }
+import ../rules { Rule }
+import ./groups { groups_of }
+
+// The rule "f:ab" changes f from a to b.
+fn move(name: Str) -> Rule {
+  Rule(name).if_is(name[..1], name[2..3]).set(name[..1], name[3..])
+}
+
+fn flips() -> List<Rule> { [move("f:ab"), move("f:ba")] }
+
+fn follower() -> Rule { Rule("follow").set_from("g", "f") }
+
+type Sample { rules: List<Rule>, examples: Examples = Examples {}, steps: Int = 0 }
+
+// Finds the rounds with no priorities, and completes them with these.
+fn Sample.complete(edit self, pairs: [(Str, Str)], allowance: Int = 1_000) -> List<Text> {
+  fields = ["f", "g", "h"].map(name => Field.category(name))
+  plain = RuleSet(fields, @rules)
+  ranked = RuleSet(fields, @rules, pairs.map(((higher, lower)) => Priority { higher, lower }))
+  (order, groups) = (Order(ranked, [], []), groups_of(plain))
+  var rounds = Rounds()
+  for number in List.filled_by(groups.size, at => Size(at)).sorted_by(at => groups[at].rules.size) {
+    var search = Search(Machine(plain, groups[number]))
+    _ = search.resume(plain.ranking, 10_000)
+    rounds.add_from(number, groups[number], search, Intentions(search.found, order))
+  }
+
+  (@examples, @steps) = rounds.complete(@examples, allowance, groups, ranked, order)
+  expect @examples.shown().all(example => reproduces_loop(ranked, example))
+  @examples.shown().map(example => example.firings.sorted().join(" "))
+}
+
+test "a rule that only follows a loop isn't named, unless the loop waits for it" {
+  var sample = Sample { rules: [follower()] + flips() }
+  expect sample.complete([]) == ["f:ab f:ba"] and sample.steps == 0
+  expect sample.complete([("follow", "f:ab"), ("follow", "f:ba")]) == ["f:ab f:ba follow follow"]
+  expect sample.steps == 14 and sample.examples.incomplete.is_empty()
+}
+
+test "a loop isn't shown without its waits, and isn't walked again while it still reproduces" {
+  var sample = Sample { rules: [follower()] + flips() }
+  waits = [("follow", "f:ab"), ("follow", "f:ba")]
+  expect sample.complete(waits, 13).is_empty() and sample.steps == 12
+  expect sample.examples.incomplete == [1]
+  expect sample.complete(waits, 14).size == 1
+  expect sample.complete(waits, 0).size == 1
+}
+
+// While f is "a", the last two keep changing g unless it's "done". That's undone while f is "b".
+fn restless() -> List<Rule> {
+  [
+    Rule("undo").if_is("f", "b").if_is("g", "done").set("g", "y"),
+    Rule("to x").if_is("f", "a").if_not_in("g", ["x", "done"]).set("g", "x"),
+    Rule("to y").if_is("f", "a").if_is("g", "x").set("g", "y"),
+  ]
+}
+
+test "if the waits go round by themselves, the intended run is shown" {
+  waits = ["undo", "to x", "to y"].flat_map(name => ["f:ab", "f:ba"].map(flip => (name, flip)))
+  stop = Rule("stop").if_is("f", "a").if_is("g", "x").set("g", "done")
+  var ending = Sample { rules: [stop] + restless() + flips() }
+  expect ending.complete(waits) == ["f:ab f:ba stop to x undo"]
+
+  var endless = Sample { rules: restless() + flips() }
+  expect endless.complete(waits) == ["to x to y"] and endless.examples.incomplete.is_empty()
+}
