@@ -1,15 +1,19 @@
 // Examines an import's correction rules for loops, and for results that depend on their order.
+// Settles them, by finding the priorities that a preferred order takes.
 
 pub module
 
 import ./rules/blame { blames_only_linked }
 import ./rules/fields
+import ./rules/order { Order }
 import ./rules/records
 import ./rules/report
 import ./rules/reproduction { reproduces }
 import ./rules/rule_set
 import ./rules/rules
 import ./rules/search/examination
+import ./rules/search/settling
+import ./rules/settlement
 import ./rules/validation
 
 pub type Value = records.Value
@@ -35,7 +39,13 @@ pub type Loop = report.Loop
 pub type Conflict = report.Conflict
 pub type Outcome = report.Outcome
 
+pub type Settlement = settlement.Settlement
+pub type SettlementVerdict = settlement.SettlementVerdict
+pub type Reason = settlement.Reason
+pub type Run = settlement.Run
+
 pub type CannotFire = rule_set.CannotFire
+pub type InvalidPreference = order.InvalidPreference
 pub type InvalidRuleSet = rule_set.InvalidRuleSet
 pub type InvalidRule = validation.InvalidRule
 pub type Mistake = validation.Mistake
@@ -63,4 +73,16 @@ pub fn examine(rule_set: RuleSet, budget: Budget = default_budget) -> Report {
   if not reproduces(rule_set, found) { panic("the search gave an example that doesn't reproduce") }
   if not blames_only_linked(rule_set.rules, found) { panic("the search blamed unlinked rules") }
   found
+}
+
+// Finds priorities that make every record end as it would if the earliest rule that can fire always
+// did. The rules in `first` are earliest, then the others as they're listed, and then those in
+// `last`, except that the set's own priorities always stand.
+pub fn settle(
+  rule_set: RuleSet,
+  first: [Text] = [],
+  last: [Text] = [],
+  budget: Budget = default_budget,
+) -> Settlement fails InvalidPreference {
+  settling.settle(rule_set, Order(rule_set, first, last), budget)
 }

@@ -16,15 +16,14 @@ InvalidPreference is Shown {
 
 // `rules` has the earliest first, and `places` has each rule's position in that. `ranking` puts
 // each rule over all later ones, so it allows just the intended runs.
-internal type Order {
+pub type Order {
   internal readonly rules: List<Size>,
   internal readonly places: List<Size>,
   internal readonly ranking: Ranking,
 }
 
 // Keeps taking the most preferred rule that has none of the remaining rules over it.
-internal fn Order.new(rule_set: RuleSet, first: [Text], last: [Text]) -> Order
-    fails InvalidPreference {
+pub fn Order.new(rule_set: RuleSet, first: [Text], last: [Text]) -> Order fails InvalidPreference {
   preferred = preference(rule_set, first, last)
   rules = ranked(preferred, rule_set.ranking)
   chain =

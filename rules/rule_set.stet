@@ -1,4 +1,5 @@
 // A set of rules that has been checked against its fields, and how it runs on a real record.
+import graph
 import json
 import ./fields { Field }
 import ./ranking { Ranking }
@@ -106,6 +107,11 @@ pub fn RuleSet.new(fields: [Field], rules: [Rule], priorities: [Priority] = []) 
     users: users_in(rules),
     index: RuleIndex(rules),
   }
+}
+
+// The same rules with more priorities, each as the numbers of a higher rule and a lower one.
+internal fn RuleSet.with_more(self, pairs: [(Int, Int)]) -> RuleSet fails graph.Cycle {
+  RuleSet { ..self, ranking: @ranking.with_more(pairs) }
 }
 
 fn writers_in(rules: [Rule]) -> Map<Text, List<Size>> {

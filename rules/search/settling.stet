@@ -1,0 +1,171 @@
+// Shares the budget among the groups, explores each, and proposes priorities for those that finish.
+//
+// A loop has to wait for rules that the added priorities put over it, so it can't be completed
+// until those are chosen. They in turn depend on which groups finish. So the proposal is revised
+// after the first turns, and again whenever more steps have gone to the explorations.
+import ../order { Order }
+import ../rule_set { Priority, RuleSet }
+import ../settlement { Reason, Run, Settlement }
+import ./exploration { Firing }
+import ./groups { Group, groups_of }
+import ./intentions { Intentions }
+import ./machine { Machine }
+import ./remedies { Remedy, Survey, remedies_for }
+import ./rounds { Examples, Rounds }
+import ./searches { Search }
+import ./shares { Extent, allowance, reserve_of, smallest_first }
+
+// What the explorations have found. `surveys` has the finished ones that need priorities or loop.
+// The others are `waiting` for another turn, smallest first, or have been `passed_over`.
+type Progress {
+  groups: List<Group>,
+  surveys: List<Survey> = [],
+  rounds: Rounds = Rounds(),
+  waiting: Deque<Task> = Deque(),
+  passed_over: List<Size> = [],
+}
+
+// The search of the group with that number.
+type Task { number: Size, search: Search }
+
+// The priorities for the groups that had finished, and the loops as they are with those added.
+type Proposal {
+  remedies: List<Remedy> = [],
+  examples: Examples = Examples {},
+  unexplored: List<Size> = [],
+}
+
+pub fn settle(rule_set: RuleSet, order: Order, budget: Int) -> Settlement {
+  require budget >= 0
+
+  var progress = Progress { groups: groups_of(rule_set) }, proposal = Proposal {}
+  var left = budget - progress.take_first_turns(budget, rule_set, order)
+  left -= proposal.revise(progress, left, rule_set, order)
+  while progress.waiting.first() is some(task) and task.search.found.next_cost <= left {
+    left -= progress.explore_further(left, rule_set, order)
+    left -= proposal.revise(progress, left, rule_set, order)
+  }
+
+  if progress.waiting.is_empty() and not progress.passed_over.is_empty() {
+    panic("a group that's too large can't finish")
+  }
+
+  unfinished = proposal.unexplored + proposal.examples.incomplete
+  Settlement {
+    order: rule_set.names_of(order.rules),
+    reasons: proposal.remedies.map(remedy => reason_for(remedy, progress.surveys, rule_set)),
+    loops: proposal.examples.shown(),
+    unfinished: rule_set.names_of(
+      Set.of(unfinished.flat_map(at => progress.groups[at].own)).keys().sorted()
+    ),
+    steps: budget - left,
+  }
+}
+
+// Gives each group its share, as examining does, and returns the steps that they took.
+fn Progress.take_first_turns(edit self, budget: Int, rule_set: RuleSet, order: Order) -> Int {
+  require budget >= 0
+
+  sizes = @groups.map(group => Extent(rule_set, group, budget))
+  turns = smallest_first(@groups, sizes)
+  last_too_large = turns.last_where(number => sizes[number].is_too_large)
+  reserve = reserve_of(budget, turns.size)
+  var left = budget
+  for done, number in turns {
+    share = allowance(left, turns.size - done, reserve, sizes[number].most_states)
+    to_explore = if @rounds.is_empty() { share } else { min(share, reserve) }
+    var search = Search(Machine(rule_set, @groups[number]))
+    left -= search.resume(rule_set.ranking, to_explore)
+    task = @learn_from(Task { number, search }, order) else continue
+
+    // One that's too large will use any steps that are left, so the others like it aren't kept.
+    if sizes[number].is_too_large and number != last_too_large {
+      @passed_over.push(number)
+    } else {
+      @waiting.push_back(task)
+    }
+  }
+
+  budget - left
+}
+
+// Goes on with one exploration after another, until one doesn't finish, and returns the steps that
+// they took. One that finishes may give the loops more to wait for, so the later ones leave half.
+fn Progress.explore_further(edit self, allowance: Int, rule_set: RuleSet, order: Order) -> Int {
+  require allowance >= 0
+
+  var left = allowance, turn = allowance
+  while @waiting.pop_front() is some(next) {
+    var task = next
+    left -= task.search.resume(rule_set.ranking, turn)
+    if @learn_from(task, order) is some(unfinished) {
+      @waiting.push_front(unfinished)
+      break
+    }
+
+    turn = if @rounds.is_empty() { left } else { left / 2 }
+  }
+
+  allowance - left
+}
+
+// Keeps what's needed of a search that has had a turn, and gives it back if it isn't finished.
+fn Progress.learn_from(edit self, take task: Task, order: Order) -> Task? {
+  if task.search.verdict() == :order_independent { return none }
+
+  intentions = Intentions(task.search.found, order)
+  @rounds.add_from(task.number, @groups[task.number], task.search, intentions)
+  if not task.search.found.is_finished { return task }
+
+  @surveys.push(Survey { search: task.search, intentions })
+  none
+}
+
+// Chooses the priorities afresh, completes the loops, and returns the steps that that took.
+fn Proposal.revise(
+  edit self,
+  progress: Progress,
+  allowance: Int,
+  rule_set: RuleSet,
+  order: Order,
+) -> Int {
+  require allowance >= 0
+
+  remedies = remedies_for(progress.surveys, rule_set.ranking, order)
+  pairs = remedies.map(remedy => (Int(remedy.higher), Int(remedy.lower)))
+  ranked = rule_set.with_more(pairs) catch _ { panic("every priority follows the order") }
+  (examples, taken) = progress.rounds.complete(@examples, allowance, progress.groups, ranked, order)
+
+  // A group that finishes with the last of the steps mustn't cost a smaller one its loop.
+  if not examples.incomplete.is_empty()
+      and @examples.loops.any((at, _) => not examples.loops.has(at)) {
+    return taken
+  }
+
+  unexplored = progress.passed_over + progress.waiting.map(task => task.number)
+  self = Proposal { remedies, examples, unexplored }
+  taken
+}
+
+fn reason_for(remedy: Remedy, surveys: [Survey], rule_set: RuleSet) -> Reason {
+  spot = remedy.harm.spot
+  survey = surveys[spot.survey]
+  Reason {
+    priority: Priority {
+      higher: rule_set.rules[remedy.higher].name,
+      lower: rule_set.rules[remedy.lower].name,
+    },
+    record: survey.search.record(spot.state),
+    intended: run_of(survey.intentions.run_from(spot.state), survey.search, rule_set),
+    other: run_of(remedy.harm.firings, survey.search, rule_set),
+  }
+}
+
+fn run_of(firings: [Firing], search: Search, rule_set: RuleSet) -> Run {
+  end = firings[firings.size - 1].target
+  Run {
+    firings: firings.map(firing => rule_set.rules[firing.rule].name),
+    record: search.record(end),
+    comes_back: not search.found.is_settled(end),
+  }
+}

@@ -1,0 +1,162 @@
+// Settling, on rule sets that are written out.
+import fixfight {
+  Field, InvalidPreference, Priority, Record, Rule, RuleSet, Settlement, examine, settle,
+}
+
+fn categories(names: [Str]) -> List<Field> { names.map(name => Field.category(name)) }
+
+fn fill(name: Str, field: Str, category: Str) -> Rule {
+  Rule(name).if_blank(field).set(field, category)
+}
+
+fn pairs(found: Settlement) -> List<Text> {
+  found.priorities().map(each => "{each.higher} > {each.lower}")
+}
+
+// The only way in which a record can end, once the priorities are added.
+fn only_end(fields: [Field], rules: [Rule], found: Settlement, start: Record) -> Record {
+  rule_set = RuleSet(fields, rules, found.priorities())
+  expect found.verdict() == :settled and examine(rule_set).verdict() == :order_independent
+  var record = start
+  while rule_set.ready(record).last() is some(name) { record = rule_set.replay(record, [name]) }
+  record
+}
+
+fn country_rules() -> List<Rule> {
+  [
+    Rule("from region").if_blank("country").set_from("country", "region"),
+    fill("default", "country", "US"),
+  ]
+}
+
+fn countries(priorities: [Priority] = []) -> RuleSet {
+  RuleSet(categories(["country", "region"]), country_rules(), priorities)
+}
+
+test "no rules are settled, with no steps" {
+  found = settle(RuleSet([], []), budget: 0)
+  expect found == Settlement { order: [], reasons: [], loops: [], unfinished: [], steps: 0 }
+  expect found.verdict() == :settled
+}
+
+test "a conflict is settled for the rule that's preferred" {
+  as_listed = settle(countries())
+  expect as_listed.verdict() == :settled and pairs(as_listed) == ["from region > default"]
+  turned = settle(countries(), first: ["default"])
+  expect turned.verdict() == :settled and pairs(turned) == ["default > from region"]
+}
+
+test "the set's own priorities outrank the preference" {
+  found = settle(countries([Priority { higher: "from region", lower: "default" }]), ["default"])
+  expect found.order == ["from region", "default"]
+  expect found.verdict() == :settled and found.reasons.is_empty()
+}
+
+test "a misspelled or repeated name is refused" {
+  expect settle(countries(), ["defualt"]) fails InvalidPreference.unknown_rule("defualt")
+  expect settle(countries(), ["default"], ["default"]) fails InvalidPreference.repeated_rule(
+    "default"
+  )
+}
+
+test "rules that agree get no priority, and a reason has just its group's fields" {
+  rules = [
+    Rule("bad age").if_outside("age", 0, 120).set_blank("age"),
+    Rule("spell").if_is("country", "USA").set("country", "US"),
+    fill("default", "country", "US"),
+    Rule("ship").if_blank("ship").set_from("ship", "country"),
+  ]
+
+  found = settle(RuleSet([Field.number("age")] + categories(["country", "ship"]), rules))
+  expect found.verdict() == :settled and pairs(found) == ["spell > ship"]
+  reason = found.reasons[0]
+  expect reason.record == Record([("country", :category("USA")), ("ship", :blank)])
+  expect reason.intended.firings == ["spell", "ship"] and reason.other.firings == ["ship", "spell"]
+  expect reason.intended.record.values["ship"] == :category("US")
+  expect reason.other.record.values["ship"] == :category("USA") and not reason.other.comes_back
+}
+
+test "a default waits for the rules that lead to another value" {
+  fields = categories(["region", "country", "currency"])
+  rules = [
+    fill("default country", "country", "US"),
+    fill("default currency", "currency", "USD"),
+    fill("Ontario", "country", "CA").if_is("region", "ON"),
+    fill("Canada", "currency", "CAD").if_is("country", "CA"),
+  ]
+
+  found = settle(RuleSet(fields, rules), last: ["default country", "default currency"])
+  expect pairs(found)
+    == ["Ontario > default country", "Ontario > default currency", "Canada > default currency"]
+  start = Record([("region", :category("ON")), ("country", :blank), ("currency", :blank)])
+  expect "{only_end(fields, rules, found, start)}"
+    == `region = "ON", country = "CA", currency = "CAD"`
+}
+
+test "a priority chains through the set's own" {
+  rules = ["a", "b", "c"].map(name => fill(name, "f", name))
+  found = settle(RuleSet(categories(["f"]), rules, [Priority { higher: "c", lower: "a" }]))
+  expect found.order == ["b", "c", "a"] and pairs(found) == ["b > c"]
+  expect found.verdict() == :settled
+}
+
+test "ten rivals are settled by nine priorities" {
+  (fields, rules) = (categories(["f"]), List.filled_by(10, i => fill("v{i}", "f", "v{i}")))
+  found = settle(RuleSet(fields, rules), ["v7"])
+  expect found.reasons.size == 9
+  expect only_end(fields, rules, found, Record([("f", :blank)])).values["f"] == :category("v7")
+}
+
+test "a loop remains unless the preference leaves it" {
+  rules = [("a", "b"), ("b", "a"), ("b", "c")].map(((from, to)) => {
+    Rule("{from} to {to}").if_is("f", from).set("f", to)
+  })
+
+  rule_set = RuleSet(categories(["f"]), rules)
+  looping = settle(rule_set)
+  expect looping.verdict() == :loops_remain and looping.reasons.is_empty()
+  expect looping.loops.map(each => each.firings.sorted()) == [["a to b", "b to a"]]
+
+  found = settle(rule_set, ["b to c"])
+  expect found.verdict() == :settled and pairs(found) == ["b to c > b to a"]
+  other = found.reasons[0].other
+  expect other.comes_back and other.firings == ["b to a", "a to b"]
+  expect other.record == found.reasons[0].record
+}
+
+test "a loop in one group doesn't stop another from being settled" {
+  tiers = [
+    Rule("gold").if_at_least("spend", 1_000).set("tier", "gold"),
+    Rule("silver").if_between("spend", 200, 1_000).set("tier", "silver"),
+  ]
+
+  fields = [Field.number("spend")] + categories(["tier", "country", "region"])
+  found = settle(RuleSet(fields, tiers + country_rules()))
+  expect found.verdict() == :loops_remain and pairs(found) == ["from region > default"]
+  expect found.loops.map(each => each.record.values["spend"]) == [:number(1_000)]
+}
+
+test "only the rows that disagree with a default are put over it" {
+  rows = List.filled_by(1_000, i => {
+    fill("row {i}", "country", if i % 2 == 0 { "US" } else { "CA" }).if_is("postcode", "p{i}")
+  })
+
+  rule_set = RuleSet(categories(["postcode", "country"]), [fill("default", "country", "US")] + rows)
+  found = settle(rule_set, last: ["default"])
+  expect found.verdict() == :settled
+  expect pairs(found) == List.filled_by(500, i => "row {2 * i + 1} > default")
+}
+
+test "a small group is settled beside groups that use up the budget" {
+  links = List.filled_by(12, i => Rule("link {i}").set_from("f{i + 1}", "f{i}"))
+  fields = List.filled_by(13, i => Field.category("f{i}")) + categories(["a"])
+  rule_set = RuleSet(fields, links + ["x", "y"].map(name => fill(name, "a", name)))
+  found = settle(rule_set, budget: 1_000)
+  expect found.verdict() == :undecided and pairs(found) == ["x > y"]
+  expect not found.unfinished.has("x") and not found.unfinished.has("y")
+  expect found.unfinished
+    == examine(rule_set, 1_000).groups
+      .filter(each => not each.is_finished)
+      .flat_map(each => each.rules)
+  expect 986 <= found.steps <= 1_000
+}
