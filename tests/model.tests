@@ -1,5 +1,5 @@
-// A slow model of how rules run, which tries every record of a small world. It has no groups and no
-// classes, and calls nothing in the package.
+// A slow model of how rules run, which tries every record of a small world. It has no classes,
+// and calls nothing in the package.
 
 // A code for each field's value. 0 is a blank, and fills the places that a world doesn't use.
 pub type Row = [Int; 7]
@@ -101,6 +101,42 @@ pub fn Model.replay(self, rules: [Int], start: Row, firings: [Int]) -> Row? {
   }
 
   row
+}
+
+// The firings of a row's intended run, where `order` has just the rules that run, the earliest
+// first. Then comes its result, or none if it loops.
+pub fn Model.intended(self, order: [Int], start: Row) -> (List<Int>, Row?) {
+  var row = start, passed = Set<Row>(), firings = List<Int>()
+  while passed.add(row) {
+    rule = order.first_where(each => @after(each, row) != row) else return (firings, row)
+    firings.push(rule)
+    row = @after(rule, row)
+  }
+
+  (firings, none)
+}
+
+// Whether every row that has an intended result is sure to end in it.
+pub fn Model.keeps_intentions(self, order: [Int]) -> Bool {
+  @rows().all(row => {
+    result = @intended(order, row).1 else return true
+    @outcomes(order, row) == [result] and not @may_loop(order, row)
+  })
+}
+
+// The rule, and all that assign a field which one of those uses.
+pub fn Model.with_feeders(self, rule: Int) -> Set<Int> {
+  var group = Set.of([rule])
+  for _ in @rules {
+    used = group.keys().flat_map(member => @fields_of(member))
+    group.extend(@all_rules().filter(other => @rules[other].changes.any(change => {
+      match change {
+        :put(field, _) | :copy_to(field, _) => used.has(field)
+      }
+    })))
+  }
+
+  group
 }
 
 pub fn Model.fields_of(self, rule: Int) -> List<Int> {

@@ -134,6 +134,32 @@ pub fn World.new(shape: Shape, seed: u32) -> World {
   world
 }
 
+// Many rules that each move a field on from one value, and few priorities. Most move it toward "z",
+// where it stays, so runs often part and some come back, though the intended ones often settle.
+pub fn World.tangled(seed: u32) -> World {
+  var rng = random.new(seed), world = World { model: Model { allowed: [] }, columns: [], rules: [] }
+  for field in 0..3 { world.add_listed("f{field}", [1, 2, 3], edit rng) }
+  for rule in 0..6 + rng.below(10) {
+    (field, from) = (rng.below(3), 1 + rng.below(2))
+    to = if rule < 4 or rng.below(2) == 0 { 3 } else { 3 - from }
+    var draft = Draft {
+      rule: Rule("{rule}")
+        .if_is("f{field}", category_names[from])
+        .set("f{field}", category_names[to]),
+      checks: [Check { field, passing: [from] }],
+      changes: [:put(field, to)],
+    }
+
+    if rng.below(2) == 0 { world.add_test(edit draft, rng.below(field + 1), edit rng) }
+    if rng.below(8) == 0 { world.add_change(edit draft, (field + 1) % 3, edit rng) }
+    world.rules.push(draft.rule)
+    world.model.rules.push(ModelRule { checks: draft.checks, changes: draft.changes })
+    if rule > 0 and rng.below(4) == 0 { world.model.priorities.push((rng.below(rule), rule)) }
+  }
+
+  world
+}
+
 // Adds a field, a rule with priority that copies another to it, and sometimes a rule of any kind.
 fn World.add_follower(edit self, edit rng: Rng) {
   (field, source, rule) = (@columns.size, rng.below(@columns.size), @rules.size)
