@@ -33,6 +33,11 @@ pub fn Record.new(take values: List<(Text, Value)>) -> Record {
   Record { values: Map.of_pairs(values) }
 }
 
+// Just the fields that hold something else in the earlier record.
+internal fn Record.changes_from(self, earlier: Record) -> Record {
+  Record { values: @values.filter((field, value) => earlier.values.get(field) != value) }
+}
+
 const blank_value = Value.blank
 
 // A field's value as the rules see it, which is blank if a caller gave an empty category.

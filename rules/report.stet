@@ -78,8 +78,8 @@ Conflict is Shown {
   fn text(self) -> Text {
     var lines: List<Text> = ["Conflict between {quoted(@rules)}", "  record: {@record}"]
     for outcome in @outcomes {
-      changes = outcome.record.values.filter((field, value) => @record.values.get(field) != value)
-      lines.push("  firing {quoted(outcome.firings)} ends with {Record { values: changes }}")
+      changes = outcome.record.changes_from(@record)
+      lines.push("  firing {quoted(outcome.firings)} ends with {changes}")
       lines.push(match outcome.priorities {
         some(priorities) => "    to choose this, put {priorities.map(each => "{each}").join(", ")}"
         none => "    no priorities were found: mend the loops or raise the budget first"
@@ -90,4 +90,4 @@ Conflict is Shown {
   }
 }
 
-fn quoted(names: [Text]) -> Text { names.map(name => json.quote(name)).join(", ") }
+internal fn quoted(names: [Text]) -> Text { names.map(name => json.quote(name)).join(", ") }

@@ -1,6 +1,6 @@
 // What settling a rule set found.
 import ./records { Record }
-import ./report { Loop }
+import ./report { Loop, quoted }
 import ./rule_set { Priority }
 
 pub type SettlementVerdict =
@@ -38,4 +38,47 @@ pub fn Settlement.verdict(self) -> SettlementVerdict {
 
   if not @loops.is_empty() { return :loops_remain }
   if @unfinished.is_empty() { :settled } else { :undecided }
+}
+
+Settlement is Shown {
+  fn text(self) -> Text {
+    var summary = List<Text>()
+    if not @unfinished.is_empty() {
+      summary.push("Not fully explored within the budget: {quoted(@unfinished)}")
+    }
+
+    summary.push(match @verdict() {
+      :settled => "Verdict: settled"
+      :loops_remain => "Verdict: loops remain"
+      :undecided => "Verdict: undecided"
+    })
+
+    parts = @reasons.map(each => "{each}") + @loops.map(each => "{each}")
+    (parts + [summary.join("\n")]).join("\n\n")
+  }
+}
+
+Reason is Shown {
+  fn text(self) -> Text {
+    lines: List<Text> = [
+      "Put {@priority}",
+      "  record: {@record}",
+      "  with it, {@intended.described(@record)}",
+      "  without it, {@other.described(@record)}",
+    ]
+
+    lines.join("\n")
+  }
+}
+
+fn Run.described(self, start: Record) -> Text {
+  ending = if not @comes_back {
+    "ends with {@record.changes_from(start)}"
+  } else if @record == start {
+    "comes back to that record"
+  } else {
+    "comes back to {@record}"
+  }
+
+  "firing {quoted(@firings)} {ending}"
 }

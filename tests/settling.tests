@@ -160,3 +160,43 @@ test "a small group is settled beside groups that use up the budget" {
       .flat_map(each => each.rules)
   expect 986 <= found.steps <= 1_000
 }
+
+const printed = """
+  Put "a to z" over "a to b"
+    record: f = "a"
+    with it, firing "a to z" ends with f = "z"
+    without it, firing "a to b", "b to c", "c to b" comes back to f = "b"
+
+  Put "p to z" over "p to q"
+    record: f = "p"
+    with it, firing "p to z" ends with f = "z"
+    without it, firing "p to q", "q to p" comes back to that record
+
+  Put "from region" over "default"
+    record: country = blank, region = "other 1"
+    with it, firing "from region" ends with country = "other 1"
+    without it, firing "default" ends with country = "US"
+
+  Loop
+    record: f = "b"
+    comes back after firing "b to c", "c to b"
+
+  Not fully explored within the budget: "wide"
+  Verdict: loops remain
+  """
+
+test "it prints each priority with its reason, then the loops, unfinished rules and verdict" {
+  moves = ["az", "ab", "bc", "cb", "pz", "qp", "pq"].map(move => {
+    Rule("{move[..1]} to {move[1..]}").if_is("f", move[..1]).set("f", move[1..])
+  })
+
+  others = List.filled_by(12, i => Field.category("g{i}"))
+  var wide = Rule("wide").set("g0", "x")
+  for field in others { wide = wide.if_blank(field.name) }
+
+  fields = categories(["f", "country", "region"]) + others
+  expect "{settle(RuleSet(fields, moves + country_rules() + [wide]), budget: 300)}" == printed
+  expect "{settle(RuleSet(fields, []))}" == "Verdict: settled"
+  expect "{settle(RuleSet(fields, [wide]), budget: 9)}"
+    == "Not fully explored within the budget: \"wide\"\nVerdict: undecided"
+}
