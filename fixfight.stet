@@ -3,8 +3,9 @@
 
 pub module
 
-import ./rules/blame { blames_only_linked }
+import ./rules/blame { blames_only_linked, settles_only_linked }
 import ./rules/fields
+import ./rules/justification { is_justified }
 import ./rules/order { Order }
 import ./rules/records
 import ./rules/report
@@ -84,5 +85,12 @@ pub fn settle(
   last: [Text] = [],
   budget: Budget = default_budget,
 ) -> Settlement fails InvalidPreference {
-  settling.settle(rule_set, Order(rule_set, first, last), budget)
+  claim if succeeds {
+    is_justified(rule_set, result) and settles_only_linked(rule_set.rules, result)
+  }
+
+  found = settling.settle(rule_set, Order(rule_set, first, last), budget)
+  if not is_justified(rule_set, found) { panic("settling gave an example that doesn't reproduce") }
+  if not settles_only_linked(rule_set.rules, found) { panic("settling blamed unlinked rules") }
+  found
 }

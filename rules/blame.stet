@@ -3,6 +3,7 @@
 import graph { UnionFind }
 import ./report { Conflict, Report }
 import ./rules { Rule }
+import ./settlement { Settlement }
 
 // Whether shared fields link all the rules that each loop or conflict names, directly or through
 // other rules.
@@ -10,6 +11,16 @@ pub fn blames_only_linked(rules: [Rule], report: Report) -> Bool {
   families = families_of(rules)
   report.loops.all(each => are_one_family(each.firings, families))
     and report.conflicts.all(each => are_one_family(named_in(each), families))
+}
+
+// The same for each of a settlement's loops, and each priority with the firings of its reason.
+pub fn settles_only_linked(rules: [Rule], settlement: Settlement) -> Bool {
+  families = families_of(rules)
+  settlement.loops.all(each => are_one_family(each.firings, families))
+    and settlement.reasons.all(each => {
+      firings = each.intended.firings + each.other.firings
+      are_one_family(firings + [each.priority.higher, each.priority.lower], families)
+    })
 }
 
 // A label for each rule's name. Two rules have the same one if shared fields link them.

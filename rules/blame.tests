@@ -1,6 +1,7 @@
 import ./records { Record }
 import ./report { Loop, Outcome }
 import ./rule_set { Priority }
+import ./settlement { Reason, Run }
 
 // The last rule is all that links the first two, and "apart" shares no field with any other.
 fn sample() -> List<Rule> {
@@ -40,4 +41,18 @@ test "a conflict's rules, firings and priorities all have to be linked" {
   (higher, lower) = (each("right", "apart"), each("left", "apart"))
   expect accepts_conflict(rule, firing, higher, lower)
     == not [rule, firing, higher, lower].has("apart")
+}
+
+test "a settlement's priorities, runs and loops all have to be linked" {
+  names = List.filled_by<Text>(5, _ => each("right", "apart"))
+  reason = Reason {
+    priority: Priority { higher: names[2], lower: names[3] },
+    record: Record([]),
+    intended: Run { firings: ["left", names[0]], record: Record([]) },
+    other: Run { firings: [names[1]], record: Record([]) },
+  }
+
+  loops = [Loop { record: Record([]), firings: ["left", names[4]] }]
+  found = Settlement { order: [], reasons: [reason], loops, unfinished: [], steps: 0 }
+  expect settles_only_linked(sample(), found) == not names.has("apart")
 }

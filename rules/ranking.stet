@@ -38,6 +38,15 @@ internal fn Ranking.above_any(self, rules: [Size]) -> BitSet {
   all
 }
 
+// Whether the lower rule would wait for one of the `able` ones if the higher weren't put over it.
+// If it was put there twice, only one is taken away.
+internal fn Ranking.waits_without(self, higher: Size, lower: Size, able: [Size]) -> Bool {
+  (taken, contenders) = (@over[lower].find(higher), BitSet.of(able))
+  any at, other in @over[lower] {
+    at != taken and (contenders.has(other) or @above[other].has_any(contenders))
+  }
+}
+
 // Of the rules that could fire, those that needn't wait for one of the others.
 internal fn Ranking.foremost(self, rules: [Size]) -> List<Size> {
   contenders = BitSet.of(rules)

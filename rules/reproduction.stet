@@ -11,7 +11,7 @@ pub fn reproduces(rule_set: RuleSet, report: Report) -> Bool {
       .all(fields => has_every_writer(rule_set, Set.of(fields)))
 }
 
-pub fn reproduces_loop(rule_set: RuleSet, example: Loop) -> Bool {
+internal fn reproduces_loop(rule_set: RuleSet, example: Loop) -> Bool {
   is_possible(rule_set, example.record)
     and not example.firings.is_empty()
     and leads_to(rule_set, example.record, example.firings, example.record)
@@ -28,7 +28,7 @@ fn reproduces_conflict(rule_set: RuleSet, example: Conflict) -> Bool {
     })
 }
 
-fn is_possible(rule_set: RuleSet, record: Record) -> Bool {
+internal fn is_possible(rule_set: RuleSet, record: Record) -> Bool {
   record.values.all(
     (name, value) => rule_set.fields.get(name) is some(field) and field.allows(value)
   )
@@ -36,7 +36,7 @@ fn is_possible(rule_set: RuleSet, record: Record) -> Bool {
 
 // Whether each rule that assigns one of these fields uses only these. Otherwise an outcome could
 // look settled just because the rule that would change it doesn't apply.
-fn has_every_writer(rule_set: RuleSet, fields: Set<Text>) -> Bool {
+internal fn has_every_writer(rule_set: RuleSet, fields: Set<Text>) -> Bool {
   fields.all(field => {
     rule_set.writers_of(field).all(writer => fields.has_all(rule_set.rules[writer].fields()))
   })

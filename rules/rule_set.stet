@@ -1,5 +1,4 @@
 // A set of rules that has been checked against its fields, and how it runs on a real record.
-import graph
 import json
 import ./fields { Field }
 import ./ranking { Ranking }
@@ -109,9 +108,10 @@ pub fn RuleSet.new(fields: [Field], rules: [Rule], priorities: [Priority] = []) 
   }
 }
 
-// The same rules with more priorities, each as the numbers of a higher rule and a lower one.
-internal fn RuleSet.with_more(self, pairs: [(Int, Int)]) -> RuleSet fails graph.Cycle {
-  RuleSet { ..self, ranking: @ranking.with_more(pairs) }
+// The same rules with more priorities, or none if those would be refused.
+internal fn RuleSet.with_more(self, priorities: [Priority]) -> RuleSet? {
+  ranking = @ranking.with_more(pairs_of(priorities, @names)) catch _ { return none }
+  RuleSet { ..self, ranking }
 }
 
 fn writers_in(rules: [Rule]) -> Map<Text, List<Size>> {
@@ -135,10 +135,14 @@ fn users_in(rules: [Rule]) -> Map<Text, List<Size>> {
 }
 
 fn rank(names: Set<Text>, priorities: [Priority]) -> Ranking fails InvalidRuleSet {
-  pairs = priorities.map(each => (number_of(each.higher, names), number_of(each.lower, names)))
+  pairs = pairs_of(priorities, names)
   Ranking(names.size, pairs) catch cycle {
     fail :circular_priorities(cycle.nodes.reversed().map(rule => copy names.key_at(rule)))
   }
+}
+
+fn pairs_of(priorities: [Priority], names: Set<Text>) -> List<(Int, Int)> fails InvalidRuleSet {
+  priorities.map(each => (number_of(each.higher, names), number_of(each.lower, names)))
 }
 
 fn number_of(name: Str, names: Set<Text>) -> Int fails InvalidRuleSet {
@@ -188,7 +192,7 @@ pub fn RuleSet.ready(self, record: Record) -> List<Text> { @names_of(@ready_numb
 fn RuleSet.ready_numbers(self, record: Record) -> List<Size> { @ranking.foremost(@able(record)) }
 
 // The rules that can fire, whatever their priorities.
-fn RuleSet.able(self, record: Record) -> List<Size> {
+internal fn RuleSet.able(self, record: Record) -> List<Size> {
   claim every number, rule in @rules {
     result.any(each => each == number) == (rule.fire(record) is not none)
   }

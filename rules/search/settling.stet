@@ -132,8 +132,8 @@ fn Proposal.revise(
   require allowance >= 0
 
   remedies = remedies_for(progress.surveys, rule_set.ranking, order)
-  pairs = remedies.map(remedy => (Int(remedy.higher), Int(remedy.lower)))
-  ranked = rule_set.with_more(pairs) catch _ { panic("every priority follows the order") }
+  ranked = rule_set.with_more(remedies.map(remedy => priority_of(remedy, rule_set)))
+    else panic("every priority follows the order")
   (examples, taken) = progress.rounds.complete(@examples, allowance, progress.groups, ranked, order)
 
   // A group that finishes with the last of the steps mustn't cost a smaller one its loop.
@@ -147,14 +147,15 @@ fn Proposal.revise(
   taken
 }
 
+fn priority_of(remedy: Remedy, rule_set: RuleSet) -> Priority {
+  Priority { higher: rule_set.rules[remedy.higher].name, lower: rule_set.rules[remedy.lower].name }
+}
+
 fn reason_for(remedy: Remedy, surveys: [Survey], rule_set: RuleSet) -> Reason {
   spot = remedy.harm.spot
   survey = surveys[spot.survey]
   Reason {
-    priority: Priority {
-      higher: rule_set.rules[remedy.higher].name,
-      lower: rule_set.rules[remedy.lower].name,
-    },
+    priority: priority_of(remedy, rule_set),
     record: survey.search.record(spot.state),
     intended: run_of(survey.intentions.run_from(spot.state), survey.search, rule_set),
     other: run_of(remedy.harm.firings, survey.search, rule_set),

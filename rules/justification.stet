@@ -1,0 +1,60 @@
+// Checks a settlement's reasons and loops by running the rules as they were written, on the records
+// as they're shown. It shares none of the search's classes, codes or graphs.
+import ./records { Record }
+import ./reproduction { has_every_writer, is_possible, reproduces_loop }
+import ./rule_set { RuleSet }
+import ./settlement { Reason, Run, Settlement }
+
+// Whether the priorities are accepted together, each is needed, and the loops remain with them.
+pub fn is_justified(rule_set: RuleSet, settlement: Settlement) -> Bool {
+  ranked = rule_set.with_more(settlement.priorities()) else return false
+  order = Set.of(rule_set.numbers_of(settlement.order) catch _ { return false })
+  order.size == rule_set.rules.size
+    and settlement.loops.all(each => reproduces_loop(ranked, each))
+    and settlement.reasons.all(each => shows_need(each, ranked, order))
+    and Set.of(settlement.reasons.map(each => each.record.values.keys()))
+      .all(fields => has_every_writer(rule_set, Set.of(fields)))
+}
+
+fn shows_need(reason: Reason, ranked: RuleSet, order: Set<Size>) -> Bool {
+  higher = ranked.number_named(reason.priority.higher) else return false
+  lower = ranked.number_named(reason.priority.lower) else return false
+  is_intended = happens(reason.intended, reason.record, ranked, (rule, able) => {
+    able.min_by(each => place_of(each, order)) == rule and ranked.ranking.foremost(able).has(rule)
+  })
+
+  // Taking a priority away can only free more rules, so the others are held to the stricter test.
+  is_freed = happens(reason.other, reason.record, ranked, (rule, able) => {
+    if rule == lower {
+      not ranked.ranking.waits_without(higher, lower, able)
+    } else {
+      ranked.ranking.foremost(able).has(rule)
+    }
+  })
+
+  place_of(higher, order) < place_of(lower, order)
+    and is_possible(ranked, reason.record)
+    and is_intended
+    and not reason.intended.comes_back
+    and is_freed
+    and (reason.other.comes_back or reason.other.record != reason.intended.record)
+}
+
+fn place_of(rule: Size, order: Set<Size>) -> Size {
+  order.position(rule) else panic("the order has every rule")
+}
+
+// Whether the run goes and ends as it says. `may_fire` is given each of its rules, and all that can
+// fire at the time.
+fn happens(run: Run, start: Record, rule_set: RuleSet, may_fire: fn(Size, [Size]) -> Bool) -> Bool {
+  var record = copy start, has_passed_end = false
+  for name in run.firings {
+    rule = rule_set.number_named(name) else return false
+    if not may_fire(rule, rule_set.able(record)) { return false }
+    if record == run.record { has_passed_end = true }
+    record = rule_set.rules[rule].fire(record) else return false
+  }
+
+  record == run.record
+    and if run.comes_back { has_passed_end } else { rule_set.able(record).is_empty() }
+}
