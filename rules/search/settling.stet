@@ -6,6 +6,7 @@
 import ../order { Order }
 import ../rule_set { Priority, RuleSet }
 import ../settlement { Reason, Run, Settlement }
+import ./assurance { is_assured }
 import ./exploration { Firing }
 import ./groups { Group, groups_of }
 import ./intentions { Intentions }
@@ -28,8 +29,10 @@ type Progress {
 // The search of the group with that number.
 type Task { number: Size, search: Search }
 
-// The priorities for the groups that had finished, and the loops as they are with those added.
+// The priorities for the first few surveys, which were all that had finished, and the loops as they
+// are with those added.
 type Proposal {
+  survey_count: Size = 0,
   remedies: List<Remedy> = [],
   examples: Examples = Examples {},
   unexplored: List<Size> = [],
@@ -51,7 +54,7 @@ pub fn settle(rule_set: RuleSet, order: Order, budget: Int) -> Settlement {
   }
 
   unfinished = proposal.unexplored + proposal.examples.incomplete
-  Settlement {
+  found = Settlement {
     order: rule_set.names_of(order.rules),
     reasons: proposal.remedies.map(remedy => reason_for(remedy, progress.surveys, rule_set)),
     loops: proposal.examples.shown(),
@@ -60,6 +63,22 @@ pub fn settle(rule_set: RuleSet, order: Order, budget: Int) -> Settlement {
     ),
     steps: budget - left,
   }
+
+  if not is_enough(found, progress.surveys[..proposal.survey_count], rule_set, order) {
+    panic("the priorities leave a record free to miss its intended result")
+  }
+
+  found
+}
+
+// Whether the priorities keep each state to its intended result, and each has one if it's settled.
+fn is_enough(settlement: Settlement, surveys: [Survey], rule_set: RuleSet, order: Order) -> Bool {
+  ranked = rule_set.with_more(settlement.priorities()) else return false
+  surveys.all(survey => {
+    results = survey.intentions.results
+    is_assured(survey.search.found, results, ranked.ranking, order)
+      and (settlement.verdict() != :settled or results.all(result => result is not none))
+  })
 }
 
 // Gives each group its share, as examining does, and returns the steps that they took.
@@ -143,7 +162,7 @@ fn Proposal.revise(
   }
 
   unexplored = progress.passed_over + progress.waiting.map(task => task.number)
-  self = Proposal { remedies, examples, unexplored }
+  self = Proposal { survey_count: progress.surveys.size, remedies, examples, unexplored }
   taken
 }
 
