@@ -1,4 +1,5 @@
-// Examines large rule sets of several shapes with the default budget, and checks each report.
+// Examines and settles large rule sets of several shapes with the default budget, and checks each
+// answer.
 import fixfight { Field, Priority, Rule, RuleSet }
 
 fn numbered_fields(count: Size) -> List<Field> {
@@ -99,6 +100,71 @@ fn waiting_conflict(followers: Size) -> RuleSet {
   RuleSet(numbered_fields(followers + 1), renames + rules, ranks)
 }
 
+// Two lookup tables that fill the same blank, and disagree on half of their pairs of rows.
+fn two_tables(rows: Size) -> RuleSet {
+  rules = ["f0", "f1"].flat_map(key => List.filled_by(rows, i => {
+    Rule("{key} {i}").if_is(key, "{i}").if_blank("f2").set("f2", "value {i % 2}")
+  }))
+
+  RuleSet(numbered_fields(3), rules)
+}
+
+// Each rule raises a number to its own level, and the last takes it back from just below the top.
+// So every firing is on a cycle, and one priority ends them all.
+fn climb(levels: Size) -> RuleSet {
+  rules = List.filled_by(levels, i => Rule("{i}").if_between("n", 0, i).set_number("n", i + 1))
+  fall = Rule("fall").if_between("n", levels - 1, levels - 1).set_number("n", 0)
+  RuleSet([Field.number("n")], rules + [fall])
+}
+
+// Every rule can undo each of the others, until the first one stops them all.
+fn free_for_all(count: Size) -> RuleSet {
+  rules = List.filled_by(count, i => Rule("{i}").if_is_not("f0", "done").set("f0", "value {i}"))
+  RuleSet(numbered_fields(1), [Rule("stop").set("f0", "done")] + rules)
+}
+
+fn check_settling(name: Str, rule_set: RuleSet, expected: Str, first: [Text] = []) {
+  start = Clock.monotonic()
+  found = fixfight.settle(rule_set, first)
+  Console.print("settling {name}: {found.steps} steps in {Clock.monotonic() - start}")
+
+  counts = "{found.reasons.size} priorities, {found.loops.size} loops"
+  summary = "{found.verdict()}, {counts}, {found.unfinished.size} unfinished"
+  if summary != expected {
+    Console.print("{name}: expected {expected}, but got {summary}")
+  }
+}
+
+fn settle_all() {
+  for (name, rule_set, priorities) in [
+    ("separate pairs", separate_pairs(5_000), 5_000),
+    ("lookup table", lookup_table(2_000), 2_000),
+    ("one blank", one_blank(1_000, false), 999),
+    ("ranked", one_blank(5_000, true), 0),
+    ("two tables", two_tables(200), 20_000),
+    ("climb", climb(500), 1),
+    ("free for all", free_for_all(500), 499),
+    ("waiting conflict", waiting_conflict(500), 1),
+  ] {
+    check_settling(name, rule_set, "settled, {priorities} priorities, 0 loops, 0 unfinished")
+  }
+
+  highest_first = List.filled_by(500, i => "{499 - i}")
+  expected = "settled, 499 priorities, 0 loops, 0 unfinished"
+  check_settling("tiers", overlapping_tiers(500), expected, highest_first)
+
+  for (name, rule_set, loops) in [
+    ("long loop", long_loop(5_000), 1),
+    ("ranked loops", ranked_loops(5_000), 5_000),
+    ("waiting loop", waiting_loop(500), 1),
+  ] {
+    check_settling(name, rule_set, "loops_remain, 0 priorities, {loops} loops, 0 unfinished")
+  }
+
+  check_settling("chain", copies(200, false), "undecided, 0 priorities, 0 loops, 193 unfinished")
+  check_settling("ring", copies(40, true), "undecided, 0 priorities, 0 loops, 40 unfinished")
+}
+
 fn check(name: Str, rule_set: RuleSet, expected: Str) {
   start = Clock.monotonic()
   report = fixfight.examine(rule_set)
@@ -123,4 +189,5 @@ fn main() {
   check("ranked loops", ranked_loops(5_000), "faulty, 5000 loops, 0 conflicts, 0 unfinished")
   check("waiting loop", waiting_loop(500), "faulty, 1 loops, 0 conflicts, 0 unfinished")
   check("waiting conflict", waiting_conflict(500), "faulty, 0 loops, 1 conflicts, 0 unfinished")
+  settle_all()
 }
