@@ -89,6 +89,11 @@ pub fn settle(
     is_justified(rule_set, result) and settles_only_linked(rule_set.rules, result)
   }
 
+  claim if succeeds { 0 <= result.steps <= budget }
+  claim if succeeds and not result.unfinished.is_empty() {
+    budget - result.steps <= rule_set.rules.size
+  }
+
   found = settling.settle(rule_set, Order(rule_set, first, last), budget)
   if not is_justified(rule_set, found) { panic("settling gave an example that doesn't reproduce") }
   if not settles_only_linked(rule_set.rules, found) { panic("settling blamed unlinked rules") }

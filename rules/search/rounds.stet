@@ -8,6 +8,7 @@ import ./groups { Group, with_interrupters }
 import ./intentions { Intentions }
 import ./machine { Machine }
 import ./searches { Search }
+import ./shares { steps_taken }
 import ./walks { Walk }
 
 // A loop on just the fields of the group with that number.
@@ -66,6 +67,9 @@ internal fn Rounds.complete(
 ) -> (Examples, Int) {
   require allowance >= 0
 
+  claim 0 <= result.1 <= allowance and result.1 == steps_taken()
+  claim result.0.incomplete.is_empty() or allowance - result.1 < 2
+
   var loops = Map<Size, Loop>(), waiting = Map<Size, List<(Size, Round)>>()
   for position, round in @found {
     firings = ranked.names_of(round.rules)
@@ -82,6 +86,8 @@ internal fn Rounds.complete(
   var detours = waiting.map((number, rounds) => Detour(number, groups[number], rounds, ranked))
   var left = allowance, turn = 2
   while left >= 2 and not detours.is_empty() {
+    invariant 0 <= left <= allowance and allowance - left == steps_taken() and turn >= 0
+
     for edit detour in detours {
       left -= detour.resume(min(turn, left), edit loops, ranked, order)
     }
@@ -122,8 +128,12 @@ fn Detour.resume(
 ) -> Int {
   require allowance >= 0
 
+  claim 0 <= result <= allowance and result == steps_taken()
+
   var left = allowance
   while edit @laps.last() is some(lap) {
+    invariant 0 <= left <= allowance and allowance - left == steps_taken()
+
     ranking = if lap.is_intended { order.ranking } else { ranked.ranking }
     left -= lap.walk.resume(@machine, ranking, left)
     if not lap.walk.is_over() { break }

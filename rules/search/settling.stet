@@ -14,7 +14,8 @@ import ./machine { Machine }
 import ./remedies { Remedy, Survey, remedies_for }
 import ./rounds { Examples, Rounds }
 import ./searches { Search }
-import ./shares { Extent, allowance, reserve_of, smallest_first }
+import ./shares { Extent, allowance, is_spent, reserve_of, smallest_first, steps_taken }
+import ./walks { Walk }
 
 // What the explorations have found. `surveys` has the finished ones that need priorities or loop.
 // The others are `waiting` for another turn, smallest first, or have been `passed_over`.
@@ -38,13 +39,38 @@ type Proposal {
   unexplored: List<Size> = [],
 }
 
+// Each waiting search is unfinished, and no record costs it more than a step more than the rules.
+spec fn Progress.is_within(self, rule_set: RuleSet) -> Bool {
+  every task in @waiting.items() { task.is_within(rule_set) }
+}
+
+spec fn Task.is_within(self, rule_set: RuleSet) -> Bool {
+  not @search.found.is_finished and @search.machine.rule_count() <= rule_set.rules.size
+}
+
+// It covers every search that has finished, and all of its loops are complete.
+spec fn Proposal.is_current(self, progress: Progress) -> Bool {
+  @examples.incomplete.is_empty()
+    and @unexplored.size == progress.passed_over.size + progress.waiting.size
+}
+
 pub fn settle(rule_set: RuleSet, order: Order, budget: Int) -> Settlement {
   require budget >= 0
+
+  // It counts every search and walk, and nothing else looks at a state or fires a rule.
+  claim 0 <= result.steps <= budget and result.steps == steps_taken()
+  claim never uses Machine.able_rules except [Search.resume, Walk.resume]
+  claim never uses Machine.fire except [Search.resume, Walk.resume]
+  claim result.unfinished.is_empty() or budget - result.steps <= rule_set.rules.size
 
   var progress = Progress { groups: groups_of(rule_set) }, proposal = Proposal {}
   var left = budget - progress.take_first_turns(budget, rule_set, order)
   left -= proposal.revise(progress, left, rule_set, order)
   while progress.waiting.first() is some(task) and task.search.found.next_cost <= left {
+    invariant left >= 0 and budget - left == steps_taken()
+    invariant progress.is_within(rule_set)
+    invariant proposal.is_current(progress) or left < 2
+
     left -= progress.explore_further(left, rule_set, order)
     left -= proposal.revise(progress, left, rule_set, order)
   }
@@ -85,12 +111,18 @@ fn is_enough(settlement: Settlement, surveys: [Survey], rule_set: RuleSet, order
 fn Progress.take_first_turns(edit self, budget: Int, rule_set: RuleSet, order: Order) -> Int {
   require budget >= 0
 
+  claim 0 <= result <= budget and result == steps_taken()
+  claim if (old self).is_within(rule_set) { @is_within(rule_set) }
+
   sizes = @groups.map(group => Extent(rule_set, group, budget))
   turns = smallest_first(@groups, sizes)
   last_too_large = turns.last_where(number => sizes[number].is_too_large)
   reserve = reserve_of(budget, turns.size)
   var left = budget
   for done, number in turns {
+    invariant 0 <= left <= budget and budget - left == steps_taken()
+    invariant if (old self).is_within(rule_set) { @is_within(rule_set) }
+
     share = allowance(left, turns.size - done, reserve, sizes[number].most_states)
     to_explore = if @rounds.is_empty() { share } else { min(share, reserve) }
     var search = Search(Machine(rule_set, @groups[number]))
@@ -113,8 +145,14 @@ fn Progress.take_first_turns(edit self, budget: Int, rule_set: RuleSet, order: O
 fn Progress.explore_further(edit self, allowance: Int, rule_set: RuleSet, order: Order) -> Int {
   require allowance >= 0
 
+  claim 0 <= result <= allowance and result == steps_taken()
+  claim if (old self).is_within(rule_set) { @is_within(rule_set) }
+
   var left = allowance, turn = allowance
   while @waiting.pop_front() is some(next) {
+    invariant 0 <= turn <= left <= allowance and allowance - left == steps_taken()
+    invariant if (old self).is_within(rule_set) { @is_within(rule_set) }
+
     var task = next
     left -= task.search.resume(rule_set.ranking, turn)
     if @learn_from(task, order) is some(unfinished) {
@@ -130,6 +168,9 @@ fn Progress.explore_further(edit self, allowance: Int, rule_set: RuleSet, order:
 
 // Keeps what's needed of a search that has had a turn, and gives it back if it isn't finished.
 fn Progress.learn_from(edit self, take task: Task, order: Order) -> Task? {
+  claim identical(result, if (old task).search.found.is_finished { none } else { old task })
+  claim identical(@waiting, old @waiting)
+
   if task.search.verdict() == :order_independent { return none }
 
   intentions = Intentions(task.search.found, order)
@@ -149,6 +190,9 @@ fn Proposal.revise(
   order: Order,
 ) -> Int {
   require allowance >= 0
+
+  claim 0 <= result <= allowance and result == steps_taken()
+  claim @is_current(progress) or allowance - result < 2
 
   remedies = remedies_for(progress.surveys, rule_set.ranking, order)
   ranked = rule_set.with_more(remedies.map(remedy => priority_of(remedy, rule_set)))
