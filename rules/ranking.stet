@@ -47,8 +47,16 @@ internal fn Ranking.waits_without(self, higher: Size, lower: Size, able: [Size])
   }
 }
 
+internal spec fn Ranking.is_over(self, higher: Int, lower: Int) -> Bool {
+  0 <= lower < @above.size and @above[lower].has(higher)
+}
+
 // Of the rules that could fire, those that needn't wait for one of the others.
 internal fn Ranking.foremost(self, rules: [Size]) -> List<Size> {
+  claim every rule in rules {
+    result.has(rule) or rules.any(other => @is_over(other, rule))
+  }
+
   contenders = BitSet.of(rules)
   rules.filter(rule => not @above[rule].has_any(contenders))
 }

@@ -6,7 +6,7 @@
 import ../order { Order }
 import ../rule_set { Priority, RuleSet }
 import ../settlement { Reason, Run, Settlement }
-import ./assurance { is_assured }
+import ./assurance { has_one_end_each, is_assured, keeps_intentions }
 import ./exploration { Firing }
 import ./groups { Group, groups_of }
 import ./intentions { Intentions }
@@ -99,6 +99,15 @@ pub fn settle(rule_set: RuleSet, order: Order, budget: Int) -> Settlement {
 
 // Whether the priorities keep each state to its intended result, and each has one if it's settled.
 fn is_enough(settlement: Settlement, surveys: [Survey], rule_set: RuleSet, order: Order) -> Bool {
+  claim if result {
+    rule_set.with_more(settlement.priorities()) is some(mended) and every survey in surveys {
+      keeps_intentions(survey.search.found, mended.ranking, order)
+        and if settlement.verdict() == :settled {
+          has_one_end_each(survey.search.found, mended.ranking)
+        }
+    }
+  }
+
   ranked = rule_set.with_more(settlement.priorities()) else return false
   surveys.all(survey => {
     results = survey.intentions.results
