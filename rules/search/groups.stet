@@ -19,6 +19,7 @@ internal data Group { own: List<Size>, rules: List<Size>, fields: List<Text> }
 // The groups, in the order of their first own rules.
 internal fn groups_of(rule_set: RuleSet) -> List<Group> {
   claim every group in result { has_every_feeder(group.rules, rule_set.rules) }
+  claim every group in result { not group.own.is_empty() }
   claim if rule_set.rules.is_empty() { result.is_empty() }
 
   components = feeding_graph(rule_set).strongly_connected_components()

@@ -44,10 +44,12 @@ internal data Examples { loops: Map<Size, Loop> = Map(), incomplete: List<Size> 
 
 // The loops, apart from any whose rules are all in earlier ones.
 internal fn Examples.shown(self) -> List<Loop> {
+  claim @loops.is_empty() or not result.is_empty()
+
   var shown = List<Loop>(), named = Set<Text>()
   for position in @loops.keys().sorted() {
     example = @loops[position]
-    if example.firings.all(name => named.has(name)) { continue }
+    if not shown.is_empty() and example.firings.all(name => named.has(name)) { continue }
     named.extend(example.firings)
     shown.push(example)
   }

@@ -48,10 +48,20 @@ spec fn Task.is_within(self, rule_set: RuleSet) -> Bool {
   not @search.found.is_finished and @search.machine.rule_count() <= rule_set.rules.size
 }
 
-// It covers every search that has finished, and all of its loops are complete.
+spec fn Progress.unfinished_count(self) -> Int { @passed_over.size + @waiting.size }
+
+// How many searches have been put away as finished in this call.
+spec fn searches_finished() -> Int {
+  Progress.learn_from.calls.sum(call => if call.result is some(none) { 1 } else { 0 })
+}
+
+// It was made after the last search that has finished.
+spec fn Proposal.covers(self, progress: Progress) -> Bool {
+  @survey_count == progress.surveys.size and @unexplored.size == progress.unfinished_count()
+}
+
 spec fn Proposal.is_current(self, progress: Progress) -> Bool {
-  @examples.incomplete.is_empty()
-    and @unexplored.size == progress.passed_over.size + progress.waiting.size
+  @covers(progress) and @examples.incomplete.is_empty()
 }
 
 pub fn settle(rule_set: RuleSet, order: Order, budget: Int) -> Settlement {
@@ -63,6 +73,9 @@ pub fn settle(rule_set: RuleSet, order: Order, budget: Int) -> Settlement {
   claim never uses Machine.fire except [Search.resume, Walk.resume]
   claim result.unfinished.is_empty() or budget - result.steps <= rule_set.rules.size
 
+  // It's only settled if as many searches finished as there are groups.
+  claim if result.verdict() == :settled { searches_finished() == groups_of(rule_set).size }
+
   var progress = Progress { groups: groups_of(rule_set) }, proposal = Proposal {}
   var left = budget - progress.take_first_turns(budget, rule_set, order)
   left -= proposal.revise(progress, left, rule_set, order)
@@ -70,6 +83,8 @@ pub fn settle(rule_set: RuleSet, order: Order, budget: Int) -> Settlement {
     invariant left >= 0 and budget - left == steps_taken()
     invariant progress.is_within(rule_set)
     invariant proposal.is_current(progress) or left < 2
+    invariant proposal.covers(progress) or not proposal.examples.loops.is_empty()
+    invariant searches_finished() + progress.unfinished_count() == progress.groups.size
 
     left -= progress.explore_further(left, rule_set, order)
     left -= proposal.revise(progress, left, rule_set, order)
@@ -79,22 +94,42 @@ pub fn settle(rule_set: RuleSet, order: Order, budget: Int) -> Settlement {
     panic("a group that's too large can't finish")
   }
 
-  unfinished = proposal.unexplored + proposal.examples.incomplete
-  found = Settlement {
-    order: rule_set.names_of(order.rules),
-    reasons: proposal.remedies.map(remedy => reason_for(remedy, progress.surveys, rule_set)),
-    loops: proposal.examples.shown(),
-    unfinished: rule_set.names_of(
-      Set.of(unfinished.flat_map(at => progress.groups[at].own)).keys().sorted()
-    ),
-    steps: budget - left,
-  }
-
+  found = proposal.settlement(progress, budget - left, rule_set, order)
   if not is_enough(found, progress.surveys[..proposal.survey_count], rule_set, order) {
     panic("the priorities leave a record free to miss its intended result")
   }
 
   found
+}
+
+fn Proposal.settlement(
+  self,
+  progress: Progress,
+  steps: Int,
+  rule_set: RuleSet,
+  order: Order,
+) -> Settlement {
+  proved require progress.groups.all(group => not group.own.is_empty())
+
+  claim result.steps == steps and (@examples.loops.is_empty() or not result.loops.is_empty())
+  claim result.unfinished.is_empty() == (@unexplored.is_empty() and @examples.incomplete.is_empty())
+
+  Settlement {
+    order: rule_set.names_of(order.rules),
+    reasons: @remedies.map(remedy => reason_for(remedy, progress.surveys, rule_set)),
+    loops: @examples.shown(),
+    unfinished: rule_set.names_of(own_rules(@unexplored + @examples.incomplete, progress.groups)),
+    steps,
+  }
+}
+
+// The own rules of the groups with these numbers, as they're listed.
+fn own_rules(numbers: [Size], groups: [Group]) -> List<Size> {
+  claim if groups.all(group => not group.own.is_empty()) { result.is_empty() == numbers.is_empty() }
+
+  var rules = Set<Size>()
+  for number in numbers { rules.extend(groups[number].own) }
+  rules.keys().sorted()
 }
 
 // Whether the priorities keep each state to its intended result, and each has one if it's settled.
@@ -122,6 +157,7 @@ fn Progress.take_first_turns(edit self, budget: Int, rule_set: RuleSet, order: O
 
   claim 0 <= result <= budget and result == steps_taken()
   claim if (old self).is_within(rule_set) { @is_within(rule_set) }
+  claim searches_finished() + @unfinished_count() == (old self).unfinished_count() + @groups.size
 
   sizes = @groups.map(group => Extent(rule_set, group, budget))
   turns = smallest_first(@groups, sizes)
@@ -131,6 +167,7 @@ fn Progress.take_first_turns(edit self, budget: Int, rule_set: RuleSet, order: O
   for done, number in turns {
     invariant 0 <= left <= budget and budget - left == steps_taken()
     invariant if (old self).is_within(rule_set) { @is_within(rule_set) }
+    invariant searches_finished() + @unfinished_count() == (old self).unfinished_count() + done
 
     share = allowance(left, turns.size - done, reserve, sizes[number].most_states)
     to_explore = if @rounds.is_empty() { share } else { min(share, reserve) }
@@ -156,11 +193,13 @@ fn Progress.explore_further(edit self, allowance: Int, rule_set: RuleSet, order:
 
   claim 0 <= result <= allowance and result == steps_taken()
   claim if (old self).is_within(rule_set) { @is_within(rule_set) }
+  claim searches_finished() + @unfinished_count() == (old self).unfinished_count()
 
   var left = allowance, turn = allowance
   while @waiting.pop_front() is some(next) {
     invariant 0 <= turn <= left <= allowance and allowance - left == steps_taken()
     invariant if (old self).is_within(rule_set) { @is_within(rule_set) }
+    invariant searches_finished() + @unfinished_count() == (old self).unfinished_count()
 
     var task = next
     left -= task.search.resume(rule_set.ranking, turn)
@@ -202,6 +241,7 @@ fn Proposal.revise(
 
   claim 0 <= result <= allowance and result == steps_taken()
   claim @is_current(progress) or allowance - result < 2
+  claim @covers(progress) or not @examples.loops.is_empty()
 
   remedies = remedies_for(progress.surveys, rule_set.ranking, order)
   ranked = rule_set.with_more(remedies.map(remedy => priority_of(remedy, rule_set)))
