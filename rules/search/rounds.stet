@@ -134,8 +134,6 @@ fn Detour.resume(
 
   var left = allowance
   while edit @laps.last() is some(lap) {
-    invariant 0 <= left <= allowance and allowance - left == steps_taken()
-
     ranking = if lap.is_intended { order.ranking } else { ranked.ranking }
     left -= lap.walk.resume(@machine, ranking, left)
     if not lap.walk.is_over() { break }

@@ -14,7 +14,7 @@ import ./machine { Machine }
 import ./remedies { Remedy, Survey, remedies_for }
 import ./rounds { Examples, Rounds }
 import ./searches { Search }
-import ./shares { Extent, allowance, is_spent, reserve_of, smallest_first, steps_taken }
+import ./shares { Extent, allowance, reserve_of, smallest_first, steps_taken }
 import ./walks { Walk }
 
 // What the explorations have found. `surveys` has the finished ones that need priorities or loop.
