@@ -66,3 +66,9 @@ test "if the waits go round by themselves, the intended run is shown" {
   var endless = Sample { rules: restless() + flips() }
   expect endless.complete(waits) == ["to x to y"] and endless.examples.incomplete.is_empty()
 }
+
+test "loops that share a rule are both shown, if each has one of its own" {
+  backs = ["x", "y"].map(key => Rule("back {key}").if_is("g", key).if_is("f", "b").set("f", "a"))
+  var sample = Sample { rules: [move("f:ab")] + backs }
+  expect sample.complete([]) == ["back x f:ab", "back y f:ab"]
+}
