@@ -49,5 +49,6 @@ Rules 1, 3, 5 and 7 hold for settling too. Its loops reproduce with its prioriti
 - A loop is completed with the rules that it waits for once the priorities are added, by a walk and never by a second search. If those rules don't stop in that walk, the intended run is shown in its place, which may be their loop and not this one.
 - Once a loop has been found, each later group's first turn is just its reserve, since the loop may need steps to complete. If a group's priorities would make a completed loop wait for more, and there aren't the steps to add that, the loop is kept and that group is unfinished.
 - Choosing the priorities and their reasons goes over firings that have already been counted, and takes no steps.
+- The budget doesn't limit the size of the answer. Every reason has its whole intended run, however long.
 - The unfinished rules are each unfinished group's own, as they're listed, and not those that feed it.
-- If a larger budget settles a rule set in N steps, a budget of N settles it in the same way.
+- If a larger budget settles a rule set in N steps, a budget of N settles it too, with the same priorities.

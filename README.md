@@ -1,5 +1,5 @@
 # fixfight
-Over the years, an import collects corrections such as "if the country is blank, set it from the region". This Stet package finds the ones that fight each other: rules that loop forever, and records whose result depends on which rule fires first. Each problem comes with a record and the firings that reproduce it, and each conflict with the priorities that would settle it.
+Over the years, an import collects corrections such as "if the country is blank, set it from the region". This Stet package finds the ones that fight each other: rules that loop forever, and records whose result depends on which rule fires first. Each problem comes with a record and the firings that reproduce it, and each conflict with the priorities that would settle it. It can also settle all the conflicts at once, in the order that you prefer.
 
 Add it with `stet add DIR local/fixfight`, where DIR is this folder.
 
@@ -54,6 +54,49 @@ To reproduce a problem, call `rule_set.replay(record, firings)`, and `rule_set.r
 
 One problem can hide another, so examine the rules again after each mend.
 
+## Settling every conflict at once
+`settle(rule_set, first, last, budget)` finds just the priorities that your preferred order takes. All but the rule set are optional.
+
+```stet
+fields = ["region", "country", "currency"].map(name => Field.category(name))
+rules = [
+  Rule("default country").if_blank("country").set("country", "US"),
+  Rule("default currency").if_blank("currency").set("currency", "USD"),
+  Rule("Ontario").if_is("region", "ON").if_blank("country").set("country", "CA"),
+  Rule("Canada").if_is("country", "CA").if_blank("currency").set("currency", "CAD"),
+]
+
+settlement = fixfight.settle(RuleSet(fields, rules), last: ["default country", "default currency"])
+Console.print("{settlement}")
+mended = RuleSet(fields, rules, settlement.priorities())
+```
+```text
+Put "Ontario" over "default country"
+  record: region = "ON", country = blank
+  with it, firing "Ontario" ends with country = "CA"
+  without it, firing "default country" ends with country = "US"
+
+Put "Ontario" over "default currency"
+  record: region = "ON", country = blank, currency = blank
+  with it, firing "Ontario", "Canada" ends with country = "CA", currency = "CAD"
+  without it, firing "default currency", "Ontario" ends with country = "CA", currency = "USD"
+
+Put "Canada" over "default currency"
+  record: region = blank, country = "CA", currency = blank
+  with it, firing "Canada" ends with currency = "CAD"
+  without it, firing "default currency" ends with currency = "USD"
+
+Verdict: settled
+```
+Your preference is the rules in `first`, then the unnamed ones as they're listed, and then those in `last`. A name that isn't a rule, or is given twice, fails with `InvalidPreference`. A record's *intended run* always fires the earliest rule that can fire, and if that settles, it gives the *intended result*. Each group is judged separately, with the rules that feed it, so a loop in one doesn't stop you settling another.
+
+- `settlement.order` has the rules' names, earliest first. It's made by repeatedly taking the most preferred rule that has none of the remaining rules over it, so the set's own priorities always stand.
+- `settlement.priorities()` are to be added all together, beside the set's own. Every record that has an intended result then ends in it, and can't loop. None is needless, though another set may be smaller. They're sorted by the higher rule's place in the order, and then by the lower's.
+- Each of `settlement.reasons` has one `priority`, a `record`, its `intended` run, and an `other` run that's possible once just that priority is taken away. A run has its `firings` and the `record` that they lead to, which is settled unless the run `comes_back` to it. A reason's record has just its group's fields.
+- `settlement.loops` need a change of rule or preference. They're shown as in a report, and reproduce with the priorities added. One can hide another, so settle again after each mend.
+- `settlement.verdict()` is `:loops_remain` if a loop is shown, else `:undecided` if a group is unfinished, else `:settled`. Examining settled rules with the priorities added finds them independent of order.
+- `settlement.steps` is how much of the budget was used, and `settlement.unfinished` has the rules of the groups that it didn't cover. The priorities still settle the other groups.
+
 ## The budget
 `examine(rule_set, budget)` takes at most `budget` steps, which is 2,000,000 by default. It takes a step to look at a record, and one for each rule that's fired on it. Values that behave alike are tried once, so a wide range or a long list of categories takes few steps. What costs is many fields that all feed one rule, and above all many that are copied to each other: the default covers a chain of nine such fields that can hold any text, or ten if the copies only fill blanks.
 
@@ -63,12 +106,15 @@ If the budget does run out, the problems that were found are still reported, unl
 
 A step's time grows with the rules in its group, and its memory with the fields. With the default budget, 10,000 rules in separate pairs take well under a second, and a lookup table takes a second for 2,000 rules and 25 seconds for 10,000. Two tables that fill the same field have a conflict for each pair of rows that disagree, and 160,000 of those take 4 to 35 seconds and 500 MB. Each group sorts its fields' categories afresh, which takes 4 seconds for 200 groups that test a list of 40,000. Using all of it on one group takes about 300 MB with 40 fields, and 1.3 GB with 300. Unfinished searches are kept until the end, so several groups can take as much together. A conflict that waits for 200 rules takes half a second and 70 MB. With 900 it takes a minute and 5 GB, and giving up on 1,200 takes 10 GB.
 
+`settle` has the same default budget, for all of its work together, and shares it in the same way. It explores the same records, and conflicts cost it no further steps. Choosing the priorities and writing their reasons take no steps, but their time and memory grow with the answer, which the budget doesn't limit. A table of 10,000 rows and a default take 30 seconds, and 160,000 priorities between two tables take 5 seconds and 450 MB. Reasons with 7 million firings in all take 17 seconds and 450 MB. A set of 2,000 rules whose reasons would have 250 million took over 15 GB before it was stopped.
+
 ## What's proved
 - **Independence.** A group is declared independent of order only if its exploration finished, and the whole set only if every group is. That exploration has then started from every combination of the values that were picked for its fields, apart from renamings within a class, and followed the firings of every record that it met. No run of those firings comes back, and no two runs from one record settle differently. That last sentence supposes that the graph library lists each state under its component.
 - **Groups.** The rules of a group include every rule that assigns a field which one of them uses. The search for those only adds a rule that assigns a field used by one that it already has.
 - **Numbers.** For any Int, the numbers that are considered for a field include one that's in the same ranges and equals the same constants. Gathering a field's ranges and constants, and sorting the numbers into classes, are only tested.
 - **Priorities.** Where the search takes a record to be sure of an outcome, no run from it can loop, settle elsewhere or reach a record that wasn't explored, on the same supposition about the graph library. However long a suggestion is, it follows its outcome's firings to their end or to such a record. At each of them, every other firing leads to such a record, or is put under the one that's shown, or already has to wait. The conflict is built with all of those priorities. That a rule then does wait, that the priorities are accepted, and that the conflict reaches the report unchanged, are only tested.
 - **The budget.** The steps in a report add up to just those of every search and walk, and never to more than the budget. Each of those counts a step for a record that it looks at and one for a firing that it follows, and nothing else in the search does either. If a group is unfinished, the steps are short of the budget by at most the number of rules. Who gets the steps that are left, and that a budget of N is enough, are only tested. Grouping the rules, writing and checking the report, and the look that shows a record to cost more than a turn has left, aren't counted at all.
+- **Settling.** Its steps are just those of every search and walk, and never more than the budget. If any rule is unfinished, they're short of the budget by at most the number of rules. The verdict is only `:settled` if as many searches finished as there are groups, and no loop is shown. That the priorities are enough, and all needed, is checked on every call, as below. The order, the refusal of bad names, the sorting of the priorities, who gets the steps, and that a loop is found whenever an intended run has one, are only tested.
 - **Replaying.** `ready`, `replay` and the checks below look rules up in an index, which finds just the rules that would fire if each were tried. Which of those have to wait is only tested.
 - **Spelling.** In a `RuleSet`, every field that a rule names is declared, and can hold each category and constant that the rule names for it. No rule is dropped. That valid rules are accepted is only tested.
 
@@ -80,7 +126,13 @@ Before a report is returned, each loop and conflict is checked against the rules
 - The record leaves out no rule that one firing can set off and another has to wait for. A conflict's record also leaves out no rule that assigns one of its fields. The search uses the first of these checks too, so only tests would notice a mistake in it.
 - All the rules that it names, in its firings and priorities too, are linked by shared fields.
 
-A group that's sure to need more than the whole budget is relied on to use up what's left, and `examine` panics if it finishes.
+`settle` checks its answer too, and panics if a check fails.
+- The priorities are accepted together, and each puts an earlier rule over a later one. Shared fields link its two rules and those in its reason.
+- Each reason is replayed on the rules as you wrote them. Its intended run fires the earliest rule each time, and settles. Its other run is possible without just that priority, and settles elsewhere or comes back.
+- Each loop passes a report's checks, with the priorities added.
+- In each finished group that isn't independent of order already, every record that was explored keeps to its intended result with the priorities added, and if the verdict is `:settled` then every one has such a result. It's proved that this check covers every run of the firings that were explored: none comes back or settles elsewhere. It takes the order as given, and that the explored records and firings stand for the real ones.
+
+A group that's sure to need more than the whole budget is relied on to use up what's left, and `examine` or `settle` panics if it finishes.
 
 ## What's only tested
 Five thousand random rule sets are compared with a model that tries every record of a small world (tests/). There are a thousand each with free text, with seven fields, with many priorities, with rules that have priority and keep copying a field, and with numbers that reach the ends of Int, where the model tries those on and beside each limit. The tests check that:
@@ -92,4 +144,6 @@ Five thousand random rule sets are compared with a model that tries every record
 - adding rules that have priority and only copy a field hides no problem, though a loop can hide a conflict
 - `ready` and `replay` agree with the model, also on empty cells
 
-Other tests count the starts of groups with up to nine fields, and show that up to eight fields which are copied to each other are tried in every pattern of equal and different values. Searches and walks that are resumed are compared with those that run in one go, and suggestions of up to 129 priorities are tried in every order. The report's wording and the messages for invalid rules have example tests, and the scripts in test/ examine sets of up to 10,000 rules.
+Settling is compared with the model on those rule sets, and on a thousand more whose runs often part and come back, each with a random preference. The tests check the order, the verdict, each reason and each loop, and that the priorities settle every finished group, with a full budget and with up to 24 smaller ones.
+
+Other tests count the starts of groups with up to nine fields, and show that up to eight fields which are copied to each other are tried in every pattern of equal and different values. Searches and walks that are resumed are compared with those that run in one go, and suggestions of up to 129 priorities are tried in every order. The wording of reports and settlements, and the messages for invalid rules and preferences, have example tests. The scripts in test/ examine and settle sets of up to 10,000 rules.
