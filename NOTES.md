@@ -14,6 +14,7 @@ None.
 8. With the priorities that settling gives me, which are accepted all together, no record of a finished group can miss its intended result or loop.
 9. Settling never gives me a priority that I could do without, or one between rules that share no fields, directly or through others. Each has a reason that really happens.
 10. I'm told "settled" only if every group finished and no record can then loop or end in two ways.
+11. On a record that has both fields, exactly one of "is the same as" and "differs from" passes.
 
 Rules 1, 3, 5 and 7 hold for settling too. Its loops reproduce with its priorities added.
 
@@ -25,6 +26,10 @@ Rules 1, 3, 5 and 7 hold for settling too. Its loops reproduce with its prioriti
 - Numbers are whole, so a caller gives cents, grams or day numbers.
 - A range includes both ends. A blank is neither between two numbers nor outside them, but it does pass `if_is_not` and `if_not_in`.
 - The empty category "" means blank, in a rule and in a record that's replayed. Other categories are compared byte for byte.
+- Two fields are the same if they hold the same category, the same number or both a blank, whichever is named first. So a blank differs from 0.
+- A comparison is refused if it names a field that isn't declared, compares a field with itself, or compares a category with a number. The last of those is blamed on the number's field.
+- A comparison is accepted even if its fields have no value in common, or the rule's other tests contradict it. It plays no part in whether a copy is accepted.
+- A rule uses both of the fields that it compares, so any rule that assigns either one feeds it.
 - A rule's assignments are made together, from the record as it was, and a field can be assigned only once in a rule. Copying a blank makes the target blank.
 - Numbers can't be copied, and a range that ends before it starts is refused.
 - The order in which rules are listed gives them no priority. Priorities chain, even through a rule that can't fire.
