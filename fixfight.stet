@@ -27,6 +27,8 @@ pub type Rule = rules.Rule
 pub type Test = rules.Test
 pub type Condition = rules.Condition
 pub type Range = rules.Range
+pub type Comparison = rules.Comparison
+pub type Relation = rules.Relation
 pub type Assignment = rules.Assignment
 pub type Source = rules.Source
 

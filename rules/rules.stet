@@ -20,13 +20,33 @@ pub fn Condition.accepts(self, value: Value) -> Bool {
 
 pub data Test { field: Text, condition: Condition }
 
+pub type Relation = same | different
+
+// A test of one field against another.
+pub data Comparison { field: Text, relation: Relation, other: Text }
+
+// Neither relation holds on a record that lacks one of the fields.
+fn Comparison.holds_on(self, record: Record) -> Bool {
+  value = record.get(@field) else return false
+  other = record.get(@other) else return false
+  match @relation {
+    :same => value == other
+    :different => value != other
+  }
+}
+
 pub type Source = constant(Value) | field(Text)
 
 pub data Assignment { field: Text, source: Source }
 
-// A rule can fire when all of its tests pass and it would change the record. Its assignments are
-// made together, so each copies from the record as it was before.
-pub data Rule { name: Text, tests: List<Test>, assignments: List<Assignment> }
+// A rule can fire when all of its tests and comparisons pass and it would change the record. Its
+// assignments are made together, so each copies from the record as it was before.
+pub data Rule {
+  name: Text,
+  tests: List<Test>,
+  comparisons: List<Comparison> = [],
+  assignments: List<Assignment>,
+}
 
 // Starts a rule, as in `Rule("no country").if_blank("country").set_from("country", "region")`.
 pub fn Rule.new(name: Str) -> Rule { Rule { name, tests: [], assignments: [] } }
@@ -67,6 +87,16 @@ pub fn Rule.if_at_most(take self, field: Str, high: Int) -> Rule {
   @if_between(field, Int.min_value(), high)
 }
 
+// Two blanks are the same.
+pub fn Rule.if_same_as(take self, field: Str, other: Str) -> Rule {
+  @with_comparison(field, :same, other)
+}
+
+// A blank differs from anything but a blank.
+pub fn Rule.if_differs_from(take self, field: Str, other: Str) -> Rule {
+  @with_comparison(field, :different, other)
+}
+
 pub fn Rule.set(take self, field: Str, category: Str) -> Rule {
   @with_assignment(field, :constant(value_of(category)))
 }
@@ -87,6 +117,11 @@ fn Rule.with_test(take self, field: Str, take condition: Condition) -> Rule {
   self
 }
 
+fn Rule.with_comparison(take self, field: Str, relation: Relation, other: Str) -> Rule {
+  @comparisons.push(Comparison { field, relation, other })
+  self
+}
+
 fn Rule.with_assignment(take self, field: Str, take source: Source) -> Rule {
   @assignments.push(Assignment { field, source })
   self
@@ -99,15 +134,21 @@ internal spec fn Rule.assigns(self, field: Str) -> Bool {
 internal spec fn Rule.mentions(self, field: Str) -> Bool {
   @assigns(field)
     or @tests.any(check => check.field == field)
+    or @comparisons.any(comparison => comparison.field == field or comparison.other == field)
     or @assignments.any(assignment => assignment.source is :field(source) and source == field)
 }
 
-// The fields that the rule tests, copies or assigns.
+// The fields that the rule tests, compares, copies or assigns.
 pub fn Rule.fields(self) -> Set<Text> {
   claim every field: Text { result.has(field) == @mentions(field) }
 
   var fields = Set<Text>()
   for check in @tests { fields.add(check.field) }
+  for comparison in @comparisons {
+    fields.add(comparison.field)
+    fields.add(comparison.other)
+  }
+
   for assignment in @assignments {
     fields.add(assignment.field)
     if assignment.source is :field(source) { fields.add(source) }
@@ -119,6 +160,7 @@ pub fn Rule.fields(self) -> Set<Text> {
 // The record passes the rule's tests, and has something for it to assign.
 internal spec fn Rule.applies_to(self, record: Record) -> Bool {
   @tests.all(check => record.get(check.field) is some(value) and check.condition.accepts(value))
+    and @comparisons.all(comparison => comparison.holds_on(record))
     and not @assignments.is_empty()
     and @assignments.all(assignment => record.get(assignment.field) is not none)
 }
@@ -130,6 +172,8 @@ pub fn Rule.fire(self, record: Record) -> Record? {
   for check in @tests {
     if not check.condition.accepts(try record.get(check.field)) { return none }
   }
+
+  if not @comparisons.all(comparison => comparison.holds_on(record)) { return none }
 
   var after = copy record, is_changed = false
   for assignment in @assignments {

@@ -11,6 +11,8 @@ pub type Mistake =
   | impossible_value(Value)
   | range_of_categories
   | backward_range
+  | compared_with_itself
+  | compared_with_category(Text)
   | assigned_twice
   | copied_number
   | copy_may_not_fit(Text)
@@ -24,6 +26,9 @@ InvalidRule is Shown {
       :impossible_value(value) => "can't be {value}"
       :range_of_categories => "holds categories, so it has no ranges"
       :backward_range => "is tested with a range that ends before it starts"
+      :compared_with_itself => "is compared with itself"
+      :compared_with_category(other) =>
+        "holds numbers, so it can't be compared with the categories in {json.quote(other)}"
       :assigned_twice => "is assigned twice"
       :copied_number => "holds numbers, and only categories can be copied"
       :copy_may_not_fit(source) => "can't hold all that may be copied from {json.quote(source)}"
@@ -67,6 +72,10 @@ internal fn validate(rule: Rule, fields: Map<Text, Field>) fails InvalidRule {
     }
   }
 
+  for comparison in rule.comparisons {
+    validate_comparison(rule, fields[comparison.field], fields[comparison.other])
+  }
+
   var assigned = Set<Text>()
   for assignment in rule.assignments {
     target = fields[assignment.field]
@@ -99,6 +108,14 @@ fn mistake_in(condition: Condition, field: Field) -> Mistake? {
       if range.low > range.high { :backward_range } else { none }
     }
   }
+}
+
+fn validate_comparison(rule: Rule, field: Field, other: Field) fails InvalidRule {
+  if field.name == other.name { fail invalid(rule, field.name, :compared_with_itself) }
+  if field.is_numeric() == other.is_numeric() { return }
+
+  (number, category) = if field.is_numeric() { (field, other) } else { (other, field) }
+  fail invalid(rule, number.name, :compared_with_category(category.name))
 }
 
 fn validate_copy(rule: Rule, source: Field, target: Field) fails InvalidRule {

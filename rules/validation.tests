@@ -5,6 +5,7 @@ fn declared() -> Map<Text, Field> {
     Field.one_of("country", ["FR", "DE"]),
     Field.one_of("region", ["FR", "DE", "EU"]),
     Field.number("age", 0, 150),
+    Field.number("year", 1900, 2100).never_blank(),
   ]
 
   Map.of(fields, field => (field.name, field))
@@ -18,6 +19,9 @@ fn refusal(rule: Rule) -> Text {
 test "a misspelled field is refused wherever it's used" {
   rule = each(
     Rule("r").if_blank("contry"),
+    Rule("r").if_same_as("contry", "note"),
+    Rule("r").if_differs_from("note", "contry"),
+    Rule("r").if_same_as("contry", "contry"),
     Rule("r").set_blank("contry"),
     Rule("r").set_from("note", "contry"),
   )
@@ -40,6 +44,26 @@ test "a range has to run upward, over a number" {
   expect refusal(Rule("r").if_outside("age", 2, 1))
     == `"age" is tested with a range that ends before it starts`
   expect refusal(Rule("r").if_between("age", 2, 2)) == "accepted"
+}
+
+fn comparing(field: Str, other: Str) -> Rule {
+  (a, b) = each((field, other), (other, field))
+  each(Rule("r").if_same_as(a, b), Rule("r").if_differs_from(a, b))
+}
+
+test "a field isn't compared with itself" {
+  name = each("note", "age")
+  expect refusal(comparing(name, name)) == "\"{name}\" is compared with itself"
+}
+
+test "a category isn't compared with a number" {
+  expect refusal(comparing("note", "age"))
+    == `"age" holds numbers, so it can't be compared with the categories in "note"`
+}
+
+test "fields that are compared needn't allow the same values" {
+  (field, other) = each(("country", "region"), ("name", "country"), ("age", "year"))
+  expect refusal(comparing(field, other)) == "accepted"
 }
 
 test "a rule assigns a field once" {
@@ -70,4 +94,12 @@ test "a copy is accepted if the fields or the rule's tests make it fit" {
   )
 
   expect refusal(rule) == "accepted"
+}
+
+test "a comparison plays no part in whether a copy is accepted" {
+  expect refusal(comparing("region", "country").set_from("country", "region"))
+    == `"country" can't hold all that may be copied from "region"`
+  expect refusal(comparing("note", "name").set_from("name", "note"))
+    == `"name" can't hold all that may be copied from "note"`
+  expect refusal(comparing("region", "country").set_from("region", "country")) == "accepted"
 }
