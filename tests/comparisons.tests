@@ -1,5 +1,5 @@
 // Rules that compare two fields, on rule sets that are written out.
-import fixfight { Field, Record, Rule, RuleSet, Value }
+import fixfight { Field, Priority, Record, Rule, RuleSet, Value, Verdict, examine, settle }
 
 fn categories(names: [Str]) -> List<Field> { names.map(name => Field.category(name)) }
 
@@ -59,4 +59,84 @@ test "a comparison needs two declared fields of the same kind" {
   expect refusal("ship", "due")
     == `the field "due" holds numbers, so it can't be compared with the categories in "ship"`
   expect refusal("ship", "ship") == `the field "ship" is compared with itself`
+}
+
+fn fill_zone(name: Str, zone: Str) -> Rule { Rule(name).if_blank("zone").set("zone", zone) }
+
+fn home() -> Rule { fill_zone("home", "home").if_same_as("ship", "bill") }
+
+fn zones(rules: [Rule], priorities: [Priority] = []) -> RuleSet {
+  RuleSet(categories(["ship", "bill", "zone"]), rules, priorities)
+}
+
+test "rules for the same and for different fields are independent of order" {
+  rule_set = zones([home(), fill_zone("abroad", "abroad").if_differs_from("ship", "bill")])
+  expect examine(rule_set).verdict() == :order_independent
+  expect settle(rule_set).verdict() == :settled and settle(rule_set).priorities().is_empty()
+}
+
+test "a default is in conflict with a comparison, until that has priority" {
+  rules = [home(), fill_zone("default", "abroad")]
+  found = examine(zones(rules))
+  expect "{found}" == """
+    Conflict between "home", "default"
+      record: ship = blank, bill = blank, zone = blank
+      firing "home" ends with zone = "home"
+        to choose this, put "home" over "default"
+      firing "default" ends with zone = "abroad"
+        to choose this, put "default" over "home"
+
+    In a fault or fed by one: "home", "default"
+    """
+
+  settlement = settle(zones(rules))
+  expect settlement.verdict() == :settled
+  expect settlement.priorities() == [Priority { higher: "home", lower: "default" }]
+  expect examine(zones(rules, settlement.priorities())).verdict() == :order_independent
+}
+
+test "dropping a nickname that repeats the name loops with restoring it" {
+  rules = [
+    Rule("drop").if_same_as("nickname", "name").set_blank("nickname"),
+    Rule("restore").if_blank("nickname").set_from("nickname", "name"),
+  ]
+
+  rule_set = RuleSet(categories(["name", "nickname"]), rules)
+  found = examine(rule_set)
+  expect found.loops.map(each => each.firings.sorted()) == [["drop", "restore"]]
+  expect found.conflicts.is_empty()
+
+  settlement = settle(rule_set)
+  expect settlement.priorities().is_empty() and settlement.verdict() == :loops_remain
+}
+
+test "a rule that assigns either of the compared fields feeds the comparison" {
+  field = each("ship", "bill")
+  found = examine(zones([home(), Rule("fill").if_blank(field).set(field, "US")]))
+  expect found.groups.map(group => group.fed_by) == [["fill"], []]
+  expect found.conflicts.map(each => each.rules) == [["home", "fill"]]
+}
+
+test "listed fields are only ever the same on a value that both allow" {
+  (billed, verdict) = each(("CA", Verdict.faulty), ("MX", Verdict.order_independent))
+  fields = [
+    Field.one_of("ship", ["US", "CA"]).never_blank(),
+    Field.one_of("bill", ["FR", billed]),
+    Field.category("zone"),
+  ]
+
+  expect examine(RuleSet(fields, [home(), fill_zone("default", "abroad")])).verdict() == verdict
+}
+
+test "an example includes a comparison that it sets off and has to wait for" {
+  flips = [("US", "CA"), ("CA", "US")].map(((a, b)) => Rule(b).if_is("ship", a).set("ship", b))
+  rules = flips + [
+    Rule("home").if_same_as("bill", "ship").set("zone", "home"),
+    Rule("abroad").if_differs_from("bill", "ship").set("zone", "abroad"),
+  ]
+
+  rule_set = zones(rules, [Priority { higher: "abroad", lower: "US" }])
+  loops = each(examine(rule_set).loops, settle(rule_set).loops)
+  expect loops[0].record.values.keys() == ["ship", "bill", "zone"]
+  expect rule_set.replay(loops[0].record, loops[0].firings) == loops[0].record
 }

@@ -1,12 +1,11 @@
 // Divides a group's values into classes that behave alike, and picks a few to stand for each.
 //
-// Fields that copies connect form a pool. Two values of a pool are alike if the same fields allow
-// them, the same tests accept them, and no rule assigns either. Swapping them throughout a record
-// then changes nothing about how it runs. It still matters whether two fields are equal, since that
-// decides whether a copy fires, so a class keeps a different value for each field of its pool.
-// That's just enough for every record to have a stand-in that runs exactly as it does. Two values
-// would give the same verdicts, since merging values can only turn a firing into one that changes
-// nothing, but a record of three different values would then have no stand-in.
+// Fields that copies or comparisons connect form a pool. Two values of a pool are alike if the same
+// fields allow them, the same tests accept them, and no rule assigns either. Swapping them
+// throughout a record then changes nothing about how it runs. It still matters whether two fields
+// are equal, since that decides whether a copy fires or a comparison passes, so a class keeps a
+// different value for each field of its pool. That's just enough for every record to have a
+// stand-in that runs exactly as it does. Fewer would miss a rule that needs them all to differ.
 import graph { UnionFind }
 import ../fields { Field }
 import ../records { Record, Value, value_of }
@@ -94,12 +93,17 @@ fn pools_of(rule_set: RuleSet, group: Group, examples: [Record]) -> List<Pool> {
   pools.values()
 }
 
-// Gives the same label to fields that copies connect.
+// Gives the same label to fields that copies or comparisons connect.
 fn pool_labels(rule_set: RuleSet, group: Group) -> Map<Text, Size> {
   var labels = Map<Text, Size>(), pools = UnionFind()
   for position, name in group.fields { labels[name] = position }
   for number in group.rules {
-    for assignment in rule_set.rules[number].assignments {
+    rule = rule_set.rules[number]
+    for comparison in rule.comparisons {
+      _ = pools.union(labels[comparison.field], labels[comparison.other])
+    }
+
+    for assignment in rule.assignments {
       if assignment.source is :field(source) {
         _ = pools.union(labels[source], labels[assignment.field])
       }

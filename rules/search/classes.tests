@@ -51,6 +51,12 @@ test "a test of a copy's target divides its source too" {
     == `"FR" "DE" "JP"`
 }
 
+test "fields that are compared share their classes, though they needn't allow the same values" {
+  fields = [Field.one_of("a", ["FR", "DE", "US", "JP"]).never_blank(), Field.category("b")]
+  expect stand_ins(fields, [Rule("0").if_same_as("a", "b").set_blank("b")])
+    == [`"FR" "DE"`, `blank "FR" "DE" "other 1" "other 2"`]
+}
+
 test "a made-up category isn't one that a rule names" {
   rules = [Rule("0").if_is_not("a", "other 1").set_blank("a")]
   expect stand_ins([Field.category("a")], rules) == [`blank "other 1" "other 2"`]

@@ -12,8 +12,14 @@ internal type State = List<Code>
 // `rules` is by each rule's number in the rule set.
 internal type Machine { fields: List<Text>, classes: Classes, rules: Map<Size, CodedRule> }
 
-type CodedRule { tests: List<CodedTest>, assignments: List<CodedAssignment> }
+type CodedRule {
+  tests: List<CodedTest>,
+  comparisons: List<CodedComparison>,
+  assignments: List<CodedAssignment>,
+}
+
 type CodedTest { slot: Size, accepted: BitSet }
+type CodedComparison { slot: Size, other: Size, is_same: Bool }
 type CodedAssignment { slot: Size, source: CodedSource }
 type CodedSource = constant(Code) | slot(Size)
 
@@ -40,6 +46,12 @@ fn encode(rule: Rule, slots: Map<Text, Size>, classes: Classes) -> CodedRule {
     CodedTest { slot, accepted }
   })
 
+  comparisons = rule.comparisons.map(comparison => CodedComparison {
+    slot: slots[comparison.field],
+    other: slots[comparison.other],
+    is_same: comparison.relation == :same,
+  })
+
   assignments = rule.assignments.map(assignment => {
     slot = slots[assignment.field]
     source: CodedSource = match assignment.source {
@@ -50,7 +62,7 @@ fn encode(rule: Rule, slots: Map<Text, Size>, classes: Classes) -> CodedRule {
     CodedAssignment { slot, source }
   })
 
-  CodedRule { tests, assignments }
+  CodedRule { tests, comparisons, assignments }
 }
 
 fn code_of(value: Value, slot: Size, classes: Classes) -> Code {
@@ -68,6 +80,7 @@ internal fn Machine.able_rules(self, state: [Code]) -> List<Size> {
   var able = List<Size>()
   for number, rule in @rules {
     passes = rule.tests.all(check => check.accepted.has(state[check.slot]))
+      and rule.comparisons.all(comparison => comparison.holds_on(state))
     if passes and rule.assignments.any(each => each.code_from(state) != state[each.slot]) {
       able.push(number)
     }
@@ -83,6 +96,11 @@ internal fn Machine.fire(self, rule: Size, state: [Code]) -> State {
   }
 
   after
+}
+
+// The two fields are in one pool, so they have the same code just if they have the same value.
+fn CodedComparison.holds_on(self, state: [Code]) -> Bool {
+  (state[@slot] == state[@other]) == @is_same
 }
 
 fn CodedAssignment.code_from(self, state: [Code]) -> Code {
