@@ -140,3 +140,39 @@ test "an example includes a comparison that it sets off and has to wait for" {
   expect loops[0].record.values.keys() == ["ship", "bill", "zone"]
   expect rule_set.replay(loops[0].record, loops[0].firings) == loops[0].record
 }
+
+// Whether some record can hold a different number in each of these fields and pass the rule's other
+// tests, going by whether the rule is then in conflict with a default.
+fn can_all_differ(fields: [Field], take rule: Rule) -> Bool {
+  for at, field in fields {
+    for earlier in fields[..at] { rule = rule.if_differs_from(field.name, earlier.name) }
+  }
+
+  rule_set = RuleSet(fields + categories(["zone"]), [rule, fill_zone("default", "abroad")])
+  found = examine(rule_set)
+  expect found.verdict() != :undecided
+  expect settle(rule_set).priorities().size == found.conflicts.size
+  found.verdict() == :faulty
+}
+
+test "numbers can all differ just if there are enough to go round" {
+  (count, room) = (each(2..=6), each(1..=7))
+  low = each(Int.min_value(), -100, -2, 100, Int.max_value() - (room - 1))
+  fields = List.filled_by(count, i => Field.number("n{i}", low, low + (room - 1)).never_blank())
+  expect can_all_differ(fields, fill_zone("apart", "home")) == (count <= room)
+}
+
+test "numbers can all differ within a range that a rule tests" {
+  (count, high) = (5, each(103, 104, 1_000_000, Int.max_value()))
+  fields = List.filled_by(count, i => Field.number("n{i}"))
+  var rule = fill_zone("apart", "home")
+  for field in fields { rule = rule.if_between(field.name, 100, high) }
+  expect can_all_differ(fields, rule) == (high >= 104)
+}
+
+test "amounts are only ever the same where their limits overlap" {
+  lowest_due = each(499, 500, 501)
+  fields = [Field.number("paid", 0, 500), Field.number("due", lowest_due), Field.category("status")]
+  rules = [paid_up().if_blank("status"), Rule("default").if_blank("status").set("status", "open")]
+  expect examine(RuleSet(fields, rules)).conflicts.size == if lowest_due <= 500 { 1 } else { 0 }
+}

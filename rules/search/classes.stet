@@ -172,15 +172,17 @@ fn Pool.candidates(self) -> List<Value> {
 
   named.extend(@constants)
   if @fields.any(field => field.is_numeric()) {
-    numbers_around(ranges, named.keys())
+    numbers_around(ranges, named.keys(), @fields.size)
   } else {
     with_others(named, @fields.size)
   }
 }
 
-// A blank, and a number from each stretch that the ranges and the named numbers mark out. It's the
-// one nearest to zero, which is either zero or at an end of its stretch.
-fn numbers_around(ranges: [Range], named: [Value]) -> List<Value> {
+// A blank, and `count` numbers from each stretch that the ranges and the named numbers mark out, or
+// all that it has. They include those nearest to zero, which are around zero or at one of its ends.
+fn numbers_around(ranges: [Range], named: [Value], count: Size) -> List<Value> {
+  require count >= 1
+
   // Every Int has a stand-in that's in the same ranges, and that equals the same named values.
   claim result.has(:blank)
   claim every number: Int {
@@ -200,7 +202,7 @@ fn numbers_around(ranges: [Range], named: [Value]) -> List<Value> {
     if value is :number(number) { marks.has(number) }
   }
 
-  nearest_first = beside(marks).keys().sorted_by(number => (i128(number).abs(), number < 0))
+  nearest_first = beside(marks, count).keys().sorted_by(number => (i128(number).abs(), number < 0))
   prove every number: Int {
     any other in nearest_first { compare_alike(number, other, marks) }
   }
@@ -208,25 +210,33 @@ fn numbers_around(ranges: [Range], named: [Value]) -> List<Value> {
   [Value.blank] + nearest_first.map(number => Value.number(number))
 }
 
-// Zero, and each mark with its neighbors. If a mark comes between a number and its stand-in, the
-// neighbor on the number's side takes over.
-fn beside(marks: [Int]) -> Set<Int> {
+// The numbers around zero, and each mark with `count` neighbors on either side. If a mark comes
+// between a number and its stand-ins, the neighbors on the number's side take over.
+fn beside(marks: [Int], count: Size) -> Set<Int> {
+  require count >= 1
+
   claim every number: Int {
     any other in result { compare_alike(number, other, marks) }
   }
 
-  var numbers = Set.of([0])
+  var numbers = Set<Int>()
+  add_around(edit numbers, 0, count - 1)
   for done, mark in marks {
     invariant every number: Int {
       any other in numbers { compare_alike(number, other, marks[..done]) }
     }
 
-    numbers.add(mark)
-    if mark > Int.min_value() { numbers.add(mark - 1) }
-    if mark < Int.max_value() { numbers.add(mark + 1) }
+    add_around(edit numbers, mark, count)
   }
 
   numbers
+}
+
+// Adds each Int that's at most `reach` away from the center.
+fn add_around(edit numbers: Set<Int>, center: Int, reach: Size) {
+  for offset in -reach..=reach {
+    if center.checked_add(offset) is some(number) { numbers.add(number) }
+  }
 }
 
 spec fn compare_alike(a: Int, b: Int, marks: [Int]) -> Bool {

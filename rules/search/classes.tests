@@ -57,6 +57,13 @@ test "fields that are compared share their classes, though they needn't allow th
     == [`"FR" "DE"`, `blank "FR" "DE" "other 1" "other 2"`]
 }
 
+test "numbers that are compared have a stand-in each in every class that has room" {
+  fields = ["a", "b", "c"].map(name => Field.number(name).never_blank())
+  rule = Rule("0").if_same_as("a", "b").if_same_as("b", "c").if_at_least("a", 10)
+  expect stand_ins(fields, [rule.if_between("c", 10, 11).set_number("b", -50)])
+    == List.filled(3, "0 1 -1 10 11 12 13 14 -50")
+}
+
 test "a made-up category isn't one that a rule names" {
   rules = [Rule("0").if_is_not("a", "other 1").set_blank("a")]
   expect stand_ins([Field.category("a")], rules) == [`blank "other 1" "other 2"`]
