@@ -6,7 +6,10 @@ pub type Row = [Int; 7]
 
 pub data Check { field: Int, passing: List<Int> }
 pub type Change = put(Int, Int) | copy_to(Int, Int)  // The field, and then a value or a source.
-pub data ModelRule { checks: List<Check>, changes: List<Change> }
+pub data ModelRule { checks: List<Check>, pairings: List<Pairing> = [], changes: List<Change> }
+
+// Two fields that have to be the same, or to differ. Their codes stand for the same values.
+pub data Pairing { fields: (Int, Int), are_same: Bool }
 
 // `allowed` has each field's values, and each priority is a higher rule and a lower one.
 pub data Model {
@@ -33,6 +36,12 @@ pub fn Model.all_rules(self) -> List<Int> { List.filled_by(@rules.size, rule => 
 // What the rule makes of a row, which is the same row if it can't fire.
 pub fn Model.after(self, rule: Int, row: Row) -> Row {
   if @rules[rule].checks.any(check => not check.passing.has(row[check.field])) { return row }
+  for pairing in @rules[rule].pairings {
+    (a, b) = pairing.fields
+    if pairing.are_same and row[a] != row[b] { return row }
+    if not pairing.are_same and row[a] == row[b] { return row }
+  }
+
   var next = row
   for change in @rules[rule].changes {
     match change {
@@ -140,7 +149,9 @@ pub fn Model.with_feeders(self, rule: Int) -> Set<Int> {
 }
 
 pub fn Model.fields_of(self, rule: Int) -> List<Int> {
-  @rules[rule].checks.map(check => check.field) + @rules[rule].changes.flat_map(change => {
+  var tested = @rules[rule].checks.map(check => check.field)
+  for pairing in @rules[rule].pairings { tested.extend([pairing.fields.0, pairing.fields.1]) }
+  tested + @rules[rule].changes.flat_map(change => {
     match change {
       :put(field, _) => List.filled(1, field)
       :copy_to(field, source) => [field, source]

@@ -1,7 +1,7 @@
 // Random rule sets, each written once for the package and once for the model.
 import fixfight { Field, Priority, Record, Rule, RuleSet, Value }
 import random { Rng }
-import ./model { Change, Check, Model, ModelRule, Row }
+import ./model { Change, Check, Model, ModelRule, Pairing, Row }
 
 pub type Shape =
   | small     // Three categories, and a number from 1 to 4.
@@ -9,6 +9,11 @@ pub type Shape =
   | wide      // Seven fields of few categories, and rules that test many of them.
   | ranked    // Four fields of two categories, and many rules with many priorities.
   | followed  // Three such fields, and two more that rules with priority keep copying from those.
+  | compared  // The fields of a small world, and rules that compare its categories.
+  | amounts   // A category, and three numbers that rules compare, all from a run of six.
+  | watched   // Three compared fields, and up to two that rules with priority set by comparing.
+
+fn Shape.has_comparisons(self) -> Bool { self is :compared | :amounts | :watched }
 
 // Rules only name x, y and z. With three others, every field can hold a different one.
 const category_names: List<Text> = ["", "x", "y", "z", "other 1", "other 2", "other 3"]
@@ -99,7 +104,7 @@ pub fn World.rules_for(self, record: Record) -> List<Int> {
 pub fn World.new(shape: Shape, seed: u32) -> World {
   var rng = random.new(seed), world = World { model: Model { allowed: [] }, columns: [], rules: [] }
   match shape {
-    :small => {
+    :small | :compared => {
       for name in ["a", "b", "c"] { world.add_category(name, edit rng) }
       world.add_number("n", 1, 4, [0, 1, 2, 3, 4, 5], edit rng)
     }
@@ -108,7 +113,12 @@ pub fn World.new(shape: Shape, seed: u32) -> World {
       for name in ["m", "n"] { world.add_any_number(name, edit rng) }
     }
     :ranked => for field in 0..4 { world.add_listed("f{field}", [1, 2], edit rng) }
-    :followed => for field in 0..3 { world.add_listed("f{field}", [1, 2], edit rng) }
+    :followed | :watched => for field in 0..3 { world.add_listed("f{field}", [1, 2], edit rng) }
+    :amounts => {
+      world.add_listed("a", [1, 2], edit rng)
+      lowest = [Int.min_value(), -1_000, -2, 0, Int.max_value() - 5][rng.below(5)]
+      for name in ["l", "m", "n"] { world.add_amount(name, lowest, edit rng) }
+    }
     :wide => for field in 0..7 {
       world.add_listed("f{field}", some_of([1, 2], edit rng), edit rng)
     }
@@ -129,6 +139,10 @@ pub fn World.new(shape: Shape, seed: u32) -> World {
 
   if shape == :followed {
     for _ in 0..2 { world.add_follower(edit rng) }
+  }
+
+  if shape == :watched {
+    for _ in 0..rng.below(3) { world.add_watcher(edit rng) }
   }
 
   world
@@ -152,8 +166,7 @@ pub fn World.tangled(seed: u32) -> World {
 
     if rng.below(2) == 0 { world.add_test(edit draft, rng.below(field + 1), edit rng) }
     if rng.below(8) == 0 { world.add_change(edit draft, (field + 1) % 3, edit rng) }
-    world.rules.push(draft.rule)
-    world.model.rules.push(ModelRule { checks: draft.checks, changes: draft.changes })
+    world.add_draft(draft)
     if rule > 0 and rng.below(4) == 0 { world.model.priorities.push((rng.below(rule), rule)) }
   }
 
@@ -173,6 +186,21 @@ fn World.add_follower(edit self, edit rng: Rng) {
   }
 
   if rng.below(3) == 0 { @add_rule(:followed, false, edit rng) }
+}
+
+// Adds a field, a rule with priority that assigns it if a comparison passes, and sometimes another.
+fn World.add_watcher(edit self, edit rng: Rng) {
+  (field, rule) = (@columns.size, @rules.size)
+  @add_listed("f{field}", [1, 2], edit rng)
+  var draft = Draft { rule: Rule("{rule}") }
+  @add_comparison(edit draft, edit rng)
+  @add_change(edit draft, field, edit rng)
+  @add_draft(draft)
+  for lower in some_of(List.filled_by(rule, each => each), edit rng) {
+    @model.priorities.push((rule, lower))
+  }
+
+  if rng.below(3) == 0 { @add_rule(:watched, false, edit rng) }
 }
 
 fn World.add_category(edit self, name: Str, edit rng: Rng) {
@@ -221,6 +249,22 @@ fn World.add_number(edit self, name: Str, low: Int, high: Int, marks: [Int], edi
   @add_column(column, allowed, edit rng)
 }
 
+// Adds a number that allows some of the six from `lowest` up. The model tries every one.
+fn World.add_amount(edit self, name: Str, lowest: Int, edit rng: Rng) {
+  numbers = List.filled_by(6, offset => lowest + offset)
+  ends = if rng.below(2) == 0 { [0, 5] } else { [rng.below(6), rng.below(6)] }
+  (first, last) = (min(ends[0], ends[1]), max(ends[0], ends[1]))
+  allowed = List.filled_by(last - first + 1, offset => first + offset + 1)
+  column = Column {
+    field: Field.number(name, numbers[first], numbers[last]),
+    values: [Value.blank] + numbers.map(number => Value.number(number)),
+    nameable: allowed,
+    marks: numbers,
+  }
+
+  @add_column(column, allowed, edit rng)
+}
+
 // Adds a column that allows these codes, and usually a blank too.
 fn World.add_column(edit self, take column: Column, take allowed: List<Int>, edit rng: Rng) {
   if rng.below(5) == 0 {
@@ -242,7 +286,12 @@ fn some_of(values: [Int], edit rng: Rng) -> List<Int> {
   chosen
 }
 
-type Draft { rule: Rule, checks: List<Check> = [], changes: List<Change> = [] }
+type Draft {
+  rule: Rule,
+  checks: List<Check> = [],
+  pairings: List<Pairing> = [],
+  changes: List<Change> = [],
+}
 
 fn World.add_rule(edit self, shape: Shape, fills_blank: Bool, edit rng: Rng) {
   var draft = Draft { rule: Rule("{@rules.size}") }
@@ -260,12 +309,33 @@ fn World.add_rule(edit self, shape: Shape, fills_blank: Bool, edit rng: Rng) {
     if shape != :wide or @can_pass(tested.checks) { draft = tested }
   }
 
+  if shape.has_comparisons() {
+    for _ in 0..rng.below(3) { @add_comparison(edit draft, edit rng) }
+  }
+
   for target in targets.first_items(1 + rng.below(4) / 3) {
     @add_change(edit draft, target, edit rng)
   }
 
-  @rules.push(draft.rule)
-  @model.rules.push(ModelRule { checks: draft.checks, changes: draft.changes })
+  @add_draft(draft)
+}
+
+fn World.add_draft(edit self, take draft: Draft) {
+  Draft { rule, checks, pairings, changes } = take draft
+  @rules.push(rule)
+  @model.rules.push(ModelRule { checks, pairings, changes })
+}
+
+// Compares two of the fields that are of the same kind as the second, in either order.
+fn World.add_comparison(self, edit draft: Draft, edit rng: Rng) {
+  var fields = List.filled_by(@columns.size, field => field)
+  fields.retain(field => @columns[field].values == @columns[1].values)
+  rng.shuffle(edit fields)
+
+  (a, b) = (@columns[fields[0]].field.name, @columns[fields[1]].field.name)
+  are_same = rng.below(2) == 0
+  draft.rule = if are_same { draft.rule.if_same_as(a, b) } else { draft.rule.if_differs_from(a, b) }
+  draft.pairings.push(Pairing { fields: (fields[0], fields[1]), are_same })
 }
 
 fn World.add_test(self, edit draft: Draft, field: Int, edit rng: Rng) {
