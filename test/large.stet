@@ -130,9 +130,7 @@ fn check_settling(name: Str, rule_set: RuleSet, expected: Str, first: [Text] = [
 
   counts = "{found.reasons.size} priorities, {found.loops.size} loops"
   summary = "{found.verdict()}, {counts}, {found.unfinished.size} unfinished"
-  if summary != expected {
-    Console.print("{name}: expected {expected}, but got {summary}")
-  }
+  if summary != expected { panic("{name}: expected {expected}, but got {summary}") }
 }
 
 fn settle_all() {
