@@ -123,6 +123,36 @@ fn free_for_all(count: Size) -> RuleSet {
   RuleSet(numbered_fields(1), [Rule("stop").set("f0", "done")] + rules)
 }
 
+// Each field is compared with one that they all share, and that races with a default.
+fn many_comparisons(count: Size) -> RuleSet {
+  var fields = numbered_fields(count + 1), rules = List<Rule>()
+  for i in 1..=count {
+    mark = "mark {i}"
+    fields.push(Field.category(mark))
+    rules.push(Rule("same {i}").if_same_as("f0", "f{i}").if_blank(mark).set(mark, "same"))
+    rules.push(Rule("default {i}").if_blank(mark).set(mark, "unknown"))
+  }
+
+  RuleSet(fields, rules)
+}
+
+// A table of ranges, and a comparison that makes a second number share all of its classes.
+fn compared_tiers(rows: Size) -> RuleSet {
+  rules = List.filled_by(rows, i => {
+    Rule("{i}").if_between("due", i * 100, i * 100 + 99).if_blank("f0").set("f0", "tier {i % 5}")
+  })
+
+  paid_up = Rule("paid up").if_same_as("paid", "due").if_blank("f0").set("f0", "paid")
+  RuleSet([Field.number("due"), Field.number("paid"), Field.category("f0")], rules + [paid_up])
+}
+
+// One rule compares each number with the first.
+fn compared_numbers(count: Size) -> RuleSet {
+  var rule = Rule("apart").set("f0", "apart")
+  for i in 1..count { rule = rule.if_differs_from("n0", "n{i}") }
+  RuleSet(List.filled_by(count, i => Field.number("n{i}")) + numbered_fields(1), [rule])
+}
+
 fn check_settling(name: Str, rule_set: RuleSet, expected: Str, first: [Text] = []) {
   start = Clock.monotonic()
   found = fixfight.settle(rule_set, first)
@@ -143,6 +173,9 @@ fn settle_all() {
     ("climb", climb(500), 1),
     ("free for all", free_for_all(500), 499),
     ("waiting conflict", waiting_conflict(500), 1),
+    ("comparisons", many_comparisons(5_000), 5_000),
+    ("compared tiers", compared_tiers(250), 250),
+    ("ten numbers", compared_numbers(10), 0),
   ] {
     check_settling(name, rule_set, "settled, {priorities} priorities, 0 loops, 0 unfinished")
   }
@@ -187,5 +220,13 @@ fn main() {
   check("ranked loops", ranked_loops(5_000), "faulty, 5000 loops, 0 conflicts, 0 unfinished")
   check("waiting loop", waiting_loop(500), "faulty, 1 loops, 0 conflicts, 0 unfinished")
   check("waiting conflict", waiting_conflict(500), "faulty, 0 loops, 1 conflicts, 0 unfinished")
+  check("comparisons", many_comparisons(5_000), "faulty, 0 loops, 5000 conflicts, 0 unfinished")
+  check("compared tiers", compared_tiers(250), "faulty, 0 loops, 250 conflicts, 0 unfinished")
+  check(
+    "ten numbers",
+    compared_numbers(10),
+    "order_independent, 0 loops, 0 conflicts, 0 unfinished",
+  )
+  check("forty numbers", compared_numbers(40), "undecided, 0 loops, 0 conflicts, 1 unfinished")
   settle_all()
 }
