@@ -165,9 +165,22 @@ internal spec fn Rule.applies_to(self, record: Record) -> Bool {
     and @assignments.all(assignment => record.get(assignment.field) is not none)
 }
 
+// The record has each field that the rule copies, and some assignment would change it.
+spec fn Rule.would_change(self, record: Record) -> Bool {
+  @assignments.all(each => if each.source is :field(source) { record.get(source) is not none })
+    and @assignments.any(each => each.changes(record))
+}
+
+spec fn Assignment.changes(self, record: Record) -> Bool {
+  match @source {
+    :constant(value) => record.get(@field) != value
+    :field(source) => record.get(@field) != record.get(source)
+  }
+}
+
 // The record after the rule has fired, or none if it can't fire. Priorities play no part here.
 pub fn Rule.fire(self, record: Record) -> Record? {
-  claim if result is not none { @applies_to(record) }
+  claim (result is not none) == (@applies_to(record) and @would_change(record))
 
   for check in @tests {
     if not check.condition.accepts(try record.get(check.field)) { return none }
@@ -188,4 +201,18 @@ pub fn Rule.fire(self, record: Record) -> Record? {
   }
 
   if is_changed { after } else { none }
+}
+
+// Adding a comparison to a rule that can fire, in either order of its fields.
+pub proof fn one_comparison_passes(rule: Rule, record: Record, a: Text, b: Text) {
+  require rule.fire(record) is not none
+
+  spec has_both = record.values.has(a) and record.values.has(b)
+  spec is_same = rule.if_same_as(a, b).fire(record) is not none
+  spec differs = rule.if_differs_from(a, b).fire(record) is not none
+
+  claim if has_both { is_same != differs } else { not is_same and not differs }
+  claim if has_both { is_same == (record.get(a) == record.get(b)) }
+  claim is_same == (rule.if_same_as(b, a).fire(record) is not none)
+  claim differs == (rule.if_differs_from(b, a).fire(record) is not none)
 }

@@ -39,8 +39,15 @@ InvalidRule is Shown {
 }
 
 // Each field that the rule names is declared, and can hold each value that it names for that field.
+// Each comparison is of two fields of one kind.
 internal spec fn is_well_spelled(rule: Rule, fields: Map<Text, Field>) -> Bool {
   rule.tests.all(check => fields.get(check.field) is some(field) and suits(check.condition, field))
+    and rule.comparisons.all(comparison => {
+      comparison.field != comparison.other
+        and fields.get(comparison.field) is some(field)
+        and fields.get(comparison.other) is some(other)
+        and (field.kind is :numbers(_)) == (other.kind is :numbers(_))
+    })
     and rule.assignments.all(assignment => {
       fields.get(assignment.field) is some(target) and match assignment.source {
         :constant(value) => target.allows(value)
