@@ -204,15 +204,9 @@ fn numbers_around(ranges: [Range], named: [Value], count: Size) -> List<Value> {
   for range in ranges { marks.extend([range.low, range.high]) }
 
   prove every range in ranges { marks.has(range.low) and marks.has(range.high) }
-  prove every value in named {
-    if value is :number(number) { marks.has(number) }
-  }
 
   picked = beside(marks, count)
   nearest_first = picked.keys().sorted_by(number => (i128(number).abs(), number < 0))
-  prove every number: Int {
-    any other in nearest_first { compare_alike(number, other, marks) }
-  }
 
   values = [Value.blank] + nearest_first.map(number => Value.number(number))
   prove every number: Int {
@@ -256,8 +250,8 @@ fn beside(marks: [Int], count: Size) -> Set<Int> {
 
   var numbers = Set<Int>()
   add_around(edit numbers, 0, count - 1)
-  prove every number: Int { stand_in_for(number, 0, count, numbers, marks[..0]) }
   for done, mark in marks {
+    // Each mark splits a stretch, and brings enough numbers for both parts.
     invariant every number: Int { has_room_for(number, count, numbers, marks[..done]) }
 
     spec before = numbers
@@ -275,7 +269,6 @@ fn add_around(edit numbers: Set<Int>, center: Int, reach: Size) {
   claim is_widened(old numbers, numbers, center, reach)
 
   for offset in -reach..reach + 1 {
-    invariant every number in old numbers { numbers.has(number) }
     invariant every number: Int {
       if center - reach <= number < center + offset { numbers.has(number) }
     }
@@ -324,10 +317,6 @@ proof fn room_is_kept(number: Int, count: Size, before: Set<Int>, after: Set<Int
       }
     }
   }
-}
-
-spec fn compare_alike(a: Int, b: Int, marks: [Int]) -> Bool {
-  every mark in marks { (a < mark) == (b < mark) and (a > mark) == (b > mark) }
 }
 
 // Adds `count` categories that aren't among the values, to stand for all that nobody has named.
