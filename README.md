@@ -37,12 +37,13 @@ In a fault or fed by one: "from region", "default"
 | Testing a category | `if_is`, `if_is_not`, `if_in` and `if_not_in` |
 | Testing a number | `if_between`, `if_outside`, `if_at_least` and `if_at_most` |
 | Testing for a blank | `if_blank` and `if_not_blank` |
+| Comparing two fields | `if_same_as(field, other)` and `if_differs_from(field, other)`, for two categories or two numbers. Two blanks are the same, and a blank differs from anything else |
 | Assigning | `set`, `set_number`, `set_blank`, and `set_from(field, source)` to copy a category |
 | Priorities | `RuleSet(fields, rules, [Priority { higher: "from region", lower: "default" }])` |
 
 A rule can fire whenever all of its tests pass and it would change the record. Rules fire one at a time, in any order and as often as they can, except that a rule waits while one with priority over it can fire. A record is settled when no rule can fire. Numbers are whole, so give money in cents and dates as day numbers.
 
-`RuleSet(…)` fails, and says why, if a rule names a field that isn't declared or a value that its field can't hold, if a copy could put such a value there, or if the priorities go in a circle.
+`RuleSet(…)` fails, and says why, if a rule names a field that isn't declared or a value that its field can't hold, if a copy could put such a value there, if a field is compared with itself or a category with a number, or if the priorities go in a circle. Fields that are compared needn't allow the same values, and a comparison plays no part in whether a copy is accepted.
 
 ## Reading the report
 - `report.verdict()` is `:order_independent`, `:faulty`, or `:undecided` if the budget ran out first.
@@ -100,23 +101,26 @@ Your preference is the rules in `first`, then the unnamed ones as they're listed
 ## The budget
 `examine(rule_set, budget)` takes at most `budget` steps, which is 2,000,000 by default. It takes a step to look at a record, and one for each rule that's fired on it. Values that behave alike are tried once, so a wide range or a long list of categories takes few steps. What costs is many fields that all feed one rule, and above all many that are copied to each other: the default covers a chain of nine such fields that can hold any text, or ten if the copies only fill blanks.
 
+Comparisons cost as copies do. The default covers a rule that compares one field with nine others, or one that compares 18 separate pairs. Values that are told apart in one field are also told apart in those that it's compared with. So a table on such a field costs the square of its rows, if it's in the comparison's group, and the default covers 450 rows but not 500.
+
 The budget is shared among the groups, and half of it is reserved for them equally, so a large one can't starve a small one. Steps that one leaves go first to completing the problems that have been found, and then to the explorations that haven't finished. So a group is only listed as not fully explored when the budget is spent, and rules that are shown to be independent in N steps need a budget of just N.
 
 If the budget does run out, the problems that were found are still reported, unless an example has to wait for other rules and there weren't the steps to add them. The default pays for a conflict that waits for 900 rules, and not for 1,200.
 
-A step's time grows with the rules in its group, and its memory with the fields. With the default budget, 10,000 rules in separate pairs take well under a second, and a lookup table takes a second for 2,000 rules and 25 seconds for 10,000. Two tables that fill the same field have a conflict for each pair of rows that disagree, and 160,000 of those take 4 to 35 seconds and 500 MB. Each group sorts its fields' categories afresh, which takes 4 seconds for 200 groups that test a list of 40,000. Using all of it on one group takes about 300 MB with 40 fields, and 1.3 GB with 300. Unfinished searches are kept until the end, so several groups can take as much together. A conflict that waits for 200 rules takes half a second and 70 MB. With 900 it takes a minute and 5 GB, and giving up on 1,200 takes 10 GB.
+A step's time grows with the rules in its group, and its memory with the fields. With the default budget, 10,000 rules in separate pairs take well under a second, and a lookup table takes a second for 2,000 rules and 25 seconds for 10,000. Two tables that fill the same field have a conflict for each pair of rows that disagree, and 160,000 of those take 4 to 35 seconds and 500 MB. Each group sorts its fields' categories afresh, which takes 4 seconds for 200 groups that test a list of 40,000. It sorts numbers too, which takes 3 seconds for a chain of 100 compared fields that each have their own limits, and over half a minute for 200. Using all of the budget on one group takes about 300 MB with 40 fields and 1.3 GB with 300, or a little over twice that if its rules seldom fire. Unfinished searches are kept until the end, so several groups can take as much together. A conflict that waits for 200 rules takes half a second and 70 MB. With 900 it takes a minute and 5 GB, and giving up on 1,200 takes 10 GB.
 
 `settle` has the same default budget, for all of its work together, and shares it in the same way. It explores the same records, and conflicts cost it no further steps. Choosing the priorities and writing their reasons take no steps, but their time and memory grow with the answer, which the budget doesn't limit. A table of 10,000 rows and a default take 30 seconds, and 160,000 priorities between two tables take 5 seconds and 450 MB. Reasons with 7 million firings in all take 17 seconds and 450 MB. A set of 2,000 rules whose reasons would have 250 million took over 15 GB before it was stopped.
 
 ## What's proved
 - **Independence.** A group is declared independent of order only if its exploration finished, and the whole set only if every group is. That exploration has then started from every combination of the values that were picked for its fields, apart from renamings within a class, and followed the firings of every record that it met. No run of those firings comes back, and no two runs from one record settle differently. That last sentence supposes that the graph library lists each state under its component.
 - **Groups.** The rules of a group include every rule that assigns a field which one of them uses. The search for those only adds a rule that assigns a field used by one that it already has.
-- **Numbers.** For any Int, the numbers that are considered for a field include one that's in the same ranges and equals the same constants. Gathering a field's ranges and constants, and sorting the numbers into classes, are only tested.
+- **Numbers.** For any Int, the numbers that are considered for a field include one that's in the same ranges and equals the same constants. Unless they include that Int itself, they include a different such number for each field that comparisons connect. Counting those fields, gathering their ranges and constants, and sorting the numbers into classes, are only tested.
 - **Priorities.** Where the search takes a record to be sure of an outcome, no run from it can loop, settle elsewhere or reach a record that wasn't explored, on the same supposition about the graph library. However long a suggestion is, it follows its outcome's firings to their end or to such a record. At each of them, every other firing leads to such a record, or is put under the one that's shown, or already has to wait. The conflict is built with all of those priorities. That a rule then does wait, that the priorities are accepted, and that the conflict reaches the report unchanged, are only tested.
 - **The budget.** The steps in a report add up to just those of every search and walk, and never to more than the budget. Each of those counts a step for a record that it looks at and one for a firing that it follows, and nothing else in the search does either. If a group is unfinished, the steps are short of the budget by at most the number of rules. Who gets the steps that are left, and that a budget of N is enough, are only tested. Grouping the rules, writing and checking the report, and the look that shows a record to cost more than a turn has left, aren't counted at all.
 - **Settling.** Its steps are just those of every search and walk, and never more than the budget. If any rule is unfinished, they're short of the budget by at most the number of rules. The verdict is only `:settled` if as many searches finished as there are groups, and no loop is shown. That the priorities are enough, and all needed, is checked on every call, as below. The order, the refusal of bad names, the sorting of the priorities, who gets the steps, and that a loop is found whenever an intended run has one, are only tested.
+- **Comparing.** Take a rule that can fire on a record, and add a comparison. If the record has both fields, it still fires with exactly one of `if_same_as` and `if_differs_from`, and that's `if_same_as` just if their values are equal. If the record lacks either, it fires with neither. The order of the two fields makes no difference to that. That an empty category is read as a blank is only tested.
 - **Replaying.** `ready`, `replay` and the checks below look rules up in an index, which finds just the rules that would fire if each were tried. Which of those have to wait is only tested.
-- **Spelling.** In a `RuleSet`, every field that a rule names is declared, and can hold each category and constant that the rule names for it. No rule is dropped. That valid rules are accepted is only tested.
+- **Spelling.** In a `RuleSet`, every field that a rule names is declared, and can hold each category and constant that the rule names for it. Each comparison is of two different fields, which both hold categories or both hold numbers. No rule is dropped. That valid rules are accepted is only tested.
 
 The proofs about independence and groups stop at the search's own codes, graphs and lists. These are only tested: that the picked values stand for all others, that a record's firings are the ones that the written rules allow, that each rule is in some group's exploration, that the report gives each group its own exploration's verdict, and that a search with enough budget finishes.
 
@@ -135,7 +139,7 @@ Before a report is returned, each loop and conflict is checked against the rules
 A group that's sure to need more than the whole budget is relied on to use up what's left, and `examine` or `settle` panics if it finishes.
 
 ## What's only tested
-Five thousand random rule sets are compared with a model that tries every record of a small world (tests/). There are a thousand each with free text, with seven fields, with many priorities, with rules that have priority and keep copying a field, and with numbers that reach the ends of Int, where the model tries those on and beside each limit. The tests check that:
+Eight thousand random rule sets are compared with a model that tries every record of a small world (tests/). There are a thousand each with free text, with seven fields, with many priorities, with rules that have priority and keep copying a field, and with numbers that reach the ends of Int, where the model tries those on and beside each limit. The other three thousand have rules that compare categories, that compare numbers, and that compare fields and have priority. The tests check that:
 - each verdict is right, and that a loop or a conflict is reported whenever there is one
 - each example replays on records that have every field, and there is such a record unless the rules with priority over it never stop
 - the suggested priorities are accepted and force their outcome, also with each budget under 60
@@ -146,4 +150,4 @@ Five thousand random rule sets are compared with a model that tries every record
 
 Settling is compared with the model on those rule sets, and on a thousand more whose runs often part and come back, each with a random preference. The tests check the order, the verdict, each reason and each loop, and that the priorities settle every finished group, with a full budget and with up to 24 smaller ones.
 
-Other tests count the starts of groups with up to nine fields, and show that up to eight fields which are copied to each other are tried in every pattern of equal and different values. Searches and walks that are resumed are compared with those that run in one go, and suggestions of up to 129 priorities are tried in every order. The wording of reports and settlements, and the messages for invalid rules and preferences, have example tests. The scripts in test/ examine and settle sets of up to 10,000 rules.
+Other tests count the starts of groups with up to nine fields, and show that up to eight fields which are copied to each other are tried in every pattern of equal and different values. Up to six compared numbers are found to all differ just if their limits leave room. Searches and walks that are resumed are compared with those that run in one go, and suggestions of up to 129 priorities are tried in every order. The wording of reports and settlements, and the messages for invalid rules and preferences, have example tests. The scripts in test/ examine and settle sets of up to 10,000 rules.
