@@ -101,7 +101,7 @@ Your preference is the rules in `first`, then the unnamed ones as they're listed
 ## The budget
 `examine(rule_set, budget)` takes at most `budget` steps, which is 2,000,000 by default. It takes a step to look at a record, and one for each rule that's fired on it. Values that behave alike are tried once, so a wide range or a long list of categories takes few steps. What costs is many fields that all feed one rule, and above all many that are copied to each other: the default covers a chain of nine such fields that can hold any text, or ten if the copies only fill blanks.
 
-Comparisons cost as copies do. The default covers a rule that compares one field with nine others, or one that compares 18 separate pairs. Values that are told apart in one field are also told apart in those that it's compared with. So a table on such a field costs the square of its rows, if it's in the comparison's group, and the default covers 450 rows but not 500.
+Comparisons cost as copies do. The default covers a rule that compares one field with nine others, or one that compares 18 separate pairs. Values that are told apart in one field are also told apart in those that it's compared with. So a table on such a field costs the square of its rows, if it's in the comparison's group, and the default covers 450 rows with five results, but not 500.
 
 The budget is shared among the groups, and half of it is reserved for them equally, so a large one can't starve a small one. Steps that one leaves go first to completing the problems that have been found, and then to the explorations that haven't finished. So a group is only listed as not fully explored when the budget is spent, and rules that are shown to be independent in N steps need a budget of just N.
 
