@@ -112,17 +112,22 @@ A step's time grows with the rules in its group, and its memory with the fields.
 `settle` has the same default budget, for all of its work together, and shares it in the same way. It explores the same records, and conflicts cost it no further steps. Choosing the priorities and writing their reasons take no steps, but their time and memory grow with the answer, which the budget doesn't limit. A table of 10,000 rows and a default take 30 seconds, and 160,000 priorities between two tables take 5 seconds and 450 MB. Reasons with 7 million firings in all take 17 seconds and 450 MB. A set of 2,000 rules whose reasons would have 250 million took over 15 GB before it was stopped.
 
 ## What's proved
-- **Independence.** A group is declared independent of order only if its exploration finished, and the whole set only if every group is. That exploration has then started from every combination of the values that were picked for its fields, apart from renamings within a class, and followed the firings of every record that it met. No run of those firings comes back, and no two runs from one record settle differently. That last sentence supposes that the graph library lists each state under its component.
-- **Groups.** The rules of a group include every rule that assigns a field which one of them uses. The search for those only adds a rule that assigns a field used by one that it already has.
-- **Numbers.** For any Int, the numbers that are considered for a field include one that's in the same ranges and equals the same constants. Unless they include that Int itself, they include a different such number for each field that comparisons connect. Counting those fields, gathering their ranges and constants, and sorting the numbers into classes, are only tested.
-- **Priorities.** Where the search takes a record to be sure of an outcome, no run from it can loop, settle elsewhere or reach a record that wasn't explored, on the same supposition about the graph library. However long a suggestion is, it follows its outcome's firings to their end or to such a record. At each of them, every other firing leads to such a record, or is put under the one that's shown, or already has to wait. The conflict is built with all of those priorities. That a rule then does wait, that the priorities are accepted, and that the conflict reaches the report unchanged, are only tested.
-- **The budget.** The steps in a report add up to just those of every search and walk, and never to more than the budget. Each of those counts a step for a record that it looks at and one for a firing that it follows, and nothing else in the search does either. If a group is unfinished, the steps are short of the budget by at most the number of rules. Who gets the steps that are left, and that a budget of N is enough, are only tested. Grouping the rules, writing and checking the report, and the look that shows a record to cost more than a turn has left, aren't counted at all.
-- **Settling.** Its steps are just those of every search and walk, and never more than the budget. If any rule is unfinished, they're short of the budget by at most the number of rules. The verdict is only `:settled` if as many searches finished as there are groups, and no loop is shown. That the priorities are enough, and all needed, is checked on every call, as below. The order, the refusal of bad names, the sorting of the priorities, who gets the steps, and that a loop is found whenever an intended run has one, are only tested.
-- **Comparing.** Take a rule that can fire on a record, and add a comparison. If the record has both fields, it still fires with exactly one of `if_same_as` and `if_differs_from`, and that's `if_same_as` just if their values are equal. If the record lacks either, it fires with neither. The order of the two fields makes no difference to that. That an empty category is read as a blank is only tested.
-- **Replaying.** `ready`, `replay` and the checks below look rules up in an index, which finds just the rules that would fire if each were tried. Which of those have to wait is only tested.
-- **Spelling.** In a `RuleSet`, every field that a rule names is declared, and can hold each category and constant that the rule names for it. Each comparison is of two different fields, which both hold categories or both hold numbers. No rule is dropped. That valid rules are accepted is only tested.
+The search doesn't try every record. It picks a few values to stand for the rest, and runs its own translation of your rules on those. The proofs about it have these gaps in common:
+- It's only tested that the picked values do stand for all others, and that the translated rules, with their comparisons, fire as yours do.
+- Which rules have to wait for which is only tested, in replaying too.
+- They suppose that the graph library groups the explored records correctly, by which of them lead to each other.
+- They don't say that a problem is ever shown, or that a search with enough budget finishes. Those are only tested.
 
-The proofs about independence and groups stop at the search's own codes, graphs and lists. These are only tested: that the picked values stand for all others, that a record's firings are the ones that the written rules allow, that each rule is in some group's exploration, that the report gives each group its own exploration's verdict, and that a search with enough budget finishes.
+With those gaps, this is proved:
+- **Independence.** A group is declared independent of order only if its exploration finished, and the whole set only if every group is. An exploration is only judged independent if it has started from every combination of the picked values, apart from swapping values that behave alike, and followed every firing from there. No run of those firings comes back, and no two runs from one record settle differently. That the report gives each group its own exploration's verdict is only tested.
+- **Groups.** A group includes every rule that feeds one of its rules. The search for those feeders only adds a rule that feeds one which it already has. That every rule is in some group's exploration is only tested.
+- **Numbers.** For any Int, the numbers that the search picks from include that Int, or else stand-ins that are in the same ranges and equal the same constants. There are enough of those for all the compared fields to differ. Counting those fields, gathering their ranges and constants, and the picking itself, are only tested.
+- **Priorities.** However long a suggestion is, it covers its outcome's firings up to their end, or up to a record that can only end that way. At each of those firings, any other that could lead elsewhere is put under the one that's shown, or already has to wait. The conflict is built with all of those priorities. That an outcome gets a suggestion at all, that its priorities are accepted, and that the conflict reaches the report unchanged, are only tested.
+- **The budget.** The steps in a report or a settlement are just those that were taken, and never more than the budget. Each record that's looked at and each firing that's followed counts once. If anything is unfinished, the steps are short of the budget by at most the number of rules. Who gets the steps, and that a budget of N is enough, are only tested. This doesn't limit time or memory, since these take no steps: building the `RuleSet`, grouping the rules, picking values, choosing priorities, writing and checking the answer, and the look that shows a record to cost more steps than are left.
+- **Settling.** The verdict is only `:settled` if as many searches finished as there are groups, and no loop is shown. That the priorities are enough, and all needed, is checked on every call, as below. The order, the refusal of bad names and the sorting of the priorities are only tested.
+- **Comparing.** Take a rule that can fire on a record, and add a comparison. If the record has both fields, it still fires with exactly one of `if_same_as` and `if_differs_from`, and that's `if_same_as` just if their values are equal. If the record lacks either, it fires with neither. The order of the two fields makes no difference. This is proved of rules as `ready` and `replay` run them, and not of the search's translation. That an empty category is read as a blank is only tested.
+- **Replaying.** `ready`, `replay` and the checks below look rules up in an index, which finds just the rules that could fire if each were tried. What a firing then does to the record is only tested.
+- **Spelling.** In a `RuleSet`, every field that a rule names is declared, and can hold each category and constant that the rule names for it. Each comparison is of two different fields, which both hold categories or both hold numbers. No rule is dropped. That doesn't catch a misspelled category in a field that holds any text, or a range that lies outside its field's limits. That valid rules are accepted is only tested.
 
 ## What's checked on every call
 Before a report is returned, each loop and conflict is checked against the rules as you wrote them. If a check fails, `examine` panics.
