@@ -1,0 +1,48 @@
+// A long list of categories should cost about the same, whatever a rule does with it.
+import fixfight { Field, InvalidRule, Rule, RuleSet }
+
+fn codes(count: Size) -> List<Text> { List.filled_by(count, i => "SKU{i.zero_pad(7)}") }
+
+// The verdict, or why the rules are refused, and how long it took to tell.
+fn timed_answer(fields: [Field], rules: [Rule]) -> (Text, Duration) {
+  start = Clock.monotonic()
+  answer = "{fixfight.examine(RuleSet(fields, rules)).verdict()}" catch InvalidRule(e) { "{e}" }
+  (answer, Clock.monotonic() - start)
+}
+
+// How long it takes to examine a rule that tests for the codes, and assigns a constant.
+fn time_for_constant(skus: [Str]) -> Duration {
+  rule = Rule("c").if_in("sku", skus).if_blank("parent").set("parent", "x")
+  timed_answer([Field.category("sku"), Field.category("parent")], [rule]).1
+}
+
+// It has three tries, since a busy machine can slow any one of them.
+fn check(name: Str, skus: [Str], fields: [Field], rules: [Rule], expected: Str) {
+  for _ in 0..3 {
+    usual = time_for_constant(skus)
+    (answer, time) = timed_answer(fields, rules)
+    Console.print("{name}: {time}, and {usual} with a constant")
+    if answer != expected { panic("{name}: expected {expected}, but got {answer}") }
+    if time < usual * 5 { return }
+  }
+
+  panic("{name}: the list takes far longer than it does with a constant")
+}
+
+const refusal = `in the rule "c", the field "parent" can't hold all that may be copied from "sku"`
+
+fn check_copy(skus: [Str]) {
+  rules = [Rule("c").if_in("sku", skus).if_blank("parent").set_from("parent", "sku")]
+  for (name, parent, expected) in [
+    ("copy", Field.category("parent"), "order_independent"),
+    ("refused copy", Field.one_of("parent", skus[..skus.size - 1]), refusal),
+  ] {
+    check(name, skus, [Field.category("sku"), parent], rules, expected)
+  }
+}
+
+fn main() {
+  all = codes(200_000)
+  skus = all.map(code => code[..])
+  check_copy(skus)
+}
