@@ -103,3 +103,40 @@ test "a comparison plays no part in whether a copy is accepted" {
     == `"name" can't hold all that may be copied from "note"`
   expect refusal(comparing("region", "country").set_from("region", "country")) == "accepted"
 }
+
+// No field or test below names "other", so it stands for all the categories that they leave out.
+const small_world: List<Text> = ["", "x", "y", "other"]
+
+fn small_field(name: Str) -> Field {
+  field = each(Field.category(name), Field.one_of(name, ["x"]), Field.one_of(name, ["x", "y"]))
+  each(field, field.never_blank())
+}
+
+type Listing = nothing | blank | x | both | blank_and_x
+
+table categories_in(listing: Listing) -> List<Text> {
+  :nothing     => []
+  :blank       => [""]
+  :x           => ["x"]
+  :both        => ["x", "y", "x"]
+  :blank_and_x => ["", "x"]
+}
+
+test "a copy is accepted just if its target can hold all that passes" (tests: [(Bool, Listing)]) {
+  (source, target) = (small_field("source"), small_field("target"))
+  var rule = Rule("r"), passing = small_world.filter(text => source.allows(value_of(text)))
+  for (is_in, listing) in tests.first_items(3) {
+    listed = categories_in(listing).filter(text => text == "" or source.allows(value_of(text)))
+    names = listed.map(text => text[..])
+    rule = if is_in { rule.if_in("source", names) } else { rule.if_not_in("source", names) }
+    passing.retain(text => listed.has(text) == is_in)
+  }
+
+  rule = rule.set_from("target", "source")
+  fields = Map.of([source, target], field => (field.name, field))
+  if passing.all(text => target.allows(value_of(text))) {
+    expect validate(rule, fields) succeeds
+  } else {
+    expect validate(rule, fields) fails InvalidRule { mistake: :copy_may_not_fit("source"), .. }
+  }
+}

@@ -41,8 +41,52 @@ fn check_copy(skus: [Str]) {
   }
 }
 
+type Listing = none_of_them | these | all_but_these | these_twice | these_but_half
+type Action = assigning | copying | comparing
+
+fn rule_with(listing: Listing, action: Action, skus: [Str]) -> Rule {
+  rule = match action {
+    :assigning => Rule("c").set_blank("parent")
+    :copying => Rule("c").set_from("parent", "sku")
+    :comparing => Rule("c").if_differs_from("parent", "sku").set_blank("parent")
+  }
+
+  match listing {
+    :none_of_them => rule
+    :these => rule.if_in("sku", skus)
+    :all_but_these => rule.if_not_in("sku", skus)
+    :these_twice => rule.if_in("sku", skus).if_in("sku", skus.reversed())
+    :these_but_half => rule.if_in("sku", skus).if_not_in("sku", skus[..skus.size / 2])
+  }
+}
+
+// Each way to test for the list and to act on it, on fields that hold any text or just the list.
+fn check_every_use(skus: [Str]) {
+  for (kind, fields) in [
+    ("any text", [Field.category("sku"), Field.category("parent")]),
+    ("listed", [Field.one_of("sku", skus), Field.one_of("parent", skus)]),
+  ] {
+    for listing in Listing.all {
+      for action in Action.all {
+        rules = [rule_with(listing, action, skus)]
+        check("{kind}, {listing}, {action}", skus, fields, rules, "order_independent")
+      }
+    }
+  }
+}
+
+// The table tells many of the field's values apart, and the list is a test of each of them.
+fn check_beside_table(skus: [Str]) {
+  rows = List.filled_by(5_000, i => Rule("row {i}").if_is("sku", "old {i}").set("kind", "old"))
+  rules = rows + [Rule("c").if_in("sku", skus).set("kind", "new")]
+  fields = [Field.category("sku"), Field.category("kind")]
+  check("beside a table", skus, fields, rules, "order_independent")
+}
+
 fn main() {
   all = codes(200_000)
   skus = all.map(code => code[..])
+  check_every_use(skus[..40_000])
+  check_beside_table(skus)
   check_copy(skus)
 }
