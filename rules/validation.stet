@@ -149,10 +149,32 @@ fn copy_fits(source: Field, checks: [Test], target: Field) -> Bool {
 
   var values: List<Value> = [:blank]
   if listed is some(more) { values.extend(more) }
-  values.all(value => {
-    is_copied = source.allows(value) and checks.all(check => check.condition.accepts(value))
-    not is_copied or target.allows(value)
-  })
+  misfits = values.filter(value => source.allows(value) and not target.allows(value))
+  prove every value in values {
+    if source.allows(value) and not target.allows(value) { misfits.has(value) }
+  }
+
+  passing(misfits, checks).is_empty()
+}
+
+// The values that pass all of the tests. Both they and a test's list may be long.
+fn passing(take values: List<Value>, checks: [Test]) -> List<Value> {
+  claim every value: Value {
+    result.has(value)
+      == ((old values).has(value) and checks.all(check => check.condition.accepts(value)))
+  }
+
+  for check in checks {
+    match check.condition {
+      :one_of(listed) | :none_of(listed) => {
+        (named, is_wanted) = (Set.of(listed), check.condition is :one_of(_))
+        values.retain(value => named.has(value) == is_wanted)
+      }
+      :between(_) | :outside(_) => values.retain(value => check.condition.accepts(value))
+    }
+  }
+
+  values
 }
 
 // A list that has every category that the field can hold while it passes these tests.

@@ -2,7 +2,7 @@
 import bitset { BitSet }
 import ../records { Record, Value }
 import ../rule_set { RuleSet }
-import ../rules { Rule }
+import ../rules { Condition, Rule }
 import ./classes { Choice, Classes, Code, classes_of }
 import ./groups { Group }
 
@@ -30,20 +30,23 @@ internal fn Machine.new(rule_set: RuleSet, group: Group, examples: [Record] = []
   classes = classes_of(rule_set, group, examples)
   var slots = Map<Text, Size>()
   for slot, name in group.fields { slots[name] = slot }
-  rules = Map.of(group.rules, number => (number, encode(rule_set.rules[number], slots, classes)))
+  codes = classes.choices.map(choices => codes_among(choices, classes))
+  rules = Map.of(group.rules, number => (number, encode(rule_set.rules[number], slots, codes)))
   proof pigeonhole_in_range(rules.keys(), number => number, 0, rule_set.rules.size)
   Machine { fields: group.fields, classes, rules }
 }
 
-fn encode(rule: Rule, slots: Map<Text, Size>, classes: Classes) -> CodedRule {
+// The code of each value that was picked for one field.
+type Codes = Map<Value, Code>
+
+fn codes_among(choices: [Choice], classes: Classes) -> Codes {
+  Map.of(choices, choice => (classes.values[choice.code], choice.code))
+}
+
+fn encode(rule: Rule, slots: Map<Text, Size>, codes: [Codes]) -> CodedRule {
   tests = rule.tests.map(check => {
     slot = slots[check.field]
-    var accepted = BitSet()
-    for choice in classes.choices[slot] {
-      if check.condition.accepts(classes.values[choice.code]) { accepted.add(choice.code) }
-    }
-
-    CodedTest { slot, accepted }
+    CodedTest { slot, accepted: accepted_by(check.condition, codes[slot]) }
   })
 
   comparisons = rule.comparisons.map(comparison => CodedComparison {
@@ -56,7 +59,7 @@ fn encode(rule: Rule, slots: Map<Text, Size>, classes: Classes) -> CodedRule {
     slot = slots[assignment.field]
     source: CodedSource = match assignment.source {
       :field(name) => :slot(slots[name])
-      :constant(value) => :constant(code_of(value, slot, classes))
+      :constant(value) => :constant(codes[slot][value])
     }
 
     CodedAssignment { slot, source }
@@ -65,9 +68,30 @@ fn encode(rule: Rule, slots: Map<Text, Size>, classes: Classes) -> CodedRule {
   CodedRule { tests, comparisons, assignments }
 }
 
+// A list is gone over once, and not once for each code.
+fn accepted_by(condition: Condition, codes: Codes) -> BitSet {
+  var accepted = BitSet()
+  match condition {
+    :one_of(values) => for value in values {
+      if codes.get(value) is some(code) { accepted.add(code) }
+    }
+    :none_of(values) => {
+      for _, code in codes { accepted.add(code) }
+      for value in values {
+        if codes.get(value) is some(code) { accepted.remove(code) }
+      }
+    }
+    :between(_) | :outside(_) => for value, code in codes {
+      if condition.accepts(value) { accepted.add(code) }
+    }
+  }
+
+  accepted
+}
+
 fn code_of(value: Value, slot: Size, classes: Classes) -> Code {
   choice = classes.choices[slot].first_where(each => classes.values[each.code] == value)
-    else panic("each constant, and each value of an example, stands for its class")
+    else panic("each value of an example stands for its class")
   choice.code
 }
 
