@@ -1,0 +1,56 @@
+// Rules whose own fields always end in one way, but whose order matters to the rules they feed.
+import fixfight { Field, Priority, Report, Rule, RuleSet, default_budget, examine }
+
+fn fills(name: Str, field: Str, category: Str) -> Rule {
+  Rule(name).if_blank(field).set(field, category)
+}
+
+fn over(higher: Str, lower: Str) -> Priority { Priority { higher, lower } }
+
+fn examined(rules: [Rule], priorities: [Priority] = [], budget: Int = default_budget) -> Report {
+  names = Set.of(rules.flat_map(rule => rule.fields().keys()))
+  examine(RuleSet(names.map(name => Field.category(name)), rules, priorities), budget)
+}
+
+// The lines that come after the examples.
+fn summary_of(found: Report) -> List<Text> {
+  "{found}".split_text("\n\n").last().map(part => part.lines().map(line => copy line)) else []
+}
+
+test "two defaults whose order decides a flag aren't independent" {
+  rules = [
+    fills("default ship", "ship", "US"),
+    fills("default bill", "bill", "US"),
+    fills("flag", "review", "yes").if_not_blank("ship").if_differs_from("ship", "bill"),
+  ]
+
+  found = examined(rules, [over("flag", "default bill")])
+  expect found.conflicts.map(each => each.rules) == [["default ship", "default bill"]]
+  expect summary_of(found) == [
+    `Feeding rules that are faulty or not fully explored: "default ship", "default bill"`,
+    `In a fault or fed by one: "flag"`,
+  ]
+}
+
+fn shipping_rules() -> List<Rule> {
+  [
+    fills("fill", "ship", "US"),
+    fills("unknown", "zone", "?").if_blank("ship"),
+    fills("label", "label", "domestic").if_is("ship", "US"),
+  ]
+}
+
+test "a rule that's fed by the feeder of a fault is still independent" {
+  found = examined(shipping_rules())
+  expect found.conflicts.map(each => each.rules) == [["fill", "unknown"]]
+  expect summary_of(found) == [
+    `Independent of order: "label"`,
+    `Feeding rules that are faulty or not fully explored: "fill"`,
+    `In a fault or fed by one: "unknown"`,
+  ]
+}
+
+test "once the fault is mended, its feeder is independent" {
+  expect "{examined(shipping_rules(), [over("fill", "unknown")])}"
+    == `Independent of order: "fill", "unknown", "label"`
+}
