@@ -72,6 +72,15 @@ pub fn examine(rule_set: RuleSet, budget: Budget = default_budget) -> Report {
     if group.verdict == :order_independent { group.is_finished }
   }
 
+  // Rules are never called independent while they feed a group that's faulty or unfinished.
+  claim every group in result.groups {
+    every fed in result.groups {
+      if group.verdict == :order_independent and group.rules.any(rule => fed.fed_by.has(rule)) {
+        fed.is_finished and fed.verdict != :faulty
+      }
+    }
+  }
+
   found = examination.examine(rule_set, budget)
   if not reproduces(rule_set, found) { panic("the search gave an example that doesn't reproduce") }
   if not blames_only_linked(rule_set.rules, found) { panic("the search blamed unlinked rules") }

@@ -1,4 +1,5 @@
 import fixfight { Report, examine }
+import ./model { Model }
 import ./worlds { Shape, World, numbers_of }
 
 // Fixed seeds, so that every run tries the same wide spread of worlds of each shape.
@@ -76,6 +77,36 @@ test "a small budget can leave a verdict open, but never makes it wrong" (
       :order_independent => expect is_independent and group.is_finished
       :faulty => expect not is_independent
       :undecided => expect not group.is_finished
+    }
+  }
+}
+
+fn independent_rules(found: Report) -> Set<Int> {
+  groups = found.groups.filter(group => group.verdict == :order_independent)
+  Set.of(groups.flat_map(group => numbers_of(group.rules)))
+}
+
+// The rules that are in no fault and feed none, directly or through others.
+fn safe_rules(model: Model) -> Set<Int> {
+  var safe = Set.of(model.all_rules())
+  for group in Set.of(model.all_rules().map(rule => model.with_feeders(rule).keys().sorted())) {
+    if not model.is_order_independent(group) { safe.retain(rule => not group.has(rule)) }
+  }
+
+  safe
+}
+
+test "a rule that's called independent feeds no fault, whatever the budget" {
+  set_time_limit(120s)
+  shape = each(Shape.all)
+  for seed in 0..world_count {
+    world = World(shape, u32(seed))
+    (rule_set, safe) = (world.rule_set(), safe_rules(world.model))
+    found = examine(rule_set)
+    expect independent_rules(found) == safe
+    expect found.conflicts.all(each => not numbers_of(each.rules).any(rule => safe.has(rule)))
+    for budget in [5, 10, 20, 40, 80, 160] {
+      expect safe.has_all(independent_rules(examine(rule_set, budget)))
     }
   }
 }
