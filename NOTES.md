@@ -5,7 +5,7 @@ None.
 
 ## Rules that must always hold
 1. Every loop or conflict that I'm shown really happens: its record and firings reproduce it, and still do when the record has my other fields too, as long as no rule on those has priority and can fire at the start.
-2. I'm told that rules are independent of order only if their exploration finished, and then no record makes them loop or end in two ways.
+2. I'm told that a rule is independent of order only if its own group, and every group that it feeds, directly or through others, is finished. No record then makes any of those loop or end in two ways.
 3. Rules that share no fields, directly or through others, are never blamed together.
 4. If I add the priorities that are suggested for an outcome, however many, they're accepted, and that record always ends in that outcome.
 5. Every step of every search and walk is counted once, and together they never exceed my budget.
@@ -21,7 +21,7 @@ Rules 1, 3, 5 and 7 hold for settling too. Its loops reproduce with its prioriti
 ## Other rules that a user would notice
 - A rule can fire whenever its tests pass and it would change the record, in any order and any number of times. An import that runs each rule once, from the top down, isn't modeled.
 - "A over B" means that B waits for as long as A can fire. It doesn't mean that A's value wins.
-- A problem is reported even if rules with priority over it loop forever on their own fields and never let it start, since it appears as soon as their loop is mended. A sound rule that's kept waiting like that is still listed as independent of order.
+- A problem is reported even if rules with priority over it loop forever on their own fields and never let it start, since it appears as soon as their loop is mended. A sound rule that's kept waiting like that, and feeds no fault, is still listed as independent of order.
 - When a record can also loop, the only priorities that are tried are those that force the firings shown. If they can't, the outcome has none, though some others might work.
 - Numbers are whole, so a caller gives cents, grams or day numbers.
 - A range includes both ends. A blank is neither between two numbers nor outside them, but it does pass `if_is_not` and `if_not_in`.

@@ -49,7 +49,14 @@ A rule can fire whenever all of its tests pass and it would change the record. R
 - `report.verdict()` is `:order_independent`, `:faulty`, or `:undecided` if the budget ran out first.
 - Each of `report.loops` has a `record`, and the `firings` that bring it back to itself.
 - Each of `report.conflicts` has a `record`, the `rules` whose order decides its result, and two or more `outcomes`. An outcome has its `firings`, its settled `record`, and the `priorities` to add so that the conflict's record always ends that way. Those can be none only if the record can also loop, or the budget ran out, and some may exist even so. If the conflict has to wait for many rules, its priorities may put those in order needlessly.
-- `report.groups` gives the verdicts in detail. A rule is explored along with the rules that feed it, which are those that assign a field it uses, directly or through others.
+- `report.groups` gives the verdicts in detail. A rule is explored along with the rules that feed it, which are those that assign a field it uses, directly or through others. A group's `verdict` is one of these:
+
+| Verdict | Its rules are printed under | Meaning |
+|-|-|-|
+| `:order_independent` | Independent of order | They're safe to reorder. The group, and every group that it feeds, is finished and has no fault |
+| `:feeds_faulty_or_unfinished` | Feeding rules that are faulty or not fully explored | Their own fields always end in one way, but their order may matter to a rule that they feed |
+| `:faulty` | In a fault or fed by one | Some record can loop or end in two ways. If the group isn't finished, it's under the next heading too |
+| `:undecided` | Not fully explored within the budget | The budget ran out before a fault could be shown |
 
 To reproduce a problem, call `rule_set.replay(record, firings)`, and `rule_set.ready(record)` to see what can fire next. A reported record has only the fields that its example needs, and a rule doesn't apply to a record that lacks one of its fields. If a firing can set off a rule with priority, which a later firing then has to wait for, the example includes that rule and its fields. So you can add the other fields, with any values on which the rules that use them and have priority can't fire, and the firings go the same way.
 
@@ -119,7 +126,7 @@ The search doesn't try every record. It picks a few values to stand for the rest
 - They don't say that a problem is ever shown, or that a search with enough budget finishes. Those are only tested.
 
 With those gaps, this is proved:
-- **Independence.** A group is declared independent of order only if its exploration finished, and the whole set only if every group is. An exploration is only judged independent if it has started from every combination of the picked values, apart from swapping values that behave alike, and followed every firing from there. No run of those firings comes back, and no two runs from one record settle differently. That the report gives each group its own exploration's verdict is only tested.
+- **Independence.** A group is declared independent of order only if its exploration finished, and no faulty or unfinished group lists one of its rules in `fed_by`. The whole set is only if every group is. An exploration is only judged independent if it has started from every combination of the picked values, apart from swapping values that behave alike, and followed every firing from there. No run of those firings comes back, and no two runs from one record settle differently. That the report gives each group its own exploration's verdict and its own feeders is only tested.
 - **Groups.** A group includes every rule that feeds one of its rules. The search for those feeders only adds a rule that feeds one which it already has. That every rule is in some group's exploration is only tested.
 - **Numbers.** For any Int, the numbers that the search picks from include that Int, or else stand-ins that are in the same ranges and equal the same constants. There are enough of those for all the compared fields to differ. Counting those fields, gathering their ranges and constants, and the picking itself, are only tested.
 - **Priorities.** However long a suggestion is, it covers its outcome's firings up to their end, or up to a record that can only end that way. At each of those firings, any other that could lead elsewhere is put under the one that's shown, or already has to wait. The conflict is built with all of those priorities. That an outcome gets a suggestion at all, that its priorities are accepted, and that the conflict reaches the report unchanged, are only tested.
@@ -145,6 +152,7 @@ A group that's sure to need more than the whole budget is relied on to use up wh
 
 ## What's only tested
 Eight thousand random rule sets are compared with a model that tries every record of a small world (tests/). There are a thousand each with free text, with seven fields, with many priorities, with rules that have priority and keep copying a field, and with numbers that reach the ends of Int, where the model tries those on and beside each limit. The other three thousand have rules that compare categories, that compare numbers, and that compare fields and have priority. The tests check that:
+- the rules that are called independent are just those that feed no fault
 - each verdict is right, and that a loop or a conflict is reported whenever there is one
 - each example replays on records that have every field, and there is such a record unless the rules with priority over it never stop
 - the suggested priorities are accepted and force their outcome, also with each budget under 60

@@ -38,6 +38,7 @@ pub type Priority = rule_set.Priority
 pub type Report = report.Report
 pub type Verdict = report.Verdict
 pub type Group = report.Group
+pub type GroupVerdict = report.GroupVerdict
 pub type Loop = report.Loop
 pub type Conflict = report.Conflict
 pub type Outcome = report.Outcome

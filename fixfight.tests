@@ -4,7 +4,7 @@ fn examined(field_names: [Str], rule_list: [Rule], budget: Budget = default_budg
   examine(RuleSet(categories(field_names), rule_list), budget)
 }
 
-fn verdicts(found: Report) -> List<Verdict> { found.groups.map(group => group.verdict) }
+fn verdicts(found: Report) -> List<GroupVerdict> { found.groups.map(group => group.verdict) }
 
 fn default_rule(field: Str, category: Str) -> Rule {
   Rule("{field} is {category}").if_blank(field).set(field, category)
@@ -23,7 +23,7 @@ test "no rules are independent of order" {
 test "a chain of copies is independent of order" {
   (chain_fields, links) = copy_chain(3)
   expect verdicts(examine(RuleSet(chain_fields, links)))
-    == List.filled(3, Verdict.order_independent)
+    == List.filled(3, GroupVerdict.order_independent)
 }
 
 test "a fault spoils the rules that it feeds, and no others" {
@@ -288,7 +288,8 @@ test "a group that can finish gets more than an equal share" {
   followers = List.filled_by(40, i => Rule("follow {i}").if_is("b", "0").set("f{i}", "y"))
   field_list = categories(["a", "b"]) + List.filled_by(40, i => Field.category("f{i}"))
   found = examine(RuleSet(field_list, table_rows + followers), 2_000)
-  expect found.groups[0].verdict == :order_independent and found.groups[0].steps > 2_000 / 41
+  expect found.groups[0].verdict == :feeds_faulty_or_unfinished
+  expect found.groups[0].is_finished and found.groups[0].steps > 2_000 / 41
   expect found.groups.all(group => group.steps > 20)
 }
 

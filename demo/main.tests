@@ -12,7 +12,7 @@ const expected = """
     firing "dollars mean US" ends with country = "US"
       to choose this, put "dollars mean US" over "country from region"
 
-  Independent of order: "impossible age"
+  Feeding rules that are faulty or not fully explored: "impossible age"
   In a fault or fed by one: "country from region", "dollars mean US", "minors", "adults"
 
   After mending them:

@@ -8,6 +8,13 @@ pub type Verdict =
   | faulty             // Some record can loop, or has two outcomes.
   | undecided          // The budget ran out before a fault could be shown.
 
+// In the first two cases, the group's own fields always end in one way.
+pub type GroupVerdict =
+  | order_independent           // So do those of every group that it feeds.
+  | feeds_faulty_or_unfinished  // Its order may still matter to a group that it feeds.
+  | faulty                      // Some record can loop, or has two outcomes.
+  | undecided                   // The budget ran out before a fault could be shown.
+
 // Rules that were explored together. Each rule is in the `rules` of just one group, with those that
 // it both feeds and is fed by. The verdict covers `fed_by` too, so a group can be faulty although
 // its own rules aren't to blame. It's finished once it's fully explored and its examples are
@@ -15,7 +22,7 @@ pub type Verdict =
 pub data Group {
   rules: List<Text>,
   fed_by: List<Text>,
-  verdict: Verdict,
+  verdict: GroupVerdict,
   is_finished: Bool,
   steps: Int,
 }
@@ -44,7 +51,57 @@ pub fn Report.verdict(self) -> Verdict {
   claim (result == :order_independent) == @groups.all(group => group.verdict == :order_independent)
 
   if @groups.any(group => group.verdict == :faulty) { return :faulty }
-  if @groups.any(group => group.verdict == :undecided) { :undecided } else { :order_independent }
+  if @groups.any(group => group.verdict != :order_independent) { return :undecided }
+  :order_independent
+}
+
+// Takes back the independence of each group that feeds a faulty or unfinished one. A group's
+// `fed_by` has the rules that feed it through others too, so one pass is enough.
+internal fn Report.with_feeders_marked(take self) -> Report {
+  claim result.groups.sum(group => group.steps) == (old @groups).sum(group => group.steps)
+  claim result.groups.all(group => group.is_finished) == (old @groups).all(each => each.is_finished)
+  claim every group in result.groups {
+    if group.verdict == :order_independent { (old @groups).has(group) }
+  }
+
+  claim every group in result.groups {
+    every fed in result.groups {
+      if group.verdict == :order_independent and group.rules.any(rule => fed.fed_by.has(rule)) {
+        fed.is_finished and fed.verdict != :faulty
+      }
+    }
+  }
+
+  feeders = feeders_of_faulty_or_unfinished(@groups)
+  @groups = @groups.map(group => {
+    is_marked = group.verdict == :order_independent and group.rules.any(rule => feeders.has(rule))
+    Group { ..group, verdict: if is_marked { :feeds_faulty_or_unfinished } else { group.verdict } }
+  })
+
+  prove every group in @groups {
+    if group.verdict == :order_independent { group.rules.all(rule => not feeders.has(rule)) }
+  }
+
+  prove every fed in @groups {
+    if fed.verdict == :faulty or not fed.is_finished { fed.fed_by.all(rule => feeders.has(rule)) }
+  }
+
+  self
+}
+
+fn feeders_of_faulty_or_unfinished(groups: [Group]) -> Set<Text> {
+  claim every group in groups {
+    if group.verdict == :faulty or not group.is_finished {
+      group.fed_by.all(rule => result.has(rule))
+    }
+  }
+
+  var feeders = Set<Text>()
+  for group in groups {
+    if group.verdict == :faulty or not group.is_finished { feeders.extend(group.fed_by) }
+  }
+
+  feeders
 }
 
 Report is Shown {
@@ -53,6 +110,10 @@ Report is Shown {
     var summary = List<Text>()
     for (heading, names) in [
       ("Independent of order", @rules_where(group => group.verdict == :order_independent)),
+      (
+        "Feeding rules that are faulty or not fully explored",
+        @rules_where(group => group.verdict == :feeds_faulty_or_unfinished),
+      ),
       ("In a fault or fed by one", @rules_where(group => group.verdict == :faulty)),
       ("Not fully explored within the budget", @rules_where(group => not group.is_finished)),
     ] {

@@ -48,10 +48,16 @@ test "each verdict is the one that trying every record gives" {
     expect found.groups.flat_map(group => numbers_of(group.rules)).sorted()
       == world.model.all_rules()
     expect_real_findings(world, found)
+    safe = safe_rules(world.model)
     for group in found.groups {
       is_independent = world.model.is_order_independent(numbers_of(group.rules + group.fed_by))
+      is_safe = safe.has_all(Set.of(numbers_of(group.rules)))
       expect group.is_finished
-      expect group.verdict == if is_independent { :order_independent } else { :faulty }
+      expect group.verdict == match (is_independent, is_safe) {
+        (true, true) => :order_independent
+        (true, false) => :feeds_faulty_or_unfinished
+        (false, _) => :faulty
+      }
     }
 
     is_independent = world.model.is_order_independent(world.model.all_rules())
@@ -74,7 +80,8 @@ test "a small budget can leave a verdict open, but never makes it wrong" (
   for group in found.groups {
     is_independent = world.model.is_order_independent(numbers_of(group.rules + group.fed_by))
     match group.verdict {
-      :order_independent => expect is_independent and group.is_finished
+      :order_independent | :feeds_faulty_or_unfinished =>
+        expect is_independent and group.is_finished
       :faulty => expect not is_independent
       :undecided => expect not group.is_finished
     }

@@ -48,6 +48,22 @@ test "a rule that's fed by the feeder of a fault is still independent" {
     `Feeding rules that are faulty or not fully explored: "fill"`,
     `In a fault or fed by one: "unknown"`,
   ]
+
+  expect found.groups.map(group => group.verdict)
+    == [:feeds_faulty_or_unfinished, :faulty, :order_independent]
+  expect found.groups.all(group => group.is_finished)
+}
+
+test "a rule isn't independent while one that it feeds through others is unfinished" {
+  var wide = fills("wide", "note", "x").if_is("label", "domestic")
+  for i in 0..30 { wide = wide.if_blank("other {i}") }
+  found = examined(shipping_rules() + [wide], [over("fill", "unknown")], 2_000)
+  expect found.verdict() == :undecided
+  expect summary_of(found) == [
+    `Independent of order: "unknown"`,
+    `Feeding rules that are faulty or not fully explored: "fill", "label"`,
+    `Not fully explored within the budget: "wide"`,
+  ]
 }
 
 test "once the fault is mended, its feeder is independent" {

@@ -61,13 +61,16 @@ test "suggested priorities choose their outcome whatever the other fields hold" 
   }
 }
 
-test "whatever other rules do, an independent group's fields end in one way" {
+test "whatever other rules do, a sound group's fields end in one way" {
   set_time_limit(120s)
   shape = each(Shape.all)
   for seed in 0..world_count / 4 {
     world = World(shape, u32(seed))
     model = world.model
-    groups = examine(world.rule_set()).groups.filter(group => group.verdict == :order_independent)
+    groups = examine(world.rule_set()).groups.filter(group => {
+      group.verdict is :order_independent | :feeds_faulty_or_unfinished
+    })
+
     fields =
       groups.flat_map(group => numbers_of(group.rules)).flat_map(rule => model.fields_of(rule))
     for row in model.rows() {

@@ -4,7 +4,7 @@ part completions, findings, inquiries
 import bitset { BitSet }
 import ../ranking { Ranking }
 import ../records { Record }
-import ../report { Conflict, Loop, Outcome, Report, Verdict }
+import ../report { Conflict, GroupVerdict, Loop, Outcome, Report }
 import ../reproduction { is_uninterrupted }
 import ../rule_set { Priority, RuleSet }
 import ./conflicts { Disputes, Fork, News, find_forks }
@@ -75,7 +75,7 @@ pub fn examine(rule_set: RuleSet, budget: Int) -> Report {
     panic("a group that's too large can't finish")
   }
 
-  report_of(summaries, unfinished, findings, rule_set)
+  report_of(summaries, unfinished, findings, rule_set).with_feeders_marked()
 }
 
 // Reports on the groups that were summarized after their first turn, and on those that had more.

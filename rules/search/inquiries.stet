@@ -146,7 +146,7 @@ fn Inquiry.show_drafts(self, edit findings: Findings) {
 }
 
 // A group is only called faulty if the report has an example to show for it.
-fn Inquiry.verdict(self, findings: Findings) -> Verdict {
+fn Inquiry.verdict(self, findings: Findings) -> GroupVerdict {
   if not @has_incomplete_example() { return @search.verdict() }
 
   is_shown = @has_example

@@ -1,7 +1,7 @@
 // Keeps an exploration together with its machine and its fates, from one turn to the next.
 import ../ranking { Ranking }
 import ../records { Record }
-import ../report { Verdict }
+import ../report { GroupVerdict }
 import ./exploration { Exploration, StateId }
 import ./fates { Fates, lists_every_state, no_fault_is_missed }
 import ./machine { Machine, State }
@@ -49,7 +49,7 @@ internal fn Search.record(self, state: StateId) -> Record {
   @machine.record(@found.states.key_at(state))
 }
 
-internal fn Search.verdict(self) -> Verdict {
+internal fn Search.verdict(self) -> GroupVerdict {
   // Every start was visited and every firing followed, and none led to a loop or to two outcomes.
   claim if result == :order_independent {
     @found.has_every_start(@machine)
