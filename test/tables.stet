@@ -1,4 +1,4 @@
-// Examines and settles lookup tables that have many results.
+// Examines and settles lookup tables that have many results, and rules that read those results.
 import fixfight { Field, Priority, Rule, RuleSet }
 
 fn rule_set_of(rules: [Rule]) -> RuleSet {
@@ -51,7 +51,20 @@ fn check_retired_result(rows: Size) {
   require_that(report.loops.map(each => each.firings.sorted()) == [["retire", "row 7"]], "its loop")
 }
 
+fn check_readers(rows: Size, count: Size) {
+  table_rows = List.filled_by(rows, i => {
+    Rule("row {i}").if_is("zip", "Z{i}").if_blank("state").set("state", "s{i % 50}")
+  })
+
+  readers = List.filled_by(count, j => {
+    Rule("reader {j}").if_is("state", "s{j}").if_blank("mark {j}").set("mark {j}", "yes")
+  })
+
+  check_independent("{count} readers of {rows} rows", table_rows + readers, count + 1)
+}
+
 fn main() {
+  check_readers(2_000, 20)
   for rows in [2_000, 10_000] {
     check_independent("{rows} filling rows", filling(rows), 1)
     check_independent("{rows} overwriting rows", overwriting(rows), 1)
