@@ -1,5 +1,5 @@
 import fixfight { Report, examine }
-import ./model { Model }
+import ./model { Model, Row }
 import ./worlds { Shape, World, numbers_of }
 
 // Fixed seeds, so that every run tries the same wide spread of worlds of each shape.
@@ -145,6 +145,46 @@ test "if any record has two outcomes, a conflict is reported" {
       expect model.rows().all(row => model.outcomes(all, row).size <= 1)
     }
   }
+}
+
+// The pairs of rules that are ready together, and whose choice is the last that decides the result.
+fn disputes_on(row: Row, group: [Int], model: Model) -> List<(Int, Int)> {
+  ready = model.ready(group, row)
+  if ready.size < 2 { return [] }
+  ends = ready.map(rule => model.outcomes(group, model.after(rule, row)))
+  if ends.any(outcomes => outcomes.size != 1) { return [] }
+
+  var pairs = List<(Int, Int)>()
+  for at, rule in ready {
+    for earlier in 0..at {
+      if ends[earlier] != ends[at] { pairs.push((ready[earlier], rule)) }
+    }
+  }
+
+  pairs
+}
+
+// Priorities are left out, since a rule that a conflict waits for may bring in one that hides it.
+test "every two rules whose order decides a record's result are in a reported conflict" {
+  set_time_limit(120s)
+  shape = each(Shape.all)
+  var disputes = 0
+  for seed in 0..world_count {
+    var world = World(shape, u32(seed))
+    world.model.priorities.clear()
+    found = examine(world.rule_set())
+    for group in found.groups.filter(each => each.verdict == :faulty) {
+      rules = numbers_of(group.rules + group.fed_by)
+      for (a, b) in Set.of(
+        world.model.rows().flat_map(row => disputes_on(row, rules, world.model))
+      ) {
+        expect found.conflicts.any(each => each.rules.has("{a}") and each.rules.has("{b}"))
+        disputes += 1
+      }
+    }
+  }
+
+  expect disputes > world_count / 10
 }
 
 test "without loops, taking one suggestion after another ends every conflict" {
