@@ -108,6 +108,10 @@ Your preference is the rules in `first`, then the unnamed ones as they're listed
 ## The budget
 `examine(rule_set, budget)` takes at most `budget` steps, which is 2,000,000 by default. It takes a step to look at a record, and one for each rule that's fired on it. Values that behave alike are tried once, so a wide range or a long list of categories takes few steps. What costs is many fields that all feed one rule, and above all many that are copied to each other: the default covers a chain of nine such fields that can hold any text, or ten if the copies only fill blanks.
 
+A lookup table takes three or four steps for each row, however many results it has, since a result that nothing tests for is only tried where a rule can assign it. A rule that reads the table's result has a group of its own, which explores the table again at about 12 steps a row. So the default covers 80 such rules on 2,000 rows, and 15 on 10,000. These limits remain:
+- If the result's field is copied or compared in a group, or is a `Field.one_of` that allows only the results, every row is tried with every result. The default then covers about 1,400 rows with a result each, and fewer if the field is copied or compared.
+- So is every row with each result that the group's tests name. A rule that tests for a list of 100 results, or 100 rules that test for one each and assign the same field, cost 200 steps a row or more.
+
 Comparisons cost as copies do. The default covers a rule that compares one field with nine others, or one that compares 18 separate pairs. Values that are told apart in one field are also told apart in those that it's compared with. So a table on such a field costs the square of its rows, if it's in the comparison's group, and the default covers 450 rows with five results, but not 500.
 
 The budget is shared among the groups, and half of it is reserved for them equally, so a large one can't starve a small one. Steps that one leaves go first to completing the problems that have been found, and then to the explorations that haven't finished. So a group is only listed as not fully explored when the budget is spent, and rules that are shown to be independent in N steps need a budget of just N.
@@ -126,7 +130,7 @@ The search doesn't try every record. It picks a few values to stand for the rest
 - They don't say that a problem is ever shown, or that a search with enough budget finishes. Those are only tested.
 
 With those gaps, this is proved:
-- **Independence.** A group is declared independent of order only if its exploration finished, and no faulty or unfinished group lists one of its rules in `fed_by`. The whole set is only if every group is. An exploration is only judged independent if it has started from every combination of the picked values, apart from swapping values that behave alike, and followed every firing from there. No run of those firings comes back, and no two runs from one record settle differently. That the report gives each group its own exploration's verdict and its own feeders is only tested.
+- **Independence.** A group is declared independent of order only if its exploration finished, and no faulty or unfinished group lists one of its rules in `fed_by`. The whole set is only if every group is. An exploration is only judged independent if it has started from every combination of the picked values, apart from swapping values that behave alike and leaving out constants that another value stands in for, and followed every firing from there. No run of those firings comes back, and no two runs from one record settle differently. That the report gives each group its own exploration's verdict and its own feeders is only tested.
 - **Groups.** A group includes every rule that feeds one of its rules. The search for those feeders only adds a rule that feeds one which it already has. That every rule is in some group's exploration is only tested.
 - **Numbers.** For any Int, the numbers that the search picks from include that Int, or else stand-ins that are in the same ranges and equal the same constants. There are enough of those for all the compared fields to differ. Counting those fields, gathering their ranges and constants, and the picking itself, are only tested.
 - **Priorities.** However long a suggestion is, it covers its outcome's firings up to their end, or up to a record that can only end that way. At each of those firings, any other that could lead elsewhere is put under the one that's shown, or already has to wait. The conflict is built with all of those priorities. That an outcome gets a suggestion at all, that its priorities are accepted, and that the conflict reaches the report unchanged, are only tested.
@@ -154,6 +158,7 @@ A group that's sure to need more than the whole budget is relied on to use up wh
 Eight thousand random rule sets are compared with a model that tries every record of a small world (tests/). There are a thousand each with free text, with seven fields, with many priorities, with rules that have priority and keep copying a field, and with numbers that reach the ends of Int, where the model tries those on and beside each limit. The other three thousand have rules that compare categories, that compare numbers, and that compare fields and have priority. The tests check that:
 - the rules that are called independent are just those that feed no fault
 - each verdict is right, and that a loop or a conflict is reported whenever there is one
+- without priorities, every two rules whose order decides a record's result are in a reported conflict
 - each example replays on records that have every field, and there is such a record unless the rules with priority over it never stop
 - the suggested priorities are accepted and force their outcome, also with each budget under 60
 - a budget of just the steps that independent rules take is enough, and one less isn't

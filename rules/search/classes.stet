@@ -6,6 +6,12 @@
 // are equal, since that decides whether a copy fires or a comparison passes, so a class keeps a
 // different value for each field of its pool. That's just enough for every record to have a
 // stand-in that runs exactly as it does. Fewer would miss a rule that needs them all to differ.
+//
+// In a field that's alone in its pool, a constant needn't be a starting value if the same tests
+// accept a value that no rule assigns, which is called its proxy. A record with the proxy runs as
+// one with the constant does, until a rule assigns the field and the two become the same. So it
+// loops or has several outcomes whenever that one does, and a table's rows needn't each be tried
+// with all of its results.
 import graph { UnionFind }
 import ../fields { Field }
 import ../records { Record, Value, value_of }
@@ -19,11 +25,21 @@ internal type Code = u32
 // A value that a field can hold. `follows` is the previous value of its class, if there is one.
 internal data Choice { code: Code, follows: Code? }
 
-// `choices` has a list for each field of the group. Pools have no codes in common.
-internal data Classes { values: List<Value>, choices: List<List<Choice>> }
+// For each field of the group, `choices` has what a start can hold, and `proxies` has the other
+// constants, each with its proxy. Pools have no codes in common.
+internal data Classes {
+  values: List<Value>,
+  choices: List<List<Choice>>,
+  proxies: List<Map<Code, Code>>,
+}
 
-// An upper bound on the group's states, which may be far too large for an integer.
-internal fn Classes.most_states(self) -> F64 {
+// All that the field in this slot can come to hold.
+internal fn Classes.codes(self, slot: Size) -> List<Code> {
+  @choices[slot].map(choice => choice.code) + @proxies[slot].keys()
+}
+
+// An upper bound on the group's starts, which may be far too large for an integer.
+internal fn Classes.most_starts(self) -> F64 {
   var product = 1.0
   for choices in @choices { product *= F64(choices.size) }
   product
@@ -53,8 +69,20 @@ type Pool {
 // its pools no larger.
 internal fn classes_of(rule_set: RuleSet, group: Group, examples: [Record] = []) -> Classes {
   var values = List<Value>(), choices = Map.of(group.fields, name => (name, List<Choice>()))
+  var proxies = Map.of(group.fields, name => (name, Map<Code, Code>()))
   for pool in pools_of(rule_set, group, examples) {
-    for class in pool.classes() {
+    (classes, first_code) = (pool.classes(), values.size)
+    for key, class in classes {
+      // A lone field's classes have one code each.
+      if pool.fields is [lone]
+          and key.constant is not none
+          and classes.position(ClassKey { signature: copy key.signature, constant: none })
+            is some(proxy) {
+        proxies[lone.name][u32(values.size)] = u32(first_code + proxy)
+        values.push(class[0])
+        continue
+      }
+
       for rank, value in class.first_items(pool.fields.size) {
         code = u32(values.size)
         values.push(value)
@@ -66,7 +94,7 @@ internal fn classes_of(rule_set: RuleSet, group: Group, examples: [Record] = [])
     }
   }
 
-  Classes { values, choices: choices.values() }
+  Classes { values, choices: choices.values(), proxies: proxies.values() }
 }
 
 fn pools_of(rule_set: RuleSet, group: Group, examples: [Record]) -> List<Pool> {
@@ -114,8 +142,11 @@ fn pool_labels(rule_set: RuleSet, group: Group) -> Map<Text, Size> {
   labels
 }
 
+// Which fields and tests single out a class's values. A constant is in a class of its own.
+type ClassKey { signature: List<Size>, constant: Value? }
+
 // The candidates, with those that no distinction separates in the same list.
-fn Pool.classes(self) -> List<List<Value>> {
+fn Pool.classes(self) -> Map<ClassKey, List<Value>> {
   distinct = Set.of(@favored + @candidates()).keys()
   candidates = distinct.filter(value => @fields.any(field => field.allows(value)))
   var signatures = Signatures { of: Map.of(candidates, value => (value, List<Size>())) }
@@ -123,7 +154,6 @@ fn Pool.classes(self) -> List<List<Value>> {
     signatures.separate(candidates.filter(value => field.allows(value)))
   }
 
-  for constant in @constants { signatures.separate([constant]) }
   for condition in @conditions {
     match condition {
       :one_of(values) | :none_of(values) => signatures.separate(values)
@@ -133,9 +163,14 @@ fn Pool.classes(self) -> List<List<Value>> {
     }
   }
 
-  var classes = Map<List<Size>, List<Value>>()
-  for value, signature in signatures.of { classes.get_or_insert(signature, []).push(value) }
-  classes.values()
+  constants = Set.of(@constants)
+  var classes = Map<ClassKey, List<Value>>()
+  for value, signature in signatures.of {
+    key = ClassKey { signature, constant: if constants.has(value) { value } else { none } }
+    classes.get_or_insert(key, []).push(value)
+  }
+
+  classes
 }
 
 // For each value, the numbers of the distinctions that have singled it out.

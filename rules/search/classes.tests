@@ -1,12 +1,23 @@
 import ../rules { Rule }
 import ./groups { groups_of }
 
+fn last_classes(fields: [Field], rules: [Rule]) -> Classes {
+  rule_set = RuleSet(fields, rules)
+  classes_of(rule_set, groups_of(rule_set).last() else panic("there's a rule"))
+}
+
 // The values that stand for each field of the last rule's group.
 fn stand_ins(fields: [Field], rules: [Rule]) -> List<Text> {
-  rule_set = RuleSet(fields, rules)
-  group = groups_of(rule_set).last() else panic("there's a rule")
-  classes = classes_of(rule_set, group)
-  classes.choices.map(choices => choices.map(each => "{classes.values[each.code]}").join(" "))
+  classes = last_classes(fields, rules)
+  List.filled_by(classes.choices.size, slot => {
+    classes.codes(slot).sorted().map(code => "{classes.values[code]}").join(" ")
+  })
+}
+
+// Each constant of that group's first field that no start holds, and its proxy.
+fn proxies_of(fields: [Field], rules: [Rule]) -> List<Text> {
+  classes = last_classes(fields, rules)
+  classes.proxies[0].map((code, proxy) => "{classes.values[code]} by {classes.values[proxy]}")
 }
 
 test "categories that no test tells apart share a class" {
@@ -67,4 +78,20 @@ test "numbers that are compared have a stand-in each in every class that has roo
 test "a made-up category isn't one that a rule names" {
   rules = [Rule("0").if_is_not("a", "other 1").set_blank("a")]
   expect stand_ins([Field.category("a")], rules) == [`blank "other 1" "other 2"`]
+}
+
+fn filling_a() -> List<Rule> {
+  ["x", "y", "z"].map(name => Rule(name).if_blank("a").set("a", name))
+}
+
+test "a constant's proxy passes the same tests, and is never assigned" {
+  fields = [Field.category("a"), Field.category("b")]
+  reader = Rule("reader").if_in("a", ["y", "w"]).if_is_not("a", "z").set("b", "x")
+  expect proxies_of(fields, filling_a() + [reader]) == [`"y" by "w"`, `"x" by "other 1"`]
+}
+
+test "a constant has no proxy if its field is copied or compared, or can hold nothing like it" {
+  rule = each(Rule("r").set_from("b", "a"), Rule("r").if_same_as("a", "b").set_blank("b"))
+  expect proxies_of([Field.category("a"), Field.category("b")], filling_a() + [rule]) == []
+  expect proxies_of([Field.one_of("a", ["x", "y", "z"])], filling_a()) == []
 }

@@ -53,7 +53,7 @@ pub fn examine(rule_set: RuleSet, budget: Int) -> Report {
 
     var inquiry = Inquiry(number, groups[number], rule_set)
     waiting = groups.size - done
-    share = allowance(left, waiting, reserve, sizes[number].most_states)
+    share = allowance(left, waiting, reserve, sizes[number].most_starts)
     to_explore = if is_example_waiting { min(share, reserve) } else { share }
     left -= inquiry.explore(to_explore, edit findings, rule_set)
 

@@ -107,6 +107,22 @@ internal fn Exploration.resume(
   @is_finished = true
 }
 
+// Gives a finished exploration more starts, and so more to do.
+internal fn Exploration.reopen(edit self, starts: [State], machine: Machine) {
+  require @is_finished
+
+  claim not @is_finished and @steps == old @steps and @next_cost == 1
+  claim if (old self).is_on_course(machine) { @is_on_course(machine) }
+
+  (@is_finished, @next_cost) = (false, 1)
+  @starts.clear()
+  for start in reverse starts {
+    invariant if (old self).is_on_course(machine) { @is_complete_but_for(@pending) }
+
+    @pending.push(@id_of(start))
+  }
+}
+
 // After the examples, it starts from the quiet state, then from those that differ from it in one
 // field, then in two, and so on. The plainest records come first that way, and a small budget still
 // tries every field.

@@ -3,14 +3,18 @@ import bitset { BitSet }
 import ../records { Record, Value }
 import ../rule_set { RuleSet }
 import ../rules { Condition, Rule }
-import ./classes { Choice, Classes, Code, classes_of }
+import ./classes { Classes, Code, classes_of }
 import ./groups { Group }
 
 // A record, as a code for each of the group's fields. A field's position in it is its slot.
 internal type State = List<Code>
 
 // `rules` is by each rule's number in the rule set.
-internal type Machine { fields: List<Text>, classes: Classes, rules: Map<Size, CodedRule> }
+internal type Machine {
+  fields: List<Text>,
+  internal readonly classes: Classes,
+  rules: Map<Size, CodedRule>,
+}
 
 type CodedRule {
   tests: List<CodedTest>,
@@ -30,7 +34,7 @@ internal fn Machine.new(rule_set: RuleSet, group: Group, examples: [Record] = []
   classes = classes_of(rule_set, group, examples)
   var slots = Map<Text, Size>()
   for slot, name in group.fields { slots[name] = slot }
-  codes = classes.choices.map(choices => codes_among(choices, classes))
+  codes = List.filled_by(group.fields.size, slot => codes_by_value(slot, classes))
   rules = Map.of(group.rules, number => (number, encode(rule_set.rules[number], slots, codes)))
   proof pigeonhole_in_range(rules.keys(), number => number, 0, rule_set.rules.size)
   Machine { fields: group.fields, classes, rules }
@@ -39,8 +43,8 @@ internal fn Machine.new(rule_set: RuleSet, group: Group, examples: [Record] = []
 // The code of each value that was picked for one field.
 type Codes = Map<Value, Code>
 
-fn codes_among(choices: [Choice], classes: Classes) -> Codes {
-  Map.of(choices, choice => (classes.values[choice.code], choice.code))
+fn codes_by_value(slot: Size, classes: Classes) -> Codes {
+  Map.of(classes.codes(slot), code => (classes.values[code], code))
 }
 
 fn encode(rule: Rule, slots: Map<Text, Size>, codes: [Codes]) -> CodedRule {
@@ -90,9 +94,8 @@ fn accepted_by(condition: Condition, codes: Codes) -> BitSet {
 }
 
 fn code_of(value: Value, slot: Size, classes: Classes) -> Code {
-  choice = classes.choices[slot].first_where(each => classes.values[each.code] == value)
+  classes.codes(slot).first_where(code => classes.values[code] == value)
     else panic("each value of an example stands for its class")
-  choice.code
 }
 
 internal fn Machine.rule_count(self) -> Size { @rules.size }

@@ -5,6 +5,7 @@ import ../report { GroupVerdict }
 import ./exploration { Exploration, StateId }
 import ./fates { Fates, lists_every_state, no_fault_is_missed }
 import ./machine { Machine, State }
+import ./proxies { starts_without_proxy }
 
 // One group's exploration, and what can become of each of its states.
 internal type Search {
@@ -35,11 +36,18 @@ internal fn Search.resume(
   claim @machine.rule_count() == old @machine.rule_count()
   claim if old @found.is_finished { @found.is_finished and result == 0 }
 
-  if @found.is_finished or allowance < @found.next_cost { return 0 }
-
   before = @found.steps
-  @found.resume(@machine, ranking, allowance, starts)
-  @fates = Fates(@found)
+  while not @found.is_finished and allowance - (@found.steps - before) >= @found.next_cost {
+    @found.resume(@machine, ranking, allowance - (@found.steps - before), starts)
+    @fates = Fates(@found)
+    if not @found.is_finished { break }
+
+    more = starts_without_proxy(@found, @fates, @machine.classes)
+    if more.is_empty() { break }
+    @found.reopen(more, @machine)
+    @fates = Fates(@found)
+  }
+
   @found.steps - before
 }
 

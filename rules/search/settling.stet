@@ -169,7 +169,7 @@ fn Progress.take_first_turns(edit self, budget: Int, rule_set: RuleSet, order: O
     invariant if (old self).is_within(rule_set) { @is_within(rule_set) }
     invariant searches_finished() + @unfinished_count() == (old self).unfinished_count() + done
 
-    share = allowance(left, turns.size - done, reserve, sizes[number].most_states)
+    share = allowance(left, turns.size - done, reserve, sizes[number].most_starts)
     to_explore = if @rounds.is_empty() { share } else { min(share, reserve) }
     var search = Search(Machine(rule_set, @groups[number]))
     left -= search.resume(rule_set.ranking, to_explore)

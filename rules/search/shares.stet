@@ -6,11 +6,11 @@ import ./searches { Search }
 import ./walks { Walk }
 
 // A group is too large if it's sure to have more states than the budget has steps.
-internal data Extent { most_states: F64, is_too_large: Bool }
+internal data Extent { most_starts: F64, is_too_large: Bool }
 
 internal fn Extent.new(rule_set: RuleSet, group: Group, budget: Int) -> Extent {
   classes = classes_of(rule_set, group)
-  Extent { most_states: classes.most_states(), is_too_large: classes.fewest_states() > F64(budget) }
+  Extent { most_starts: classes.most_starts(), is_too_large: classes.fewest_states() > F64(budget) }
 }
 
 // The groups' numbers, in the order of their turns. That puts a group after those that feed it, so
@@ -18,7 +18,7 @@ internal fn Extent.new(rule_set: RuleSet, group: Group, budget: Int) -> Extent {
 internal fn smallest_first(groups: [Group], sizes: [Extent]) -> List<Size> {
   List
     .filled_by(groups.size, number => Size(number))
-    .sorted_by(number => (sizes[number].most_states, groups[number].rules.size))
+    .sorted_by(number => (sizes[number].most_starts, groups[number].rules.size))
 }
 
 // The steps that each group is sure of.
@@ -37,12 +37,12 @@ internal spec fn is_spent(left: Int, rule_set: RuleSet) -> Bool {
 // How many of the steps that are left the next of the `waiting` groups may take. If it has a chance
 // of finishing, that's all but a reserve for each later group, and otherwise an equal share. So a
 // group that's too large can't starve the others.
-internal fn allowance(left: Int, waiting: Int, reserve: Int, most_states: F64) -> Int {
+internal fn allowance(left: Int, waiting: Int, reserve: Int, most_starts: F64) -> Int {
   require left >= 0, waiting >= 1, reserve >= 0
 
   claim 0 <= result <= left
 
   share = left / waiting
   unreserved = left - reserve * (waiting - 1)
-  if F64(unreserved) >= most_states { max(unreserved, share) } else { share }
+  if F64(unreserved) >= most_starts { max(unreserved, share) } else { share }
 }
