@@ -70,3 +70,18 @@ test "once the fault is mended, its feeder is independent" {
   expect "{examined(shipping_rules(), [over("fill", "unknown")])}"
     == `Independent of order: "fill", "unknown", "label"`
 }
+
+// The conflict has to wait for "label", and "empty" makes its group far too large to finish.
+test "a conflict is shown although it has to wait, and its group can't finish" {
+  set_time_limit(120s)
+  var empty = fills("empty", "zone", "none").if_is("ship", "none")
+  for i in 0..30 { empty = empty.if_blank("other {i}") }
+  rules = shipping_rules() + [fills("home", "zone", "home").if_is("ship", "US"), empty]
+  found = examined(rules, [over("label", "home")], each(2_000, default_budget))
+  expect found.verdict() == :faulty
+
+  conflict =
+    found.conflicts.first_where(each => each.rules == ["fill", "unknown"]) else panic("it's shown")
+  expect conflict.outcomes.all(outcome => outcome.priorities is not none)
+  expect summary_of(found)[0] == `Independent of order: "label"`
+}
