@@ -1,7 +1,7 @@
 // Adds rules to a world that only copy one of its fields. They can keep the world's own rules
 // waiting, but can't change what those do, so they shouldn't hide a problem.
-import fixfight { Conflict, Field, Priority, Report, Rule, RuleSet, examine }
-import ./worlds { Shape, World, numbers_of }
+import fixfight { Assignment, Conflict, Field, Priority, Report, Rule, RuleSet, examine }
+import ./worlds { Column, Shape, World, numbers_of }
 
 const world_count = 1_000
 
@@ -92,6 +92,49 @@ test "however many followers a loop or a conflict waits for, it's shown" {
   }
 
   expect compared > 20
+}
+
+type Ballast = many_fields | many_patterns
+
+// Adds a rule that never fires, but makes one group of all that assign any field but the first, and
+// too large to finish. With many fields that's clear from the start, and with patterns it isn't.
+fn with_ballast(take world: World, ballast: Ballast) -> World {
+  var rule = Rule("ballast").if_blank("ballast 0")
+  for at in 1..world.columns.size {
+    value = world.columns[at].values[world.model.allowed[at][0]]
+    rule.assignments.push(Assignment {
+      field: world.columns[at].field.name,
+      source: :constant(value),
+    })
+  }
+
+  for i in 0..if ballast == :many_fields { 30 } else { 9 } {
+    field = Field.category("ballast {i}").never_blank()
+    world.columns.push(Column { field, values: [], nameable: [] })
+    rule = match ballast {
+      :many_fields => rule.if_is(field.name, "x")
+      :many_patterns => if i == 0 { rule } else { rule.if_same_as(field.name, "ballast {i - 1}") }
+    }
+  }
+
+  world.rules.push(rule)
+  world
+}
+
+test "a problem that's met early is shown, though it has to wait and its group can't finish" {
+  set_time_limit(120s)
+  (shape, ballast) = (each(Shape.all), each(Ballast.all))
+  var compared = 0
+  for seed in 0..world_count / 4 {
+    world = with_ballast(World(shape, u32(seed)), ballast)
+    if examine(with_followers(world, 1, []), 200).verdict() != :faulty { continue }
+
+    rule_set = with_followers(world, 1, world.model.all_rules())
+    for budget in [2_000, 3_000, 5_000] { expect examine(rule_set, budget).verdict() == :faulty }
+    compared += 1
+  }
+
+  expect compared > 10
 }
 
 test "a group is unfinished only if the budget is spent, and else its examples are complete" {
