@@ -116,6 +116,8 @@ Comparisons cost as copies do. The default covers a rule that compares one field
 
 The budget is shared among the groups, and half of it is reserved for them equally, so a large one can't starve a small one. Steps that one leaves go first to completing the problems that have been found, and then to the explorations that haven't finished. So a group is only listed as not fully explored when the budget is spent, and rules that are shown to be independent in N steps need a budget of just N.
 
+A problem that has to wait for other rules needn't wait for its group to finish. Such a group is looked over after 256 steps, and each time that they double, and what it has met then gets up to half of the group's steps until it's complete.
+
 If the budget does run out, the problems that were found are still reported, unless an example has to wait for other rules and there weren't the steps to add them. The default pays for a conflict that waits for 900 rules, and not for 1,200.
 
 A step's time grows with the rules in its group, and its memory with the fields. With the default budget, 10,000 rules in separate pairs take well under a second, and a lookup table takes a second for 2,000 rules and 25 seconds for 10,000. Two tables that fill the same field have a conflict for each pair of rows that disagree, and 160,000 of those take 4 to 35 seconds and 500 MB. Each group sorts its fields' categories afresh, which takes 4 seconds for 200 groups that test a list of 40,000. It sorts numbers too, which takes 3 seconds for a chain of 100 compared fields that each have their own limits, and over half a minute for 200. Using all of the budget on one group takes about 300 MB with 40 fields and 1.3 GB with 300, or a little over twice that if its rules seldom fire. Unfinished searches are kept until the end, so several groups can take as much together. A conflict that waits for 200 rules takes half a second and 70 MB. With 900 it takes a minute and 5 GB, and giving up on 1,200 takes 10 GB.

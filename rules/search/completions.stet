@@ -2,11 +2,14 @@
 // through the wider group first, and leaves what a walk can't complete to a second search.
 part of examination
 
+// `blamed_before` has the rules that were in a reported loop when its search began.
 type Completion {
   leads: List<Lead>,
   walks: List<Walk>,
   search: Search,
+  blamed_before: Set<u32> = Set(),
   drafts: List<Draft> = [],
+  has_followed_walks: Bool = false,
   is_done: Bool = false,
 }
 
@@ -66,7 +69,7 @@ fn Completion.resume(edit self, allowance: Int, edit findings: Findings, rule_se
   // A conflict always needs a search, to find its priorities, but a walk shows the way to its
   // outcomes.
   if @walks.all(walk => walk.is_over()) {
-    starts = @walks.flat_map(walk => walk.states_to_search())
+    starts = @starts()
     if starts.is_empty() {
       @is_done = true
     } else {
@@ -91,20 +94,49 @@ fn Completion.search_from(
   claim @is_done or allowance - result <= @search.machine.rule_count()
   claim @search.machine.rule_count() == old @search.machine.rule_count()
 
-  taken = @search.resume(rule_set.ranking, allowance, starts)
   if @search.found.is_finished { @is_done = true }
-  if taken == 0 { return 0 }
-
-  (leads, drafts) = findings.add_from(@search, rule_set)
-  if not leads.is_empty() { panic("no rule outside the wider group can interrupt it") }
-  @drafts = drafts
-
-  // Until it has followed every walk, a conflict may lack some of its outcomes. After that, one
-  // that's complete needn't wait for the search to finish, which it may never do.
-  if starts.all(start => @search.found.has_visited(start)) {
-    findings.add_drafts(@drafts.filter(draft => draft.is_complete()))
-    if @leads.all(lead => findings.shows_some_of(lead)) { @is_done = true }
+  if @search.found.steps == 0 {
+    @blamed_before = findings.looping_among(@search.machine.rule_numbers())
   }
 
-  taken
+  var left = allowance
+  while not @is_done and left >= @search.found.next_cost {
+    invariant 0 <= left <= allowance and allowance - left == steps_taken()
+    invariant @work() == (old self).work() + allowance - left
+    invariant @search.machine.rule_count() == old @search.machine.rule_count()
+    invariant @is_done or not @search.found.is_finished
+
+    left -= @search.resume(rule_set.ranking, min(@search.rest_of_stage(), left), starts)
+    if @search.found.is_finished or @search.has_ended_stage() {
+      @gather(edit findings, rule_set)
+      if @search.found.steps >= patience { @accept_drafts(edit findings) }
+    }
+  }
+
+  allowance - left
+}
+
+// The steps that a second search has to improve on its drafts. It may never finish, but one that
+// covers all that follows from a conflict can do with fewer priorities.
+const patience = 10_000
+
+fn Completion.starts(self) -> List<State> { @walks.flat_map(walk => walk.states_to_search()) }
+
+fn Completion.gather(edit self, edit findings: Findings, rule_set: RuleSet) {
+  @search.assess()
+  (leads, drafts) = findings.add_from(@search, @blamed_before, rule_set)
+  if not leads.is_empty() { panic("no rule outside the wider group can interrupt it") }
+
+  @drafts = drafts
+  @has_followed_walks = @starts().all(start => @search.found.has_visited(start))
+  @is_done = @search.found.is_finished or @leads.all(lead => findings.shows_all_of(lead))
+}
+
+// Until it has followed every walk, a conflict may lack some of its outcomes. After that, one
+// that's complete needn't wait for the search to finish.
+fn Completion.accept_drafts(edit self, edit findings: Findings) {
+  if not @has_followed_walks { return }
+
+  findings.add_drafts(@drafts.filter(draft => draft.is_complete()))
+  if @leads.all(lead => findings.shows_some_of(lead)) { @is_done = true }
 }

@@ -55,7 +55,8 @@ pub fn examine(rule_set: RuleSet, budget: Int) -> Report {
     waiting = groups.size - done
     share = allowance(left, waiting, reserve, sizes[number].most_starts)
     to_explore = if is_example_waiting { min(share, reserve) } else { share }
-    left -= inquiry.explore(to_explore, edit findings, rule_set)
+    left -= inquiry.take_turn(to_explore, edit pursued, edit findings, rule_set)
+    inquiry.gather_latest(edit findings, rule_set)
 
     to_complete = second_allowance(left, waiting, reserve)
     left -= inquiry.complete(to_complete, edit pursued, edit findings, rule_set)
@@ -63,7 +64,7 @@ pub fn examine(rule_set: RuleSet, budget: Int) -> Report {
 
     is_hopeless = sizes[number].is_too_large and number != last_too_large
     if inquiry.is_finished() or (is_hopeless and not inquiry.has_incomplete_example()) {
-      inquiry.show_drafts(edit findings)
+      inquiry.wind_up(edit pursued, edit findings, rule_set)
       summaries.push((number, inquiry.summary(findings, rule_set)))
     } else {
       unfinished.push(inquiry)
@@ -71,6 +72,7 @@ pub fn examine(rule_set: RuleSet, budget: Int) -> Report {
   }
 
   _ = finish_all(edit unfinished, left, reserve, edit findings, rule_set)
+  for edit inquiry in unfinished { inquiry.wind_up(edit pursued, edit findings, rule_set) }
   if last_too_large is not none and unfinished.all(inquiry => inquiry.is_finished()) {
     panic("a group that's too large can't finish")
   }
@@ -96,7 +98,6 @@ fn report_of(
     result.groups.all(group => is_finished_if_independent(group))
   }
 
-  for inquiry in inquiries { inquiry.show_drafts(edit findings) }
   for done, inquiry in inquiries {
     invariant summaries.sum(each => each.1.steps)
       == (old summaries).sum(each => each.1.steps) + total_steps(inquiries[..done])
@@ -140,7 +141,9 @@ fn finish_all(
     invariant allowance - left == steps_taken()
     invariant every earlier in 0..at { inquiries[earlier].is_finished() }
 
-    left -= inquiries[at].explore(left, edit findings, rule_set)
+    var pursued = Pursued()
+    left -= inquiries[at].take_turn(left, edit pursued, edit findings, rule_set)
+    inquiries[at].gather_latest(edit findings, rule_set)
     left -= complete_all(edit inquiries[at..at + 1], left, reserve, edit findings, rule_set)
     if not inquiries[at].is_finished() { break }
   }

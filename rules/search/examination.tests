@@ -10,12 +10,18 @@ test second_allowance {
   100, 1, 40 => 100
 }
 
+// Explores, and gathers what that found as if it had ended a stage.
+fn Inquiry.explore_stage(edit self, allowance: Int, edit findings: Findings, rule_set: RuleSet) {
+  _ = @explore(allowance, edit findings, rule_set)
+  @gather_latest(edit findings, rule_set)
+}
+
 test "a conflict that one turn sees only part of is shown once, and whole" {
   rules = List.filled_by(10, i => Rule("v{i}").if_blank("a").set("a", "v{i}"))
   rule_set = RuleSet([Field.category("a")], rules)
   var inquiry = Inquiry(0, groups_of(rule_set)[0], rule_set), findings = Findings {}
-  _ = inquiry.explore(each(0..=22), edit findings, rule_set)
-  _ = inquiry.explore(22, edit findings, rule_set)
+  inquiry.explore_stage(each(0..=22), edit findings, rule_set)
+  inquiry.explore_stage(22, edit findings, rule_set)
   expect inquiry.is_finished() and inquiry.steps == 22 and inquiry.drafts.is_empty()
   expect findings.conflicts == examine(rule_set, 22).conflicts
   expect findings.conflicts.map(each => each.outcomes.size) == [10]
@@ -39,7 +45,7 @@ test "wherever a search is cut short, completing its conflicts gives them priori
       for group in groups_of(rule_set) {
         var explored = Inquiry(0, group, rule_set), seen = Findings {}
         while explored.steps < 60 and not explored.search.found.is_finished {
-          _ = explored.explore(explored.search.found.next_cost, edit seen, rule_set)
+          explored.explore_stage(explored.search.found.next_cost, edit seen, rule_set)
           if explored.drafts.is_empty() and explored.leads.is_empty() { continue }
 
           var inquiry = copy explored, findings = copy seen
@@ -77,13 +83,14 @@ test "a conflict that could be shown isn't lost when more of it turns out to wai
   rule_set = conflict_whose_last_outcome_waits()
   var inquiry = Inquiry(0, groups_of(rule_set)[0], rule_set), findings = Findings {}
   while inquiry.drafts.is_empty() {
-    _ = inquiry.explore(inquiry.search.found.next_cost, edit findings, rule_set)
+    inquiry.explore_stage(inquiry.search.found.next_cost, edit findings, rule_set)
     expect not inquiry.search.found.is_finished
   }
 
-  _ = inquiry.explore(100, edit findings, rule_set)
+  inquiry.explore_stage(100, edit findings, rule_set)
   expect inquiry.has_incomplete_example() and findings.conflicts.is_empty()
-  inquiry.show_drafts(edit findings)
+  var pursued = Pursued()
+  inquiry.wind_up(edit pursued, edit findings, rule_set)
   expect findings.conflicts.map(each => each.rules) == [["x", "y"]]
 }
 

@@ -36,16 +36,27 @@ fn Findings.shows(self, topic: Topic) -> Bool {
   }
 }
 
+fn Findings.looping_among(self, rules: [Size]) -> Set<u32> {
+  Set.of(rules.map(rule => u32(rule)).filter(rule => @looping_rules.has(rule)))
+}
+
 fn Findings.shows_all_of(self, lead: Lead) -> Bool { lead.topics.all(topic => @shows(topic)) }
 
 fn Findings.shows_some_of(self, lead: Lead) -> Bool { lead.topics.any(topic => @shows(topic)) }
 
 // Adds each of the search's new examples that can be replayed as it is on a record that has every
-// field, unless it's a draft. Returns the leads to the others, and the drafts.
-fn Findings.add_from(edit self, search: Search, rule_set: RuleSet) -> (List<Lead>, List<Draft>) {
+// field, unless it's a draft. Returns the leads to the others, and the drafts. It doesn't look for
+// loops that need one of the `ignored` rules.
+fn Findings.add_from(
+  edit self,
+  search: Search,
+  ignored: Set<u32>,
+  rule_set: RuleSet,
+) -> (List<Lead>, List<Draft>) {
   var leads = List<Lead>(), drafts = List<Draft>()
-  for cycle in find_loops(search.found, @looping_rules) {
+  for cycle in find_loops(search.found, ignored) {
     (record, rules) = (search.record(cycle.start), rules_of(cycle.firings))
+    if rules.all(rule => @looping_rules.has(u32(rule))) { continue }
     if is_uninterrupted(rule_set, record, rule_set.names_of(rules)) {
       @add_loop(record, rules, rule_set)
     } else {

@@ -16,6 +16,11 @@ import ../rules { Rule }
 // order that the caller gave.
 internal data Group { own: List<Size>, rules: List<Size>, fields: List<Text> }
 
+internal fn Group.feeders(self) -> List<Size> {
+  own = Set.of(@own)
+  @rules.filter(rule => not own.has(rule))
+}
+
 // The groups, in the order of their first own rules.
 internal fn groups_of(rule_set: RuleSet) -> List<Group> {
   claim every group in result { has_every_feeder(group.rules, rule_set.rules) }

@@ -1,12 +1,14 @@
 // The work on one group: its own search, and the completing of the examples which that finds.
 part of examination
 
-// `leads` are the ones that no completion has taken up yet. Only the last completion can be
-// unfinished. `known` is how many examples the report had at the end of the group's last turn.
+// `may_wait` says whether a rule outside the group can come between two of its firings. `leads` are
+// the ones that no completion has taken up yet. Only the last completion can be unfinished. `known`
+// is how many examples the report had when the leads were last brought up to date.
 type Inquiry {
   number: Size,
   group: Group,
   search: Search,
+  may_wait: Bool,
   leads: List<Lead> = [],
   drafts: List<Draft> = [],
   completions: List<Completion> = [],
@@ -33,7 +35,39 @@ type Pursued = Map<Topic, Size>
 fn Inquiry.new(number: Size, group: Group, rule_set: RuleSet) -> Inquiry {
   claim result.steps == 0 and result.is_within(rule_set.rules.size)
 
-  Inquiry { number, group, search: Search(Machine(rule_set, group)) }
+  may_wait = not Set.of(group.rules).has_all(rule_set.interrupters(group.rules, group.rules))
+  Inquiry { number, group, search: Search(Machine(rule_set, group)), may_wait }
+}
+
+// Explores and completes examples, and returns the steps that it took. An incomplete example has
+// as many steps as the group's own search, so neither has to wait for the other to finish.
+fn Inquiry.take_turn(
+  edit self,
+  allowance: Int,
+  edit pursued: Pursued,
+  edit findings: Findings,
+  rule_set: RuleSet,
+) -> Int {
+  require allowance >= 0
+
+  claim 0 <= result <= allowance and @has_taken(result, old self, rule_set.rules.size)
+  claim result == steps_taken()
+  claim @search.found.is_finished or allowance - result <= @search.machine.rule_count()
+
+  var left = allowance
+  loop {
+    invariant 0 <= left <= allowance and allowance - left == steps_taken()
+    invariant @has_taken(allowance - left, old self, rule_set.rules.size)
+
+    before = left
+    explored = @search.found.steps
+    owed = if @search.found.is_finished { left } else { explored - (@steps - explored) }
+    left -= @complete(owed.clamp(0, left), edit pursued, edit findings, rule_set)
+
+    stage = if @may_wait { min(@search.rest_of_stage(), left) } else { left }
+    left -= @explore(stage, edit findings, rule_set)
+    if left == before and not @search.can_go_on(left) { return allowance - left }
+  }
 }
 
 // Goes on with the group's own search, and returns the steps that it took.
@@ -46,17 +80,33 @@ fn Inquiry.explore(edit self, allowance: Int, edit findings: Findings, rule_set:
 
   taken = @search.resume(rule_set.ranking, allowance)
   @steps += taken
-  if taken > 0 { @gather(edit findings, rule_set) }
+  if @search.found.is_finished or (@may_wait and @search.has_ended_stage()) {
+    @gather_latest(edit findings, rule_set)
+  }
+
   taken
 }
 
+fn Inquiry.gather_latest(edit self, edit findings: Findings, rule_set: RuleSet) {
+  if not @search.is_assessed() { @gather(edit findings, rule_set) }
+}
+
+// A loop that an earlier stage found mustn't hide others that share its rules, so only the feeders'
+// loops are ignored.
 fn Inquiry.gather(edit self, edit findings: Findings, rule_set: RuleSet) {
   before = findings.count()
-  (leads, drafts) = findings.add_from(@search, rule_set)
+  @search.assess()
+  (leads, drafts) = findings.add_from(@search, findings.looping_among(@group.feeders()), rule_set)
   @leads = leads + drafts.filter(draft => not draft.is_complete()).map(draft => draft.lead)
+
+  // Each stage finds the earlier ones' leads again.
+  var taken_up = Pursued()
+  @add_topics(edit taken_up)
+  @leads.retain(lead => not lead.topics.all(topic => taken_up.has(topic)))
 
   // A draft may have turned into a lead, and is still worth showing if that isn't completed.
   @drafts = if leads.is_empty() { drafts } else { drafts + @drafts }
+  @known = findings.count()
   @take_credit(before, findings)
 }
 
@@ -72,17 +122,13 @@ fn Inquiry.complete(
 
   claim 0 <= result <= allowance and @has_taken(result, old self, rule_set.rules.size)
   claim result == steps_taken()
-  claim identical(@search, old @search)
-  claim if not (old self).has_incomplete_example() { not @has_incomplete_example() }
-  claim pursued.size == old pursued.size or @has_incomplete_example()
+  claim identical(@search.found, old @search.found)
+    and identical(@search.machine, old @search.machine)
 
-  // An example is only left incomplete if a feeder is at work on it, or the allowance is spent.
-  claim if (old self).is_within(rule_set.rules.size) and @has_incomplete_example() {
-    old pursued.size > 0 or allowance - result <= max(rule_set.rules.size, 1)
-  }
-
-  if findings.count() > @known { @catch_up(edit findings, rule_set) }
-  if not @leads.is_empty() and not @can_leave_to_feeders(pursued) {
+  // New leads don't wait while the last ones' drafts are improved.
+  if not @leads.is_empty() { @accept_drafts(edit findings) }
+  @catch_up(edit findings, rule_set)
+  if not @leads.is_empty() and not @is_completing() and not @can_leave_to_feeders(pursued) {
     @completions.push(Completion(replace(edit @leads, []), @group, rule_set))
   }
 
@@ -91,13 +137,26 @@ fn Inquiry.complete(
 
   before = findings.count()
   taken = completion.resume(allowance, edit findings, rule_set)
-  if not completion.is_done {
-    for topic in completion.leads.flat_map(lead => lead.topics) { pursued[topic] = @group.own[0] }
-  }
-
   @steps += taken
   @take_credit(before, findings)
+  @add_topics(edit pursued)
   taken
+}
+
+fn Inquiry.accept_drafts(edit self, edit findings: Findings) {
+  before = findings.count()
+  if edit @completions.last() is some(last) and not last.is_done {
+    last.accept_drafts(edit findings)
+  }
+
+  @take_credit(before, findings)
+}
+
+// Adds what it's working to show.
+fn Inquiry.add_topics(self, edit pursued: Pursued) {
+  if @completions.last() is some(completion) and not completion.is_done {
+    for topic in completion.leads.flat_map(lead => lead.topics) { pursued[topic] = @group.own[0] }
+  }
 }
 
 // Each group that a fault feeds finds it too. They leave it to the feeder, or hundreds of them
@@ -108,8 +167,10 @@ fn Inquiry.can_leave_to_feeders(self, pursued: Pursued) -> Bool {
   })
 }
 
-// Drops the leads to examples that other groups have shown since this one's last turn.
+// Drops the leads to examples that have been shown since they were found.
 fn Inquiry.catch_up(edit self, edit findings: Findings, rule_set: RuleSet) {
+  if findings.count() == @known { return }
+
   if not @leads.is_empty() { @gather(edit findings, rule_set) }
   if edit @completions.last() is some(completion)
       and completion.leads.all(lead => findings.shows_all_of(lead)) {
@@ -121,13 +182,12 @@ fn Inquiry.catch_up(edit self, edit findings: Findings, rule_set: RuleSet) {
 
 // The examples that were added since there were `before` of them are this group's.
 fn Inquiry.take_credit(edit self, before: Int, findings: Findings) {
-  @known = findings.count()
-  if @known > before { @has_example = true }
+  if findings.count() > before { @has_example = true }
 }
 
-fn Inquiry.has_incomplete_example(self) -> Bool {
-  not @leads.is_empty() or @completions.last()?.is_done == false
-}
+fn Inquiry.is_completing(self) -> Bool { @completions.last()?.is_done == false }
+
+fn Inquiry.has_incomplete_example(self) -> Bool { not @leads.is_empty() or @is_completing() }
 
 fn Inquiry.is_finished(self) -> Bool { @search.found.is_finished and not @has_incomplete_example() }
 
@@ -135,9 +195,22 @@ fn Inquiry.is_out_of_steps(self, left: Int) -> Bool {
   @has_incomplete_example() or (not @search.found.is_finished and @search.found.next_cost > left)
 }
 
-// Once there will be no more steps, a draft is better than no example.
-fn Inquiry.show_drafts(self, edit findings: Findings) {
+// Shows what it can once there will be no more steps, when a draft is better than no example.
+fn Inquiry.wind_up(edit self, edit pursued: Pursued, edit findings: Findings, rule_set: RuleSet) {
+  claim @steps == old @steps and if (old self).is_finished() { @is_finished() }
+
   if @is_finished() { return }
+
+  before = findings.count()
+  if edit @completions.last() is some(completion) and not completion.is_done {
+    if not completion.search.is_assessed() { completion.gather(edit findings, rule_set) }
+    completion.accept_drafts(edit findings)
+  }
+
+  @take_credit(before, findings)
+  @gather_latest(edit findings, rule_set)
+  @catch_up(edit findings, rule_set)
+  @add_topics(edit pursued)
 
   findings.add_drafts(@drafts)
   if @completions.last() is some(completion) and not completion.is_done {
@@ -162,10 +235,9 @@ fn Inquiry.summary(self, findings: Findings, rule_set: RuleSet) -> report.Group 
   claim result.steps == @steps and result.is_finished == @is_finished()
   claim if result.verdict == :order_independent { result.is_finished }
 
-  own = Set.of(@group.own)
   report.Group {
     rules: rule_set.names_of(@group.own),
-    fed_by: rule_set.names_of(@group.rules.filter(rule => not own.has(rule))),
+    fed_by: rule_set.names_of(@group.feeders()),
     verdict: @verdict(findings),
     is_finished: @is_finished(),
     steps: @steps,

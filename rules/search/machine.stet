@@ -100,6 +100,8 @@ fn code_of(value: Value, slot: Size, classes: Classes) -> Code {
 
 internal fn Machine.rule_count(self) -> Size { @rules.size }
 
+internal fn Machine.rule_numbers(self) -> List<Size> { @rules.keys() }
+
 // The rules whose tests pass and that would change the state, whatever their priorities.
 internal fn Machine.able_rules(self, state: [Code]) -> List<Size> {
   claim result.size <= @rule_count()

@@ -7,15 +7,18 @@ import ./fates { Fates, lists_every_state, no_fault_is_missed }
 import ./machine { Machine, State }
 import ./proxies { starts_without_proxy }
 
-// One group's exploration, and what can become of each of its states.
+// One group's exploration, and what can become of each of its states. Working that out goes over
+// them all, so it's only done when the exploration finishes, or on request. `assessed_at` is how
+// many steps had been taken at the last request.
 internal type Search {
   internal readonly machine: Machine,
   internal readonly found: Exploration,
   internal readonly fates: Fates,
+  assessed_at: Int = 0,
 }
   claim @found.is_on_course(@machine)
   claim @found.is_finished or @found.next_cost <= 1 + @machine.rule_count()
-  claim if lists_every_state(@fates.components) { @fates.are_right(@found) }
+  claim if @found.is_finished and lists_every_state(@fates.components) { @fates.are_right(@found) }
 
 internal fn Search.new(take machine: Machine) -> Search {
   found = Exploration()
@@ -37,19 +40,46 @@ internal fn Search.resume(
   claim if old @found.is_finished { @found.is_finished and result == 0 }
 
   before = @found.steps
-  while not @found.is_finished and allowance - (@found.steps - before) >= @found.next_cost {
+  while @can_go_on(allowance - (@found.steps - before)) {
     @found.resume(@machine, ranking, allowance - (@found.steps - before), starts)
-    @fates = Fates(@found)
     if not @found.is_finished { break }
 
+    @fates = Fates(@found)
     more = starts_without_proxy(@found, @fates, @machine.classes)
     if more.is_empty() { break }
     @found.reopen(more, @machine)
-    @fates = Fates(@found)
   }
 
   @found.steps - before
 }
+
+internal fn Search.can_go_on(self, allowance: Int) -> Bool {
+  not @found.is_finished and allowance >= @found.next_cost
+}
+
+// Brings the fates up to date.
+internal fn Search.assess(edit self) {
+  claim identical(@found, old @found) and identical(@machine, old @machine)
+
+  if not @found.is_finished { @fates = Fates(@found) }
+  @assessed_at = @found.steps
+}
+
+// A search that has to be assessed as it goes is run in stages. This is the length of the first,
+// and each later one doubles its steps, so that assessing it costs at most twice as much in all.
+const first_stage = 256
+
+fn Search.end_of_stage(self) -> Int { max(first_stage, @assessed_at * 2) }
+
+// How many steps it may take in this stage. That's never less than the next record is known to
+// cost.
+internal fn Search.rest_of_stage(self) -> Int {
+  max(@end_of_stage() - @found.steps, max(@found.next_cost, 1))
+}
+
+internal fn Search.has_ended_stage(self) -> Bool { @found.steps >= @end_of_stage() }
+
+internal fn Search.is_assessed(self) -> Bool { @assessed_at == @found.steps }
 
 internal fn Search.is_faulty(self) -> Bool { @fates.by_component.any(fate => fate.is_faulty()) }
 
@@ -68,6 +98,9 @@ internal fn Search.verdict(self) -> GroupVerdict {
   }
 
   if @is_faulty() { return :faulty }
-  proof if lists_every_state(@fates.components) { no_fault_is_missed(@fates, @found) }
+  proof if @found.is_finished and lists_every_state(@fates.components) {
+    no_fault_is_missed(@fates, @found)
+  }
+
   if @found.is_finished { :order_independent } else { :undecided }
 }
