@@ -131,3 +131,20 @@ test "groups that can finish get what's left before those that are too large" {
   expect found.groups.first_items(5).all(group => group.is_finished)
   expect 30_000 - rule_set.rules.size <= steps_of(found) <= 30_000
 }
+
+fn independent_rules(found: Report) -> Set<Text> {
+  groups = found.groups.filter(group => group.verdict == :order_independent)
+  Set.of(groups.flat_map(group => group.rules))
+}
+
+test "more steps for a conflict don't cost sound rules their verdict" {
+  rule_set = rule_set_of([chain("g", 2, only_fills: true), waiting_conflict(1)])
+  var before = Set<Text>()
+  for budget in 0..400 {
+    now = independent_rules(examine(rule_set, budget))
+    expect (budget, before.difference(now).keys()) == (budget, [])
+    before = now
+  }
+
+  expect before.size == 2
+}
