@@ -171,6 +171,40 @@ test "a group is unfinished only if the budget is spent, and else its examples a
   expect spent > 200 and finished > 200
 }
 
+fn sound_groups(found: Report) -> Set<List<Text>> {
+  groups =
+    found.groups.filter(each => each.verdict is :order_independent | :feeds_faulty_or_unfinished)
+  Set.of(groups.map(group => group.rules))
+}
+
+// A rule is independent just if its group and those that it feeds are sound, so that's kept too.
+test "a group that's shown to be sound still is with each larger budget" {
+  set_time_limit(120s)
+  shape = each(Shape.all)
+  var compared = 0
+  for seed in 0..world_count / 10 {
+    world = World(shape, u32(seed))
+    rule_set = with_followers(world, seed % 3, world.model.all_rules())
+    whole = examine(rule_set)
+    if whole.groups.size < 2 or sound_groups(whole).is_empty() { continue }
+
+    var before = Set<List<Text>>(), budget = 0
+    while before != sound_groups(whole) {
+      now = sound_groups(examine(rule_set, budget))
+      expect now.has_all(before)
+      (before, budget) = (now, budget + 1 + budget / 100)
+    }
+
+    for more in 0..40 {
+      expect sound_groups(examine(rule_set, budget + more * more)) == before
+    }
+
+    compared += 1
+  }
+
+  expect compared > 10
+}
+
 // The second search doesn't promise this. About one world in 60,000 needs it and breaks the rule.
 test "a loop names a rule that it only feeds just if that rule has priority over one of its own" {
   set_time_limit(120s)
