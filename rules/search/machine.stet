@@ -14,7 +14,9 @@ internal type Machine {
   fields: List<Text>,
   internal readonly classes: Classes,
   rules: Map<Size, CodedRule>,
+  quiet: State,
 }
+  claim @quiet.size == @fields.size
 
 type CodedRule {
   tests: List<CodedTest>,
@@ -37,7 +39,8 @@ internal fn Machine.new(rule_set: RuleSet, group: Group, examples: [Record] = []
   codes = List.filled_by(group.fields.size, slot => codes_by_value(slot, classes))
   rules = Map.of(group.rules, number => (number, encode(rule_set.rules[number], slots, codes)))
   proof pigeonhole_in_range(rules.keys(), number => number, 0, rule_set.rules.size)
-  Machine { fields: group.fields, classes, rules }
+  quiet = quietest(group.fields.size, rules, classes)
+  Machine { fields: group.fields, classes, rules, quiet }
 }
 
 // The code of each value that was picked for one field.
@@ -143,15 +146,21 @@ fn CodedAssignment.code_from(self, state: [Code]) -> Code {
 internal fn Machine.quiet_state(self) -> State {
   claim result.size == @fields.size
 
-  var passes = @classes.choices.map(_ => Map<Size, Int>())
-  for _, rule in @rules {
+  @quiet
+}
+
+fn quietest(width: Size, rules: Map<Size, CodedRule>, classes: Classes) -> State {
+  claim result.size == width
+
+  var passes = classes.choices.map(_ => Map<Size, Int>())
+  for _, rule in rules {
     for check in rule.tests {
       for code in check.accepted.iter() { passes[check.slot].increment(code) }
     }
   }
 
-  List.filled_by(@fields.size, slot => {
-    firsts = @choices_after([], slot)
+  List.filled_by(width, slot => {
+    firsts = classes.choices[slot].filter(choice => choice.follows is none).map(each => each.code)
     firsts.min_by(code => passes[slot].get(code) else 0) else panic("each field can hold something")
   })
 }
