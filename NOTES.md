@@ -5,7 +5,7 @@ None.
 
 ## Rules that must always hold
 1. Every loop or conflict that I'm shown really happens: its record and firings reproduce it, and still do when the record has my other fields too, as long as no rule on those has priority and can fire at the start.
-2. I'm told that a rule is independent of order only if its own group, and every group that it feeds, directly or through others, is finished. No record then makes any of those loop or end in two ways.
+2. I'm told that a rule is independent of order only if its own group, and every group that it feeds, directly or through others, is finished. No record then makes any of those loop or end in two ways, and every larger budget tells me so too.
 3. Rules that share no fields, directly or through others, are never blamed together.
 4. If I add the priorities that are suggested for an outcome, however many, they're accepted, and that record always ends in that outcome.
 5. Every step of every search and walk is counted once, and together they never exceed my budget.
@@ -36,11 +36,13 @@ Rules 1, 3, 5 and 7 hold for settling too. Its loops reproduce with its prioriti
 - Reading the same field doesn't put two rules in one group, and nor does a priority. So a group's verdict doesn't cover being kept waiting by a loop outside it, though that loop makes the whole set faulty.
 - A loop is reported even if some other order would leave it. Each reported loop has a rule that no earlier one had, and a rule that only follows another group's loop isn't named, unless the loop has to wait for it or was found by the second search below.
 - A loop is completed with the rules that it waits for by firing those in one order. A conflict, or a loop whose waits don't end in that order, also needs a second search. All that counts toward the group's steps. If the budget runs out first, an example that still lacks its waits isn't shown.
-- An example is complete once it's shown, and each outcome has priorities unless the record can also loop. A group is finished once its own exploration has finished and its examples are complete. So a second search needn't finish, and suggested priorities may put a long list of waits in order needlessly.
+- An example is complete once it's shown, and each outcome has priorities unless the record can also loop. A group is finished once its own exploration has finished and its examples are complete. So a second search needn't finish. After about 10,000 steps it takes the priorities that it has, which may put a long list of waits in order needlessly.
 - A conflict is shown on the record where its outcome is decided, and only if it sets two rules against each other that no earlier conflict did. The outcome of a rule that was already shown may be left out.
 - Suggested priorities are for one record. Those taken from different conflicts may go in a circle, and are then refused.
-- The smallest groups are explored first. Half of the budget is reserved for the groups equally, so a large one can't starve the rest.
-- Steps that a group leaves go first to completing the problems that have been found, which may take more than an equal share, and then to the unfinished explorations, smallest first. One that's sure to need more than the whole budget is passed over if there's a larger one like it. While a problem is waiting for steps, a later group explores only as far as its reserve. A problem counts as found when the turn that met it ends, so steps that were used by then can't go to it.
+- Groups take turns that don't depend on the budget, which only says where they stop. About half of the steps so far are reserved for the groups equally, so a large one can't starve the rest.
+- The other steps go first to the groups with a problem that can't be shown yet, which may take more than an equal share, and then to the smallest exploration that has a chance to finish. If none has, they're shared equally.
+- A group that's sure to need more steps than there have been takes no turns, and its reserve is held for it. If that's still so at the end, it gets an equal share of what's left, and may complete a problem with all but the later ones' reserve.
+- A problem counts as found when its group finishes, when the budget ends, or at a look after 256 steps, 512 and so on. So one that has to wait, and is met after its group's last look, may not be shown.
 - A problem that a group shares with one that feeds it is left to that one to complete.
 - If a larger budget shows a rule set to be independent of order in N steps, a budget of N shows it too.
 - The same rules and budget always give the same report.
@@ -52,6 +54,7 @@ Rules 1, 3, 5 and 7 hold for settling too. Its loops reproduce with its prioriti
 - A record whose intended run loops gets no priorities, and may still end in several ways.
 - Only the loops of intended runs are shown, even from an unfinished group. A loop that's fed by one that's already shown is left out.
 - A loop is completed with the rules that it waits for once the priorities are added, by a walk and never by a second search. If those rules don't stop in that walk, the intended run is shown in its place, which may be their loop and not this one.
+- Each group has a first turn, smallest first, and half of the budget is reserved for them equally. Steps that are left go to completing the loops, and then to the unfinished explorations, smallest first. One that's sure to need more than the whole budget is passed over if there's a larger one like it.
 - Once a loop has been found, each later group's first turn is just its reserve, since the loop may need steps to complete. If a group's priorities would make a completed loop wait for more, and there aren't the steps to add that, the loop is kept and that group is unfinished.
 - Choosing the priorities and their reasons goes over firings that have already been counted, and takes no steps.
 - The budget doesn't limit the size of the answer. Every reason has its whole intended run, however long.

@@ -114,7 +114,7 @@ A lookup table takes three or four steps for each row, however many results it h
 
 Comparisons cost as copies do. The default covers a rule that compares one field with nine others, or one that compares 18 separate pairs. Values that are told apart in one field are also told apart in those that it's compared with. So a table on such a field costs the square of its rows, if it's in the comparison's group, and the default covers 450 rows with five results, but not 500.
 
-The budget is shared among the groups, and half of it is reserved for them equally, so a large one can't starve a small one. Steps that one leaves go first to completing the problems that have been found, and then to the explorations that haven't finished. So a group is only listed as not fully explored when the budget is spent, and rules that are shown to be independent in N steps need a budget of just N.
+The budget is shared among the groups, and about half of it is reserved for them equally, so a large one can't starve a small one. Steps that one leaves go first to completing the problems that have been found, and then to the explorations that haven't finished. So a group is only listed as not fully explored when the budget is spent, and rules that are shown to be independent in N steps need a budget of just N. The steps are taken in the same order whatever the budget, so a rule that one budget shows to be independent is shown so by every larger one.
 
 A problem that has to wait for other rules needn't wait for its group to finish. Such a group is looked over after 256 steps, and each time that they double, and what it has met then gets up to half of the group's steps until it's complete.
 
@@ -122,7 +122,7 @@ If the budget does run out, the problems that were found are still reported, unl
 
 A step's time grows with the rules in its group, and its memory with the fields. With the default budget, 10,000 rules in separate pairs take well under a second, and a lookup table takes a second for 2,000 rules and 25 seconds for 10,000. Two tables that fill the same field have a conflict for each pair of rows that disagree, and 160,000 of those take 4 to 35 seconds and 500 MB. Each group sorts its fields' categories afresh, which takes 4 seconds for 200 groups that test a list of 40,000. It sorts numbers too, which takes 3 seconds for a chain of 100 compared fields that each have their own limits, and over half a minute for 200. Using all of the budget on one group takes about 300 MB with 40 fields and 1.3 GB with 300, or a little over twice that if its rules seldom fire. Unfinished searches are kept until the end, so several groups can take as much together. A conflict that waits for 200 rules takes half a second and 70 MB. With 900 it takes a minute and 5 GB, and giving up on 1,200 takes 10 GB.
 
-`settle` has the same default budget, for all of its work together, and shares it in the same way. It explores the same records, and conflicts cost it no further steps. Choosing the priorities and writing their reasons take no steps, but their time and memory grow with the answer, which the budget doesn't limit. A table of 10,000 rows and a default take 30 seconds, and 160,000 priorities between two tables take 5 seconds and 450 MB. Reasons with 7 million firings in all take 17 seconds and 450 MB. A set of 2,000 rules whose reasons would have 250 million took over 15 GB before it was stopped.
+`settle` has the same default budget, for all of its work together, and shares it in much the same way. It explores the same records, and conflicts cost it no further steps. Choosing the priorities and writing their reasons take no steps, but their time and memory grow with the answer, which the budget doesn't limit. A table of 10,000 rows and a default take 30 seconds, and 160,000 priorities between two tables take 5 seconds and 450 MB. Reasons with 7 million firings in all take 17 seconds and 450 MB. A set of 2,000 rules whose reasons would have 250 million took over 15 GB before it was stopped.
 
 ## What's proved
 The search doesn't try every record. It picks a few values to stand for the rest, and runs its own translation of your rules on those. The proofs about it have these gaps in common:
@@ -136,7 +136,7 @@ With those gaps, this is proved:
 - **Groups.** A group includes every rule that feeds one of its rules. The search for those feeders only adds a rule that feeds one which it already has. That every rule is in some group's exploration is only tested.
 - **Numbers.** For any Int, the numbers that the search picks from include that Int, or else stand-ins that are in the same ranges and equal the same constants. There are enough of those for all the compared fields to differ. Counting those fields, gathering their ranges and constants, and the picking itself, are only tested.
 - **Priorities.** However long a suggestion is, it covers its outcome's firings up to their end, or up to a record that can only end that way. At each of those firings, any other that could lead elsewhere is put under the one that's shown, or already has to wait. The conflict is built with all of those priorities. That an outcome gets a suggestion at all, that its priorities are accepted, and that the conflict reaches the report unchanged, are only tested.
-- **The budget.** The steps in a report or a settlement are just those that were taken, and never more than the budget. Each record that's looked at and each firing that's followed counts once. If anything is unfinished, the steps are short of the budget by at most the number of rules. Who gets the steps, and that a budget of N is enough, are only tested. This doesn't limit time or memory, since these take no steps: building the `RuleSet`, grouping the rules, picking values, choosing priorities, writing and checking the answer, and the look that shows a record to cost more steps than are left.
+- **The budget.** The steps in a report or a settlement are just those that were taken, and never more than the budget. Each record that's looked at and each firing that's followed counts once. If anything is unfinished, the steps are short of the budget by at most the number of rules. Who gets the steps, that a budget of N is enough, and that a larger budget keeps a rule independent, are only tested. This doesn't limit time or memory, since these take no steps: building the `RuleSet`, grouping the rules, picking values, choosing priorities, writing and checking the answer, and the look that shows a record to cost more steps than are left.
 - **Settling.** The verdict is only `:settled` if as many searches finished as there are groups, and no loop is shown. That the priorities are enough, and all needed, is checked on every call, as below. The order, the refusal of bad names and the sorting of the priorities are only tested.
 - **Comparing.** Take a rule that can fire on a record, and add a comparison. If the record has both fields, it still fires with exactly one of `if_same_as` and `if_differs_from`, and that's `if_same_as` just if their values are equal. If the record lacks either, it fires with neither. The order of the two fields makes no difference. This is proved of rules as `ready` and `replay` run them, and not of the search's translation. That an empty category is read as a blank is only tested.
 - **Replaying.** `ready`, `replay` and the checks below look rules up in an index, which finds just the rules that could fire if each were tried. What a firing then does to the record is only tested.
@@ -164,6 +164,8 @@ Eight thousand random rule sets are compared with a model that tries every recor
 - each example replays on records that have every field, and there is such a record unless the rules with priority over it never stop
 - the suggested priorities are accepted and force their outcome, also with each budget under 60
 - a budget of just the steps that independent rules take is enough, and one less isn't
+- a group that's shown to be sound still is as the budget rises, on a tenth of the sets
+- a problem that a budget of 200 shows is still shown with 2,000 once it has to wait and its group can't finish, on a quarter of them
 - a conflict that's completed in short turns gets priorities unless its record can loop
 - adding rules that have priority and only copy a field hides no problem, though a loop can hide a conflict
 - `ready` and `replay` agree with the model, also on empty cells

@@ -18,7 +18,8 @@ fn with_followers(world: World, count: Size, waiting: [Int]) -> RuleSet {
   RuleSet(world.columns.map(column => column.field) + copies, world.rules + followers, priorities)
 }
 
-// A world of one group is explored first, so it gets as far with the priority as without it.
+// The priority changes what the follower's records cost, so the world's one group may not get as
+// far with it. Such a budget shows nothing either way.
 test "an example that waits for nothing is shown, whatever the budget" {
   set_time_limit(120s)
   shape = each(Shape.all)
@@ -32,6 +33,8 @@ test "an example that waits for nothing is shown, whatever the budget" {
     (unranked, ranked) = (with_followers(world, 1, []), with_followers(world, 1, [0]))
     for budget in 0..200 by 5 {
       (before, after) = (examine(unranked, budget), examine(ranked, budget))
+      if after.groups[0].steps < before.groups[0].steps { continue }
+
       for each in before.loops {
         if each.record.values.has("copy 0") or any_among(each.firings, waits) { continue }
         expect looping_rules(after).has_all(Set.of(each.firings))

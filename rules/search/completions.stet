@@ -140,3 +140,11 @@ fn Completion.accept_drafts(edit self, edit findings: Findings) {
   findings.add_drafts(@drafts.filter(draft => draft.is_complete()))
   if @leads.all(lead => findings.shows_some_of(lead)) { @is_done = true }
 }
+
+// Whether accepting its drafts would leave it nothing to do.
+fn Completion.has_drafts_for_all(self, findings: Findings) -> Bool {
+  drafted =
+    Set.of(@drafts.filter(draft => draft.is_complete()).flat_map(draft => draft.lead.topics))
+  @has_followed_walks
+    and @leads.all(lead => lead.topics.any(topic => drafted.has(topic) or findings.shows(topic)))
+}

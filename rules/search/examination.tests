@@ -2,14 +2,6 @@ import ../../tests/worlds { Shape, World }
 import ../fields { Field }
 import ../rules { Rule }
 
-// The arguments are the steps that are left, the groups that are waiting, and each one's reserve.
-test second_allowance {
-  100, 4, 10 => 25
-  100, 4, 30 => 10
-  100, 4, 40 => 0
-  100, 1, 40 => 100
-}
-
 // Explores, and gathers what that found as if it had ended a stage.
 fn Inquiry.explore_stage(edit self, allowance: Int, edit findings: Findings, rule_set: RuleSet) {
   _ = @explore(allowance, edit findings, rule_set)

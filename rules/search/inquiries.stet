@@ -189,11 +189,12 @@ fn Inquiry.is_completing(self) -> Bool { @completions.last()?.is_done == false }
 
 fn Inquiry.has_incomplete_example(self) -> Bool { not @leads.is_empty() or @is_completing() }
 
-fn Inquiry.is_finished(self) -> Bool { @search.found.is_finished and not @has_incomplete_example() }
-
-fn Inquiry.is_out_of_steps(self, left: Int) -> Bool {
-  @has_incomplete_example() or (not @search.found.is_finished and @search.found.next_cost > left)
+// Whether it could show all that it has met, and is just improving on that.
+fn Inquiry.has_drafts_for_all(self, findings: Findings) -> Bool {
+  @leads.is_empty() and @completions.last()?.has_drafts_for_all(findings) == true
 }
+
+fn Inquiry.is_finished(self) -> Bool { @search.found.is_finished and not @has_incomplete_example() }
 
 // Shows what it can once there will be no more steps, when a draft is better than no example.
 fn Inquiry.wind_up(edit self, edit pursued: Pursued, edit findings: Findings, rule_set: RuleSet) {

@@ -159,9 +159,9 @@ fn Progress.take_first_turns(edit self, budget: Int, rule_set: RuleSet, order: O
   claim if (old self).is_within(rule_set) { @is_within(rule_set) }
   claim searches_finished() + @unfinished_count() == (old self).unfinished_count() + @groups.size
 
-  sizes = @groups.map(group => Extent(rule_set, group, budget))
+  sizes = @groups.map(group => Extent(rule_set, group))
   turns = smallest_first(@groups, sizes)
-  last_too_large = turns.last_where(number => sizes[number].is_too_large)
+  last_too_large = turns.last_where(number => sizes[number].is_too_large(budget))
   reserve = reserve_of(budget, turns.size)
   var left = budget
   for done, number in turns {
@@ -176,7 +176,7 @@ fn Progress.take_first_turns(edit self, budget: Int, rule_set: RuleSet, order: O
     task = @learn_from(Task { number, search }, order) else continue
 
     // One that's too large will use any steps that are left, so the others like it aren't kept.
-    if sizes[number].is_too_large and number != last_too_large {
+    if sizes[number].is_too_large(budget) and number != last_too_large {
       @passed_over.push(number)
     } else {
       @waiting.push_back(task)

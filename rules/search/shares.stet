@@ -5,13 +5,15 @@ import ./groups { Group }
 import ./searches { Search }
 import ./walks { Walk }
 
-// A group is too large if it's sure to have more states than the budget has steps.
-internal data Extent { most_starts: F64, is_too_large: Bool }
+internal data Extent { fewest_states: F64, most_starts: F64 }
 
-internal fn Extent.new(rule_set: RuleSet, group: Group, budget: Int) -> Extent {
+internal fn Extent.new(rule_set: RuleSet, group: Group) -> Extent {
   classes = classes_of(rule_set, group)
-  Extent { most_starts: classes.most_starts(), is_too_large: classes.fewest_states() > F64(budget) }
+  Extent { fewest_states: classes.fewest_states(), most_starts: classes.most_starts() }
 }
+
+// A group is too large if it's sure to have more states than the budget has steps.
+internal fn Extent.is_too_large(self, budget: Int) -> Bool { @fewest_states > F64(budget) }
 
 // The groups' numbers, in the order of their turns. That puts a group after those that feed it, so
 // that a fault is reported with the fewest fields.
@@ -30,9 +32,7 @@ internal spec fn steps_taken() -> Int {
     + Walk.resume.calls.sum(call => call.result else 0)
 }
 
-internal spec fn is_spent(left: Int, rule_set: RuleSet) -> Bool {
-  left <= max(rule_set.rules.size, 1)
-}
+internal fn is_spent(left: Int, rule_set: RuleSet) -> Bool { left <= max(rule_set.rules.size, 1) }
 
 // How many of the steps that are left the next of the `waiting` groups may take. If it has a chance
 // of finishing, that's all but a reserve for each later group, and otherwise an equal share. So a
