@@ -100,3 +100,16 @@ test "a loop is shown from a group that's too large to finish" {
   found = settle(rule_set_of(rules), budget: 10_000)
   expect found.unfinished.size == 32 and found.verdict() == :loops_remain
 }
+
+// With some of these budgets the loop's group seems to have a chance to finish, but doesn't.
+test "a loop that has to wait is shown, however much its group would take" {
+  set_time_limit(120s)
+  var idle = Rule("idle").if_is("f", "z").set("f", "y")
+  for i in 0..each(7, 8, 30) { idle = idle.if_is("t{i}", "x") }
+  follow = Rule("follow").set_from("g", "f")
+  rule_set =
+    rule_set_of(flips("f") + [idle, follow], [Priority { higher: "follow", lower: "f to a" }])
+  for budget in 500..5_000 by 50 {
+    expect (budget, settle(rule_set, budget: budget).loops.size) == (budget, 1)
+  }
+}
