@@ -54,7 +54,7 @@ Rules 1, 3, 5 and 7 hold for settling too. Its loops reproduce with its prioriti
 - A record whose intended run loops gets no priorities, and may still end in several ways.
 - Only the loops of intended runs are shown, even from an unfinished group. A loop that's fed by one that's already shown is left out.
 - A loop is completed with the rules that it waits for once the priorities are added, by a walk and never by a second search. If those rules don't stop in that walk, the intended run is shown in its place, which may be their loop and not this one.
-- Each group has a first turn, smallest first, and half of the budget is reserved for them equally. Steps that are left go to completing the loops, and then to the unfinished explorations, smallest first. One that's sure to need more than the whole budget is passed over if there's a larger one like it.
+- Each group has a first turn, smallest first, and half of the budget is reserved for them equally. Those turns leave at least an eighth. That goes to completing the loops, and then to the unfinished explorations, smallest first. One that's sure to need more than the whole budget is passed over if there's a larger one like it.
 - Once a loop has been found, each later group's first turn is just its reserve, since the loop may need steps to complete. If a group's priorities would make a completed loop wait for more, and there aren't the steps to add that, the loop is kept and that group is unfinished.
 - Choosing the priorities and their reasons goes over firings that have already been counted, and takes no steps.
 - The budget doesn't limit the size of the answer. Every reason has its whole intended run, however long.

@@ -192,7 +192,7 @@ fn settle_all() {
     check_settling(name, rule_set, "loops_remain, 0 priorities, {loops} loops, 0 unfinished")
   }
 
-  check_settling("chain", copies(200, false), "undecided, 0 priorities, 0 loops, 193 unfinished")
+  check_settling("chain", copies(200, false), "undecided, 0 priorities, 0 loops, 192 unfinished")
   check_settling("ring", copies(40, true), "undecided, 0 priorities, 0 loops, 40 unfinished")
 }
 

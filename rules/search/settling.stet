@@ -151,7 +151,8 @@ fn is_enough(settlement: Settlement, surveys: [Survey], rule_set: RuleSet, order
   })
 }
 
-// Gives each group its share, as examining does, and returns the steps that they took.
+// Gives each group its share, and returns the steps that they took. An eighth of the budget is kept
+// back, so that there are steps to complete the loops that they meet.
 fn Progress.take_first_turns(edit self, budget: Int, rule_set: RuleSet, order: Order) -> Int {
   require budget >= 0
 
@@ -163,9 +164,10 @@ fn Progress.take_first_turns(edit self, budget: Int, rule_set: RuleSet, order: O
   turns = smallest_first(@groups, sizes)
   last_too_large = turns.last_where(number => sizes[number].is_too_large(budget))
   reserve = reserve_of(budget, turns.size)
-  var left = budget
+  offered = budget - budget / 8
+  var left = offered
   for done, number in turns {
-    invariant 0 <= left <= budget and budget - left == steps_taken()
+    invariant 0 <= left <= offered and offered - left == steps_taken()
     invariant if (old self).is_within(rule_set) { @is_within(rule_set) }
     invariant searches_finished() + @unfinished_count() == (old self).unfinished_count() + done
 
@@ -183,7 +185,7 @@ fn Progress.take_first_turns(edit self, budget: Int, rule_set: RuleSet, order: O
     }
   }
 
-  budget - left
+  offered - left
 }
 
 // Goes on with one exploration after another, until one doesn't finish, and returns the steps that
