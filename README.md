@@ -106,13 +106,14 @@ Your preference is the rules in `first`, then the unnamed ones as they're listed
 - `settlement.steps` is how much of the budget was used, and `settlement.unfinished` has the rules of the groups that it didn't cover. The priorities still settle the other groups.
 
 ## The budget
-`examine(rule_set, budget)` takes at most `budget` steps, which is 2,000,000 by default. It takes a step to look at a record, and one for each rule that's fired on it. Values that behave alike are tried once, so a wide range or a long list of categories takes few steps. What costs is many fields that all feed one rule, and above all many that are copied to each other: the default covers a chain of nine such fields that can hold any text, or ten if the copies only fill blanks.
+`examine(rule_set, budget)` takes at most `budget` steps, which is 2,000,000 by default. It takes a step to look at a record, and one for each rule that's fired on it. Values that behave alike are tried once, so a wide range or a long list of categories takes few steps. A rule that tests for a list of 200,000, or copies from one, takes under a second. What costs is many fields that all feed one rule, and above all many that are copied to each other: the default covers a chain of nine such fields that can hold any text, or ten if the copies only fill blanks.
 
-A lookup table takes three or four steps for each row, however many results it has, since a result that nothing tests for is only tried where a rule can assign it. A rule that reads the table's result has a group of its own, which explores the table again at about 12 steps a row. So the default covers 80 such rules on 2,000 rows, and 15 on 10,000. These limits remain:
-- If the result's field is copied or compared in a group, or is a `Field.one_of` that allows only the results, every row is tried with every result. The default then covers about 1,400 rows with a result each, and fewer if the field is copied or compared.
-- So is every row with each result that the group's tests name. A rule that tests for a list of 100 results, or 100 rules that test for one each and assign the same field, cost 200 steps a row or more.
+A lookup table takes three or four steps for each row, however many results it has, since a result that no rule tests for is only tried where a rule can assign it. Each rule that reads the result and fills a field of its own explores the table again. On 2,000 rows that costs 24,000 steps and 0.15 seconds, so the default covers 80 such rules. On 10,000 it costs 120,000 steps and 7 seconds, and the default covers 15. These limits remain:
+- Every row is tried with each result that the group's rules test for. One rule that reads a list of 100 results costs 400 steps a row.
+- If the result's field is a `Field.one_of` that allows only the results, every row is tried with every result. The default covers 1,400 rows that fill it with a result each.
+- The same goes for a group that copies or compares the field, where the other field has to take every result too. With one rule that copies it, the default covers 90 such rows.
 
-Comparisons cost as copies do. The default covers a rule that compares one field with nine others, or one that compares 18 separate pairs. Values that are told apart in one field are also told apart in those that it's compared with. So a table on such a field costs the square of its rows, if it's in the comparison's group, and the default covers 450 rows with five results, but not 500.
+Comparisons cost as copies do. The default covers a rule that compares one field with nine others, or one that compares 18 separate pairs. Values that are told apart in one field are also told apart in those that it's compared with. So a table on such a field costs the square of its rows, if it's in the comparison's group, and the default covers 700 rows, but not 750.
 
 The budget is shared among the groups, and about half of it is reserved for them equally, so a large one can't starve a small one. Steps that one leaves go first to completing the problems that have been found, and then to the explorations that haven't finished. So a group is only listed as not fully explored when the budget is spent, and rules that are shown to be independent in N steps need a budget of just N. The steps are taken in the same order whatever the budget, so a rule that one budget shows to be independent is shown so by every larger one.
 
@@ -120,9 +121,9 @@ A problem that has to wait for other rules needn't wait for its group to finish.
 
 If the budget does run out, the problems that were found are still reported, unless an example has to wait for other rules and there weren't the steps to add them. The default pays for a conflict that waits for 900 rules, and not for 1,200.
 
-A step's time grows with the rules in its group, and its memory with the fields. With the default budget, 10,000 rules in separate pairs take well under a second, and a lookup table takes a second for 2,000 rules and 25 seconds for 10,000. Two tables that fill the same field have a conflict for each pair of rows that disagree, and 160,000 of those take 4 to 35 seconds and 500 MB. Each group sorts its fields' categories afresh, which takes 4 seconds for 200 groups that test a list of 40,000. It sorts numbers too, which takes 3 seconds for a chain of 100 compared fields that each have their own limits, and over half a minute for 200. Using all of the budget on one group takes about 300 MB with 40 fields and 1.3 GB with 300, or a little over twice that if its rules seldom fire. Unfinished searches are kept until the end, so several groups can take as much together. A conflict that waits for 200 rules takes half a second and 70 MB. With 900 it takes a minute and 5 GB, and giving up on 1,200 takes 10 GB.
+A step's time grows with the rules in its group, and its memory with the fields. With the default budget, 10,000 rules in separate pairs take well under a second, and a lookup table takes a tenth of a second for 2,000 rules and 3 seconds for 10,000. Two tables that fill the same field have a conflict for each pair of rows that disagree, and 160,000 of those take 4 to 35 seconds and 500 MB. Each group sorts its fields' categories afresh, which takes 4 seconds for 200 groups that test a list of 40,000. It sorts numbers too, which takes 3 seconds for a chain of 100 compared fields that each have their own limits, and over half a minute for 200. Using all of the budget on one group takes about 300 MB with 40 fields and 1.3 GB with 300, or a little over twice that if its rules seldom fire. Searches are kept until the end, unless their group is far too large to finish, so several groups can take as much together. A conflict that waits for 200 rules takes half a second and 70 MB. With 900 it takes over a minute and 5 GB, and giving up on 1,200 takes 10 GB.
 
-`settle` has the same default budget, for all of its work together, and shares it in much the same way. Its first turns leave an eighth, which goes to completing the loops that they met before it goes back to exploring. It explores the same records, and conflicts cost it no further steps. Choosing the priorities and writing their reasons take no steps, but their time and memory grow with the answer, which the budget doesn't limit. A table of 10,000 rows and a default take 30 seconds, and 160,000 priorities between two tables take 5 seconds and 450 MB. Reasons with 7 million firings in all take 17 seconds and 450 MB. A set of 2,000 rules whose reasons would have 250 million took over 15 GB before it was stopped.
+`settle` has the same default budget, for all of its work together, and shares it in much the same way. Its first turns leave an eighth, which goes to completing the loops that they met before it goes back to exploring. It explores the same records, and conflicts cost it no further steps. Choosing the priorities and writing their reasons take no steps, but their time and memory grow with the answer, which the budget doesn't limit. A table of 10,000 rows and a default take 4 seconds, and 160,000 priorities between two tables take 5 seconds and 450 MB. Reasons with 7 million firings in all take 17 seconds and 450 MB. A set of 2,000 rules whose reasons would have 250 million took over 15 GB before it was stopped.
 
 ## What's proved
 The search doesn't try every record. It picks a few values to stand for the rest, and runs its own translation of your rules on those. The proofs about it have these gaps in common:
@@ -172,4 +173,4 @@ Eight thousand random rule sets are compared with a model that tries every recor
 
 Settling is compared with the model on those rule sets, and on a thousand more whose runs often part and come back, each with a random preference. The tests check the order, the verdict, each reason and each loop, and that the priorities settle every finished group, with a full budget and with up to 24 smaller ones.
 
-Other tests count the starts of groups with up to nine fields, and show that up to eight fields which are copied to each other are tried in every pattern of equal and different values. Up to six compared numbers are found to all differ just if their limits leave room. Searches and walks that are resumed are compared with those that run in one go, and suggestions of up to 129 priorities are tried in every order. The wording of reports and settlements, and the messages for invalid rules and preferences, have example tests. The scripts in test/ examine and settle sets of up to 10,000 rules.
+Other tests count the starts of groups with up to nine fields, and show that up to eight fields which are copied to each other are tried in every pattern of equal and different values. Up to six compared numbers are found to all differ just if their limits leave room. Searches and walks that are resumed are compared with those that run in one go, and suggestions of up to 129 priorities are tried in every order. The wording of reports and settlements, and the messages for invalid rules and preferences, have example tests. Small tables of several styles are held to about the same steps whatever their number of results, and just the copies that don't fit are shown to be refused. The scripts in test/ examine and settle sets of up to 10,000 rules, and time each use of a long list of categories.
