@@ -115,7 +115,7 @@ A lookup table takes three or four steps for each row, however many results it h
 
 Comparisons cost as copies do. The default covers a rule that compares one field with nine others, or one that compares 18 separate pairs. Values that are told apart in one field are also told apart in those that it's compared with. So a table on such a field costs the square of its rows, if it's in the comparison's group, and the default covers 700 rows, but not 750.
 
-The budget is shared among the groups, and about half of it is reserved for them equally, so a large one can't starve a small one. Steps that one leaves go first to completing the problems that have been found, and then to the explorations that haven't finished. So a group is only listed as not fully explored when the budget is spent, and rules that are shown to be independent in N steps need a budget of just N. The steps are taken in the same order whatever the budget, so a rule that one budget shows to be independent is shown so by every larger one.
+The budget is shared among the groups, and about half of it is reserved for them equally, so a large one can't starve a small one. Steps that one leaves go first to completing the problems that have been found, and then to the explorations that haven't finished. So a group is only listed as not fully explored when the budget is spent, and rules that are shown to be independent in N steps need a budget of just N. The groups that could finish take their steps in the same order whatever the budget, so a rule that one budget shows to be independent is shown so by every larger one.
 
 A problem that has to wait for other rules needn't wait for its group to finish. Such a group is looked over after 256 steps, and each time that they double, and what it has met then gets up to half of the group's steps until it's complete.
 

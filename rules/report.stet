@@ -78,6 +78,7 @@ internal fn Report.with_feeders_marked(take self) -> Report {
     Group { ..group, verdict: if is_marked { :feeds_faulty_or_unfinished } else { group.verdict } }
   })
 
+  // No independent rule is among the feeders, and all that feed a faulty or unfinished group are.
   prove every group in @groups {
     if group.verdict == :order_independent { group.rules.all(rule => not feeders.has(rule)) }
   }

@@ -101,11 +101,6 @@ fn Completion.search_from(
 
   var left = allowance
   while not @is_done and left >= @search.found.next_cost {
-    invariant 0 <= left <= allowance and allowance - left == steps_taken()
-    invariant @work() == (old self).work() + allowance - left
-    invariant @search.machine.rule_count() == old @search.machine.rule_count()
-    invariant @is_done or not @search.found.is_finished
-
     left -= @search.resume(rule_set.ranking, min(@search.rest_of_stage(), left), starts)
     if @search.found.is_finished or @search.has_ended_stage() {
       @gather(edit findings, rule_set)

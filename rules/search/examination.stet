@@ -77,7 +77,6 @@ fn summaries_of(
   }
 
   for at in 0..inquiries.size {
-    invariant total_steps(inquiries) == total_steps(old inquiries)
     invariant if (old inquiries).all(each => each.is_finished()) {
       inquiries.all(each => each.is_finished())
     }

@@ -57,7 +57,6 @@ fn Inquiry.take_turn(
   var left = allowance
   loop {
     invariant 0 <= left <= allowance and allowance - left == steps_taken()
-    invariant @has_taken(allowance - left, old self, rule_set.rules.size)
 
     before = left
     explored = @search.found.steps

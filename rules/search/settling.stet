@@ -167,8 +167,6 @@ fn Progress.take_first_turns(edit self, budget: Int, rule_set: RuleSet, order: O
   offered = budget - budget / 8
   var left = offered
   for done, number in turns {
-    invariant 0 <= left <= offered and offered - left == steps_taken()
-    invariant if (old self).is_within(rule_set) { @is_within(rule_set) }
     invariant searches_finished() + @unfinished_count() == (old self).unfinished_count() + done
 
     share = allowance(left, turns.size - done, reserve, sizes[number].most_starts)

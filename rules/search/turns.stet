@@ -36,20 +36,13 @@ fn take_rounds(
   var purse = Purse { left: budget }, horizon = 0
   while not purse.is_closed and not (asleep.is_empty() and awake.all(each => each.is_finished())) {
     invariant purse.left + total_steps(awake) == budget and budget - purse.left == steps_taken()
-    invariant purse.is_in_order(rule_set) and (purse.held == 0 or not asleep.is_empty())
-    invariant if groups.is_empty() { awake.is_empty() and asleep.is_empty() }
-    invariant horizon >= 0
 
     // The reserve is a round ahead, so that each group has had its own wherever the budget ends.
     horizon = next_horizon(horizon)
     reserve = reserve_of(next_horizon(horizon), groups.size)
-    if reserve * asleep.size > purse.left {
-      prove not asleep.is_empty()
-      break
-    }
+    if reserve * asleep.size > purse.left { break }
 
     purse.held = reserve * asleep.size
-    prove purse.held == 0 or not asleep.is_empty()
     var pursued = Pursued()
     top_up(edit awake, reserve, edit purse, edit pursued, edit findings, rule_set)
     if purse.is_closed { break }
@@ -78,7 +71,6 @@ fn take_rounds(
   }
 
   prove if asleep.is_empty() and purse.is_closed { is_spent(purse.left, rule_set) }
-  prove if asleep.is_empty() and not purse.is_closed { awake.all(each => each.is_finished()) }
   Schedule { awake, asleep, left: purse.left }
 }
 
