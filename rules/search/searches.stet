@@ -60,6 +60,7 @@ internal fn Search.can_go_on(self, allowance: Int) -> Bool {
 // Brings the fates up to date.
 internal fn Search.assess(edit self) {
   claim identical(@found, old @found) and identical(@machine, old @machine)
+  claim if lists_every_state(@fates.components) { @fates.are_right(@found) }
 
   if not @found.is_finished { @fates = Fates(@found) }
   @assessed_at = @found.steps
