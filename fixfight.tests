@@ -1,3 +1,5 @@
+import ./tests/samples { fill, rule_set_of }
+
 fn categories(names: [Str]) -> List<Field> { names.map(name => Field.category(name)) }
 
 fn examined(field_names: [Str], rule_list: [Rule], budget: Budget = default_budget) -> Report {
@@ -18,6 +20,12 @@ fn copy_chain(length: Size) -> (List<Field>, List<Rule>) {
 
 test "no rules are independent of order" {
   expect examined([], [], 0).verdict() == :order_independent
+}
+
+test "rules that can never change a record are independent of order, and settled" {
+  rule_set = rule_set_of([Rule("idle").if_blank("a"), Rule("self").set_from("a", "a")])
+  expect "{examine(rule_set)}" == `Independent of order: "idle", "self"`
+  expect "{settle(rule_set)}" == "Verdict: settled"
 }
 
 test "a chain of copies is independent of order" {
@@ -198,6 +206,20 @@ test "a loop with two ways out is a conflict too" {
   expect found.loops.size == 1
   expect found.conflicts.map(each => story(each))
     == [[`a = "p"`, `a: p to x => a = "x"`, `a: p to q, a: q to y => a = "y"`]]
+}
+
+test "a conflict that a loop runs through may name just the rule that leaves it" {
+  rules = [
+    Rule("to GB").if_is("country", "UK").if_blank("locked").set("country", "GB"),
+    Rule("to UK").if_is("country", "GB").if_blank("locked").set("country", "UK"),
+    fill("lock", "locked", "yes"),
+  ]
+
+  found = examine(rule_set_of(rules))
+  expect found.loops.map(each => each.firings.sorted()) == [["to GB", "to UK"]]
+  [only] = found.conflicts else panic("there's one conflict")
+  expect only.rules == ["lock"]
+  expect only.outcomes.map(each => "{each.record.values["country"]}").sorted() == [`"GB"`, `"UK"`]
 }
 
 // The priorities for each outcome of the first conflict.

@@ -1,30 +1,15 @@
 // Rules whose own fields always end in one way, but whose order matters to the rules they feed.
-import fixfight { Field, Priority, Report, Rule, RuleSet, default_budget, examine }
-
-fn fills(name: Str, field: Str, category: Str) -> Rule {
-  Rule(name).if_blank(field).set(field, category)
-}
-
-fn over(higher: Str, lower: Str) -> Priority { Priority { higher, lower } }
-
-fn examined(rules: [Rule], priorities: [Priority] = [], budget: Int = default_budget) -> Report {
-  names = Set.of(rules.flat_map(rule => rule.fields().keys()))
-  examine(RuleSet(names.map(name => Field.category(name)), rules, priorities), budget)
-}
-
-// The lines that come after the examples.
-fn summary_of(found: Report) -> List<Text> {
-  "{found}".split_text("\n\n").last().map(part => part.lines().map(line => copy line)) else []
-}
+import fixfight { Rule, default_budget, examine, settle }
+import ./samples { fill, over, race_and_bystander, rule_set_of, summary_of, widened }
 
 test "two defaults whose order decides a flag aren't independent" {
   rules = [
-    fills("default ship", "ship", "US"),
-    fills("default bill", "bill", "US"),
-    fills("flag", "review", "yes").if_not_blank("ship").if_differs_from("ship", "bill"),
+    fill("default ship", "ship", "US"),
+    fill("default bill", "bill", "US"),
+    fill("flag", "review", "yes").if_not_blank("ship").if_differs_from("ship", "bill"),
   ]
 
-  found = examined(rules, [over("flag", "default bill")])
+  found = examine(rule_set_of(rules, [over("flag", "default bill")]))
   expect found.conflicts.map(each => each.rules) == [["default ship", "default bill"]]
   expect summary_of(found) == [
     `Feeding rules that are faulty or not fully explored: "default ship", "default bill"`,
@@ -34,14 +19,14 @@ test "two defaults whose order decides a flag aren't independent" {
 
 fn shipping_rules() -> List<Rule> {
   [
-    fills("fill", "ship", "US"),
-    fills("unknown", "zone", "?").if_blank("ship"),
-    fills("label", "label", "domestic").if_is("ship", "US"),
+    fill("fill", "ship", "US"),
+    fill("unknown", "zone", "?").if_blank("ship"),
+    fill("label", "label", "domestic").if_is("ship", "US"),
   ]
 }
 
 test "a rule that's fed by the feeder of a fault is still independent" {
-  found = examined(shipping_rules())
+  found = examine(rule_set_of(shipping_rules()))
   expect found.conflicts.map(each => each.rules) == [["fill", "unknown"]]
   expect summary_of(found) == [
     `Independent of order: "label"`,
@@ -55,9 +40,8 @@ test "a rule that's fed by the feeder of a fault is still independent" {
 }
 
 test "a rule isn't independent while one that it feeds through others is unfinished" {
-  var wide = fills("wide", "note", "x").if_is("label", "domestic")
-  for i in 0..30 { wide = wide.if_blank("other {i}") }
-  found = examined(shipping_rules() + [wide], [over("fill", "unknown")], 2_000)
+  wide = widened(fill("wide", "note", "x").if_is("label", "domestic"), 30)
+  found = examine(rule_set_of(shipping_rules() + [wide], [over("fill", "unknown")]), 2_000)
   expect found.verdict() == :undecided
   expect summary_of(found) == [
     `Independent of order: "unknown"`,
@@ -66,18 +50,31 @@ test "a rule isn't independent while one that it feeds through others is unfinis
   ]
 }
 
+test "a rule that feeds a fault through another isn't independent, and gets a priority too" {
+  found = examine(race_and_bystander())
+  expect found.conflicts.map(each => each.rules) == [["b", "c"]]
+  expect summary_of(found) == [
+    `Independent of order: "d"`,
+    `Feeding rules that are faulty or not fully explored: "a", "b"`,
+    `In a fault or fed by one: "c"`,
+  ]
+
+  settlement = settle(race_and_bystander())
+  expect settlement.priorities() == [over("a", "c"), over("b", "c")]
+  expect settlement.verdict() == :settled
+}
+
 test "once the fault is mended, its feeder is independent" {
-  expect "{examined(shipping_rules(), [over("fill", "unknown")])}"
+  expect "{examine(rule_set_of(shipping_rules(), [over("fill", "unknown")]))}"
     == `Independent of order: "fill", "unknown", "label"`
 }
 
 // The conflict has to wait for "label", and "empty" makes its group far too large to finish.
 test "a conflict is shown although it has to wait, and its group can't finish" {
   set_time_limit(120s)
-  var empty = fills("empty", "zone", "none").if_is("ship", "none")
-  for i in 0..30 { empty = empty.if_blank("other {i}") }
-  rules = shipping_rules() + [fills("home", "zone", "home").if_is("ship", "US"), empty]
-  found = examined(rules, [over("label", "home")], each(2_000, default_budget))
+  empty = widened(fill("empty", "zone", "none").if_is("ship", "none"), 30)
+  rules = shipping_rules() + [fill("home", "zone", "home").if_is("ship", "US"), empty]
+  found = examine(rule_set_of(rules, [over("label", "home")]), each(2_000, default_budget))
   expect found.verdict() == :faulty
 
   conflict =

@@ -1,5 +1,6 @@
 // A table should cost steps for its rows, and not for how many results they have.
 import fixfight { Field, Rule, RuleSet, examine, settle }
+import ./samples { over, rule_set_of }
 
 type Rows = Int where 8 <= it <= 60
 type Style = filling | overwriting | by_range | two_results
@@ -63,4 +64,17 @@ test "a conflict is shown although it's only decided where a field already holds
   clear = Rule("clear").if_is("name", "void").if_is("kind", "void").set("kind", "none")
   found = examine(RuleSet(fields, starts + [rename, lock, clear]))
   expect found.conflicts.any(each => each.rules == ["x", "y"])
+}
+
+test "a repeated key in a table that overwrites is a loop, which no priority ends" {
+  rows = List.filled_by(20, i => row(:overwriting, i, "N{i}"))
+  rules = rows + [Rule("repeat").if_is("sku", "S5").set("name", "oops")]
+  for rule_set in [rule_set_of(rules), rule_set_of(rules, [over("row 5", "repeat")])] {
+    found = examine(rule_set)
+    expect found.loops.map(each => each.firings.sorted()) == [["repeat", "row 5"]]
+    expect found.conflicts.is_empty()
+
+    settlement = settle(rule_set)
+    expect settlement.priorities().is_empty() and settlement.verdict() == :loops_remain
+  }
 }
