@@ -46,7 +46,7 @@ fn walks_for(leads: [Lead], group: Group, machine: Machine, ranking: Ranking) ->
 }
 
 // Walks and searches further, adds what that completes, and returns the steps that it took.
-fn Completion.resume(edit self, allowance: Int, edit findings: Findings, rule_set: RuleSet) -> Int {
+fn Completion.resume(edit self, allowance: Int, edit findings: Findings) -> Int {
   require allowance >= 0
 
   claim 0 <= result <= allowance and @work() == (old self).work() + result
@@ -60,9 +60,9 @@ fn Completion.resume(edit self, allowance: Int, edit findings: Findings, rule_se
 
     edit walk = @walks[at]
     if walk.is_over() { continue }
-    left -= walk.resume(@search.machine, rule_set.ranking, left)
+    left -= walk.resume(@search.machine, findings.rule_set.ranking, left)
     if walk.progress is :came_back(lap) {
-      findings.add_loop(@search.machine.record(walk.states[lap]), walk.fired[lap..], rule_set)
+      findings.add_loop(@search.machine.record(walk.states[lap]), walk.fired[lap..])
     }
   }
 
@@ -73,7 +73,7 @@ fn Completion.resume(edit self, allowance: Int, edit findings: Findings, rule_se
     if starts.is_empty() {
       @is_done = true
     } else {
-      left -= @search_from(starts, left, edit findings, rule_set)
+      left -= @search_from(starts, left, edit findings)
     }
   }
 
@@ -85,7 +85,6 @@ fn Completion.search_from(
   starts: [State],
   allowance: Int,
   edit findings: Findings,
-  rule_set: RuleSet,
 ) -> Int {
   require allowance >= 0
 
@@ -101,9 +100,9 @@ fn Completion.search_from(
 
   var left = allowance
   while not @is_done and left >= @search.found.next_cost {
-    left -= @search.resume(rule_set.ranking, min(@search.rest_of_stage(), left), starts)
+    left -= @search.resume(findings.rule_set.ranking, min(@search.rest_of_stage(), left), starts)
     if @search.found.is_finished or @search.has_ended_stage() {
-      @gather(edit findings, rule_set)
+      @gather(edit findings)
       if @search.found.steps >= patience { @accept_drafts(edit findings) }
     }
   }
@@ -117,9 +116,9 @@ const patience = 10_000
 
 fn Completion.starts(self) -> List<State> { @walks.flat_map(walk => walk.states_to_search()) }
 
-fn Completion.gather(edit self, edit findings: Findings, rule_set: RuleSet) {
+fn Completion.gather(edit self, edit findings: Findings) {
   @search.assess()
-  (leads, drafts) = findings.add_from(@search, @blamed_before, rule_set)
+  (leads, drafts) = findings.add_from(@search, @blamed_before)
   if not leads.is_empty() { panic("no rule outside the wider group can interrupt it") }
 
   @drafts = drafts

@@ -35,9 +35,10 @@ pub fn examine(rule_set: RuleSet, budget: Int) -> Report {
   }
 
   groups = groups_of(rule_set)
-  var findings = Findings {}, pursued = Pursued()
-  Schedule { awake, asleep, left: unspent } = take_rounds(groups, budget, edit findings, rule_set)
-  var summaries = summaries_of(awake, edit pursued, edit findings, rule_set)
+  var findings = Findings { rule_set }
+  Schedule { awake, asleep, left: unspent } = take_rounds(groups, budget, edit findings)
+  findings.pursued = Pursued()
+  var summaries = summaries_of(awake, edit findings)
   var left = unspent
   spec are_finished = summaries.all(each => each.1.is_finished)
   reserve = reserve_of(budget, groups.size)
@@ -51,7 +52,7 @@ pub fn examine(rule_set: RuleSet, budget: Int) -> Report {
 
     inquiry = Inquiry(number, groups[number], rule_set)
     waiting = asleep.size - done
-    summary = visit_sleeper(inquiry, left, waiting, reserve, edit pursued, edit findings, rule_set)
+    summary = visit_sleeper(inquiry, left, waiting, reserve, edit findings)
     left -= summary.steps
     summaries.push((number, summary))
   }
@@ -66,9 +67,7 @@ pub fn examine(rule_set: RuleSet, budget: Int) -> Report {
 
 fn summaries_of(
   take inquiries: List<Inquiry>,
-  edit pursued: Pursued,
   edit findings: Findings,
-  rule_set: RuleSet,
 ) -> List<(Size, report.Group)> {
   claim result.sum(each => each.1.steps) == total_steps(old inquiries)
   claim result.all(each => is_finished_if_independent(each.1))
@@ -81,10 +80,10 @@ fn summaries_of(
       inquiries.all(each => each.is_finished())
     }
 
-    inquiries[at].wind_up(edit pursued, edit findings, rule_set)
+    inquiries[at].wind_up(edit findings)
   }
 
-  inquiries.map(inquiry => (inquiry.number, inquiry.summary(findings, rule_set)))
+  inquiries.map(inquiry => (inquiry.number, inquiry.summary(findings)))
 }
 
 // Each summary comes with its group's number.

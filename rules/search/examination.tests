@@ -3,26 +3,26 @@ import ../fields { Field }
 import ../rules { Rule }
 
 // Explores, and gathers what that found as if it had ended a stage.
-fn Inquiry.explore_stage(edit self, allowance: Int, edit findings: Findings, rule_set: RuleSet) {
-  _ = @explore(allowance, edit findings, rule_set)
-  @gather_latest(edit findings, rule_set)
+fn Inquiry.explore_stage(edit self, allowance: Int, edit findings: Findings) {
+  _ = @explore(allowance, edit findings)
+  @gather_latest(edit findings)
 }
 
 test "a conflict that one turn sees only part of is shown once, and whole" {
   rules = List.filled_by(10, i => Rule("v{i}").if_blank("a").set("a", "v{i}"))
   rule_set = RuleSet([Field.category("a")], rules)
-  var inquiry = Inquiry(0, groups_of(rule_set)[0], rule_set), findings = Findings {}
-  inquiry.explore_stage(each(0..=22), edit findings, rule_set)
-  inquiry.explore_stage(22, edit findings, rule_set)
+  var inquiry = Inquiry(0, groups_of(rule_set)[0], rule_set), findings = Findings { rule_set }
+  inquiry.explore_stage(each(0..=22), edit findings)
+  inquiry.explore_stage(22, edit findings)
   expect inquiry.is_finished() and inquiry.steps == 22 and inquiry.drafts.is_empty()
   expect findings.conflicts == examine(rule_set, 22).conflicts
   expect findings.conflicts.map(each => each.outcomes.size) == [10]
 }
 
-fn Inquiry.complete_in_short_turns(edit self, edit findings: Findings, rule_set: RuleSet) {
+fn Inquiry.complete_in_short_turns(edit self, edit findings: Findings) {
   while @has_incomplete_example() {
-    var pursued = Pursued()
-    _ = @complete(rule_set.rules.size + 1, edit pursued, edit findings, rule_set)
+    findings.pursued.clear()
+    _ = @complete(findings.rule_set.rules.size + 1, edit findings)
   }
 }
 
@@ -35,13 +35,13 @@ test "wherever a search is cut short, completing its conflicts gives them priori
       world = World(shape, u32(seed))
       rule_set = world.rule_set()
       for group in groups_of(rule_set) {
-        var explored = Inquiry(0, group, rule_set), seen = Findings {}
+        var explored = Inquiry(0, group, rule_set), seen = Findings { rule_set }
         while explored.steps < 60 and not explored.search.found.is_finished {
-          explored.explore_stage(explored.search.found.next_cost, edit seen, rule_set)
+          explored.explore_stage(explored.search.found.next_cost, edit seen)
           if explored.drafts.is_empty() and explored.leads.is_empty() { continue }
 
           var inquiry = copy explored, findings = copy seen
-          inquiry.complete_in_short_turns(edit findings, rule_set)
+          inquiry.complete_in_short_turns(edit findings)
           if inquiry.drafts.any(draft => not draft.is_complete()) {
             expect not findings.conflicts.is_empty()
             lacking += 1
@@ -73,16 +73,15 @@ fn conflict_whose_last_outcome_waits() -> RuleSet {
 
 test "a conflict that could be shown isn't lost when more of it turns out to wait" {
   rule_set = conflict_whose_last_outcome_waits()
-  var inquiry = Inquiry(0, groups_of(rule_set)[0], rule_set), findings = Findings {}
+  var inquiry = Inquiry(0, groups_of(rule_set)[0], rule_set), findings = Findings { rule_set }
   while inquiry.drafts.is_empty() {
-    inquiry.explore_stage(inquiry.search.found.next_cost, edit findings, rule_set)
+    inquiry.explore_stage(inquiry.search.found.next_cost, edit findings)
     expect not inquiry.search.found.is_finished
   }
 
-  inquiry.explore_stage(100, edit findings, rule_set)
+  inquiry.explore_stage(100, edit findings)
   expect inquiry.has_incomplete_example() and findings.conflicts.is_empty()
-  var pursued = Pursued()
-  inquiry.wind_up(edit pursued, edit findings, rule_set)
+  inquiry.wind_up(edit findings)
   expect findings.conflicts.map(each => each.rules) == [["x", "y"]]
 }
 
@@ -90,11 +89,11 @@ test "a group stops completing an example once another has shown it" {
   rule_set = conflict_whose_last_outcome_waits()
   [feeder, follower] = groups_of(rule_set) else panic("there are two groups")
   var first = Inquiry(0, feeder, rule_set), second = Inquiry(1, follower, rule_set)
-  var findings = Findings {}, pursued = Pursued()
-  _ = first.explore(100, edit findings, rule_set)
-  expect first.complete(2, edit pursued, edit findings, rule_set) == 2 and not first.is_finished()
+  var findings = Findings { rule_set }
+  _ = first.explore(100, edit findings)
+  expect first.complete(2, edit findings) == 2 and not first.is_finished()
 
-  _ = second.explore(100, edit findings, rule_set)
-  expect first.complete(100, edit pursued, edit findings, rule_set) == 0
+  _ = second.explore(100, edit findings)
+  expect first.complete(100, edit findings) == 0
   expect first.is_finished() and first.verdict(findings) == :faulty
 }

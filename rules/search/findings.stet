@@ -1,14 +1,22 @@
 // Puts the faults that a search found in the caller's terms, with the rules that they wait for.
 part of examination
 
-// The examples for the report. A rule is in the group of each rule that it feeds, so the same fault
-// turns up many times, and the last two fields say which have been shown.
+// What has been found in a rule set so far, which all of the groups' inquiries share.
+//
+// A rule is in the group of each rule that it feeds, so the same fault turns up many times.
+// `looping_rules` and `disputes` say which have been shown, and `pursued` says which are being
+// completed in this round of turns.
 type Findings {
+  rule_set: read RuleSet,
   loops: List<Loop> = [],
   conflicts: List<Conflict> = [],
   looping_rules: Set<u32> = Set(),
   disputes: Disputes = Disputes(),
+  pursued: Pursued = Pursued(),
 }
+
+// What the unfinished completions are working to show, each with one of its group's own rules.
+type Pursued = Map<Topic, Size>
 
 // An example that lacks the rules which it has to wait for, or some of its priorities.
 type Lead { record: Record, route: Route, topics: List<Topic> }
@@ -47,18 +55,13 @@ fn Findings.shows_some_of(self, lead: Lead) -> Bool { lead.topics.any(topic => @
 // Adds each of the search's new examples that can be replayed as it is on a record that has every
 // field, unless it's a draft. Returns the leads to the others, and the drafts. It doesn't look for
 // loops that need one of the `ignored` rules.
-fn Findings.add_from(
-  edit self,
-  search: Search,
-  ignored: Set<u32>,
-  rule_set: RuleSet,
-) -> (List<Lead>, List<Draft>) {
+fn Findings.add_from(edit self, search: Search, ignored: Set<u32>) -> (List<Lead>, List<Draft>) {
   var leads = List<Lead>(), drafts = List<Draft>()
   for cycle in find_loops(search.found, ignored) {
     (record, rules) = (search.record(cycle.start), rules_of(cycle.firings))
     if rules.all(rule => @looping_rules.has(u32(rule))) { continue }
-    if is_uninterrupted(rule_set, record, rule_set.names_of(rules)) {
-      @add_loop(record, rules, rule_set)
+    if is_uninterrupted(@rule_set, record, @rule_set.names_of(rules)) {
+      @add_loop(record, rules)
     } else {
       topics = rules.map(rule => Topic.looping(u32(rule)))
       leads.push(Lead { record, route: :round(rules), topics })
@@ -66,8 +69,8 @@ fn Findings.add_from(
   }
 
   for fork in find_forks(search.found, search.fates, @disputes) {
-    (example, fate) = (conflict_of(fork, search, rule_set), search.fates.of(fork.state))
-    if example.outcomes.any(each => not is_uninterrupted(rule_set, example.record, each.firings)) {
+    (example, fate) = (conflict_of(fork, search, @rule_set), search.fates.of(fork.state))
+    if example.outcomes.any(each => not is_uninterrupted(@rule_set, example.record, each.firings)) {
       leads.push(lead_to(fork, search))
     } else if fate.may_leave_explored {
       lead = lead_to(fork, search)
@@ -92,10 +95,10 @@ fn Findings.add_conflict(edit self, take conflict: Conflict, news: News) {
 }
 
 // Adds the loop, unless each of its rules is in an earlier one.
-fn Findings.add_loop(edit self, take record: Record, rules: [Size], rule_set: RuleSet) {
+fn Findings.add_loop(edit self, take record: Record, rules: [Size]) {
   if rules.all(rule => @looping_rules.has(u32(rule))) { return }
   for rule in rules { @looping_rules.add(u32(rule)) }
-  @loops.push(Loop { record, firings: rule_set.names_of(rules) })
+  @loops.push(Loop { record, firings: @rule_set.names_of(rules) })
 }
 
 fn lead_to(fork: Fork, search: Search) -> Lead {

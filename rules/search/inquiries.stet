@@ -29,9 +29,6 @@ spec fn Inquiry.has_taken(self, steps: Int, earlier: Inquiry, rule_count: Int) -
   @steps == earlier.steps + steps and if earlier.is_within(rule_count) { @is_within(rule_count) }
 }
 
-// What the unfinished completions are working to show, each with one of its group's own rules.
-type Pursued = Map<Topic, Size>
-
 fn Inquiry.new(number: Size, group: Group, rule_set: RuleSet) -> Inquiry {
   claim result.steps == 0 and result.is_within(rule_set.rules.size)
 
@@ -41,16 +38,10 @@ fn Inquiry.new(number: Size, group: Group, rule_set: RuleSet) -> Inquiry {
 
 // Explores and completes examples, and returns the steps that it took. An incomplete example has
 // as many steps as the group's own search, so neither has to wait for the other to finish.
-fn Inquiry.take_turn(
-  edit self,
-  allowance: Int,
-  edit pursued: Pursued,
-  edit findings: Findings,
-  rule_set: RuleSet,
-) -> Int {
+fn Inquiry.take_turn(edit self, allowance: Int, edit findings: Findings) -> Int {
   require allowance >= 0
 
-  claim 0 <= result <= allowance and @has_taken(result, old self, rule_set.rules.size)
+  claim 0 <= result <= allowance and @has_taken(result, old self, findings.rule_set.rules.size)
   claim result == steps_taken()
   claim @search.found.is_finished or allowance - result <= @search.machine.rule_count()
 
@@ -61,41 +52,41 @@ fn Inquiry.take_turn(
     before = left
     explored = @search.found.steps
     owed = if @search.found.is_finished { left } else { explored - (@steps - explored) }
-    left -= @complete(owed.clamp(0, left), edit pursued, edit findings, rule_set)
+    left -= @complete(owed.clamp(0, left), edit findings)
 
     stage = if @may_wait { min(@search.rest_of_stage(), left) } else { left }
-    left -= @explore(stage, edit findings, rule_set)
+    left -= @explore(stage, edit findings)
     if left == before and not @search.can_go_on(left) { return allowance - left }
   }
 }
 
 // Goes on with the group's own search, and returns the steps that it took.
-fn Inquiry.explore(edit self, allowance: Int, edit findings: Findings, rule_set: RuleSet) -> Int {
+fn Inquiry.explore(edit self, allowance: Int, edit findings: Findings) -> Int {
   require allowance >= 0
 
-  claim 0 <= result <= allowance and @has_taken(result, old self, rule_set.rules.size)
+  claim 0 <= result <= allowance and @has_taken(result, old self, findings.rule_set.rules.size)
   claim result == steps_taken()
   claim @search.found.is_finished or allowance - result <= @search.machine.rule_count()
 
-  taken = @search.resume(rule_set.ranking, allowance)
+  taken = @search.resume(findings.rule_set.ranking, allowance)
   @steps += taken
   if @search.found.is_finished or (@may_wait and @search.has_ended_stage()) {
-    @gather_latest(edit findings, rule_set)
+    @gather_latest(edit findings)
   }
 
   taken
 }
 
-fn Inquiry.gather_latest(edit self, edit findings: Findings, rule_set: RuleSet) {
-  if not @search.is_assessed() { @gather(edit findings, rule_set) }
+fn Inquiry.gather_latest(edit self, edit findings: Findings) {
+  if not @search.is_assessed() { @gather(edit findings) }
 }
 
 // A loop that an earlier stage found mustn't hide others that share its rules, so only the feeders'
 // loops are ignored.
-fn Inquiry.gather(edit self, edit findings: Findings, rule_set: RuleSet) {
+fn Inquiry.gather(edit self, edit findings: Findings) {
   before = findings.count()
   @search.assess()
-  (leads, drafts) = findings.add_from(@search, findings.looping_among(@group.feeders()), rule_set)
+  (leads, drafts) = findings.add_from(@search, findings.looping_among(@group.feeders()))
   @leads = leads + drafts.filter(draft => not draft.is_complete()).map(draft => draft.lead)
 
   // Each stage finds the earlier ones' leads again.
@@ -110,35 +101,31 @@ fn Inquiry.gather(edit self, edit findings: Findings, rule_set: RuleSet) {
 }
 
 // Works on the examples that aren't complete, and returns the steps that it took.
-fn Inquiry.complete(
-  edit self,
-  allowance: Int,
-  edit pursued: Pursued,
-  edit findings: Findings,
-  rule_set: RuleSet,
-) -> Int {
+fn Inquiry.complete(edit self, allowance: Int, edit findings: Findings) -> Int {
   require allowance >= 0
 
-  claim 0 <= result <= allowance and @has_taken(result, old self, rule_set.rules.size)
+  claim 0 <= result <= allowance and @has_taken(result, old self, findings.rule_set.rules.size)
   claim result == steps_taken()
   claim identical(@search.found, old @search.found)
     and identical(@search.machine, old @search.machine)
 
   // New leads don't wait while the last ones' drafts are improved.
   if not @leads.is_empty() { @accept_drafts(edit findings) }
-  @catch_up(edit findings, rule_set)
-  if not @leads.is_empty() and not @is_completing() and not @can_leave_to_feeders(pursued) {
-    @completions.push(Completion(replace(edit @leads, []), @group, rule_set))
+  @catch_up(edit findings)
+  if not @leads.is_empty()
+      and not @is_completing()
+      and not @can_leave_to_feeders(findings.pursued) {
+    @completions.push(Completion(replace(edit @leads, []), @group, findings.rule_set))
   }
 
   edit completion = @completions.last() else return 0
   if completion.is_done { return 0 }
 
   before = findings.count()
-  taken = completion.resume(allowance, edit findings, rule_set)
+  taken = completion.resume(allowance, edit findings)
   @steps += taken
   @take_credit(before, findings)
-  @add_topics(edit pursued)
+  @add_topics(edit findings.pursued)
   taken
 }
 
@@ -167,10 +154,10 @@ fn Inquiry.can_leave_to_feeders(self, pursued: Pursued) -> Bool {
 }
 
 // Drops the leads to examples that have been shown since they were found.
-fn Inquiry.catch_up(edit self, edit findings: Findings, rule_set: RuleSet) {
+fn Inquiry.catch_up(edit self, edit findings: Findings) {
   if findings.count() == @known { return }
 
-  if not @leads.is_empty() { @gather(edit findings, rule_set) }
+  if not @leads.is_empty() { @gather(edit findings) }
   if edit @completions.last() is some(completion)
       and completion.leads.all(lead => findings.shows_all_of(lead)) {
     completion.is_done = true
@@ -182,6 +169,11 @@ fn Inquiry.catch_up(edit self, edit findings: Findings, rule_set: RuleSet) {
 // The examples that were added since there were `before` of them are this group's.
 fn Inquiry.take_credit(edit self, before: Int, findings: Findings) {
   if findings.count() > before { @has_example = true }
+}
+
+// Whether its own search could finish in that many steps, going by how many starts it has.
+fn Inquiry.has_chance_within(self, steps: Int) -> Bool {
+  @search.machine.classes.most_starts() <= F64(steps)
 }
 
 fn Inquiry.is_completing(self) -> Bool { @completions.last()?.is_done == false }
@@ -196,21 +188,21 @@ fn Inquiry.has_drafts_for_all(self, findings: Findings) -> Bool {
 fn Inquiry.is_finished(self) -> Bool { @search.found.is_finished and not @has_incomplete_example() }
 
 // Shows what it can once there will be no more steps, when a draft is better than no example.
-fn Inquiry.wind_up(edit self, edit pursued: Pursued, edit findings: Findings, rule_set: RuleSet) {
+fn Inquiry.wind_up(edit self, edit findings: Findings) {
   claim @steps == old @steps and if (old self).is_finished() { @is_finished() }
 
   if @is_finished() { return }
 
   before = findings.count()
   if edit @completions.last() is some(completion) and not completion.is_done {
-    if not completion.search.is_assessed() { completion.gather(edit findings, rule_set) }
+    if not completion.search.is_assessed() { completion.gather(edit findings) }
     completion.accept_drafts(edit findings)
   }
 
   @take_credit(before, findings)
-  @gather_latest(edit findings, rule_set)
-  @catch_up(edit findings, rule_set)
-  @add_topics(edit pursued)
+  @gather_latest(edit findings)
+  @catch_up(edit findings)
+  @add_topics(edit findings.pursued)
 
   findings.add_drafts(@drafts)
   if @completions.last() is some(completion) and not completion.is_done {
@@ -231,13 +223,13 @@ fn Inquiry.verdict(self, findings: Findings) -> GroupVerdict {
   if is_shown { :faulty } else { :undecided }
 }
 
-fn Inquiry.summary(self, findings: Findings, rule_set: RuleSet) -> report.Group {
+fn Inquiry.summary(self, findings: Findings) -> report.Group {
   claim result.steps == @steps and result.is_finished == @is_finished()
   claim if result.verdict == :order_independent { result.is_finished }
 
   report.Group {
-    rules: rule_set.names_of(@group.own),
-    fed_by: rule_set.names_of(@group.feeders()),
+    rules: findings.rule_set.names_of(@group.own),
+    fed_by: findings.rule_set.names_of(@group.feeders()),
     verdict: @verdict(findings),
     is_finished: @is_finished(),
     steps: @steps,

@@ -16,12 +16,7 @@ type Purse { left: Int, held: Int = 0, is_closed: Bool = false } where 0 <= held
 fn next_horizon(horizon: Int) -> Int { horizon + horizon / 8 + 1 }
 
 // Takes rounds until every group is finished, or the budget doesn't cover the next turn.
-fn take_rounds(
-  groups: [Group],
-  budget: Int,
-  edit findings: Findings,
-  rule_set: RuleSet,
-) -> Schedule {
+fn take_rounds(groups: [Group], budget: Int, edit findings: Findings) -> Schedule {
   require budget >= 0
 
   claim result.left >= 0 and result.left + total_steps(result.awake) == budget
@@ -29,9 +24,9 @@ fn take_rounds(
   claim if groups.is_empty() { result.awake.is_empty() and result.asleep.is_empty() }
   claim not result.asleep.is_empty()
     or result.awake.all(each => each.is_finished())
-    or is_spent(result.left, rule_set)
+    or is_spent(result.left, findings.rule_set)
 
-  sizes = groups.map(group => Extent(rule_set, group))
+  sizes = groups.map(group => Extent(findings.rule_set, group))
   var awake = List<Inquiry>(), asleep = smallest_first(groups, sizes)
   var purse = Purse { left: budget }, horizon = 0
   while not purse.is_closed and not (asleep.is_empty() and awake.all(each => each.is_finished())) {
@@ -43,34 +38,25 @@ fn take_rounds(
     if reserve * asleep.size > purse.left { break }
 
     purse.held = reserve * asleep.size
-    var pursued = Pursued()
-    top_up(edit awake, reserve, edit purse, edit pursued, edit findings, rule_set)
+    findings.pursued = Pursued()
+    top_up(edit awake, reserve, edit purse, edit findings)
     if purse.is_closed { break }
 
     // One that stays asleep can't finish with all that's held and the odd steps of a spent budget.
-    reach = F64(horizon + rule_set.rules.size)
-    var woken = wake(edit asleep, reach, groups, sizes, rule_set)
+    reach = F64(horizon + findings.rule_set.rules.size)
+    var woken = wake(edit asleep, reach, groups, sizes, findings.rule_set)
     purse.held = reserve * asleep.size
-    top_up(edit woken, reserve, edit purse, edit pursued, edit findings, rule_set)
+    top_up(edit woken, reserve, edit purse, edit findings)
     awake.append(woken)
     prove purse.left + total_steps(awake) == budget and budget - purse.left == steps_taken()
 
     // The rest of the round goes to examples first, and then to one exploration after another.
     floor = budget - horizon + purse.held
-    complete_all(edit awake, floor, edit purse, edit pursued, edit findings, rule_set)
-    explore_smallest(
-      edit awake,
-      sizes,
-      horizon,
-      floor,
-      edit purse,
-      edit pursued,
-      edit findings,
-      rule_set,
-    )
+    complete_all(edit awake, floor, edit purse, edit findings)
+    explore_smallest(edit awake, horizon, floor, edit purse, edit findings)
   }
 
-  prove if asleep.is_empty() and purse.is_closed { is_spent(purse.left, rule_set) }
+  prove if asleep.is_empty() and purse.is_closed { is_spent(purse.left, findings.rule_set) }
   Schedule { awake, asleep, left: purse.left }
 }
 
@@ -91,46 +77,32 @@ fn wake(
 }
 
 // Gives each group what it hasn't yet had of the reserve.
-fn top_up(
-  edit inquiries: [Inquiry],
-  reserve: Int,
-  edit purse: Purse,
-  edit pursued: Pursued,
-  edit findings: Findings,
-  rule_set: RuleSet,
-) {
-  claim purse.follows(old purse, rule_set) and old purse.left - purse.left == steps_taken()
+fn top_up(edit inquiries: [Inquiry], reserve: Int, edit purse: Purse, edit findings: Findings) {
+  claim purse.follows(old purse, findings.rule_set) and old purse.left - purse.left == steps_taken()
   claim total_steps(inquiries) + purse.left == total_steps(old inquiries) + old purse.left
 
   for edit inquiry in inquiries {
-    purse.pay_for(edit inquiry, reserve - inquiry.steps, edit pursued, edit findings, rule_set)
+    purse.pay_for(edit inquiry, reserve - inquiry.steps, edit findings)
   }
 }
 
 // Gives turns to the groups with an example that can't be shown yet, until `floor` steps are left.
 // The turns double in length, so one that can't be completed doesn't starve the others.
-fn complete_all(
-  edit inquiries: [Inquiry],
-  floor: Int,
-  edit purse: Purse,
-  edit pursued: Pursued,
-  edit findings: Findings,
-  rule_set: RuleSet,
-) {
-  claim purse.follows(old purse, rule_set) and old purse.left - purse.left == steps_taken()
+fn complete_all(edit inquiries: [Inquiry], floor: Int, edit purse: Purse, edit findings: Findings) {
+  claim purse.follows(old purse, findings.rule_set) and old purse.left - purse.left == steps_taken()
   claim total_steps(inquiries) + purse.left == total_steps(old inquiries) + old purse.left
 
   // A turn is long enough for any one record, which costs a step and one more for each rule.
-  var turn = rule_set.rules.size + 2
+  var turn = findings.rule_set.rules.size + 2
   loop {
     before = purse.left
-    pursued.clear()
+    findings.pursued.clear()
     for edit inquiry in inquiries {
       if not inquiry.has_incomplete_example() { continue }
 
       // One that needs no steps still has a turn, to tell its followers what it's working on.
       wanted = if inquiry.has_drafts_for_all(findings) { 0 } else { min(turn, purse.left - floor) }
-      purse.pay_for(edit inquiry, wanted, edit pursued, edit findings, rule_set)
+      purse.pay_for(edit inquiry, wanted, edit findings)
     }
 
     if purse.left == before { return }
@@ -142,22 +114,18 @@ fn complete_all(
 // `floor` steps are left.
 fn explore_smallest(
   edit inquiries: [Inquiry],
-  sizes: [Extent],
   horizon: Int,
   floor: Int,
   edit purse: Purse,
-  edit pursued: Pursued,
   edit findings: Findings,
-  rule_set: RuleSet,
 ) {
-  claim purse.follows(old purse, rule_set) and old purse.left - purse.left == steps_taken()
+  claim purse.follows(old purse, findings.rule_set) and old purse.left - purse.left == steps_taken()
   claim total_steps(inquiries) + purse.left == total_steps(old inquiries) + old purse.left
 
   for edit inquiry in inquiries {
-    has_chance = sizes[inquiry.number].most_starts <= F64(horizon)
-    if inquiry.search.found.is_finished or not has_chance { continue }
+    if inquiry.search.found.is_finished or not inquiry.has_chance_within(horizon) { continue }
 
-    purse.pay_for(edit inquiry, purse.left - floor, edit pursued, edit findings, rule_set)
+    purse.pay_for(edit inquiry, purse.left - floor, edit findings)
     if not inquiry.search.found.is_finished { return }
   }
 }
@@ -173,22 +141,15 @@ spec fn Purse.follows(self, earlier: Purse, rule_set: RuleSet) -> Bool {
 // Gives a group a turn of at most `wanted` steps. If the budget may have cut it short, there are no
 // more turns, since the odd steps could finish a group that a larger budget wouldn't get to. A turn
 // that finishes a sound group wasn't cut short.
-fn Purse.pay_for(
-  edit self,
-  edit inquiry: Inquiry,
-  wanted: Int,
-  edit pursued: Pursued,
-  edit findings: Findings,
-  rule_set: RuleSet,
-) {
-  claim @follows(old self, rule_set) and old @left - @left == steps_taken()
+fn Purse.pay_for(edit self, edit inquiry: Inquiry, wanted: Int, edit findings: Findings) {
+  claim @follows(old self, findings.rule_set) and old @left - @left == steps_taken()
   claim inquiry.steps + @left == old inquiry.steps + old @left
 
   if @is_closed or inquiry.is_finished() { return }
 
   free = @left - @held
-  @left -= inquiry.take_turn(wanted.clamp(0, free), edit pursued, edit findings, rule_set)
-  if wanted > free and is_spent(@left - @held, rule_set) {
+  @left -= inquiry.take_turn(wanted.clamp(0, free), edit findings)
+  if wanted > free and is_spent(@left - @held, findings.rule_set) {
     @is_closed = inquiry.search.verdict() != :order_independent
   }
 }
@@ -200,24 +161,22 @@ fn visit_sleeper(
   left: Int,
   waiting: Int,
   reserve: Int,
-  edit pursued: Pursued,
   edit findings: Findings,
-  rule_set: RuleSet,
 ) -> report.Group {
   require left >= 0, waiting >= 1, reserve >= 0
-  proved require inquiry.steps == 0 and inquiry.is_within(rule_set.rules.size)
+  proved require inquiry.steps == 0 and inquiry.is_within(findings.rule_set.rules.size)
 
   claim 0 <= result.steps <= left and result.steps == steps_taken()
-  claim waiting > 1 or is_spent(left - result.steps, rule_set)
+  claim waiting > 1 or is_spent(left - result.steps, findings.rule_set)
   claim is_finished_if_independent(result)
 
-  _ = inquiry.take_turn(left / waiting, edit pursued, edit findings, rule_set)
+  _ = inquiry.take_turn(left / waiting, edit findings)
   if inquiry.search.found.is_finished { panic("a group that's too large can't finish") }
 
   // Completing what it has met may take more than an equal share, but not the others' reserve.
-  inquiry.gather_latest(edit findings, rule_set)
+  inquiry.gather_latest(edit findings)
   unreserved = max(left - inquiry.steps - reserve * (waiting - 1), 0)
-  _ = inquiry.complete(unreserved, edit pursued, edit findings, rule_set)
-  inquiry.wind_up(edit pursued, edit findings, rule_set)
-  inquiry.summary(findings, rule_set)
+  _ = inquiry.complete(unreserved, edit findings)
+  inquiry.wind_up(edit findings)
+  inquiry.summary(findings)
 }
