@@ -118,7 +118,7 @@ fn Completion.starts(self) -> List<State> { @walks.flat_map(walk => walk.states_
 
 fn Completion.gather(edit self, edit findings: Findings) {
   @search.assess()
-  (leads, drafts) = findings.add_from(@search, @blamed_before)
+  Harvest { leads, drafts, .. } = findings.add_from(@search, @blamed_before)
   if not leads.is_empty() { panic("no rule outside the wider group can interrupt it") }
 
   @drafts = drafts
@@ -133,6 +133,17 @@ fn Completion.accept_drafts(edit self, edit findings: Findings) {
 
   findings.add_drafts(@drafts.filter(draft => draft.is_complete()))
   if @leads.all(lead => findings.shows_some_of(lead)) { @is_done = true }
+}
+
+// Shows what it can once there will be no more steps.
+fn Completion.wind_up(edit self, edit findings: Findings) {
+  if not @search.is_assessed() { @gather(edit findings) }
+  @accept_drafts(edit findings)
+}
+
+// Whether it met a fault that the report shows, either in its own search or as one of its leads.
+fn Completion.has_fault_shown(self, findings: Findings) -> Bool {
+  @search.is_faulty() or @leads.any(lead => findings.shows_some_of(lead))
 }
 
 // Whether accepting its drafts would leave it nothing to do.

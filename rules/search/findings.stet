@@ -35,7 +35,12 @@ fn Draft.is_complete(self) -> Bool {
   @may_loop or @conflict.outcomes.all(outcome => outcome.priorities is not none)
 }
 
-fn Findings.count(self) -> Int { @loops.size + @conflicts.size }
+// What came of looking over a search: whether it added an example to the report, and the faults
+// that can't be shown yet.
+type Harvest { has_added: Bool = false, leads: List<Lead> = [], drafts: List<Draft> = [] }
+
+// Examples are only ever added, so this changes whenever the report does.
+fn Findings.version(self) -> Int { @loops.size + @conflicts.size }
 
 fn Findings.shows(self, topic: Topic) -> Bool {
   match topic {
@@ -53,34 +58,35 @@ fn Findings.shows_all_of(self, lead: Lead) -> Bool { lead.topics.all(topic => @s
 fn Findings.shows_some_of(self, lead: Lead) -> Bool { lead.topics.any(topic => @shows(topic)) }
 
 // Adds each of the search's new examples that can be replayed as it is on a record that has every
-// field, unless it's a draft. Returns the leads to the others, and the drafts. It doesn't look for
-// loops that need one of the `ignored` rules.
-fn Findings.add_from(edit self, search: Search, ignored: Set<u32>) -> (List<Lead>, List<Draft>) {
-  var leads = List<Lead>(), drafts = List<Draft>()
+// field, unless it's a draft. It doesn't look for loops that need one of the `ignored` rules.
+fn Findings.add_from(edit self, search: Search, ignored: Set<u32>) -> Harvest {
+  var harvest = Harvest {}
   for cycle in find_loops(search.found, ignored) {
     (record, rules) = (search.record(cycle.start), rules_of(cycle.firings))
     if rules.all(rule => @looping_rules.has(u32(rule))) { continue }
     if is_uninterrupted(@rule_set, record, @rule_set.names_of(rules)) {
       @add_loop(record, rules)
+      harvest.has_added = true
     } else {
       topics = rules.map(rule => Topic.looping(u32(rule)))
-      leads.push(Lead { record, route: :round(rules), topics })
+      harvest.leads.push(Lead { record, route: :round(rules), topics })
     }
   }
 
   for fork in find_forks(search.found, search.fates, @disputes) {
     (example, fate) = (conflict_of(fork, search, @rule_set), search.fates.of(fork.state))
     if example.outcomes.any(each => not is_uninterrupted(@rule_set, example.record, each.firings)) {
-      leads.push(lead_to(fork, search))
+      harvest.leads.push(lead_to(fork, search))
     } else if fate.may_leave_explored {
-      lead = lead_to(fork, search)
-      drafts.push(Draft { conflict: example, news: fork.news, lead, may_loop: fate.may_loop })
+      (lead, may_loop) = (lead_to(fork, search), fate.may_loop)
+      harvest.drafts.push(Draft { conflict: example, news: fork.news, lead, may_loop })
     } else {
       @add_conflict(example, fork.news)
+      harvest.has_added = true
     }
   }
 
-  (leads, drafts)
+  harvest
 }
 
 fn Findings.add_drafts(edit self, drafts: [Draft]) {

@@ -1,19 +1,18 @@
 // The work on one group: its own search, and the completing of the examples which that finds.
 part of examination
 
-// `may_wait` says whether a rule outside the group can come between two of its firings. `leads` are
-// the ones that no completion has taken up yet. Only the last completion can be unfinished. `known`
-// is how many examples the report had when the leads were last brought up to date.
+// A fault that has to wait for rules outside the group starts as one of its `leads`. A completion
+// then takes up all of those, and shows them with their waits. There's one completion at a time.
 type Inquiry {
   number: Size,
   group: Group,
   search: Search,
-  may_wait: Bool,
-  leads: List<Lead> = [],
-  drafts: List<Draft> = [],
-  completions: List<Completion> = [],
-  has_example: Bool = false,
-  known: Int = 0,
+  may_wait: Bool,                      // An outside rule can come between two of its firings.
+  leads: List<Lead> = [],              // Those that no completion has taken up yet.
+  drafts: List<Draft> = [],            // They're shown at the end, if nothing better has been.
+  completions: List<Completion> = [],  // Only the last can be under way.
+  has_example: Bool = false,           // Its own search has given the report an example.
+  caught_up_to: Int = 0,               // The version of the findings that its leads allow for.
   steps: Int = 0,
 }
   // Each step of each search and walk is counted once.
@@ -34,6 +33,11 @@ fn Inquiry.new(number: Size, group: Group, rule_set: RuleSet) -> Inquiry {
 
   may_wait = not Set.of(group.rules).has_all(rule_set.interrupters(group.rules, group.rules))
   Inquiry { number, group, search: Search(Machine(rule_set, group)), may_wait }
+}
+
+fn Inquiry.completion_under_way(self) -> edit Completion? {
+  edit last = try @completions.last()
+  if last.is_done { none } else { last }
 }
 
 // Explores and completes examples, and returns the steps that it took. An incomplete example has
@@ -84,9 +88,10 @@ fn Inquiry.gather_latest(edit self, edit findings: Findings) {
 // A loop that an earlier stage found mustn't hide others that share its rules, so only the feeders'
 // loops are ignored.
 fn Inquiry.gather(edit self, edit findings: Findings) {
-  before = findings.count()
   @search.assess()
-  (leads, drafts) = findings.add_from(@search, findings.looping_among(@group.feeders()))
+  ignored = findings.looping_among(@group.feeders())
+  Harvest { has_added, leads, drafts } = findings.add_from(@search, ignored)
+  if has_added { @has_example = true }
   @leads = leads + drafts.filter(draft => not draft.is_complete()).map(draft => draft.lead)
 
   // Each stage finds the earlier ones' leads again.
@@ -96,8 +101,7 @@ fn Inquiry.gather(edit self, edit findings: Findings) {
 
   // A draft may have turned into a lead, and is still worth showing if that isn't completed.
   @drafts = if leads.is_empty() { drafts } else { drafts + @drafts }
-  @known = findings.count()
-  @take_credit(before, findings)
+  @caught_up_to = findings.version()
 }
 
 // Works on the examples that aren't complete, and returns the steps that it took.
@@ -110,7 +114,10 @@ fn Inquiry.complete(edit self, allowance: Int, edit findings: Findings) -> Int {
     and identical(@search.machine, old @search.machine)
 
   // New leads don't wait while the last ones' drafts are improved.
-  if not @leads.is_empty() { @accept_drafts(edit findings) }
+  if not @leads.is_empty() and edit @completion_under_way() is some(last) {
+    last.accept_drafts(edit findings)
+  }
+
   @catch_up(edit findings)
   if not @leads.is_empty()
       and not @is_completing()
@@ -118,31 +125,17 @@ fn Inquiry.complete(edit self, allowance: Int, edit findings: Findings) -> Int {
     @completions.push(Completion(replace(edit @leads, []), @group, findings.rule_set))
   }
 
-  edit completion = @completions.last() else return 0
-  if completion.is_done { return 0 }
-
-  before = findings.count()
+  edit completion = @completion_under_way() else return 0
   taken = completion.resume(allowance, edit findings)
   @steps += taken
-  @take_credit(before, findings)
   @add_topics(edit findings.pursued)
   taken
 }
 
-fn Inquiry.accept_drafts(edit self, edit findings: Findings) {
-  before = findings.count()
-  if edit @completions.last() is some(last) and not last.is_done {
-    last.accept_drafts(edit findings)
-  }
-
-  @take_credit(before, findings)
-}
-
 // Adds what it's working to show.
 fn Inquiry.add_topics(self, edit pursued: Pursued) {
-  if @completions.last() is some(completion) and not completion.is_done {
-    for topic in completion.leads.flat_map(lead => lead.topics) { pursued[topic] = @group.own[0] }
-  }
+  completion = @completion_under_way() else return
+  for topic in completion.leads.flat_map(lead => lead.topics) { pursued[topic] = @group.own[0] }
 }
 
 // Each group that a fault feeds finds it too. They leave it to the feeder, or hundreds of them
@@ -155,20 +148,15 @@ fn Inquiry.can_leave_to_feeders(self, pursued: Pursued) -> Bool {
 
 // Drops the leads to examples that have been shown since they were found.
 fn Inquiry.catch_up(edit self, edit findings: Findings) {
-  if findings.count() == @known { return }
+  if findings.version() == @caught_up_to { return }
 
   if not @leads.is_empty() { @gather(edit findings) }
-  if edit @completions.last() is some(completion)
+  if edit @completion_under_way() is some(completion)
       and completion.leads.all(lead => findings.shows_all_of(lead)) {
     completion.is_done = true
   }
 
-  @known = findings.count()
-}
-
-// The examples that were added since there were `before` of them are this group's.
-fn Inquiry.take_credit(edit self, before: Int, findings: Findings) {
-  if findings.count() > before { @has_example = true }
+  @caught_up_to = findings.version()
 }
 
 // Whether its own search could finish in that many steps, going by how many starts it has.
@@ -176,13 +164,13 @@ fn Inquiry.has_chance_within(self, steps: Int) -> Bool {
   @search.machine.classes.most_starts() <= F64(steps)
 }
 
-fn Inquiry.is_completing(self) -> Bool { @completions.last()?.is_done == false }
+fn Inquiry.is_completing(self) -> Bool { @completion_under_way() is not none }
 
 fn Inquiry.has_incomplete_example(self) -> Bool { not @leads.is_empty() or @is_completing() }
 
 // Whether it could show all that it has met, and is just improving on that.
 fn Inquiry.has_drafts_for_all(self, findings: Findings) -> Bool {
-  @leads.is_empty() and @completions.last()?.has_drafts_for_all(findings) == true
+  @leads.is_empty() and @completion_under_way()?.has_drafts_for_all(findings) == true
 }
 
 fn Inquiry.is_finished(self) -> Bool { @search.found.is_finished and not @has_incomplete_example() }
@@ -193,34 +181,27 @@ fn Inquiry.wind_up(edit self, edit findings: Findings) {
 
   if @is_finished() { return }
 
-  before = findings.count()
-  if edit @completions.last() is some(completion) and not completion.is_done {
-    if not completion.search.is_assessed() { completion.gather(edit findings) }
-    completion.accept_drafts(edit findings)
-  }
-
-  @take_credit(before, findings)
+  if edit @completion_under_way() is some(completion) { completion.wind_up(edit findings) }
   @gather_latest(edit findings)
   @catch_up(edit findings)
   @add_topics(edit findings.pursued)
 
   findings.add_drafts(@drafts)
-  if @completions.last() is some(completion) and not completion.is_done {
-    findings.add_drafts(completion.drafts)
-  }
+  if not @drafts.is_empty() { @has_example = true }
+  if @completion_under_way() is some(completion) { findings.add_drafts(completion.drafts) }
+}
+
+// Whether the report shows a fault that it met. The example of a lead may come from any group.
+fn Inquiry.has_fault_shown(self, findings: Findings) -> Bool {
+  @has_example
+    or @leads.any(lead => findings.shows_some_of(lead))
+    or @completions.any(each => each.has_fault_shown(findings))
 }
 
 // A group is only called faulty if the report has an example to show for it.
 fn Inquiry.verdict(self, findings: Findings) -> GroupVerdict {
   if not @has_incomplete_example() { return @search.verdict() }
-
-  is_shown = @has_example
-    or not @drafts.is_empty()
-    or @leads.any(lead => findings.shows_some_of(lead))
-    or @completions.any(
-      each => each.search.is_faulty() or each.leads.any(lead => findings.shows_some_of(lead))
-    )
-  if is_shown { :faulty } else { :undecided }
+  if @has_fault_shown(findings) { :faulty } else { :undecided }
 }
 
 fn Inquiry.summary(self, findings: Findings) -> report.Group {
