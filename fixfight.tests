@@ -1,16 +1,10 @@
-import ./tests/samples { fill, rule_set_of }
-
-fn categories(names: [Str]) -> List<Field> { names.map(name => Field.category(name)) }
+import ./tests/samples { categories, fill, rename, rivals, rule_set_of }
 
 fn examined(field_names: [Str], rule_list: [Rule], budget: Budget = default_budget) -> Report {
   examine(RuleSet(categories(field_names), rule_list), budget)
 }
 
 fn verdicts(found: Report) -> List<GroupVerdict> { found.groups.map(group => group.verdict) }
-
-fn default_rule(field: Str, category: Str) -> Rule {
-  Rule("{field} is {category}").if_blank(field).set(field, category)
-}
 
 // Each rule copies a field to the next, so together they have far too many states to explore.
 fn copy_chain(length: Size) -> (List<Field>, List<Rule>) {
@@ -39,20 +33,20 @@ test "a fault spoils the rules that it feeds, and no others" {
     ["a", "b", "c"],
     [
       Rule("follow").set_from("b", "a"),
-      default_rule("a", "x"),
-      default_rule("c", "x"),
-      default_rule("a", "y"),
+      fill("x", "a", "x"),
+      fill("apart", "c", "x"),
+      fill("y", "a", "y"),
     ],
   )
 
-  expect found.groups.map(group => group.rules) == [["follow"], ["a is x", "a is y"], ["c is x"]]
-  expect found.groups[0].fed_by == ["a is x", "a is y"]
+  expect found.groups.map(group => group.rules) == [["follow"], ["x", "y"], ["apart"]]
+  expect found.groups[0].fed_by == ["x", "y"]
   expect verdicts(found) == [:faulty, :faulty, :order_independent]
   expect found.verdict() == :faulty
 }
 
 test "one step short of finishing, rules are undecided" {
-  rule_list = [default_rule("a", "x")]
+  rule_list = [fill("x", "a", "x")]
   needed = examined(["a"], rule_list).groups[0].steps
   expect examined(["a"], rule_list, needed).verdict() == :order_independent
   expect examined(["a"], rule_list, needed - 1).verdict() == :undecided
@@ -60,7 +54,7 @@ test "one step short of finishing, rules are undecided" {
 
 test "groups that are too large don't starve a small one" {
   (chain_fields, links) = copy_chain(12)
-  rule_set = RuleSet(chain_fields + categories(["a"]), links + [default_rule("a", "x")])
+  rule_set = RuleSet(chain_fields + categories(["a"]), links + [fill("x", "a", "x")])
   found = examine(rule_set, 1_000)
   expect found.groups[11].verdict == :undecided and found.groups[12].verdict == :order_independent
   expect found.verdict() == :undecided
@@ -70,18 +64,14 @@ test "groups that are too large don't starve a small one" {
 test "rules that follow from one field don't multiply each other's states" {
   followers = List.filled_by(40, i => Rule("follow {i}").if_is("a", "x").set("f{i}", "y"))
   field_list = categories(["a"]) + List.filled_by(40, i => Field.category("f{i}"))
-  rule_set = RuleSet(field_list, followers + [default_rule("a", "x")])
+  rule_set = RuleSet(field_list, followers + [fill("x", "a", "x")])
   expect examine(rule_set, 1_000).verdict() == :order_independent
-}
-
-fn rename(field: Str, from: Str, to: Str) -> Rule {
-  Rule("{field}: {from} to {to}").if_is(field, from).set(field, to)
 }
 
 test "two rules that undo each other are one loop" {
   found = examined(["a"], [rename("a", "UK", "GB"), rename("a", "GB", "UK")])
   expect found.loops
-    == [Loop { record: Record([("a", :category("UK"))]), firings: ["a: UK to GB", "a: GB to UK"] }]
+    == [Loop { record: Record([("a", :category("UK"))]), firings: ["UK to GB", "GB to UK"] }]
 }
 
 test "one rule can loop by itself, on values that no rule names" {
@@ -105,8 +95,7 @@ test "a loop that needs one exact number is found" {
 
 test "a rule that only follows a loop isn't blamed for it" {
   rule_list = [Rule("follow").set_from("b", "a"), rename("a", "x", "y"), rename("a", "y", "x")]
-  expect examined(["a", "b"], rule_list).loops.map(each => each.firings)
-    == [["a: x to y", "a: y to x"]]
+  expect examined(["a", "b"], rule_list).loops.map(each => each.firings) == [["x to y", "y to x"]]
 }
 
 test "a loop is found although its group is too large to finish" {
@@ -120,7 +109,7 @@ test "a loop is found although its group is too large to finish" {
   rule_list.extend([reset, rename("f29", "p", "q"), rename("f29", "q", "p")])
   found = examined(names.map(name => name[..]), rule_list, 1_000)
   expect not found.groups[0].is_finished and found.verdict() == :faulty
-  expect found.loops.map(each => each.firings) == [["f29: p to q", "f29: q to p"]]
+  expect found.loops.map(each => each.firings) == [["p to q", "q to p"]]
 }
 
 // A conflict's record, and then how it reaches each outcome.
@@ -131,12 +120,12 @@ fn story(conflict: Conflict) -> List<Text> {
 
 test "a default races with a copy" {
   from_region = Rule("from region").if_blank("country").set_from("country", "region")
-  found = examined(["country", "region"], [from_region, default_rule("country", "US")])
+  found = examined(["country", "region"], [from_region, fill("default", "country", "US")])
   expect found.conflicts.map(each => story(each)) == [
     [
       `country = blank, region = "other 1"`,
       `from region => country = "other 1", region = "other 1"`,
-      `country is US => country = "US", region = "other 1"`,
+      `default => country = "US", region = "other 1"`,
     ],
   ]
 }
@@ -153,7 +142,7 @@ test "two copies conflict only on values that differ within a class" {
 }
 
 test "rules that race and then agree are no conflict" {
-  rule_list = [default_rule("a", "x"), default_rule("a", "y"), rename("a", "y", "x")]
+  rule_list = [fill("x", "a", "x"), fill("y", "a", "y"), rename("a", "y", "x")]
   expect examined(["a"], rule_list).verdict() == :order_independent
 }
 
@@ -163,8 +152,8 @@ test "a rule that reads a field before it's corrected is in conflict with the co
   expect found.conflicts.map(each => story(each)) == [
     [
       `a = "UK", b = blank`,
-      `early, a: UK to GB => a = "GB", b = "flagged"`,
-      `a: UK to GB => a = "GB", b = blank`,
+      `early, UK to GB => a = "GB", b = "flagged"`,
+      `UK to GB => a = "GB", b = blank`,
     ],
   ]
 }
@@ -174,18 +163,18 @@ test "rules that lead to a conflict or follow from it aren't blamed" {
     ["a", "b"],
     [
       Rule("clear").if_is("a", "n/a").set_blank("a"),
-      default_rule("a", "x"),
-      default_rule("a", "y"),
+      fill("x", "a", "x"),
+      fill("y", "a", "y"),
       Rule("follow").set_from("b", "a"),
     ],
   )
 
-  expect found.conflicts.map(each => each.rules) == [["a is x", "a is y"]]
+  expect found.conflicts.map(each => each.rules) == [["x", "y"]]
   expect "{found.conflicts[0].record}" == "a = blank"
 }
 
 test "three rules that want one blank are one conflict" {
-  found = examined(["a"], ["x", "y", "z"].map(category => default_rule("a", category)))
+  found = examined(["a"], rivals("a", ["x", "y", "z"]))
   expect found.conflicts.map(each => each.outcomes.size) == [3]
 }
 
@@ -205,7 +194,7 @@ test "a loop with two ways out is a conflict too" {
   found = examined(["a"], loop_with_two_ways_out())
   expect found.loops.size == 1
   expect found.conflicts.map(each => story(each))
-    == [[`a = "p"`, `a: p to x => a = "x"`, `a: p to q, a: q to y => a = "y"`]]
+    == [[`a = "p"`, `p to x => a = "x"`, `p to q, q to y => a = "y"`]]
 }
 
 test "a conflict that a loop runs through may name just the rule that leaves it" {
@@ -230,47 +219,37 @@ fn remedies(found: Report) -> List<Text> {
 }
 
 test "each outcome has the priorities that choose it" {
-  rule_list = ["x", "y", "z"].map(category => default_rule("a", category))
-  expect remedies(examined(["a"], rule_list)) == [
-    `"a is x" over "a is y", "a is x" over "a is z"`,
-    `"a is y" over "a is x", "a is y" over "a is z"`,
-    `"a is z" over "a is x", "a is z" over "a is y"`,
-  ]
+  rule_list = rivals("a", ["x", "y", "z"])
+  expect remedies(examined(["a"], rule_list))
+    == [`"x" over "y", "x" over "z"`, `"y" over "x", "y" over "z"`, `"z" over "x", "z" over "y"`]
 
   chosen = examined(["a"], rule_list).conflicts[0].outcomes[1].priorities else panic("no loops")
   settled = RuleSet(categories(["a"]), rule_list, chosen)
-  expect settled.ready(Record([("a", :blank)])) == ["a is y"]
+  expect settled.ready(Record([("a", :blank)])) == ["y"]
   expect examine(settled).verdict() == :order_independent
 }
 
 test "a rule that leads to the same outcome isn't outranked" {
-  rule_list = [
-    default_rule("a", "x"),
-    Rule("too").if_blank("a").set("a", "x"),
-    default_rule("a", "y"),
-  ]
-  expect remedies(examined(["a"], rule_list))
-    == [`"a is x" over "a is y"`, `"a is y" over "a is x", "a is y" over "too"`]
+  rule_list = [fill("x", "a", "x"), Rule("too").if_blank("a").set("a", "x"), fill("y", "a", "y")]
+  expect remedies(examined(["a"], rule_list)) == [`"x" over "y"`, `"y" over "x", "y" over "too"`]
 }
 
 test "priorities can steer a record through a loop and out of it" {
-  expect remedies(examined(["a"], loop_with_two_ways_out())) == [
-    `"a: p to x" over "a: p to q"`,
-    `"a: p to q" over "a: p to x", "a: q to y" over "a: q to p"`,
-  ]
+  expect remedies(examined(["a"], loop_with_two_ways_out()))
+    == [`"p to x" over "p to q"`, `"p to q" over "p to x", "q to y" over "q to p"`]
 }
 
 // The budget runs out before q is looked at, so nothing shows that p can end in y too.
 test "priorities steer a record away from what wasn't explored" {
   rule_list = [
-    default_rule("a", "y"),
-    default_rule("a", "p"),
+    fill("y", "a", "y"),
+    fill("p", "a", "p"),
     rename("a", "p", "x"),
     rename("a", "p", "q"),
     rename("a", "q", "y"),
   ]
   expect remedies(examined(["a"], rule_list, 9))
-    == [`"a is y" over "a is p"`, `"a is p" over "a is y", "a: p to x" over "a: p to q"`]
+    == [`"y" over "p"`, `"p" over "y", "p to x" over "p to q"`]
 }
 
 // To finish, "left" has to fire before "right" and then after it. Any other order starts a loop.
@@ -300,8 +279,8 @@ test "an outcome that needs opposite priorities has none" {
 
 test "a report says when it has nothing to go on" {
   expect "{examined([], [])}" == "There are no rules."
-  expect "{examined(["a"], [default_rule("a", "x")], 0)}"
-    == `Not fully explored within the budget: "a is x"`
+  expect "{examined(["a"], [fill("x", "a", "x")], 0)}"
+    == `Not fully explored within the budget: "x"`
 }
 
 test "a group that can finish gets more than an equal share" {
@@ -317,7 +296,7 @@ test "a group that can finish gets more than an equal share" {
 
 // Two rules fill one blank differently, but only on the one record whose other fields are `hiding`.
 fn hidden_conflict(hiding: [Text]) -> RuleSet {
-  var field_list = categories(["a"]), rule_list = ["x", "y"].map(to => default_rule("a", to))
+  var field_list = categories(["a"]), rule_list = rivals("a", ["x", "y"])
   for i, category in hiding {
     field_list.push(Field.one_of("f{i}", ["x", "y"]))
     for edit rule in rule_list { rule = rule.if_is("f{i}", category) }

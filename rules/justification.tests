@@ -1,11 +1,10 @@
-import ./fields { Field }
+import ../tests/samples { moves, ranks, rule_set_of }
 import ./records { value_of }
 import ./report { Loop }
 import ./rule_set { Priority }
-import ./rules { Rule }
 
-// The rule "ab" changes a to b. They're listed in the order that's meant.
-const moves: List<Text> = ["az", "ay", "ab", "bz", "ba", "pq", "qp"]
+// The rules are listed in the order that's meant.
+const names: List<Text> = ["az", "ay", "ab", "bz", "ba", "pq", "qp"]
 
 fn holding(category: Str) -> Record { Record([("f", value_of(category))]) }
 
@@ -18,10 +17,8 @@ fn reason(higher: Str, lower: Str, other: Run, intended: Run = run(["az"], "z"))
 }
 
 fn accepts(reasons: List<Reason>, own: [(Str, Str)] = [], loops: List<Loop> = []) -> Bool {
-  rules = moves.map(move => Rule(move).if_is("f", move[..1]).set("f", move[1..]))
-  priorities = own.map(((higher, lower)) => Priority { higher, lower })
-  found = Settlement { order: moves, reasons, loops, unfinished: [], steps: 0 }
-  is_justified(RuleSet([Field.category("f")], rules, priorities), found)
+  found = Settlement { order: names, reasons, loops, unfinished: [], steps: 0 }
+  is_justified(rule_set_of(moves(names.map(name => name[..])), ranks(own)), found)
 }
 
 fn stray() -> Reason { reason("az", "ay", run(["ay"], "y")) }

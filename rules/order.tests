@@ -1,12 +1,8 @@
+import ../tests/samples { ranks, rivals, rule_set_of }
 import ../tests/worlds { Shape, World, names_of }
-import ./fields { Field }
-import ./rule_set { Priority }
-import ./rules { Rule }
 
 fn ordered(first: [Text], last: [Text], pairs: [(Str, Str)] = []) -> Text {
-  rules = ["a", "b", "c", "d"].map(name => Rule(name).if_blank("f").set("f", name))
-  priorities = pairs.map(((higher, lower)) => Priority { higher, lower })
-  rule_set = RuleSet([Field.category("f")], rules, priorities)
+  rule_set = rule_set_of(rivals("f", ["a", "b", "c", "d"]), ranks(pairs))
   rule_set.names_of(Order(rule_set, first, last).rules).join("")
 }
 

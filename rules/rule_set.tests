@@ -1,11 +1,12 @@
-fn marking_fields() -> List<Field> { ["a", "b", "c"].map(name => Field.category(name)) }
+import ../tests/samples { categories, ranks }
+
+fn marking_fields() -> List<Field> { categories(["a", "b", "c"]) }
 
 // Each rule marks the field that it's named after.
 fn marking_rules() -> List<Rule> { ["a", "b", "c"].map(name => Rule(name).set(name, "done")) }
 
 fn ranked(pairs: [(Str, Str)]) -> RuleSet {
-  priorities = pairs.map(((higher, lower)) => Priority { higher, lower })
-  RuleSet(marking_fields(), marking_rules(), priorities)
+  RuleSet(marking_fields(), marking_rules(), ranks(pairs))
 }
 
 fn unmarked() -> Record { Record([("c", :blank), ("b", :blank), ("a", :blank)]) }
@@ -37,8 +38,7 @@ test "a replay stops at a rule that's waiting, spent or unknown" {
 }
 
 fn refusal(fields: [Field], rules: [Rule], pairs: [(Str, Str)] = []) -> Text {
-  priorities = pairs.map(((higher, lower)) => Priority { higher, lower })
-  _ = RuleSet(fields, rules, priorities) catch e { return "{e}" }
+  _ = RuleSet(fields, rules, ranks(pairs)) catch e { return "{e}" }
   "accepted"
 }
 

@@ -1,6 +1,7 @@
 // Examines and settles large rule sets of several shapes with the default budget, and checks each
 // answer.
 import fixfight { Field, Priority, Rule, RuleSet }
+import ../tests/samples { fill, flips, over }
 
 fn numbered_fields(count: Size) -> List<Field> {
   List.filled_by(count, i => Field.category("f{i}"))
@@ -10,9 +11,7 @@ fn numbered_fields(count: Size) -> List<Field> {
 fn separate_pairs(count: Size) -> RuleSet {
   var rules = List<Rule>()
   for i in 0..count {
-    for value in ["x", "y"] {
-      rules.push(Rule("{value} {i}").if_blank("f{i}").set("f{i}", value))
-    }
+    for value in ["x", "y"] { rules.push(fill("{value} {i}", "f{i}", value)) }
   }
 
   RuleSet(numbered_fields(count), rules)
@@ -24,14 +23,14 @@ fn lookup_table(rows: Size) -> RuleSet {
     Rule("row {i}").if_is("f0", "region {i}").if_blank("f1").set("f1", "country {i % 50}")
   })
 
-  rules.push(Rule("default").if_blank("f1").set("f1", "unknown"))
+  rules.push(fill("default", "f1", "unknown"))
   RuleSet(numbered_fields(2), rules)
 }
 
 // Every rule wants the same blank. With `is_ranked`, each has priority over the next.
 fn one_blank(count: Size, is_ranked: Bool) -> RuleSet {
-  rules = List.filled_by(count, i => Rule("{i}").if_blank("f0").set("f0", "value {i}"))
-  ranks = List.filled_by(count - 1, i => Priority { higher: "{i}", lower: "{i + 1}" })
+  rules = List.filled_by(count, i => fill("{i}", "f0", "value {i}"))
+  ranks = List.filled_by(count - 1, i => over("{i}", "{i + 1}"))
   RuleSet(numbered_fields(1), rules, if is_ranked { ranks } else { [] })
 }
 
@@ -62,16 +61,9 @@ fn long_loop(count: Size) -> RuleSet {
 
 // Each rule has priority over the next, as in an import that runs from the top down.
 fn ranked_in_order(fields: [Field], rules: [Rule]) -> RuleSet {
-  ranks = List.filled_by(rules.size - 1, i => Priority {
-    higher: rules[i].name,
-    lower: rules[i + 1].name,
-  })
+  ranks = List.filled_by(rules.size - 1, i => over(rules[i].name, rules[i + 1].name))
 
   RuleSet(fields, rules, ranks)
-}
-
-fn flips(field: Str) -> List<Rule> {
-  [("x", "y"), ("y", "x")].map(((a, b)) => Rule("{field} to {b}").if_is(field, a).set(field, b))
 }
 
 // Many small loops, each outranked by all of the earlier ones.
@@ -96,7 +88,7 @@ fn waiting_conflict(followers: Size) -> RuleSet {
   })
 
   rules = List.filled_by(followers, i => Rule("{i}").set_from("f{i + 1}", "f0"))
-  ranks = rules.map(rule => Priority { higher: rule.name, lower: "b to d" })
+  ranks = rules.map(rule => over(rule.name, "b to d"))
   RuleSet(numbered_fields(followers + 1), renames + rules, ranks)
 }
 
@@ -130,7 +122,7 @@ fn many_comparisons(count: Size) -> RuleSet {
     mark = "mark {i}"
     fields.push(Field.category(mark))
     rules.push(Rule("same {i}").if_same_as("f0", "f{i}").if_blank(mark).set(mark, "same"))
-    rules.push(Rule("default {i}").if_blank(mark).set(mark, "unknown"))
+    rules.push(fill("default {i}", mark, "unknown"))
   }
 
   RuleSet(fields, rules)

@@ -1,10 +1,6 @@
 // Examines and settles lookup tables that have many results, and rules that read those results.
-import fixfight { Field, Priority, Rule, RuleSet }
-
-fn rule_set_of(rules: [Rule]) -> RuleSet {
-  names = Set.of(rules.flat_map(rule => rule.fields().keys()))
-  RuleSet(names.map(name => Field.category(name)), rules)
-}
+import fixfight { Rule }
+import ../tests/samples { over, rule_set_of }
 
 fn overwriting(rows: Size) -> List<Rule> {
   List.filled_by(rows, i => Rule("row {i}").if_is("sku", "S{i}").set("name", "N{i}"))
@@ -38,10 +34,7 @@ fn check_repeated_key(rows: Size) {
 
   settlement = fixfight.settle(rule_set)
   require_that(settlement.verdict() == :settled, "settling it")
-  require_that(
-    settlement.priorities() == [Priority { higher: row, lower: "repeat" }],
-    "its priority",
-  )
+  require_that(settlement.priorities() == [over(row, "repeat")], "its priority")
 }
 
 fn check_retired_result(rows: Size) {

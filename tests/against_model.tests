@@ -1,9 +1,6 @@
 import fixfight { Report, examine }
 import ./model { Model, Row }
-import ./worlds { Shape, World, numbers_of }
-
-// Fixed seeds, so that every run tries the same wide spread of worlds of each shape.
-const world_count = 1_000
+import ./worlds { Shape, World, numbers_of, world_count }
 
 fn expect_real_findings(world: World, found: Report) {
   var named = Set<Int>()

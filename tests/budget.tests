@@ -1,6 +1,9 @@
 // How the budget is counted, and who gets it.
 import fixfight { Field, Priority, Report, Rule, RuleSet, default_budget, examine, settle }
-import ./samples { fill, race_and_bystander, rule_set_of, summary_of, widened }
+import ./samples {
+  categories, fill, flips, over, race_and_bystander, rename, rivals, rule_set_of, summary_of,
+  widened,
+}
 
 // A rule set, in a form that can be joined to another.
 type Part { fields: List<Field>, rules: List<Rule>, priorities: List<Priority> = [] }
@@ -27,21 +30,18 @@ fn chain(prefix: Str, length: Size, only_fills: Bool = false) -> Part {
 }
 
 // Each rule fills a blank with its own name.
-fn fillers(names: [Text]) -> Part {
-  rules = names.map(name => Rule(name).if_blank("a").set("a", name))
-  Part { fields: [Field.category("a")], rules }
+fn fillers(names: [Str]) -> Part {
+  Part { fields: categories(["a"]), rules: rivals("a", names) }
 }
-
-fn rename(from: Str, to: Str) -> Rule { Rule("{from} to {to}").if_is("f", from).set("f", to) }
 
 // "a to b" is in conflict with "a to c", and then "b to d" has to wait for the followers.
 fn waiting_conflict(count: Size) -> Part {
   copies = List.filled_by(count, i => Field.category("copy {i}"))
   Part {
     fields: [Field.category("f")] + copies,
-    rules: [rename("a", "b"), rename("a", "c"), rename("b", "d")]
+    rules: [rename("f", "a", "b"), rename("f", "a", "c"), rename("f", "b", "d")]
       + copies.map(field => Rule(field.name).set_from(field.name, "f")),
-    priorities: copies.map(field => Priority { higher: field.name, lower: "b to d" }),
+    priorities: copies.map(field => over(field.name, "b to d")),
   }
 }
 
@@ -86,10 +86,8 @@ test "completing a conflict may take more than an equal share" {
 test "a group whose example is complete is finished, although its second search isn't" {
   found = examine(joined([waiting_conflict(each(8, 9))]))
   expect_waiting_conflict(found)
-  expect found.conflicts[0].outcomes.map(each => each.priorities) == [
-    some([Priority { higher: "a to b", lower: "a to c" }]),
-    some([Priority { higher: "a to c", lower: "a to b" }]),
-  ]
+  expect found.conflicts[0].outcomes.map(each => each.priorities)
+    == [some([over("a to b", "a to c")]), some([over("a to c", "a to b")])]
 
   expect found.groups.all(group => group.is_finished) and steps_of(found) <= 250_000
 }
@@ -104,11 +102,10 @@ test "completing a conflict comes before exploring further" {
 
 // The loop waits for one rule, and its group is explored after the conflict's.
 test "a conflict that can't be completed leaves each later group its reserve" {
-  flips = [("x", "y"), ("y", "x")].map(((from, to)) => Rule(to).if_is("s", from).set("s", to))
   small = Part {
-    fields: ["s", "t", "u"].map(name => Field.category(name)),
-    rules: flips.map(rule => rule.if_is_not("u", "p")) + [Rule("follow").set_from("t", "s")],
-    priorities: [Priority { higher: "follow", lower: "x" }],
+    fields: categories(["s", "t", "u"]),
+    rules: flips("s").map(rule => rule.if_is_not("u", "p")) + [Rule("follow").set_from("t", "s")],
+    priorities: [over("follow", "s to x")],
   }
 
   found = examine(joined([waiting_conflict(200), small]), 40_000)
@@ -119,7 +116,7 @@ test "a conflict that can't be completed leaves each later group its reserve" {
 
 test "a conflict that's completed over several turns has all of its outcomes" {
   var part = waiting_conflict(12)
-  part.rules.extend([rename("a", "e"), rename("a", "g")])
+  part.rules.extend([rename("f", "a", "e"), rename("f", "a", "g")])
   found = examine(joined([part]), 1_500 + 50 * each(0..30))
   expect found.conflicts.map(each => each.outcomes.size) == [4] and found.groups[0].is_finished
 }

@@ -1,7 +1,6 @@
 // Rules that compare two fields, on rule sets that are written out.
 import fixfight { Field, Priority, Record, Rule, RuleSet, Value, Verdict, examine, settle }
-
-fn categories(names: [Str]) -> List<Field> { names.map(name => Field.category(name)) }
+import ./samples { categories, fill, flips, over }
 
 fn flag(field: Str, other: Str) -> Rule {
   Rule("flag").if_blank("review").if_differs_from(field, other).set("review", "yes")
@@ -61,7 +60,7 @@ test "a comparison needs two declared fields of the same kind" {
   expect refusal("ship", "ship") == `the field "ship" is compared with itself`
 }
 
-fn fill_zone(name: Str, zone: Str) -> Rule { Rule(name).if_blank("zone").set("zone", zone) }
+fn fill_zone(name: Str, zone: Str) -> Rule { fill(name, "zone", zone) }
 
 fn home() -> Rule { fill_zone("home", "home").if_same_as("ship", "bill") }
 
@@ -91,7 +90,7 @@ test "a default is in conflict with a comparison, until that has priority" {
 
   settlement = settle(zones(rules))
   expect settlement.verdict() == :settled
-  expect settlement.priorities() == [Priority { higher: "home", lower: "default" }]
+  expect settlement.priorities() == [over("home", "default")]
   expect examine(zones(rules, settlement.priorities())).verdict() == :order_independent
 }
 
@@ -112,7 +111,7 @@ test "dropping a nickname that repeats the name loops with restoring it" {
 
 test "a rule that assigns either of the compared fields feeds the comparison" {
   field = each("ship", "bill")
-  found = examine(zones([home(), Rule("fill").if_blank(field).set(field, "US")]))
+  found = examine(zones([home(), fill("fill", field, "US")]))
   expect found.groups.map(group => group.fed_by) == [["fill"], []]
   expect found.conflicts.map(each => each.rules) == [["home", "fill"]]
 }
@@ -129,13 +128,12 @@ test "listed fields are only ever the same on a value that both allow" {
 }
 
 test "an example includes a comparison that it sets off and has to wait for" {
-  flips = [("US", "CA"), ("CA", "US")].map(((a, b)) => Rule(b).if_is("ship", a).set("ship", b))
-  rules = flips + [
+  rules = flips("ship", "US", "CA") + [
     Rule("home").if_same_as("bill", "ship").set("zone", "home"),
     Rule("abroad").if_differs_from("bill", "ship").set("zone", "abroad"),
   ]
 
-  rule_set = zones(rules, [Priority { higher: "abroad", lower: "US" }])
+  rule_set = zones(rules, [over("abroad", "ship to US")])
   loops = each(examine(rule_set).loops, settle(rule_set).loops)
   expect loops[0].record.values.keys() == ["ship", "bill", "zone"]
   expect rule_set.replay(loops[0].record, loops[0].firings) == loops[0].record
@@ -173,6 +171,6 @@ test "numbers can all differ within a range that a rule tests" {
 test "amounts are only ever the same where their limits overlap" {
   lowest_due = each(499, 500, 501)
   fields = [Field.number("paid", 0, 500), Field.number("due", lowest_due), Field.category("status")]
-  rules = [paid_up().if_blank("status"), Rule("default").if_blank("status").set("status", "open")]
+  rules = [paid_up().if_blank("status"), fill("default", "status", "open")]
   expect examine(RuleSet(fields, rules)).conflicts.size == if lowest_due <= 500 { 1 } else { 0 }
 }

@@ -1,9 +1,7 @@
 // Adds rules to a world that only copy one of its fields. They can keep the world's own rules
 // waiting, but can't change what those do, so they shouldn't hide a problem.
 import fixfight { Assignment, Conflict, Field, Priority, Report, Rule, RuleSet, examine }
-import ./worlds { Column, Shape, World, numbers_of }
-
-const world_count = 1_000
+import ./worlds { Column, Shape, World, numbers_of, world_count }
 
 // Each follower has priority over the `waiting` rules.
 fn with_followers(world: World, count: Size, waiting: [Int]) -> RuleSet {

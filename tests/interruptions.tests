@@ -1,28 +1,23 @@
 // Examples whose firings set off a rule outside their group, and then have to wait for it.
 import fixfight { Field, Priority, Record, Rule, RuleSet, examine }
+import ./samples { categories, fill, flips, over, rename }
 
 fn switch(name: Str) -> Field { Field.one_of(name, ["x", "y"]).never_blank() }
 
-fn flips() -> List<Rule> {
-  [Rule("A").if_is("f", "x").set("f", "y"), Rule("B").if_is("f", "y").set("f", "x")]
-}
-
-fn over(higher: Str, lower: Str) -> Priority { Priority { higher, lower } }
-
-// A and B flip f, and each has to wait while g catches up with it.
+// Two rules flip f, and each has to wait while g catches up with it.
 fn loop_that_waits() -> RuleSet {
   followers = [
     Rule("D").if_is("f", "y").set_number("g", 1),
     Rule("E").if_is("f", "x").set_number("g", 2),
   ]
   fields = [switch("f"), Field.number("g", 1, 2).never_blank()]
-  RuleSet(fields, flips() + followers, [over("D", "B"), over("E", "A")])
+  RuleSet(fields, flips("f") + followers, [over("D", "f to x"), over("E", "f to y")])
 }
 
 test "a loop includes the rules that it has to wait for" {
   rule_set = loop_that_waits()
   [only] = examine(rule_set).loops else panic("there's one loop")
-  expect "{only.record}" == `f = "x", g = 1` and only.firings == ["E", "A", "D", "B"]
+  expect "{only.record}" == `f = "x", g = 1` and only.firings == ["E", "f to y", "D", "f to x"]
   expect rule_set.replay(only.record, only.firings) == only.record
 }
 
@@ -39,17 +34,13 @@ test "completing an example is paid for, and one that isn't complete isn't shown
 }
 
 test "a rule with priority stays out of an example that doesn't set it off" {
-  rules = flips() + [Rule("unrelated").set("g", "x")]
-  found = examine(RuleSet([switch("f"), switch("g")], rules, [over("unrelated", "A")]))
+  rules = flips("f") + [Rule("unrelated").set("g", "x")]
+  found = examine(RuleSet([switch("f"), switch("g")], rules, [over("unrelated", "f to y")]))
   expect found.loops.map(each => "{each.record}") == [`f = "x"`]
 }
 
 fn race() -> List<Rule> {
-  [
-    Rule("direct").if_blank("f").set("f", "x"),
-    Rule("detour").if_blank("f").set("f", "y"),
-    Rule("note").if_is("f", "y").set("g", "y"),
-  ]
+  [fill("direct", "f", "x"), fill("detour", "f", "y"), Rule("note").if_is("f", "y").set("g", "y")]
 }
 
 test "a conflict includes a rule that comes between two of its firings" {
@@ -68,7 +59,7 @@ test "a conflict leaves out a rule that only its last firing sets off" {
 // The loop needs one exact value in each of 8 fields, and waits for 30 others.
 test "an example is completed although the rules that it waits for have too many states" {
   var fields = [switch("f")] + List.filled_by(8, i => switch("key {i}"))
-  var rules = flips(), priorities = List<Priority>()
+  var rules = flips("f"), priorities = List<Priority>()
   for edit rule in rules {
     for i in 0..8 { rule = rule.if_is("key {i}", "y") }
   }
@@ -76,7 +67,7 @@ test "an example is completed although the rules that it waits for have too many
   for i in 0..30 {
     fields.push(switch("g{i}"))
     rules.push(Rule("follow {i}").set_from("g{i}", "f"))
-    priorities.extend([over("follow {i}", "A"), over("follow {i}", "B")])
+    priorities.extend([over("follow {i}", "f to y"), over("follow {i}", "f to x")])
   }
 
   rule_set = RuleSet(fields, rules, priorities)
@@ -87,10 +78,10 @@ test "an example is completed although the rules that it waits for have too many
 // The loop waits for the rule that follows f, which waits for the rule that follows it.
 test "a loop includes what its interrupters have to wait for" {
   followers = [Rule("follow").set_from("g", "f"), Rule("echo").set_from("h", "g")]
-  priorities = [over("echo", "follow"), over("follow", "A"), over("follow", "B")]
-  rule_set = RuleSet(["f", "g", "h"].map(name => switch(name)), flips() + followers, priorities)
+  priorities = [over("echo", "follow"), over("follow", "f to y"), over("follow", "f to x")]
+  rule_set = RuleSet(["f", "g", "h"].map(name => switch(name)), flips("f") + followers, priorities)
   expect examine(rule_set).loops.map(each => each.firings)
-    == [["follow", "echo", "A", "follow", "echo", "B"]]
+    == [["follow", "echo", "f to y", "follow", "echo", "f to x"]]
 }
 
 // "note" names the same two categories as "left", and in the other order.
@@ -117,7 +108,7 @@ test "each of a group's examples is completed" {
   }
 
   for letter in ["p", "q"] {
-    for flip in flips() {
+    for flip in flips("f") {
       var rule = Rule { ..flip, name: "{flip.name} {letter}" }
       for i in 0..6 { rule = rule.if_is("key {i}", letter) }
       rules.push(rule)
@@ -128,36 +119,39 @@ test "each of a group's examples is completed" {
   expect examine(RuleSet(fields, rules, in_order), 100_000).loops.size == 2
 }
 
-fn rename(from: Str, to: Str) -> Rule { Rule("{from} to {to}").if_is("f", from).set("f", to) }
-
 // Adds 20 rules that copy f in any order, each with priority over the `waiting` rules.
 fn with_followers(rules: [Rule], waiting: [Str], more: [Priority] = []) -> RuleSet {
   followers = List.filled_by(20, i => Rule("follow {i}").set_from("g{i}", "f"))
-  fields =
-    ["f", "key"].map(name => Field.category(name)) + List.filled_by(20, i => Field.category("g{i}"))
+  fields = categories(["f", "key"]) + List.filled_by(20, i => Field.category("g{i}"))
   priorities = followers.flat_map(follower => waiting.map(name => over(follower.name, name)))
   RuleSet(fields, rules + followers, priorities + more)
 }
 
 test "a conflict that waits for nothing is shown beside one that does" {
-  rules = [rename("a", "b"), rename("a", "c"), rename("b", "d"), rename("p", "q"), rename("p", "r")]
+  rules = [
+    rename("f", "a", "b"),
+    rename("f", "a", "c"),
+    rename("f", "b", "d"),
+    rename("f", "p", "q"),
+    rename("f", "p", "r"),
+  ]
   found = examine(with_followers(rules, ["b to d"]))
   expect found.conflicts.any(each => each.rules == ["p to q", "p to r"])
 }
 
 test "a second loop is completed although the first one's waits have too many orders" {
-  rules = flips() + [rename("p", "q"), rename("q", "p")]
+  rules = flips("f") + [rename("f", "p", "q"), rename("f", "q", "p")]
   found = examine(with_followers(rules, rules.map(rule => rule.name[..])))
   expect found.loops.map(each => each.firings.filter(name => not name.starts_with("follow")))
-    == [["A", "B"], ["p to q", "q to p"]]
+    == [["f to y", "f to x"], ["p to q", "q to p"]]
   expect found.groups.all(group => group.is_finished)
 }
 
 test "a loop doesn't name followers just because they share a field with a rule that has priority" {
   followers = ["x", "y", "z"].map(name => Rule("note {name}").if_is("f", name).set("g", name))
   fields = [Field.category("f"), Field.category("g")]
-  found = examine(RuleSet(fields, flips() + followers, [over("note z", "A")]))
-  expect found.loops.map(each => each.firings) == [["A", "B"]]
+  found = examine(RuleSet(fields, flips("f") + followers, [over("note z", "f to y")]))
+  expect found.loops.map(each => each.firings) == [["f to y", "f to x"]]
 }
 
 // Once f is y, g goes from x to y and back for ever, unless "stop" gets in first.
@@ -169,16 +163,16 @@ test "a loop is searched for if the first order of its waits never ends" {
       .set("g", to)
   })
 
-  rules = flips() + waits + [Rule("reset").if_is("f", "x").set("g", "x")]
-  priorities = waits.map(rule => over(rule.name, "B")) + [over("reset", "A")]
+  rules = flips("f") + waits + [Rule("reset").if_is("f", "x").set("g", "x")]
+  priorities = waits.map(rule => over(rule.name, "f to x")) + [over("reset", "f to y")]
   fields = [switch("f"), Field.one_of("g", ["x", "y", "z"]).never_blank()]
   found = examine(RuleSet(fields, rules, priorities))
   expect found.loops.map(each => each.firings)
-    == [["reset", "A", "spin to y", "stop", "B"], ["spin to x", "spin to y"]]
+    == [["reset", "f to y", "spin to y", "stop", "f to x"], ["spin to x", "spin to y"]]
 }
 
 test "a conflict is completed although its first outcome's waits have too many orders" {
-  rules = [rename("a", "b"), rename("a", "c"), rename("b", "d")]
+  rules = [rename("f", "a", "b"), rename("f", "a", "c"), rename("f", "b", "d")]
   found = examine(with_followers(rules, ["b to d"]))
   expect found.verdict() == :faulty
   expect found.conflicts.map(each => each.rules) == [["a to b", "a to c"]]
@@ -190,7 +184,7 @@ test "a feeder with priority isn't taken for a wait" {
     Rule("early").if_is("key", "old").if_blank("f").set("f", "b"),
     Rule("earlier").if_is("key", "old").if_blank("f").set("f", "c"),
     Rule("mend").if_is("key", "old").set("key", "new"),
-    rename("b", "d"),
+    rename("f", "b", "d"),
   ]
 
   found = examine(with_followers(rules, ["b to d"], [over("mend", "b to d")]))

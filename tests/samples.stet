@@ -14,8 +14,30 @@ pub fn rule_set_of(rules: [Rule], priorities: [Priority] = []) -> RuleSet {
 
 pub fn over(higher: Str, lower: Str) -> Priority { Priority { higher, lower } }
 
+// Each pair is a higher rule and a lower one.
+pub fn ranks(pairs: [(Str, Str)]) -> List<Priority> {
+  pairs.map(((higher, lower)) => over(higher, lower))
+}
+
 pub fn fill(name: Str, field: Str, category: Str) -> Rule {
   Rule(name).if_blank(field).set(field, category)
+}
+
+// Each rule fills the field with its own name.
+pub fn rivals(field: Str, names: [Str]) -> List<Rule> { names.map(name => fill(name, field, name)) }
+
+pub fn rename(field: Str, from: Str, to: Str) -> Rule {
+  Rule("{from} to {to}").if_is(field, from).set(field, to)
+}
+
+// The rule "ab" changes f from a to b.
+pub fn moves(names: [Str]) -> List<Rule> {
+  names.map(name => Rule { ..rename("f", name[..1], name[1..]), name })
+}
+
+// Two rules that undo each other, such as "f to y" and "f to x".
+pub fn flips(field: Str, a: Str = "x", b: Str = "y") -> List<Rule> {
+  [(a, b), (b, a)].map(((from, to)) => Rule { ..rename(field, from, to), name: "{field} to {to}" })
 }
 
 // Tests that the fields "other 0", "other 1" and so on are blank. Each one doubles the group.

@@ -2,12 +2,7 @@
 import fixfight {
   Field, InvalidPreference, Priority, Record, Rule, RuleSet, Settlement, examine, settle,
 }
-
-fn categories(names: [Str]) -> List<Field> { names.map(name => Field.category(name)) }
-
-fn fill(name: Str, field: Str, category: Str) -> Rule {
-  Rule(name).if_blank(field).set(field, category)
-}
+import ./samples { categories, fill, over, rename, rivals }
 
 fn pairs(found: Settlement) -> List<Text> {
   found.priorities().map(each => "{each.higher} > {each.lower}")
@@ -47,7 +42,7 @@ test "a conflict is settled for the rule that's preferred" {
 }
 
 test "the set's own priorities outrank the preference" {
-  found = settle(countries([Priority { higher: "from region", lower: "default" }]), ["default"])
+  found = settle(countries([over("from region", "default")]), ["default"])
   expect found.order == ["from region", "default"]
   expect found.verdict() == :settled and found.reasons.is_empty()
 }
@@ -94,8 +89,8 @@ test "a default waits for the rules that lead to another value" {
 }
 
 test "a priority chains through the set's own" {
-  rules = ["a", "b", "c"].map(name => fill(name, "f", name))
-  found = settle(RuleSet(categories(["f"]), rules, [Priority { higher: "c", lower: "a" }]))
+  rules = rivals("f", ["a", "b", "c"])
+  found = settle(RuleSet(categories(["f"]), rules, [over("c", "a")]))
   expect found.order == ["b", "c", "a"] and pairs(found) == ["b > c"]
   expect found.verdict() == :settled
 }
@@ -108,10 +103,7 @@ test "ten rivals are settled by nine priorities" {
 }
 
 test "a loop remains unless the preference leaves it" {
-  rules = [("a", "b"), ("b", "a"), ("b", "c")].map(((from, to)) => {
-    Rule("{from} to {to}").if_is("f", from).set("f", to)
-  })
-
+  rules = [rename("f", "a", "b"), rename("f", "b", "a"), rename("f", "b", "c")]
   rule_set = RuleSet(categories(["f"]), rules)
   looping = settle(rule_set)
   expect looping.verdict() == :loops_remain and looping.reasons.is_empty()
@@ -150,7 +142,7 @@ test "only the rows that disagree with a default are put over it" {
 test "a small group is settled beside groups that use up the budget" {
   links = List.filled_by(12, i => Rule("link {i}").set_from("f{i + 1}", "f{i}"))
   fields = List.filled_by(13, i => Field.category("f{i}")) + categories(["a"])
-  rule_set = RuleSet(fields, links + ["x", "y"].map(name => fill(name, "a", name)))
+  rule_set = RuleSet(fields, links + rivals("a", ["x", "y"]))
   found = settle(rule_set, budget: 1_000)
   expect found.verdict() == :undecided and pairs(found) == ["x > y"]
   expect not found.unfinished.has("x") and not found.unfinished.has("y")
@@ -186,16 +178,14 @@ const printed = """
   """
 
 test "it prints each priority with its reason, then the loops, unfinished rules and verdict" {
-  moves = ["az", "ab", "bc", "cb", "pz", "qp", "pq"].map(move => {
-    Rule("{move[..1]} to {move[1..]}").if_is("f", move[..1]).set("f", move[1..])
-  })
-
+  changes = [("a", "z"), ("a", "b"), ("b", "c"), ("c", "b"), ("p", "z"), ("q", "p"), ("p", "q")]
+  renames = changes.map(((from, to)) => rename("f", from, to))
   others = List.filled_by(12, i => Field.category("g{i}"))
   var wide = Rule("wide").set("g0", "x")
   for field in others { wide = wide.if_blank(field.name) }
 
   fields = categories(["f", "country", "region"]) + others
-  expect "{settle(RuleSet(fields, moves + country_rules() + [wide]), budget: 300)}" == printed
+  expect "{settle(RuleSet(fields, renames + country_rules() + [wide]), budget: 300)}" == printed
   expect "{settle(RuleSet(fields, []))}" == "Verdict: settled"
   expect "{settle(RuleSet(fields, [wide]), budget: 9)}"
     == "Not fully explored within the budget: \"wide\"\nVerdict: undecided"

@@ -1,9 +1,7 @@
 // Compares settling with the model, on random worlds and preferences.
 import fixfight { Loop, Reason, Record, Settlement, default_budget, examine, settle }
 import ./model { Row }
-import ./worlds { Shape, World, names_of, numbers_of }
-
-const world_count = 1_000
+import ./worlds { Shape, World, names_of, numbers_of, world_count }
 
 // A world with a preference, and the order that the model makes of it.
 type Trial { world: World, first: List<Int>, last: List<Int>, order: List<Int> }

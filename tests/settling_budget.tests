@@ -1,24 +1,17 @@
 // Who gets the budget when loops have to wait for the priorities that settling adds.
-import fixfight { Field, Priority, Rule, RuleSet, Settlement, settle }
-
-fn rule_set_of(rules: [Rule], priorities: [Priority] = []) -> RuleSet {
-  names = Set.of(rules.flat_map(rule => rule.fields().keys()))
-  RuleSet(names.map(name => Field.category(name)), rules, priorities)
-}
+import fixfight { Priority, Rule, RuleSet, Settlement, settle }
+import ./samples { flips, over, rule_set_of, widened }
 
 // These loop if the switch is on.
-fn flips(field: Str) -> List<Rule> {
-  [
-    Rule("{field} to b").if_is(field, "a").set(field, "b"),
-    Rule("{field} to a").if_is(field, "b").if_is("switch", "on").set(field, "a"),
-  ]
+fn switched_loop() -> List<Rule> {
+  var rules = flips("f", "a", "b")
+  rules[1] = rules[1].if_is("switch", "on")
+  rules
 }
 
 // It's meant to see f before the flips do, so it's put over them. Each test doubles its group.
 fn note(tests: Size) -> Rule {
-  var rule = Rule("note").if_blank("g").set_from("g", "f")
-  for i in 0..tests { rule = rule.if_blank("t{i}") }
-  rule
+  widened(Rule("note").if_blank("g").set_from("g", "f"), tests)
 }
 
 fn chain(length: Size) -> List<Rule> {
@@ -31,9 +24,9 @@ fn expect_spent(found: Settlement, rule_set: RuleSet, budget: Int) {
 }
 
 test "a loop includes the rules that the added priorities make it wait for" {
-  rules = [note(0)] + flips("f")
+  rules = [note(0)] + switched_loop()
   found = settle(rule_set_of(rules))
-  expect found.priorities() == [Priority { higher: "note", lower: "f to b" }]
+  expect found.priorities() == [over("note", "f to b")]
   [only] = found.loops else panic("there's one loop")
   expect only.record.values.has("g")
   expect rule_set_of(rules, found.priorities()).replay(only.record, only.firings) == only.record
@@ -43,7 +36,7 @@ test "a loop includes the rules that the added priorities make it wait for" {
 }
 
 test "a loop is completed beside groups that use up the budget" {
-  rule_set = rule_set_of(chain(12) + [note(0)] + flips("f"))
+  rule_set = rule_set_of(chain(12) + [note(0)] + switched_loop())
   budget = 2_000 + 137 * each(0..20)
   found = settle(rule_set, budget: budget)
   expect found.loops.size == 1 and found.reasons.size == 1
@@ -55,7 +48,7 @@ test "a loop is completed beside groups that use up the budget" {
 test "a group that finishes late leaves steps for the waits that it adds" {
   var wide = Rule("wide").set("w", "x")
   for i in 0..20 { wide = wide.if_blank("w{i}") }
-  rule_set = rule_set_of([note(4), wide] + flips("f"))
+  rule_set = rule_set_of([note(4), wide] + switched_loop())
   found = settle(rule_set, budget: 2_000)
   expect found.loops.map(each => each.record.values.has("g")) == [true]
   expect found.reasons.size == 1 and found.unfinished == ["wide"]
@@ -63,7 +56,7 @@ test "a group that finishes late leaves steps for the waits that it adds" {
 }
 
 test "a group that finishes with the last of the steps doesn't cost a smaller one its loop" {
-  rule_set = rule_set_of([note(4)] + flips("f"))
+  rule_set = rule_set_of([note(4)] + switched_loop())
   needed = settle(rule_set).steps
   for budget in needed - 30..=needed {
     found = settle(rule_set, budget: budget)
@@ -78,12 +71,10 @@ test "a group that finishes with the last of the steps doesn't cost a smaller on
 test "a loop with many waits doesn't starve one with few" {
   ring = List.filled_by(20, i => Rule("{i}").if_is("r", "{i}").set("r", "{(i + 1) % 20}"))
   copies = List.filled_by(100, i => Rule("r{i}").set_from("r{i}", "r"))
-  var priorities = copies.flat_map(each => {
-    ring.map(rule => Priority { higher: each.name, lower: rule.name })
-  })
+  var priorities = copies.flat_map(each => { ring.map(rule => over(each.name, rule.name)) })
 
-  small = flips("f").map(rule => rule.if_blank("t0").if_blank("t1"))
-  priorities.push(Priority { higher: "note", lower: "f to b" })
+  small = switched_loop().map(rule => rule.if_blank("t0").if_blank("t1"))
+  priorities.push(over("note", "f to b"))
   rule_set = rule_set_of(ring + copies + small + [note(0)], priorities)
   found = settle(rule_set, budget: 7_200)
   expect found.loops.map(each => each.firings.has("f to a")) == [true]
@@ -92,7 +83,7 @@ test "a loop with many waits doesn't starve one with few" {
 }
 
 test "a loop is shown from a group that's too large to finish" {
-  var rules = flips("f")
+  var rules = switched_loop()
   for i in 0..30 {
     rules.push(Rule("idle {i}").if_is("t{i}", "x").if_is("f", "z").set("f", "y"))
   }
@@ -107,8 +98,7 @@ test "a loop that has to wait is shown, however much its group would take" {
   var idle = Rule("idle").if_is("f", "z").set("f", "y")
   for i in 0..each(7, 8, 30) { idle = idle.if_is("t{i}", "x") }
   follow = Rule("follow").set_from("g", "f")
-  rule_set =
-    rule_set_of(flips("f") + [idle, follow], [Priority { higher: "follow", lower: "f to a" }])
+  rule_set = rule_set_of(switched_loop() + [idle, follow], [over("follow", "f to a")])
   for budget in 500..5_000 by 50 {
     expect (budget, settle(rule_set, budget: budget).loops.size) == (budget, 1)
   }

@@ -1,5 +1,6 @@
 // Adds the priorities that are suggested for each outcome, and tries every order that's left.
 import fixfight { Conflict, Field, Record, Rule, RuleSet, examine }
+import ./samples { fill }
 
 // The settled records that this one can lead to.
 fn ends_of(rule_set: RuleSet, start: Record) -> List<Record> {
@@ -24,7 +25,7 @@ fn expect_forced(fields: [Field], rules: [Rule], conflict: Conflict) {
 test "however many rules fill one blank, each outcome's priorities force it" {
   count = each(2, 10, 33, 130)
   fields = [Field.category("a")]
-  rules = List.filled_by(count, i => Rule("v{i}").if_blank("a").set("a", "v{i}"))
+  rules = List.filled_by(count, i => fill("v{i}", "a", "v{i}"))
   [only] = examine(RuleSet(fields, rules)).conflicts else panic("there's one conflict")
   expect "{only.record}" == "a = blank" and only.outcomes.size == count
   expect only.outcomes.all(outcome => outcome.priorities is some(list) and list.size == count - 1)

@@ -1,6 +1,6 @@
 // A table should cost steps for its rows, and not for how many results they have.
 import fixfight { Field, Rule, RuleSet, examine, settle }
-import ./samples { over, rule_set_of }
+import ./samples { categories, fields_of, over, rule_set_of }
 
 type Rows = Int where 8 <= it <= 60
 type Style = filling | overwriting | by_range | two_results
@@ -36,9 +36,8 @@ fn table_of(style: Style, rows: Size, results: Size, neighbors: [Neighbor]) -> L
 }
 
 fn steps_for(rules: [Rule], is_reversed: Bool) -> (Int, Int) {
-  names = Set.of(rules.flat_map(rule => rule.fields().keys()))
   fields =
-    names.map(name => if name == "price" { Field.number(name) } else { Field.category(name) })
+    fields_of(rules).map(each => if each.name == "price" { Field.number("price") } else { each })
   rule_set = RuleSet(if is_reversed { fields.reversed() } else { fields }, rules)
   (examine(rule_set).groups.sum(group => group.steps), settle(rule_set).steps)
 }
@@ -60,7 +59,7 @@ test "a conflict is shown although it's only decided where a field already holds
   starts = ["x", "y"].map(to => Rule(to).if_blank("kind").set("kind", to).set_blank("lock"))
   rename = Rule("rename").if_not_blank("kind").if_blank("lock").set("name", "N")
   lock = Rule("lock").if_not_blank("kind").if_blank("lock").set("lock", "on")
-  fields = ["kind", "lock", "name"].map(name => Field.category(name))
+  fields = categories(["kind", "lock", "name"])
   clear = Rule("clear").if_is("name", "void").if_is("kind", "void").set("kind", "none")
   found = examine(RuleSet(fields, starts + [rename, lock, clear]))
   expect found.conflicts.any(each => each.rules == ["x", "y"])

@@ -1,9 +1,7 @@
 // A report speaks of one group's fields at a time. These tests hold it to records that have every
 // field, with every rule running.
 import fixfight { Record, examine }
-import ./worlds { Shape, World, numbers_of }
-
-const world_count = 1_000
+import ./worlds { Shape, World, numbers_of, world_count }
 
 // Some firings, and the record that they should lead to.
 type Way { firings: List<Int>, end: Record }

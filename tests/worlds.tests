@@ -3,6 +3,9 @@ import fixfight { Field, Priority, Record, Rule, RuleSet, Value }
 import random { Rng }
 import ./model { Change, Check, Model, ModelRule, Pairing, Row }
 
+// Fixed seeds, so that every run tries the same wide spread of worlds of each shape.
+pub const world_count = 1_000
+
 pub type Shape =
   | small     // Three categories, and a number from 1 to 4.
   | numeric   // A category, and two numbers that may be anywhere up to the ends of Int.

@@ -1,17 +1,12 @@
-import ../fields { Field }
-import ../rule_set { Priority, RuleSet }
-import ../rules { Rule }
+import ../../tests/samples { moves, ranks, rule_set_of }
 import ./groups { groups_of }
 import ./intentions { Intentions }
 import ./machine { Machine }
 
-// The rule "ab" changes a to b. With `forgets`, only the settled states are said to have results.
-fn accepts(moves: [Str], pairs: [(Str, Str)], budget: Int = 100, forgets: Bool = false) -> Bool {
-  rules = moves.map(move => Rule(move).if_is("f", move[..1]).set("f", move[1..]))
-  rule_set = RuleSet([Field.category("f")], rules)
-  ranked = rule_set.with_more(pairs.map(((higher, lower)) => Priority { higher, lower }))
-    else panic("they're in order")
-
+// With `forgets`, only the settled states are said to have results.
+fn accepts(names: [Str], pairs: [(Str, Str)], budget: Int = 100, forgets: Bool = false) -> Bool {
+  rule_set = rule_set_of(moves(names))
+  ranked = rule_set.with_more(ranks(pairs)) else panic("they're in order")
   order = Order(rule_set, [], [])
   var found = Exploration()
   found.resume(Machine(rule_set, groups_of(rule_set)[0]), rule_set.ranking, budget)

@@ -1,3 +1,4 @@
+import ../../tests/samples { rivals }
 import ../rules { Rule }
 import ./groups { groups_of }
 
@@ -80,9 +81,7 @@ test "a made-up category isn't one that a rule names" {
   expect stand_ins([Field.category("a")], rules) == [`blank "other 1" "other 2"`]
 }
 
-fn filling_a() -> List<Rule> {
-  ["x", "y", "z"].map(name => Rule(name).if_blank("a").set("a", name))
-}
+fn filling_a() -> List<Rule> { rivals("a", ["x", "y", "z"]) }
 
 test "a constant's proxy passes the same tests, and is never assigned" {
   fields = [Field.category("a"), Field.category("b")]

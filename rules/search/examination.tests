@@ -1,4 +1,5 @@
-import ../../tests/worlds { Shape, World }
+import ../../tests/samples { fill, over }
+import ../../tests/worlds { Shape, World, world_count }
 import ../fields { Field }
 import ../rules { Rule }
 
@@ -9,7 +10,7 @@ fn Inquiry.explore_stage(edit self, allowance: Int, edit findings: Findings) {
 }
 
 test "a conflict that one turn sees only part of is shown once, and whole" {
-  rules = List.filled_by(10, i => Rule("v{i}").if_blank("a").set("a", "v{i}"))
+  rules = List.filled_by(10, i => fill("v{i}", "a", "v{i}"))
   rule_set = RuleSet([Field.category("a")], rules)
   var inquiry = Inquiry(0, groups_of(rule_set)[0], rule_set), findings = Findings { rule_set }
   inquiry.explore_stage(each(0..=22), edit findings)
@@ -30,7 +31,7 @@ fn Inquiry.complete_in_short_turns(edit self, edit findings: Findings) {
 test "wherever a search is cut short, completing its conflicts gives them priorities" {
   set_time_limit(120s)
   var lacking = 0
-  for seed in 0..1_000 {
+  for seed in 0..world_count {
     for shape in [Shape.wide, :followed] {
       world = World(shape, u32(seed))
       rule_set = world.rule_set()
@@ -68,7 +69,7 @@ fn conflict_whose_last_outcome_waits() -> RuleSet {
 
   fields = [Field.one_of("f", ["x", "y", "b", "d"]), Field.category("g")]
   follow = Rule("follow").if_is("f", "b").set("g", "b")
-  RuleSet(fields, rules + [follow], [Priority { higher: "follow", lower: "d" }])
+  RuleSet(fields, rules + [follow], [over("follow", "d")])
 }
 
 test "a conflict that could be shown isn't lost when more of it turns out to wait" {

@@ -1,3 +1,4 @@
+import ../../tests/samples { categories, fill, over, rivals }
 import ../fields { Field }
 import ../rule_set { Priority, RuleSet }
 import ../rules { Rule }
@@ -13,8 +14,7 @@ fn explore(machine: Machine, ranking: Ranking, budget: Int, examples: [State] = 
 }
 
 fn two_defaults(priorities: [Priority] = []) -> RuleSet {
-  rules = ["x", "y"].map(name => Rule(name).if_blank("a").set("a", name))
-  RuleSet([Field.one_of("a", ["x", "y"])], rules, priorities)
+  RuleSet([Field.one_of("a", ["x", "y"])], rivals("a", ["x", "y"]), priorities)
 }
 
 // Each state, with the states that it leads to.
@@ -30,8 +30,7 @@ fn described(rule_set: RuleSet) -> List<Text> {
 
 test "each ready rule is followed, and the quietest state comes first" {
   expect described(two_defaults()) == [`a = "x"`, `a = blank > a = "x" > a = "y"`, `a = "y"`]
-  expect described(two_defaults([Priority { higher: "y", lower: "x" }]))
-    == [`a = "x"`, `a = blank > a = "y"`, `a = "y"`]
+  expect described(two_defaults([over("y", "x")])) == [`a = "x"`, `a = blank > a = "y"`, `a = "y"`]
 }
 
 test "of the starts that differ only by renaming, one is tried" {
@@ -53,13 +52,13 @@ test "three states and two firings take five steps" {
 test "an exploration that's resumed gets just where it would have in one go" {
   (portion, example_count) = (each(1..=9), each(0, 5))
   rules = [
-    Rule("a").if_blank("a").set("a", "x"),
+    fill("a", "a", "x"),
     Rule("b").set_from("b", "a"),
     Rule("c").if_blank("c").set_from("c", "b"),
     Rule("back").if_is("c", "x").set_from("a", "b"),
   ]
 
-  rule_set = RuleSet(["a", "b", "c"].map(name => Field.category(name)), rules)
+  rule_set = RuleSet(categories(["a", "b", "c"]), rules)
   (machine, ranking) = (machine_of(rule_set), rule_set.ranking)
   states = explore(machine, ranking, 1_000).states.keys()
   examples = states.last_items(example_count)

@@ -1,13 +1,13 @@
-import ../fields { Field }
+import ../../tests/samples { categories, over }
 import ../rule_set { Priority }
 
 fn grouped(rules: [Rule], priorities: [Priority] = []) -> List<Group> {
-  groups_of(RuleSet(["a", "b", "c", "d"].map(name => Field.category(name)), rules, priorities))
+  groups_of(RuleSet(categories(["a", "b", "c", "d"]), rules, priorities))
 }
 
 test "rules that only read the same field are apart, whatever their priorities" {
   rules = [Rule("0").if_blank("a").set("b", "x"), Rule("1").if_blank("a").set("c", "x")]
-  expect grouped(rules, [Priority { higher: "0", lower: "1" }]) == [
+  expect grouped(rules, [over("0", "1")]) == [
     Group { own: [0], rules: [0], fields: ["a", "b"] },
     Group { own: [1], rules: [1], fields: ["a", "c"] },
   ]

@@ -1,14 +1,13 @@
+import ../../tests/samples { moves }
 import ../fields { Field }
 import ../rule_set { RuleSet }
-import ../rules { Rule }
 import ./groups { groups_of }
 import ./machine { Machine }
 import ./searches { Search }
 
-// What's intended for each category, where the rule "ab" changes a to b. Then come the loops.
-fn described(moves: [Str], first: [Text] = [], budget: Int = 100) -> List<Text> {
-  rules = moves.map(move => Rule(move).if_is("f", move[..1]).set("f", move[1..]))
-  rule_set = RuleSet([Field.one_of("f", ["a", "b", "c"]).never_blank()], rules)
+// What's intended for each category. Then come the loops.
+fn described(rules: [Str], first: [Text] = [], budget: Int = 100) -> List<Text> {
+  rule_set = RuleSet([Field.one_of("f", ["a", "b", "c"]).never_blank()], moves(rules))
   var search = Search(Machine(rule_set, groups_of(rule_set)[0]))
   _ = search.resume(rule_set.ranking, budget)
   intentions = Intentions(search.found, Order(rule_set, first, []))
@@ -16,7 +15,7 @@ fn described(moves: [Str], first: [Text] = [], budget: Int = 100) -> List<Text> 
   names =
     search.found.states.map(state => "{search.machine.record(state).values["f"]}".replace(`"`, ""))
   runs = List.filled_by(names.size, state => {
-    fired = intentions.run_from(u32(state)).map(firing => moves[firing.rule]).join(" ")
+    fired = intentions.run_from(u32(state)).map(firing => rules[firing.rule]).join(" ")
     "{names[state]}: [{fired}] {intentions.results[state].map(end => names[end]) else "-"}"
   })
 

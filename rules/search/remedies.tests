@@ -1,12 +1,13 @@
+import ../../tests/samples { categories, fill, moves, ranks }
 import ../fields { Field }
-import ../rule_set { Priority, RuleSet }
+import ../rule_set { RuleSet }
 import ../rules { Rule }
 import ./groups { groups_of }
 import ./machine { Machine }
 
 // Each priority, and the firings that it stops.
 fn described(fields: [Field], rules: [Rule], pairs: [(Str, Str)] = []) -> List<Text> {
-  rule_set = RuleSet(fields, rules, pairs.map(((higher, lower)) => Priority { higher, lower }))
+  rule_set = RuleSet(fields, rules, ranks(pairs))
   order = Order(rule_set, [], [])
   surveys = groups_of(rule_set).map(group => {
     var search = Search(Machine(rule_set, group))
@@ -31,7 +32,7 @@ fn of_tiers(rules: [Rule], pairs: [(Str, Str)] = []) -> List<Text> {
 
 test "only rules that can fire together and disagree get a priority" {
   expect of_tiers([tier("a", 1, 2), tier("b", 3, 4), tier("c", 4, 5)]) == ["b > c: c"]
-  expect of_tiers([tier("a", 1, 2), Rule("b").if_blank("f").set("f", "a")]).is_empty()
+  expect of_tiers([tier("a", 1, 2), fill("b", "f", "a")]).is_empty()
 }
 
 test "a priority that follows from the others isn't given" {
@@ -48,11 +49,7 @@ test "a rule needs nothing if it's under one that's given the priorities" {
   expect of_tiers(rules, [("c", "d")]) == ["a > c: c", "b > c: c"]
 }
 
-// The rule "ab" changes a to b.
-fn of_moves(moves: [Str]) -> List<Text> {
-  rules = moves.map(move => Rule(move).if_is("f", move[..1]).set("f", move[1..]))
-  described([Field.category("f")], rules)
-}
+fn of_moves(names: [Str]) -> List<Text> { described(categories(["f"]), moves(names)) }
 
 test "a firing that keeps the result is stopped only if it can come back" {
   expect of_moves(["bc", "ab", "ba"]) == ["bc > ba: ba ab"]
@@ -67,7 +64,7 @@ test "a cycle through two firings of one rule needs just one of them stopped" {
   ends = ["a", "b"].map(name => Rule("{name}z").if_is("f", name).set("f", "z").set("g", "z"))
   exchange = Rule("swap").if_in("f", ["a", "b"]).if_in("g", ["a", "b"])
   rules = ends + [exchange.set_from("f", "g").set_from("g", "f")]
-  expect described(["f", "g"].map(name => Field.category(name)), rules) == ["az > swap: swap swap"]
+  expect described(categories(["f", "g"]), rules) == ["az > swap: swap swap"]
 }
 
 test "a firing is stopped if its target's intended run loops" {

@@ -1,14 +1,6 @@
-import ../fields { Field }
-import ../rule_set { Priority }
+import ../../tests/samples { categories, moves, ranks }
 import ../rules { Rule }
 import ./groups { groups_of }
-
-// The rule "f:ab" changes f from a to b.
-fn move(name: Str) -> Rule {
-  Rule(name).if_is(name[..1], name[2..3]).set(name[..1], name[3..])
-}
-
-fn flips() -> List<Rule> { [move("f:ab"), move("f:ba")] }
 
 fn follower() -> Rule { Rule("follow").set_from("g", "f") }
 
@@ -16,9 +8,9 @@ type Sample { rules: List<Rule>, examples: Examples = Examples {}, steps: Int = 
 
 // Finds the rounds with no priorities, and completes them with these.
 fn Sample.complete(edit self, pairs: [(Str, Str)], allowance: Int = 1_000) -> List<Text> {
-  fields = ["f", "g", "h"].map(name => Field.category(name))
+  fields = categories(["f", "g", "h"])
   plain = RuleSet(fields, @rules)
-  ranked = RuleSet(fields, @rules, pairs.map(((higher, lower)) => Priority { higher, lower }))
+  ranked = RuleSet(fields, @rules, ranks(pairs))
   (order, groups) = (Order(ranked, [], []), groups_of(plain))
   var rounds = Rounds()
   for number in List.filled_by(groups.size, at => Size(at)).sorted_by(at => groups[at].rules.size) {
@@ -33,15 +25,15 @@ fn Sample.complete(edit self, pairs: [(Str, Str)], allowance: Int = 1_000) -> Li
 }
 
 test "a rule that only follows a loop isn't named, unless the loop waits for it" {
-  var sample = Sample { rules: [follower()] + flips() }
-  expect sample.complete([]) == ["f:ab f:ba"] and sample.steps == 0
-  expect sample.complete([("follow", "f:ab"), ("follow", "f:ba")]) == ["f:ab f:ba follow follow"]
+  var sample = Sample { rules: [follower()] + moves(["ab", "ba"]) }
+  expect sample.complete([]) == ["ab ba"] and sample.steps == 0
+  expect sample.complete([("follow", "ab"), ("follow", "ba")]) == ["ab ba follow follow"]
   expect sample.steps == 14 and sample.examples.incomplete.is_empty()
 }
 
 test "a loop isn't shown without its waits, and isn't walked again while it still reproduces" {
-  var sample = Sample { rules: [follower()] + flips() }
-  waits = [("follow", "f:ab"), ("follow", "f:ba")]
+  var sample = Sample { rules: [follower()] + moves(["ab", "ba"]) }
+  waits = [("follow", "ab"), ("follow", "ba")]
   expect sample.complete(waits, 13).is_empty() and sample.steps == 12
   expect sample.examples.incomplete == [1]
   expect sample.complete(waits, 14).size == 1
@@ -58,17 +50,17 @@ fn restless() -> List<Rule> {
 }
 
 test "if the waits go round by themselves, the intended run is shown" {
-  waits = ["undo", "to x", "to y"].flat_map(name => ["f:ab", "f:ba"].map(flip => (name, flip)))
+  waits = ["undo", "to x", "to y"].flat_map(name => ["ab", "ba"].map(flip => (name, flip)))
   stop = Rule("stop").if_is("f", "a").if_is("g", "x").set("g", "done")
-  var ending = Sample { rules: [stop] + restless() + flips() }
-  expect ending.complete(waits) == ["f:ab f:ba stop to x undo"]
+  var ending = Sample { rules: [stop] + restless() + moves(["ab", "ba"]) }
+  expect ending.complete(waits) == ["ab ba stop to x undo"]
 
-  var endless = Sample { rules: restless() + flips() }
+  var endless = Sample { rules: restless() + moves(["ab", "ba"]) }
   expect endless.complete(waits) == ["to x to y"] and endless.examples.incomplete.is_empty()
 }
 
 test "loops that share a rule are both shown, if each has one of its own" {
   backs = ["x", "y"].map(key => Rule("back {key}").if_is("g", key).if_is("f", "b").set("f", "a"))
-  var sample = Sample { rules: [move("f:ab")] + backs }
-  expect sample.complete([]) == ["back x f:ab", "back y f:ab"]
+  var sample = Sample { rules: moves(["ab"]) + backs }
+  expect sample.complete([]) == ["ab back x", "ab back y"]
 }

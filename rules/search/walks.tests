@@ -1,19 +1,15 @@
+import ../../tests/samples { flips, over }
 import ../fields { Field }
 import ../records { Record }
-import ../rule_set { Priority, RuleSet }
+import ../rule_set { RuleSet }
 import ../rules { Rule }
 import ./groups { groups_of }
 
 // Rules 0 and 1 flip f, and each has to wait while rule 2 copies it.
 fn flips_that_wait() -> RuleSet {
-  rules = [
-    Rule("on").if_is("f", "x").set("f", "y"),
-    Rule("off").if_is("f", "y").set("f", "x"),
-    Rule("follow").set_from("g", "f"),
-  ]
-
+  rules = flips("f") + [Rule("follow").set_from("g", "f")]
   fields = ["f", "g"].map(name => Field.one_of(name, ["x", "y"]))
-  RuleSet(fields, rules, ["on", "off"].map(lower => Priority { higher: "follow", lower }))
+  RuleSet(fields, rules, [over("follow", "f to y"), over("follow", "f to x")])
 }
 
 test "a walk goes the same way, in the same steps, however often it's resumed" {
