@@ -1,16 +1,10 @@
-import ./tests/samples { categories, fill, rename, rivals, rule_set_of }
+import ./tests/samples { categories, chain, fill, joined, rename, rivals, rule_set_of }
 
 fn examined(field_names: [Str], rule_list: [Rule], budget: Budget = default_budget) -> Report {
   examine(RuleSet(categories(field_names), rule_list), budget)
 }
 
 fn verdicts(found: Report) -> List<GroupVerdict> { found.groups.map(group => group.verdict) }
-
-// Each rule copies a field to the next, so together they have far too many states to explore.
-fn copy_chain(length: Size) -> (List<Field>, List<Rule>) {
-  links = List.filled_by(length, i => Rule("link {i}").set_from("f{i + 1}", "f{i}"))
-  (List.filled_by(length + 1, i => Field.category("f{i}")), links)
-}
 
 test "no rules are independent of order" {
   expect examined([], [], 0).verdict() == :order_independent
@@ -23,8 +17,7 @@ test "rules that can never change a record are independent of order, and settled
 }
 
 test "a chain of copies is independent of order" {
-  (chain_fields, links) = copy_chain(3)
-  expect verdicts(examine(RuleSet(chain_fields, links)))
+  expect verdicts(examine(joined([chain("f", 3)])))
     == List.filled(3, GroupVerdict.order_independent)
 }
 
@@ -43,29 +36,6 @@ test "a fault spoils the rules that it feeds, and no others" {
   expect found.groups[0].fed_by == ["x", "y"]
   expect verdicts(found) == [:faulty, :faulty, :order_independent]
   expect found.verdict() == :faulty
-}
-
-test "one step short of finishing, rules are undecided" {
-  rule_list = [fill("x", "a", "x")]
-  needed = examined(["a"], rule_list).groups[0].steps
-  expect examined(["a"], rule_list, needed).verdict() == :order_independent
-  expect examined(["a"], rule_list, needed - 1).verdict() == :undecided
-}
-
-test "groups that are too large don't starve a small one" {
-  (chain_fields, links) = copy_chain(12)
-  rule_set = RuleSet(chain_fields + categories(["a"]), links + [fill("x", "a", "x")])
-  found = examine(rule_set, 1_000)
-  expect found.groups[11].verdict == :undecided and found.groups[12].verdict == :order_independent
-  expect found.verdict() == :undecided
-  expect 980 < found.groups.sum(group => group.steps) <= 1_000
-}
-
-test "rules that follow from one field don't multiply each other's states" {
-  followers = List.filled_by(40, i => Rule("follow {i}").if_is("a", "x").set("f{i}", "y"))
-  field_list = categories(["a"]) + List.filled_by(40, i => Field.category("f{i}"))
-  rule_set = RuleSet(field_list, followers + [fill("x", "a", "x")])
-  expect examine(rule_set, 1_000).verdict() == :order_independent
 }
 
 test "two rules that undo each other are one loop" {
@@ -96,20 +66,6 @@ test "a loop that needs one exact number is found" {
 test "a rule that only follows a loop isn't blamed for it" {
   rule_list = [Rule("follow").set_from("b", "a"), rename("a", "x", "y"), rename("a", "y", "x")]
   expect examined(["a", "b"], rule_list).loops.map(each => each.firings) == [["x to y", "y to x"]]
-}
-
-test "a loop is found although its group is too large to finish" {
-  names = List.filled_by(30, i => "f{i}")
-  var rule_list = List<Rule>(), reset = Rule("reset").if_is("f0", "reset")
-  for name in names {
-    rule_list.push(Rule("fill {name}").if_blank(name).set(name, "x"))
-    reset = reset.set(name, "x")
-  }
-
-  rule_list.extend([reset, rename("f29", "p", "q"), rename("f29", "q", "p")])
-  found = examined(names.map(name => name[..]), rule_list, 1_000)
-  expect not found.groups[0].is_finished and found.verdict() == :faulty
-  expect found.loops.map(each => each.firings) == [["p to q", "q to p"]]
 }
 
 // A conflict's record, and then how it reaches each outcome.
@@ -281,17 +237,6 @@ test "a report says when it has nothing to go on" {
   expect "{examined([], [])}" == "There are no rules."
   expect "{examined(["a"], [fill("x", "a", "x")], 0)}"
     == `Not fully explored within the budget: "x"`
-}
-
-test "a group that can finish gets more than an equal share" {
-  table_rows =
-    List.filled_by(20, i => Rule("row {i}").if_is("a", "{i}").if_blank("b").set("b", "{i}"))
-  followers = List.filled_by(40, i => Rule("follow {i}").if_is("b", "0").set("f{i}", "y"))
-  field_list = categories(["a", "b"]) + List.filled_by(40, i => Field.category("f{i}"))
-  found = examine(RuleSet(field_list, table_rows + followers), 2_000)
-  expect found.groups[0].verdict == :feeds_faulty_or_unfinished
-  expect found.groups[0].is_finished and found.groups[0].steps > 2_000 / 41
-  expect found.groups.all(group => group.steps > 20)
 }
 
 // Two rules fill one blank differently, but only on the one record whose other fields are `hiding`.

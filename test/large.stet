@@ -1,7 +1,7 @@
 // Examines and settles large rule sets of several shapes with the default budget, and checks each
 // answer.
 import fixfight { Field, Priority, Rule, RuleSet }
-import ../tests/samples { fill, flips, over }
+import ../tests/samples { fill, flips, joined, over, waiting_conflict }
 
 fn numbered_fields(count: Size) -> List<Field> {
   List.filled_by(count, i => Field.category("f{i}"))
@@ -81,17 +81,6 @@ fn waiting_loop(followers: Size) -> RuleSet {
   ranked_in_order(numbered_fields(followers / 2 + 1), rules + flips("f0"))
 }
 
-// One conflict, whose first outcome has to wait for followers that can fire in any order.
-fn waiting_conflict(followers: Size) -> RuleSet {
-  renames = [("a", "b"), ("a", "c"), ("b", "d")].map(((from, to)) => {
-    Rule("{from} to {to}").if_is("f0", from).set("f0", to)
-  })
-
-  rules = List.filled_by(followers, i => Rule("{i}").set_from("f{i + 1}", "f0"))
-  ranks = rules.map(rule => over(rule.name, "b to d"))
-  RuleSet(numbered_fields(followers + 1), renames + rules, ranks)
-}
-
 // Two lookup tables that fill the same blank, and disagree on half of their pairs of rows.
 fn two_tables(rows: Size) -> RuleSet {
   rules = ["f0", "f1"].flat_map(key => List.filled_by(rows, i => {
@@ -164,7 +153,7 @@ fn settle_all() {
     ("two tables", two_tables(200), 20_000),
     ("climb", climb(500), 1),
     ("free for all", free_for_all(500), 499),
-    ("waiting conflict", waiting_conflict(500), 1),
+    ("waiting conflict", joined([waiting_conflict(500)]), 1),
     ("comparisons", many_comparisons(5_000), 5_000),
     ("compared tiers", compared_tiers(250), 250),
     ("ten numbers", compared_numbers(10), 0),
@@ -211,7 +200,11 @@ fn main() {
   check("long loop", long_loop(5_000), "faulty, 1 loops, 0 conflicts, 0 unfinished")
   check("ranked loops", ranked_loops(5_000), "faulty, 5000 loops, 0 conflicts, 0 unfinished")
   check("waiting loop", waiting_loop(500), "faulty, 1 loops, 0 conflicts, 0 unfinished")
-  check("waiting conflict", waiting_conflict(500), "faulty, 0 loops, 1 conflicts, 0 unfinished")
+  check(
+    "waiting conflict",
+    joined([waiting_conflict(500)]),
+    "faulty, 0 loops, 1 conflicts, 0 unfinished",
+  )
   check("comparisons", many_comparisons(5_000), "faulty, 0 loops, 5000 conflicts, 0 unfinished")
   check("compared tiers", compared_tiers(250), "faulty, 0 loops, 250 conflicts, 0 unfinished")
   check(

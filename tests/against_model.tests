@@ -1,6 +1,7 @@
 import fixfight { Report, examine }
 import ./model { Model, Row }
-import ./worlds { Shape, World, numbers_of, world_count }
+import ./worlds { Shape, World, names_of, numbers_of, world_count }
+import ./samples { independent_rules }
 
 fn expect_real_findings(world: World, found: Report) {
   var named = Set<Int>()
@@ -48,7 +49,7 @@ test "each verdict is the one that trying every record gives" {
     safe = safe_rules(world.model)
     for group in found.groups {
       is_independent = world.model.is_order_independent(numbers_of(group.rules + group.fed_by))
-      is_safe = safe.has_all(Set.of(numbers_of(group.rules)))
+      is_safe = safe.has_all(Set.of(group.rules))
       expect group.is_finished
       expect group.verdict == match (is_independent, is_safe) {
         (true, true) => :order_independent
@@ -85,19 +86,14 @@ test "a small budget can leave a verdict open, but never makes it wrong" (
   }
 }
 
-fn independent_rules(found: Report) -> Set<Int> {
-  groups = found.groups.filter(group => group.verdict == :order_independent)
-  Set.of(groups.flat_map(group => numbers_of(group.rules)))
-}
-
 // The rules that are in no fault and feed none, directly or through others.
-fn safe_rules(model: Model) -> Set<Int> {
+fn safe_rules(model: Model) -> Set<Text> {
   var safe = Set.of(model.all_rules())
   for group in Set.of(model.all_rules().map(rule => model.with_feeders(rule).keys().sorted())) {
     if not model.is_order_independent(group) { safe.retain(rule => not group.has(rule)) }
   }
 
-  safe
+  Set.of(names_of(safe.keys()))
 }
 
 test "a rule that's called independent feeds no fault, whatever the budget" {
@@ -108,7 +104,7 @@ test "a rule that's called independent feeds no fault, whatever the budget" {
     (rule_set, safe) = (world.rule_set(), safe_rules(world.model))
     found = examine(rule_set)
     expect independent_rules(found) == safe
-    expect found.conflicts.all(each => not numbers_of(each.rules).any(rule => safe.has(rule)))
+    expect found.conflicts.all(each => not each.rules.any(rule => safe.has(rule)))
     for budget in [5, 10, 20, 40, 80, 160] {
       expect safe.has_all(independent_rules(examine(rule_set, budget)))
     }
@@ -224,17 +220,4 @@ test "findings and their priorities are right wherever the budget runs out" {
   }
 
   expect cut_short > world_count
-}
-
-test "a budget of just the steps that independent rules take is enough" {
-  set_time_limit(120s)
-  shape = each(Shape.all)
-  for seed in 0..world_count {
-    rule_set = World(shape, u32(seed)).rule_set()
-    found = examine(rule_set)
-    if found.verdict() != :order_independent { continue }
-    steps = found.groups.sum(group => group.steps)
-    expect examine(rule_set, steps) == found
-    expect examine(rule_set, steps - 1).verdict() == :undecided
-  }
 }

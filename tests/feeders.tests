@@ -1,6 +1,8 @@
 // Rules whose own fields always end in one way, but whose order matters to the rules they feed.
-import fixfight { Rule, default_budget, examine, settle }
-import ./samples { fill, over, race_and_bystander, rule_set_of, summary_of, widened }
+import fixfight { examine, settle }
+import ./samples {
+  fill, over, race_and_bystander, rule_set_of, shipping_rules, summary_of, widened,
+}
 
 test "two defaults whose order decides a flag aren't independent" {
   rules = [
@@ -14,14 +16,6 @@ test "two defaults whose order decides a flag aren't independent" {
   expect summary_of(found) == [
     `Feeding rules that are faulty or not fully explored: "default ship", "default bill"`,
     `In a fault or fed by one: "flag"`,
-  ]
-}
-
-fn shipping_rules() -> List<Rule> {
-  [
-    fill("fill", "ship", "US"),
-    fill("unknown", "zone", "?").if_blank("ship"),
-    fill("label", "label", "domestic").if_is("ship", "US"),
   ]
 }
 
@@ -67,18 +61,4 @@ test "a rule that feeds a fault through another isn't independent, and gets a pr
 test "once the fault is mended, its feeder is independent" {
   expect "{examine(rule_set_of(shipping_rules(), [over("fill", "unknown")]))}"
     == `Independent of order: "fill", "unknown", "label"`
-}
-
-// The conflict has to wait for "label", and "empty" makes its group far too large to finish.
-test "a conflict is shown although it has to wait, and its group can't finish" {
-  set_time_limit(120s)
-  empty = widened(fill("empty", "zone", "none").if_is("ship", "none"), 30)
-  rules = shipping_rules() + [fill("home", "zone", "home").if_is("ship", "US"), empty]
-  found = examine(rule_set_of(rules, [over("label", "home")]), each(2_000, default_budget))
-  expect found.verdict() == :faulty
-
-  conflict =
-    found.conflicts.first_where(each => each.rules == ["fill", "unknown"]) else panic("it's shown")
-  expect conflict.outcomes.all(outcome => outcome.priorities is not none)
-  expect summary_of(found)[0] == `Independent of order: "label"`
 }

@@ -46,6 +46,15 @@ pub fn widened(take rule: Rule, count: Size) -> Rule {
   rule
 }
 
+// "fill" races with "unknown", and feeds "label" too.
+pub fn shipping_rules() -> List<Rule> {
+  [
+    fill("fill", "ship", "US"),
+    fill("unknown", "zone", "?").if_blank("ship"),
+    fill("label", "label", "domestic").if_is("ship", "US"),
+  ]
+}
+
 // "b" races with "c", and "a" feeds all of the others.
 pub fn race_and_bystander() -> RuleSet {
   rule_set_of([
@@ -56,7 +65,48 @@ pub fn race_and_bystander() -> RuleSet {
   ])
 }
 
+// A rule set, in a form that can be joined to another.
+pub data Part { fields: List<Field>, rules: List<Rule>, priorities: List<Priority> = [] }
+
+pub fn part_of(rules: [Rule]) -> Part { Part { fields: fields_of(rules), rules } }
+
+pub fn joined(parts: [Part]) -> RuleSet {
+  RuleSet(
+    parts.flat_map(part => part.fields),
+    parts.flat_map(part => part.rules),
+    parts.flat_map(part => part.priorities),
+  )
+}
+
+// Each rule copies a field to the next, so a long chain has far too many states to explore.
+pub fn chain(prefix: Str, length: Size, only_fills: Bool = false) -> Part {
+  rules = List.filled_by(length, i => {
+    target = "{prefix}{i + 1}"
+    link = Rule("link {target}").set_from(target, "{prefix}{i}")
+    if only_fills { link.if_blank(target) } else { link }
+  })
+
+  Part { fields: List.filled_by(length + 1, i => Field.category("{prefix}{i}")), rules }
+}
+
+// "a to b" is in conflict with "a to c", and then "b to d" has to wait for the followers, which can
+// fire in any order.
+pub fn waiting_conflict(followers: Size) -> Part {
+  copies = List.filled_by(followers, i => Rule("copy {i}").set_from("copy {i}", "f"))
+  renames = [rename("f", "a", "b"), rename("f", "a", "c"), rename("f", "b", "d")]
+  Part { ..part_of(renames + copies), priorities: copies.map(rule => over(rule.name, "b to d")) }
+}
+
 // The lines that come after the examples.
 pub fn summary_of(found: Report) -> List<Text> {
   "{found}".split_text("\n\n").last().map(part => part.lines().map(line => copy line)) else []
+}
+
+pub fn independent_rules(found: Report) -> Set<Text> {
+  groups = found.groups.filter(group => group.verdict == :order_independent)
+  Set.of(groups.flat_map(group => group.rules))
+}
+
+pub fn looping_rules(found: Report) -> Set<Text> {
+  Set.of(found.loops.flat_map(each => each.firings))
 }

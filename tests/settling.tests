@@ -139,20 +139,6 @@ test "only the rows that disagree with a default are put over it" {
   expect pairs(found) == List.filled_by(500, i => "row {2 * i + 1} > default")
 }
 
-test "a small group is settled beside groups that use up the budget" {
-  links = List.filled_by(12, i => Rule("link {i}").set_from("f{i + 1}", "f{i}"))
-  fields = List.filled_by(13, i => Field.category("f{i}")) + categories(["a"])
-  rule_set = RuleSet(fields, links + rivals("a", ["x", "y"]))
-  found = settle(rule_set, budget: 1_000)
-  expect found.verdict() == :undecided and pairs(found) == ["x > y"]
-  expect not found.unfinished.has("x") and not found.unfinished.has("y")
-  expect found.unfinished
-    == examine(rule_set, 1_000).groups
-      .filter(each => not each.is_finished)
-      .flat_map(each => each.rules)
-  expect 986 <= found.steps <= 1_000
-}
-
 const printed = """
   Put "a to z" over "a to b"
     record: f = "a"

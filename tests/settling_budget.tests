@@ -1,6 +1,6 @@
-// Who gets the budget when loops have to wait for the priorities that settling adds.
-import fixfight { Priority, Rule, RuleSet, Settlement, settle }
-import ./samples { flips, over, rule_set_of, widened }
+// Who gets the budget of `settle`, above all when loops have to wait for the priorities it adds.
+import fixfight { Priority, Rule, RuleSet, Settlement, examine, settle }
+import ./samples { chain, flips, joined, over, part_of, rivals, rule_set_of, widened }
 
 // These loop if the switch is on.
 fn switched_loop() -> List<Rule> {
@@ -14,13 +14,21 @@ fn note(tests: Size) -> Rule {
   widened(Rule("note").if_blank("g").set_from("g", "f"), tests)
 }
 
-fn chain(length: Size) -> List<Rule> {
-  List.filled_by(length, i => Rule("link {i}").set_from("c{i + 1}", "c{i}"))
-}
-
 fn expect_spent(found: Settlement, rule_set: RuleSet, budget: Int) {
   expect found.steps <= budget
   expect found.unfinished.is_empty() or budget - found.steps <= rule_set.rules.size
+}
+
+test "a small group is settled beside groups that use up the budget" {
+  rule_set = joined([chain("f", 12), part_of(rivals("a", ["x", "y"]))])
+  found = settle(rule_set, budget: 1_000)
+  expect found.verdict() == :undecided and found.priorities() == [over("x", "y")]
+  expect not found.unfinished.has("x") and not found.unfinished.has("y")
+  expect found.unfinished
+    == examine(rule_set, 1_000).groups
+      .filter(each => not each.is_finished)
+      .flat_map(each => each.rules)
+  expect 986 <= found.steps <= 1_000
 }
 
 test "a loop includes the rules that the added priorities make it wait for" {
@@ -32,11 +40,11 @@ test "a loop includes the rules that the added priorities make it wait for" {
   expect rule_set_of(rules, found.priorities()).replay(only.record, only.firings) == only.record
 
   // The walk is paid for, and the loop isn't shown without it.
-  expect found.steps > fixfight.examine(rule_set_of(rules)).groups.sum(group => group.steps)
+  expect found.steps > examine(rule_set_of(rules)).groups.sum(group => group.steps)
 }
 
 test "a loop is completed beside groups that use up the budget" {
-  rule_set = rule_set_of(chain(12) + [note(0)] + switched_loop())
+  rule_set = rule_set_of(chain("c", 12).rules + [note(0)] + switched_loop())
   budget = 2_000 + 137 * each(0..20)
   found = settle(rule_set, budget: budget)
   expect found.loops.size == 1 and found.reasons.size == 1

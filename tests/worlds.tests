@@ -2,6 +2,7 @@
 import fixfight { Field, Priority, Record, Rule, RuleSet, Value }
 import random { Rng }
 import ./model { Change, Check, Model, ModelRule, Pairing, Row }
+import ./samples { over }
 
 // Fixed seeds, so that every run tries the same wide spread of worlds of each shape.
 pub const world_count = 1_000
@@ -47,8 +48,21 @@ fn Column.is_numeric(self) -> Bool { not @marks.is_empty() }
 pub data World { model: Model, columns: List<Column>, rules: List<Rule> }
 
 pub fn World.rule_set(self) -> RuleSet {
-  priorities = @model.priorities.map(((a, b)) => Priority { higher: "{a}", lower: "{b}" })
+  priorities = @model.priorities.map(((a, b)) => over("{a}", "{b}"))
   RuleSet(@columns.map(column => column.field), @rules, priorities)
+}
+
+// Adds rules that only copy the first field. Each has priority over the `waiting` rules.
+pub fn World.with_followers(self, count: Size, waiting: [Int]) -> RuleSet {
+  source = @columns[0].field.name
+  copies = List.filled_by(count, i => Field.category("copy {i}"))
+  followers = copies.map(field => Rule(field.name).set_from(field.name, source))
+  var priorities = @model.priorities.map(((a, b)) => over("{a}", "{b}"))
+  for follower in followers {
+    priorities.extend(waiting.map(rule => over(follower.name, "{rule}")))
+  }
+
+  RuleSet(@columns.map(column => column.field) + copies, @rules + followers, priorities)
 }
 
 pub fn World.with_priorities(take self, priorities: [Priority]) -> World {
@@ -65,6 +79,10 @@ pub fn numbers_of(names: [Text]) -> List<Int> {
 }
 
 pub fn names_of(rules: [Int]) -> List<Text> { rules.map(rule => "{rule}") }
+
+pub fn any_among(names: [Text], rules: [Int]) -> Bool {
+  numbers_of(names).any(rule => rules.has(rule))
+}
 
 // Some rules to go first, and some others to go last.
 pub fn World.preference(self, seed: u32) -> (List<Int>, List<Int>) {
