@@ -1,6 +1,6 @@
 // How `examine` counts its budget, and who gets it. The tests on rule sets that are written out
 // come first, and then those on random worlds. Settling's are in settling_budget.tests.
-import fixfight { Assignment, Field, Report, Rule, default_budget, examine, settle }
+import fixfight { Assignment, Field, Report, Rule, RuleSet, default_budget, examine, settle }
 import ./samples {
   Part, categories, chain, fill, flips, independent_rules, joined, looping_rules, over, part_of,
   race_and_bystander, rename, rivals, rule_set_of, shipping_rules, summary_of, waiting_conflict,
@@ -196,8 +196,18 @@ test "a budget of just the steps that independent rules take is enough" {
   }
 }
 
-// The priority changes what the follower's records cost, so the world's one group may not get as
-// far with it. Such a budget shows nothing either way.
+// The report on the least budget, from this one up, that lets the first group take these steps.
+fn once_group_takes(steps: Int, rule_set: RuleSet, budget: Int) -> Report {
+  for enough in budget..=budget * 2 {
+    found = examine(rule_set, enough)
+    if found.groups[0].steps >= steps { return found }
+  }
+
+  panic("the group never gets that far")
+}
+
+// The priority changes what the follower's records cost, so the world's one group may need a larger
+// budget to get as far with it.
 test "an example that waits for nothing is shown, whatever the budget" {
   set_time_limit(120s)
   shape = each(Shape.all)
@@ -210,9 +220,8 @@ test "an example that waits for nothing is shown, whatever the budget" {
     waits = world.model.all_rules().filter(rule => rule == 0 or world.model.is_over(0, rule))
     (unranked, ranked) = (world.with_followers(1, []), world.with_followers(1, [0]))
     for budget in 0..200 by 5 {
-      (before, after) = (examine(unranked, budget), examine(ranked, budget))
-      if after.groups[0].steps < before.groups[0].steps { continue }
-
+      before = examine(unranked, budget)
+      after = once_group_takes(before.groups[0].steps, ranked, budget)
       for each in before.loops {
         if each.record.values.has("copy 0") or any_among(each.firings, waits) { continue }
         expect looping_rules(after).has_all(Set.of(each.firings))
