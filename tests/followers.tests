@@ -4,10 +4,14 @@ import fixfight { Conflict, Report, examine }
 import ./samples { looping_rules }
 import ./worlds { Shape, World, any_among, numbers_of, world_count }
 
-// In this world, a rule that a conflict waits for brings in another conflict, further on.
-const hiding_world = (Shape.watched, 243)
+fn is_shown(conflict: Conflict, found: Report) -> Bool {
+  found.conflicts.any(other => {
+    conflict.rules.count(rule => other.rules.has(rule)) >= min(2, conflict.rules.size)
+  })
+}
 
-// Whether the budget ran out on the conflict's group, and a first firing leads to one that's shown.
+// One conflict can hide another. A rule that a conflict waits for may bring in a second one, which
+// is a firing further on. If the budget then runs out on the first one's group, only that is shown.
 fn is_hidden(conflict: Conflict, found: Report, world: World) -> Bool {
   rule_set = world.rule_set()
   next_records = conflict.rules.map(rule => rule_set.replay(conflict.record, [rule]))
@@ -19,33 +23,32 @@ fn is_hidden(conflict: Conflict, found: Report, world: World) -> Bool {
 
 // The followers can fire in more orders than the budget covers. On about one seed in a thousand
 // beyond these, a loop hides a conflict, or a loop's example does without one of its waits.
-test "however many followers a loop or a conflict waits for, it's shown" {
+test "however many followers a loop or a conflict waits for, it's shown unless another hides it" {
   set_time_limit(120s)
-  shape = each(Shape.all)
-  var compared = 0
-  for seed in 0..world_count / 4 {
-    world = World(shape, u32(seed))
-    alone = examine(world.rule_set())
-    if alone.verdict() != :faulty { continue }
+  var hidden = 0
+  for shape in Shape.all {
+    var compared = 0
+    for seed in 0..world_count / 4 {
+      world = World(shape, u32(seed))
+      alone = examine(world.rule_set())
+      if alone.verdict() != :faulty { continue }
 
-    found = examine(world.with_followers(14, world.model.all_rules()), 200_000)
-    expect looping_rules(found).has_all(looping_rules(alone))
-    for each in alone.conflicts {
-      is_shown = found.conflicts.any(other => {
-        each.rules.count(rule => other.rules.has(rule)) >= min(2, each.rules.size)
-      })
-
-      if (shape, seed) == hiding_world and each.rules == ["1", "4"] {
-        expect is_shown or is_hidden(each, found, world)
-      } else {
-        expect is_shown
+      found = examine(world.with_followers(14, world.model.all_rules()), 200_000)
+      expect looping_rules(found).has_all(looping_rules(alone))
+      for each in alone.conflicts {
+        if is_shown(each, found) { continue }
+        expect is_hidden(each, found, world)
+        hidden += 1
       }
+
+      compared += 1
     }
 
-    compared += 1
+    expect compared > 20
   }
 
-  expect compared > 20
+  // That's rare, and mustn't become an excuse for losing conflicts.
+  expect hidden <= 1
 }
 
 // The second search doesn't promise this. About one world in 60,000 needs it and breaks the rule.
