@@ -6,11 +6,11 @@ import ./worlds { Shape, World, names_of, numbers_of, world_count }
 // A world with a preference, and the order that the model makes of it.
 type Trial { world: World, first: List<Int>, last: List<Int>, order: List<Int> }
 
-type Kind = shaped(Shape) | tangled
+type WorldKind = shaped(Shape) | tangled
 
-const kinds = Shape.all.map(shape => Kind.shaped(shape)) + [Kind.tangled]
+const kinds = Shape.all.map(shape => WorldKind.shaped(shape)) + [WorldKind.tangled]
 
-fn Trial.new(kind: Kind, seed: u32) -> Trial {
+fn Trial.new(kind: WorldKind, seed: u32) -> Trial {
   world = if kind is :shaped(shape) { World(shape, seed) } else { World.tangled(seed) }
   (first, last) = world.preference(seed)
   Trial { order: world.model.order(first, last), world, first, last }
@@ -170,7 +170,7 @@ test "a budget of just the steps that settling takes is enough" {
 }
 
 test "any world is settled rightly, and in the same way each time" (
-  kind: Kind,
+  kind: WorldKind,
   seed: u32,
   budget: u16,
 ) {

@@ -177,7 +177,7 @@ pub fn World.tangled(seed: u32) -> World {
   for rule in 0..6 + rng.below(10) {
     (field, from) = (rng.below(3), 1 + rng.below(2))
     to = if rule < 4 or rng.below(2) == 0 { 3 } else { 3 - from }
-    var draft = Draft {
+    var draft = RuleDraft {
       rule: Rule("{rule}")
         .if_is("f{field}", category_names[from])
         .set("f{field}", category_names[to]),
@@ -213,7 +213,7 @@ fn World.add_follower(edit self, edit rng: Rng) {
 fn World.add_watcher(edit self, edit rng: Rng) {
   (field, rule) = (@columns.size, @rules.size)
   @add_listed("f{field}", [1, 2], edit rng)
-  var draft = Draft { rule: Rule("{rule}") }
+  var draft = RuleDraft { rule: Rule("{rule}") }
   @add_comparison(edit draft, edit rng)
   @add_change(edit draft, field, edit rng)
   @add_draft(draft)
@@ -307,7 +307,7 @@ fn some_of(values: [Int], edit rng: Rng) -> List<Int> {
   chosen
 }
 
-type Draft {
+type RuleDraft {
   rule: Rule,
   checks: List<Check> = [],
   pairings: List<Pairing> = [],
@@ -315,7 +315,7 @@ type Draft {
 }
 
 fn World.add_rule(edit self, shape: Shape, fills_blank: Bool, edit rng: Rng) {
-  var draft = Draft { rule: Rule("{@rules.size}") }
+  var draft = RuleDraft { rule: Rule("{@rules.size}") }
   targets = some_of(List.filled_by(@columns.size, field => field), edit rng)
   if fills_blank {
     draft.rule = draft.rule.if_blank(@columns[targets[0]].field.name)
@@ -341,14 +341,14 @@ fn World.add_rule(edit self, shape: Shape, fills_blank: Bool, edit rng: Rng) {
   @add_draft(draft)
 }
 
-fn World.add_draft(edit self, take draft: Draft) {
-  Draft { rule, checks, pairings, changes } = take draft
+fn World.add_draft(edit self, take draft: RuleDraft) {
+  RuleDraft { rule, checks, pairings, changes } = take draft
   @rules.push(rule)
   @model.rules.push(ModelRule { checks, pairings, changes })
 }
 
 // Compares two of the fields that are of the same kind as the second, in either order.
-fn World.add_comparison(self, edit draft: Draft, edit rng: Rng) {
+fn World.add_comparison(self, edit draft: RuleDraft, edit rng: Rng) {
   var fields = List.filled_by(@columns.size, field => field)
   fields.retain(field => @columns[field].values == @columns[1].values)
   rng.shuffle(edit fields)
@@ -359,7 +359,7 @@ fn World.add_comparison(self, edit draft: Draft, edit rng: Rng) {
   draft.pairings.push(Pairing { fields: (fields[0], fields[1]), are_same })
 }
 
-fn World.add_test(self, edit draft: Draft, field: Int, edit rng: Rng) {
+fn World.add_test(self, edit draft: RuleDraft, field: Int, edit rng: Rng) {
   column = @columns[field]
   if column.is_numeric() { return @add_range_test(edit draft, field, edit rng) }
 
@@ -377,7 +377,7 @@ fn World.add_test(self, edit draft: Draft, field: Int, edit rng: Rng) {
 
 type RangeTest = between | outside | at_least | at_most
 
-fn World.add_range_test(self, edit draft: Draft, field: Int, edit rng: Rng) {
+fn World.add_range_test(self, edit draft: RuleDraft, field: Int, edit rng: Rng) {
   column = @columns[field]
   first = rng.below(column.marks.size)
   last = min(first + rng.below(3), column.marks.size - 1)
@@ -402,7 +402,7 @@ fn World.add_range_test(self, edit draft: Draft, field: Int, edit rng: Rng) {
   draft.checks.push(Check { field, passing })
 }
 
-fn World.add_change(self, edit draft: Draft, field: Int, edit rng: Rng) {
+fn World.add_change(self, edit draft: RuleDraft, field: Int, edit rng: Rng) {
   (column, source) = (@columns[field], rng.below(@columns.size + 1))
   name = column.field.name
   if source < @columns.size and @can_copy(draft.checks, source, field) {

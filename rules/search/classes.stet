@@ -17,7 +17,7 @@ import ../fields { Field }
 import ../records { Record, Value, value_of }
 import ../rule_set { RuleSet }
 import ../rules { Condition, Range }
-import ./groups { Group }
+import ./groups { RuleGroup }
 
 // A position in `Classes.values`.
 internal type Code = u32
@@ -67,7 +67,7 @@ type Pool {
 // `examples` are records from the search of a smaller group within this one, and their values are
 // among those that are picked. There's room for them, since that group's classes are no finer and
 // its pools no larger.
-internal fn classes_of(rule_set: RuleSet, group: Group, examples: [Record] = []) -> Classes {
+internal fn classes_of(rule_set: RuleSet, group: RuleGroup, examples: [Record] = []) -> Classes {
   var values = List<Value>(), choices = Map.of(group.fields, name => (name, List<Choice>()))
   var proxies = Map.of(group.fields, name => (name, Map<Code, Code>()))
   for pool in pools_of(rule_set, group, examples) {
@@ -97,7 +97,7 @@ internal fn classes_of(rule_set: RuleSet, group: Group, examples: [Record] = [])
   Classes { values, choices: choices.values(), proxies: proxies.values() }
 }
 
-fn pools_of(rule_set: RuleSet, group: Group, examples: [Record]) -> List<Pool> {
+fn pools_of(rule_set: RuleSet, group: RuleGroup, examples: [Record]) -> List<Pool> {
   labels = pool_labels(rule_set, group)
   var pools = Map<Size, Pool>()
   for name, label in labels {
@@ -122,7 +122,7 @@ fn pools_of(rule_set: RuleSet, group: Group, examples: [Record]) -> List<Pool> {
 }
 
 // Gives the same label to fields that copies or comparisons connect.
-fn pool_labels(rule_set: RuleSet, group: Group) -> Map<Text, Size> {
+fn pool_labels(rule_set: RuleSet, group: RuleGroup) -> Map<Text, Size> {
   var labels = Map<Text, Size>(), pools = UnionFind()
   for position, name in group.fields { labels[name] = position }
   for number in group.rules {

@@ -15,7 +15,7 @@ type Completion {
 
 spec fn Completion.work(self) -> Int { @walks.sum(walk => walk.steps) + @search.found.steps }
 
-fn Completion.new(take leads: List<Lead>, group: Group, rule_set: RuleSet) -> Completion {
+fn Completion.new(take leads: List<Lead>, group: RuleGroup, rule_set: RuleSet) -> Completion {
   claim result.work() == 0 and result.search.machine.rule_count() <= rule_set.rules.size
 
   wider = Machine(rule_set, with_interrupters(rule_set, group), leads.map(lead => lead.record))
@@ -24,7 +24,7 @@ fn Completion.new(take leads: List<Lead>, group: Group, rule_set: RuleSet) -> Co
 }
 
 // A walk round each loop, and one to each outcome of a conflict.
-fn walks_for(leads: [Lead], group: Group, machine: Machine, ranking: Ranking) -> List<Walk> {
+fn walks_for(leads: [Lead], group: RuleGroup, machine: Machine, ranking: Ranking) -> List<Walk> {
   claim every walk in result { walk.steps == 0 }
 
   quiet = machine.quiet_state()
@@ -61,7 +61,7 @@ fn Completion.resume(edit self, allowance: Int, edit findings: Findings) -> Int 
     edit walk = @walks[at]
     if walk.is_over() { continue }
     left -= walk.resume(@search.machine, findings.rule_set.ranking, left)
-    if walk.progress is :came_back(lap) {
+    if walk.status is :came_back(lap) {
       findings.add_loop(@search.machine.record(walk.states[lap]), walk.fired[lap..])
     }
   }

@@ -10,7 +10,7 @@ import ../rule_set { Priority, RuleSet }
 import ./conflicts { Disputes, Fork, News, find_forks }
 import ./exploration { Exploration, Firing, StateId }
 import ./fates { Fates, lists_every_state, no_fault_is_missed }
-import ./groups { Group, groups_of, with_interrupters }
+import ./groups { RuleGroup, groups_of, with_interrupters }
 import ./loops { find_loops }
 import ./machine { Machine, State }
 import ./searches { Search }

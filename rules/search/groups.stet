@@ -14,15 +14,15 @@ import ../rules { Rule }
 // `own` has rules that all feed each other, and each rule is in the `own` of just one group.
 // `rules` has those and all that feed them, and `fields` has all that `rules` use. Each is in the
 // order that the caller gave.
-internal data Group { own: List<Size>, rules: List<Size>, fields: List<Text> }
+internal data RuleGroup { own: List<Size>, rules: List<Size>, fields: List<Text> }
 
-internal fn Group.feeders(self) -> List<Size> {
+internal fn RuleGroup.feeders(self) -> List<Size> {
   own = Set.of(@own)
   @rules.filter(rule => not own.has(rule))
 }
 
 // The groups, in the order of their first own rules.
-internal fn groups_of(rule_set: RuleSet) -> List<Group> {
+internal fn groups_of(rule_set: RuleSet) -> List<RuleGroup> {
   claim every group in result { has_every_feeder(group.rules, rule_set.rules) }
   claim every group in result { not group.own.is_empty() }
   claim if rule_set.rules.is_empty() { result.is_empty() }
@@ -33,11 +33,11 @@ internal fn groups_of(rule_set: RuleSet) -> List<Group> {
     owners.get_or_insert(components.labels[rule], []).push(rule)
   }
 
-  var groups = List<Group>()
+  var groups = List<RuleGroup>()
   for _, own in owners {
     rules = with_feeders(rule_set, own[0]).sorted()
     prove has_every_feeder(rules, rule_set.rules)
-    groups.push(Group { own, rules, fields: fields_used_by(rule_set, rules) })
+    groups.push(RuleGroup { own, rules, fields: fields_used_by(rule_set, rules) })
   }
 
   groups
@@ -45,7 +45,7 @@ internal fn groups_of(rule_set: RuleSet) -> List<Group> {
 
 // The group, with each rule that its rules can set off and then have to wait for, and all that feed
 // those. No rule outside the result can come between two of its firings.
-internal fn with_interrupters(rule_set: RuleSet, group: Group) -> Group {
+internal fn with_interrupters(rule_set: RuleSet, group: RuleGroup) -> RuleGroup {
   var members = Set.of(group.rules)
   loop {
     rules = members.keys().sorted()
@@ -54,7 +54,7 @@ internal fn with_interrupters(rule_set: RuleSet, group: Group) -> Group {
     }
 
     if members.size == rules.size {
-      return Group { own: group.own, rules, fields: fields_used_by(rule_set, rules) }
+      return RuleGroup { own: group.own, rules, fields: fields_used_by(rule_set, rules) }
     }
   }
 }

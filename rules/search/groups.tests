@@ -1,15 +1,15 @@
 import ../../tests/samples { categories, over }
 import ../rule_set { Priority }
 
-fn grouped(rules: [Rule], priorities: [Priority] = []) -> List<Group> {
+fn grouped(rules: [Rule], priorities: [Priority] = []) -> List<RuleGroup> {
   groups_of(RuleSet(categories(["a", "b", "c", "d"]), rules, priorities))
 }
 
 test "rules that only read the same field are apart, whatever their priorities" {
   rules = [Rule("0").if_blank("a").set("b", "x"), Rule("1").if_blank("a").set("c", "x")]
   expect grouped(rules, [over("0", "1")]) == [
-    Group { own: [0], rules: [0], fields: ["a", "b"] },
-    Group { own: [1], rules: [1], fields: ["a", "c"] },
+    RuleGroup { own: [0], rules: [0], fields: ["a", "b"] },
+    RuleGroup { own: [1], rules: [1], fields: ["a", "c"] },
   ]
 }
 
@@ -20,7 +20,7 @@ test "rules that assign the same field are together" {
 
 test "rules that feed each other through others are together" {
   rules = [Rule("0").set_from("a", "b"), Rule("1").set_from("b", "c"), Rule("2").set_from("c", "a")]
-  expect grouped(rules) == [Group { own: [0, 1, 2], rules: [0, 1, 2], fields: ["a", "b", "c"] }]
+  expect grouped(rules) == [RuleGroup { own: [0, 1, 2], rules: [0, 1, 2], fields: ["a", "b", "c"] }]
 }
 
 test "a group has the rules that feed it, and not the ones that it feeds" {

@@ -5,7 +5,7 @@ part of examination
 // then takes up all of those, and shows them with their waits. There's one completion at a time.
 type Inquiry {
   number: Size,
-  group: Group,
+  group: RuleGroup,
   search: Search,
   may_wait: Bool,                      // An outside rule can come between two of its firings.
   leads: List<Lead> = [],              // Those that no completion has taken up yet.
@@ -28,7 +28,7 @@ spec fn Inquiry.has_taken(self, steps: Int, earlier: Inquiry, rule_count: Int) -
   @steps == earlier.steps + steps and if earlier.is_within(rule_count) { @is_within(rule_count) }
 }
 
-fn Inquiry.new(number: Size, group: Group, rule_set: RuleSet) -> Inquiry {
+fn Inquiry.new(number: Size, group: RuleGroup, rule_set: RuleSet) -> Inquiry {
   claim result.steps == 0 and result.is_within(rule_set.rules.size)
 
   may_wait = not Set.of(group.rules).has_all(rule_set.interrupters(group.rules, group.rules))

@@ -4,7 +4,7 @@ import ../records { Record, Value }
 import ../rule_set { RuleSet }
 import ../rules { Condition, Rule }
 import ./classes { Classes, Code, classes_of }
-import ./groups { Group }
+import ./groups { RuleGroup }
 
 // A record, as a code for each of the group's fields. A field's position in it is its slot.
 internal type State = List<Code>
@@ -30,7 +30,7 @@ type CodedAssignment { slot: Size, source: CodedSource }
 type CodedSource = constant(Code) | slot(Size)
 
 // It has a code for each value of the examples.
-internal fn Machine.new(rule_set: RuleSet, group: Group, examples: [Record] = []) -> Machine {
+internal fn Machine.new(rule_set: RuleSet, group: RuleGroup, examples: [Record] = []) -> Machine {
   claim result.rule_count() <= rule_set.rules.size
 
   classes = classes_of(rule_set, group, examples)

@@ -36,17 +36,22 @@ fn Survey.may_come_back(self, state: StateId, firing: Firing) -> Bool {
   labels[firing.target] == labels[state] and not @strays(state, firing)
 }
 
-// `above` has all that each rule waits for, as far as that's been decided.
-type Choice { surveys: [Survey], places: [Size], above: List<BitSet> }
+// The priorities so far. `above` has all that each rule waits for, as far as that's been decided.
+type Restraints { surveys: [Survey], places: [Size], above: List<BitSet> }
 
 // They're sorted by the higher rule's place in the order, and then by the lower's.
 internal fn remedies_for(surveys: [Survey], ranking: Ranking, order: Order) -> List<Remedy> {
   hazards = hazards_by_rule(surveys, order)
-  var choice = Choice { surveys, places: order.places, above: order.rules.map(_ => BitSet()) }
+  var restraints = Restraints {
+    surveys,
+    places: order.places,
+    above: order.rules.map(_ => BitSet()),
+  }
+
   var remedies = List<Remedy>()
   for rule in order.rules {
-    for higher in ranking.directly_over(rule) { choice.put_over(higher, rule) }
-    remedies.append(choice.restrain(rule, hazards[rule]))
+    for higher in ranking.directly_over(rule) { restraints.put_over(higher, rule) }
+    remedies.append(restraints.restrain(rule, hazards[rule]))
   }
 
   remedies.sort_by(remedy => (order.places[remedy.higher], order.places[remedy.lower]))
@@ -77,7 +82,7 @@ fn hazards_by_rule(surveys: [Survey], order: Order) -> List<List<Hazard>> {
 // Lets the rule's hazards fire, one leader's after another, and puts a leader over the rule if its
 // hazards then do harm. No rule that's earlier than a hazard's leader can fire there, so the
 // leaders that follow can't stop that harm, and the priority stays necessary.
-fn Choice.restrain(edit self, rule: Size, hazards: [Hazard]) -> List<Remedy> {
+fn Restraints.restrain(edit self, rule: Size, hazards: [Hazard]) -> List<Remedy> {
   // A search for a cycle can be long, so it covers many leaders at once while it finds none.
   batches = hazards.chunks_by(hazard => hazard.leader).list()
   var remedies = List<Remedy>(), done = 0, span = batches.size
@@ -98,19 +103,19 @@ fn Choice.restrain(edit self, rule: Size, hazards: [Hazard]) -> List<Remedy> {
   remedies
 }
 
-fn Choice.put_over(edit self, higher: Int, lower: Size) {
+fn Restraints.put_over(edit self, higher: Int, lower: Size) {
   inherited = copy @above[higher]
   @above[lower].add(higher)
   @above[lower].add_all(inherited)
 }
 
 // A rule that can fire and isn't ready is under one that is, so only the ready ones are looked at.
-fn Choice.waits(self, rule: Size, spot: Spot) -> Bool {
+fn Restraints.waits(self, rule: Size, spot: Spot) -> Bool {
   ready = @surveys[spot.survey].search.found.firings_from(spot.state)
   ready.any(firing => @above[rule].has(firing.rule))
 }
 
-fn Choice.first_harm(self, batches: [[Hazard]]) -> Harm? {
+fn Restraints.first_harm(self, batches: [[Hazard]]) -> Harm? {
   newest = batches[batches.size - 1][0]
   var searched = Set<Spot>()
   for batch in batches {
@@ -132,7 +137,7 @@ fn Choice.first_harm(self, batches: [[Hazard]]) -> Harm? {
 
 // Searches depth first for firings that begin with the hazard's, and come back to a state that they
 // have passed. There's none from the states that were `searched` before.
-fn Choice.way_round(
+fn Restraints.way_round(
   self,
   hazard: Hazard,
   newest: Hazard,
@@ -168,7 +173,7 @@ fn Choice.way_round(
 
 // Whether the firing is intended, or is one that has been let through by the time of the `newest`
 // hazard. The others may yet be stopped, so a reason can't rely on them.
-fn Choice.lets_fire(self, spot: Spot, firing: Firing, newest: Hazard) -> Bool {
+fn Restraints.lets_fire(self, spot: Spot, firing: Firing, newest: Hazard) -> Bool {
   intended = @surveys[spot.survey].intentions.firings[spot.state] else panic("a rule is ready")
   if firing == intended { return true }
 
@@ -177,6 +182,6 @@ fn Choice.lets_fire(self, spot: Spot, firing: Firing, newest: Hazard) -> Bool {
 }
 
 // When a rule's hazards with this leader are decided.
-fn Choice.turn_of(self, rule: Size, leader: Size) -> (Int, Int) {
+fn Restraints.turn_of(self, rule: Size, leader: Size) -> (Int, Int) {
   (@places[rule], -@places[leader])
 }

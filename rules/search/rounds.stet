@@ -4,7 +4,7 @@ import ../records { Record }
 import ../report { Loop }
 import ../reproduction { is_uninterrupted, reproduces_loop }
 import ../rule_set { RuleSet }
-import ./groups { Group, with_interrupters }
+import ./groups { RuleGroup, with_interrupters }
 import ./intentions { Intentions }
 import ./machine { Machine }
 import ./searches { Search }
@@ -25,7 +25,7 @@ internal fn Rounds.is_empty(self) -> Bool { @found.is_empty() }
 internal fn Rounds.add_from(
   edit self,
   number: Size,
-  group: Group,
+  group: RuleGroup,
   search: Search,
   intentions: Intentions,
 ) {
@@ -63,7 +63,7 @@ internal fn Rounds.complete(
   self,
   earlier: Examples,
   allowance: Int,
-  groups: [Group],
+  groups: [RuleGroup],
   ranked: RuleSet,
   order: Order,
 ) -> (Examples, Int) {
@@ -109,7 +109,7 @@ type Detour { group: Size, machine: Machine, laps: List<Lap> }
 // loop that more priorities would end.
 type Lap { position: Size, route: List<Size>, walk: Walk, is_intended: Bool = false }
 
-fn Detour.new(number: Size, group: Group, rounds: [(Size, Round)], ranked: RuleSet) -> Detour {
+fn Detour.new(number: Size, group: RuleGroup, rounds: [(Size, Round)], ranked: RuleSet) -> Detour {
   machine = Machine(ranked, with_interrupters(ranked, group), rounds.map(each => each.1.record))
   quiet = machine.quiet_state()
   laps = rounds.map(((position, round)) => {
@@ -138,7 +138,7 @@ fn Detour.resume(
     left -= lap.walk.resume(@machine, ranking, left)
     if not lap.walk.is_over() { break }
 
-    if lap.walk.progress is :strayed and not lap.is_intended {
+    if lap.walk.status is :strayed and not lap.is_intended {
       lap.walk = Walk.round(lap.walk.states[0], lap.route)
       lap.is_intended = true
     } else {

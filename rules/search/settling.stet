@@ -8,7 +8,7 @@ import ../rule_set { Priority, RuleSet }
 import ../settlement { Reason, Run, Settlement }
 import ./assurance { has_one_end_each, is_assured, keeps_intentions }
 import ./exploration { Firing }
-import ./groups { Group, groups_of }
+import ./groups { RuleGroup, groups_of }
 import ./intentions { Intentions }
 import ./machine { Machine }
 import ./remedies { Remedy, Survey, remedies_for }
@@ -19,8 +19,8 @@ import ./walks { Walk }
 
 // What the explorations have found. `surveys` has the finished ones that need priorities or loop.
 // The others are `waiting` for another turn, smallest first, or have been `passed_over`.
-type Progress {
-  groups: List<Group>,
+type Explorations {
+  groups: List<RuleGroup>,
   surveys: List<Survey> = [],
   rounds: Rounds = Rounds(),
   waiting: Deque<Task> = Deque(),
@@ -40,7 +40,7 @@ type Proposal {
 }
 
 // Each waiting search is unfinished, and no record costs it more than a step more than the rules.
-spec fn Progress.is_within(self, rule_set: RuleSet) -> Bool {
+spec fn Explorations.is_within(self, rule_set: RuleSet) -> Bool {
   every task in @waiting.items() { task.is_within(rule_set) }
 }
 
@@ -48,20 +48,20 @@ spec fn Task.is_within(self, rule_set: RuleSet) -> Bool {
   not @search.found.is_finished and @search.machine.rule_count() <= rule_set.rules.size
 }
 
-spec fn Progress.unfinished_count(self) -> Int { @passed_over.size + @waiting.size }
+spec fn Explorations.unfinished_count(self) -> Int { @passed_over.size + @waiting.size }
 
 // How many searches have been put away as finished in this call.
 spec fn searches_finished() -> Int {
-  Progress.learn_from.calls.sum(call => if call.result is some(none) { 1 } else { 0 })
+  Explorations.learn_from.calls.sum(call => if call.result is some(none) { 1 } else { 0 })
 }
 
 // It was made after the last search that has finished.
-spec fn Proposal.covers(self, progress: Progress) -> Bool {
-  @survey_count == progress.surveys.size and @unexplored.size == progress.unfinished_count()
+spec fn Proposal.covers(self, explored: Explorations) -> Bool {
+  @survey_count == explored.surveys.size and @unexplored.size == explored.unfinished_count()
 }
 
-spec fn Proposal.is_current(self, progress: Progress) -> Bool {
-  @covers(progress) and @examples.incomplete.is_empty()
+spec fn Proposal.is_current(self, explored: Explorations) -> Bool {
+  @covers(explored) and @examples.incomplete.is_empty()
 }
 
 pub fn settle(rule_set: RuleSet, order: Order, budget: Int) -> Settlement {
@@ -76,26 +76,26 @@ pub fn settle(rule_set: RuleSet, order: Order, budget: Int) -> Settlement {
   // It's only settled if as many searches finished as there are groups.
   claim if result.verdict() == :settled { searches_finished() == groups_of(rule_set).size }
 
-  var progress = Progress { groups: groups_of(rule_set) }, proposal = Proposal {}
-  var left = budget - progress.take_first_turns(budget, rule_set, order)
-  left -= proposal.revise(progress, left, rule_set, order)
-  while progress.waiting.first() is some(task) and task.search.found.next_cost <= left {
+  var explored = Explorations { groups: groups_of(rule_set) }, proposal = Proposal {}
+  var left = budget - explored.take_first_turns(budget, rule_set, order)
+  left -= proposal.revise(explored, left, rule_set, order)
+  while explored.waiting.first() is some(task) and task.search.found.next_cost <= left {
     invariant left >= 0 and budget - left == steps_taken()
-    invariant progress.is_within(rule_set)
-    invariant proposal.is_current(progress) or left < 2
-    invariant proposal.covers(progress) or not proposal.examples.loops.is_empty()
-    invariant searches_finished() + progress.unfinished_count() == progress.groups.size
+    invariant explored.is_within(rule_set)
+    invariant proposal.is_current(explored) or left < 2
+    invariant proposal.covers(explored) or not proposal.examples.loops.is_empty()
+    invariant searches_finished() + explored.unfinished_count() == explored.groups.size
 
-    left -= progress.explore_further(left, rule_set, order)
-    left -= proposal.revise(progress, left, rule_set, order)
+    left -= explored.explore_further(left, rule_set, order)
+    left -= proposal.revise(explored, left, rule_set, order)
   }
 
-  if progress.waiting.is_empty() and not progress.passed_over.is_empty() {
+  if explored.waiting.is_empty() and not explored.passed_over.is_empty() {
     panic("a group that's too large can't finish")
   }
 
-  found = proposal.settlement(progress, budget - left, rule_set, order)
-  if not is_enough(found, progress.surveys[..proposal.survey_count], rule_set, order) {
+  found = proposal.settlement(explored, budget - left, rule_set, order)
+  if not is_enough(found, explored.surveys[..proposal.survey_count], rule_set, order) {
     panic("the priorities leave a record free to miss its intended result")
   }
 
@@ -104,27 +104,27 @@ pub fn settle(rule_set: RuleSet, order: Order, budget: Int) -> Settlement {
 
 fn Proposal.settlement(
   self,
-  progress: Progress,
+  explored: Explorations,
   steps: Int,
   rule_set: RuleSet,
   order: Order,
 ) -> Settlement {
-  proved require progress.groups.all(group => not group.own.is_empty())
+  proved require explored.groups.all(group => not group.own.is_empty())
 
   claim result.steps == steps and (@examples.loops.is_empty() or not result.loops.is_empty())
   claim result.unfinished.is_empty() == (@unexplored.is_empty() and @examples.incomplete.is_empty())
 
   Settlement {
     order: rule_set.names_of(order.rules),
-    reasons: @remedies.map(remedy => reason_for(remedy, progress.surveys, rule_set)),
+    reasons: @remedies.map(remedy => reason_for(remedy, explored.surveys, rule_set)),
     loops: @examples.shown(),
-    unfinished: rule_set.names_of(own_rules(@unexplored + @examples.incomplete, progress.groups)),
+    unfinished: rule_set.names_of(own_rules(@unexplored + @examples.incomplete, explored.groups)),
     steps,
   }
 }
 
 // The own rules of the groups with these numbers, as they're listed.
-fn own_rules(numbers: [Size], groups: [Group]) -> List<Size> {
+fn own_rules(numbers: [Size], groups: [RuleGroup]) -> List<Size> {
   claim if groups.all(group => not group.own.is_empty()) { result.is_empty() == numbers.is_empty() }
 
   var rules = Set<Size>()
@@ -153,7 +153,7 @@ fn is_enough(settlement: Settlement, surveys: [Survey], rule_set: RuleSet, order
 
 // Gives each group its share, and returns the steps that they took. An eighth of the budget is kept
 // back, so that there are steps to complete the loops that they meet.
-fn Progress.take_first_turns(edit self, budget: Int, rule_set: RuleSet, order: Order) -> Int {
+fn Explorations.take_first_turns(edit self, budget: Int, rule_set: RuleSet, order: Order) -> Int {
   require budget >= 0
 
   claim 0 <= result <= budget and result == steps_taken()
@@ -188,7 +188,7 @@ fn Progress.take_first_turns(edit self, budget: Int, rule_set: RuleSet, order: O
 
 // Goes on with one exploration after another, until one doesn't finish, and returns the steps that
 // they took. One that finishes may give the loops more to wait for, so the later ones leave half.
-fn Progress.explore_further(edit self, allowance: Int, rule_set: RuleSet, order: Order) -> Int {
+fn Explorations.explore_further(edit self, allowance: Int, rule_set: RuleSet, order: Order) -> Int {
   require allowance >= 0
 
   claim 0 <= result <= allowance and result == steps_taken()
@@ -215,7 +215,7 @@ fn Progress.explore_further(edit self, allowance: Int, rule_set: RuleSet, order:
 }
 
 // Keeps what's needed of a search that has had a turn, and gives it back if it isn't finished.
-fn Progress.learn_from(edit self, take task: Task, order: Order) -> Task? {
+fn Explorations.learn_from(edit self, take task: Task, order: Order) -> Task? {
   claim identical(result, if (old task).search.found.is_finished { none } else { old task })
   claim identical(@waiting, old @waiting)
 
@@ -232,7 +232,7 @@ fn Progress.learn_from(edit self, take task: Task, order: Order) -> Task? {
 // Chooses the priorities afresh, completes the loops, and returns the steps that that took.
 fn Proposal.revise(
   edit self,
-  progress: Progress,
+  explored: Explorations,
   allowance: Int,
   rule_set: RuleSet,
   order: Order,
@@ -240,13 +240,13 @@ fn Proposal.revise(
   require allowance >= 0
 
   claim 0 <= result <= allowance and result == steps_taken()
-  claim @is_current(progress) or allowance - result < 2
-  claim @covers(progress) or not @examples.loops.is_empty()
+  claim @is_current(explored) or allowance - result < 2
+  claim @covers(explored) or not @examples.loops.is_empty()
 
-  remedies = remedies_for(progress.surveys, rule_set.ranking, order)
+  remedies = remedies_for(explored.surveys, rule_set.ranking, order)
   ranked = rule_set.with_more(remedies.map(remedy => priority_of(remedy, rule_set)))
     else panic("every priority follows the order")
-  (examples, taken) = progress.rounds.complete(@examples, allowance, progress.groups, ranked, order)
+  (examples, taken) = explored.rounds.complete(@examples, allowance, explored.groups, ranked, order)
 
   // A group that finishes with the last of the steps mustn't cost a smaller one its loop.
   if not examples.incomplete.is_empty()
@@ -254,8 +254,8 @@ fn Proposal.revise(
     return taken
   }
 
-  unexplored = progress.passed_over + progress.waiting.map(task => task.number)
-  self = Proposal { survey_count: progress.surveys.size, remedies, examples, unexplored }
+  unexplored = explored.passed_over + explored.waiting.map(task => task.number)
+  self = Proposal { survey_count: explored.surveys.size, remedies, examples, unexplored }
   taken
 }
 

@@ -1,13 +1,13 @@
 // How a budget is counted, and shared among the groups.
 import ../rule_set { RuleSet }
 import ./classes { classes_of }
-import ./groups { Group }
+import ./groups { RuleGroup }
 import ./searches { Search }
 import ./walks { Walk }
 
 internal data Extent { fewest_states: F64, most_starts: F64 }
 
-internal fn Extent.new(rule_set: RuleSet, group: Group) -> Extent {
+internal fn Extent.new(rule_set: RuleSet, group: RuleGroup) -> Extent {
   classes = classes_of(rule_set, group)
   Extent { fewest_states: classes.fewest_states(), most_starts: classes.most_starts() }
 }
@@ -17,7 +17,7 @@ internal fn Extent.is_too_large(self, budget: Int) -> Bool { @fewest_states > F6
 
 // The groups' numbers, in the order of their turns. That puts a group after those that feed it, so
 // that a fault is reported with the fewest fields.
-internal fn smallest_first(groups: [Group], sizes: [Extent]) -> List<Size> {
+internal fn smallest_first(groups: [RuleGroup], sizes: [Extent]) -> List<Size> {
   List
     .filled_by(groups.size, number => Size(number))
     .sorted_by(number => (sizes[number].most_starts, groups[number].rules.size))

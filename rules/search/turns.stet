@@ -16,7 +16,7 @@ type Purse { left: Int, held: Int = 0, is_closed: Bool = false } where 0 <= held
 fn next_horizon(horizon: Int) -> Int { horizon + horizon / 8 + 1 }
 
 // Takes rounds until every group is finished, or the budget doesn't cover the next turn.
-fn take_rounds(groups: [Group], budget: Int, edit findings: Findings) -> Schedule {
+fn take_rounds(groups: [RuleGroup], budget: Int, edit findings: Findings) -> Schedule {
   require budget >= 0
 
   claim result.left >= 0 and result.left + total_steps(result.awake) == budget
@@ -64,7 +64,7 @@ fn take_rounds(groups: [Group], budget: Int, edit findings: Findings) -> Schedul
 fn wake(
   edit asleep: List<Size>,
   reach: F64,
-  groups: [Group],
+  groups: [RuleGroup],
   sizes: [Extent],
   rule_set: RuleSet,
 ) -> List<Inquiry> {

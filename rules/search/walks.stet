@@ -10,18 +10,18 @@ internal type Walk {
   internal readonly states: List<State>,
   internal readonly fired: List<Size> = [],
   internal readonly steps: Int = 0,
-  internal readonly progress: Progress = :under_way,
+  internal readonly status: WalkStatus = :under_way,
   goal: Goal,
   route: List<Size>,
   done: Size = 0,                  // How many of the route's rules it has fired, in this lap.
   seen: Set<State>,                // The states since the last of those.
   laps: Map<State, Size> = Map(),  // Where each lap began, and its position in `states`.
 }
-  claim @steps == 2 * @fired.size + if @progress is :stuck { 1 } else { 0 }
+  claim @steps == 2 * @fired.size + if @status is :stuck { 1 } else { 0 }
 
 type Goal = round | outcome(BitSet)
 
-internal type Progress =
+internal type WalkStatus =
   | under_way
   | stuck            // It looked, and had nothing to fire.
   | strayed          // Some other rules went round.
@@ -39,17 +39,17 @@ internal fn Walk.to_outcome(start: State, route: [Size], waits: BitSet) -> Walk 
   Walk { states: [start], goal: :outcome(waits), route, seen: Set.of([start]) }
 }
 
-internal fn Walk.is_over(self) -> Bool { @progress is not :under_way }
+internal fn Walk.is_over(self) -> Bool { @status is not :under_way }
 
 // Where a search should begin, to complete what the walk couldn't.
 internal fn Walk.states_to_search(self) -> [State] {
   if @goal is not :round { return @states }
-  if @progress is :came_back(_) { [] } else { @states[..1] }
+  if @status is :came_back(_) { [] } else { @states[..1] }
 }
 
 // If it has come round to a state that it passed, that one's position in `states`.
 internal fn Walk.start_of_cycle(self) -> Size? {
-  match @progress {
+  match @status {
     :came_back(at) => at
     :strayed => @states[..@fired.size].find_last_where(state => state == @end())
     :under_way | :stuck => none
@@ -75,7 +75,7 @@ fn Walk.advance(edit self, machine: Machine, ranking: Ranking) {
 
   rule = @pick(ranking.foremost(machine.able_rules(@end())), ranking) else {
     @steps += 1
-    @progress = :stuck
+    @status = :stuck
     return
   }
 
@@ -88,9 +88,9 @@ fn Walk.advance(edit self, machine: Machine, ranking: Ranking) {
     @seen.clear()
   }
 
-  if not @seen.add(state) { @progress = :strayed }
+  if not @seen.add(state) { @status = :strayed }
   if @goal is :round and @done == @route.size {
-    if @laps.get(state) is some(at) { @progress = :came_back(at) }
+    if @laps.get(state) is some(at) { @status = :came_back(at) }
     @laps[state] = @fired.size
     @done = 0
   }

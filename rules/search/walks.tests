@@ -18,6 +18,6 @@ test "a walk goes the same way, in the same steps, however often it's resumed" {
   start = machine.state_of(Record([("f", :category("x")), ("g", :blank)]), machine.quiet_state())
   var walk = Walk.round(start, [0, 1])
   while not walk.is_over() { _ = walk.resume(machine, rule_set.ranking, portion) }
-  expect walk.fired == [2, 0, 2, 1, 2, 0, 2, 1] and walk.progress == :came_back(4)
+  expect walk.fired == [2, 0, 2, 1, 2, 0, 2, 1] and walk.status == :came_back(4)
   expect walk.steps == 16
 }
