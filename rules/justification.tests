@@ -43,11 +43,11 @@ test "the intended run has to fire the earliest rule, and settle" {
 test "a priority is needless if the other run has to wait without it" {
   expect not accepts([stray()], [("az", "ay")])
   expect not accepts([stray(), stray()])
-  round = reason("az", "ab", run(["ab", "ba"], "a", true))
-  expect accepts([round])
-  expect not accepts([round], [("ay", "ab")])
-  expect not accepts([round], [("bz", "ba")])
-  expect not accepts([reason("bz", "ba", round.other)], [("az", "ay"), ("ay", "ab")])
+  looping = reason("az", "ab", run(["ab", "ba"], "a", true))
+  expect accepts([looping])
+  expect not accepts([looping], [("ay", "ab")])
+  expect not accepts([looping], [("bz", "ba")])
+  expect not accepts([reason("bz", "ba", looping.other)], [("az", "ay"), ("ay", "ab")])
 }
 
 test "a priority has to follow the order, and be accepted" {

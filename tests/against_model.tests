@@ -183,22 +183,22 @@ test "every two rules whose order decides a record's result are in a reported co
 test "without loops, taking one suggestion after another ends every conflict" {
   set_time_limit(120s)
   shape = each(Shape.all)
-  var rounds = 0
+  var taken = 0
   for seed in 0..world_count {
     var world = World(shape, u32(seed))
     if not examine(world.rule_set()).loops.is_empty() { continue }
     while examine(world.rule_set()).conflicts.first() is some(conflict) {
-      outcome = conflict.outcomes[rounds % conflict.outcomes.size]
+      outcome = conflict.outcomes[taken % conflict.outcomes.size]
       priorities = outcome.priorities else panic("there are no loops")
       expect not priorities.is_empty()
       world = world.with_priorities(priorities)
-      rounds += 1
+      taken += 1
     }
 
     expect world.model.is_order_independent(world.model.all_rules())
   }
 
-  expect rounds > world_count / 10
+  expect taken > world_count / 10
 }
 
 // A budget that cuts an exploration off at just the wrong state is rare, so this tries them all.

@@ -23,7 +23,7 @@ fn Completion.new(take leads: List<Lead>, group: RuleGroup, rule_set: RuleSet) -
   Completion { leads, walks, search: Search(wider) }
 }
 
-// A walk round each loop, and one to each outcome of a conflict.
+// A walk around each loop, and one to each outcome of a conflict.
 fn walks_for(leads: [Lead], group: RuleGroup, machine: Machine, ranking: Ranking) -> List<Walk> {
   claim every walk in result { walk.steps == 0 }
 
@@ -32,7 +32,7 @@ fn walks_for(leads: [Lead], group: RuleGroup, machine: Machine, ranking: Ranking
   for lead in leads {
     start = machine.state_of(lead.record, quiet)
     match lead.route {
-      :round(rules) => walks.push(Walk.round(start, rules))
+      :cycle(rules) => walks.push(Walk.around_loop(start, rules))
       :branches(branches) => {
         // They all take the same waits, or they'd seem to part over a rule that just one waits for.
         var waits = ranking.above_any(branches.flat_map(rules => rules))

@@ -1,7 +1,7 @@
 // What follows for whole runs of firings, given that each state's fate is right.
 part of fates
 
-// A state that's sure of an outcome can't leave what was explored, go round, or settle elsewhere.
+// A state that's sure of an outcome can't leave what was explored, loop, or settle elsewhere.
 internal proof fn sure_states_end_there(
   fates: Fates,
   found: Exploration,

@@ -25,7 +25,7 @@ type Lead { record: Record, route: Route, topics: List<Topic> }
 type Topic = looping(u32) | disputed((u32, u32))
 
 // The firings of a loop, or those that lead to each outcome of a conflict.
-type Route = round(List<Size>) | branches(List<List<Size>>)
+type Route = cycle(List<Size>) | branches(List<List<Size>>)
 
 // A conflict whose record leads beyond what has been explored. More steps could give it other
 // outcomes, rules or priorities, so it's kept out of the report while its search may go on.
@@ -69,7 +69,7 @@ fn Findings.add_from(edit self, search: Search, ignored: Set<u32>) -> Harvest {
       harvest.has_added = true
     } else {
       topics = rules.map(rule => Topic.looping(u32(rule)))
-      harvest.leads.push(Lead { record, route: :round(rules), topics })
+      harvest.leads.push(Lead { record, route: :cycle(rules), topics })
     }
   }
 

@@ -125,7 +125,7 @@ fn Restraints.first_harm(self, batches: [[Hazard]]) -> Harm? {
       firings = if survey.strays(hazard.spot.state, hazard.firing) {
         [hazard.firing] + survey.intentions.run_from(hazard.firing.target)
       } else {
-        @way_round(hazard, newest, edit searched) else continue
+        @way_to_cycle(hazard, newest, edit searched) else continue
       }
 
       return Harm { spot: hazard.spot, firings }
@@ -137,7 +137,7 @@ fn Restraints.first_harm(self, batches: [[Hazard]]) -> Harm? {
 
 // Searches depth first for firings that begin with the hazard's, and come back to a state that they
 // have passed. There's none from the states that were `searched` before.
-fn Restraints.way_round(
+fn Restraints.way_to_cycle(
   self,
   hazard: Hazard,
   newest: Hazard,

@@ -12,7 +12,7 @@ import ./groups { RuleGroup, groups_of }
 import ./intentions { Intentions }
 import ./machine { Machine }
 import ./remedies { Remedy, Survey, remedies_for }
-import ./rounds { Examples, Rounds }
+import ./intended_loops { Examples, IntendedLoops }
 import ./searches { Search }
 import ./shares { Extent, allowance, reserve_of, smallest_first, steps_taken }
 import ./walks { Walk }
@@ -22,7 +22,7 @@ import ./walks { Walk }
 type Explorations {
   groups: List<RuleGroup>,
   surveys: List<Survey> = [],
-  rounds: Rounds = Rounds(),
+  loops: IntendedLoops = IntendedLoops(),
   waiting: Deque<Task> = Deque(),
   passed_over: List<Size> = [],
 }
@@ -170,7 +170,7 @@ fn Explorations.take_first_turns(edit self, budget: Int, rule_set: RuleSet, orde
     invariant searches_finished() + @unfinished_count() == (old self).unfinished_count() + done
 
     share = allowance(left, turns.size - done, reserve, sizes[number].most_starts)
-    to_explore = if @rounds.is_empty() { share } else { min(share, reserve) }
+    to_explore = if @loops.is_empty() { share } else { min(share, reserve) }
     var search = Search(Machine(rule_set, @groups[number]))
     left -= search.resume(rule_set.ranking, to_explore)
     task = @learn_from(Task { number, search }, order) else continue
@@ -208,7 +208,7 @@ fn Explorations.explore_further(edit self, allowance: Int, rule_set: RuleSet, or
       break
     }
 
-    turn = if @rounds.is_empty() { left } else { left / 2 }
+    turn = if @loops.is_empty() { left } else { left / 2 }
   }
 
   allowance - left
@@ -222,7 +222,7 @@ fn Explorations.learn_from(edit self, take task: Task, order: Order) -> Task? {
   if task.search.verdict() == :order_independent { return none }
 
   intentions = Intentions(task.search.found, order)
-  @rounds.add_from(task.number, @groups[task.number], task.search, intentions)
+  @loops.add_from(task.number, @groups[task.number], task.search, intentions)
   if not task.search.found.is_finished { return task }
 
   @surveys.push(Survey { search: task.search, intentions })
@@ -246,7 +246,7 @@ fn Proposal.revise(
   remedies = remedies_for(explored.surveys, rule_set.ranking, order)
   ranked = rule_set.with_more(remedies.map(remedy => priority_of(remedy, rule_set)))
     else panic("every priority follows the order")
-  (examples, taken) = explored.rounds.complete(@examples, allowance, explored.groups, ranked, order)
+  (examples, taken) = explored.loops.complete(@examples, allowance, explored.groups, ranked, order)
 
   // A group that finishes with the last of the steps mustn't cost a smaller one its loop.
   if not examples.incomplete.is_empty()

@@ -19,19 +19,19 @@ internal type Walk {
 }
   claim @steps == 2 * @fired.size + if @status is :stuck { 1 } else { 0 }
 
-type Goal = round | outcome(BitSet)
+type Goal = cycle | outcome(BitSet)
 
 internal type WalkStatus =
   | under_way
   | stuck            // It looked, and had nothing to fire.
-  | strayed          // Some other rules went round.
+  | strayed          // Some other rules looped.
   | came_back(Size)  // The walk repeats from this position in `states`.
 
 // Fires a loop's rules again and again, each after those with priority over it, until the whole
 // state comes back.
-internal fn Walk.round(start: State, route: [Size]) -> Walk {
+internal fn Walk.around_loop(start: State, route: [Size]) -> Walk {
   laps = Map.of_pairs([(start, Size(0))])
-  Walk { states: [start], goal: :round, route, seen: Set.of([start]), laps }
+  Walk { states: [start], goal: :cycle, route, seen: Set.of([start]), laps }
 }
 
 // Fires each rule after the `waits`, and then any others until the state is settled.
@@ -43,11 +43,11 @@ internal fn Walk.is_over(self) -> Bool { @status is not :under_way }
 
 // Where a search should begin, to complete what the walk couldn't.
 internal fn Walk.states_to_search(self) -> [State] {
-  if @goal is not :round { return @states }
+  if @goal is not :cycle { return @states }
   if @status is :came_back(_) { [] } else { @states[..1] }
 }
 
-// If it has come round to a state that it passed, that one's position in `states`.
+// If it has come back to a state that it passed, that one's position in `states`.
 internal fn Walk.start_of_cycle(self) -> Size? {
   match @status {
     :came_back(at) => at
@@ -89,7 +89,7 @@ fn Walk.advance(edit self, machine: Machine, ranking: Ranking) {
   }
 
   if not @seen.add(state) { @status = :strayed }
-  if @goal is :round and @done == @route.size {
+  if @goal is :cycle and @done == @route.size {
     if @laps.get(state) is some(at) { @status = :came_back(at) }
     @laps[state] = @fired.size
     @done = 0
@@ -100,7 +100,7 @@ fn Walk.advance(edit self, machine: Machine, ranking: Ranking) {
 fn Walk.pick(self, ready: [Size], ranking: Ranking) -> Size? {
   next = @route.get(@done) else return ready.first()
   waits = match @goal {
-    :round => ranking.above_any([next])
+    :cycle => ranking.above_any([next])
     :outcome(waits) => waits
   }
 

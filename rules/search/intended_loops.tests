@@ -6,20 +6,20 @@ fn follower() -> Rule { Rule("follow").set_from("g", "f") }
 
 type Sample { rules: List<Rule>, examples: Examples = Examples {}, steps: Int = 0 }
 
-// Finds the rounds with no priorities, and completes them with these.
+// Finds the loops with no priorities, and completes them with these.
 fn Sample.complete(edit self, pairs: [(Str, Str)], allowance: Int = 1_000) -> List<Text> {
   fields = categories(["f", "g", "h"])
   plain = RuleSet(fields, @rules)
   ranked = RuleSet(fields, @rules, ranks(pairs))
   (order, groups) = (Order(ranked, [], []), groups_of(plain))
-  var rounds = Rounds()
+  var loops = IntendedLoops()
   for number in List.filled_by(groups.size, at => Size(at)).sorted_by(at => groups[at].rules.size) {
     var search = Search(Machine(plain, groups[number]))
     _ = search.resume(plain.ranking, 10_000)
-    rounds.add_from(number, groups[number], search, Intentions(search.found, order))
+    loops.add_from(number, groups[number], search, Intentions(search.found, order))
   }
 
-  (@examples, @steps) = rounds.complete(@examples, allowance, groups, ranked, order)
+  (@examples, @steps) = loops.complete(@examples, allowance, groups, ranked, order)
   expect @examples.shown().all(example => reproduces_loop(ranked, example))
   @examples.shown().map(example => example.firings.sorted().join(" "))
 }
@@ -49,7 +49,7 @@ fn restless() -> List<Rule> {
   ]
 }
 
-test "if the waits go round by themselves, the intended run is shown" {
+test "if the waits loop by themselves, the intended run is shown" {
   waits = ["undo", "to x", "to y"].flat_map(name => ["ab", "ba"].map(flip => (name, flip)))
   stop = Rule("stop").if_is("f", "a").if_is("g", "x").set("g", "done")
   var ending = Sample { rules: [stop] + restless() + moves(["ab", "ba"]) }

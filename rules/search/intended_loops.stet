@@ -12,17 +12,17 @@ import ./shares { steps_taken }
 import ./walks { Walk }
 
 // A loop on just the fields of the group with that number.
-type Round { group: Size, record: Record, rules: List<Size> }
+type IntendedLoop { group: Size, record: Record, rules: List<Size> }
 
 // The loops that are worth showing, and all the rules in them.
-internal type Rounds { found: List<Round>, blamed: Set<Size> }
+internal type IntendedLoops { found: List<IntendedLoop>, blamed: Set<Size> }
 
-internal fn Rounds.new() -> Rounds { Rounds { found: [], blamed: Set() } }
+internal fn IntendedLoops.new() -> IntendedLoops { IntendedLoops { found: [], blamed: Set() } }
 
-internal fn Rounds.is_empty(self) -> Bool { @found.is_empty() }
+internal fn IntendedLoops.is_empty(self) -> Bool { @found.is_empty() }
 
 // Adds each of the group's loops that has a new rule, unless it just follows a feeder's loop.
-internal fn Rounds.add_from(
+internal fn IntendedLoops.add_from(
   edit self,
   number: Size,
   group: RuleGroup,
@@ -35,11 +35,11 @@ internal fn Rounds.add_from(
     if rules.all(rule => @blamed.has(rule)) { continue }
     if rules.any(rule => @blamed.has(rule) and not own.has(rule)) { continue }
     @blamed.extend(rules)
-    @found.push(Round { group: number, record: search.record(start), rules })
+    @found.push(IntendedLoop { group: number, record: search.record(start), rules })
   }
 }
 
-// `loops` has each round that's complete, by its position. `incomplete` has the others' groups.
+// `loops` has each loop that's complete, by its position. `incomplete` has the others' groups.
 internal data Examples { loops: Map<Size, Loop> = Map(), incomplete: List<Size> = [] }
 
 // The loops, apart from any whose rules are all in earlier ones.
@@ -57,9 +57,9 @@ internal fn Examples.shown(self) -> List<Loop> {
   shown
 }
 
-// Completes each round with the rules that it waits for, as far as the allowance goes, and returns
+// Completes each loop with the rules that it waits for, as far as the allowance goes, and returns
 // the steps that it took. `ranked` has the added priorities, and `earlier` was made for other ones.
-internal fn Rounds.complete(
+internal fn IntendedLoops.complete(
   self,
   earlier: Examples,
   allowance: Int,
@@ -72,20 +72,20 @@ internal fn Rounds.complete(
   claim 0 <= result.1 <= allowance and result.1 == steps_taken()
   claim result.0.incomplete.is_empty() or allowance - result.1 < 2
 
-  var loops = Map<Size, Loop>(), waiting = Map<Size, List<(Size, Round)>>()
-  for position, round in @found {
-    firings = ranked.names_of(round.rules)
-    if is_uninterrupted(ranked, round.record, firings) {
-      loops[position] = Loop { record: round.record, firings }
+  var loops = Map<Size, Loop>(), waiting = Map<Size, List<(Size, IntendedLoop)>>()
+  for position, intended in @found {
+    firings = ranked.names_of(intended.rules)
+    if is_uninterrupted(ranked, intended.record, firings) {
+      loops[position] = Loop { record: intended.record, firings }
     } else if earlier.loops.get(position) is some(example) and reproduces_loop(ranked, example) {
       loops[position] = example
     } else {
-      waiting.get_or_insert(round.group, []).push((position, round))
+      waiting.get_or_insert(intended.group, []).push((position, intended))
     }
   }
 
   // The groups take turns that double in length, so a long walk can't starve a short one.
-  var detours = waiting.map((number, rounds) => Detour(number, groups[number], rounds, ranked))
+  var detours = waiting.map((number, found) => Detour(number, groups[number], found, ranked))
   var left = allowance, turn = 2
   while left >= 2 and not detours.is_empty() {
     invariant 0 <= left <= allowance and allowance - left == steps_taken() and turn >= 0
@@ -101,20 +101,25 @@ internal fn Rounds.complete(
   (Examples { loops, incomplete: detours.map(detour => detour.group) }, allowance - left)
 }
 
-// The walks that are left for one group's rounds, the next one last. `machine` has the wider group.
+// The walks that are left for one group's loops, the next one last. `machine` has the wider group.
 type Detour { group: Size, machine: Machine, laps: List<Lap> }
 
-// A walk for the round at that position. At first it fires just the rules that it has to wait for.
-// If those go round by themselves, it starts again as an intended run, so what's shown is never a
+// A walk for the loop at that position. At first it fires just the rules that it has to wait for.
+// If those loop by themselves, it starts again as an intended run, so what's shown is never a
 // loop that more priorities would end.
 type Lap { position: Size, route: List<Size>, walk: Walk, is_intended: Bool = false }
 
-fn Detour.new(number: Size, group: RuleGroup, rounds: [(Size, Round)], ranked: RuleSet) -> Detour {
-  machine = Machine(ranked, with_interrupters(ranked, group), rounds.map(each => each.1.record))
+fn Detour.new(
+  number: Size,
+  group: RuleGroup,
+  found: [(Size, IntendedLoop)],
+  ranked: RuleSet,
+) -> Detour {
+  machine = Machine(ranked, with_interrupters(ranked, group), found.map(each => each.1.record))
   quiet = machine.quiet_state()
-  laps = rounds.map(((position, round)) => {
-    walk = Walk.round(machine.state_of(round.record, quiet), round.rules)
-    Lap { position, route: round.rules, walk }
+  laps = found.map(((position, intended)) => {
+    walk = Walk.around_loop(machine.state_of(intended.record, quiet), intended.rules)
+    Lap { position, route: intended.rules, walk }
   })
 
   Detour { group: number, machine, laps: laps.reversed() }
@@ -139,7 +144,7 @@ fn Detour.resume(
     if not lap.walk.is_over() { break }
 
     if lap.walk.status is :strayed and not lap.is_intended {
-      lap.walk = Walk.round(lap.walk.states[0], lap.route)
+      lap.walk = Walk.around_loop(lap.walk.states[0], lap.route)
       lap.is_intended = true
     } else {
       start = lap.walk.start_of_cycle() else panic("a loop always has a rule that can fire")
