@@ -55,56 +55,6 @@ pub fn Report.verdict(self) -> Verdict {
   :order_independent
 }
 
-// Takes back the independence of each group that feeds a faulty or unfinished one. A group's
-// `fed_by` has the rules that feed it through others too, so one pass is enough.
-internal fn Report.with_feeders_marked(take self) -> Report {
-  claim result.groups.sum(group => group.steps) == (old @groups).sum(group => group.steps)
-  claim result.groups.all(group => group.is_finished) == (old @groups).all(each => each.is_finished)
-  claim every group in result.groups {
-    if group.verdict == :order_independent { (old @groups).has(group) }
-  }
-
-  claim every group in result.groups {
-    every fed in result.groups {
-      if group.verdict == :order_independent and group.rules.any(rule => fed.fed_by.has(rule)) {
-        fed.is_finished and fed.verdict != :faulty
-      }
-    }
-  }
-
-  feeders = feeders_of_faulty_or_unfinished(@groups)
-  @groups = @groups.map(group => {
-    is_marked = group.verdict == :order_independent and group.rules.any(rule => feeders.has(rule))
-    Group { ..group, verdict: if is_marked { :feeds_faulty_or_unfinished } else { group.verdict } }
-  })
-
-  // No independent rule is among the feeders, and all that feed a faulty or unfinished group are.
-  prove every group in @groups {
-    if group.verdict == :order_independent { group.rules.all(rule => not feeders.has(rule)) }
-  }
-
-  prove every fed in @groups {
-    if fed.verdict == :faulty or not fed.is_finished { fed.fed_by.all(rule => feeders.has(rule)) }
-  }
-
-  self
-}
-
-fn feeders_of_faulty_or_unfinished(groups: [Group]) -> Set<Text> {
-  claim every group in groups {
-    if group.verdict == :faulty or not group.is_finished {
-      group.fed_by.all(rule => result.has(rule))
-    }
-  }
-
-  var feeders = Set<Text>()
-  for group in groups {
-    if group.verdict == :faulty or not group.is_finished { feeders.extend(group.fed_by) }
-  }
-
-  feeders
-}
-
 Report is Shown {
   fn text(self) -> Text {
     var parts = @loops.map(each => "{each}") + @conflicts.map(each => "{each}")

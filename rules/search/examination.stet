@@ -1,10 +1,10 @@
 // Shares the budget among the groups, explores each, and gives its verdict.
-part completions, findings, inquiries, turns
+part completions, findings, inquiries, turns, verdicts
 
 import bitset { BitSet }
 import ../ranking { Ranking }
 import ../records { Record }
-import ../report { Conflict, GroupVerdict, Loop, Outcome, Report }
+import ../report { Conflict, Group, GroupVerdict, Loop, Outcome, Report }
 import ../reproduction { is_uninterrupted }
 import ../rule_set { Priority, RuleSet }
 import ./conflicts { Disputes, Fork, News, find_forks }
@@ -13,7 +13,7 @@ import ./fates { Fates, lists_every_state, no_fault_is_missed }
 import ./groups { RuleGroup, groups_of, with_interrupters }
 import ./loops { find_loops }
 import ./machine { Machine, State }
-import ./searches { Search }
+import ./searches { Search, Soundness }
 import ./shares { Extent, is_spent, reserve_of, smallest_first, steps_taken }
 import ./suggestions { priorities_for }
 import ./walks { Walk }
@@ -40,40 +40,31 @@ pub fn examine(rule_set: RuleSet, budget: Int) -> Report {
   findings.pursued = Pursued()
   var summaries = summaries_of(awake, edit findings)
   var left = unspent
-  spec are_finished = summaries.all(each => each.1.is_finished)
+  spec are_finished = summaries.all(each => each.is_finished)
   reserve = reserve_of(budget, groups.size)
   for done, number in asleep {
     invariant left >= 0 and budget - left == steps_taken()
-    invariant left + summaries.sum(each => each.1.steps) == budget
-    invariant summaries.all(each => is_finished_if_independent(each.1))
+    invariant left + summaries.sum(each => each.steps) == budget
+    invariant summaries.all(each => each.is_finished_if_sound())
     invariant done == 0 or done < asleep.size or is_spent(left, rule_set)
     invariant done > 0
-      or left == unspent and summaries.all(each => each.1.is_finished) == are_finished
+      or left == unspent and summaries.all(each => each.is_finished) == are_finished
 
     inquiry = Inquiry(number, groups[number], rule_set)
     waiting = asleep.size - done
     summary = visit_sleeper(inquiry, left, waiting, reserve, edit findings)
     left -= summary.steps
-    summaries.push((number, summary))
+    summaries.push(summary)
   }
 
-  found = report_of(summaries, findings)
-  prove if summaries.all(each => each.1.is_finished) {
-    found.groups.all(group => group.is_finished)
-  }
-
-  found.with_feeders_marked()
+  Findings { loops, conflicts, .. } = take findings
+  Report { groups: with_verdicts(summaries.sorted_by(each => each.number)), loops, conflicts }
 }
 
-fn summaries_of(
-  take inquiries: List<Inquiry>,
-  edit findings: Findings,
-) -> List<(Size, report.Group)> {
-  claim result.sum(each => each.1.steps) == total_steps(old inquiries)
-  claim result.all(each => is_finished_if_independent(each.1))
-  claim if (old inquiries).all(each => each.is_finished()) {
-    result.all(each => each.1.is_finished)
-  }
+fn summaries_of(take inquiries: List<Inquiry>, edit findings: Findings) -> List<Summary> {
+  claim result.sum(each => each.steps) == total_steps(old inquiries)
+  claim result.all(each => each.is_finished_if_sound())
+  claim if (old inquiries).all(each => each.is_finished()) { result.all(each => each.is_finished) }
 
   for at in 0..inquiries.size {
     invariant if (old inquiries).all(each => each.is_finished()) {
@@ -83,20 +74,7 @@ fn summaries_of(
     inquiries[at].wind_up(edit findings)
   }
 
-  inquiries.map(inquiry => (inquiry.number, inquiry.summary(findings)))
-}
-
-// Each summary comes with its group's number.
-fn report_of(summaries: [(Size, report.Group)], take findings: Findings) -> Report {
-  claim result.groups.sum(group => group.steps) == summaries.sum(each => each.1.steps)
-  claim every group in result.groups { summaries.any(each => each.1 == group) }
-
-  Findings { loops, conflicts, .. } = take findings
-  Report { groups: summaries.sorted_by(each => each.0).map(each => each.1), loops, conflicts }
-}
-
-spec fn is_finished_if_independent(group: report.Group) -> Bool {
-  group.is_finished or group.verdict != :order_independent
+  inquiries.map(inquiry => inquiry.summary(findings))
 }
 
 spec fn total_steps(inquiries: [Inquiry]) -> Int { inquiries.sum(each => each.steps) }

@@ -96,5 +96,5 @@ test "a group stops completing an example once another has shown it" {
 
   _ = second.explore(100, edit findings)
   expect first.complete(100, edit findings) == 0
-  expect first.is_finished() and first.verdict(findings) == :faulty
+  expect first.is_finished() and first.soundness(findings) == :faulty
 }

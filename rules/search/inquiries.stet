@@ -199,19 +199,20 @@ fn Inquiry.has_fault_shown(self, findings: Findings) -> Bool {
 }
 
 // A group is only called faulty if the report has an example to show for it.
-fn Inquiry.verdict(self, findings: Findings) -> GroupVerdict {
-  if not @has_incomplete_example() { return @search.verdict() }
+fn Inquiry.soundness(self, findings: Findings) -> Soundness {
+  if not @has_incomplete_example() { return @search.soundness() }
   if @has_fault_shown(findings) { :faulty } else { :undecided }
 }
 
-fn Inquiry.summary(self, findings: Findings) -> report.Group {
+fn Inquiry.summary(self, findings: Findings) -> Summary {
   claim result.steps == @steps and result.is_finished == @is_finished()
-  claim if result.verdict == :order_independent { result.is_finished }
+  claim result.is_finished_if_sound()
 
-  report.Group {
+  Summary {
+    number: @number,
     rules: findings.rule_set.names_of(@group.own),
     fed_by: findings.rule_set.names_of(@group.feeders()),
-    verdict: @verdict(findings),
+    soundness: @soundness(findings),
     is_finished: @is_finished(),
     steps: @steps,
   }

@@ -1,7 +1,6 @@
 // Keeps an exploration together with its machine and its fates, from one turn to the next.
 import ../ranking { Ranking }
 import ../records { Record }
-import ../report { GroupVerdict }
 import ./exploration { Exploration, StateId }
 import ./fates { Fates, lists_every_state, no_fault_is_missed }
 import ./machine { Machine, State }
@@ -88,9 +87,13 @@ internal fn Search.record(self, state: StateId) -> Record {
   @machine.record(@found.states.key_at(state))
 }
 
-internal fn Search.verdict(self) -> GroupVerdict {
+// A sound group's own fields always end in one way. Its order may still matter to one that it
+// feeds.
+internal type Soundness = sound | faulty | undecided
+
+internal fn Search.soundness(self) -> Soundness {
   // Every start was visited and every firing followed, and none led to a loop or to two outcomes.
-  claim if result == :order_independent {
+  claim if result == :sound {
     @found.has_every_start(@machine)
       and @found.is_complete()
       and if lists_every_state(@fates.components) {
@@ -103,5 +106,5 @@ internal fn Search.verdict(self) -> GroupVerdict {
     no_fault_is_missed(@fates, @found)
   }
 
-  if @found.is_finished { :order_independent } else { :undecided }
+  if @found.is_finished { :sound } else { :undecided }
 }

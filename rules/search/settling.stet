@@ -219,7 +219,7 @@ fn Explorations.learn_from(edit self, take task: Task, order: Order) -> Task? {
   claim identical(result, if (old task).search.found.is_finished { none } else { old task })
   claim identical(@waiting, old @waiting)
 
-  if task.search.verdict() == :order_independent { return none }
+  if task.search.soundness() == :sound { return none }
 
   intentions = Intentions(task.search.found, order)
   @loops.add_from(task.number, @groups[task.number], task.search, intentions)

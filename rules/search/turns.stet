@@ -150,11 +150,11 @@ fn Purse.pay_for(edit self, edit inquiry: Inquiry, wanted: Int, edit findings: F
   free = @left - @held
   @left -= inquiry.take_turn(wanted.clamp(0, free), edit findings)
   if wanted > free and is_spent(@left - @held, findings.rule_set) {
-    @is_closed = inquiry.search.verdict() != :order_independent
+    @is_closed = inquiry.search.soundness() != :sound
   }
 }
 
-// Gives one turn to a group that never woke, and returns its part of the report. The last of the
+// Gives one turn to a group that never woke, and sums it up. The last of the
 // `waiting` ones spends all that's left.
 fn visit_sleeper(
   take inquiry: Inquiry,
@@ -162,13 +162,13 @@ fn visit_sleeper(
   waiting: Int,
   reserve: Int,
   edit findings: Findings,
-) -> report.Group {
+) -> Summary {
   require left >= 0, waiting >= 1, reserve >= 0
   proved require inquiry.steps == 0 and inquiry.is_within(findings.rule_set.rules.size)
 
   claim 0 <= result.steps <= left and result.steps == steps_taken()
   claim waiting > 1 or is_spent(left - result.steps, findings.rule_set)
-  claim is_finished_if_independent(result)
+  claim result.is_finished_if_sound()
 
   _ = inquiry.take_turn(left / waiting, edit findings)
   if inquiry.search.found.is_finished { panic("a group that's too large can't finish") }
