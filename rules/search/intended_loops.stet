@@ -8,7 +8,7 @@ import ./groups { RuleGroup, with_interrupters }
 import ./intentions { Intentions }
 import ./machine { Machine }
 import ./searches { Search }
-import ./shares { steps_taken }
+import ./budget { steps_taken }
 import ./walks { Walk }
 
 // A loop on just the fields of the group with that number.

@@ -7,14 +7,14 @@ import ../order { Order }
 import ../rule_set { Priority, RuleSet }
 import ../settlement { Reason, Run, Settlement }
 import ./assurance { has_one_end_each, is_assured, keeps_intentions }
+import ./budget { Extent, allowance, reserve_of, smallest_first, steps_taken }
 import ./exploration { Firing }
 import ./groups { RuleGroup, groups_of }
+import ./intended_loops { Examples, IntendedLoops }
 import ./intentions { Intentions }
 import ./machine { Machine }
 import ./remedies { Remedy, Survey, remedies_for }
-import ./intended_loops { Examples, IntendedLoops }
 import ./searches { Search }
-import ./shares { Extent, allowance, reserve_of, smallest_first, steps_taken }
 import ./walks { Walk }
 
 // What the explorations have found. `surveys` has the finished ones that need priorities or loop.

@@ -1,4 +1,5 @@
-// Gives the groups their turns, in rounds that each reach an eighth further than the last.
+// How `examine` shares its budget: the groups take turns, in rounds that each reach an eighth
+// further than the last. budget.stet says why settling does it another way.
 //
 // No turn depends on the budget, which only says where they stop. So a larger budget does all that
 // a smaller one did, and can't leave a sound group unfinished that the smaller one finished.
@@ -13,7 +14,30 @@ type Schedule { awake: List<Inquiry>, asleep: List<Size>, left: Int }
 // The steps that are left, of which some are `held` for the groups that are asleep.
 type Purse { left: Int, held: Int = 0, is_closed: Bool = false } where 0 <= held <= left
 
+spec fn total_steps(inquiries: [Inquiry]) -> Int { inquiries.sum(each => each.steps) }
+
+fn is_spent(left: Int, rule_set: RuleSet) -> Bool { left <= max(rule_set.rules.size, 1) }
+
 fn next_horizon(horizon: Int) -> Int { horizon + horizon / 8 + 1 }
+
+// Takes the rounds, and then gives what's left to the groups that never woke.
+fn take_turns(groups: [RuleGroup], budget: Int, edit findings: Findings) -> List<Summary> {
+  require budget >= 0
+
+  spec steps = result.sum(each => each.steps)
+
+  claim steps == steps_taken() and steps <= budget
+  claim result.all(each => each.is_finished) or is_spent(budget - steps, findings.rule_set)
+  claim result.all(each => each.is_finished_if_sound())
+  claim if groups.is_empty() { result.is_empty() }
+
+  Schedule { awake, asleep, left } = take_rounds(groups, budget, edit findings)
+  findings.pursued = Pursued()
+  var summaries = summaries_of(awake, edit findings)
+  reserve = reserve_of(budget, groups.size)
+  summaries.append(visit_sleepers(asleep, groups, left, reserve, edit findings))
+  summaries
+}
 
 // Takes rounds until every group is finished, or the budget doesn't cover the next turn.
 fn take_rounds(groups: [RuleGroup], budget: Int, edit findings: Findings) -> Schedule {
@@ -152,6 +176,56 @@ fn Purse.pay_for(edit self, edit inquiry: Inquiry, wanted: Int, edit findings: F
   if wanted > free and is_spent(@left - @held, findings.rule_set) {
     @is_closed = inquiry.search.soundness() != :sound
   }
+}
+
+// Every inquiry is wound up before any is summed up, since one may show another's lead.
+fn summaries_of(take inquiries: List<Inquiry>, edit findings: Findings) -> List<Summary> {
+  claim result.sum(each => each.steps) == total_steps(old inquiries)
+  claim result.size == old inquiries.size
+  claim result.all(each => each.is_finished_if_sound())
+  claim if (old inquiries).all(each => each.is_finished()) { result.all(each => each.is_finished) }
+
+  for at in 0..inquiries.size {
+    invariant if (old inquiries).all(each => each.is_finished()) {
+      inquiries.all(each => each.is_finished())
+    }
+
+    inquiries[at].wind_up(edit findings)
+  }
+
+  inquiries.map(inquiry => inquiry.summary(findings))
+}
+
+// Explores the groups that never woke one at a time, so that just one is in memory.
+fn visit_sleepers(
+  asleep: [Size],
+  groups: [RuleGroup],
+  allowance: Int,
+  reserve: Int,
+  edit findings: Findings,
+) -> List<Summary> {
+  require allowance >= 0, reserve >= 0
+
+  spec steps = result.sum(each => each.steps)
+
+  claim 0 <= steps <= allowance and steps == steps_taken() and result.size == asleep.size
+  claim asleep.is_empty() or is_spent(allowance - steps, findings.rule_set)
+  claim result.all(each => each.is_finished_if_sound())
+
+  var summaries = List<Summary>(), left = allowance
+  for done, number in asleep {
+    invariant 0 <= left <= allowance and allowance - left == steps_taken()
+    invariant left + summaries.sum(each => each.steps) == allowance
+    invariant summaries.all(each => each.is_finished_if_sound())
+    invariant done == 0 or done < asleep.size or is_spent(left, findings.rule_set)
+
+    inquiry = Inquiry(number, groups[number], findings.rule_set)
+    summary = visit_sleeper(inquiry, left, asleep.size - done, reserve, edit findings)
+    left -= summary.steps
+    summaries.push(summary)
+  }
+
+  summaries
 }
 
 // Gives one turn to a group that never woke, and sums it up. The last of the

@@ -1,4 +1,13 @@
-// How a budget is counted, and shared among the groups.
+// How a budget is counted, and what its two ways of being shared have in common. In both, the
+// smallest group goes first, and half of the steps are reserved for the groups equally.
+//
+// `examine` takes many short turns that don't depend on the budget (examining_turns.stet), because
+// it promises that a larger budget never takes back a rule's independence. It can complete an
+// example as soon as it's met, since the priorities that it waits for are already known.
+//
+// `settle` takes a few long turns that are worked out from the budget (settling_shares.stet), and
+// makes no such promise. Its loops wait for the priorities that it adds, so before it completes
+// them it has to choose those afresh for every finished group. That's too much for each short turn.
 import ../rule_set { RuleSet }
 import ./classes { classes_of }
 import ./groups { RuleGroup }
@@ -31,8 +40,6 @@ internal spec fn steps_taken() -> Int {
   Search.resume.calls.sum(call => call.result else 0)
     + Walk.resume.calls.sum(call => call.result else 0)
 }
-
-internal fn is_spent(left: Int, rule_set: RuleSet) -> Bool { left <= max(rule_set.rules.size, 1) }
 
 // How many of the steps that are left the next of the `waiting` groups may take. If it has a chance
 // of finishing, that's all but a reserve for each later group, and otherwise an equal share. So a
