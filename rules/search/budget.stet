@@ -21,9 +21,6 @@ internal fn Extent.new(rule_set: RuleSet, group: RuleGroup) -> Extent {
   Extent { fewest_states: classes.fewest_states(), most_starts: classes.most_starts() }
 }
 
-// A group is too large if it's sure to have more states than the budget has steps.
-internal fn Extent.is_too_large(self, budget: Int) -> Bool { @fewest_states > F64(budget) }
-
 // The groups' numbers, in the order of their turns. That puts a group after those that feed it, so
 // that a fault is reported with the fewest fields.
 internal fn smallest_first(groups: [RuleGroup], sizes: [Extent]) -> List<Size> {
@@ -39,17 +36,4 @@ internal fn reserve_of(budget: Int, group_count: Size) -> Int { budget / 2 / max
 internal spec fn steps_taken() -> Int {
   Search.resume.calls.sum(call => call.result else 0)
     + Walk.resume.calls.sum(call => call.result else 0)
-}
-
-// How many of the steps that are left the next of the `waiting` groups may take. If it has a chance
-// of finishing, that's all but a reserve for each later group, and otherwise an equal share. So a
-// group that's too large can't starve the others.
-internal fn allowance(left: Int, waiting: Int, reserve: Int, most_starts: F64) -> Int {
-  require left >= 0, waiting >= 1, reserve >= 0
-
-  claim 0 <= result <= left
-
-  share = left / waiting
-  unreserved = left - reserve * (waiting - 1)
-  if F64(unreserved) >= most_starts { max(unreserved, share) } else { share }
 }

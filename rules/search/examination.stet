@@ -1,6 +1,6 @@
 // Examines a rule set. Each group has an inquiry, the inquiries take turns, and their findings and
 // verdicts make the report.
-part completions, findings, inquiries, examining_turns, verdicts
+part completions, examining_turns, findings, inquiries, verdicts
 
 import bitset { BitSet }
 import ../ranking { Ranking }
