@@ -3,10 +3,11 @@
 import ./records { Record, Value }
 import ./reproduction { has_every_writer, is_possible, reproduces_loop }
 import ./rule_set { RuleSet }
+import ./rules { RuleId }
 import ./settlement { Reason, Run, Settlement }
 
 // The rules that can fire on each record that has been met. Long runs pass the same ones often.
-type Known = Map<List<(Text, Value)>, List<Size>>
+type Known = Map<List<(Text, Value)>, List<RuleId>>
 
 // Whether the priorities are accepted together, each is needed, and the loops remain with them.
 pub fn is_justified(rule_set: RuleSet, settlement: Settlement) -> Bool {
@@ -20,7 +21,7 @@ pub fn is_justified(rule_set: RuleSet, settlement: Settlement) -> Bool {
       .all(fields => has_every_writer(rule_set, Set.of(fields)))
 }
 
-fn shows_need(reason: Reason, ranked: RuleSet, order: Set<Size>, edit known: Known) -> Bool {
+fn shows_need(reason: Reason, ranked: RuleSet, order: Set<RuleId>, edit known: Known) -> Bool {
   higher = ranked.number_named(reason.priority.higher) else return false
   lower = ranked.number_named(reason.priority.lower) else return false
   is_intended = happens(reason.intended, reason.record, ranked, edit known, (rule, able) => {
@@ -44,7 +45,7 @@ fn shows_need(reason: Reason, ranked: RuleSet, order: Set<Size>, edit known: Kno
     and (reason.other.comes_back or reason.other.record != reason.intended.record)
 }
 
-fn place_of(rule: Size, order: Set<Size>) -> Size {
+fn place_of(rule: RuleId, order: Set<RuleId>) -> Size {
   order.position(rule) else panic("the order has every rule")
 }
 
@@ -55,7 +56,7 @@ fn happens(
   start: Record,
   rule_set: RuleSet,
   edit known: Known,
-  may_fire: fn(Size, [Size]) -> Bool,
+  may_fire: fn(RuleId, [RuleId]) -> Bool,
 ) -> Bool {
   var record = copy start, has_passed_end = false
   for name in run.firings {
@@ -73,7 +74,7 @@ fn happens(
     }
 }
 
-fn able_on(record: Record, rule_set: RuleSet, edit known: Known) -> List<Size> {
+fn able_on(record: Record, rule_set: RuleSet, edit known: Known) -> List<RuleId> {
   key = record.values.map((field, value) => (field, value))
   known.get_or_insert_by(key, () => rule_set.able(record))
 }

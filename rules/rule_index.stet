@@ -1,7 +1,7 @@
 // Finds the few rules that might fire on a record, so that a large table needn't be tried row by
 // row. Rules are known here by their numbers.
 import ./records { Record, Value }
-import ./rules { Rule }
+import ./rules { Rule, RuleId }
 
 // A field that a record has, and perhaps the value in it.
 type Entry = (Text, Value?)
@@ -17,9 +17,9 @@ spec fn needs_one_of(rule: Rule, entries: [Entry]) -> Bool {
   }
 }
 
-internal type RuleIndex { listed: Map<Entry, List<Size>> }
+internal type RuleIndex { listed: Map<Entry, List<RuleId>> }
 
-spec fn is_listed(listed: Map<Entry, List<Size>>, entry: Entry, number: Int) -> Bool {
+spec fn is_listed(listed: Map<Entry, List<RuleId>>, entry: Entry, number: Int) -> Bool {
   listed.get(entry) is some(numbers) and numbers.any(each => each == number)
 }
 
@@ -73,30 +73,30 @@ fn rarest_need(rule: Rule, demand: Map<Entry, Int>) -> List<Entry> {
   needs.min_by(entries => entries.map(entry => demand[entry]).max() else 0) else []
 }
 
-fn by_entry(needs: [List<Entry>]) -> Map<Entry, List<Size>> {
+fn by_entry(needs: [List<Entry>]) -> Map<Entry, List<RuleId>> {
   claim every number, entries in needs {
     every entry in entries { is_listed(result, entry, number) }
   }
 
-  var listed = Map<Entry, List<Size>>()
+  var listed = Map<Entry, List<RuleId>>()
   for number, entries in needs {
-    for entry in entries { listed.get_or_insert(entry, []).push(number) }
+    for entry in entries { listed.get_or_insert(entry, []).push(RuleId(number)) }
   }
 
   listed
 }
 
 // The rules that are listed under the record's entries, in order.
-internal fn RuleIndex.candidates(self, record: Record) -> List<Size> {
+internal fn RuleIndex.candidates(self, record: Record) -> List<RuleId> {
   claim every number: Int {
     if @leads_to(record, number) { result.any(each => each == number) }
   }
 
-  var found = Set<Size>()
+  var found = Set<RuleId>()
   entries = entries_of(record)
   for done, entry in entries {
     invariant every earlier in entries[..done] {
-      every number: Size {
+      every number: RuleId {
         if is_listed(@listed, earlier, number) { found.has(number) }
       }
     }

@@ -1,10 +1,10 @@
 // A set of rules that has been checked against its fields, and how it runs on a real record.
 import json
 import ./fields { Field }
-import ./ranking { Ranking }
+import ./ranking { Precedence, Ranking }
 import ./records { Record }
 import ./rule_index { RuleIndex }
-import ./rules { Rule }
+import ./rules { Rule, RuleId }
 import ./validation { InvalidRule, is_well_spelled, validate }
 
 // The lower rule waits for as long as the higher one can fire. Priorities chain, so if A is over B
@@ -21,8 +21,8 @@ pub type RuleSet {
   pub readonly rules: List<Rule>,
   internal readonly ranking: Ranking,
   names: Set<Text>,
-  writers: Map<Text, List<Size>>,
-  users: Map<Text, List<Size>>,
+  writers: Map<Text, List<RuleId>>,
+  users: Map<Text, List<RuleId>>,
   index: RuleIndex,
 }
   claim every rule in @rules { is_well_spelled(rule, @fields) }
@@ -30,19 +30,19 @@ pub type RuleSet {
   claim @index.covers(@rules)
 
 // A rule is listed under a field just if it assigns it.
-spec fn are_writers(writers: Map<Text, List<Size>>, rules: [Rule]) -> Bool {
+spec fn are_writers(writers: Map<Text, List<RuleId>>, rules: [Rule]) -> Bool {
   every field, numbers in writers {
     every number in numbers { number < rules.size and rules[number].assigns(field) }
   } and lists_all(writers, rules)
 }
 
-spec fn lists_all(writers: Map<Text, List<Size>>, rules: [Rule]) -> Bool {
+spec fn lists_all(writers: Map<Text, List<RuleId>>, rules: [Rule]) -> Bool {
   every number, rule in rules {
     every assignment in rule.assignments { is_listed(writers, assignment.field, number) }
   }
 }
 
-spec fn is_listed(writers: Map<Text, List<Size>>, field: Str, number: Int) -> Bool {
+spec fn is_listed(writers: Map<Text, List<RuleId>>, field: Str, number: Int) -> Bool {
   writers.get(field) is some(numbers) and numbers.any(each => each == number)
 }
 
@@ -114,21 +114,23 @@ internal fn RuleSet.with_more(self, priorities: [Priority]) -> RuleSet? {
   RuleSet { ..self, ranking }
 }
 
-fn writers_in(rules: [Rule]) -> Map<Text, List<Size>> {
+fn writers_in(rules: [Rule]) -> Map<Text, List<RuleId>> {
   claim are_writers(result, rules)
 
-  var writers = Map<Text, List<Size>>()
+  var writers = Map<Text, List<RuleId>>()
   for number, rule in rules {
-    for assignment in rule.assignments { writers.get_or_insert(assignment.field, []).push(number) }
+    for assignment in rule.assignments {
+      writers.get_or_insert(assignment.field, []).push(RuleId(number))
+    }
   }
 
   writers
 }
 
-fn users_in(rules: [Rule]) -> Map<Text, List<Size>> {
-  var users = Map<Text, List<Size>>()
+fn users_in(rules: [Rule]) -> Map<Text, List<RuleId>> {
+  var users = Map<Text, List<RuleId>>()
   for number, rule in rules {
-    for field in rule.fields() { users.get_or_insert(field, []).push(number) }
+    for field in rule.fields() { users.get_or_insert(field, []).push(RuleId(number)) }
   }
 
   users
@@ -141,16 +143,19 @@ fn rank(names: Set<Text>, priorities: [Priority]) -> Ranking fails InvalidRuleSe
   }
 }
 
-fn pairs_of(priorities: [Priority], names: Set<Text>) -> List<(Int, Int)> fails InvalidRuleSet {
-  priorities.map(each => (number_of(each.higher, names), number_of(each.lower, names)))
+fn pairs_of(priorities: [Priority], names: Set<Text>) -> List<Precedence> fails InvalidRuleSet {
+  priorities.map(each => {
+    Precedence { higher: number_of(each.higher, names), lower: number_of(each.lower, names) }
+  })
 }
 
-fn number_of(name: Str, names: Set<Text>) -> Int fails InvalidRuleSet {
-  names.position(name) else fail :unknown_rule(name)
+fn number_of(name: Str, names: Set<Text>) -> RuleId fails InvalidRuleSet {
+  position = names.position(name) else fail :unknown_rule(name)
+  RuleId(position)
 }
 
 // The numbers of the rules that assign a field.
-internal fn RuleSet.writers_of(self, field: Str) -> [Size] {
+internal fn RuleSet.writers_of(self, field: Str) -> [RuleId] {
   claim every number in result { number < @rules.size and @rules[number].assigns(field) }
   claim every number, rule in @rules {
     if rule.assigns(field) { result.any(each => each == number) }
@@ -161,9 +166,9 @@ internal fn RuleSet.writers_of(self, field: Str) -> [Size] {
 
 // The rules that `writers` can set off or stop, by assigning a field that they use, and that have
 // priority over one of `waiting`.
-internal fn RuleSet.interrupters(self, writers: [Size], waiting: [Size]) -> Set<Size> {
+internal fn RuleSet.interrupters(self, writers: [RuleId], waiting: [RuleId]) -> Set<RuleId> {
   higher = @ranking.above_any(waiting)
-  var found = Set<Size>(), assigned = Set<Text>()
+  var found = Set<RuleId>(), assigned = Set<Text>()
   if higher.is_empty() { return found }
   for writer in writers {
     for assignment in @rules[writer].assignments {
@@ -175,24 +180,28 @@ internal fn RuleSet.interrupters(self, writers: [Size], waiting: [Size]) -> Set<
   found
 }
 
-internal fn RuleSet.number_named(self, name: Str) -> Size? { @names.position(name) }
+internal fn RuleSet.number_named(self, name: Str) -> RuleId? { RuleId(try @names.position(name)) }
 
-internal fn RuleSet.numbers_of(self, names: [Text]) -> List<Size> fails InvalidRuleSet {
-  names.map(name => Size(number_of(name, @names)))
+internal fn RuleSet.numbers_of(self, names: [Text]) -> List<RuleId> fails InvalidRuleSet {
+  names.map(name => number_of(name, @names))
 }
 
-internal fn RuleSet.names_of(self, numbers: [Size]) -> List<Text> {
+internal fn RuleSet.names_of(self, numbers: [RuleId]) -> List<Text> {
   numbers.map(number => @rules[number].name)
+}
+
+internal fn RuleSet.priority_of(self, pair: Precedence) -> Priority {
+  Priority { higher: @rules[pair.higher].name, lower: @rules[pair.lower].name }
 }
 
 // The names of the rules that may fire next, in the order that they were given. If there are none,
 // the record is settled.
 pub fn RuleSet.ready(self, record: Record) -> List<Text> { @names_of(@ready_numbers(record)) }
 
-fn RuleSet.ready_numbers(self, record: Record) -> List<Size> { @ranking.foremost(@able(record)) }
+fn RuleSet.ready_numbers(self, record: Record) -> List<RuleId> { @ranking.foremost(@able(record)) }
 
 // The rules that can fire, whatever their priorities.
-internal fn RuleSet.able(self, record: Record) -> List<Size> {
+internal fn RuleSet.able(self, record: Record) -> List<RuleId> {
   claim every number, rule in @rules {
     result.any(each => each == number) == (rule.fire(record) is not none)
   }

@@ -48,6 +48,9 @@ pub data Rule {
   assignments: List<Assignment>,
 }
 
+// A rule's number, which is its position in its rule set.
+internal type RuleId = u32
+
 // Starts a rule, as in `Rule("no country").if_blank("country").set_from("country", "region")`.
 pub fn Rule.new(name: Str) -> Rule { Rule { name, tests: [], assignments: [] } }
 

@@ -7,6 +7,9 @@ import ../order { Order }
 import ../ranking { Ranking }
 import ./exploration { Exploration, Firing, StateId }
 
+// A number for each state that goes down with each firing, unless the firing is on a cycle.
+type Height = u32
+
 spec fn has_to_wait(firing: Firing, firings: [Firing], ranking: Ranking) -> Bool {
   firings.any(other => ranking.is_over(other.rule, firing.rule))
 }
@@ -69,7 +72,9 @@ internal fn is_assured(
   claim if result and results.all(each => each is not none) { has_one_end_each(found, ranking) }
 
   allowed = Graph.filled_by(found.firings.size, (edges, state) => {
-    for firing in unhindered(found.firings_from(u32(state)), ranking) { edges.add(firing.target) }
+    for firing in unhindered(found.firings_from(StateId(state)), ranking) {
+      edges.add(firing.target)
+    }
   })
 
   heights = allowed.strongly_connected_components().labels
@@ -105,7 +110,7 @@ fn holds_at(
   state: Size,
   firings: [Firing],
   results: [StateId?],
-  heights: [u32],
+  heights: [Height],
   ranking: Ranking,
   order: Order,
 ) -> Bool {
@@ -126,6 +131,6 @@ fn holds_at(
 fn unhindered(firings: [Firing], ranking: Ranking) -> List<Firing> {
   claim every firing in firings { result.has(firing) or has_to_wait(firing, firings, ranking) }
 
-  ready = Set.of(ranking.foremost(firings.map(firing => Size(firing.rule))))
+  ready = Set.of(ranking.foremost(firings.map(firing => firing.rule)))
   firings.filter(firing => ready.has(firing.rule))
 }

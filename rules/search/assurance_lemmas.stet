@@ -5,7 +5,7 @@ spec fn is_vouched_for(
   state: Int,
   found: Exploration,
   results: [StateId?],
-  heights: [u32],
+  heights: [Height],
   ranking: Ranking,
   order: Order,
 ) -> Bool {
@@ -19,7 +19,7 @@ spec fn is_sound_at(
   state: Int,
   firings: [Firing],
   results: [StateId?],
-  heights: [u32],
+  heights: [Height],
   ranking: Ranking,
   order: Order,
 ) -> Bool {
@@ -40,7 +40,7 @@ proof fn along_intended_run(
   run: [StateId],
   found: Exploration,
   results: [StateId?],
-  heights: [u32],
+  heights: [Height],
   ranking: Ranking,
   order: Order,
 ) {
@@ -61,7 +61,7 @@ proof fn along_allowed_run(
   run: [StateId],
   found: Exploration,
   results: [StateId?],
-  heights: [u32],
+  heights: [Height],
   ranking: Ranking,
   order: Order,
 ) {

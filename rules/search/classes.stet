@@ -78,13 +78,13 @@ internal fn classes_of(rule_set: RuleSet, group: RuleGroup, examples: [Record] =
           and key.constant is not none
           and classes.position(ClassKey { signature: copy key.signature, constant: none })
             is some(proxy) {
-        proxies[lone.name][u32(values.size)] = u32(first_code + proxy)
+        proxies[lone.name][Code(values.size)] = Code(first_code + proxy)
         values.push(class[0])
         continue
       }
 
       for rank, value in class.first_items(pool.fields.size) {
-        code = u32(values.size)
+        code = Code(values.size)
         values.push(value)
         for field in pool.fields {
           if not field.allows(value) { continue }

@@ -7,7 +7,7 @@ type Completion {
   leads: List<Lead>,
   walks: List<Walk>,
   search: Search,
-  blamed_before: Set<u32> = Set(),
+  blamed_before: Set<RuleId> = Set(),
   drafts: List<Draft> = [],
   has_followed_walks: Bool = false,
   is_done: Bool = false,
@@ -36,7 +36,7 @@ fn walks_for(leads: [Lead], group: RuleGroup, machine: Machine, ranking: Ranking
       :branches(branches) => {
         // They all take the same waits, or they'd seem to part over a rule that just one waits for.
         var waits = ranking.above_any(branches.flat_map(rules => rules))
-        waits.remove_all(BitSet.of(group.rules))
+        waits.remove_all(bits_of(group.rules))
         for rules in branches { walks.push(Walk.to_outcome(start, rules, waits)) }
       }
     }

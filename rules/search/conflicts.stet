@@ -3,24 +3,28 @@
 // Most states with several outcomes just lead to another such state, by a rule that has no part in
 // the conflict. A fork is where the outcome is decided: no firing that leaves it for good still has
 // several outcomes. It's one state, unless a loop runs through it, and then it's that component.
+import ../rules { RuleId }
 import ./exploration { Exploration, Firing, StateId }
-import ./fates { Fates }
+import ./fates { ComponentId, Fates }
 
 // The firings lead from a fork's state to the settled state `outcome`.
 internal data Branch { firings: List<Firing>, outcome: StateId }
 
 // `rules` are the ones whose firing decides the outcome. Each branch leads to a different one.
-internal data Fork { state: StateId, rules: List<Size>, branches: List<Branch>, news: News }
+internal data Fork { state: StateId, rules: List<RuleId>, branches: List<Branch>, news: News }
+
+// Two rules that are in conflict, the lower number first.
+internal type Dispute = (RuleId, RuleId)
 
 // The pairs of rules that a fork is the first to set against each other, and the rules whose
 // outcomes it's the first to show.
-internal data News { pairs: List<(u32, u32)> = [], shown_rules: List<u32> = [] }
+internal data News { pairs: List<Dispute> = [], shown_rules: List<RuleId> = [] }
 
 // A firing that leaves a fork, and the only outcome that's known to follow it.
 type Exit { from: StateId, firing: Firing, outcome: StateId }
 
 // What has been reported so far.
-internal type Disputes { pairs: Set<(u32, u32)>, shown_rules: Set<u32> }
+internal type Disputes { pairs: Set<Dispute>, shown_rules: Set<RuleId> }
 
 internal fn Disputes.new() -> Disputes { Disputes { pairs: Set(), shown_rules: Set() } }
 
@@ -29,20 +33,20 @@ internal fn Disputes.add(edit self, news: News) {
   @shown_rules.extend(news.shown_rules)
 }
 
-internal fn Disputes.has(self, pair: (u32, u32)) -> Bool { @pairs.has(pair) }
+internal fn Disputes.has(self, pair: Dispute) -> Bool { @pairs.has(pair) }
 
 // Returns the first fork for each pair of rules that isn't among the `earlier` disputes.
 internal fn find_forks(found: Exploration, fates: Fates, earlier: Disputes) -> List<Fork> {
   if not fates.by_component.any(fate => fate.outcomes is :several) { return [] }
 
   nearness = nearness_to_outcomes(found)
-  var forks = List<Fork>(), examined = Set<u32>(), disputes = Disputes()
+  var forks = List<Fork>(), examined = Set<ComponentId>(), disputes = Disputes()
   for component in fates.components.labels {
     if fates.by_component[component].outcomes is not :several { continue }
     if not examined.add(component) { continue }
     exits = exits_of(component, found, fates) else continue
     (shown, news) = disputes.add_exits(exits, earlier) else continue
-    rules = Set.of(exits.map(exit => Size(exit.firing.rule))).keys().sorted()
+    rules = Set.of(exits.map(exit => exit.firing.rule)).keys().sorted()
     forks.push(Fork {
       state: shown[0].from,
       rules,
@@ -56,8 +60,8 @@ internal fn find_forks(found: Exploration, fates: Fates, earlier: Disputes) -> L
 
 // The exits of a component that has several outcomes, or none if it isn't a fork. Two for each rule
 // are enough to show every dispute, and a long loop could have thousands.
-fn exits_of(component: u32, found: Exploration, fates: Fates) -> List<Exit>? {
-  var exits = List<Exit>(), kept = Map<u32, List<StateId>>()
+fn exits_of(component: ComponentId, found: Exploration, fates: Fates) -> List<Exit>? {
+  var exits = List<Exit>(), kept = Map<RuleId, List<StateId>>()
   for from in fates.components.members(component).sorted() {
     for firing in found.firings_from(from) {
       if fates.components.labels[firing.target] == component { continue }
@@ -126,7 +130,7 @@ fn branches_of(exits: [Exit], found: Exploration, fates: Fates, nearness: [Size?
 fn nearness_to_outcomes(found: Exploration) -> List<Size?> {
   var settled = List<Int>(), nearness = List<Size?>.filled(found.states.size, none)
   for state in 0..found.states.size {
-    if found.is_settled(u32(state)) { settled.push(state) }
+    if found.is_settled(StateId(state)) { settled.push(state) }
   }
 
   for place, state in found.graph_of(_ => true).reversed().reachable(settled) {

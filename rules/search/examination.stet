@@ -2,15 +2,15 @@
 // verdicts make the report.
 part completions, examining_turns, findings, inquiries, verdicts
 
-import bitset { BitSet }
-import ../ranking { Ranking }
+import ../ranking { Precedence, Ranking, bits_of }
 import ../records { Record }
 import ../report { Conflict, Group, GroupVerdict, Loop, Outcome, Report }
 import ../reproduction { is_uninterrupted }
 import ../rule_set { Priority, RuleSet }
+import ../rules { RuleId }
 import ./budget { Extent, reserve_of, smallest_first, steps_taken }
-import ./conflicts { Disputes, Fork, News, find_forks }
-import ./exploration { Exploration, Firing, StateId }
+import ./conflicts { Dispute, Disputes, Fork, News, find_forks }
+import ./exploration { Exploration, Firing, StateId, rules_of }
 import ./fates { Fates, lists_every_state, no_fault_is_missed }
 import ./groups { RuleGroup, groups_of, with_interrupters }
 import ./loops { find_loops }

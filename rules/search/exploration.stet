@@ -2,13 +2,16 @@
 // resumed from there when it's given more.
 import graph { Graph }
 import ../ranking { Ranking }
+import ../rules { RuleId }
 import ./machine { Machine, State }
 
 // A state's position in `Exploration.states`.
 internal type StateId = u32
 
-// A rule, by its number, and the state that it leads to.
-internal data Firing { rule: u32, target: StateId }
+// A rule, and the state that it leads to.
+internal data Firing { rule: RuleId, target: StateId }
+
+internal fn rules_of(firings: [Firing]) -> List<RuleId> { firings.map(firing => firing.rule) }
 
 // `firings` has each state's firings, or none if the budget ran out before they were followed.
 internal type Exploration {
@@ -358,7 +361,7 @@ fn Exploration.expand(edit self, id: StateId, machine: Machine, ranking: Ranking
   var firings = List<Firing>(), targets = List<StateId>()
   for rule in ready {
     target = @id_of(machine.fire(rule, state))
-    firings.push(Firing { rule: u32(rule), target })
+    firings.push(Firing { rule, target })
     targets.push(target)
   }
 
@@ -371,10 +374,10 @@ fn Exploration.id_of(edit self, take state: State) -> StateId {
   claim @extends(old self)
   claim result < @states.size and @states.key_at(result) == old state
 
-  if @states.position(state) is some(id) { return u32(id) }
+  if @states.position(state) is some(id) { return StateId(id) }
   @states.put(state)
   @firings.push(none)
-  u32(@states.size - 1)
+  StateId(@states.size - 1)
 }
 
 // The firings that were followed from a state.
@@ -393,7 +396,7 @@ internal fn Exploration.is_settled(self, state: StateId) -> Bool {
 // A graph of the states, with an edge for each firing that's kept.
 internal fn Exploration.graph_of(self, keeps: fn(Firing) -> Bool) -> Graph {
   Graph.filled_by(@states.size, (edges, state) => {
-    for firing in @firings_from(u32(state)) {
+    for firing in @firings_from(StateId(state)) {
       if keeps(firing) { edges.add(firing.target) }
     }
   })

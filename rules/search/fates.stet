@@ -46,6 +46,9 @@ fn Fate.or_else(self, other: Fate) -> Fate {
   }
 }
 
+// A component's position in `Fates.by_component`.
+internal type ComponentId = u32
+
 // States that lead to each other form a component, and have the same fate.
 internal data Fates { components: Components, by_component: List<Fate> }
 
@@ -69,7 +72,7 @@ spec fn accounts_for(
   component: Int,
   state: Int,
   found: Exploration,
-  labels: [u32],
+  labels: [ComponentId],
   fates: [Fate],
 ) -> Bool {
   0 <= state < found.firings.size and match found.firings[state] {
@@ -90,7 +93,7 @@ spec fn accounts_for_firing(
   fate: Fate,
   component: Int,
   target: StateId,
-  labels: [u32],
+  labels: [ComponentId],
   fates: [Fate],
 ) -> Bool {
   target < labels.size
@@ -137,7 +140,7 @@ internal fn Fates.new(found: Exploration) -> Fates {
 }
 
 // What a state adds to the fate of its component, which is the first whose fate isn't `known`.
-fn fate_of(state: StateId, found: Exploration, labels: [u32], known: [Fate]) -> Fate {
+fn fate_of(state: StateId, found: Exploration, labels: [ComponentId], known: [Fate]) -> Fate {
   claim accounts_for(result, known.size, state, found, labels, known)
 
   firings = found.firings[state] else return Fate { may_leave_explored: true }

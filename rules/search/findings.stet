@@ -10,22 +10,22 @@ type Findings {
   rule_set: read RuleSet,
   loops: List<Loop> = [],
   conflicts: List<Conflict> = [],
-  looping_rules: Set<u32> = Set(),
+  looping_rules: Set<RuleId> = Set(),
   disputes: Disputes = Disputes(),
   pursued: Pursued = Pursued(),
 }
 
 // What the unfinished completions are working to show, each with one of its group's own rules.
-type Pursued = Map<Topic, Size>
+type Pursued = Map<Topic, RuleId>
 
 // An example that lacks the rules which it has to wait for, or some of its priorities.
 type Lead { record: Record, route: Route, topics: List<Topic> }
 
 // What an example shows: a rule that loops, or two that are in conflict.
-type Topic = looping(u32) | disputed((u32, u32))
+type Topic = looping(RuleId) | disputed(Dispute)
 
 // The firings of a loop, or those that lead to each outcome of a conflict.
-type Route = cycle(List<Size>) | branches(List<List<Size>>)
+type Route = cycle(List<RuleId>) | branches(List<List<RuleId>>)
 
 // A conflict whose record leads beyond what has been explored. More steps could give it other
 // outcomes, rules or priorities, so it's kept out of the report while its search may go on.
@@ -49,8 +49,8 @@ fn Findings.shows(self, topic: Topic) -> Bool {
   }
 }
 
-fn Findings.looping_among(self, rules: [Size]) -> Set<u32> {
-  Set.of(rules.map(rule => u32(rule)).filter(rule => @looping_rules.has(rule)))
+fn Findings.looping_among(self, rules: [RuleId]) -> Set<RuleId> {
+  Set.of(rules.filter(rule => @looping_rules.has(rule)))
 }
 
 fn Findings.shows_all_of(self, lead: Lead) -> Bool { lead.topics.all(topic => @shows(topic)) }
@@ -59,16 +59,16 @@ fn Findings.shows_some_of(self, lead: Lead) -> Bool { lead.topics.any(topic => @
 
 // Adds each of the search's new examples that can be replayed as it is on a record that has every
 // field, unless it's a draft. It doesn't look for loops that need one of the `ignored` rules.
-fn Findings.add_from(edit self, search: Search, ignored: Set<u32>) -> Harvest {
+fn Findings.add_from(edit self, search: Search, ignored: Set<RuleId>) -> Harvest {
   var harvest = Harvest {}
   for cycle in find_loops(search.found, ignored) {
     (record, rules) = (search.record(cycle.start), rules_of(cycle.firings))
-    if rules.all(rule => @looping_rules.has(u32(rule))) { continue }
+    if rules.all(rule => @looping_rules.has(rule)) { continue }
     if is_uninterrupted(@rule_set, record, @rule_set.names_of(rules)) {
       @add_loop(record, rules)
       harvest.has_added = true
     } else {
-      topics = rules.map(rule => Topic.looping(u32(rule)))
+      topics = rules.map(rule => Topic.looping(rule))
       harvest.leads.push(Lead { record, route: :cycle(rules), topics })
     }
   }
@@ -101,9 +101,9 @@ fn Findings.add_conflict(edit self, take conflict: Conflict, news: News) {
 }
 
 // Adds the loop, unless each of its rules is in an earlier one.
-fn Findings.add_loop(edit self, take record: Record, rules: [Size]) {
-  if rules.all(rule => @looping_rules.has(u32(rule))) { return }
-  for rule in rules { @looping_rules.add(u32(rule)) }
+fn Findings.add_loop(edit self, take record: Record, rules: [RuleId]) {
+  if rules.all(rule => @looping_rules.has(rule)) { return }
+  @looping_rules.extend(rules)
   @loops.push(Loop { record, firings: @rule_set.names_of(rules) })
 }
 
@@ -129,23 +129,15 @@ fn conflict_of(fork: Fork, search: Search, rule_set: RuleSet) -> Conflict {
     firings: rule_set.names_of(rules_of(branch.firings)),
     record: search.record(branch.outcome),
     priorities: priorities_for(fork.state, branch, search.found, search.fates, rule_set.ranking)
-      .map(pairs => priorities_of(pairs, rule_set)),
+      .map(pairs => pairs.map(pair => rule_set.priority_of(pair))),
   })
 
   Conflict { rules: rule_set.names_of(fork.rules), record: search.record(fork.state), outcomes }
 }
 
-spec fn are_named(priorities: [Priority], pairs: [(Int, Int)], rule_set: RuleSet) -> Bool {
+spec fn are_named(priorities: [Priority], pairs: [Precedence], rule_set: RuleSet) -> Bool {
   priorities.size == pairs.size and every at, pair in pairs {
-    rule_set.rules.get(pair.0)?.name == priorities[at].higher
-      and rule_set.rules.get(pair.1)?.name == priorities[at].lower
+    rule_set.rules.get(pair.higher)?.name == priorities[at].higher
+      and rule_set.rules.get(pair.lower)?.name == priorities[at].lower
   }
 }
-
-fn priorities_of(pairs: [(Int, Int)], rule_set: RuleSet) -> List<Priority> {
-  pairs.map(((higher, lower)) => {
-    Priority { higher: rule_set.rules[higher].name, lower: rule_set.rules[lower].name }
-  })
-}
-
-fn rules_of(firings: [Firing]) -> List<Size> { firings.map(firing => Size(firing.rule)) }

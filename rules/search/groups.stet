@@ -9,14 +9,14 @@
 // change what it then does. So it has no part in a verdict, though it may have to in an example.
 import graph { Graph }
 import ../rule_set { RuleSet }
-import ../rules { Rule }
+import ../rules { Rule, RuleId }
 
 // `own` has rules that all feed each other, and each rule is in the `own` of just one group.
 // `rules` has those and all that feed them, and `fields` has all that `rules` use. Each is in the
 // order that the caller gave.
-internal data RuleGroup { own: List<Size>, rules: List<Size>, fields: List<Text> }
+internal data RuleGroup { own: List<RuleId>, rules: List<RuleId>, fields: List<Text> }
 
-internal fn RuleGroup.feeders(self) -> List<Size> {
+internal fn RuleGroup.feeders(self) -> List<RuleId> {
   own = Set.of(@own)
   @rules.filter(rule => not own.has(rule))
 }
@@ -28,13 +28,13 @@ internal fn groups_of(rule_set: RuleSet) -> List<RuleGroup> {
   claim if rule_set.rules.is_empty() { result.is_empty() }
 
   components = feeding_graph(rule_set).strongly_connected_components()
-  var owners = Map<u32, List<Size>>()
+  var by_component = Map<Size, List<RuleId>>()
   for rule in 0..rule_set.rules.size {
-    owners.get_or_insert(components.labels[rule], []).push(rule)
+    by_component.get_or_insert(components.labels[rule], []).push(RuleId(rule))
   }
 
   var groups = List<RuleGroup>()
-  for _, own in owners {
+  for _, own in by_component {
     rules = with_feeders(rule_set, own[0]).sorted()
     prove has_every_feeder(rules, rule_set.rules)
     groups.push(RuleGroup { own, rules, fields: fields_used_by(rule_set, rules) })
@@ -74,13 +74,13 @@ fn feeding_graph(rule_set: RuleSet) -> Graph {
 }
 
 // The rule, and then all that feed it.
-fn with_feeders(rule_set: RuleSet, first: Size) -> List<Size> {
+fn with_feeders(rule_set: RuleSet, first: RuleId) -> List<RuleId> {
   require first < rule_set.rules.size
 
   claim is_linked(result, rule_set.rules)
   claim result.first() == first and has_every_feeder(result, rule_set.rules)
 
-  var found: List<Size> = [first], is_found = Set.of(found), followed = Set<Text>(), next = 0
+  var found: List<RuleId> = [first], is_found = Set.of(found), followed = Set<Text>(), next = 0
   while next < found.size {
     invariant is_linked(found, rule_set.rules)
     invariant every number in is_found { found.has(number) }
@@ -123,14 +123,14 @@ fn with_feeders(rule_set: RuleSet, first: Size) -> List<Size> {
 }
 
 // Each rule after the first assigns a field that an earlier one uses.
-spec fn is_linked(numbers: [Size], all: [Rule]) -> Bool {
+spec fn is_linked(numbers: [RuleId], all: [Rule]) -> Bool {
   numbers.all(number => number < all.size) and every later in 1..numbers.size {
     any earlier in 0..later { feeds(all[numbers[later]], all[numbers[earlier]]) }
   }
 }
 
 // No rule that's left out assigns a field that one of these uses.
-spec fn has_every_feeder(numbers: [Size], all: [Rule]) -> Bool {
+spec fn has_every_feeder(numbers: [RuleId], all: [Rule]) -> Bool {
   every user in numbers {
     user < all.size and every number, writer in all {
       if feeds(writer, all[user]) { numbers.any(each => each == number) }
@@ -138,7 +138,7 @@ spec fn has_every_feeder(numbers: [Size], all: [Rule]) -> Bool {
   }
 }
 
-spec fn has_writers(numbers: [Size], field: Str, all: [Rule]) -> Bool {
+spec fn has_writers(numbers: [RuleId], field: Str, all: [Rule]) -> Bool {
   every number, rule in all {
     if rule.assigns(field) { numbers.any(each => each == number) }
   }
@@ -148,7 +148,7 @@ spec fn feeds(writer: Rule, user: Rule) -> Bool {
   writer.assignments.any(assignment => user.mentions(assignment.field))
 }
 
-fn fields_used_by(rule_set: RuleSet, rules: [Size]) -> List<Text> {
+fn fields_used_by(rule_set: RuleSet, rules: [RuleId]) -> List<Text> {
   var fields = Set<Text>()
   for rule in rules { fields.add_all(rule_set.rules[rule].fields()) }
   fields.keys().sorted_by(field => position_of(field, rule_set))

@@ -4,6 +4,8 @@ import ../records { Record }
 import ../report { Loop }
 import ../reproduction { is_uninterrupted, reproduces_loop }
 import ../rule_set { RuleSet }
+import ../rules { RuleId }
+import ./exploration { rules_of }
 import ./groups { RuleGroup, with_interrupters }
 import ./intentions { Intentions }
 import ./machine { Machine }
@@ -12,10 +14,10 @@ import ./budget { steps_taken }
 import ./walks { Walk }
 
 // A loop on just the fields of the group with that number.
-type IntendedLoop { group: Size, record: Record, rules: List<Size> }
+type IntendedLoop { group: Size, record: Record, rules: List<RuleId> }
 
 // The loops that are worth showing, and all the rules in them.
-internal type IntendedLoops { found: List<IntendedLoop>, blamed: Set<Size> }
+internal type IntendedLoops { found: List<IntendedLoop>, blamed: Set<RuleId> }
 
 internal fn IntendedLoops.new() -> IntendedLoops { IntendedLoops { found: [], blamed: Set() } }
 
@@ -31,7 +33,7 @@ internal fn IntendedLoops.add_from(
 ) {
   own = Set.of(group.own)
   for start in intentions.loops {
-    rules = intentions.run_from(start).map(firing => Size(firing.rule))
+    rules = rules_of(intentions.run_from(start))
     if rules.all(rule => @blamed.has(rule)) { continue }
     if rules.any(rule => @blamed.has(rule) and not own.has(rule)) { continue }
     @blamed.extend(rules)
@@ -107,7 +109,7 @@ type Detour { group: Size, machine: Machine, laps: List<Lap> }
 // A walk for the loop at that position. At first it fires just the rules that it has to wait for.
 // If those loop by themselves, it starts again as an intended run, so what's shown is never a
 // loop that more priorities would end.
-type Lap { position: Size, route: List<Size>, walk: Walk, is_intended: Bool = false }
+type Lap { position: Size, route: List<RuleId>, walk: Walk, is_intended: Bool = false }
 
 fn Detour.new(
   number: Size,

@@ -13,22 +13,22 @@ internal type Intentions {
 
 internal fn Intentions.new(found: Exploration, order: Order) -> Intentions {
   firings = List.filled_by<Firing?>(found.states.size, state => {
-    found.firings_from(u32(state)).min_by(firing => order.places[firing.rule])
+    found.firings_from(StateId(state)).min_by(firing => order.places[firing.rule])
   })
 
   // Each run is followed until it meets one that's known. If that's itself, it has found a loop.
   var results = List<StateId?>.filled(firings.size, none), loops = List<StateId>()
   var reached_from = List<StateId?>.filled(firings.size, none)
   for start in 0..firings.size {
-    var path = List<StateId>(), state = u32(start)
+    var path = List<StateId>(), state = StateId(start)
     while reached_from[state] is none and firings[state] is some(firing) {
-      reached_from[state] = u32(start)
+      reached_from[state] = StateId(start)
       path.push(state)
       state = firing.target
     }
 
     if found.is_settled(state) { results[state] = state }
-    if reached_from[state] == u32(start) { loops.push(state) }
+    if reached_from[state] == StateId(start) { loops.push(state) }
     for passed in path { results[passed] = results[state] }
   }
 

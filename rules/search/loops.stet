@@ -1,4 +1,5 @@
 // Picks the loops that are worth reporting.
+import ../rules { RuleId }
 import ./exploration { Exploration, Firing, StateId }
 
 // The firings lead from the state back to it.
@@ -8,22 +9,22 @@ internal data Cycle { start: StateId, firings: List<Firing> }
 //
 // Rules that were blamed earlier are left out altogether. A rule that just follows a field
 // which others keep flipping then isn't blamed for their loop.
-internal fn find_loops(found: Exploration, blamed_earlier: Set<u32>) -> List<Cycle> {
+internal fn find_loops(found: Exploration, blamed_earlier: Set<RuleId>) -> List<Cycle> {
   components =
     found.graph_of(firing => not blamed_earlier.has(firing.rule)).strongly_connected_components()
 
-  var cycles = List<Cycle>(), blamed = Set<u32>()
+  var cycles = List<Cycle>(), blamed = Set<RuleId>()
   for state, component in components.labels {
-    for first in found.firings_from(u32(state)) {
+    for first in found.firings_from(StateId(state)) {
       if components.labels[first.target] != component { continue }
       if blamed_earlier.has(first.rule) or blamed.has(first.rule) { continue }
-      way_back = found.shortest_route(first.target, u32(state), firing => {
+      way_back = found.shortest_route(first.target, StateId(state), firing => {
         components.labels[firing.target] == component and not blamed_earlier.has(firing.rule)
       })
 
       firings = [first] + way_back
       for firing in firings { blamed.add(firing.rule) }
-      cycles.push(Cycle { start: u32(state), firings })
+      cycles.push(Cycle { start: StateId(state), firings })
     }
   }
 

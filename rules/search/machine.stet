@@ -2,7 +2,7 @@
 import bitset { BitSet }
 import ../records { Record, Value }
 import ../rule_set { RuleSet }
-import ../rules { Condition, Rule }
+import ../rules { Condition, Rule, RuleId }
 import ./classes { Classes, Code, classes_of }
 import ./groups { RuleGroup }
 
@@ -13,7 +13,7 @@ internal type State = List<Code>
 internal type Machine {
   fields: List<Text>,
   internal readonly classes: Classes,
-  rules: Map<Size, CodedRule>,
+  rules: Map<RuleId, CodedRule>,
   quiet: State,
 }
   claim @quiet.size == @fields.size
@@ -103,13 +103,13 @@ fn code_of(value: Value, slot: Size, classes: Classes) -> Code {
 
 internal fn Machine.rule_count(self) -> Size { @rules.size }
 
-internal fn Machine.rule_numbers(self) -> List<Size> { @rules.keys() }
+internal fn Machine.rule_numbers(self) -> List<RuleId> { @rules.keys() }
 
 // The rules whose tests pass and that would change the state, whatever their priorities.
-internal fn Machine.able_rules(self, state: [Code]) -> List<Size> {
+internal fn Machine.able_rules(self, state: [Code]) -> List<RuleId> {
   claim result.size <= @rule_count()
 
-  var able = List<Size>()
+  var able = List<RuleId>()
   for number, rule in @rules {
     passes = rule.tests.all(check => check.accepted.has(state[check.slot]))
       and rule.comparisons.all(comparison => comparison.holds_on(state))
@@ -121,7 +121,7 @@ internal fn Machine.able_rules(self, state: [Code]) -> List<Size> {
   able
 }
 
-internal fn Machine.fire(self, rule: Size, state: [Code]) -> State {
+internal fn Machine.fire(self, rule: RuleId, state: [Code]) -> State {
   var after = copy state
   for assignment in @rules[rule].assignments {
     after[assignment.slot] = assignment.code_from(state)
@@ -149,7 +149,7 @@ internal fn Machine.quiet_state(self) -> State {
   @quiet
 }
 
-fn quietest(width: Size, rules: Map<Size, CodedRule>, classes: Classes) -> State {
+fn quietest(width: Size, rules: Map<RuleId, CodedRule>, classes: Classes) -> State {
   claim result.size == width
 
   var passes = classes.choices.map(_ => Map<Size, Int>())

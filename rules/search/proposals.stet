@@ -38,7 +38,7 @@ fn Proposal.revise(
   claim @covers(explored) or not @examples.loops.is_empty()
 
   remedies = remedies_for(explored.surveys, rule_set.ranking, order)
-  ranked = rule_set.with_more(remedies.map(remedy => priority_of(remedy, rule_set)))
+  ranked = rule_set.with_more(remedies.map(remedy => rule_set.priority_of(remedy.pair)))
     else panic("every priority follows the order")
   (examples, taken) = explored.loops.complete(@examples, allowance, explored.groups, ranked, order)
 

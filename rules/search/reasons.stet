@@ -1,19 +1,15 @@
 // Puts a remedy in the caller's terms, as a priority and the reason for it.
-import ../rule_set { Priority, RuleSet }
+import ../rule_set { RuleSet }
 import ../settlement { Reason, Run }
 import ./exploration { Firing }
 import ./remedies { Remedy, Survey }
 import ./searches { Search }
 
-internal fn priority_of(remedy: Remedy, rule_set: RuleSet) -> Priority {
-  Priority { higher: rule_set.rules[remedy.higher].name, lower: rule_set.rules[remedy.lower].name }
-}
-
 internal fn reason_for(remedy: Remedy, surveys: [Survey], rule_set: RuleSet) -> Reason {
   spot = remedy.harm.spot
   survey = surveys[spot.survey]
   Reason {
-    priority: priority_of(remedy, rule_set),
+    priority: rule_set.priority_of(remedy.pair),
     record: survey.search.record(spot.state),
     intended: run_of(survey.intentions.run_from(spot.state), survey.search, rule_set),
     other: run_of(remedy.harm.firings, survey.search, rule_set),

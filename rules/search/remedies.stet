@@ -6,7 +6,8 @@
 // a later rule can make one of those needless.
 import bitset { BitSet }
 import ../order { Order }
-import ../ranking { Ranking }
+import ../ranking { Precedence, Ranking }
+import ../rules { RuleId }
 import ./exploration { Firing, StateId }
 import ./intentions { Intentions }
 import ./searches { Search }
@@ -15,7 +16,7 @@ import ./searches { Search }
 internal data Survey { search: Search, intentions: Intentions }
 
 // A priority, and what could happen without it.
-internal data Remedy { higher: Size, lower: Size, harm: Harm }
+internal data Remedy { pair: Precedence, harm: Harm }
 
 // Firings that keep a state from its intended result.
 internal data Harm { spot: Spot, firings: List<Firing> }
@@ -25,7 +26,7 @@ internal data Spot { survey: Size, state: StateId }
 
 // A firing that isn't intended, and that changes its state's intended result or may be on a cycle.
 // `leader` is the rule that's meant to fire in its place.
-type Hazard { spot: Spot, firing: Firing, leader: Size }
+type Hazard { spot: Spot, firing: Firing, leader: RuleId }
 
 fn Survey.strays(self, state: StateId, firing: Firing) -> Bool {
   @intentions.results[firing.target] != @intentions.results[state]
@@ -54,7 +55,7 @@ internal fn remedies_for(surveys: [Survey], ranking: Ranking, order: Order) -> L
     remedies.append(restraints.restrain(rule, hazards[rule]))
   }
 
-  remedies.sort_by(remedy => (order.places[remedy.higher], order.places[remedy.lower]))
+  remedies.sort_by(remedy => (order.places[remedy.pair.higher], order.places[remedy.pair.lower]))
   remedies
 }
 
@@ -64,7 +65,7 @@ fn hazards_by_rule(surveys: [Survey], order: Order) -> List<List<Hazard>> {
   for position, survey in surveys {
     for state, result in survey.intentions.results {
       if result is none { continue }
-      spot = Spot { survey: position, state: u32(state) }
+      spot = Spot { survey: position, state: StateId(state) }
       intended = survey.intentions.firings[state] else continue
       for firing in survey.search.found.firings_from(spot.state) {
         if firing == intended { continue }
@@ -82,7 +83,7 @@ fn hazards_by_rule(surveys: [Survey], order: Order) -> List<List<Hazard>> {
 // Lets the rule's hazards fire, one leader's after another, and puts a leader over the rule if its
 // hazards then do harm. No rule that's earlier than a hazard's leader can fire there, so the
 // leaders that follow can't stop that harm, and the priority stays necessary.
-fn Restraints.restrain(edit self, rule: Size, hazards: [Hazard]) -> List<Remedy> {
+fn Restraints.restrain(edit self, rule: RuleId, hazards: [Hazard]) -> List<Remedy> {
   // A search for a cycle can be long, so it covers many leaders at once while it finds none.
   batches = hazards.chunks_by(hazard => hazard.leader).list()
   var remedies = List<Remedy>(), done = 0, span = batches.size
@@ -94,7 +95,7 @@ fn Restraints.restrain(edit self, rule: Size, hazards: [Hazard]) -> List<Remedy>
       some(harm) => {
         leader = batches[done][0].leader
         @put_over(leader, rule)
-        remedies.push(Remedy { higher: leader, lower: rule, harm })
+        remedies.push(Remedy { pair: Precedence { higher: leader, lower: rule }, harm })
         done += 1
       }
     }
@@ -103,14 +104,14 @@ fn Restraints.restrain(edit self, rule: Size, hazards: [Hazard]) -> List<Remedy>
   remedies
 }
 
-fn Restraints.put_over(edit self, higher: Int, lower: Size) {
+fn Restraints.put_over(edit self, higher: RuleId, lower: RuleId) {
   inherited = copy @above[higher]
   @above[lower].add(higher)
   @above[lower].add_all(inherited)
 }
 
 // A rule that can fire and isn't ready is under one that is, so only the ready ones are looked at.
-fn Restraints.waits(self, rule: Size, spot: Spot) -> Bool {
+fn Restraints.waits(self, rule: RuleId, spot: Spot) -> Bool {
   ready = @surveys[spot.survey].search.found.firings_from(spot.state)
   ready.any(firing => @above[rule].has(firing.rule))
 }
@@ -182,6 +183,6 @@ fn Restraints.lets_fire(self, spot: Spot, firing: Firing, newest: Hazard) -> Boo
 }
 
 // When a rule's hazards with this leader are decided.
-fn Restraints.turn_of(self, rule: Size, leader: Size) -> (Int, Int) {
+fn Restraints.turn_of(self, rule: RuleId, leader: RuleId) -> (Int, Int) {
   (@places[rule], -@places[leader])
 }

@@ -17,7 +17,7 @@ fn described(fields: [Field], rules: [Rule], pairs: [(Str, Str)] = []) -> List<T
 
   remedies_for(surveys, rule_set.ranking, order).map(remedy => {
     fired = remedy.harm.firings.map(firing => rules[firing.rule].name).join(" ")
-    "{rules[remedy.higher].name} > {rules[remedy.lower].name}: {fired}"
+    "{rules[remedy.pair.higher].name} > {rules[remedy.pair.lower].name}: {fired}"
   })
 }
 

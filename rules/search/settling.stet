@@ -4,13 +4,14 @@ part proposals, settling_shares
 
 import ../order { Order }
 import ../rule_set { RuleSet }
+import ../rules { RuleId }
 import ../settlement { Settlement }
 import ./budget { Extent, reserve_of, smallest_first, steps_taken }
 import ./groups { RuleGroup, groups_of }
 import ./intended_loops { Examples, IntendedLoops }
 import ./intentions { Intentions }
 import ./machine { Machine }
-import ./reasons { priority_of, reason_for }
+import ./reasons { reason_for }
 import ./remedies { Remedy, Survey, remedies_for }
 import ./searches { Search }
 import ./sufficiency { is_enough }
@@ -59,10 +60,10 @@ fn Proposal.settlement(
 }
 
 // The own rules of the groups with these numbers, as they're listed.
-fn own_rules(numbers: [Size], groups: [RuleGroup]) -> List<Size> {
+fn own_rules(numbers: [Size], groups: [RuleGroup]) -> List<RuleId> {
   claim if groups.all(group => not group.own.is_empty()) { result.is_empty() == numbers.is_empty() }
 
-  var rules = Set<Size>()
+  var rules = Set<RuleId>()
   for number in numbers { rules.extend(groups[number].own) }
   rules.keys().sorted()
 }

@@ -2,13 +2,13 @@
 //
 // A priority only takes firings away, and never a state's last one. So a state that's sure of its
 // outcome stays sure whatever is added, and it's enough to steer the fork to such a state.
-import ../ranking { Ranking }
+import ../ranking { Precedence, Ranking }
+import ../rules { RuleId }
 import ./conflicts { Branch }
-import ./exploration { Exploration, Firing, StateId }
+import ./exploration { Exploration, Firing, StateId, rules_of }
 import ./fates { Fates }
 
-// Returns pairs of a higher rule and a lower one. At each of the branch's firings, its rule is put
-// over every other that might lead anywhere else.
+// At each of the branch's firings, its rule is put over every other that might lead anywhere else.
 //
 // Unless a loop or the edge of the exploration is in reach, the first firing is enough. Otherwise a
 // later one may need the opposite of an earlier priority, and then the result is none.
@@ -18,10 +18,10 @@ internal fn priorities_for(
   found: Exploration,
   fates: Fates,
   ranking: Ranking,
-) -> List<(Int, Int)>? {
+) -> List<Precedence>? {
   claim if result is some(pairs) { forces(pairs, fork, branch, found, fates, ranking) }
 
-  var added = List<(Int, Int)>(), state = fork
+  var added = List<Precedence>(), state = fork
   for done, chosen in branch.firings {
     invariant state == state_before(done, fork, branch)
     invariant every at in 0..done { steers(added, at, fork, branch, found, fates, ranking) }
@@ -38,7 +38,7 @@ internal fn priorities_for(
 
     spec before = added
     rivals = strays.filter(stray => stray != chosen)
-    added.extend(rivals.map(rival => (Int(chosen.rule), Int(rival.rule))))
+    added.extend(rivals.map(rival => Precedence { higher: chosen.rule, lower: rival.rule }))
     proof still_wait(before, added, ranking)
 
     state = chosen.target
@@ -49,7 +49,7 @@ internal fn priorities_for(
 
 // The pairs keep the record on the branch until it ends, or is sure of the branch's outcome.
 spec fn forces(
-  pairs: [(Int, Int)],
+  pairs: [Precedence],
   fork: StateId,
   branch: Branch,
   found: Exploration,
@@ -64,7 +64,7 @@ spec fn forces(
 
 // Where the branch takes its firing at that position, each other firing is harmless or has to wait.
 spec fn steers(
-  pairs: [(Int, Int)],
+  pairs: [Precedence],
   at: Int,
   fork: StateId,
   branch: Branch,
@@ -79,21 +79,21 @@ spec fn steers(
       every firing in firings {
         firing == branch.firings[at]
           or is_sure(firing.target, branch, fates)
-          or pairs.any(pair => pair.0 == branch.firings[at].rule and pair.1 == firing.rule)
+          or pairs.any(pair => pair.higher == branch.firings[at].rule and pair.lower == firing.rule)
           or waits(firing.rule, firings, pairs, ranking)
       }
     }
 }
 
 // The first few pairs were enough to make the rule wait for another of the firings.
-spec fn waits(rule: u32, firings: [Firing], pairs: [(Int, Int)], ranking: Ranking) -> Bool {
+spec fn waits(rule: RuleId, firings: [Firing], pairs: [Precedence], ranking: Ranking) -> Bool {
   any count in 0..=pairs.size { not still_ready(firings, ranking, pairs[..count]).has(rule) }
 }
 
-proof fn still_wait(pairs: [(Int, Int)], more: [(Int, Int)], ranking: Ranking) {
+proof fn still_wait(pairs: [Precedence], more: [Precedence], ranking: Ranking) {
   require pairs.is_prefix_of(more)
 
-  claim every rule: u32 {
+  claim every rule: RuleId {
     every firings: List<Firing> {
       if waits(rule, firings, pairs, ranking) { waits(rule, firings, more, ranking) }
     }
@@ -111,8 +111,8 @@ spec fn is_sure(state: StateId, branch: Branch, fates: Fates) -> Bool {
 }
 
 // Which of the rules that were ready together still are, once these priorities are added.
-fn still_ready(firings: [Firing], ranking: Ranking, added: [(Int, Int)]) -> Set<Size> {
-  rules = firings.map(firing => Size(firing.rule))
+fn still_ready(firings: [Firing], ranking: Ranking, added: [Precedence]) -> Set<RuleId> {
+  rules = rules_of(firings)
   if added.is_empty() or rules.size == 1 { return Set.of(rules) }
   extended = ranking.with_more(added) catch _ {
     panic("a priority is only added between rules that are ready together, so have none")

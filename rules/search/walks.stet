@@ -2,17 +2,18 @@
 // on the way. It tries just one order of those, where a search would have to try them all.
 import bitset { BitSet }
 import ../ranking { Ranking }
+import ../rules { RuleId }
 import ./machine { Machine, State }
 
 // `states` are the ones that it has passed through, and `fired` has the rule that led from each to
 // the next. It takes a step to look at a state, and one to fire a rule on it.
 internal type Walk {
   internal readonly states: List<State>,
-  internal readonly fired: List<Size> = [],
+  internal readonly fired: List<RuleId> = [],
   internal readonly steps: Int = 0,
   internal readonly status: WalkStatus = :under_way,
   goal: Goal,
-  route: List<Size>,
+  route: List<RuleId>,
   done: Size = 0,                  // How many of the route's rules it has fired, in this lap.
   seen: Set<State>,                // The states since the last of those.
   laps: Map<State, Size> = Map(),  // Where each lap began, and its position in `states`.
@@ -29,13 +30,13 @@ internal type WalkStatus =
 
 // Fires a loop's rules again and again, each after those with priority over it, until the whole
 // state comes back.
-internal fn Walk.around_loop(start: State, route: [Size]) -> Walk {
+internal fn Walk.around_loop(start: State, route: [RuleId]) -> Walk {
   laps = Map.of_pairs([(start, Size(0))])
   Walk { states: [start], goal: :cycle, route, seen: Set.of([start]), laps }
 }
 
 // Fires each rule after the `waits`, and then any others until the state is settled.
-internal fn Walk.to_outcome(start: State, route: [Size], waits: BitSet) -> Walk {
+internal fn Walk.to_outcome(start: State, route: [RuleId], waits: BitSet) -> Walk {
   Walk { states: [start], goal: :outcome(waits), route, seen: Set.of([start]) }
 }
 
@@ -97,7 +98,7 @@ fn Walk.advance(edit self, machine: Machine, ranking: Ranking) {
 }
 
 // Which of the rules that are ready to fire next.
-fn Walk.pick(self, ready: [Size], ranking: Ranking) -> Size? {
+fn Walk.pick(self, ready: [RuleId], ranking: Ranking) -> RuleId? {
   next = @route.get(@done) else return ready.first()
   waits = match @goal {
     :cycle => ranking.above_any([next])
