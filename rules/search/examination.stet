@@ -13,7 +13,7 @@ import ./conflicts { Dispute, Disputes, Fork, News, find_forks }
 import ./exploration { Exploration, Firing, StateId, rules_of }
 import ./fates { Fates, lists_every_state, no_fault_is_missed }
 import ./groups { RuleGroup, groups_of, with_interrupters }
-import ./loops { find_loops }
+import ./loops { LoopingRules, find_loops }
 import ./machine { Machine, State }
 import ./searches { Search, Soundness }
 import ./suggestions { priorities_for }

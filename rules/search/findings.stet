@@ -10,7 +10,7 @@ type Findings {
   rule_set: read RuleSet,
   loops: List<Loop> = [],
   conflicts: List<Conflict> = [],
-  looping_rules: Set<RuleId> = Set(),
+  looping_rules: LoopingRules = LoopingRules(),
   disputes: Disputes = Disputes(),
   pursued: Pursued = Pursued(),
 }
@@ -63,7 +63,7 @@ fn Findings.add_from(edit self, search: Search, ignored: Set<RuleId>) -> Harvest
   var harvest = Harvest {}
   for cycle in find_loops(search.found, ignored) {
     (record, rules) = (search.record(cycle.start), rules_of(cycle.firings))
-    if rules.all(rule => @looping_rules.has(rule)) { continue }
+    if not @looping_rules.admits(rules) { continue }
     if is_uninterrupted(@rule_set, record, @rule_set.names_of(rules)) {
       @add_loop(record, rules)
       harvest.has_added = true
@@ -100,10 +100,8 @@ fn Findings.add_conflict(edit self, take conflict: Conflict, news: News) {
   @conflicts.push(conflict)
 }
 
-// Adds the loop, unless each of its rules is in an earlier one.
 fn Findings.add_loop(edit self, take record: Record, rules: [RuleId]) {
-  if rules.all(rule => @looping_rules.has(rule)) { return }
-  @looping_rules.extend(rules)
+  if not @looping_rules.admit(rules) { return }
   @loops.push(Loop { record, firings: @rule_set.names_of(rules) })
 }
 

@@ -8,6 +8,7 @@ import ../rules { RuleId }
 import ./exploration { rules_of }
 import ./groups { RuleGroup, with_interrupters }
 import ./intentions { Intentions }
+import ./loops { LoopingRules }
 import ./machine { Machine }
 import ./searches { Search }
 import ./budget { steps_taken }
@@ -17,9 +18,11 @@ import ./walks { Walk }
 type IntendedLoop { group: Size, record: Record, rules: List<RuleId> }
 
 // The loops that are worth showing, and all the rules in them.
-internal type IntendedLoops { found: List<IntendedLoop>, blamed: Set<RuleId> }
+internal type IntendedLoops { found: List<IntendedLoop>, blamed: LoopingRules }
 
-internal fn IntendedLoops.new() -> IntendedLoops { IntendedLoops { found: [], blamed: Set() } }
+internal fn IntendedLoops.new() -> IntendedLoops {
+  IntendedLoops { found: [], blamed: LoopingRules() }
+}
 
 internal fn IntendedLoops.is_empty(self) -> Bool { @found.is_empty() }
 
@@ -34,26 +37,30 @@ internal fn IntendedLoops.add_from(
   own = Set.of(group.own)
   for start in intentions.loops {
     rules = rules_of(intentions.run_from(start))
-    if rules.all(rule => @blamed.has(rule)) { continue }
     if rules.any(rule => @blamed.has(rule) and not own.has(rule)) { continue }
-    @blamed.extend(rules)
+    if not @blamed.admit(rules) { continue }
     @found.push(IntendedLoop { group: number, record: search.record(start), rules })
   }
 }
 
-// `loops` has each loop that's complete, by its position. `incomplete` has the others' groups.
-internal data Examples { loops: Map<Size, Loop> = Map(), incomplete: List<Size> = [] }
+// A loop with all the rules that it waits for.
+internal data Example { record: Record, rules: List<RuleId> }
 
-// The loops, apart from any whose rules are all in earlier ones.
-internal fn Examples.shown(self) -> List<Loop> {
+fn Example.named(self, rule_set: RuleSet) -> Loop {
+  Loop { record: @record, firings: rule_set.names_of(@rules) }
+}
+
+// `loops` has each loop that's complete, by its position. `incomplete` has the others' groups.
+internal data Examples { loops: Map<Size, Example> = Map(), incomplete: List<Size> = [] }
+
+// A loop's waits may bring in all the rules of a later one, so each has to be admitted again.
+internal fn Examples.shown(self, rule_set: RuleSet) -> List<Loop> {
   claim @loops.is_empty() or not result.is_empty()
 
-  var shown = List<Loop>(), named = Set<Text>()
+  var shown = List<Loop>(), blamed = LoopingRules()
   for position in @loops.keys().sorted() {
     example = @loops[position]
-    if not shown.is_empty() and example.firings.all(name => named.has(name)) { continue }
-    named.extend(example.firings)
-    shown.push(example)
+    if blamed.admit(example.rules) { shown.push(example.named(rule_set)) }
   }
 
   shown
@@ -74,12 +81,12 @@ internal fn IntendedLoops.complete(
   claim 0 <= result.1 <= allowance and result.1 == steps_taken()
   claim result.0.incomplete.is_empty() or allowance - result.1 < 2
 
-  var loops = Map<Size, Loop>(), waiting = Map<Size, List<(Size, IntendedLoop)>>()
+  var loops = Map<Size, Example>(), waiting = Map<Size, List<(Size, IntendedLoop)>>()
   for position, intended in @found {
-    firings = ranked.names_of(intended.rules)
-    if is_uninterrupted(ranked, intended.record, firings) {
-      loops[position] = Loop { record: intended.record, firings }
-    } else if earlier.loops.get(position) is some(example) and reproduces_loop(ranked, example) {
+    if is_uninterrupted(ranked, intended.record, ranked.names_of(intended.rules)) {
+      loops[position] = Example { record: intended.record, rules: intended.rules }
+    } else if earlier.loops.get(position) is some(example)
+        and reproduces_loop(ranked, example.named(ranked)) {
       loops[position] = example
     } else {
       waiting.get_or_insert(intended.group, []).push((position, intended))
@@ -131,7 +138,7 @@ fn Detour.new(
 fn Detour.resume(
   edit self,
   allowance: Int,
-  edit loops: Map<Size, Loop>,
+  edit loops: Map<Size, Example>,
   ranked: RuleSet,
   order: Order,
 ) -> Int {
@@ -151,7 +158,7 @@ fn Detour.resume(
     } else {
       start = lap.walk.start_of_cycle() else panic("a loop always has a rule that can fire")
       record = @machine.record(lap.walk.states[start])
-      loops[lap.position] = Loop { record, firings: ranked.names_of(lap.walk.fired[start..]) }
+      loops[lap.position] = Example { record, rules: lap.walk.fired[start..] }
       @laps.pop()
     }
   }

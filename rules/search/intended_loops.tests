@@ -20,8 +20,8 @@ fn Sample.complete(edit self, pairs: [(Str, Str)], allowance: Int = 1_000) -> Li
   }
 
   (@examples, @steps) = loops.complete(@examples, allowance, groups, ranked, order)
-  expect @examples.shown().all(example => reproduces_loop(ranked, example))
-  @examples.shown().map(example => example.firings.sorted().join(" "))
+  expect @examples.shown(ranked).all(example => reproduces_loop(ranked, example))
+  @examples.shown(ranked).map(example => example.firings.sorted().join(" "))
 }
 
 test "a rule that only follows a loop isn't named, unless the loop waits for it" {

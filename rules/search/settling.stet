@@ -53,7 +53,7 @@ fn Proposal.settlement(
   Settlement {
     order: rule_set.names_of(order.rules),
     reasons: @remedies.map(remedy => reason_for(remedy, explored.surveys, rule_set)),
-    loops: @examples.shown(),
+    loops: @examples.shown(rule_set),
     unfinished: rule_set.names_of(own_rules(@unexplored + @examples.incomplete, explored.groups)),
     steps,
   }
