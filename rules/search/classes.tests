@@ -1,4 +1,5 @@
 import ../../tests/samples { rivals }
+import ../fields { Field }
 import ../rules { Rule }
 import ./groups { groups_of }
 
