@@ -4,16 +4,11 @@
 // since that decides whether a copy fires or a comparison passes, so a class keeps a different
 // value for each field of its pool. That's just enough for every record to have a stand-in that
 // runs exactly as it does. Fewer would miss a rule that needs them all to differ.
-//
-// In a field that's alone in its pool, a constant needn't be a starting value if the same tests
-// accept a value that no rule assigns, which is called its proxy. A record with the proxy runs as
-// one with the constant does, until a rule assigns the field and the two become the same. So it
-// loops or has several outcomes whenever that one does, and a table's rows needn't each be tried
-// with all of its results.
 import ../records { Record, Value }
 import ../rule_set { RuleSet }
 import ./groups { RuleGroup }
-import ./pools { ClassKey, pools_of }
+import ./pools { Partition, Pool, pools_of }
+import ./proxies { proxies_in }
 
 // A position in `Classes.values`.
 internal type Code = u32
@@ -55,31 +50,39 @@ internal fn Classes.fewest_states(self) -> F64 {
 // among those that are picked. There's room for them, since that group's classes are no finer and
 // its pools no larger.
 internal fn classes_of(rule_set: RuleSet, group: RuleGroup, examples: [Record] = []) -> Classes {
-  var values = List<Value>(), choices = Map.of(group.fields, name => (name, List<Choice>()))
-  var proxies = Map.of(group.fields, name => (name, Map<Code, Code>()))
-  for pool in pools_of(rule_set, group, examples) {
-    (classes, first_code) = (pool.classes(), values.size)
-    for key, class in classes {
-      // A lone field's classes have one code each.
-      if pool.fields is [lone]
-          and key.constant is not none
-          and classes.position(ClassKey { signature: copy key.signature, constant: none })
-            is some(proxy) {
-        proxies[lone.name][Code(values.size)] = Code(first_code + proxy)
-        values.push(class[0])
-        continue
-      }
-
-      for rank, value in class.first_items(pool.fields.size) {
-        code = Code(values.size)
-        values.push(value)
-        for field in pool.fields {
-          if not field.allows(value) { continue }
-          choices[field.name].push(Choice { code, follows: if rank > 0 { code - 1 } else { none } })
-        }
-      }
-    }
+  var classes = Classes {
+    values: [],
+    choices: group.fields.map(_ => List<Choice>()),
+    proxies: group.fields.map(_ => Map<Code, Code>()),
   }
 
-  Classes { values, choices: choices.values(), proxies: proxies.values() }
+  for pool in pools_of(rule_set, group, examples) {
+    (partition, first_code) = (pool.partition(), classes.values.size)
+    for _, class in partition { classes.add(class, pool) }
+    if pool.slots is [lone] { classes.use_proxies(lone, partition, first_code) }
+  }
+
+  classes
+}
+
+// Picks one of the class's values for each field of its pool, and offers each to all that allow it.
+fn Classes.add(edit self, class: [Value], pool: Pool) {
+  for rank, value in class.first_items(pool.fields.size) {
+    code = Code(@values.size)
+    @values.push(value)
+    choice = Choice { code, follows: if rank > 0 { code - 1 } else { none } }
+    for at, field in pool.fields {
+      if field.allows(value) { @choices[pool.slots[at]].push(choice) }
+    }
+  }
+}
+
+// Takes the constants that have proxies out of a lone field's choices. Its classes have one code
+// each, from `first_code` up.
+fn Classes.use_proxies(edit self, slot: Size, partition: Partition, first_code: Size) {
+  for (constant, proxy) in proxies_in(partition) {
+    @proxies[slot][Code(first_code + constant)] = Code(first_code + proxy)
+  }
+
+  @choices[slot].retain(choice => not @proxies[slot].has(choice.code))
 }

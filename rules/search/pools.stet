@@ -12,9 +12,11 @@ import ./groups { RuleGroup }
 import ./numbers { numbers_around }
 
 // Some fields, with the conditions that rules test them for and the constants that rules assign.
-// The `favored` values are the first to stand for their classes.
+// `slots` has each field's position in the group. The `favored` values are the first to stand for
+// their classes.
 internal type Pool {
   internal readonly fields: List<Field> = [],
+  internal readonly slots: List<Size> = [],
   conditions: List<Condition> = [],
   constants: List<Value> = [],
   favored: List<Value> = [],
@@ -23,8 +25,10 @@ internal type Pool {
 internal fn pools_of(rule_set: RuleSet, group: RuleGroup, examples: [Record]) -> List<Pool> {
   labels = pool_labels(rule_set, group)
   var pools = Map<Size, Pool>()
-  for name, label in labels {
-    pools.get_or_insert(label, Pool {}).fields.push(rule_set.fields[name])
+  for slot, name in group.fields {
+    edit pool = pools.get_or_insert(labels[name], Pool {})
+    pool.fields.push(rule_set.fields[name])
+    pool.slots.push(slot)
   }
 
   for number in group.rules {
@@ -68,8 +72,11 @@ fn pool_labels(rule_set: RuleSet, group: RuleGroup) -> Map<Text, Size> {
 // Which fields and tests single out a class's values. A constant is in a class of its own.
 internal data ClassKey { signature: List<Size>, constant: Value? }
 
+// A pool's classes, each with some of its values.
+internal type Partition = Map<ClassKey, List<Value>>
+
 // The candidates, with those that no distinction separates in the same list.
-internal fn Pool.classes(self) -> Map<ClassKey, List<Value>> {
+internal fn Pool.partition(self) -> Partition {
   distinct = Set.of(@favored + @candidates()).keys()
   candidates = distinct.filter(value => @fields.any(field => field.allows(value)))
   var signatures = Signatures { of: Map.of(candidates, value => (value, List<Size>())) }
@@ -87,7 +94,7 @@ internal fn Pool.classes(self) -> Map<ClassKey, List<Value>> {
   }
 
   constants = Set.of(@constants)
-  var classes = Map<ClassKey, List<Value>>()
+  var classes = Partition()
   for value, signature in signatures.of {
     key = ClassKey { signature, constant: if constants.has(value) { value } else { none } }
     classes.get_or_insert(key, []).push(value)

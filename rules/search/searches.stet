@@ -4,7 +4,7 @@ import ../records { Record }
 import ./exploration { Exploration, StateId }
 import ./fates { Fates, lists_every_state, no_fault_is_missed }
 import ./machine { Machine, State }
-import ./proxies { starts_without_proxy }
+import ./proxy_races { starts_without_proxy }
 
 // One group's exploration, and what can become of each of its states. Working that out goes over
 // them all, so it's only done when the exploration finishes, or on request. `assessed_at` is how
@@ -43,6 +43,8 @@ internal fn Search.resume(
     @found.resume(@machine, ranking, allowance - (@found.steps - before), starts)
     if not @found.is_finished { break }
 
+    // Some starts were left to their proxies, and only the fates show which of those can hide a
+    // conflict (proxy_races.stet). The search isn't finished until it has tried those too.
     @fates = Fates(@found)
     more = starts_without_proxy(@found, @fates, @machine.classes)
     if more.is_empty() { break }
