@@ -23,14 +23,14 @@ fn Completion.new(take leads: List<Lead>, group: RuleGroup, rule_set: RuleSet) -
   Completion { leads, walks, search: Search(wider) }
 }
 
-// A walk around each loop, and one to each outcome of a conflict.
+// A walk around each loop, and one to each outcome of a conflict. The machine's examples are the
+// leads' records.
 fn walks_for(leads: [Lead], group: RuleGroup, machine: Machine, ranking: Ranking) -> List<Walk> {
   claim every walk in result { walk.steps == 0 }
 
-  quiet = machine.quiet_state()
   var walks = List<Walk>()
-  for lead in leads {
-    start = machine.state_of(lead.record, quiet)
+  for at, lead in leads {
+    start = machine.examples[at]
     match lead.route {
       :cycle(rules) => walks.push(Walk.around_loop(start, rules))
       :branches(branches) => {

@@ -125,9 +125,9 @@ fn Detour.new(
   ranked: RuleSet,
 ) -> Detour {
   machine = Machine(ranked, with_interrupters(ranked, group), found.map(each => each.1.record))
-  quiet = machine.quiet_state()
-  laps = found.map(((position, intended)) => {
-    walk = Walk.around_loop(machine.state_of(intended.record, quiet), intended.rules)
+  laps = List.filled_by(found.size, at => {
+    (position, intended) = found[at]
+    walk = Walk.around_loop(machine.examples[at], intended.rules)
     Lap { position, route: intended.rules, walk }
   })
 

@@ -9,12 +9,13 @@ import ./groups { RuleGroup }
 // A record, as a code for each of the group's fields. A field's position in it is its slot.
 internal type State = List<Code>
 
-// `rules` is by each rule's number in the rule set.
+// `examples` has a state for each of the records that it was made with.
 internal type Machine {
   fields: List<Text>,
   internal readonly classes: Classes,
   rules: Map<RuleId, CodedRule>,
   quiet: State,
+  internal readonly examples: List<State>,
 }
   claim @quiet.size == @fields.size
 
@@ -40,7 +41,8 @@ internal fn Machine.new(rule_set: RuleSet, group: RuleGroup, examples: [Record] 
   rules = Map.of(group.rules, number => (number, encode(rule_set.rules[number], slots, codes)))
   proof pigeonhole_in_range(rules.keys(), number => number, 0, rule_set.rules.size)
   quiet = quietest(group.fields.size, rules, classes)
-  Machine { fields: group.fields, classes, rules, quiet }
+  states = examples.map(example => state_of(example, slots, codes, quiet))
+  Machine { fields: group.fields, classes, rules, quiet, examples: states }
 }
 
 // The code of each value that was picked for one field.
@@ -48,6 +50,17 @@ type Codes = Map<Value, Code>
 
 fn codes_by_value(slot: Size, classes: Classes) -> Codes {
   Map.of(classes.codes(slot), code => (classes.values[code], code))
+}
+
+// The state that has an example's values, and is otherwise quiet.
+fn state_of(example: Record, slots: Map<Text, Size>, codes: [Codes], quiet: State) -> State {
+  var state = copy quiet
+  for field, value in example.values {
+    state[slots[field]] =
+      codes[slots[field]].get(value) else panic("each value of an example stands for its class")
+  }
+
+  state
 }
 
 fn encode(rule: Rule, slots: Map<Text, Size>, codes: [Codes]) -> CodedRule {
@@ -94,11 +107,6 @@ fn accepted_by(condition: Condition, codes: Codes) -> BitSet {
   }
 
   accepted
-}
-
-fn code_of(value: Value, slot: Size, classes: Classes) -> Code {
-  classes.codes(slot).first_where(code => classes.values[code] == value)
-    else panic("each value of an example stands for its class")
 }
 
 internal fn Machine.rule_count(self) -> Size { @rules.size }
@@ -184,13 +192,6 @@ internal fn Machine.choices_after(self, earlier: [Code], slot: Size) -> List<Cod
 
   @classes.choices[slot].filter_map(choice => {
     if choice.follows is some(previous) and not earlier.has(previous) { none } else { choice.code }
-  })
-}
-
-// The state that has an example's values, and is otherwise like `rest`.
-internal fn Machine.state_of(self, example: Record, rest: [Code]) -> State {
-  List.filled_by(@fields.size, slot => {
-    example.values.get(@fields[slot]).map(value => code_of(value, slot, @classes)) else rest[slot]
   })
 }
 

@@ -14,9 +14,9 @@ fn flips_that_wait() -> RuleSet {
 
 test "a walk goes the same way, in the same steps, however often it's resumed" {
   (portion, rule_set) = (each(2..=13), flips_that_wait())
-  machine = Machine(rule_set, groups_of(rule_set)[1])
-  start = machine.state_of(Record([("f", :category("x")), ("g", :blank)]), machine.quiet_state())
-  var walk = Walk.around_loop(start, [0, 1])
+  start = Record([("f", :category("x")), ("g", :blank)])
+  machine = Machine(rule_set, groups_of(rule_set)[1], [start])
+  var walk = Walk.around_loop(machine.examples[0], [0, 1])
   while not walk.is_over() { _ = walk.resume(machine, rule_set.ranking, portion) }
   expect walk.fired == [2, 0, 2, 1, 2, 0, 2, 1] and walk.status == :came_back(4)
   expect walk.steps == 16
