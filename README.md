@@ -1,7 +1,12 @@
 # fixfight
-Over the years, an import collects corrections such as "if the country is blank, set it from the region". This Stet package finds the ones that fight each other: rules that loop forever, and records whose result depends on which rule fires first. Each problem comes with a record and the firings that reproduce it, and each conflict with the priorities that would settle it. It can also settle all the conflicts at once, in the order that you prefer.
+Over the years, an import collects corrections such as "if the country is blank, set it from the region". This Stet package finds the ones that fight each other. Rules are in a *loop* if they can keep changing a record forever. They're in *conflict* if a record's result depends on which of them fires first.
 
-Add it with `stet add DIR local/fixfight`, where DIR is this folder.
+The package does two jobs:
+- `examine` reports the loops and conflicts. Each comes with a record and the firings that reproduce it, and each conflict comes with the priorities that would settle it.
+- `settle` finds priorities that end all of the conflicts at once, in the order that you prefer.
+
+## Examining a set of rules
+Add the package to your project with `stet add DIR local/fixfight`, where DIR is this folder. Then declare your fields, write your rules, and examine them.
 
 ```stet
 import local/fixfight { Field, Rule, RuleSet }
@@ -18,6 +23,7 @@ fn main() -> u8 {
   if report.verdict() == :order_independent { 0 } else { 1 }
 }
 ```
+That program prints this report, and exits with 1.
 ```text
 Conflict between "from region", "default"
   record: country = blank, region = "other 1"
@@ -30,53 +36,66 @@ In a fault or fed by one: "from region", "default"
 ```
 `"other 1"` stands for any category that the rules don't name. demo/main.stet also finds a loop, and then mends both problems.
 
-## Describing the rules
+### Describing the rules
+A rule starts as `Rule(name)`, and each method adds a test or an assignment to it.
+
 | For | Write |
 |-|-|
-| A field | `Field.category(name)` for any text, `Field.one_of(name, categories)` or `Field.number(name, low, high)`, whose limits are optional. Each may be blank unless you add `.never_blank()` |
+| A field | `Field.category(name)` for any text, `Field.one_of(name, categories)` or `Field.number(name, low, high)`, whose limits are optional. Each may be blank unless you add `.never_blank()`. |
 | Testing a category | `if_is`, `if_is_not`, `if_in` and `if_not_in` |
 | Testing a number | `if_between`, `if_outside`, `if_at_least` and `if_at_most` |
 | Testing for a blank | `if_blank` and `if_not_blank` |
-| Comparing two fields | `if_same_as(field, other)` and `if_differs_from(field, other)`, for two categories or two numbers. Two blanks are the same, and a blank differs from anything else |
+| Comparing two fields | `if_same_as(field, other)` and `if_differs_from(field, other)`, for two categories or two numbers. Two blanks are the same, and a blank differs from anything else. |
 | Assigning | `set`, `set_number`, `set_blank`, and `set_from(field, source)` to copy a category |
 | Priorities | `RuleSet(fields, rules, [Priority { higher: "from region", lower: "default" }])` |
 
-A rule can fire whenever all of its tests pass and it would change the record. Rules fire one at a time, in any order and as often as they can, except that a rule waits while one with priority over it can fire. A record is settled when no rule can fire. Numbers are whole, so give money in cents and dates as day numbers.
+A rule can fire whenever all of its tests pass and it would change the record. Rules fire one at a time, in any order and as often as they can, so an import that runs each rule once, from the top down, isn't modeled. A record is *settled* when no rule can fire.
 
-`RuleSet(…)` fails, and says why, if a rule names a field that isn't declared or a value that its field can't hold, if a copy could put such a value there, if a field is compared with itself or a category with a number, or if the priorities go in a circle. Fields that are compared needn't allow the same values, and a comparison plays no part in whether a copy is accepted.
+The priority "A over B" makes B wait for as long as A can fire. It doesn't mean that A's value wins. Numbers are whole, so give money in cents and dates as day numbers.
 
-## Reading the report
+`RuleSet(…)` fails, and says why, if a rule names a field that isn't declared or a value that its field can't hold, if a copy could put such a value there, if a field is compared with itself or a category with a number, or if the priorities go in a circle. Fields that are compared needn't allow any of the same values, and a comparison plays no part in whether a copy is accepted.
+
+### Reading the report
 - `report.verdict()` is `:order_independent`, `:faulty`, or `:undecided` if the budget ran out first.
 - Each of `report.loops` has a `record`, and the `firings` that bring it back to itself.
-- Each of `report.conflicts` has a `record`, the `rules` whose order decides its result, and two or more `outcomes`. An outcome has its `firings`, its settled `record`, and the `priorities` to add so that the conflict's record always ends that way. Those can be none only if the record can also loop, or the budget ran out, and some may exist even so. If the conflict has to wait for many rules, its priorities may put those in order needlessly.
-- `report.groups` gives the verdicts in detail. A rule is explored along with the rules that feed it, which are those that assign a field it uses, directly or through others. A group's `verdict` is one of these:
+- Each of `report.conflicts` has a `record`, the `rules` whose order decides its result, and two or more `outcomes`. An outcome has its `firings`, its settled `record`, and the `priorities` to add so that the conflict's record always ends that way. [Limits](#what-an-answer-may-leave-out) has the exceptions.
+- `report.groups` gives the verdicts in detail. One rule *feeds* another if it assigns a field that the other tests, compares, copies or assigns. Rules that feed each other form a *group*, which is explored along with all that feed it, directly or through others. Those are listed in its `fed_by`.
+
+A group's `verdict` is one of these:
 
 | Verdict | Its rules are printed under | Meaning |
 |-|-|-|
-| `:order_independent` | Independent of order | They're safe to reorder. The group, and every group that it feeds, is finished and has no fault |
-| `:feeds_faulty_or_unfinished` | Feeding rules that are faulty or not fully explored | Their own fields always end in one way, but their order may matter to a rule that they feed |
-| `:faulty` | In a fault or fed by one | Some record can loop or end in two ways. If the group isn't finished, it's under the next heading too |
-| `:undecided` | Not fully explored within the budget | The budget ran out before a fault could be shown |
+| `:order_independent` | Independent of order | They're safe to reorder. The group, and every group that it feeds, is finished and has no fault. |
+| `:feeds_faulty_or_unfinished` | Feeding rules that are faulty or not fully explored | Their own fields always end in one way, but their order may matter to a rule that they feed. |
+| `:faulty` | In a fault or fed by one | Some record can loop or end in two ways. If the group isn't finished, it's under the next heading too. |
+| `:undecided` | Not fully explored within the budget | The budget ran out before a fault could be shown. |
 
 To reproduce a problem, call `rule_set.replay(record, firings)`, and `rule_set.ready(record)` to see what can fire next. A reported record has only the fields that its example needs, and a rule doesn't apply to a record that lacks one of its fields. If a firing can set off a rule with priority, which a later firing then has to wait for, the example includes that rule and its fields. So you can add the other fields, with any values on which the rules that use them and have priority can't fire, and the firings go the same way.
 
 One problem can hide another, so examine the rules again after each mend.
 
 ## Settling every conflict at once
-`settle(rule_set, first, last, budget)` finds just the priorities that your preferred order takes. All but the rule set are optional.
+`settle(rule_set, first, last, budget)` finds just the priorities that your preferred order takes. Only the rule set is required. This program says that the defaults should come last, and then examines the rules with the priorities added.
 
 ```stet
-fields = ["region", "country", "currency"].map(name => Field.category(name))
-rules = [
-  Rule("default country").if_blank("country").set("country", "US"),
-  Rule("default currency").if_blank("currency").set("currency", "USD"),
-  Rule("Ontario").if_is("region", "ON").if_blank("country").set("country", "CA"),
-  Rule("Canada").if_is("country", "CA").if_blank("currency").set("currency", "CAD"),
-]
+import local/fixfight { Field, Rule, RuleSet }
 
-settlement = fixfight.settle(RuleSet(fields, rules), last: ["default country", "default currency"])
-Console.print("{settlement}")
-mended = RuleSet(fields, rules, settlement.priorities())
+fn main() {
+  fields = ["region", "country", "currency"].map(name => Field.category(name))
+  rules = [
+    Rule("default country").if_blank("country").set("country", "US"),
+    Rule("default currency").if_blank("currency").set("currency", "USD"),
+    Rule("Ontario").if_is("region", "ON").if_blank("country").set("country", "CA"),
+    Rule("Canada").if_is("country", "CA").if_blank("currency").set("currency", "CAD"),
+  ]
+
+  defaults: List<Text> = ["default country", "default currency"]
+  settlement = fixfight.settle(RuleSet(fields, rules), last: defaults)
+  Console.print("{settlement}")
+
+  mended = RuleSet(fields, rules, settlement.priorities())
+  Console.print("{fixfight.examine(mended)}")
+}
 ```
 ```text
 Put "Ontario" over "default country"
@@ -95,6 +114,7 @@ Put "Canada" over "default currency"
   without it, firing "default currency" ends with currency = "USD"
 
 Verdict: settled
+Independent of order: "default country", "Ontario", "default currency", "Canada"
 ```
 Your preference is the rules in `first`, then the unnamed ones as they're listed, and then those in `last`. A name that isn't a rule, or is given twice, fails with `InvalidPreference`. A record's *intended run* always fires the earliest rule that can fire, and if that settles, it gives the *intended result*. Each group is judged separately, with the rules that feed it, so a loop in one doesn't stop you settling another.
 
@@ -103,29 +123,79 @@ Your preference is the rules in `first`, then the unnamed ones as they're listed
 - Each of `settlement.reasons` has one `priority`, a `record`, its `intended` run, and an `other` run that's possible once just that priority is taken away. A run has its `firings` and the `record` that they lead to, which is settled unless the run `comes_back` to it. A reason's record has just its group's fields.
 - `settlement.loops` need a change of rule or preference. They're shown as in a report, and reproduce with the priorities added. One can hide another, so settle again after each mend.
 - `settlement.verdict()` is `:loops_remain` if a loop is shown, else `:undecided` if a group is unfinished, else `:settled`. Examining settled rules with the priorities added finds them independent of order.
-- `settlement.steps` is how much of the budget was used, and `settlement.unfinished` has the rules of the groups that it didn't cover. The priorities still settle the other groups.
+- `settlement.steps` is how much of the budget was used, and `settlement.unfinished` has the rules of the groups that it didn't cover, as they're listed and without their feeders. The priorities still settle the other groups.
 
 ## The budget
-`examine(rule_set, budget)` takes at most `budget` steps, which is 2,000,000 by default. It takes a step to look at a record, and one for each rule that's fired on it. Values that behave alike are tried once, so a wide range or a long list of categories takes few steps. A rule that tests for a list of 200,000, or copies from one, takes under a second. What costs is many fields that all feed one rule, and above all many that are copied to each other: the default covers a chain of nine such fields that can hold any text, or ten if the copies only fill blanks.
+`examine(rule_set, budget)` and `settle` each take at most `budget` steps, which is 2,000,000 by default. It takes a step to look at a record, and one for each rule that's fired on it.
 
-A lookup table takes three or four steps for each row, however many results it has, since a result that no rule tests for is only tried where a rule can assign it. Each rule that reads the result and fills a field of its own explores the table again. On 2,000 rows that costs 24,000 steps and 0.15 seconds, so the default covers 80 such rules. On 10,000 it costs 120,000 steps and 7 seconds, and the default covers 15. These limits remain:
-- Every row is tried with each result that the group's rules test for. One rule that reads a list of 100 results costs 400 steps a row.
-- If the result's field is a `Field.one_of` that allows only the results, every row is tried with every result. The default covers 1,400 rows that fill it with a result each.
-- The same goes for a group that copies or compares the field, where the other field has to take every result too. With one rule that copies it, the default covers 90 such rows.
+The default is enough for 10,000 rules in small groups, or for a lookup table of 10,000 rows. Values that behave alike are tried once, so a wide range or a long list of categories takes few steps. What uses up the budget is many fields that all feed one rule, and above all many that are copied to or compared with each other. The default covers about ten such fields in a group. [Limits](#limits) has the figures.
 
-Comparisons cost as copies do. The default covers a rule that compares one field with nine others, or one that compares 18 separate pairs. Values that are told apart in one field are also told apart in those that it's compared with. So a table on such a field costs the square of its rows, if it's in the comparison's group, and the default covers 700 rows, but not 750.
+### If the answer is "undecided"
+"Undecided" means that the budget ran out before a problem could be shown. The rules may be fine, and they may not. Any loop or conflict that is shown is real, but a `:faulty` report can have unfinished groups too, and those may hold more.
 
-The budget is shared among the groups, and about half of it is reserved for them equally, so a large one can't starve a small one. Steps that one leaves go first to completing the problems that have been found, and then to the explorations that haven't finished. So a group is only listed as not fully explored when the budget is spent, and rules that are shown to be independent in N steps need a budget of just N. The groups that could finish take their steps in the same order whatever the budget, so a rule that one budget shows to be independent is shown so by every larger one.
+1. See which rules are listed as "Not fully explored within the budget". What's said about the other groups stands.
+2. Try a larger budget, as in `examine(rule_set, 20_000_000)`. A rule that one budget shows to be independent is shown so by every larger one. Time and memory grow with the steps.
+3. If that isn't enough, make the group smaller, since each field that it uses multiplies the records to try. Its `fed_by` shows which rules bring those fields in. Look for long chains of copies, for a rule that tests many fields, and for a table whose key or result is copied or compared.
 
-A problem that has to wait for other rules needn't wait for its group to finish. Such a group is looked over after 256 steps, and each time that they double, and what it has met then gets up to half of the group's steps until it's complete.
+### How it's shared
+About half of the budget is reserved for the groups equally, so a large one can't starve a small one. Steps that one leaves go first to completing the problems that have been found, by adding the rules that they have to wait for, and then to the explorations that haven't finished. So a group is only listed as not fully explored when the budget is spent. Rules that are shown to be independent in N steps need a budget of just N, and so do rules that are settled in N steps, which then get the same priorities.
 
-If the budget does run out, the problems that were found are still reported, unless an example has to wait for other rules and there weren't the steps to add them. The default pays for a conflict that waits for 900 rules, and not for 1,200.
+`settle` explores the same records as `examine`, and conflicts cost it no further steps.
 
-A step's time grows with the rules in its group, and its memory with the fields. With the default budget, 10,000 rules in separate pairs take well under a second, and a lookup table takes a tenth of a second for 2,000 rules and 3 seconds for 10,000. Two tables that fill the same field have a conflict for each pair of rows that disagree, and 160,000 of those take 4 to 35 seconds and 500 MB. Each group sorts its fields' categories afresh, which takes 4 seconds for 200 groups that test a list of 40,000. It sorts numbers too, which takes 3 seconds for a chain of 100 compared fields that each have their own limits, and over half a minute for 200. Using all of the budget on one group takes about 300 MB with 40 fields and 1.3 GB with 300, or a little over twice that if its rules seldom fire. Searches are kept until the end, unless their group is far too large to finish, so several groups can take as much together. A conflict that waits for 200 rules takes half a second and 70 MB. With 900 it takes over a minute and 5 GB, and giving up on 1,200 takes 10 GB.
+## Limits
+### What an answer may leave out
+- A conflict that a loop runs through may name just one rule. If two rules keep changing a country back and forth until a third locks it, the conflict's `rules` has only the third.
+- A conflict in an unfinished group may name a rule that doesn't decide it. Its example and its priorities are still right.
+- A conflict that waits for about ten rules or more may get needless priorities, which put those rules in order. They still force its outcome.
+- An outcome's `priorities` may be none, but only if the record can also loop or the budget ran out. Some that would work may exist even so.
+- If the budget runs out, the problems that were found are still reported, unless an example has to wait for other rules and there weren't the steps to add them.
 
-`settle` has the same default budget, for all of its work together, and shares it in much the same way. Its first turns leave an eighth, which goes to completing the loops that they met before it goes back to exploring. It explores the same records, and conflicts cost it no further steps. Choosing the priorities and writing their reasons take no steps, but their time and memory grow with the answer, which the budget doesn't limit. A table of 10,000 rows and a default take 4 seconds, and 160,000 priorities between two tables take 5 seconds and 450 MB. Reasons with 7 million firings in all take 17 seconds and 450 MB. A set of 2,000 rules whose reasons would have 250 million took over 15 GB before it was stopped.
+### What the default budget covers
+| Rules | How many it covers |
+|-|-|
+| A chain of copies | It covers nine fields that can hold any text, or ten if the copies only fill blanks. |
+| Comparisons | It covers a rule that compares one field with nine others, or one that compares 18 separate pairs. |
+| A lookup table | A row takes three or four steps, however many results the table has. |
+| Rules that each read a table's result and fill a field of their own | Each explores the table again, at 12 steps a row. It covers 80 of them on 2,000 rows, and 15 on 10,000. |
+| A rule that tests a table's result for a list | Every row is tried with each result that's tested for, so a list of 100 costs 400 steps a row. |
+| A table whose result is a `Field.one_of` that allows only the results | Every row is tried with every result. It covers 1,400 rows that have a result each. |
+| A table whose result is copied or compared | The other field has to take every result too. With one copy, it covers 90 rows that have a result each. |
+| A table on a field that's compared, in the comparison's group | The cost is the square of the rows. It covers 700 rows, but not 750. A table of 2,000 rows is "undecided" after about 15 seconds, and shows none of its conflicts. |
+| A conflict that has to wait for other rules | It covers 900 of those, but not 1,200. |
+
+### Time and memory
+The budget doesn't limit time or memory. A step's time grows with the rules in its group, and its memory with the fields. Picking the values to try, choosing priorities and writing the answer take no steps at all. `examine` keeps its searches until the end, unless their group is far too large to finish, so the memory of several groups can add up.
+
+These figures are for the default budget, unless they give another.
+
+| To examine | Takes about |
+|-|-|
+| 10,000 rules in separate pairs | Well under a second |
+| A rule that tests for a list of 200,000 categories, or copies from one | Under a second |
+| 200 groups that each test for a list of 40,000 | 4 seconds |
+| A lookup table of 2,000 rows, or of 10,000 | 0.1 seconds, or 3 |
+| Each rule that reads that table's result | 0.15 seconds, or 7 |
+| Two tables that fill one field, with 160,000 pairs of rows in conflict | 4 to 35 seconds and 500 MB |
+| 5,000 rules that fill one blank differently | 3.8 GB, in only 10,002 steps |
+| 10,000 thresholds on one number | 18 seconds and 2.1 GB, even on a budget of 0 |
+| A chain of 100 compared numbers that each have their own limits, or of 200 | 3 seconds, or over 30 |
+| One group of 40 fields that uses the whole budget, or one of 300 | 300 MB, or 1.3 GB, and a little over twice that if its rules seldom fire |
+| A conflict that waits for 200 rules | Half a second and 70 MB |
+| A conflict that waits for 900 rules | Over a minute, and 5 to 6.5 GB |
+| A conflict that waits for 1,200 rules | 10 GB, before it's given up |
+
+Settling's time and memory also grow with its answer, since every reason has its whole intended run.
+
+| To settle | Takes about |
+|-|-|
+| A table of 10,000 rows and a default | 4 seconds |
+| Two tables that need 160,000 priorities | 5 seconds and 450 MB |
+| Rules whose reasons have 7 million firings in all | 17 seconds and 450 MB |
+| 2,000 rules whose reasons would have 250 million | Over 15 GB, before it was stopped |
 
 ## What's proved
+A proof covers every input, where a test covers only those that it tries. `stet prove` checks the proofs, and `stet test --scripts` runs the tests.
+
 The search doesn't try every record. It picks a few values to stand for the rest, and runs its own translation of your rules on those. The proofs about it have these gaps in common:
 - It's only tested that the picked values do stand for all others, and that the translated rules, with their comparisons, fire as yours do.
 - Which rules have to wait for which is only tested, in replaying too.
@@ -133,7 +203,7 @@ The search doesn't try every record. It picks a few values to stand for the rest
 - They don't say that a problem is ever shown, or that a search with enough budget finishes. Those are only tested.
 
 With those gaps, this is proved:
-- **Independence.** A group is declared independent of order only if its exploration finished, and no faulty or unfinished group lists one of its rules in `fed_by`. The whole set is only if every group is. An exploration is only judged independent if it has started from every combination of the picked values, apart from swapping values that behave alike and leaving out constants that another value stands in for, and followed every firing from there. No run of those firings comes back, and no two runs from one record settle differently. That the report gives each group its own exploration's verdict and its own feeders is only tested.
+- **Independence.** A group is declared independent of order only if its exploration finished, and no faulty or unfinished group lists one of its rules in `fed_by`. The whole set is only if every group is. An exploration is only judged free of faults if it has started from every combination of the picked values, apart from swapping values that behave alike and leaving out constants that another value stands in for, and followed every firing from there. No run of those firings comes back, and no two runs from one record settle differently. That each group's verdict comes from its own exploration, and that its `fed_by` has its own feeders, are only tested.
 - **Groups.** A group includes every rule that feeds one of its rules. The search for those feeders only adds a rule that feeds one which it already has. That every rule is in some group's exploration is only tested.
 - **Numbers.** For any Int, the numbers that the search picks from include that Int, or else stand-ins that are in the same ranges and equal the same constants. There are enough of those for all the compared fields to differ. Counting those fields, gathering their ranges and constants, and the picking itself, are only tested.
 - **Priorities.** However long a suggestion is, it covers its outcome's firings up to their end, or up to a record that can only end that way. At each of those firings, any other that could lead elsewhere is put under the one that's shown, or already has to wait. The conflict is built with all of those priorities. That an outcome gets a suggestion at all, that its priorities are accepted, and that the conflict reaches the report unchanged, are only tested.
@@ -168,9 +238,16 @@ Eight thousand random rule sets are compared with a model that tries every recor
 - a group that's shown to be sound still is as the budget rises, on a tenth of the sets
 - a problem that a budget of 200 shows is still shown with 2,000 once it has to wait and its group can't finish, on a quarter of them
 - a conflict that's completed in short turns gets priorities unless its record can loop
-- adding rules that have priority and only copy a field hides no problem, though a loop can hide a conflict
+- adding rules that have priority and only copy a field hides no problem, though a loop can hide a conflict, and so can another conflict if the budget runs out
+- an example that waits for nothing is still shown when such a rule gets priority, once its group has had as many steps
 - `ready` and `replay` agree with the model, also on empty cells
 
 Settling is compared with the model on those rule sets, and on a thousand more whose runs often part and come back, each with a random preference. The tests check the order, the verdict, each reason and each loop, and that the priorities settle every finished group, with a full budget and with up to 24 smaller ones.
 
 Other tests count the starts of groups with up to nine fields, and show that up to eight fields which are copied to each other are tried in every pattern of equal and different values. Up to six compared numbers are found to all differ just if their limits leave room. Searches and walks that are resumed are compared with those that run in one go, and suggestions of up to 129 priorities are tried in every order. The wording of reports and settlements, and the messages for invalid rules and preferences, have example tests. Small tables of several styles are held to about the same steps whatever their number of results, and just the copies that don't fit are shown to be refused. The scripts in test/ examine and settle sets of up to 10,000 rules, and time each use of a long list of categories.
+
+## Finding your way in the code
+- fixfight.stet has the public names. rules/ has the rule set, the report and the settlement, and the checks that replay an answer on the rules as they were written.
+- rules/search/ has the search. Start at examination.stet or settling.stet. budget.stet says how each shares the budget, and why they differ.
+- A module's own tests are beside it, and tests/ has those of the whole package, by subject. They share the helpers in tests/samples.stet, the random rule sets in worlds.tests and the slow model in model.tests. The scripts in test/ run the large sets.
+- NOTES.md has the rules that must always hold, and the finer ones that this page leaves out.
