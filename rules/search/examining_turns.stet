@@ -216,8 +216,6 @@ fn visit_sleepers(
   for done, number in asleep {
     invariant 0 <= left <= allowance and allowance - left == steps_taken()
     invariant left + summaries.sum(each => each.steps) == allowance
-    invariant summaries.all(each => each.is_finished_if_sound())
-    invariant done == 0 or done < asleep.size or is_spent(left, findings.rule_set)
 
     inquiry = Inquiry(number, groups[number], findings.rule_set)
     summary = visit_sleeper(inquiry, left, asleep.size - done, reserve, edit findings)

@@ -50,11 +50,12 @@ fn with_verdicts(summaries: [Summary]) -> List<Group> {
     steps: each.steps,
   })
 
-  // No independent rule is among the feeders, and all that feed a faulty or unfinished group are.
+  // No independent rule is among the feeders.
   prove every group in groups {
     if group.verdict == :order_independent { group.rules.all(rule => not feeders.has(rule)) }
   }
 
+  // All that feed a faulty or unfinished group are.
   prove every fed in groups {
     if fed.verdict == :faulty or not fed.is_finished { fed.fed_by.all(rule => feeders.has(rule)) }
   }
